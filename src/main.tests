@@ -1,0 +1,57 @@
+import server/access_test { Customer }
+import server/request_search
+import server/scenarios { anonymous, day, wait }
+import ./college { admin_settings, log_in, member, set_role }
+
+fn with_server(scene: fn()) { scenarios.run(main, settings: admin_settings, scene) }
+
+test "only a lecturer sets an assignment" with scenarios {
+  with_server(() => {
+    essay = `{"title":"Essay","text":"Write 500 words."}`
+    expect member("lee", "lecturer").post("/assignments", essay).status() == 201
+    expect member("sue", "support").post("/assignments", essay).status() == 403
+    expect member("ann").post("/assignments", essay).status() == 403
+    expect anonymous().post("/assignments", essay).status() == 401
+  })
+}
+
+test "only an admin gives out roles" with scenarios {
+  with_server(() => {
+    id = anonymous().post("/join", "name=ann&password=ann+password", :form).text_at("id")
+    expect set_role(log_in("ann"), id, "lecturer") == 403
+    expect set_role(member("lee", "lecturer"), id, "support") == 403
+    expect set_role(log_in("admin"), id, "dean") == 400
+    expect set_role(log_in("admin"), id, "support") == 204
+  })
+}
+
+test "an old session needs the password to delete the account" with scenarios {
+  with_server(() => {
+    ann = member("ann")
+    wait(day)
+    expect ann.delete("/me").status() == 403
+    expect ann.call("DELETE", "/me", `{"password":"ann password"}`).status() == 204
+  })
+}
+
+// The customers that this server keeps apart are its lecturers.
+fn set_up_customer(name: Str) -> Customer {
+  (lecturer, spare) = (member(name, "lecturer"), log_in(name))
+  Customer {
+    people: [lecturer],
+    staff: [log_in("admin")],
+    staff_only: ["/members/*"],
+    leavers: [(spare, spare.new_request("POST", "/logout", ""))],
+  }
+}
+
+test "each route keeps lecturers apart" with scenarios {
+  set_time_limit(5m)
+  access_test.run(with_server, set_up_customer)
+}
+
+// This sends thousands of generated requests, and fails if one breaks a rule in state.stet, causes
+// a panic or gets a 500.
+test "no sequence of requests breaks a rule" (seed: request_search.Seed) with scenarios {
+  request_search.run(with_server, seed, set_up_customer)
+}
