@@ -1,0 +1,118 @@
+// Reads a quantity: a number, and what it counts or measures.
+import ./amount { Amount }
+import ./numbers
+import ./tokens { Found, Tokens }
+import ./units { Unit }
+
+// `unit` is a base unit, so an hour and a half equals 90 minutes.
+pub data Quantity { amount: Amount, unit: Text, is_negative: Bool = false }
+
+pub fn read(tokens: Tokens, at: Int) -> Found<Quantity>? {
+  if not is_minus_sign(tokens, at) {
+    return money(tokens, at) else (counted(tokens, at) else one_period(tokens, at))
+  }
+
+  Found { value, end } = try counted(tokens, at + 1)
+  Found { value: Quantity { ..value, is_negative: true }, end }
+}
+
+// If the value from `start` to `end` may begin a range, returns where the range's other value
+// would be.
+pub fn rest_of_range(tokens: Tokens, start: Int, end: Int) -> Int? {
+  match tokens.text(end) {
+    "-" | "to" | "until" => end + 1
+    "and" if tokens.text(start - 1) == "between" => end + 1
+    else => none
+  }
+}
+
+// A dash that starts a line is a bullet, and one that's joined to a word or figures is a hyphen.
+fn is_minus_sign(tokens: Tokens, at: Int) -> Bool {
+  if tokens.text(at) != "-" { return tokens.text(at) == "minus" }
+  is_bullet = tokens.text(at - 1) is "" | "\n"
+  is_hyphen = tokens.is_joined(at) and tokens.text(at - 1) is not "(" | "="
+  tokens.is_joined(at + 1) and not is_bullet and not is_hyphen
+}
+
+fn measure(amount: Amount, unit: Unit) -> Quantity? {
+  Quantity { amount: try amount.times(unit.factor), unit: unit.base }
+}
+
+// Reads £5, or £5k.
+fn money(tokens: Tokens, at: Int) -> Found<Quantity>? {
+  if tokens.text(at) is not "£" | "$" | "€" { return none }
+  (currency, number) = ((try units.read(tokens, at)).value, try numbers.read(tokens, at + 1))
+  (scale, end) = match tokens.text(number.end) {
+    "k" => (1_000, number.end + 1)
+    "m" => (1_000_000, number.end + 1)
+    "bn" => (1_000_000_000, number.end + 1)
+    else => (1, number.end)
+  }
+
+  Found { value: try measure(try number.value.times(scale), currency), end }
+}
+
+fn counted(tokens: Tokens, at: Int) -> Found<Quantity>? {
+  number = try numbers.read(tokens, at)
+  has_of_a = tokens.text(number.end) == "of" and tokens.text(number.end + 1) is "a" | "an"
+  if units.read(tokens, if has_of_a { number.end + 2 } else { number.end }) is some(unit) {
+    return with_remainder(tokens, number.value, unit)
+  }
+
+  // In "2 to 3 hours", the 2 is in hours too.
+  upper = if rest_of_range(tokens, at, number.end) is some(next) {
+    numbers.read(tokens, next)
+  } else {
+    none
+  }
+
+  unit_at = (upper else number).end
+  (base, factor) = if units.read(tokens, unit_at) is some(shared) {
+    (shared.value.base, shared.value.factor)
+  } else {
+    units.guess(tokens, unit_at)
+  }
+
+  Found { value: Quantity { amount: try number.value.times(factor), unit: base }, end: number.end }
+}
+
+// Reads a length of time that has no number, such as "a week", "per day" or "daily".
+fn one_period(tokens: Tokens, at: Int) -> Found<Quantity>? {
+  unit: Found<Unit> = match tokens.text(at) {
+    "a" | "an" | "per" | "each" | "every" | "/" => try units.read(tokens, at + 1)
+    "hourly" => Found { value: :hour, end: at + 1 }
+    "daily" => Found { value: :day, end: at + 1 }
+    "weekly" => Found { value: :week, end: at + 1 }
+    "monthly" => Found { value: :month, end: at + 1 }
+    else => return none
+  }
+
+  // "A second draft" isn't a length of time.
+  if not unit.value.is_time() or unit.value is :second { return none }
+  with_remainder(tokens, Amount(1), unit)
+}
+
+// Adds what follows the unit in "1 hour and a half" or "1 hour 30 minutes".
+fn with_remainder(tokens: Tokens, amount: Amount, unit: Found<Unit>) -> Found<Quantity>? {
+  if numbers.added_fraction(tokens, unit.end) is some(part)
+      and units.read(tokens, part.end) is none {
+    return Found { value: try measure(try amount.plus(part.value), unit.value), end: part.end }
+  }
+
+  quantity = try measure(amount, unit.value)
+  rest = smaller_part(tokens, tokens.skip(unit.end, "and"), unit.value)
+    else return Found { value: quantity, end: unit.end }
+  Found {
+    value: Quantity { ..quantity, amount: try quantity.amount.plus(rest.value) },
+    end: rest.end,
+  }
+}
+
+// Reads a length of time that's less than one of `larger`, in their base unit.
+fn smaller_part(tokens: Tokens, at: Int, larger: Unit) -> Found<Amount>? {
+  count = try numbers.whole(tokens, at)
+  unit = try units.read(tokens, count.end)
+  size = try count.value.checked_mul(unit.value.factor)
+  is_part = larger.is_time() and unit.value.base == larger.base and size < larger.factor
+  if is_part { Found { value: Amount(size), end: unit.end } } else { none }
+}

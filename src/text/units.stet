@@ -1,0 +1,103 @@
+// Reads what a number counts or measures.
+import ./numbers
+import ./tokens { Found, Tokens, phrase_map }
+
+// One of a unit is `factor` of its `base`. A month has no fixed number of days, and nor has a
+// working day, so each is a base of its own.
+pub table Unit     | base: Str          | factor: Int | spellings: Str {
+  second           | "second"           | 1           | "second, seconds, sec, secs"
+  minute           | "second"           | 60          | "minute, minutes, min, mins"
+  hour             | "second"           | 3600        | "hour, hours, hr, hrs, h"
+  day              | "second"           | 86_400      | "day, days, calendar day, calendar days"
+  week             | "second"           | 604_800     | "week, weeks"
+  fortnight        | "second"           | 1_209_600   | "fortnight, fortnights"
+  working_day      | "working day"      | 1           | "working day, working days, business day, business days"
+  month            | "month"            | 1           | "month, months"
+  year             | "month"            | 12          | "year, years"
+  millimetre       | "millimetre"       | 1           | "mm, millimetre, millimetres, millimeter, millimeters"
+  centimetre       | "millimetre"       | 10          | "cm, centimetre, centimetres, centimeter, centimeters"
+  metre            | "millimetre"       | 1000        | "metre, metres, meter, meters"
+  kilometre        | "millimetre"       | 1_000_000   | "km, kilometre, kilometres, kilometer, kilometers"
+  milligram        | "milligram"        | 1           | "mg, milligram, milligrams"
+  gram             | "milligram"        | 1000        | "g, gram, grams"
+  kilogram         | "milligram"        | 1_000_000   | "kg, kilogram, kilograms"
+  millilitre       | "millilitre"       | 1           | "ml, millilitre, millilitres, milliliter, milliliters"
+  litre            | "millilitre"       | 1000        | "l, litre, litres, liter, liters"
+  celsius          | "celsius"          | 1           | "° c, °c, degrees c, degrees celsius"
+  fahrenheit       | "fahrenheit"       | 1           | "° f, °f, degrees f, degrees fahrenheit"
+  degree           | "degree"           | 1           | "°, degree, degrees"
+  megabyte         | "megabyte"         | 1           | "mb, megabyte, megabytes"
+  percent          | "percent"          | 1           | "%, percent, per cent"
+  percentage_point | "percentage point" | 1           | "percentage point, percentage points"
+  pound            | "pound"            | 1           | "£, pound, pounds"
+  dollar           | "dollar"           | 1           | "$, dollar, dollars"
+  euro             | "euro"             | 1           | "€, euro, euros"
+  point            | "point"            | 1           | "pt, point, points"
+  word             | "word"             | 1           | "word, words"
+  page             | "page"             | 1           | "page, pages"
+  mark             | "mark"             | 1           | "mark, marks"
+  source           | "source"           | 1           | "source, sources"
+  person           | "person"           | 1           | "person, people"
+}
+
+pub fn Unit.is_time(self) -> Bool { @base is "second" | "working day" | "month" }
+
+const by_spelling: Map<Text, Unit> = phrase_map(Unit.all, unit => unit.spellings)
+
+// Reads a unit from the table that comes straight after a number, as in 500 words or 500-word.
+pub fn read(tokens: Tokens, at: Int) -> Found<Unit>? {
+  tokens.phrase(after_hyphen(tokens, at), by_spelling)
+}
+
+const longest_noun_phrase = 4
+
+// The base and factor for the words after a number, as in "5 peer-reviewed journal articles". If
+// none of them is a unit or a plural, the first has to do, so that 5 kelvin isn't 5 rankine. The
+// base is "" if the number stands alone.
+pub fn guess(tokens: Tokens, at: Int) -> (Text, Int) {
+  var next = after_hyphen(tokens, at), first_word: Text? = none
+  for _ in 0..longest_noun_phrase {
+    if not may_name_a_thing(tokens, next) { break }
+    if read(tokens, next) is some(unit) { return (unit.value.base, unit.value.factor) }
+
+    // An abbreviation keeps its case, since mV isn't MV.
+    word = tokens.text(next)
+    if first_word is none and word.char_count() <= 2 and not word.bytes.any(it => it.is_digit()) {
+      return (tokens.written(next, next + 1), 1)
+    }
+
+    if singular(word) is some(noun) { return (noun, 1) }
+    if first_word is none { first_word = word }
+    next = after_hyphen(tokens, next + 1)
+  }
+
+  (first_word else "", 1)
+}
+
+// Returns none unless the word looks like a plural.
+pub fn singular(word: Str) -> Text? {
+  if ["ss", "us", "is", "'s"].any(ending => word.ends_with(ending)) { return none }
+  if word.strip_suffix("ies") is some(stem) { return "{stem}y" }
+  takes_es = ["sses", "xes", "ches", "shes"].any(ending => word.ends_with(ending))
+  word.strip_suffix(if takes_es { "es" } else { "s" })
+}
+
+fn after_hyphen(tokens: Tokens, at: Int) -> Int {
+  if tokens.is_joined(at) { tokens.skip(at, "-") } else { at }
+}
+
+fn may_name_a_thing(tokens: Tokens, at: Int) -> Bool {
+  tokens.kind(at) is some(:word)
+    and not grammar_words.has(tokens.text(at))
+    and numbers.whole(tokens, at) is none
+}
+
+const grammar = """
+  a an the this that these those each every any all both no not your their our its my you we they i
+  it of in on at to for from by with without within into about as per than before after during
+  between until over under and or but so if unless except when where which who while because then
+  only is are was were be has have had do does will would can could may might must shall should
+  max maximum minimum more less fewer plus using including excluding
+  """
+
+const grammar_words: Set<Text> = Set.of(grammar.words().map(word => "{word}"))
