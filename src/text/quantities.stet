@@ -59,14 +59,7 @@ fn counted(tokens: Tokens, at: Int) -> Found<Quantity>? {
     return with_remainder(tokens, number.value, unit)
   }
 
-  // In "2 to 3 hours", the 2 is in hours too.
-  upper = if rest_of_range(tokens, at, number.end) is some(next) {
-    numbers.read(tokens, next)
-  } else {
-    none
-  }
-
-  unit_at = (upper else number).end
+  unit_at = distant_unit_at(tokens, at, number.end)
   (base, factor) = if units.read(tokens, unit_at) is some(shared) {
     (shared.value.base, shared.value.factor)
   } else {
@@ -74,6 +67,21 @@ fn counted(tokens: Tokens, at: Int) -> Found<Quantity>? {
   }
 
   Found { value: Quantity { amount: try number.value.times(factor), unit: base }, end: number.end }
+}
+
+// Where to look for the unit of the first number in "2 to 3 hours", "2 or more hours" or "2+
+// hours".
+fn distant_unit_at(tokens: Tokens, start: Int, end: Int) -> Int {
+  is_choice = tokens.text(end) == "or"
+  if is_choice and tokens.text(end + 1) is "more" | "fewer" | "less" { return end + 2 }
+
+  next = if is_choice {
+    end + 1
+  } else {
+    rest_of_range(tokens, start, end) else return tokens.skip(end, "+")
+  }
+
+  numbers.read(tokens, next)?.end else end
 }
 
 // Reads a length of time that has no number, such as "a week", "per day" or "daily".

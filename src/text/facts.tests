@@ -1,0 +1,59 @@
+fn meaning(text: Str) -> Set<Fact> { Set.of(facts_in(text).keys()) }
+
+expect facts_in("Write at least 1,500 words by 12 March, unless you're ill.").values()
+  == ["at least 1,500 words", "by", "12 March", "unless"]
+
+expect facts_in("Write about whales.").is_empty()
+
+test "these say the same" {
+  (original, plain) = each(
+    ("Cite a minimum of five sources.", "Use 5 sources or more."),
+    ("Cite 5 or more academic sources.", "Use at least five sources."),
+    (
+      "The maximum length for Part 1 is two thousand words.",
+      "For part one, write up to 2000 words.",
+    ),
+    ("Write 1,500–2,000 words.", "Write between 1500 and 2000 words."),
+    ("Write 3 to 5 pages.", "Write at least 3 pages. Write at most 5 pages."),
+    ("Submit prior to 17:00 on 2027-03-12.", "Hand it in before Friday 12 March 2027 at 5pm."),
+    ("Submit no later than noon.", "Hand it in by 12pm."),
+    ("Wikipedia is prohibited.", "Don’t use Wikipedia."),
+    ("Attend unless excused.", "Come to class, except when you are excused."),
+  )
+  expect meaning(original) == meaning(plain)
+}
+
+test "these don't" {
+  (original, plain) = each(
+    ("Attend unless excused.", "Attend if excused."),
+    ("Use at least 5 sources.", "Use more than 5 sources."),
+    ("Use at least 5 sources.", "Use 5 sources."),
+    ("Write 5 or more pages.", "Write 5 or more paragraphs."),
+    ("Use at least 3 pages and at most 5 pages.", "Use at most 3 pages and at least 5 pages."),
+    ("Submit before 12 March.", "Submit by 12 March."),
+    ("Read it before the seminar.", "Read it after the seminar."),
+    ("Write 500 words, excluding references.", "Write 500 words, including references."),
+    ("You lose 5% per day.", "You lose 5% per week."),
+    ("Read pages 10-20.", "Read pages 10 and 20."),
+    ("Keep quotes to a minimum.", "Keep quotes."),
+  )
+  expect meaning(original) != meaning(plain)
+}
+
+const pieces: List<Text> = [
+  "1", "2", "12", "30", "2027", "1,500", "2.5", "1/2", "17:30", "25/03/2027", "3rd", "A4", "-", ",",
+  ".", "£", "%", "pm", "noon", "March", "Friday", "hours", "minutes", "pages", "chapter", "graphs",
+  "to", "and", "between", "a", "half", "hundred", "of", "the", "at least", "or more", "before",
+]
+
+test "a figure is never passed over, whatever is around it" (before: [u8], after: [u8]) {
+  (left, right) = (jumble(before), jumble(after))
+  expect meaning("{left} 19 {right}") != meaning("{left} 23 {right}")
+}
+
+fn jumble(picks: [u8]) -> Text { picks.map(pick => pieces[pick % pieces.size]).join(" ") }
+
+test "any text can be read, and each fact is quoted from it" (text: Text, picks: [u8]) {
+  whole = text + jumble(picks).replace(" ", "")
+  for _, written in facts_in(whole) { expect tokens.unwrapped(whole).contains(written) }
+}
