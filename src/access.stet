@@ -2,7 +2,11 @@
 // the caller themselves.
 import error
 import json { Json }
+import server/http
+import server/private_rows { Private, Reader }
 import server/saved_state { Tx }
+import ./assignment { Assignment }
+import ./state { State }
 
 // `rank` is what server/members saves as a member's role.
 pub table Role | rank: Int {
@@ -18,25 +22,55 @@ pub fn Role.of_rank(rank: Int) -> Role {
   Role.all.first_where(role => role.rank == rank) else panic("only a role's rank is ever saved")
 }
 
-// Who is asking.
-pub check Viewer { id: Text, role: Role }
+// Who is asking. The fields are private, so that handlers can't test a role or read a row
+// themselves.
+pub check Viewer { reader: Reader, role: Role }
+
+pub fn viewer_for(caller: http.SignedIn<Text>) -> Viewer {
+  claim result.reader.owner == caller.id and result.role.rank == caller.role
+
+  Viewer { reader: private_rows.read_as(caller.id), role: Role.of_rank(caller.role) }
+}
 
 // Who a change is for, which a handler can't set.
 pub fn writer_for(tx: Tx) -> Viewer {
-  claim result.id == tx.user_id
+  claim result.reader.owner == tx.user_id and result.role.rank == tx.role
 
-  Viewer { id: tx.user_id, role: Role.of_rank(tx.role) }
+  Viewer { reader: private_rows.read_as(tx.user_id), role: Role.of_rank(tx.role) }
 }
 
-pub type Action = set_work
+pub type Action = see_work | set_work | remove_work
 
 table may(role: Role, action: Action) -> Bool {
-  :lecturer | :set_work => true
-  _         | _         => false
+  :lecturer | :see_work or :set_work or :remove_work => true
+  :support  | :see_work                              => true
+  :admin    | :see_work or :remove_work              => true
+  _         | _                                      => false
 }
 
 pub fn Viewer.permit(self, action: Action) {
   if not may(@role, action) {
     fail error.forbidden("your role may not do that", code: "not_allowed")
   }
+}
+
+// A lecturer sees their own assignments. Support staff and admins see everyone's.
+pub fn read_assignment(viewer: Viewer, stored: Private<Assignment>) -> read Assignment? {
+  claim if result is not none {
+    viewer.role is :support | :admin
+      or (viewer.role is :lecturer and stored.owner == viewer.reader.owner)
+  }
+
+  match viewer.role {
+    :student => none
+    :lecturer => stored.read(viewer.reader)
+    :support | :admin => stored.read(private_rows.read_as(stored.owner))
+  }
+}
+
+// Another lecturer's assignment gets 404, as if it didn't exist.
+pub fn assignment(state: State, viewer: Viewer, id: Str, action: Action) -> Assignment {
+  viewer.permit(action)
+  stored = error.found(state.assignments.get(id))
+  read_assignment(viewer, stored) else fail error.not_found()
 }

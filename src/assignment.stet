@@ -12,4 +12,5 @@ pub type Wording = Text where is_writing(it, 30_000), "must have 1 to 30,000 cha
 // What the lecturer set.
 pub data Original { title: Title, text: Wording }
 
-pub data Assignment { original: Original }
+// `revision` counts changes, so that someone can say which version they're acting on.
+pub data Assignment { original: Original, revision: Int = 1 }

@@ -8,11 +8,19 @@ import server/auth
 import server/config
 import server/http
 import server/members
+import server/private_rows
 import server/saved_state
 import ./access { Role }
 import ./routes/accounts
 import ./routes/assignments
 import ./state { database }
+
+// These are the only ways into a private row, and each has a claim about whom it lets in.
+claim never uses private_rows.read_as except [
+  access.viewer_for,
+  access.writer_for,
+  access.read_assignment,
+]
 
 fn add_routes(edit router: http.Router<Text>) {
   accounts.add_routes(edit router)

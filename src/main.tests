@@ -15,6 +15,25 @@ test "only a lecturer sets an assignment" with scenarios {
   })
 }
 
+test "support staff see an assignment, but only its lecturer rewords it" with scenarios {
+  with_server(() => {
+    (lee, mo, sue) = (member("lee", "lecturer"), member("mo", "lecturer"), member("sue", "support"))
+    id = lee.post("/assignments", `{"title":"Essay","text":"Write 500 words."}`).text_at("id")
+    (path, longer) = ("/assignments/{id}", `{"title":"Essay","text":"Write 900 words."}`)
+
+    expect sue.get("/assignments").text_at("items.0.id") == id
+    expect mo.get("/assignments").int_at("items.size") == 0
+    expect member("ann").get(path).status() == 403
+    expect sue.put(path, longer).status() == 403 and sue.delete(path).status() == 403
+    expect mo.put(path, longer).status() == 404
+
+    expect lee.put(path, longer).int_at("revision") == 2
+    expect sue.get(path).text_at("text") == "Write 900 words."
+    expect log_in("admin").delete(path).status() == 204
+    expect lee.get(path).status() == 404
+  })
+}
+
 test "only an admin gives out roles" with scenarios {
   with_server(() => {
     id = anonymous().post("/join", "name=ann&password=ann+password", :form).text_at("id")

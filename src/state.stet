@@ -4,14 +4,27 @@ import server/saved_state { Tx }
 import server/store
 import ./assignment { Assignment }
 
+pub data AssignmentIndexes { lecturer: store.Index<Text> }
+
+pub AssignmentIndexes is store.Indexes<Text, Private<Assignment>> {
+  fn add_keys(edit self, _id: Text, stored: Private<Assignment>) { @lecturer.add(stored.owner) }
+}
+
 pub type State {
   // By id. Each belongs to the lecturer who set it.
-  pub assignments: store.Table<Text, Private<Assignment>> = store.Table(),
+  pub assignments: store.Table<Text, Private<Assignment>, store.InMemory, AssignmentIndexes> =
+    store.Table(),
 }
 
 pub State is store.Tables
 
 pub const database = saved_state.Database<State>.new()
+
+pub fn State.replace_assignment(edit self, id: Str, assignment: Assignment) {
+  require @assignments.has(id)
+
+  _ = @assignments.update(id, stored => { stored = Private(stored.owner, assignment) })
+}
 
 pub State is saved_state.Stored {
   keeps_members = true
@@ -25,5 +38,11 @@ pub State is saved_state.Stored {
     })
 
     tx.guard_rule("an assignment belongs to the lecturer who set it", true_owner)
+
+    tx.guard_rule(
+      "a lecturer has at most 1,000 assignments",
+      assignments.count_by(it => it.lecturer, tx.user_id) <= 1_000,
+      message: "You have too many assignments.",
+    )
   }
 }

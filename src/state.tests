@@ -21,3 +21,12 @@ test "an assignment belongs to the lecturer who set it" {
   expect not is_allowed("bo", state => state.assignments.put("report", Private("lee", essay())))
   expect not is_allowed("bo", state => state.assignments.put("essay", Private("bo", essay())))
 }
+
+fn set_essays(edit state: State, count: Int) {
+  for number in 0..count { state.assignments.put("{number}", Private("bo", essay())) }
+}
+
+test "a lecturer has at most 1,000 assignments" {
+  expect is_allowed("bo", state => set_essays(edit state, 1_000))
+  expect not is_allowed("bo", state => set_essays(edit state, 1_001))
+}

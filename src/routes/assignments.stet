@@ -1,23 +1,91 @@
-// The routes by which a lecturer sets an assignment.
+// The routes by which a lecturer sets an assignment, and staff find it.
+import error
 import json { Json }
 import server/http { Created, Reply, Request, Response, SignedIn }
 import server/private_rows { Private }
 import server/verbs { Verbs }
-import ../access
+import ../access { Action }
 import ../assignment { Assignment, Original, Title, Wording }
 import ../state { database }
+import ./paging { Listing, Wanted }
 
-pub fn add_routes(edit router: http.Router<Text>) { router.write("POST /assignments", create) }
+pub fn add_routes(edit router: http.Router<Text>) {
+  router.read("GET /assignments", list)
+  router.write("POST /assignments", create)
+  router.read("GET /assignments/:id", show)
+  router.write("PUT /assignments/:id", reword)
+  router.write("DELETE /assignments/:id", delete)
+}
 
-data NewAssignment is Json { title: Title, text: Wording }
-data Added is Json { id: Text }
+data AssignmentView is Json { id: Text, revision: Int, title: Text, text: Text }
 
-fn create(caller: SignedIn<Text>, request: Request, new: NewAssignment) -> Response {
+fn view_of(id: Str, assignment: Assignment) -> AssignmentView {
+  Assignment { original, revision, .. } = assignment
+  AssignmentView { id, revision, title: original.title, text: original.text }
+}
+
+// Makes one change to an assignment, if the caller may do `action` to it, and responds with the
+// assignment as it then is.
+pub fn revise(
+  caller: SignedIn<Text>,
+  request: Request,
+  id: Str,
+  action: Action,
+  change: pure fn(edit Assignment) fails error.Error,
+) -> Response {
+  database.write(request, caller, (state, tx) => {
+    var assignment = access.assignment(state, access.writer_for(tx), id, action)
+    change(edit assignment)
+    assignment.revision += 1
+    state.replace_assignment(id, assignment)
+    http.json_of(200, view_of(id, assignment))
+  })
+}
+
+data Summary is Json { id: Text, title: Text }
+
+fn list(caller: SignedIn<Text>, request: Request, wanted: Wanted) -> Listing<Summary> {
+  database.read(request, state => {
+    viewer = access.viewer_for(caller)
+    viewer.permit(:see_work)
+    page = state.assignments.all().page(wanted.from, wanted.limit, (id, stored) => {
+      assignment = try access.read_assignment(viewer, stored)
+      Summary { id, title: assignment.original.title }
+    })
+
+    Listing { items: page.items, next: page.next }
+  })
+}
+
+data Brief is Json { title: Title, text: Wording }
+
+fn create(caller: SignedIn<Text>, request: Request, brief: Brief) -> Response {
   database.write(request, caller, (state, tx) => {
     access.writer_for(tx).permit(:set_work)
     id = tx.new_id()
-    assignment = Assignment { original: Original { title: new.title, text: new.text } }
+    assignment = Assignment { original: Original { title: brief.title, text: brief.text } }
     state.assignments.insert(id, Private(tx.user_id, assignment))
-    Created(Added { id }).respond()
+    Created(view_of(id, assignment)).respond()
+  })
+}
+
+fn show(caller: SignedIn<Text>, request: Request, id: Str) -> AssignmentView {
+  database.read(request, state => {
+    view_of(id, access.assignment(state, access.viewer_for(caller), id, :see_work))
+  })
+}
+
+fn reword(caller: SignedIn<Text>, request: Request, id: Str, brief: Brief) -> Response {
+  revise(caller, request, id, :set_work, assignment => {
+    assignment.original.title = brief.title
+    assignment.original.text = brief.text
+  })
+}
+
+fn delete(caller: SignedIn<Text>, request: Request, id: Str) -> Response {
+  database.write(request, caller, (state, tx) => {
+    _ = access.assignment(state, access.writer_for(tx), id, :remove_work)
+    state.assignments.remove(id)
+    http.empty(204)
   })
 }
