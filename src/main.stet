@@ -13,6 +13,7 @@ import server/saved_state
 import ./access { Role }
 import ./routes/accounts
 import ./routes/assignments
+import ./routes/requirements
 import ./state { database }
 
 // These are the only ways into a private row, and each has a claim about whom it lets in.
@@ -25,6 +26,7 @@ claim never uses private_rows.read_as except [
 fn add_routes(edit router: http.Router<Text>) {
   accounts.add_routes(edit router)
   assignments.add_routes(edit router)
+  requirements.add_routes(edit router)
   router.health("/healthz", () => true)
 }
 

@@ -1,7 +1,7 @@
 import server/access_test { Customer }
 import server/request_search
 import server/scenarios { anonymous, day, wait }
-import ./college { admin_settings, log_in, member, set_role }
+import ./college { admin_settings, essay_requirements, log_in, member, quote, set_essay, set_role }
 
 fn with_server(scene: fn()) { scenarios.run(main, settings: admin_settings, scene) }
 
@@ -34,6 +34,18 @@ test "support staff see an assignment, but only its lecturer rewords it" with sc
   })
 }
 
+test "only its lecturer marks an assignment's requirements" with scenarios {
+  with_server(() => {
+    (lee, sue) = (member("lee", "lecturer"), member("sue", "support"))
+    path = "/assignments/{set_essay(lee)}/requirements"
+    expect sue.post(path, quote("Candidates")).status() == 403
+    expect sue.put("{path}/1", quote("Candidates")).status() == 403
+    expect sue.delete("{path}/1").status() == 403
+    expect lee.post(path, quote("thousand words, or so")).text_at("error") == "not_a_quote"
+    expect lee.delete("{path}/1").int_at("requirements.0.number") == 2
+  })
+}
+
 test "only an admin gives out roles" with scenarios {
   with_server(() => {
     id = anonymous().post("/join", "name=ann&password=ann+password", :form).text_at("id")
@@ -56,6 +68,8 @@ test "an old session needs the password to delete the account" with scenarios {
 // The customers that this server keeps apart are its lecturers.
 fn set_up_customer(name: Str) -> Customer {
   (lecturer, spare) = (member(name, "lecturer"), log_in(name))
+  path = "/assignments/{set_essay(lecturer)}"
+  expect lecturer.put("{path}/requirements/1", quote(essay_requirements[0])).status() == 200
   Customer {
     people: [lecturer],
     staff: [log_in("admin")],

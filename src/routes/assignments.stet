@@ -5,7 +5,7 @@ import server/http { Created, Reply, Request, Response, SignedIn }
 import server/private_rows { Private }
 import server/verbs { Verbs }
 import ../access { Action }
-import ../assignment { Assignment, Original, Title, Wording }
+import ../assignment { Assignment, Original, Requirement, Title, Wording }
 import ../state { database }
 import ./paging { Listing, Wanted }
 
@@ -17,11 +17,23 @@ pub fn add_routes(edit router: http.Router<Text>) {
   router.write("DELETE /assignments/:id", delete)
 }
 
-data AssignmentView is Json { id: Text, revision: Int, title: Text, text: Text }
+data AssignmentView is Json {
+  id: Text,
+  revision: Int,
+  title: Text,
+  text: Text,
+  requirements: List<Requirement>,
+}
 
 fn view_of(id: Str, assignment: Assignment) -> AssignmentView {
   Assignment { original, revision, .. } = assignment
-  AssignmentView { id, revision, title: original.title, text: original.text }
+  AssignmentView {
+    id,
+    revision,
+    title: original.title,
+    text: original.text,
+    requirements: original.requirements,
+  }
 }
 
 // Makes one change to an assignment, if the caller may do `action` to it, and responds with the

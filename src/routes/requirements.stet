@@ -1,0 +1,26 @@
+// The routes by which a lecturer marks requirements in the original.
+import json { Json }
+import server/http { Request, Response, SignedIn }
+import server/verbs { Verbs }
+import ../assignment { Quote }
+import ./assignments { revise }
+
+pub fn add_routes(edit router: http.Router<Text>) {
+  router.write("POST /assignments/:id/requirements", mark)
+  router.write("PUT /assignments/:id/requirements/:number", requote)
+  router.write("DELETE /assignments/:id/requirements/:number", unmark)
+}
+
+data Mark is Json { quote: Quote }
+
+fn mark(caller: SignedIn<Text>, request: Request, id: Str, new: Mark) -> Response {
+  revise(caller, request, id, :set_work, assignment => assignment.mark(new.quote))
+}
+
+fn requote(caller: SignedIn<Text>, request: Request, id: Str, number: Int, new: Mark) -> Response {
+  revise(caller, request, id, :set_work, assignment => assignment.requote(number, new.quote))
+}
+
+fn unmark(caller: SignedIn<Text>, request: Request, id: Str, number: Int) -> Response {
+  revise(caller, request, id, :set_work, assignment => assignment.unmark(number))
+}
