@@ -39,13 +39,15 @@ pub fn writer_for(tx: Tx) -> Viewer {
   Viewer { reader: private_rows.read_as(tx.user_id), role: Role.of_rank(tx.role) }
 }
 
-pub type Action = see_work | set_work | remove_work
+pub type Action = see_work | set_work | remove_work | list_term | write_draft
 
 table may(role: Role, action: Action) -> Bool {
-  :lecturer | :see_work or :set_work or :remove_work => true
-  :support  | :see_work                              => true
-  :admin    | :see_work or :remove_work              => true
-  _         | _                                      => false
+  :lecturer or :support or :admin | :see_work    => true
+  :lecturer                       | :set_work    => true
+  :lecturer or :admin             | :remove_work => true
+  :lecturer or :support           | :list_term   => true
+  :support                        | :write_draft => true
+  _                               | _            => false
 }
 
 pub fn Viewer.permit(self, action: Action) {

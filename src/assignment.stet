@@ -3,6 +3,7 @@ import error
 import json { Json }
 import unicode
 import ./text/quotes { Quotable }
+import ./text/terms
 
 // Whether `text` has something to read, in at most `max_chars` characters. Without that test, a
 // dash or an invisible character could stand in for a passage or an explanation.
@@ -19,7 +20,18 @@ pub type Wording = Text
 
 pub type Quote = Text where is_writing(it, 1_000), "must have words, in at most 1,000 characters"
 
+pub type Short = Text where is_writing(it, 500), "must have words, in at most 500 characters"
+
+pub type TermName = Text
+  where is_writing(it, 60) and terms.words_in(it).size <= 6,
+    "must have 1 to 6 words, in at most 60 characters"
+
+pub type Forms = List<TermName> where it.size <= 5
+pub type Links = List<Int> where it.size <= 5
+pub type Passages = List<Passage> where it.size <= 200
+
 const max_requirements = 100
+const max_terms = 100
 
 pub data Requirement is Json { number: Int, quote: Quote }
 
@@ -27,8 +39,20 @@ pub data Requirement is Json { number: Int, quote: Quote }
 // has gone, so that only the lecturer can drop it.
 pub data Original { title: Title, text: Wording, requirements: List<Requirement> = [] }
 
+// `covers` has the numbers of the requirements that this replaces. A heading may have none.
+pub data Passage is Json { text: Short, covers: Links = [] }
+
+// Without a title of its own, an edition has the original's.
+pub data Draft is Json { title: Title? = none, passages: Passages = [] }
+
+// A difficult term, which may be listed before anyone has explained it. `forms` has other ways to
+// write it, such as "plagiarise" for "plagiarism".
+pub data Term is Json { name: TermName, explanation: Short? = none, forms: Forms = [] }
+
 pub data Assignment {
   original: Original,
+  draft: Draft = Draft {},
+  terms: List<Term> = [],
   revision: Int = 1,     // counts changes, so that someone can say which version they're acting on
   last_number: Int = 0,  // that a requirement was given
 }
@@ -54,6 +78,43 @@ pub fn Assignment.requote(edit self, number: Int, quote: Quote) {
 
 pub fn Assignment.unmark(edit self, number: Int) {
   _ = @original.requirements.remove(error.found(@original.position_of(number)))
+  for edit passage in @draft.passages { passage.covers.retain(link => link != number) }
+}
+
+pub fn Assignment.check_revision(self, seen: Int) {
+  if seen != @revision {
+    fail error.conflict("it has changed, and is now at revision {@revision}", code: "stale")
+  }
+}
+
+pub fn Assignment.rewrite(edit self, take draft: Draft) {
+  for number in draft.passages.flat_map(passage => passage.covers) {
+    if @original.position_of(number) is none {
+      fail error.conflict("there is no requirement {number}", code: "no_such_requirement")
+    }
+  }
+
+  @draft = draft
+}
+
+// Adds a term, or replaces the one that has its name.
+pub fn Assignment.list_term(edit self, take term: Term) {
+  if @position_of_term(term.name) is some(at) {
+    @terms[at] = term
+  } else if @terms.size < max_terms {
+    @terms.push(term)
+  } else {
+    fail error.conflict("an assignment has at most {max_terms} terms", code: "too_many")
+  }
+}
+
+pub fn Assignment.unlist_term(edit self, name: Str) {
+  _ = @terms.remove(error.found(@position_of_term(name)))
+}
+
+fn Assignment.position_of_term(self, name: Str) -> Int? {
+  key = terms.key(name)
+  @terms.find_where(term => terms.key(term.name) == key)
 }
 
 fn Original.position_of(self, number: Int) -> Int? {

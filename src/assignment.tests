@@ -27,3 +27,29 @@ test "an assignment has at most 100 requirements" {
   for _ in 0..100 { assignment.mark("Write") }
   expect assignment.mark("Write") fails error.Error { status: 409, .. }
 }
+
+test "a passage only links to requirements that are marked" {
+  var assignment = essay()
+  draft = Draft { passages: [Passage { text: "Write 1500 words.", covers: [1] }] }
+  expect assignment.rewrite(draft) fails error.Error { status: 409, .. }
+  assignment.mark("Write 1,500 words.")
+  assignment.rewrite(draft)
+  assignment.unmark(1)
+  expect assignment.draft.passages == [Passage { text: "Write 1500 words.", covers: [] }]
+}
+
+test "a term is listed once, however it's typed" {
+  var assignment = essay()
+  assignment.list_term(Term { name: "Peer-Review" })
+  assignment.list_term(Term { name: "peer review", explanation: "A check by experts." })
+  expect assignment.terms == [Term { name: "peer review", explanation: "A check by experts." }]
+  assignment.unlist_term("PEER REVIEW")
+  expect assignment.terms.is_empty()
+}
+
+test "an assignment has at most 100 terms, which can still be explained" {
+  var assignment = essay()
+  for number in 0..100 { assignment.list_term(Term { name: "term {number}" }) }
+  expect assignment.list_term(Term { name: "cite" }) fails error.Error { status: 409, .. }
+  assignment.list_term(Term { name: "term 0", explanation: "The first." })
+}

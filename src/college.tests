@@ -2,6 +2,7 @@
 // disk and clock.
 import json
 import server/scenarios { TestClient, anonymous, as_user }
+import ./assignment { Passage }
 
 pub const admin_settings: List<Text> = ["ADMIN_NAME=admin", "ADMIN_PASSWORD=admin password"]
 
@@ -43,4 +44,32 @@ pub fn set_essay(lecturer: TestClient) -> Text {
   }
 
   id
+}
+
+pub const plain_length = "Write an appraisal. You must use no more than 2,000 words."
+
+pub const plain_deadline =
+  "Hand it in by 5pm on Friday 12 March 2027, unless you have an extension."
+
+pub fn revision(staff: TestClient, id: Str) -> Int {
+  staff.get("/assignments/{id}").int_at("revision")
+}
+
+// A draft of the essay, with `deadline` as its passage for the second requirement.
+pub fn draft(seen_revision: Int, deadline: Str = plain_deadline) -> Text {
+  passages: List<Passage> = [
+    Passage { text: plain_length, covers: [1] },
+    Passage { text: deadline, covers: [2] },
+  ]
+  json.object().put("revision", seen_revision).put("passages", passages).finish()
+}
+
+pub fn write_draft(support: TestClient, id: Str, deadline: Str = plain_deadline) {
+  expect support.put("/assignments/{id}/draft", draft(revision(support, id), deadline)).status()
+    == 200
+}
+
+pub fn explain(staff: TestClient, id: Str, term: Str, explanation: Str) {
+  body = json.object().put("explanation", explanation).finish()
+  expect staff.put("/assignments/{id}/terms/{term}", body).status() == 200
 }

@@ -13,6 +13,7 @@ import server/saved_state
 import ./access { Role }
 import ./routes/accounts
 import ./routes/assignments
+import ./routes/drafts
 import ./routes/requirements
 import ./state { database }
 
@@ -27,6 +28,7 @@ fn add_routes(edit router: http.Router<Text>) {
   accounts.add_routes(edit router)
   assignments.add_routes(edit router)
   requirements.add_routes(edit router)
+  drafts.add_routes(edit router)
   router.health("/healthz", () => true)
 }
 

@@ -1,7 +1,11 @@
+import tasks
 import server/access_test { Customer }
 import server/request_search
 import server/scenarios { anonymous, day, wait }
-import ./college { admin_settings, essay_requirements, log_in, member, quote, set_essay, set_role }
+import ./college {
+  admin_settings, draft, essay_requirements, explain, log_in, member, quote, revision, set_essay,
+  set_role, write_draft,
+}
 
 fn with_server(scene: fn()) { scenarios.run(main, settings: admin_settings, scene) }
 
@@ -46,6 +50,34 @@ test "only its lecturer marks an assignment's requirements" with scenarios {
   })
 }
 
+test "when two writers save over the same revision, one is told" with scenarios {
+  with_server(() => {
+    (lee, writers) =
+      (member("lee", "lecturer"), [member("sue", "support"), member("sam", "support")])
+    id = set_essay(lee)
+    seen = revision(lee, id)
+    statuses = simulate(only: [], () => tasks.map_index(2, i => {
+      writers[i].put("/assignments/{id}/draft", draft(seen, "By writer {i}.")).status()
+    }))
+
+    expect statuses.sorted() == [200, 409]
+    winner = if statuses[0] == 200 { 0 } else { 1 }
+    expect lee.get("/assignments/{id}").text_at("draft.passages.1.text") == "By writer {winner}."
+  })
+}
+
+test "support staff explain a term, but only the lecturer unlists it" with scenarios {
+  with_server(() => {
+    (lee, sue) = (member("lee", "lecturer"), member("sue", "support"))
+    path = "/assignments/{set_essay(lee)}/terms/I%2FO"
+    expect lee.put(path, `{}`).text_at("terms.0.name") == "I/O"
+    expect sue.put(path, `{"explanation":" \u200b- "}`).status() == 400
+    expect sue.put(path, `{"explanation":"In and out."}`).int_at("terms.size") == 1
+    expect sue.delete(path).status() == 403
+    expect lee.delete(path).int_at("terms.size") == 0
+  })
+}
+
 test "only an admin gives out roles" with scenarios {
   with_server(() => {
     id = anonymous().post("/join", "name=ann&password=ann+password", :form).text_at("id")
@@ -68,12 +100,15 @@ test "an old session needs the password to delete the account" with scenarios {
 // The customers that this server keeps apart are its lecturers.
 fn set_up_customer(name: Str) -> Customer {
   (lecturer, spare) = (member(name, "lecturer"), log_in(name))
-  path = "/assignments/{set_essay(lecturer)}"
-  expect lecturer.put("{path}/requirements/1", quote(essay_requirements[0])).status() == 200
+  (id, support) = (set_essay(lecturer), member("{name}-support", "support"))
+  expect lecturer.put("/assignments/{id}/requirements/1", quote(essay_requirements[0])).status()
+    == 200
+  explain(lecturer, id, "extension", "More time, from {name}.")
+  write_draft(support, id)
   Customer {
     people: [lecturer],
-    staff: [log_in("admin")],
-    staff_only: ["/members/*"],
+    staff: [log_in("admin"), support],
+    staff_only: ["/members/*", "/assignments/:id/draft"],
     leavers: [(spare, spare.new_request("POST", "/logout", ""))],
   }
 }

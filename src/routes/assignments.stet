@@ -5,7 +5,7 @@ import server/http { Created, Reply, Request, Response, SignedIn }
 import server/private_rows { Private }
 import server/verbs { Verbs }
 import ../access { Action }
-import ../assignment { Assignment, Original, Requirement, Title, Wording }
+import ../assignment { Assignment, Draft, Original, Requirement, Term, Title, Wording }
 import ../state { database }
 import ./paging { Listing, Wanted }
 
@@ -23,17 +23,14 @@ data AssignmentView is Json {
   title: Text,
   text: Text,
   requirements: List<Requirement>,
+  terms: List<Term>,
+  draft: Draft,
 }
 
 fn view_of(id: Str, assignment: Assignment) -> AssignmentView {
-  Assignment { original, revision, .. } = assignment
-  AssignmentView {
-    id,
-    revision,
-    title: original.title,
-    text: original.text,
-    requirements: original.requirements,
-  }
+  Assignment { original: Original { title, text, requirements }, terms, draft, revision, .. } =
+    assignment
+  AssignmentView { id, revision, title, text, requirements, terms, draft }
 }
 
 // Makes one change to an assignment, if the caller may do `action` to it, and responds with the

@@ -2,8 +2,6 @@
 import ./tokens { Tokens }
 import ./units
 
-pub const most_words = 6
-
 // One spelling for a phrase, whatever its case, spacing and hyphens.
 pub fn key(phrase: Str) -> Text { words_in(phrase).join(" ") }
 
