@@ -1,0 +1,56 @@
+const glossary: List<Term> = [
+  Term { name: "Bibliography", explanation: "A list of all that you cite." },
+  Term { name: "cite", explanation: "To cite is to name a source.", forms: ["citation"] },
+  Term { name: "source", explanation: "A book or a site." },
+  Term { name: "viva", explanation: "A spoken exam." },
+  Term { name: "rubric" },
+]
+
+fn laid_out(texts: [Text], listed: [Term]) -> List<Block> {
+  lay_out("Essay", texts.map(text => Passage { text }), listed)
+}
+
+test "a term is explained once, just before it's needed, and after those that its explanation uses" {
+  blocks = laid_out(["Pick a topic.", "Add a bibliography.", "Check each citation."], glossary)
+  expect blocks.map(block => block.wording()) == [
+    "Essay",
+    "Pick a topic.",
+    "source: A book or a site.",
+    "cite: To cite is to name a source.",
+    "Bibliography: A list of all that you cite.",
+    "Add a bibliography.",
+    "Check each citation.",
+  ]
+  expect used_too_soon(blocks, finder_for(glossary)).is_empty()
+  expect used_too_soon(blocks.reversed(), finder_for(glossary)).keys()
+    == ["cite", "bibliography", "source"]
+}
+
+test "a term comes too soon if it has no explanation, or is in the title" {
+  blocks = lay_out("Viva", [Passage { text: "Read the viva's rubric." }], glossary)
+  expect used_too_soon(blocks, finder_for(glossary)).keys() == ["viva", "rubric"]
+}
+
+type Word = alpha | beta | gamma | delta
+
+fn sentence(words: [Word]) -> Text { "See {words.map(word => word.name).join(", ")}." }
+
+test "an order is found whenever there is one" (entries: [(Word, List<Word>)], used: [Word]) {
+  needs = Map.of(entries, ((word, others)) => (word, others.filter(other => other != word)))
+
+  // A word can be learned once all those in its explanation have been.
+  var learned = Set<Word>()
+  for _ in Word.all {
+    for word, others in needs {
+      if others.all(other => learned.has(other)) { learned.add(word) }
+    }
+  }
+
+  listed = Word.all.map(word => Term {
+    name: word.name,
+    explanation: needs.get(word).map(others => sentence(Set.of(others).keys())),
+  })
+
+  blocks = laid_out(used.map(word => sentence([word])), listed)
+  expect used_too_soon(blocks, finder_for(listed)).is_empty() == used.all(word => learned.has(word))
+}
