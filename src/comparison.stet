@@ -1,0 +1,163 @@
+// Compares the marked requirements with the passages that replace them.
+import ./assignment { Passage, Requirement }
+import ./findings { Finding, Problem, Warning }
+import ./text/facts { Fact, Facts, facts_in }
+
+// Plain English says "Write" for "You must write", so some words may go.
+pub fn must_stay(fact: Fact) -> Bool {
+  fact is not :word(:obligation | :advice | :choice | :each | :deadline)
+}
+
+// It also says "If you're late" for "Late submissions".
+pub fn needs_source(fact: Fact) -> Bool { must_stay(fact) and fact is not :word(:condition) }
+
+pub spec fn covers_all(requirements: [Requirement], passages: [Passage]) -> Bool {
+  every requirement in requirements {
+    any passage in passages { passage.covers.has(requirement.number) }
+  }
+}
+
+pub spec fn loses_nothing(requirements: [Requirement], passages: [Passage]) -> Bool {
+  every requirement in requirements {
+    every fact, _ in facts_in(requirement.quote) {
+      if must_stay(fact) {
+        any passage in passages {
+          passage.covers.has(requirement.number) and facts_in(passage.text).has(fact)
+        }
+      }
+    }
+  }
+}
+
+pub spec fn makes_nothing_up(requirements: [Requirement], passages: [Passage]) -> Bool {
+  every passage in passages {
+    every fact, _ in facts_in(passage.text) {
+      if needs_source(fact) {
+        any requirement in requirements {
+          passage.covers.has(requirement.number) and facts_in(requirement.quote).has(fact)
+        }
+      }
+    }
+  }
+}
+
+// A requirement and a passage, once their texts have been read.
+data Asked { number: Int, facts: Facts }
+data Said { covers: List<Int>, facts: Facts }
+
+fn Asked.new(requirement: Requirement) -> Asked {
+  Asked { number: requirement.number, facts: facts_in(requirement.quote) }
+}
+
+fn Said.new(passage: Passage) -> Said {
+  Said { covers: passage.covers, facts: facts_in(passage.text) }
+}
+
+fn Asked.is_kept(self, fact: Fact, all_said: [Said]) -> Bool {
+  all_said.any(said => said.covers.has(@number) and said.facts.has(fact))
+}
+
+fn Said.has_source(self, fact: Fact, all_asked: [Asked]) -> Bool {
+  all_asked.any(asked => @covers.has(asked.number) and asked.facts.has(fact))
+}
+
+pub fn problems(requirements: [Requirement], passages: [Passage]) -> List<Finding<Problem>> {
+  claim result.is_empty()
+    == (covers_all(requirements, passages)
+      and loses_nothing(requirements, passages)
+      and makes_nothing_up(requirements, passages))
+
+  uncovered(requirements, passages) + lost(requirements, passages) + made_up(requirements, passages)
+}
+
+fn uncovered(requirements: [Requirement], passages: [Passage]) -> List<Finding<Problem>> {
+  claim result.is_empty() == covers_all(requirements, passages)
+
+  requirements
+    .filter(it => not passages.any(passage => passage.covers.has(it.number)))
+    .map(it => Finding {
+      kind: Problem.not_covered,
+      place: :requirement(it.number),
+      words: it.quote,
+    })
+}
+
+fn lost(requirements: [Requirement], passages: [Passage]) -> List<Finding<Problem>> {
+  claim result.is_empty() == loses_nothing(requirements, passages)
+
+  all_said = passages.map(passage => Said(passage))
+  var found = List<Finding<Problem>>()
+  for requirement in requirements {
+    asked = Asked(requirement)
+    for fact, words in asked.facts {
+      if must_stay(fact) and not asked.is_kept(fact, all_said) {
+        found.push(Finding { kind: :lost, place: :requirement(asked.number), words })
+      }
+    }
+  }
+
+  found
+}
+
+fn made_up(requirements: [Requirement], passages: [Passage]) -> List<Finding<Problem>> {
+  claim result.is_empty() == makes_nothing_up(requirements, passages)
+
+  all_asked = requirements.map(requirement => Asked(requirement))
+  var found = List<Finding<Problem>>()
+  for at, passage in passages {
+    said = Said(passage)
+    for fact, words in said.facts {
+      if needs_source(fact) and not said.has_source(fact, all_asked) {
+        found.push(Finding { kind: :made_up, place: :passage(at + 1), words })
+      }
+    }
+  }
+
+  found
+}
+
+// The differences that are often harmless.
+pub fn warnings(requirements: [Requirement], passages: [Passage]) -> List<Finding<Warning>> {
+  (all_asked, all_said) = (requirements.map(it => Asked(it)), passages.map(it => Said(it)))
+  var found = List<Finding<Warning>>()
+  for asked in all_asked {
+    for fact, words in asked.facts {
+      if not must_stay(fact) and not asked.is_kept(fact, all_said) {
+        found.push(Finding { kind: :word_dropped, place: :requirement(asked.number), words })
+      }
+    }
+
+    if asked.reordered_values(all_said) is some(words) {
+      found.push(Finding { kind: :reordered, place: :requirement(asked.number), words })
+    }
+  }
+
+  for at, said in all_said {
+    for fact, words in said.facts {
+      if not needs_source(fact) and not said.has_source(fact, all_asked) {
+        found.push(Finding { kind: :word_added, place: :passage(at + 1), words })
+      }
+    }
+  }
+
+  found
+}
+
+// The service can't tell which of two dates is the draft's and which the essay's, but it can see
+// that they've changed places. This returns the first two values that have.
+fn Asked.reordered_values(self, all_said: [Said]) -> Text? {
+  order =
+    Set.of(all_said.filter(said => said.covers.has(@number)).flat_map(said => said.facts.keys()))
+  var last: (Int, Text)? = none
+  for fact, words in @facts {
+    if fact is :word(_) { continue }
+    position = order.position(fact) else continue
+    if last is some((last_position, last_words)) and position < last_position {
+      return "{last_words}; {words}"
+    }
+
+    last = (position, words)
+  }
+
+  none
+}

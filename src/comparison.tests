@@ -1,0 +1,62 @@
+fn marked(quotes: [Text]) -> List<Requirement> {
+  List.filled_by(quotes.size, at => Requirement { number: at + 1, quote: quotes[at] })
+}
+
+// What's found when `texts` replace one requirement.
+fn compare(quote: Text, texts: [Text]) -> List<Text> {
+  (requirements, passages) = (marked([quote]), texts.map(text => Passage { text, covers: [1] }))
+  problems(requirements, passages).map(it => "{it.kind.name}: {it.words}")
+    + warnings(requirements, passages).map(it => "{it.kind.name}? {it.words}")
+}
+
+expect compare("Submit two thousand words on the first of May.", [
+  "Write 2,000 words.", "Hand in on May 1.",
+]) == []
+
+expect compare("Discuss Hamlet.", []) == ["not_covered: Discuss Hamlet."]
+
+expect compare("Write 2000 words.", ["Write 200 words."])
+  == ["lost: 2000 words", "made_up: 200 words"]
+
+expect compare("Submit on 3 May.", ["Submit on 3 May.", "4 May is fine."]) == ["made_up: 4 May"]
+expect compare("Attend unless ill.", ["Come if ill."]) == ["lost: unless", "word_added? if"]
+expect compare("Use Wikipedia.", ["Don't use Wikipedia."]) == ["made_up: Don't"]
+expect compare("You must attend.", ["You may come."]) == ["made_up: may", "word_dropped? must"]
+expect compare("Late work loses 5%.", ["If you are late, you lose 5%."]) == ["word_added? If"]
+
+expect compare("Plan: 3 May. Essay: 9 May.", ["Plan: 9 May. Essay: 3 May."])
+  == ["reordered? 3 May; 9 May"]
+
+test "a value only counts in a passage that's linked to its requirement" {
+  requirements = marked(["Plan: 3 May.", "Essay: 9 May."])
+  passages = [
+    Passage { text: "Plan: 9 May.", covers: [1] },
+    Passage { text: "Essay: 3 May.", covers: [2] },
+  ]
+  expect problems(requirements, passages).map(it => it.place)
+    == [:requirement(1), :requirement(2), :passage(1), :passage(2)]
+  expect problems([], [Passage { text: "Plan: 3 May." }]).size == 1
+}
+
+// Each pair is one value, as a lecturer and as support staff might write it.
+const spellings: List<(Text, Text)> = [
+  ("the third of May", "May 3"),
+  ("the ninth of May", "9 May"),
+  ("an hour and a half", "90 minutes"),
+  ("ninety pages", "90 pages"),
+  ("a minimum of ninety pages", "90 pages or more"),
+]
+
+type Pick = Int where 0 <= it < 5
+type Picks = List<Pick> where it.size <= 6
+
+test "a passage passes just when it has the requirement's values" (
+  asked: Picks,
+  extra: Picks,
+  dropped: Picks,
+) {
+  said = (extra + asked).filter(pick => not dropped.has(pick))
+  requirements = marked(["Note: {asked.map(pick => spellings[pick].0).join("; ")}"])
+  passage = Passage { text: "Note: {said.map(pick => spellings[pick].1).join(". ")}", covers: [1] }
+  expect problems(requirements, [passage]).is_empty() == (Set.of(asked) == Set.of(said))
+}

@@ -1,0 +1,29 @@
+// What a review can find. A problem holds the edition back, and a warning is for people to judge.
+import json { Json }
+
+pub table Problem | message: Str {
+  nothing_marked  | "The lecturer hasn't marked any requirements."
+  outdated_quote  | "The original no longer says this. The lecturer has to mark it again."
+  not_covered     | "No passage covers this requirement."
+  lost            | "The requirement says this, and its passages don't."
+  made_up         | "This isn't in the part of the original that it stands for."
+  term_in_title   | "Nothing can be explained before the title. Give the draft a plainer one."
+  no_explanation  | "This term is used, and has no explanation."
+  circular        | "This term's explanation needs another, which needs this one."
+}
+
+pub table Warning | message: Str {
+  word_dropped    | "The requirement has this word, and its passages have nothing like it."
+  word_added      | "This isn't in the part of the original that it stands for."
+  reordered       | "These values are in another order. Check that they haven't been swapped."
+  unmarked        | "The original says this, and no marked requirement does."
+  hard_sentence   | "This sentence is hard to read."
+}
+
+// Passages count from 1, in the draft's order.
+pub type Place = original | title | requirement(Int) | passage(Int) | term(Text)
+
+// `words` are the ones at issue, as they were written.
+pub data Finding<Kind> { kind: Kind, place: Place, words: Text = "" }
+
+pub Place is Json
