@@ -15,6 +15,7 @@ import ./routes/accounts
 import ./routes/assignments
 import ./routes/drafts
 import ./routes/requirements
+import ./routes/reviews
 import ./state { database }
 
 // These are the only ways into a private row, and each has a claim about whom it lets in.
@@ -29,6 +30,7 @@ fn add_routes(edit router: http.Router<Text>) {
   assignments.add_routes(edit router)
   requirements.add_routes(edit router)
   drafts.add_routes(edit router)
+  reviews.add_routes(edit router)
   router.health("/healthz", () => true)
 }
 

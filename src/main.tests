@@ -78,6 +78,28 @@ test "support staff explain a term, but only the lecturer unlists it" with scena
   })
 }
 
+test "a review says what's wrong with a draft, until it's mended" with scenarios {
+  with_server(() => {
+    (lee, sue) = (member("lee", "lecturer"), member("sue", "support"))
+    id = set_essay(lee)
+    explain(sue, id, "extension", "More time.")
+    write_draft(sue, id, "Hand it in by 5pm on 21 March 2027.")
+
+    wrong = sue.get("/assignments/{id}/review")
+    expect wrong.json_at("is_ready") == "false" and wrong.int_at("problems.size") == 3
+    expect [0, 1, 2].map(i => wrong.text_at("problems.{i}.words"))
+      == ["twelfth of March 2027", "unless", "21 March 2027"]
+    expect wrong.json_at("problems.0.place") == `{"requirement":2}`
+
+    write_draft(sue, id)
+    mended = lee.get("/assignments/{id}/review")
+    expect mended.json_at("is_ready") == "true"
+    expect mended.int_at("difficulty.draft_grade") < mended.int_at("difficulty.original_grade")
+    expect mended.json_at("preview.2")
+      == `{"kind":"explanation","term":"extension","text":"More time."}`
+  })
+}
+
 test "only an admin gives out roles" with scenarios {
   with_server(() => {
     id = anonymous().post("/join", "name=ann&password=ann+password", :form).text_at("id")

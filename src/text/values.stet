@@ -25,6 +25,15 @@ pub fn read(tokens: Tokens, at: Int) -> Found<Value>? {
   verbatim(tokens, at)
 }
 
+// Whether this is a date, a time, or a quantity in a unit that the service knows.
+pub fn Value.is_measure(self) -> Bool {
+  match self {
+    :when(_) => true
+    :quantity(quantity) => units.Unit.all.any(unit => unit.base == quantity.unit)
+    :numbered(_, _) | :verbatim(_) => false
+  }
+}
+
 // Whether these can be the ends of a range. In "pages 10 to 20", the second is a bare number.
 pub table can_span(low: Value, high: Value) -> Bool {
   :when(_)        | :when(_)                             => true

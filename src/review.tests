@@ -1,0 +1,63 @@
+import ./assignment { Draft, Passage }
+
+// An assignment that's ready to be published.
+fn report() -> Assignment {
+  var assignment = Assignment {
+    original: Original { title: "Report 1", text: "Include a 150-word abstract." },
+  }
+
+  assignment.mark("Include a 150-word abstract.")
+  assignment.list_term(Term { name: "abstract", explanation: "A short summary." })
+  assignment.rewrite(Draft {
+    passages: [Passage { text: "Add an abstract of 150 words.", covers: [1] }],
+  })
+
+  assignment
+}
+
+fn found_after(change: fn(edit Assignment)) -> List<Text> {
+  var assignment = report()
+  change(edit assignment)
+  review = Review(assignment)
+  review.problems.map(it => "{it.kind.name}: {it.words}")
+    + warnings(assignment, review.blocks).map(it => "{it.kind.name}? {it.words}")
+}
+
+expect found_after(_ => {}) == []
+
+test "the marks have to fit the original" {
+  expect found_after(it => it.unmark(1))
+    == ["nothing_marked: ", "made_up: 150 words", "unmarked? 150-word"]
+  expect found_after(it => it.original.text = "Include a 250-word abstract.")
+    == ["outdated_quote: Include a 150-word abstract.", "unmarked? 250-word"]
+  expect found_after(it => it.original.text = "{it.original.text} It must be in on 3 May.")
+    == ["unmarked? must", "unmarked? 3 May"]
+}
+
+test "a title can't change a value, or use a difficult term" {
+  expect found_after(it => it.draft.title = "Your report") == []
+  expect found_after(it => it.draft.title = "Report 2") == ["made_up: 2"]
+  expect found_after(it => it.original.title = "Abstracts") == ["term_in_title: abstract"]
+}
+
+test "an explanation can't bring in a date or a length" {
+  expect found_after(it => it.terms[0].explanation = "The main points, in 150 words.") == []
+  expect found_after(it => it.terms[0].explanation = "The main points, in 200 words.")
+    == ["made_up: 200 words"]
+  expect found_after(it => it.terms[0].explanation = "What you send on Monday.")
+    == ["made_up: Monday"]
+  expect found_after(it => it.terms[0].explanation = "It has two jobs.") == ["word_added? two"]
+}
+
+test "only a term that's used needs an explanation, even if it's used in another" {
+  expect found_after(it => it.list_term(Term { name: "viva" })) == []
+  expect found_after(it => it.list_term(Term { name: "summary" })) == ["no_explanation: summary"]
+  expect found_after(it => it.list_term(Term { name: "summary", explanation: "An abstract." }))
+    == ["circular: abstract"]
+}
+
+test "a hard sentence is a warning" {
+  hard = "Incorporate a comprehensive introductory abstract comprising 150 words."
+  expect found_after(it => it.draft.passages[0].text = hard) == ["hard_sentence? {hard}"]
+  expect found_after(it => it.terms[0].explanation = hard) == ["hard_sentence? {hard}"]
+}
