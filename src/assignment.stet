@@ -26,12 +26,13 @@ pub type TermName = Text
   where is_writing(it, 60) and terms.words_in(it).size <= 6,
     "must have 1 to 6 words, in at most 60 characters"
 
-pub type Forms = List<TermName> where it.size <= 5
+pub type Forms = List<TermName> where it.size <= max_forms
 pub type Links = List<Int> where it.size <= 5
 pub type Passages = List<Passage> where it.size <= 200
 
 const max_requirements = 100
 const max_terms = 100
+const max_forms = 5
 
 pub data Requirement is Json { number: Int, quote: Quote }
 
@@ -97,10 +98,18 @@ pub fn Assignment.rewrite(edit self, take draft: Draft) {
   @draft = draft
 }
 
-// Adds a term, or replaces the one that has its name.
+// Adds a term, or adds to the one that has its name. So explaining a term can't drop the forms that
+// the lecturer listed.
 pub fn Assignment.list_term(edit self, take term: Term) {
   if @position_of_term(term.name) is some(at) {
-    @terms[at] = term
+    listed = @terms[at]
+    forms = Forms.of(Set.of(listed.forms + term.forms).keys())
+      else fail error.conflict("a term has at most {max_forms} forms", code: "too_many")
+    @terms[at] = Term {
+      name: term.name,
+      explanation: term.explanation else listed.explanation,
+      forms,
+    }
   } else if @terms.size < max_terms {
     @terms.push(term)
   } else {

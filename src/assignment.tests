@@ -53,3 +53,16 @@ test "an assignment has at most 100 terms, which can still be explained" {
   expect assignment.list_term(Term { name: "cite" }) fails error.Error { status: 409, .. }
   assignment.list_term(Term { name: "term 0", explanation: "The first." })
 }
+
+test "listing a term again loses nothing" {
+  var assignment = essay()
+  assignment.list_term(Term { name: "cite", forms: ["citation"] })
+  assignment.list_term(Term { name: "cite", explanation: "Name a source." })
+  assignment.list_term(Term { name: "cite", forms: ["citation", "citable"] })
+  expect assignment.terms
+    == [Term { name: "cite", explanation: "Name a source.", forms: ["citation", "citable"] }]
+  expect assignment.list_term(Term {
+    name: "cite",
+    forms: ["a", "b", "c", "d"],
+  }) fails error.Error { status: 409, .. }
+}
