@@ -1,7 +1,7 @@
 // The people and steps that the scenes share. A scene runs the real server on a simulated network,
 // disk and clock.
 import json
-import server/scenarios { TestClient, anonymous, as_user }
+import server/scenarios { Reply, TestClient, anonymous, as_user }
 import ./assignment { Passage }
 
 pub const admin_settings: List<Text> = ["ADMIN_NAME=admin", "ADMIN_PASSWORD=admin password"]
@@ -72,4 +72,27 @@ pub fn write_draft(support: TestClient, id: Str, deadline: Str = plain_deadline)
 pub fn explain(staff: TestClient, id: Str, term: Str, explanation: Str) {
   body = json.object().put("explanation", explanation).finish()
   expect staff.put("/assignments/{id}/terms/{term}", body).status() == 200
+}
+
+pub fn approve(lecturer: TestClient, id: Str, seen_revision: Int) -> Reply {
+  lecturer.put("/assignments/{id}/approval", json.object().put("revision", seen_revision).finish())
+}
+
+// Takes an essay as far as a draft that's ready, and returns its id.
+pub fn prepare_essay(lecturer: TestClient, support: TestClient) -> Text {
+  id = set_essay(lecturer)
+  explain(support, id, "appraisal", "Writing that says how good a thing is.")
+  explain(support, id, "extension", "More time.")
+  write_draft(support, id)
+  id
+}
+
+pub fn publish_essay(lecturer: TestClient, support: TestClient) -> Text {
+  id = prepare_essay(lecturer, support)
+  expect approve(lecturer, id, revision(lecturer, id)).status() == 204
+  id
+}
+
+pub fn is_published(staff: TestClient, id: Str) -> Bool {
+  staff.get("/assignments/{id}").contains("published_revision")
 }

@@ -18,11 +18,13 @@ import ./routes/requirements
 import ./routes/reviews
 import ./state { database }
 
-// These are the only ways into a private row, and each has a claim about whom it lets in.
+// These are the only ways into a private row. Those in access.stet have claims about whom they let
+// in, and the last only returns a Bool.
 claim never uses private_rows.read_as except [
   access.viewer_for,
   access.writer_for,
   access.read_assignment,
+  state.State.has_no_stale_edition,
 ]
 
 fn add_routes(edit router: http.Router<Text>) {

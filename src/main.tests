@@ -3,8 +3,8 @@ import server/access_test { Customer }
 import server/request_search
 import server/scenarios { anonymous, day, wait }
 import ./college {
-  admin_settings, draft, essay_requirements, explain, log_in, member, quote, revision, set_essay,
-  set_role, write_draft,
+  admin_settings, approve, brief, is_published, prepare_essay, publish_essay, draft,
+  essay_requirements, explain, log_in, member, quote, revision, set_essay, set_role, write_draft,
 }
 
 fn with_server(scene: fn()) { scenarios.run(main, settings: admin_settings, scene) }
@@ -100,6 +100,54 @@ test "a review says what's wrong with a draft, until it's mended" with scenarios
   })
 }
 
+test "only its lecturer approves a draft, and only one that's ready" with scenarios {
+  with_server(() => {
+    (lee, sue) = (member("lee", "lecturer"), member("sue", "support"))
+    id = prepare_essay(lee, sue)
+    seen = revision(lee, id)
+    for other in [sue, log_in("admin"), member("ann")] {
+      expect approve(other, id, seen).status() == 403
+    }
+
+    expect approve(member("mo", "lecturer"), id, seen).status() == 404
+
+    expect lee.put("/assignments/{id}/terms/hand", `{}`).status() == 200
+    expect approve(lee, id, seen).text_at("error") == "stale"
+    expect approve(lee, id, seen + 1).text_at("error") == "held_back"
+    expect not is_published(lee, id)
+
+    explain(sue, id, "hand", "To give.")
+    expect approve(lee, id, seen + 2).status() == 204
+    expect lee.get("/assignments/{id}").int_at("published_revision") == seen + 2
+  })
+}
+
+type Upset = reword | mark | requote | unmark | list_used_term | withdraw
+
+test "an edition is withdrawn when it no longer stands for its assignment" with scenarios {
+  upset = each(Upset.all)
+  with_server(() => {
+    (lee, sue) = (member("lee", "lecturer"), member("sue", "support"))
+    id = publish_essay(lee, sue)
+    path = "/assignments/{id}"
+    explain(sue, id, "viva", "A spoken exam.")
+    write_draft(sue, id, "Not finished yet.")
+    expect sue.delete("{path}/approval").status() == 403
+    expect is_published(lee, id)
+
+    _ = match upset {
+      :reword => lee.put(path, brief("{essay_requirements.join(" ")} Add a graph."))
+      :mark => lee.post("{path}/requirements", quote("critical"))
+      :requote => lee.put("{path}/requirements/1", quote("critical"))
+      :unmark => lee.delete("{path}/requirements/1")
+      :list_used_term => sue.put("{path}/terms/hand", `{"explanation":"To give."}`)
+      :withdraw => lee.delete("{path}/approval")
+    }
+
+    expect not is_published(lee, id)
+  })
+}
+
 test "only an admin gives out roles" with scenarios {
   with_server(() => {
     id = anonymous().post("/join", "name=ann&password=ann+password", :form).text_at("id")
@@ -127,6 +175,7 @@ fn set_up_customer(name: Str) -> Customer {
     == 200
   explain(lecturer, id, "extension", "More time, from {name}.")
   write_draft(support, id)
+  expect approve(lecturer, id, revision(lecturer, id)).status() == 204
   Customer {
     people: [lecturer],
     staff: [log_in("admin"), support],

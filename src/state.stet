@@ -3,6 +3,7 @@ import server/private_rows { Private }
 import server/saved_state { Tx }
 import server/store
 import ./assignment { Assignment }
+import ./edition { Edition }
 
 pub data AssignmentIndexes { lecturer: store.Index<Text> }
 
@@ -14,16 +15,30 @@ pub type State {
   // By id. Each belongs to the lecturer who set it.
   pub assignments: store.Table<Text, Private<Assignment>, store.InMemory, AssignmentIndexes> =
     store.Table(),
+
+  // By their assignments' ids. Every member may read these.
+  pub editions: store.Table<Text, Edition> = store.Table(),
 }
 
 pub State is store.Tables
 
 pub const database = saved_state.Database<State>.new()
 
+// Also withdraws its edition, if that no longer stands for it.
 pub fn State.replace_assignment(edit self, id: Str, assignment: Assignment) {
   require @assignments.has(id)
 
   _ = @assignments.update(id, stored => { stored = Private(stored.owner, assignment) })
+  if @editions.get(id) is some(published) and not published.stands_for(assignment) {
+    @editions.remove(id)
+  }
+}
+
+pub fn State.has_no_stale_edition(self, id: Str) -> Bool {
+  published = @editions.get(id) else return true
+  stored = @assignments.get(id) else return false
+  stored.read(private_rows.read_as(stored.owner)) is some(assignment)
+    and published.stands_for(assignment)
 }
 
 pub State is saved_state.Stored {
@@ -31,13 +46,26 @@ pub State is saved_state.Stored {
 
   fn rules(before: State, after: State, edit tx: Tx) {
     // A new table won't compile until it's listed here.
-    State { assignments } = after
+    State { assignments, editions } = after
 
     true_owner = assignments.all_changes(before.assignments, (_, old_row, new_row) => {
       new_row is none or new_row?.owner == (old_row?.owner else tx.user_id)
     })
 
     tx.guard_rule("an assignment belongs to the lecturer who set it", true_owner)
+
+    approved_by_owner = editions.all_changes(before.editions, (id, _, new_edition) => {
+      new_edition is none or assignments.get(id)?.owner == tx.user_id
+    })
+
+    tx.guard_rule("only its lecturer publishes an assignment's edition", approved_by_owner)
+
+    // A change to either table could break this.
+    editions_fit = editions.all_changes(
+      before.editions,
+      (id, _, _) => after.has_no_stale_edition(id),
+    ) and assignments.all_changes(before.assignments, (id, _, _) => after.has_no_stale_edition(id))
+    tx.guard_rule("a published edition stands for its assignment", editions_fit)
 
     tx.guard_rule(
       "a lecturer has at most 1,000 assignments",

@@ -1,15 +1,23 @@
 // These tests break each rule in `State.rules` on purpose. The routes never do, so nothing else
 // would notice if a rule were weakened or removed.
-import ./assignment { Original }
+import ./assignment { Draft, Original, Passage, Term }
 
 fn essay() -> Assignment {
-  Assignment { original: Original { title: "Essay", text: "Write." } }
+  var assignment = Assignment { original: Original { title: "Essay", text: "Discuss irony." } }
+  assignment.mark("Discuss irony.")
+  assignment.rewrite(Draft { passages: [Passage { text: "Write about irony.", covers: [1] }] })
+  assignment
 }
 
-// Returns whether the rules let `user_id` make this edit, once Lee has set an essay.
+fn approved(assignment: Assignment, now: Moment = Moment.epoch() + 1h) -> Edition {
+  edition.approve(assignment, now) else panic("it was held back")
+}
+
+// Returns whether the rules let `user_id` make this edit, once Lee has published an essay.
 fn is_allowed(user_id: Str, make_edit: fn(edit State)) -> Bool {
   var before = State {}
   before.assignments.put("essay", Private("lee", essay()))
+  before.editions.put("essay", approved(essay(), Moment.epoch()))
   var after = copy before, tx = saved_state.fake_tx(user_id, Moment.epoch())
   make_edit(edit after)
   saved_state.run_rules(before, after, edit tx)
@@ -20,6 +28,24 @@ test "an assignment belongs to the lecturer who set it" {
   expect is_allowed("bo", state => state.assignments.put("report", Private("bo", essay())))
   expect not is_allowed("bo", state => state.assignments.put("report", Private("lee", essay())))
   expect not is_allowed("bo", state => state.assignments.put("essay", Private("bo", essay())))
+}
+
+test "only its lecturer publishes an assignment's edition" {
+  expect is_allowed("lee", state => state.editions.put("essay", approved(essay())))
+  expect not is_allowed("bo", state => state.editions.put("essay", approved(essay())))
+}
+
+test "a published edition stands for its assignment" {
+  var reworded = essay(), harder = essay()
+  reworded.original.text = "Discuss irony. Be brief."
+  harder.list_term(Term { name: "irony" })
+  for changed in [reworded, harder] {
+    expect not is_allowed("lee", state => state.assignments.put("essay", Private("lee", changed)))
+    expect is_allowed("lee", state => state.replace_assignment("essay", changed))
+  }
+
+  expect not is_allowed("lee", state => state.editions.put("essay", approved(reworded)))
+  expect not is_allowed("lee", state => state.assignments.remove("essay"))
 }
 
 fn set_essays(edit state: State, count: Int) {

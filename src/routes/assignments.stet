@@ -6,7 +6,7 @@ import server/private_rows { Private }
 import server/verbs { Verbs }
 import ../access { Action }
 import ../assignment { Assignment, Draft, Original, Requirement, Term, Title, Wording }
-import ../state { database }
+import ../state { State, database }
 import ./paging { Listing, Wanted }
 
 pub fn add_routes(edit router: http.Router<Text>) {
@@ -20,6 +20,7 @@ pub fn add_routes(edit router: http.Router<Text>) {
 data AssignmentView is Json {
   id: Text,
   revision: Int,
+  published_revision: Int?,
   title: Text,
   text: Text,
   requirements: List<Requirement>,
@@ -27,10 +28,11 @@ data AssignmentView is Json {
   draft: Draft,
 }
 
-fn view_of(id: Str, assignment: Assignment) -> AssignmentView {
+fn view_of(state: State, id: Str, assignment: Assignment) -> AssignmentView {
   Assignment { original: Original { title, text, requirements }, terms, draft, revision, .. } =
     assignment
-  AssignmentView { id, revision, title, text, requirements, terms, draft }
+  published_revision = state.editions.get(id)?.revision
+  AssignmentView { id, revision, published_revision, title, text, requirements, terms, draft }
 }
 
 // Makes one change to an assignment, if the caller may do `action` to it, and responds with the
@@ -47,11 +49,11 @@ pub fn revise(
     change(edit assignment)
     assignment.revision += 1
     state.replace_assignment(id, assignment)
-    http.json_of(200, view_of(id, assignment))
+    http.json_of(200, view_of(state, id, assignment))
   })
 }
 
-data Summary is Json { id: Text, title: Text }
+data Summary is Json { id: Text, title: Text, is_published: Bool }
 
 fn list(caller: SignedIn<Text>, request: Request, wanted: Wanted) -> Listing<Summary> {
   database.read(request, state => {
@@ -59,7 +61,7 @@ fn list(caller: SignedIn<Text>, request: Request, wanted: Wanted) -> Listing<Sum
     viewer.permit(:see_work)
     page = state.assignments.all().page(wanted.from, wanted.limit, (id, stored) => {
       assignment = try access.read_assignment(viewer, stored)
-      Summary { id, title: assignment.original.title }
+      Summary { id, title: assignment.original.title, is_published: state.editions.has(id) }
     })
 
     Listing { items: page.items, next: page.next }
@@ -74,13 +76,13 @@ fn create(caller: SignedIn<Text>, request: Request, brief: Brief) -> Response {
     id = tx.new_id()
     assignment = Assignment { original: Original { title: brief.title, text: brief.text } }
     state.assignments.insert(id, Private(tx.user_id, assignment))
-    Created(view_of(id, assignment)).respond()
+    Created(view_of(state, id, assignment)).respond()
   })
 }
 
 fn show(caller: SignedIn<Text>, request: Request, id: Str) -> AssignmentView {
   database.read(request, state => {
-    view_of(id, access.assignment(state, access.viewer_for(caller), id, :see_work))
+    view_of(state, id, access.assignment(state, access.viewer_for(caller), id, :see_work))
   })
 }
 
@@ -95,6 +97,7 @@ fn delete(caller: SignedIn<Text>, request: Request, id: Str) -> Response {
   database.write(request, caller, (state, tx) => {
     _ = access.assignment(state, access.writer_for(tx), id, :remove_work)
     state.assignments.remove(id)
+    state.editions.remove(id)
     http.empty(204)
   })
 }

@@ -1,9 +1,11 @@
-// The route by which staff see how a draft measures up.
+// The routes by which staff see how a draft measures up, and its lecturer approves it.
+import error
 import json { Json }
-import server/http { Request, SignedIn }
+import server/http { Request, Response, SignedIn }
 import server/verbs { Verbs }
 import ../access
 import ../assignment { Assignment }
+import ../edition
 import ../findings { Place }
 import ../layout { Block }
 import ../review { Review }
@@ -12,6 +14,8 @@ import ../text/difficulty { Sentence, overall_grade, sentences_in }
 
 pub fn add_routes(edit router: http.Router<Text>) {
   router.read("GET /assignments/:id/review", show)
+  router.write("PUT /assignments/:id/approval", approve)
+  router.write("DELETE /assignments/:id/approval", withdraw)
 }
 
 data FindingView { kind: Text, place: Place, words: Text, message: Text }
@@ -50,5 +54,27 @@ fn view_of(assignment: Assignment) -> ReviewView {
 fn show(caller: SignedIn<Text>, request: Request, id: Str) -> ReviewView {
   database.read(request, state => {
     view_of(access.assignment(state, access.viewer_for(caller), id, :see_work))
+  })
+}
+
+// `revision` is the one that the lecturer read, so they can't approve words that they haven't seen.
+data Approval is Json { revision: Int }
+
+fn approve(caller: SignedIn<Text>, request: Request, id: Str, approval: Approval) -> Response {
+  database.write(request, caller, (state, tx) => {
+    assignment = access.assignment(state, access.writer_for(tx), id, :set_work)
+    assignment.check_revision(approval.revision)
+    approved = edition.approve(assignment, tx.now)
+      else fail error.conflict("the draft has problems, which its review lists", code: "held_back")
+    state.editions.put(id, approved)
+    http.empty(204)
+  })
+}
+
+fn withdraw(caller: SignedIn<Text>, request: Request, id: Str) -> Response {
+  database.write(request, caller, (state, tx) => {
+    _ = access.assignment(state, access.writer_for(tx), id, :remove_work)
+    state.editions.remove(id)
+    http.empty(204)
   })
 }

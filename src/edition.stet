@@ -1,0 +1,43 @@
+// An approved edition. It's a copy, so staff can go on drafting while students read it.
+import server/store
+import ./assignment { Assignment, Original }
+import ./comparison { covers_all, loses_nothing, makes_nothing_up }
+import ./layout { Block, explains_first, finder_for, passages_in }
+import ./review { Review }
+
+// Only `approve` makes one, and nothing edits one. `original` is what it was approved for.
+pub type Edition {
+  pub readonly original: Original,
+  pub readonly blocks: List<Block>,
+  pub readonly revision: Int,
+  pub readonly approved_at: Moment,
+}
+
+pub Edition is store.Row, Equal
+
+// Returns none if the draft is held back.
+pub fn approve(assignment: Assignment, now: Moment) -> Edition? {
+  spec requirements = assignment.original.requirements
+  spec passages = assignment.draft.passages
+  claim if result is some(edition) {
+    passages_in(edition.blocks) == passages
+      and covers_all(requirements, passages)
+      and loses_nothing(requirements, passages)
+      and makes_nothing_up(requirements, passages)
+      and explains_first(edition.blocks, finder_for(assignment.terms))
+      and edition.original == assignment.original
+  }
+
+  Review { blocks, problems } = Review(assignment)
+  if not problems.is_empty() { return none }
+  Edition { original: assignment.original, blocks, revision: assignment.revision, approved_at: now }
+}
+
+// Whether students may still have this edition, now that the assignment is as given.
+pub fn Edition.stands_for(self, assignment: Assignment) -> Bool {
+  claim result
+    == (@original == assignment.original and explains_first(@blocks, finder_for(assignment.terms)))
+
+  @original == assignment.original
+    and layout.used_too_soon(@blocks, finder_for(assignment.terms)).is_empty()
+}
