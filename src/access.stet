@@ -76,3 +76,9 @@ pub fn assignment(state: State, viewer: Viewer, id: Str, action: Action) -> Assi
   stored = error.found(state.assignments.get(id))
   read_assignment(viewer, stored) else fail error.not_found()
 }
+
+// No role can see anyone's known words but their own.
+pub fn known_words(state: State, viewer: Viewer) -> Set<Text> {
+  stored = state.known_words.get(viewer.reader.owner) else return Set()
+  stored.read(viewer.reader) else panic("known words are saved under their owner")
+}

@@ -2,6 +2,7 @@ import tasks
 import server/access_test { Customer }
 import server/request_search
 import server/scenarios { anonymous, day, wait }
+import server/two_worlds
 import ./college {
   admin_settings, approve, brief, is_published, prepare_essay, publish_essay, draft,
   essay_requirements, explain, log_in, member, quote, revision, set_essay, set_role, write_draft,
@@ -148,6 +149,33 @@ test "an edition is withdrawn when it no longer stands for its assignment" with 
   })
 }
 
+test "a student marks and unmarks words, from two devices at once" with scenarios {
+  with_server(() => {
+    (devices, words) = ([member("ann"), log_in("ann")], ["Peer-Review", "cite"])
+    _ = simulate(
+      only: [],
+      () => tasks.map_index(2, i => devices[i].put("/known-words/{words[i]}", "")),
+    )
+    expect devices[0].get("/known-words").json_at("words") == `["cite","peer review"]`
+    expect devices[0].delete("/known-words/peer%20review").status() == 204
+    expect devices[1].get("/known-words").json_at("words") == `["cite"]`
+  })
+}
+
+// Ann marks a word in only one of two worlds. Then the others try every route, and the test fails
+// if they're sent anything different.
+test "nobody else can tell which words Ann knows" with scenarios {
+  two_worlds.run(with_server, worlds => {
+    (ann, lee, sue) = (member("ann"), member("lee", "lecturer"), member("sue", "support"))
+    _ = publish_essay(lee, sue)
+    _ = worlds.secretly(
+      owner: ann,
+      outsiders: [member("bo"), lee, sue, log_in("admin"), anonymous()],
+      () => ann.put("/known-words/appraisal", ""),
+    )
+  })
+}
+
 test "only an admin gives out roles" with scenarios {
   with_server(() => {
     id = anonymous().post("/join", "name=ann&password=ann+password", :form).text_at("id")
@@ -174,6 +202,7 @@ fn set_up_customer(name: Str) -> Customer {
   expect lecturer.put("/assignments/{id}/requirements/1", quote(essay_requirements[0])).status()
     == 200
   explain(lecturer, id, "extension", "More time, from {name}.")
+  expect lecturer.put("/known-words/{name}", "").status() == 204
   write_draft(support, id)
   expect approve(lecturer, id, revision(lecturer, id)).status() == 204
   Customer {

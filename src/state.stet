@@ -18,6 +18,9 @@ pub type State {
 
   // By their assignments' ids. Every member may read these.
   pub editions: store.Table<Text, Edition> = store.Table(),
+
+  // By member. Each word is saved as its `terms.key`.
+  pub known_words: store.Table<Text, Private<Set<Text>>> = store.Table(),
 }
 
 pub State is store.Tables
@@ -41,12 +44,20 @@ pub fn State.has_no_stale_edition(self, id: Str) -> Bool {
     and published.stands_for(assignment)
 }
 
+// The library calls this as the member who was removed. A lecturer's assignments stay, since
+// students may still be working on them.
+pub fn State.remove_member(edit self, edit tx: Tx, _member_id: Str) {
+  // A new table won't compile until it's listed here.
+  State { assignments: _, editions: _, known_words: _ } = self
+  @known_words.remove(tx.user_id)
+}
+
 pub State is saved_state.Stored {
   keeps_members = true
 
   fn rules(before: State, after: State, edit tx: Tx) {
     // A new table won't compile until it's listed here.
-    State { assignments, editions } = after
+    State { assignments, editions, known_words } = after
 
     true_owner = assignments.all_changes(before.assignments, (_, old_row, new_row) => {
       new_row is none or new_row?.owner == (old_row?.owner else tx.user_id)
@@ -66,6 +77,12 @@ pub State is saved_state.Stored {
       (id, _, _) => after.has_no_stale_edition(id),
     ) and assignments.all_changes(before.assignments, (id, _, _) => after.has_no_stale_edition(id))
     tx.guard_rule("a published edition stands for its assignment", editions_fit)
+
+    only_own_words = known_words.all_changes(before.known_words, (member, _, new_row) => {
+      member == tx.user_id and (new_row is none or new_row?.owner == member)
+    })
+
+    tx.guard_rule("a member's known words are theirs alone", only_own_words)
 
     tx.guard_rule(
       "a lecturer has at most 1,000 assignments",

@@ -56,3 +56,18 @@ test "a lecturer has at most 1,000 assignments" {
   expect is_allowed("bo", state => set_essays(edit state, 1_000))
   expect not is_allowed("bo", state => set_essays(edit state, 1_001))
 }
+
+fn words_of(owner: Str) -> Private<Set<Text>> { Private(owner, Set<Text>.of(["irony"])) }
+
+test "a member's known words are theirs alone" {
+  expect is_allowed("ann", state => state.known_words.put("ann", words_of("ann")))
+  expect not is_allowed("bo", state => state.known_words.put("ann", words_of("ann")))
+  expect not is_allowed("ann", state => state.known_words.put("ann", words_of("bo")))
+}
+
+test "a removed member's known words are deleted, and nobody else's are" {
+  var state = State {}, tx = saved_state.fake_tx("ann", Moment.epoch())
+  for owner in ["ann", "bo"] { state.known_words.put(owner, words_of(owner)) }
+  state.remove_member(edit tx, "ann")
+  expect state.known_words.all().keys() == ["bo"]
+}
