@@ -41,3 +41,8 @@ pub fn Edition.stands_for(self, assignment: Assignment) -> Bool {
   @original == assignment.original
     and layout.used_too_soon(@blocks, finder_for(assignment.terms)).is_empty()
 }
+
+pub fn Edition.title(self) -> Str {
+  [:title(heading), ..] = @blocks else panic("an edition starts with its title")
+  heading.text
+}

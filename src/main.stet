@@ -14,6 +14,7 @@ import ./access { Role }
 import ./routes/accounts
 import ./routes/assignments
 import ./routes/drafts
+import ./routes/editions
 import ./routes/known_words
 import ./routes/requirements
 import ./routes/reviews
@@ -35,6 +36,7 @@ fn add_routes(edit router: http.Router<Text>) {
   drafts.add_routes(edit router)
   reviews.add_routes(edit router)
   known_words.add_routes(edit router)
+  editions.add_routes(edit router)
   router.health("/healthz", () => true)
 }
 

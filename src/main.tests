@@ -1,7 +1,7 @@
 import tasks
 import server/access_test { Customer }
 import server/request_search
-import server/scenarios { anonymous, day, wait }
+import server/scenarios { Reply, anonymous, day, wait }
 import server/two_worlds
 import ./college {
   admin_settings, approve, brief, is_published, prepare_essay, publish_essay, draft,
@@ -149,6 +149,68 @@ test "an edition is withdrawn when it no longer stands for its assignment" with 
   })
 }
 
+fn tucked_away(edition: Reply) -> List<Text> {
+  List
+    .filled_by(edition.int_at("parts.size"), at => "parts.{at}")
+    .filter(part => edition.json_at("{part}.is_tucked_away") == "true")
+    .map(part => edition.text_at("{part}.block.text"))
+}
+
+test "a student gets just what was approved, with the words that they know tucked away"
+    with scenarios {
+  with_server(() => {
+    (ann, lee, sue) = (member("ann"), member("lee", "lecturer"), member("sue", "support"))
+    id = prepare_essay(lee, sue)
+    path = "/editions/{id}"
+    expect ann.get(path).status() == 404 and ann.get("/editions").int_at("items.size") == 0
+
+    expect approve(lee, id, revision(lee, id)).status() == 204
+    write_draft(sue, id, "Not finished yet.")
+    expect ann.get("/editions").text_at("items.0.title") == "Essay"
+    expect ann.get(path).text_at("parts.4.block.text") == college.plain_deadline
+    expect anonymous().get(path).status() == 401
+
+    for word in ["Extension", "essay", "write"] { _ = ann.put("/known-words/{word}", "") }
+    expect tucked_away(ann.get(path)) == ["More time."]
+    expect tucked_away(member("bo").get(path)) == []
+
+    expect lee.delete("/assignments/{id}").status() == 204
+    expect ann.get(path).status() == 404
+  })
+}
+
+test "edits that race with an approval never reach a student" with scenarios {
+  with_server(() => {
+    (ann, lee, sue) = (member("ann"), member("lee", "lecturer"), member("sue", "support"))
+    id = prepare_essay(lee, sue)
+    seen = revision(lee, id)
+    unseen = draft(seen, "{college.plain_deadline} Bring cake.")
+    statuses = simulate(only: [], () => tasks.map_index(2, i => {
+      if i == 0 { return approve(lee, id, seen).status() }
+      sue.put("/assignments/{id}/draft", unseen).status()
+    }))
+
+    edition = ann.get("/editions/{id}")
+    expect (statuses[0], statuses[1], edition.status()) is (204, 200, 200) | (409, 200, 404)
+    expect not edition.contains("cake")
+  })
+}
+
+// This runs many times, each with a different crash, power loss or fault of the disk.
+test "whatever fails, a moved deadline and the old edition are never saved together"
+    with scenarios {
+  with_server(() => {
+    lee = member("lee", "lecturer")
+    id = publish_essay(lee, member("sue", "support"))
+    moved = brief(essay_requirements.join(" ").replace("twelfth", "fifth"))
+    reply = simulate(() => lee.put("/assignments/{id}", moved))
+
+    is_moved = lee.get("/assignments/{id}").text_at("text").contains("fifth")
+    if reply.end is :status(200) { expect is_moved }
+    expect lee.get("/editions/{id}").status() == if is_moved { 404 } else { 200 }
+  })
+}
+
 test "a student marks and unmarks words, from two devices at once" with scenarios {
   with_server(() => {
     (devices, words) = ([member("ann"), log_in("ann")], ["Peer-Review", "cite"])
@@ -215,7 +277,7 @@ fn set_up_customer(name: Str) -> Customer {
 
 test "each route keeps lecturers apart" with scenarios {
   set_time_limit(5m)
-  access_test.run(with_server, set_up_customer)
+  access_test.run(with_server, set_up_customer, [:shared("/editions/*")])
 }
 
 // This sends thousands of generated requests, and fails if one breaks a rule in state.stet, causes
