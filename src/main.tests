@@ -172,6 +172,7 @@ test "a student gets just what was approved, with the words that they know tucke
 
     for word in ["Extension", "essay", "write"] { _ = ann.put("/known-words/{word}", "") }
     expect tucked_away(ann.get(path)) == ["More time."]
+    expect ann.get("{path}/page").body.contains("<details ><summary>extension")
     expect tucked_away(member("bo").get(path)) == []
 
     expect lee.delete("/assignments/{id}").status() == 204

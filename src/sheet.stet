@@ -1,5 +1,6 @@
 // An edition as one student sees it.
 import json { Json }
+import markup
 import ./layout { Block }
 import ./text/terms { key }
 
@@ -18,4 +19,26 @@ pub fn for_reader(blocks: [Block], known: Set<Text>) -> List<Part> {
     block,
     is_tucked_away: block.explains() is some(term) and known.has(term),
   })
+}
+
+// Short lines of well-spaced type on a tinted ground, which many dyslexic readers find easier.
+const style: Html = embed "sheet_style.html"
+
+// A page that needs no other file, so a student can save it or print it.
+pub fn as_page(title: Str, parts: [Part]) -> Html {
+  body = parts.map(part => part.html())
+  """
+    <!doctype html><html lang="en"><meta charset="utf-8">
+    <meta name="viewport" content="width=device-width, initial-scale=1">
+    <title>{title}</title>{style}<main>{body}</main></html>
+    """
+}
+
+fn Part.html(self) -> Html {
+  match @block {
+    :title(heading) => "<h1>{heading.text}</h1>"
+    :passage(passage) => "<p>{passage.text}</p>"
+    :explanation(it) =>
+      "<details open={not @is_tucked_away}><summary>{it.term}</summary><p>{it.text}</p></details>"
+  }
 }

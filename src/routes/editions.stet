@@ -1,7 +1,8 @@
 // The routes by which students get published editions.
 import error
 import json { Json }
-import server/http { Request, SignedIn }
+import server/http { Request, Response, SignedIn }
+import server/page
 import server/verbs { Verbs }
 import ../access
 import ../sheet { Part }
@@ -11,6 +12,7 @@ import ./paging { Listing, Wanted }
 pub fn add_routes(edit router: http.Router<Text>) {
   router.read("GET /editions", list)
   router.read("GET /editions/:id", show)
+  router.read("GET /editions/:id/page", show_page)
 }
 
 data Summary is Json { id: Text, title: Text, approved_at: Moment }
@@ -33,4 +35,9 @@ fn show(caller: SignedIn<Text>, request: Request, id: Str) -> EditionView {
     parts = sheet.for_reader(edition.blocks, access.known_words(state, access.viewer_for(caller)))
     EditionView { title: edition.title(), approved_at: edition.approved_at, parts }
   })
+}
+
+fn show_page(caller: SignedIn<Text>, request: Request, id: Str) -> Response {
+  EditionView { title, parts, .. } = show(caller, request, id)
+  page.html(200, sheet.as_page(title, parts))
 }
