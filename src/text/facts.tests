@@ -16,6 +16,9 @@ test "these say the same" {
     ("Write 1,500–2,000 words.", "Write between 1500 and 2000 words."),
     ("Write 3 to 5 pages.", "Write at least 3 pages. Write at most 5 pages."),
     ("Submit prior to 17:00 on 2027-03-12.", "Hand it in before Friday 12 March 2027 at 5pm."),
+    ("Read chapters 3 and 4, and pp. 10-20.", "Read chapter 3, chapter 4 and page 10 to page 20."),
+    ("Write two 500-word essays, each typed.", "Write 2 essays. Make each one 500 words."),
+    ("Run it twice.", "Run it 2 times."),
     ("Submit no later than noon.", "Hand it in by 12pm."),
     ("Wikipedia is prohibited.", "Don’t use Wikipedia."),
     ("Attend unless excused.", "Come to class, except when you are excused."),

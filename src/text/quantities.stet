@@ -53,6 +53,16 @@ fn money(tokens: Tokens, at: Int) -> Found<Quantity>? {
 }
 
 fn counted(tokens: Tokens, at: Int) -> Found<Quantity>? {
+  if tokens.text(at) == "twice" {
+    return Found { value: Quantity { amount: Amount(2), unit: "time" }, end: at + 1 }
+  }
+
+  if tokens.text(at) == "one"
+      and tokens.text(at - 1) == "each"
+      and units.read(tokens, at + 1) is none {
+    return none
+  }
+
   number = try numbers.read(tokens, at)
   has_of_a = tokens.text(number.end) == "of" and tokens.text(number.end + 1) is "a" | "an"
   if units.read(tokens, if has_of_a { number.end + 2 } else { number.end }) is some(unit) {
@@ -72,6 +82,11 @@ fn counted(tokens: Tokens, at: Int) -> Found<Quantity>? {
 // Where to look for the unit of the first number in "2 to 3 hours", "2 or more hours" or "2+
 // hours".
 fn distant_unit_at(tokens: Tokens, start: Int, end: Int) -> Int {
+  // "Two 500-word essays" counts essays.
+  if numbers.read(tokens, end) is some(size) and tokens.text(size.end) == "-" {
+    return units.read(tokens, size.end)?.end else end
+  }
+
   is_choice = tokens.text(end) == "or"
   if is_choice and tokens.text(end + 1) is "more" | "fewer" | "less" { return end + 2 }
 

@@ -34,7 +34,7 @@ pub fn Value.is_measure(self) -> Bool {
   }
 }
 
-// Whether these can be the ends of a range. In "pages 10 to 20", the second is a bare number.
+// Whether these can be the ends of a range. In "March 10 to 20", the second is a bare number.
 pub table can_span(low: Value, high: Value) -> Bool {
   :when(_)        | :when(_)                             => true
   :quantity(_)    | :quantity(_)                         => true
@@ -49,40 +49,56 @@ const labels: List<Text> = [
   "term", "unit", "week", "year",
 ]
 
-fn label_at(tokens: Tokens, at: Int) -> Text? {
+fn label_at(tokens: Tokens, at: Int) -> Found<Text>? {
+  if tokens.text(at) is "p" | "pp" {
+    return Found { value: "page", end: tokens.skip(at + 1, ".") }
+  }
+
   word = tokens.text(at).trim_suffix("s")
-  if labels.has(word) { word } else { none }
+  if labels.has(word) { Found { value: word, end: at + 1 } } else { none }
 }
 
-// Reads chapter three, section 3.10 or question 2b.
+// Reads chapter three, section 3.10, question 2b or p. 12.
 fn labeled(tokens: Tokens, at: Int) -> Found<Value>? {
-  label = try label_at(tokens, at)
-  number: Found<Text> = if tokens.kind(at + 1) is some(:figures) {
-    end = if tokens.is_joined(at + 2) and tokens.kind(at + 2) is some(:word) {
-      at + 3
-    } else {
-      at + 2
-    }
-
-    Found { value: tokens.written(at + 1, end).lower_ascii(), end }
+  (label, start) = if label_at(tokens, at) is some(found) {
+    (found.value, found.end)
   } else {
-    Found { value, end } = try numbers.whole(tokens, at + 1)
+    (try shared_label(tokens, at), at)
+  }
+
+  number: Found<Text> = if tokens.kind(start) is some(:figures) {
+    has_letter = tokens.is_joined(start + 1) and tokens.kind(start + 1) is some(:word)
+    end = if has_letter { start + 2 } else { start + 1 }
+    Found { value: tokens.written(start, end).lower_ascii(), end }
+  } else {
+    Found { value, end } = try numbers.whole(tokens, start)
     Found { value: "{value}", end }
   }
 
   // No section is numbered in "give each section 500 words".
-  if units.read(tokens, number.end) is not none or dates.read(tokens, at + 1) is not none {
+  if units.read(tokens, number.end) is not none or dates.read(tokens, start) is not none {
     return none
   }
 
   Found { value: :numbered(label, number.value), end: number.end }
 }
 
+// The label of the second number in "chapters 3 and 4" or "pp. 10-20".
+fn shared_label(tokens: Tokens, at: Int) -> Text? {
+  if tokens.text(at - 1) is not "and" | "or" | "to" | "-" or numbers.whole(tokens, at - 2) is none {
+    return none
+  }
+
+  start = if tokens.text(at - 4) == "pp" { at - 4 } else { at - 3 }
+  is_plural = tokens.text(start) == "pp" or tokens.text(start).ends_with("s")
+  if is_plural { label_at(tokens, start)?.value } else { none }
+}
+
 // Reads 3rd, or "third chapter".
 fn ranked(tokens: Tokens, at: Int) -> Found<Value>? {
   Found { value: rank, end } = try numbers.ordinal(tokens, at)
-  if label_at(tokens, end) is some(label) and tokens.kind(end + 1) is not some(:figures) {
-    return Found { value: :numbered(label, "{rank}"), end: end + 1 }
+  if label_at(tokens, end) is some(label) and tokens.kind(label.end) is not some(:figures) {
+    return Found { value: :numbered(label.value, "{rank}"), end: label.end }
   }
 
   // Plain writing often says "First, read the book."
@@ -90,7 +106,7 @@ fn ranked(tokens: Tokens, at: Int) -> Found<Value>? {
 }
 
 const exact_words: List<Text> = [
-  "today", "tonight", "tomorrow", "twice", "double", "triple",
+  "today", "tonight", "tomorrow", "double", "triple",
   "utc", "gmt", "bst", "cet", "cest", "est", "edt", "cst", "cdt", "mst", "mdt", "pst", "pdt",
 ]
 
