@@ -38,6 +38,12 @@ test "these don't" {
     ("Write 500 words, excluding references.", "Write 500 words, including references."),
     ("You lose 5% per day.", "You lose 5% per week."),
     ("Read pages 10-20.", "Read pages 10 and 20."),
+    ("It's due on the first Monday in March.", "It's due on a Monday in March."),
+    ("It's due on the last Monday in March.", "It's due on a Monday in March."),
+    ("Submit at the start of week 7.", "Submit at the end of week 7."),
+    ("Submit next Friday.", "Submit this Friday."),
+    ("Submit next week.", "Submit next month."),
+    ("Come on Friday morning.", "Come on Friday evening."),
     ("Keep quotes to a minimum.", "Keep quotes."),
   )
   expect meaning(original) != meaning(plain)

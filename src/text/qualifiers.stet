@@ -15,6 +15,11 @@ pub table Qualifier | is_limit: Bool {
   choice            | false
   each              | false
   deadline          | false
+  next              | false
+  last              | false
+  start_of          | false
+  middle_of         | false
+  end_of            | false
   at_least          | true
   at_most           | true
   more_than         | true
@@ -49,11 +54,17 @@ table anywhere(qualifier: Qualifier) -> Str {
   :about      => "approximately, roughly, plus or minus, ±, + / -"
   :before     => "before, prior to, earlier than"
   :after      => "after, later than"
+  _           => ""
 }
 
 // Phrases that only count just before a value, since "write about whales" isn't an estimate.
 table leading(qualifier: Qualifier) -> Str {
   :deadline  => "by, until"
+  :next      => "next"
+  :last      => "the last, the final"
+  :start_of  => "start of, beginning of, early"
+  :middle_of => "middle of, mid, mid -"
+  :end_of    => "end of, late"
   :at_most   => "up to, within"
   :more_than => "over, above, >"
   :less_than => "under, below, <"

@@ -101,12 +101,15 @@ fn ranked(tokens: Tokens, at: Int) -> Found<Value>? {
     return Found { value: :numbered(label.value, "{rank}"), end: label.end }
   }
 
-  // Plain writing often says "First, read the book."
-  if tokens.text(at) == "first" { none } else { Found { value: :numbered("", "{rank}"), end } }
+  // Plain writing often says "First read the book", or "Read the book first".
+  is_adverb = tokens.text(at) == "first"
+    and (tokens.kind(at - 1) is not some(:word) or tokens.kind(end) is none | some(:symbol))
+    and dates.read(tokens, end) is none
+  if is_adverb { none } else { Found { value: :numbered("", "{rank}"), end } }
 }
 
 const exact_words: List<Text> = [
-  "today", "tonight", "tomorrow", "double", "triple",
+  "today", "tonight", "tomorrow", "morning", "afternoon", "evening", "double", "triple",
   "utc", "gmt", "bst", "cet", "cest", "est", "edt", "cst", "cdt", "mst", "mdt", "pst", "pdt",
 ]
 
@@ -114,7 +117,9 @@ const exact_words: List<Text> = [
 fn verbatim(tokens: Tokens, at: Int) -> Found<Value>? {
   text = tokens.text(at)
   is_figures = tokens.kind(at) is some(:figures)
-  if is_figures and units.read(tokens, at + 1) is some(unit) {
+  is_relative = text is "this" | "next" | "last"
+  if units.read(tokens, at + 1) is some(unit)
+      and (is_figures or (is_relative and unit.value.is_time())) {
     return Found { value: :verbatim("{text} {unit.value.name}"), end: unit.end }
   }
 
