@@ -127,7 +127,8 @@ pub fn warnings(requirements: [Requirement], passages: [Passage]) -> List<Findin
       }
     }
 
-    if asked.reordered_values(all_said) is some(words) {
+    covering = all_said.filter(said => said.covers.has(asked.number))
+    if first_swap(asked.facts, covering.flat_map(said => said.facts.keys())) is some(words) {
       found.push(Finding { kind: :reordered, place: :requirement(asked.number), words })
     }
   }
@@ -138,6 +139,13 @@ pub fn warnings(requirements: [Requirement], passages: [Passage]) -> List<Findin
         found.push(Finding { kind: :word_added, place: :passage(at + 1), words })
       }
     }
+
+    // A passage could also swap one requirement's value with another's.
+    covered = all_asked.filter(asked => said.covers.has(asked.number))
+    if covered.size > 1
+        and first_swap(said.facts, covered.flat_map(asked => asked.facts.keys())) is some(words) {
+      found.push(Finding { kind: :reordered, place: :passage(at + 1), words })
+    }
   }
 
   found
@@ -145,11 +153,10 @@ pub fn warnings(requirements: [Requirement], passages: [Passage]) -> List<Findin
 
 // The service can't tell which of two dates is the draft's and which the essay's, but it can see
 // that they've changed places. This returns the first two values that have.
-fn Asked.reordered_values(self, all_said: [Said]) -> Text? {
-  order =
-    Set.of(all_said.filter(said => said.covers.has(@number)).flat_map(said => said.facts.keys()))
+fn first_swap(listed: Facts, others: [Fact]) -> Text? {
+  order = Set.of(others)
   var last: (Int, Text)? = none
-  for fact, words in @facts {
+  for fact, words in listed {
     if fact is :word(_) { continue }
     position = order.position(fact) else continue
     if last is some((last_position, last_words)) and position < last_position {

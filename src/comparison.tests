@@ -38,6 +38,12 @@ test "a value only counts in a passage that's linked to its requirement" {
   expect problems([], [Passage { text: "Plan: 3 May." }]).size == 1
 }
 
+test "a swap between two requirements in one passage gets a warning" {
+  requirements = marked(["Plan: 3 May.", "Essay: 9 May."])
+  passage = Passage { text: "Plan: 9 May. Essay: 3 May.", covers: [1, 2] }
+  expect warnings(requirements, [passage]).map(it => it.kind) == [:reordered]
+}
+
 // Each pair is one value, as a lecturer and as support staff might write it.
 const spellings: List<(Text, Text)> = [
   ("the third of May", "May 3"),
