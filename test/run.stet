@@ -1,33 +1,103 @@
-// Tries the built server on real sockets and files. It runs in an empty folder, with the program's
-// path in PROGRAM, a free port in PORT, and its address in URL.
+// Takes the largest assignment that the limits allow through the built server, on real sockets and
+// files. It runs in an empty folder, with the program's path in PROGRAM, a free port in PORT, and
+// its address in URL.
 import exec
 import json { Json }
 import settings
 import unix
 import web
 
-data Login is Json { name: Text, password: Text }
-data Joined is Json { token: Text }
+const password: Literal = "a long password"
+
+data Member is Json { id: Text, token: Text }
+data Assignment is Json { id: Text, revision: Int }
+data Passage is Json { text: Text, covers: List<Int> }
+data Review is Json { is_ready: Bool }
+data Part { is_tucked_away: Bool }
+data Edition is Json { parts: List<Part> }
 
 // Starts the server, and waits until it says that it's ready.
 fn start() -> exec.Child {
   program = settings.program("PROGRAM") else panic("PROGRAM isn't set")
-  options = exec.Start { output: :pipe, error: :inherit, overrides: exec.any_environment() }
+  options = exec.Start {
+    output: :pipe,
+    error: :inherit,
+    overrides: exec.any_environment(),
+    settings: [
+      exec.EnvVar { name: "ADMIN_NAME", value: "admin" },
+      exec.EnvVar { name: "ADMIN_PASSWORD", value: "{password}" },
+    ],
+  }
+
   :started(server) = exec.start(program, options) else panic("the server didn't start")
   if Exec.stream(server, :output)?.next() is none { panic("the server didn't start") }
   server
 }
 
-fn main() {
+// `door` is /join or /login. Returns the member's client and their id.
+fn enter(door: Url, name: Str) -> (web.Client, Text) {
   url = settings.url("URL") else panic("URL isn't set")
-  var api = web.Client { site: web.site(url) }, server = start()
-  login = Login { name: "ann", password: "a long password" }
-  _ = api.post_json<Joined>("/join", json.encode(login))
+  var api = web.Client { site: web.site(url) }
+  login = json.object().put("name", name).put("password", password).finish()
+  member = api.post_json<Member>(door, login)
+  api.auth = web.bearer_from_secret(copy member.token, url)
+  (api, member.id)
+}
 
-  // The account is really on the disk.
+fn join(name: Str, role: Str) -> web.Client {
+  (api, id) = enter("/join", name)
+  put(enter("/login", "admin").0, "/members/{id}/role", json.object().put("role", role).finish())
+  api
+}
+
+fn put(api: web.Client, path: Url, body: Str) {
+  _ = api.request(path, web.Request { method: "PUT", body: :bytes("application/json", body) })
+}
+
+// 500 characters, with 125 different values.
+fn figures(first: Int) -> Text { List.filled_by(125, at => "{first + at};").join("") }
+
+// Returns the id of an assignment that has as many requirements, terms and passages as it may, each
+// as long as it may be. Each explanation needs the next.
+fn prepare_largest(lecturer: web.Client, support: web.Client) -> Text {
+  quote = figures(100) + figures(225)
+  brief = json.object().put("title", "Sums").put("text", quote.repeat(30)).finish()
+  id = lecturer.post_json<Assignment>("/assignments", brief).id
+  for term in 100..200 {
+    mark = json.object().put("quote", quote).finish()
+    _ = lecturer.post_json<Assignment>("/assignments/{id}/requirements", mark)
+    explanation = json.object().put("explanation", "{term + 1};{" a".repeat(248)}").finish()
+    put(support, "/assignments/{id}/terms/{term}", explanation)
+  }
+
+  passages = List.filled_by(200, at => Passage {
+    text: figures(if at < 100 { 100 } else { 225 }),
+    covers: List.filled_by(5, link => (at + 20 * link) % 100 + 1),
+  })
+
+  revision = support.get_json<Assignment>("/assignments/{id}").revision
+  draft = json.object().put("revision", revision).put("passages", passages).finish()
+  put(support, "/assignments/{id}/draft", draft)
+  id
+}
+
+fn main() {
+  var server = start()
+  (lecturer, student) = (join("lee", "lecturer"), join("ann", "student"))
+  id = prepare_largest(lecturer, join("sue", "support"))
+  if not lecturer.get_json<Review>("/assignments/{id}/review").is_ready { panic("it's held back") }
+
+  revision = lecturer.get_json<Assignment>("/assignments/{id}").revision
+  put(lecturer, "/assignments/{id}/approval", json.object().put("revision", revision).finish())
+  put(student, "/known-words/150", "")
+
+  // It's all really on the disk.
   _ = exec.stop(server, :kill, 0s)
   server = start()
-  _ = api.post_json<Joined>("/login", json.encode(login))
+  parts = student.get_json<Edition>("/editions/{id}").parts
+  if parts.size != 1 + 100 + 200 { panic("the edition has lost a part") }
+  if parts.count(part => part.is_tucked_away) != 1 { panic("the known word is lost") }
+  _ = student.get("/editions/{id}/page")
 
   // On Windows, :term is a kill.
   stopped = exec.stop(server, :term, 10s)

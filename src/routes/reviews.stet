@@ -61,11 +61,19 @@ fn show(caller: SignedIn<Text>, request: Request, id: Str) -> ReviewView {
 data Approval is Json { revision: Int }
 
 fn approve(caller: SignedIn<Text>, request: Request, id: Str, approval: Approval) -> Response {
-  database.write(request, caller, (state, tx) => {
-    assignment = access.assignment(state, access.writer_for(tx), id, :set_work)
+  now = Clock.now()
+
+  // Other writers wait for a change, so the review comes first. The revision shows that it's still
+  // the same assignment when the edition is saved.
+  approved = database.read(request, state => {
+    assignment = access.assignment(state, access.viewer_for(caller), id, :set_work)
     assignment.check_revision(approval.revision)
-    approved = edition.approve(assignment, tx.now)
+    edition.approve(assignment, now)
       else fail error.conflict("the draft has problems, which its review lists", code: "held_back")
+  })
+
+  database.write(request, caller, (state, tx) => {
+    access.assignment(state, access.writer_for(tx), id, :set_work).check_revision(approved.revision)
     state.editions.put(id, approved)
     http.empty(204)
   })

@@ -29,12 +29,12 @@ pub fn Finder.add(edit self, term: Str, form: Str) {
 // The terms that `text` uses, in order. A term inside a longer one counts too.
 pub fn Finder.terms_in(self, text: Str) -> List<Text> {
   words = words_in(text)
-  var found = Set<Text>()
+  var found = Set<Text>(), seen = Set<Text>()
   for start in 0..words.size {
     var phrase = ""
     for word in words[start..].first_items(@longest) {
       phrase.add(word)
-      if @terms.get(phrase) is some(terms) { found.extend(terms) }
+      if @terms.get(phrase) is some(terms) and seen.add(phrase) { found.extend(terms) }
       phrase.push(' ')
     }
   }
