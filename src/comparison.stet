@@ -18,26 +18,34 @@ pub spec fn covers_all(requirements: [Requirement], passages: [Passage]) -> Bool
 }
 
 pub spec fn loses_nothing(requirements: [Requirement], passages: [Passage]) -> Bool {
-  every requirement in requirements {
-    every fact, _ in facts_in(requirement.quote) {
-      if must_stay(fact) {
-        any passage in passages {
-          passage.covers.has(requirement.number) and facts_in(passage.text).has(fact)
-        }
-      }
-    }
+  every requirement in requirements { survives(requirement, passages) }
+}
+
+spec fn survives(requirement: Requirement, passages: [Passage]) -> Bool {
+  every fact, _ in facts_in(requirement.quote) {
+    if must_stay(fact) { is_said(fact, requirement.number, passages) }
+  }
+}
+
+spec fn is_said(fact: Fact, number: Int, passages: [Passage]) -> Bool {
+  any passage in passages {
+    passage.covers.has(number) and facts_in(passage.text).has(fact)
   }
 }
 
 pub spec fn makes_nothing_up(requirements: [Requirement], passages: [Passage]) -> Bool {
-  every passage in passages {
-    every fact, _ in facts_in(passage.text) {
-      if needs_source(fact) {
-        any requirement in requirements {
-          passage.covers.has(requirement.number) and facts_in(requirement.quote).has(fact)
-        }
-      }
-    }
+  every passage in passages { is_faithful(passage, requirements) }
+}
+
+spec fn is_faithful(passage: Passage, requirements: [Requirement]) -> Bool {
+  every fact, _ in facts_in(passage.text) {
+    if needs_source(fact) { is_asked(fact, passage.covers, requirements) }
+  }
+}
+
+spec fn is_asked(fact: Fact, numbers: [Int], requirements: [Requirement]) -> Bool {
+  any requirement in requirements {
+    numbers.has(requirement.number) and facts_in(requirement.quote).has(fact)
   }
 }
 
@@ -86,14 +94,28 @@ fn lost(requirements: [Requirement], passages: [Passage]) -> List<Finding<Proble
   claim result.is_empty() == loses_nothing(requirements, passages)
 
   all_said = passages.map(passage => Said(passage))
+  prove every i in 0..passages.size { facts_in(passages[i].text) returns _ }
+  prove every i in 0..passages.size {
+    all_said[i].covers == passages[i].covers
+      and identical(all_said[i].facts, facts_in(passages[i].text))
+  }
+
   var found = List<Finding<Problem>>()
-  for requirement in requirements {
-    asked = Asked(requirement)
-    for fact, words in asked.facts {
-      if must_stay(fact) and not asked.is_kept(fact, all_said) {
-        found.push(Finding { kind: :lost, place: :requirement(asked.number), words })
+  for at, requirement in requirements {
+    invariant found.is_empty() == every done in 0..at { survives(requirements[done], passages) }
+
+    missing = Asked(requirement).lost_words(all_said)
+    prove missing.is_empty() == survives(requirement, passages) by {
+      prove every fact: Fact {
+        Asked(requirement).is_kept(fact, all_said) == is_said(fact, requirement.number, passages)
       }
     }
+
+    found += missing.map(words => Finding {
+      kind: Problem.lost,
+      place: :requirement(requirement.number),
+      words,
+    })
   }
 
   found
@@ -103,17 +125,43 @@ fn made_up(requirements: [Requirement], passages: [Passage]) -> List<Finding<Pro
   claim result.is_empty() == makes_nothing_up(requirements, passages)
 
   all_asked = requirements.map(requirement => Asked(requirement))
+  prove every i in 0..requirements.size { facts_in(requirements[i].quote) returns _ }
+  prove every i in 0..requirements.size {
+    all_asked[i].number == requirements[i].number
+      and identical(all_asked[i].facts, facts_in(requirements[i].quote))
+  }
+
   var found = List<Finding<Problem>>()
   for at, passage in passages {
-    said = Said(passage)
-    for fact, words in said.facts {
-      if needs_source(fact) and not said.has_source(fact, all_asked) {
-        found.push(Finding { kind: :made_up, place: :passage(at + 1), words })
+    invariant found.is_empty() == every done in 0..at { is_faithful(passages[done], requirements) }
+
+    extra = Said(passage).made_up_words(all_asked)
+    prove extra.is_empty() == is_faithful(passage, requirements) by {
+      prove every fact: Fact {
+        Said(passage).has_source(fact, all_asked) == is_asked(fact, passage.covers, requirements)
       }
     }
+
+    found += extra.map(words => Finding { kind: Problem.made_up, place: :passage(at + 1), words })
   }
 
   found
+}
+
+fn Asked.lost_words(self, all_said: [Said]) -> List<Text> {
+  claim result.is_empty() == every fact, _ in @facts {
+    if must_stay(fact) { @is_kept(fact, all_said) }
+  }
+
+  @facts.filter((fact, _) => must_stay(fact) and not @is_kept(fact, all_said)).values()
+}
+
+fn Said.made_up_words(self, all_asked: [Asked]) -> List<Text> {
+  claim result.is_empty() == every fact, _ in @facts {
+    if needs_source(fact) { @has_source(fact, all_asked) }
+  }
+
+  @facts.filter((fact, _) => needs_source(fact) and not @has_source(fact, all_asked)).values()
 }
 
 // The differences that are often harmless.

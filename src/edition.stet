@@ -4,6 +4,7 @@ import ./assignment { Assignment, Original }
 import ./comparison { covers_all, loses_nothing, makes_nothing_up }
 import ./layout { Block, explains_first, finder_for, passages_in }
 import ./review { Review }
+import ./text/facts { facts_in }
 
 // Only `approve` makes one, and nothing edits one. `original` is what it was approved for.
 pub type Edition {
@@ -26,6 +27,28 @@ pub fn approve(assignment: Assignment, now: Moment) -> Edition? {
       and makes_nothing_up(requirements, passages)
       and explains_first(edition.blocks, finder_for(assignment.terms))
       and edition.original == assignment.original
+  }
+
+  // Whichever words the comparison lets go, no student works to a wrong date or quantity, or misses
+  // an "unless".
+  claim if result is not none {
+    every requirement in requirements {
+      every fact, _ in facts_in(requirement.quote) {
+        if fact is :value(_, _) | :word(:exception) {
+          any passage in passages { facts_in(passage.text).has(fact) }
+        }
+      }
+    }
+  }
+
+  claim if result is not none {
+    every passage in passages {
+      every fact, _ in facts_in(passage.text) {
+        if fact is :value(_, _) | :word(:exception) {
+          any requirement in requirements { facts_in(requirement.quote).has(fact) }
+        }
+      }
+    }
   }
 
   Review { blocks, problems } = Review(assignment)

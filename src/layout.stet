@@ -65,6 +65,8 @@ fn Glossary.take_for(edit self, text: Str) -> List<Explanation> {
   for used in @finder.terms_in(text) {
     term = @unused.swap_remove(used) else continue
     explanation = Explanation { term: term.name, text: term.explanation else continue }
+
+    // allow(may-not-terminate): each level takes a term out of `unused`, which has at most 100.
     needed.append(@take_for(Block.explanation(explanation).wording()))
     needed.push(explanation)
   }
@@ -74,10 +76,12 @@ fn Glossary.take_for(edit self, text: Str) -> List<Explanation> {
 
 // Each term that a block uses is explained by an earlier block, or else by that one.
 pub spec fn explains_first(blocks: [Block], finder: Finder) -> Bool {
-  every at in 0..blocks.size {
-    every term in finder.terms_in(blocks[at].wording()) {
-      any earlier in 0..=at { blocks[earlier].explains() == term }
-    }
+  every at in 0..blocks.size { is_prepared_for(blocks, at, finder) }
+}
+
+spec fn is_prepared_for(blocks: [Block], at: Int, finder: Finder) -> Bool {
+  every term in finder.terms_in(blocks[at].wording()) {
+    any earlier in 0..=at { blocks[earlier].explains() == term }
   }
 }
 
@@ -85,13 +89,13 @@ pub spec fn explains_first(blocks: [Block], finder: Finder) -> Bool {
 pub fn used_too_soon(blocks: [Block], finder: Finder) -> Set<Text> {
   claim result.is_empty() == explains_first(blocks, finder)
 
-  var explained = Set<Text>(), too_soon = Set<Text>()
-  for block in blocks {
-    if block.explains() is some(term) { explained.add(term) }
-    for term in finder.terms_in(block.wording()) {
-      if not explained.has(term) { too_soon.add(term) }
-    }
+  explained = blocks.map(block => block.explains())
+  var too_soon = List<Text>()
+  for at, block in blocks {
+    invariant too_soon.is_empty() == every done in 0..at { is_prepared_for(blocks, done, finder) }
+
+    too_soon += finder.terms_in(block.wording()).filter(term => not explained[..=at].has(term))
   }
 
-  too_soon
+  Set.of(too_soon)
 }

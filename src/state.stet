@@ -63,26 +63,30 @@ pub State is saved_state.Stored {
       new_row is none or new_row?.owner == (old_row?.owner else tx.user_id)
     })
 
-    tx.guard_rule("an assignment belongs to the lecturer who set it", true_owner)
+    kept_true_owner = tx.keeps_rule("an assignment belongs to the lecturer who set it", true_owner)
+    proved require kept_true_owner
 
     approved_by_owner = editions.all_changes(before.editions, (id, _, new_edition) => {
       new_edition is none or assignments.get(id)?.owner == tx.user_id
     })
 
-    tx.guard_rule("only its lecturer publishes an assignment's edition", approved_by_owner)
+    kept_approved_by_owner =
+      tx.keeps_rule("only its lecturer publishes an assignment's edition", approved_by_owner)
+    proved require kept_approved_by_owner
 
     // A change to either table could break this.
-    editions_fit = editions.all_changes(
-      before.editions,
-      (id, _, _) => after.has_no_stale_edition(id),
-    ) and assignments.all_changes(before.assignments, (id, _, _) => after.has_no_stale_edition(id))
-    tx.guard_rule("a published edition stands for its assignment", editions_fit)
+    editions_fit =
+      editions.all_changes(before.editions, (id, _, _) => after.has_no_stale_edition(id))
+    assignments_fit =
+      assignments.all_changes(before.assignments, (id, _, _) => after.has_no_stale_edition(id))
+    tx.guard_rule("a published edition stands for its assignment", editions_fit and assignments_fit)
 
     only_own_words = known_words.all_changes(before.known_words, (member, _, new_row) => {
       member == tx.user_id and (new_row is none or new_row?.owner == member)
     })
 
-    tx.guard_rule("a member's known words are theirs alone", only_own_words)
+    kept_only_own_words = tx.keeps_rule("a member's known words are theirs alone", only_own_words)
+    proved require kept_only_own_words
 
     tx.guard_rule(
       "a lecturer has at most 1,000 assignments",

@@ -131,6 +131,8 @@ fn fraction(tokens: Tokens, at: Int) -> Found<Amount>? {
 
 // Reads a whole number such as two thousand five hundred, up to a scale word of `below` or more.
 fn in_words(tokens: Tokens, at: Int, below: Int = Int.max_value()) -> Found<Int>? {
+  decreases below
+
   var number = if tokens.text(at) == "a" and scales.has(tokens.text(at + 1)) {
     Found { value: 1, end: at + 1 }
   } else {
@@ -141,6 +143,8 @@ fn in_words(tokens: Tokens, at: Int, below: Int = Int.max_value()) -> Found<Int>
   while scale_word(tokens, number.end) is some(scale) and last_scale < scale.value < below {
     number = Found { value: try number.value.checked_mul(scale.value), end: scale.end }
     last_scale = scale.value
+
+    // allow(deep-input): each level has a smaller scale word, and there are five.
     rest = in_words(tokens, tokens.skip(scale.end, "and"), below: scale.value) else continue
 
     // "Between one thousand and two thousand" has two numbers.
