@@ -1,9 +1,7 @@
 // Measures how hard sentences are to read, by the Flesch-Kincaid grade. That's the year of American
 // school in which a pupil could read them.
 import json { Json }
-import unicode
-import extra/ucd/breaks
-import ./tokens
+import ./tokens { Tokens }
 
 // The usual advice for plain English.
 const most_plain_words = 20
@@ -15,14 +13,40 @@ const fewest_graded_words = 6
 pub data Sentence is Json { text: Text, words: Int, syllables: Int, grade: Int }
 
 pub fn sentences_in(text: Str) -> List<Sentence> {
-  unwrapped = tokens.unwrapped(text)
-  breaks.sentences(unwrapped).filter_map(sentence => {
-    counts = breaks.words(sentence).map(word => syllables_in(word.text))
-    if counts.is_empty() { return none }
+  tokens = Tokens(text)
+  var sentences = List<Sentence>(), start = 0
+  for end in 1..=tokens.size() {
+    if not is_between_sentences(tokens, end) { continue }
+    if measured(tokens, start, end) is some(sentence) { sentences.push(sentence) }
+    start = end
+  }
 
-    (words, syllables) = (counts.size, counts.sum())
-    Sentence { text: unicode.trim(sentence), words, syllables, grade: grade(1, words, syllables) }
-  })
+  sentences
+}
+
+fn is_between_sentences(tokens: Tokens, at: Int) -> Bool {
+  if at == tokens.size() or tokens.text(at) == "\n" or tokens.text(at - 1) == "\n" { return true }
+
+  stop = if tokens.text(at - 1) is ")" | "'" | "\"" { at - 2 } else { at - 1 }
+
+  // "e" and "g" are the ends of i.e. and e.g.
+  is_abbreviation =
+    tokens.text(stop - 1) is "dr" | "prof" | "mr" | "mrs" | "ms" | "p" | "pp" | "e" | "g"
+  is_lower_case = tokens.kind(at) is some(:word) and not tokens.is_capitalized(at)
+  tokens.text(stop) is "." | "!" | "?"
+    and not (is_abbreviation or is_lower_case or tokens.is_joined(at))
+}
+
+fn measured(tokens: Tokens, start: Int, end: Int) -> Sentence? {
+  var words = 0, syllables = 0
+  for at in start..end {
+    if tokens.kind(at) is some(:symbol) { continue }
+    words += 1
+    syllables += syllables_in(tokens.text(at))
+  }
+
+  if words == 0 { return none }
+  Sentence { text: tokens.written(start, end), words, syllables, grade: grade(1, words, syllables) }
 }
 
 pub fn Sentence.is_hard(self) -> Bool {

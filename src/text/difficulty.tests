@@ -10,6 +10,9 @@ test "each sentence is measured" {
   ]
 }
 
+expect sentences_in(`Ask Dr. Lee (see p. 4). Say "Why?" 5 is enough.`).map(it => it.words)
+  == [6, 2, 3]
+
 // "The Australian platypus is seemingly a hybrid of a mammal and reptilian creature" is a
 // well-known example, whose grade is 11.3.
 expect grade(sentences: 1, words: 13, syllables: 24) == 11
