@@ -51,7 +51,6 @@ fn main() {
   port = settings.port("PORT") else 8080
 
   http_config = http.Config {
-    max_body: 1 << 20,
     staff_role: Role.admin.rank,
     logged_params: ["id"],  // The log shows each write's :id, so it mustn't be a secret.
   }

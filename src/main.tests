@@ -225,6 +225,16 @@ test "a student marks and unmarks words, from two devices at once" with scenario
   })
 }
 
+test "a student has at most 2,000 known words" with scenarios {
+  set_time_limit(120s)
+  with_server(() => {
+    ann = member("ann")
+    for number in 0..2_000 { expect ann.put("/known-words/{number}", "").status() == 204 }
+    expect ann.put("/known-words/cite", "").text_at("error") == "too_many"
+    expect ann.get("/known-words").int_at("words.size") == 2_000
+  })
+}
+
 // Ann marks a word in only one of two worlds. Then the others try every route, and the test fails
 // if they're sent anything different.
 test "nobody else can tell which words Ann knows" with scenarios {

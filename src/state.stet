@@ -29,9 +29,8 @@ pub const database = saved_state.Database<State>.new()
 
 // Also withdraws its edition, if that no longer stands for it.
 pub fn State.replace_assignment(edit self, id: Str, assignment: Assignment) {
-  require @assignments.has(id)
-
-  _ = @assignments.update(id, stored => { stored = Private(stored.owner, assignment) })
+  owner = @assignments.get(id)?.owner else panic("the caller has just found this assignment")
+  @assignments.put(id, Private(owner, assignment))
   if @editions.get(id) is some(published) and not published.stands_for(assignment) {
     @editions.remove(id)
   }

@@ -57,6 +57,7 @@ fn counted(tokens: Tokens, at: Int) -> Found<Quantity>? {
     return Found { value: Quantity { amount: Amount(2), unit: "time" }, end: at + 1 }
   }
 
+  // "Each one" doesn't count anything.
   if tokens.text(at) == "one"
       and tokens.text(at - 1) == "each"
       and units.read(tokens, at + 1) is none {
