@@ -5,6 +5,7 @@
 - **Who approves?** The lecturer who set the assignment, and nobody else.
 - **Is 03/04/2027 in March or April?** The service doesn't guess. A date that could be read either way matches only the same figures.
 - **Should a hard sentence hold an edition back?** The spec only says to measure it, so it's a warning.
+- **Should two values that change places hold it back?** Within one requirement or passage, the service can't tell a swap from a fair reordering. It warns, and the lecturer decides.
 
 ## Rules that must always hold
 1. My edition asks for all the work: every requirement that my lecturer marked is covered by a passage.
@@ -13,3 +14,34 @@
 4. I only get an edition that my lecturer approved, and only while the assignment is still the one that they approved it for.
 5. An explanation is tucked away only if I marked its word as known, and I can still open it. Nothing else is ever tucked away.
 6. Nobody else sees or changes the words that I know.
+
+## Other rules
+
+### Publishing
+- An assignment with no marked requirements can't be published.
+- Changing the original's title, text or requirements withdraws its edition at once. So does listing a term that the edition uses without explaining. Other edits leave it up until the next approval.
+- A requirement quotes the original, and can't cut a word or a value short, or leave off its "at least". If the original stops saying it, it stays marked and holds the edition back until the lecturer quotes it afresh or unmarks it.
+- A date, a quantity or a word such as "must" that's in no marked requirement is a warning.
+- A sentence is hard if it has over 20 words, or has 6 or more and a Flesch-Kincaid grade over 9.
+- A lecturer's assignments and editions stay when they leave or change role. An admin can withdraw or delete them.
+
+### Comparing
+- What isn't known to be the same counts as different. So a fair rewording may be held back, and figures that aren't understood have to be copied.
+- A passage's values have to come from the requirements that it's linked to, so an unlinked one can have none. A title's come from the original title. An explanation can't have a date, a time or a measurement that the original lacks, and any other new number there is a warning.
+- Units convert where that's exact: 90 minutes is an hour and a half, but a month isn't 30 days, and a working day isn't a day. What's counted has to stay too, so 5 sources isn't 5 books.
+- A limit stays with its value. "At least 5" is "5 or more" but not "more than 5", and "before 3 May" isn't "by 3 May".
+- A date keeps the parts that it was written with. The right weekday may be added to, or dropped from, a date with a year. 05:00 is in the morning, 5:00 is unclear, and midnight matches only midnight.
+- Losing or adding a word like "unless", "not", "only", "may", "before" or "after" holds an edition back, and so does losing "if". Close synonyms match. Adding "if", or a change to "must", "should", "or", "each" or "by", is a warning.
+- A line break ends a sentence, unless the next line starts in lower case.
+
+### Terms
+- Each assignment has its own terms. Case, hyphens and regular endings don't hide one. Other spellings have to be listed as its `forms`.
+- Listing a term again adds to its forms, and keeps its explanation unless a new one is sent.
+- A term is explained once, just before its first use, and after any terms in its explanation. An unused term is left out, and explanations that need each other hold the edition back.
+- A title can't use a listed term, since nothing comes before it. The draft can give a plainer title.
+- A known word holds for every edition. It has to be the term as it's shown, apart from case and hyphens.
+
+### Limits
+- In characters: a title 120, an original 30,000, a quote 1,000, a passage or an explanation 500, and a term 60, in up to 6 words.
+- An assignment has up to 100 requirements, 200 passages and 100 terms. A passage has up to 5 links, and a term 5 forms.
+- A lecturer has up to 1,000 assignments, and a member 2,000 known words.
