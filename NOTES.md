@@ -1,12 +1,5 @@
 # Notes
 
-## Open questions
-- **Who may read an edition?** The spec has no courses or enrolment. Anyone who can reach the service may join as a student, and every member may read every published edition, so nobody has to disclose a disability to get one. Run it inside the college's network if assignments are confidential.
-- **Who approves?** The lecturer who set the assignment, and nobody else.
-- **Is 03/04/2027 in March or April?** The service doesn't guess. A date that could be read either way matches only the same figures.
-- **Should a hard sentence hold an edition back?** The spec only says to measure it, so it's a warning.
-- **Should two values that change places hold it back?** Within one requirement or passage, the service can't tell a swap from a fair reordering. It warns, and the lecturer decides.
-
 ## Rules that must always hold
 1. My edition asks for all the work: every requirement that my lecturer marked is covered by a passage.
 2. A requirement's dates and quantities reach me with the same values, and so does a word such as "unless". None is lost, changed or made up.
@@ -18,11 +11,13 @@
 ## Other rules
 
 ### Publishing
+- There are no courses. Anyone who can reach the service may join as a student, and every member may read every published edition, so nobody has to disclose a disability to get one. Run it inside the college's network if assignments are confidential.
+- Only the lecturer who set an assignment approves its edition.
 - An assignment with no marked requirements can't be published.
 - Changing the original's title, text or requirements withdraws its edition at once. So does listing a term that the edition uses without explaining. Other edits leave it up until the next approval.
 - A requirement quotes the original, and can't cut a word or a value short, or leave off its "at least". If the original stops saying it, it stays marked and holds the edition back until the lecturer quotes it afresh or unmarks it.
 - A date, a quantity or a word such as "must" that's in no marked requirement is a warning.
-- A sentence is hard if it has over 20 words, or has 6 or more and a Flesch-Kincaid grade over 9.
+- A sentence is hard if it has over 20 words, or has 6 or more and a Flesch-Kincaid grade over 9. That's a warning.
 - A lecturer's assignments and editions stay when they leave or change role. An admin can withdraw or delete them.
 
 ### Comparing
@@ -30,6 +25,8 @@
 - A passage's values have to come from the requirements that it's linked to, so an unlinked one can have none. A title's come from the original title. An explanation can't have a date, a time or a measurement that the original lacks, and any other new number there is a warning.
 - Units convert where that's exact: 90 minutes is an hour and a half, but a month isn't 30 days, and a working day isn't a day. What's counted has to stay too, so 5 sources isn't 5 books.
 - A limit stays with its value. "At least 5" is "5 or more" but not "more than 5", and "before 3 May" isn't "by 3 May".
+- Two values that change places within one requirement or passage are a warning, since that may be a fair reordering.
+- A date that could be read either way, such as 03/04/2027, matches only the same figures.
 - A date keeps the parts that it was written with. The right weekday may be added to, or dropped from, a date with a year. 05:00 is in the morning, 5:00 is unclear, and midnight matches only midnight.
 - Losing or adding a word like "unless", "not", "only", "may", "before" or "after" holds an edition back, and so does losing "if". Close synonyms match. Adding "if", or a change to "must", "should", "or", "each" or "by", is a warning.
 - A line break ends a sentence, unless the next line starts in lower case.
