@@ -17,6 +17,25 @@ fn is_published(original: Text, passage: Text) -> Bool {
   approve(drafted(original, [passage]), Moment.epoch()) is not none
 }
 
+// Each of `meanings` lists ways to say one thing. Any wording may replace another from its own
+// list, and none from a different list. Returns the first pair for which that isn't so.
+fn first_mistake(meanings: [List<Text>]) -> Text? {
+  for asked, originals in meanings {
+    for said, passages in meanings {
+      for original in originals {
+        passage =
+          passages.first_where(it => is_published(original, it) != (asked == said)) else continue
+        return "{original} is {if asked == said { "held back" } else { "published" }} as {passage}"
+      }
+    }
+  }
+
+  none
+}
+
+// Puts each of `parts` in place of the _ in `frame`.
+fn fill(frame: Str, parts: [Str]) -> List<Text> { parts.map(part => frame.replace("_", part)) }
+
 test "a limit after a quantity stays with it" {
   (slides, articles) = ("Use 10 slides or fewer.", "Cite 8 journal articles or more.")
   expect not is_published(slides, each("Use 10 slides or more.", "Use 10 slides."))
@@ -28,4 +47,50 @@ test "a limit after a quantity stays with it" {
   expect not is_published("Cite 8 academic sources or more.", "Cite 8 academic sources or fewer.")
   expect is_published("Score 40% or over.", "Score at least 40%.")
   expect not is_published("Score 40% or over.", "Score 40% or under.")
+}
+
+const counted: List<Text> = [
+  "10 pages",
+  "ten slides",
+  "1 slide",
+  "40%",
+  "£5",
+  "8 journal articles",
+  "3 sports stories",
+  "4 children",
+  "6 recent peer-reviewed academic journal articles",
+  "500 words of prose",
+  "8 articles from journals",
+  "3 photos on each slide",
+  "7 books or articles",
+  "8 A4 posters",
+  "two 500-word essays",
+  "3 daily posts",
+]
+
+test "a limit means the same on either side of a quantity, whatever is counted" (
+  pick: u8,
+  ending: u8,
+) {
+  (quantity, rest) = (counted[pick % counted.size], [".", " in total.", ""][ending % 3])
+  (ahead, behind) = ("Use _ {quantity}{rest}", "Use {quantity} _{rest}")
+  expect first_mistake([
+    ["Use {quantity}{rest}"],
+    fill(ahead, ["at least"]) + fill(behind, ["or more", "or over", "minimum", "(or more)"]),
+    fill(ahead, ["at most"]) + fill(behind, ["or fewer", "or under", "maximum", "(maximum)"]),
+    fill(ahead, ["more than"]),
+  ]) is none
+}
+
+test "a limit can't be turned around, even where it's unclear what it limits" {
+  frame = each(
+    "Get a grade B or _.",
+    "Get a 2:1 or _.",
+    "Work at level 5 or _.",
+    "Cite 3 papers that are on the list, or _.",
+    "Write 3 to 5 pages or _.",
+    "Write about 5 pages or _.",
+  )
+  (low, high) = each(("less", "more"), ("below", "above"), ("under", "over"), ("smaller", "larger"))
+  expect first_mistake([fill(frame, [low]), fill(frame, [high])]) is none
 }
