@@ -3,10 +3,11 @@
 ## Rules that must always hold
 1. My edition asks for all the work: every requirement that my lecturer marked is covered by a passage.
 2. A requirement's dates and quantities reach me with the same values, and so does a word such as "unless". None is lost, changed or made up.
-3. I never meet a listed difficult term before its explanation.
-4. I only get an edition that my lecturer approved, and only while the assignment is still the one that they approved it for.
-5. An explanation is tucked away only if I marked its word as known, and I can still open it. Nothing else is ever tucked away.
-6. Nobody else sees or changes the words that I know.
+3. My edition never changes which way a limit points.
+4. I never meet a listed difficult term before its explanation.
+5. I only get an edition that my lecturer approved, and only while the assignment is still the one that they approved it for.
+6. An explanation is tucked away only if I marked its word as known, and I can still open it. Nothing else is ever tucked away.
+7. Nobody else sees or changes the words that I know.
 
 ## Other rules
 
@@ -15,7 +16,7 @@
 - Only the lecturer who set an assignment approves its edition.
 - An assignment with no marked requirements can't be published.
 - Changing the original's title, text or requirements withdraws its edition at once. So does listing a term that the edition uses without explaining. Other edits leave it up until the next approval.
-- A requirement quotes the original, and can't cut a word or a value short, or leave off its "at least". If the original stops saying it, it stays marked and holds the edition back until the lecturer quotes it afresh or unmarks it.
+- A requirement quotes the original, and can't cut a word or a value short, or leave off its "at least" or "or fewer". If the original stops saying it, it stays marked and holds the edition back until the lecturer quotes it afresh or unmarks it.
 - A date, a quantity or a word such as "must" that's in no marked requirement is a warning.
 - A sentence is hard if it has over 20 words, or has 6 or more and a Flesch-Kincaid grade over 9. That's a warning.
 - A lecturer's assignments and editions stay when they leave or change role. An admin can withdraw or delete them.
@@ -25,6 +26,7 @@
 - A passage's values have to come from the requirements that it's linked to, so an unlinked one can have none. A title's come from the original title. An explanation can't have a date, a time or a measurement that the original lacks, and any other new number there is a warning.
 - Units convert where that's exact: 90 minutes is an hour and a half, but a month isn't 30 days, and a working day isn't a day. What's counted has to stay too, so 5 sources isn't 5 books.
 - A limit stays with its value. "At least 5" is "5 or more" but not "more than 5", and "before 3 May" isn't "by 3 May".
+- A limit after a quantity counts as one before it does, whatever is counted: "10 slides or fewer" and "10 slides maximum" are "at most 10 slides". An "or more" or the like that has no clear value, as in "grade B or above", still has to stay.
 - Two values that change places within one requirement or passage are a warning, since that may be a fair reordering.
 - A date that could be read either way, such as 03/04/2027, matches only the same figures.
 - A date keeps the parts that it was written with. The right weekday may be added to, or dropped from, a date with a year. 05:00 is in the morning, 5:00 is unclear, and midnight matches only midnight.

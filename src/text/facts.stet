@@ -3,6 +3,7 @@
 import ./qualifiers { Qualifier }
 import ./quantities
 import ./tokens { Found, Tokens }
+import ./trailing { Trailing }
 import ./values { Value }
 
 pub type Fact = value(value: Value, limit: Qualifier?) | word(Qualifier)
@@ -14,19 +15,33 @@ pub fn facts_in(text: Str) -> Facts {
   var reader = Reader { tokens: Tokens(text) }, at = 0
   while at < reader.tokens.size() { at = reader.step(at) }
   reader.release_limit()
-  reader.facts
+
+  var facts = Facts()
+  for Mention { fact, start, end } in reader.mentions {
+    if not facts.has(fact) { facts[fact] = reader.tokens.written(start, end) }
+  }
+
+  facts
 }
 
+data Mention { fact: Fact, start: Int, end: Int }
 data Limit { qualifier: Qualifier, start: Int, end: Int }
 
-// `waiting` is a limit that hasn't reached its value yet, as in "the maximum length is".
-type Reader { tokens: Tokens, facts: Facts = Map(), waiting: Limit? = none }
+type Reader {
+  tokens: Tokens,
+  mentions: List<Mention> = [],
+  values: List<Int> = [],  // which of the mentions are values
+  // a limit that hasn't reached its value yet, as in "the maximum length is"
+  waiting: Limit? = none,
+}
 
 // Reads whatever is at this position, and returns the next.
 fn Reader.step(edit self, at: Int) -> Int {
   if values.read(@tokens, at) is some(found) {
     return @add_range(at, found) else @add_value(at, found)
   }
+
+  if trailing.read(@tokens, at) is some(limit) and @add_trailing(limit) { return limit.end }
 
   if qualifiers.read(@tokens, at) is some(Found { value: qualifier, end }) {
     // "Before you write 500 words" doesn't limit the 500.
@@ -46,7 +61,8 @@ fn Reader.step(edit self, at: Int) -> Int {
 }
 
 fn Reader.add(edit self, fact: Fact, start: Int, end: Int) {
-  if not @facts.has(fact) { @facts[fact] = @tokens.written(start, end) }
+  if fact is :value(_, _) { @values.push(@mentions.size) }
+  @mentions.push(Mention { fact, start, end })
 }
 
 // A limit that found no value is a fact by itself.
@@ -75,11 +91,6 @@ fn Reader.add_value(edit self, at: Int, found: Found<Value>) -> Int {
     return end
   }
 
-  if value is :quantity(_) and qualifiers.read_trailing(@tokens, end) is some(limit) {
-    @add(:value(value, limit.value), at, limit.end)
-    return limit.end
-  }
-
   @add(:value(value, none), at, end)
   end
 }
@@ -93,4 +104,52 @@ fn Reader.rest_of_moment(self, found: Found<Value>) -> Int? {
   } else {
     none
   }
+}
+
+// Gives this limit to the value that it follows. Returns false if it isn't a limit after all.
+fn Reader.add_trailing(edit self, limit: Trailing) -> Bool {
+  index = @limited_by(limit) else {
+    // "Grade B or above" has no value, but mustn't become "or below".
+    if limit.is_certain(@tokens) { @add(:word(limit.qualifier), limit.start, limit.end) }
+    return limit.is_certain(@tokens)
+  }
+
+  Mention { fact, start, .. } = @mentions[index]
+  :value(value, earlier) = fact else panic("`values` lists only values")
+  if earlier is none or earlier == limit.qualifier {
+    @mentions[index] = Mention { fact: :value(value, limit.qualifier), start, end: limit.end }
+  } else if @tokens.text(limit.start) is "or" | "and" {
+    @add(:value(value, limit.qualifier), start, limit.end)
+  } else {
+    return false  // as in "over the 500-word limit"
+  }
+
+  true
+}
+
+// Which of the mentions this limit is for.
+fn Reader.limited_by(self, limit: Trailing) -> Int? {
+  index = try @values.last()
+  last = @mentions[index]
+  if last.end == limit.follows(@tokens) and @tokens.text(limit.start) is "or" | "and" {
+    return index
+  }
+
+  if not limit.reaches(@tokens, last.end) { return none }
+
+  // In "two 500-word essays or more", the last value is part of what the one before it counts.
+  if last.end < limit.follows(@tokens)
+      and not last.is_count()
+      and @values.get(@values.size - 2) is some(outer)
+      and @mentions[outer].is_count()
+      and trailing.is_one_name(@tokens, @mentions[outer].end, last.start) {
+    return outer
+  }
+
+  if last.fact is :value(:quantity(_), _) { index } else { none }
+}
+
+// Whether this is a number of things, such as essays, which aren't units that the service knows.
+fn Mention.is_count(self) -> Bool {
+  @fact is :value(value, _) and value is :quantity(_) and not value.is_measure()
 }

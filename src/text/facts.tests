@@ -18,6 +18,8 @@ test "these say the same" {
     ("Submit prior to 17:00 on 2027-03-12.", "Hand it in before Friday 12 March 2027 at 5pm."),
     ("Read chapters 3 and 4, and pp. 10-20.", "Read chapter 3, chapter 4 and page 10 to page 20."),
     ("Write two 500-word essays, each typed.", "Write 2 essays. Make each one 500 words."),
+    ("Write 2 or more 500-word essays.", "Write at least 2 essays of 500 words."),
+    ("Keep to a 10-slide limit.", "Use at most 10 slides or fewer."),
     ("Run it twice.", "Run it 2 times."),
     ("Submit no later than noon.", "Hand it in by 12pm."),
     ("Wikipedia is prohibited.", "Don’t use Wikipedia."),
@@ -47,6 +49,25 @@ test "these don't" {
     ("Keep quotes to a minimum.", "Keep quotes."),
   )
   expect meaning(original) != meaning(plain)
+}
+
+// Each of these has the words of a limit, which don't belong to the value before them.
+test "a limit isn't given to the wrong value" {
+  (original, plain) = each(
+    ("Send 5 pages at least two days early.", "At least 2 days early, send 5 pages."),
+    ("Send 2 drafts at least a week apart.", "At least a week apart, send 2 drafts."),
+    ("Use 5 slides or more than 900 words.", "Use more than 900 words or 5 slides."),
+    ("Write 500 words on old or more recent art.", "On old or new art, write 500 words."),
+    ("Put 2 labels on or under the chart.", "On or beneath the chart, put 2 labels."),
+    ("Put 2 labels above or below.", "Above or beneath it, put 2 labels."),
+    ("Give 3 tests showing maximum speed.", "Show maximum speed. Give 3 tests."),
+    ("Give 3 causes of the solar maximum.", "Look at the solar maximum. Give 3 causes."),
+    ("Say how 3 factors limit the growth.", "Say how 3 factors slow the growth."),
+    ("Use 10 slides + notes.", "Use 10 slides and notes."),
+    ("Write 2 essays (maximum: 500 words).", "Write 2 essays of up to 500 words."),
+    ("Don't go over the 500-word limit.", "Don't go over 500 words."),
+  )
+  expect meaning(original) == meaning(plain)
 }
 
 const pieces: List<Text> = [

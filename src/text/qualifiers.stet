@@ -72,17 +72,8 @@ table leading(qualifier: Qualifier) -> Str {
   _          => ""
 }
 
-// Phrases that limit the quantity just before them.
-table trailing(qualifier: Qualifier) -> Str {
-  :at_least => "or more, or longer, or above, or higher, at least, minimum, +"
-  :at_most  => "or fewer, or less, or shorter, or below, or lower, at most, maximum, max, limit"
-  :about    => "or so"
-  _         => ""
-}
-
 const anywhere_phrases: Map<Text, Qualifier> = phrase_map(Qualifier.all, it => anywhere(it))
 const leading_phrases: Map<Text, Qualifier> = phrase_map(Qualifier.all, it => leading(it))
-const trailing_phrases: Map<Text, Qualifier> = phrase_map(Qualifier.all, it => trailing(it))
 
 pub fn read(tokens: Tokens, at: Int) -> Found<Qualifier>? {
   if tokens.text(at).ends_with("n't") { return Found { value: :negation, end: at + 1 } }
@@ -90,12 +81,6 @@ pub fn read(tokens: Tokens, at: Int) -> Found<Qualifier>? {
 
   found = try tokens.phrase(at, leading_phrases)
   if leads_to_value(tokens, found.end) { found } else { none }
-}
-
-// Reads the limit in "5 pages or more", but not the one in "5 pages at least 2 days early".
-pub fn read_trailing(tokens: Tokens, at: Int) -> Found<Qualifier>? {
-  found = try tokens.phrase(at, trailing_phrases)
-  if tokens.kind(tokens.skip(found.end, "of")) is some(:figures) { none } else { found }
 }
 
 pub fn leads_to_value(tokens: Tokens, at: Int) -> Bool {

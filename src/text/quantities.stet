@@ -83,13 +83,16 @@ fn counted(tokens: Tokens, at: Int) -> Found<Quantity>? {
 // Where to look for the unit of the first number in "2 to 3 hours", "2 or more hours" or "2+
 // hours".
 fn distant_unit_at(tokens: Tokens, start: Int, end: Int) -> Int {
+  is_choice = tokens.text(end) == "or"
+  has_limit = is_choice and tokens.text(end + 1) is "more" | "fewer" | "less"
+  name_at = if has_limit { end + 2 } else { end }
+
   // "Two 500-word essays" counts essays.
-  if numbers.read(tokens, end) is some(size) and tokens.text(size.end) == "-" {
-    return units.read(tokens, size.end)?.end else end
+  if numbers.read(tokens, name_at) is some(size) and tokens.text(size.end) == "-" {
+    return units.read(tokens, size.end)?.end else name_at
   }
 
-  is_choice = tokens.text(end) == "or"
-  if is_choice and tokens.text(end + 1) is "more" | "fewer" | "less" { return end + 2 }
+  if has_limit { return name_at }
 
   next = if is_choice {
     end + 1

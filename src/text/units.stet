@@ -86,7 +86,7 @@ fn after_hyphen(tokens: Tokens, at: Int) -> Int {
   if tokens.is_joined(at) { tokens.skip(at, "-") } else { at }
 }
 
-fn may_name_a_thing(tokens: Tokens, at: Int) -> Bool {
+pub fn may_name_a_thing(tokens: Tokens, at: Int) -> Bool {
   tokens.kind(at) is some(:word)
     and not grammar_words.has(tokens.text(at))
     and numbers.whole(tokens, at) is none

@@ -1,0 +1,147 @@
+// Reads a limit that's written after its value, as in "10 slides or fewer". The same words have
+// other uses, as in "2 essays on old or more recent art", so their neighbours have to decide.
+import ./numbers
+import ./qualifiers { Qualifier }
+import ./quantities
+import ./tokens { Tokens, phrase_map }
+import ./units { may_name_a_thing }
+
+pub data Trailing { qualifier: Qualifier, start: Int, end: Int }
+
+table phrases(qualifier: Qualifier) -> Str {
+  :at_least => """
+    or more, or over, or above, or higher, or longer, or greater, or larger, or bigger, or older,
+    and over, and above, at least, at the least, minimum, +
+    """
+  :at_most  => """
+    or fewer, or less, or under, or below, or lower, or shorter, or smaller, or younger,
+    and under, and below, at most, at the most, maximum, max, limit
+    """
+  :about    => "or so"
+  _         => ""
+}
+
+const by_phrase: Map<Text, Qualifier> = phrase_map(Qualifier.all, it => phrases(it))
+
+pub fn read(tokens: Tokens, at: Int) -> Trailing? {
+  found = try tokens.phrase(at, by_phrase)
+  limit = Trailing { qualifier: found.value, start: at, end: found.end }
+  is_in_doubt = tokens.text(at) == "and" and not limit.is_complete(tokens)
+  if is_in_doubt or limit.points_both_ways(tokens) or limit.leads_on(tokens) { none } else { limit }
+}
+
+// "More or less" and "above or below" don't limit anything.
+fn Trailing.points_both_ways(self, tokens: Tokens) -> Bool {
+  tokens.text(@start) is "or" | "and"
+    and by_phrase.get("or {tokens.text(@start - 1)}") is some(other)
+    and (other, @qualifier) is (:at_least, :at_most) | (:at_most, :at_least)
+}
+
+// Whether this belongs to the next value, as in "5 pages at least two days early".
+fn Trailing.leads_on(self, tokens: Tokens) -> Bool {
+  if tokens.text(@end) == "than" { return true }
+  if tokens.text(@start) == "or" and not @ends_in_preposition(tokens) { return false }
+
+  next = tokens.skip(@end, "of")
+  if tokens.kind(next) is some(:figures)
+      or numbers.read(tokens, tokens.skip(next, "£")) is not none {
+    return true
+  }
+
+  // "At least a week" is a length of time, but "at least each week" and "maximum a week" are rates.
+  (next > @end or tokens.text(@start) == "at")
+    and tokens.text(next) is not "per" | "each" | "every" | "/"
+    and quantities.read(tokens, next) is not none
+}
+
+fn Trailing.ends_in_preposition(self, tokens: Tokens) -> Bool {
+  tokens.text(@end - 1) is "over" | "under" | "above" | "below"
+}
+
+// Whether it isn't the start of a phrase such as "or more recent art" or "or under the table".
+fn Trailing.is_complete(self, tokens: Tokens) -> Bool {
+  has_object = @ends_in_preposition(tokens) and determiners.has(tokens.text(@end))
+  not has_object and not may_name_a_thing(tokens, @end)
+}
+
+const determiners: List<Text> = [
+  "a", "an", "the", "this", "that", "these", "those", "each", "every", "any", "all", "both", "your",
+  "their", "our", "its", "my", "it",
+]
+
+// Whether this can only be a limit, whichever value it's for.
+pub fn Trailing.is_certain(self, tokens: Tokens) -> Bool {
+  tokens.text(@start) == "or" and @qualifier is not :about and @is_complete(tokens)
+}
+
+// Where the words end that come before this, which may be set off by a comma or a bracket.
+pub fn Trailing.follows(self, tokens: Tokens) -> Int {
+  if tokens.text(@start - 1) is "," | "(" { @start - 1 } else { @start }
+}
+
+const longest_description = 12
+
+// Whether this limits the quantity that ends at `from`. The words between can only say what's
+// counted, as "journal articles" or "slides of text" does.
+pub fn Trailing.reaches(self, tokens: Tokens, from: Int) -> Bool {
+  if from == @start { return true }
+
+  (first_word, to) = (tokens.text(@start), @follows(tokens))
+  if first_word == "+" or to - from > longest_description { return false }
+
+  is_name = is_one_name(tokens, from, to)
+  is_plural = to > from and units.singular(tokens.text(to - 1)) is not none
+  is_described = is_description(tokens, from, to, may_list: is_plural)
+  match first_word {
+    "or" | "and" =>
+      (is_name and (is_plural or to - from <= 1)) or (is_described and @is_complete(tokens))
+
+    // There's one in "a 10-slide limit", but not in "3 factors limit the growth".
+    "limit" => is_name and not is_plural and to == @start and @is_complete(tokens)
+
+    // A comma may start a remark such as "at least for now", or "maximum: 500 words".
+    _ if to < @start =>
+      is_described and tokens.kind(@end) is not some(:word) and tokens.text(@end) != ":"
+
+    // The maximum in "3 causes of the solar maximum" is what's counted.
+    else => (is_name and is_plural)
+      or (is_described and @is_complete(tokens) and not has_word(tokens, from, to, "the"))
+  }
+}
+
+// Whether these are just the words of a name, such as "peer-reviewed articles".
+pub fn is_one_name(tokens: Tokens, from: Int, to: Int) -> Bool {
+  for at in from..to {
+    if not is_in_name(tokens, at) { return false }
+  }
+
+  true
+}
+
+fn is_in_name(tokens: Tokens, at: Int) -> Bool {
+  may_name_a_thing(tokens, at) or (tokens.text(at) == "-" and tokens.is_joined(at))
+}
+
+// Whether these are names with small words to link them, as in "photos on each slide".
+fn is_description(tokens: Tokens, from: Int, to: Int, may_list: Bool) -> Bool {
+  for at in from..to {
+    is_link = match tokens.text(at) {
+      "of" | "in" | "on" | "for" | "from" | "per" | "/" | "the" | "your" => at + 1 < to
+      "and" | "or" => may_list
+      "each" => true
+      else => false
+    }
+
+    if not is_link and not is_in_name(tokens, at) { return false }
+  }
+
+  true
+}
+
+fn has_word(tokens: Tokens, from: Int, to: Int, word: Str) -> Bool {
+  for at in from..to {
+    if tokens.text(at) == word { return true }
+  }
+
+  false
+}
