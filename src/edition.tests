@@ -94,3 +94,26 @@ test "a limit can't be turned around, even where it's unclear what it limits" {
   (low, high) = each(("less", "more"), ("below", "above"), ("under", "over"), ("smaller", "larger"))
   expect first_mistake([fill(frame, [low]), fill(frame, [high])]) is none
 }
+
+fn warnings_for(original: Text, texts: [Text]) -> List<Text> {
+  assignment = drafted(original, texts)
+  review.warnings(assignment, Review(assignment).blocks).map(it => "{it.kind.name}: {it.words}")
+}
+
+test "a limit on a date stays with it" {
+  expect not is_published("Submit on 3 May or earlier.", "Submit on 3 May or later.")
+  expect not is_published("Submit on or after 3 May.", "Submit after 3 May.")
+
+  since = "Use sources published since 2015."
+  expect is_published(since, "Use sources {each("from 2015 or later", "from 2015 onwards")}.")
+  for wrong in ["published in 2015", "published after 2015", "from 2015 or earlier"] {
+    expect not is_published(since, "Use sources {wrong}.")
+  }
+
+  deadline = "Submit by 3 May."
+  expect is_published(deadline, each("Hand it in on 3 May or earlier.", "Hand it in on 3 May."))
+  expect warnings_for(deadline, ["Hand it in on 3 May or earlier."]) == []
+  expect warnings_for(deadline, ["Hand it in on 3 May."]) == ["word_dropped: by"]
+  expect not is_published(deadline, each("Hand it in from 3 May.", "Hand it in on 3 May or later."))
+  expect is_published("Attend from 3 to 5 May.", "Come between 3 and 5 May.")
+}
