@@ -117,3 +117,61 @@ test "a limit on a date stays with it" {
   expect not is_published(deadline, each("Hand it in from 3 May.", "Hand it in on 3 May or later."))
   expect is_published("Attend from 3 to 5 May.", "Come between 3 and 5 May.")
 }
+
+const times: List<Text> = [
+  "3 May",
+  "the third of May 2027",
+  "2027-05-03",
+  "03/04/2027",
+  "May",
+  "Friday",
+  "Friday 3 May",
+  "5pm",
+  "17:30",
+  "5:30",
+  "5 o'clock",
+  "noon",
+  "5pm on Friday",
+  "3 May at 5pm",
+  "5pm GMT",
+  "2015",
+  "the year 2015",
+  "week 3",
+  "tomorrow",
+  "next week",
+  "next Monday",
+  "the end of March",
+  "the 3rd",
+]
+
+test "a limit means the same on either side of a date, a time or a year" (pick: u8, ending: u8) {
+  (time, rest) = (times[pick % times.size], [".", " in the lab.", ""][ending % 3])
+  (ahead, behind) = ("Work _ {time}{rest}", "Work on {time} _{rest}")
+  expect first_mistake([
+    fill(ahead, ["since", "from", "on or after"])
+      + fill(behind, ["onwards", "or later"])
+      + ["Work from {time} onwards{rest}"],
+
+    // Losing "by" is only a warning.
+    fill(ahead, ["on", "by"])
+      + fill(behind, ["or earlier"])
+      + ["Work from {time} or earlier{rest}"],
+    fill(ahead, ["after"]),
+    fill(ahead, ["before"]),
+  ]) is none
+
+  expect warnings_for("Work by {time}.", ["Work on {time} or earlier."]) == []
+  expect warnings_for("Work on {time} or earlier.", ["Work on {time}."])
+    == ["word_dropped: or earlier"]
+}
+
+test "a limit on a time can't be turned around, however it's put" {
+  (early, late) = each(
+    ("on 3 May or before", "on 3 May or after"),
+    ("on 3 May at the latest", "on 3 May at the earliest"),
+    ("in 2015 and earlier", "in 2015 and later"),
+    ("on exam day or earlier", "on exam day or later"),
+    ("in version 3 or earlier", "in version 3 or later"),
+  )
+  expect first_mistake([["Do it {early}."], ["Do it {late}."]]) is none
+}
