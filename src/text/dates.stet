@@ -102,7 +102,7 @@ fn in_figures(tokens: Tokens, at: Int) -> Found<When>? {
 
 const separators = ascii_set("-/.")
 
-fn is_year(number: Int) -> Bool { 1000 <= number <= 9999 }
+pub fn is_year(number: Int) -> Bool { 1000 <= number <= 9999 }
 
 fn day_of_month(tokens: Tokens, at: Int) -> Found<Int>? {
   day = try (numbers.ordinal(tokens, at) else numbers.whole(tokens, at))

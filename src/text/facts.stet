@@ -1,5 +1,6 @@
 // Finds the facts in a text, which are all that the service compares between a requirement and its
 // passages.
+import ./moments
 import ./qualifiers { Qualifier }
 import ./quantities
 import ./tokens { Found, Tokens }
@@ -27,11 +28,14 @@ pub fn facts_in(text: Str) -> Facts {
 data Mention { fact: Fact, start: Int, end: Int }
 data Limit { qualifier: Qualifier, start: Int, end: Int }
 
+// A value, where it ends, and which of the mentions has it.
+data Seen { found: Found<Value>, mention: Int }
+
+// `waiting` is a limit that hasn't reached its value yet, as in "the maximum length is".
 type Reader {
   tokens: Tokens,
   mentions: List<Mention> = [],
-  values: List<Int> = [],  // which of the mentions are values
-  // a limit that hasn't reached its value yet, as in "the maximum length is"
+  seen: List<Seen> = [],
   waiting: Limit? = none,
 }
 
@@ -43,12 +47,19 @@ fn Reader.step(edit self, at: Int) -> Int {
 
   if trailing.read(@tokens, at) is some(limit) and @add_trailing(limit) { return limit.end }
 
+  if moments.since(@tokens, at) is some(time_at) {
+    @wait(Limit { qualifier: :since, start: at, end: time_at })
+    return at + 1
+  }
+
   if qualifiers.read(@tokens, at) is some(Found { value: qualifier, end }) {
     // "Before you write 500 words" doesn't limit the 500.
-    is_loose = qualifier is :before | :after and not qualifiers.leads_to_value(@tokens, end)
-    if qualifier.is_limit and not is_loose {
-      @release_limit()
-      @waiting = Limit { qualifier, start: at, end }
+    is_loose =
+      qualifier is :before | :after | :since and not qualifiers.leads_to_value(@tokens, end)
+    if qualifier is :since and moments.find(@tokens, end) is some(time_at) {
+      @wait(Limit { qualifier, start: at, end: time_at })
+    } else if qualifier.is_limit and not is_loose {
+      @wait(Limit { qualifier, start: at, end })
     } else {
       @add(:word(qualifier), at, end)
     }
@@ -61,8 +72,16 @@ fn Reader.step(edit self, at: Int) -> Int {
 }
 
 fn Reader.add(edit self, fact: Fact, start: Int, end: Int) {
-  if fact is :value(_, _) { @values.push(@mentions.size) }
+  if fact is :value(value, _) {
+    @seen.push(Seen { found: Found { value, end }, mention: @mentions.size })
+  }
+
   @mentions.push(Mention { fact, start, end })
+}
+
+fn Reader.wait(edit self, limit: Limit) {
+  @release_limit()
+  @waiting = limit
 }
 
 // A limit that found no value is a fact by itself.
@@ -84,10 +103,11 @@ fn Reader.add_range(edit self, at: Int, low: Found<Value>) -> Int? {
 fn Reader.add_value(edit self, at: Int, found: Found<Value>) -> Int {
   Found { value, end } = found
   if @waiting is some(limit) and (value is :quantity(_) or @tokens.skip(limit.end, "the") == at) {
-    @add(:value(value, limit.qualifier), limit.start, end)
+    year = if limit.qualifier is :since { moments.year(@tokens, found) } else { none }
+    @add(:value(year else value, limit.qualifier), limit.start, end)
 
     // "Before 5pm on Friday" limits the day as well as the time.
-    @waiting = @rest_of_moment(found).map(next => Limit { ..limit, start: at, end: next })
+    @waiting = moments.rest_of(@tokens, found).map(next => Limit { ..limit, start: at, end: next })
     return end
   }
 
@@ -95,61 +115,78 @@ fn Reader.add_value(edit self, at: Int, found: Found<Value>) -> Int {
   end
 }
 
-// Where the date is that goes with this time, or the time that goes with this date.
-fn Reader.rest_of_moment(self, found: Found<Value>) -> Int? {
-  var next = found.end
-  for filler in [",", "on", "at", "the"] { next = @tokens.skip(next, filler) }
-  if found.value is :when(_) and values.read(@tokens, next)?.value is some(:when(_)) {
-    next
-  } else {
-    none
-  }
-}
-
-// Gives this limit to the value that it follows. Returns false if it isn't a limit after all.
+// Gives this limit to the values that it follows. Returns false if it isn't a limit after all.
 fn Reader.add_trailing(edit self, limit: Trailing) -> Bool {
-  index = @limited_by(limit) else {
-    // "Grade B or above" has no value, but mustn't become "or below".
-    if limit.is_certain(@tokens) { @add(:word(limit.qualifier), limit.start, limit.end) }
-    return limit.is_certain(@tokens)
+  limited = @limited_by(limit)
+  if limited.is_empty() and not limit.is_certain(@tokens) { return false }
+
+  // "Grade B or above" has no value, but mustn't become "or below". A deadline is always a word.
+  if limited.is_empty() or limit.qualifier is :deadline {
+    @add(:word(limit.qualifier), limit.start, limit.end)
   }
 
-  Mention { fact, start, .. } = @mentions[index]
-  :value(value, earlier) = fact else panic("`values` lists only values")
-  if earlier is none or earlier == limit.qualifier {
-    @mentions[index] = Mention { fact: :value(value, limit.qualifier), start, end: limit.end }
-  } else if @tokens.text(limit.start) is "or" | "and" {
-    @add(:value(value, limit.qualifier), start, limit.end)
-  } else {
-    return false  // as in "over the 500-word limit"
+  for Seen { found: Found { value, .. }, mention } in limited {
+    Mention { fact, start, .. } = @mentions[mention]
+    limited_fact: Fact = :value(value, limit.qualifier)
+    if limit.qualifier is :deadline {
+      // In "from 3 May or earlier", the last words decide.
+      if fact is :value(_, some(:since)) { @mentions[mention].fact = :value(value, none) }
+    } else if fact is :value(_, none) or fact == limited_fact {
+      @mentions[mention] = Mention { fact: limited_fact, start, end: limit.end }
+    } else if limit.is_comparison(@tokens) or limit.is_for_time() {
+      @mentions.push(Mention { fact: limited_fact, start, end: limit.end })
+    } else {
+      return false  // as in "over the 500-word limit"
+    }
   }
 
   true
 }
 
-// Which of the mentions this limit is for.
-fn Reader.limited_by(self, limit: Trailing) -> Int? {
-  index = try @values.last()
-  last = @mentions[index]
-  if last.end == limit.follows(@tokens) and @tokens.text(limit.start) is "or" | "and" {
-    return index
-  }
+// The values that this limit is for.
+fn Reader.limited_by(self, limit: Trailing) -> List<Seen> {
+  last = @seen.last() else return []
+  fitting = if limit.is_for_time() { @time_before(limit) } else { @quantity_before(limit) }
 
-  if not limit.reaches(@tokens, last.end) { return none }
+  // As in "level 5 or above".
+  is_next_to_it = last.found.end == limit.follows(@tokens) and limit.is_comparison(@tokens)
+  if fitting.is_empty() and is_next_to_it { [last] } else { fitting }
+}
+
+// The parts of the time that this limit follows, such as both of "5pm on Friday".
+fn Reader.time_before(self, limit: Trailing) -> List<Seen> {
+  // The zone in "5pm GMT" is a value too.
+  has_zone = @seen is [.., time, zone]
+    and (time.found.value, zone.found.value) is (:when(_), :verbatim(_))
+    and zone.found.end == time.found.end + 1
+  end = if has_zone { @seen.size - 1 } else { @seen.size }
+
+  last = @seen[end - 1].found
+  if not moments.is_time(@tokens, last) or not limit.is_just_after(@tokens, last.end) { return [] }
+
+  var start = end - 1
+  while start > 0 and moments.rest_of(@tokens, @seen[start - 1].found) is not none { start -= 1 }
+  @seen[start..end]
+}
+
+// The quantity that this limit follows, if there is one.
+fn Reader.quantity_before(self, limit: Trailing) -> List<Seen> {
+  last = @seen[@seen.size - 1]
+  if not limit.reaches(@tokens, last.found.end) { return [] }
 
   // In "two 500-word essays or more", the last value is part of what the one before it counts.
-  if last.end < limit.follows(@tokens)
+  if last.found.end < limit.follows(@tokens)
       and not last.is_count()
-      and @values.get(@values.size - 2) is some(outer)
-      and @mentions[outer].is_count()
-      and trailing.is_one_name(@tokens, @mentions[outer].end, last.start) {
-    return outer
+      and @seen is [.., outer, _]
+      and outer.is_count()
+      and trailing.is_one_name(@tokens, outer.found.end, @mentions[last.mention].start) {
+    return [outer]
   }
 
-  if last.fact is :value(:quantity(_), _) { index } else { none }
+  if last.found.value is :quantity(_) { [last] } else { [] }
 }
 
 // Whether this is a number of things, such as essays, which aren't units that the service knows.
-fn Mention.is_count(self) -> Bool {
-  @fact is :value(value, _) and value is :quantity(_) and not value.is_measure()
+fn Seen.is_count(self) -> Bool {
+  @found.value is :quantity(_) and not @found.value.is_measure()
 }

@@ -20,6 +20,7 @@ test "these say the same" {
     ("Write two 500-word essays, each typed.", "Write 2 essays. Make each one 500 words."),
     ("Write 2 or more 500-word essays.", "Write at least 2 essays of 500 words."),
     ("Keep to a 10-slide limit.", "Use at most 10 slides or fewer."),
+    ("Come Monday or later, Friday or earlier.", "Come from Monday. Come by Friday."),
     ("Run it twice.", "Run it 2 times."),
     ("Submit no later than noon.", "Hand it in by 12pm."),
     ("Wikipedia is prohibited.", "Don’t use Wikipedia."),
@@ -70,10 +71,32 @@ test "a limit isn't given to the wrong value" {
   expect meaning(original) == meaning(plain)
 }
 
+test "a range, a source or an idiom sets no limit on a time" {
+  (original, plain) = each(
+    ("Come from 9am to 5pm.", "Come between 9am and 5pm."),
+    ("Cover from 2015 to 2020.", "Cover 2015-2020."),
+    ("Come from March 10 to 20.", "Come March 10-20."),
+    ("Come from 9am on Monday to 5pm on Friday.", "Come 9am on Monday to 5pm on Friday."),
+    ("Come from Monday morning till Friday.", "Come Monday morning through Friday."),
+    ("Write from 1500 to 2000 words.", "Write 1,500-2,000 words."),
+    ("Get replies from 2000 local students.", "Ask 2,000 students."),
+    ("Quote from the 2015 report.", "Quote the 2015 report."),
+    ("Quote from chapter 3.", "Quote chapter 3."),
+    ("Since 5 sources is a lot, start soon.", "5 sources is a lot, so start soon."),
+    ("Start sooner or later.", "Start now or then."),
+    ("Come on 3 May or after the exam.", "Come after the exam or on 3 May."),
+  )
+  expect meaning(original) == meaning(plain)
+}
+
+expect meaning("Use work since 2015 written in English.")
+  == meaning("Use work written in English from 2015 onwards.")
+
 const pieces: List<Text> = [
   "1", "2", "12", "30", "2027", "1,500", "2.5", "1/2", "17:30", "25/03/2027", "3rd", "A4", "-", ",",
   ".", "£", "%", "pm", "noon", "March", "Friday", "hours", "minutes", "pages", "chapter", "graphs",
   "to", "and", "between", "a", "half", "hundred", "of", "the", "at least", "or more", "before",
+  "from", "since", "or later", "or earlier", "maximum",
 ]
 
 test "a figure is never passed over, whatever is around it" (before: [u8], after: [u8]) {

@@ -1,4 +1,5 @@
 // Reads the small words that change what a sentence asks for, such as "unless" and "at least".
+import ./moments
 import ./tokens { Found, Tokens, phrase_map }
 import ./values
 
@@ -27,6 +28,7 @@ pub table Qualifier | is_limit: Bool {
   about             | true
   before            | true
   after             | true
+  since             | true
 }
 
 // Phrases that count wherever they are.
@@ -43,7 +45,10 @@ table anywhere(qualifier: Qualifier) -> Str {
   :advice     => "should, ought, recommended, advised, encouraged"
   :choice     => "or, either"
   :each       => "each, every, per"
-  :deadline   => "due, deadline, no later than, not later than, on or before, at the latest"
+  :deadline   => """
+    due, deadline, no later than, not later than, on or before, at or before, in or before,
+    at the latest
+    """
   :at_least   => "at least, minimum, no fewer than, no less than, not fewer than, not less than, ≥, > ="
   :at_most    => """
     at most, maximum, max, word limit, page limit, time limit, no more than, not more than,
@@ -54,6 +59,7 @@ table anywhere(qualifier: Qualifier) -> Str {
   :about      => "approximately, roughly, plus or minus, ±, + / -"
   :before     => "before, prior to, earlier than"
   :after      => "after, later than"
+  :since      => "on or after, at or after, in or after"
   _           => ""
 }
 
@@ -80,7 +86,8 @@ pub fn read(tokens: Tokens, at: Int) -> Found<Qualifier>? {
   if tokens.phrase(at, anywhere_phrases) is some(found) { return found }
 
   found = try tokens.phrase(at, leading_phrases)
-  if leads_to_value(tokens, found.end) { found } else { none }
+  is_deadline = found.value is :deadline and moments.find(tokens, found.end) is not none
+  if is_deadline or leads_to_value(tokens, found.end) { found } else { none }
 }
 
 pub fn leads_to_value(tokens: Tokens, at: Int) -> Bool {

@@ -18,6 +18,8 @@ table phrases(qualifier: Qualifier) -> Str {
     and under, and below, at most, at the most, maximum, max, limit
     """
   :about    => "or so"
+  :since    => "or later, or after, and later, onward, onwards, at the earliest"
+  :deadline => "or earlier, or sooner, or before, and earlier"
   _         => ""
 }
 
@@ -26,21 +28,33 @@ const by_phrase: Map<Text, Qualifier> = phrase_map(Qualifier.all, it => phrases(
 pub fn read(tokens: Tokens, at: Int) -> Trailing? {
   found = try tokens.phrase(at, by_phrase)
   limit = Trailing { qualifier: found.value, start: at, end: found.end }
-  is_in_doubt = tokens.text(at) == "and" and not limit.is_complete(tokens)
+  is_in_doubt = (tokens.text(at) == "and"
+      or tokens.text(found.end - 1) is "before" | "after" | "earliest")
+    and not limit.is_complete(tokens)
   if is_in_doubt or limit.points_both_ways(tokens) or limit.leads_on(tokens) { none } else { limit }
 }
 
-// "More or less" and "above or below" don't limit anything.
+// Whether this is like "or more", which can follow any kind of value, and unlike "maximum".
+pub fn Trailing.is_comparison(self, tokens: Tokens) -> Bool { tokens.text(@start) is "or" | "and" }
+
+pub fn Trailing.is_for_time(self) -> Bool { @qualifier is :since | :deadline }
+
+// "More or less" and "sooner or later" don't limit anything.
 fn Trailing.points_both_ways(self, tokens: Tokens) -> Bool {
-  tokens.text(@start) is "or" | "and"
+  @is_comparison(tokens)
     and by_phrase.get("or {tokens.text(@start - 1)}") is some(other)
-    and (other, @qualifier) is (:at_least, :at_most) | (:at_most, :at_least)
+    and (other, @qualifier) is (:at_least, :at_most)
+      | (:at_most, :at_least)
+      | (:since, :deadline)
+      | (:deadline, :since)
 }
 
 // Whether this belongs to the next value, as in "5 pages at least two days early".
 fn Trailing.leads_on(self, tokens: Tokens) -> Bool {
   if tokens.text(@end) == "than" { return true }
-  if tokens.text(@start) == "or" and not @ends_in_preposition(tokens) { return false }
+  if (@is_comparison(tokens) or @is_for_time()) and not @ends_in_preposition(tokens) {
+    return false
+  }
 
   next = tokens.skip(@end, "of")
   if tokens.kind(next) is some(:figures)
@@ -55,7 +69,7 @@ fn Trailing.leads_on(self, tokens: Tokens) -> Bool {
 }
 
 fn Trailing.ends_in_preposition(self, tokens: Tokens) -> Bool {
-  tokens.text(@end - 1) is "over" | "under" | "above" | "below"
+  tokens.text(@end - 1) is "over" | "under" | "above" | "below" | "before" | "after"
 }
 
 // Whether it isn't the start of a phrase such as "or more recent art" or "or under the table".
@@ -77,6 +91,12 @@ pub fn Trailing.is_certain(self, tokens: Tokens) -> Bool {
 // Where the words end that come before this, which may be set off by a comma or a bracket.
 pub fn Trailing.follows(self, tokens: Tokens) -> Int {
   if tokens.text(@start - 1) is "," | "(" { @start - 1 } else { @start }
+}
+
+// Whether this follows the time that ends at `from`, or its last words, as in "5pm UK time".
+pub fn Trailing.is_just_after(self, tokens: Tokens, from: Int) -> Bool {
+  to = @follows(tokens)
+  to <= from + 2 and is_one_name(tokens, from, to)
 }
 
 const longest_description = 12
