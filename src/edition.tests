@@ -175,3 +175,12 @@ test "a limit on a time can't be turned around, however it's put" {
   )
   expect first_mistake([["Do it {early}."], ["Do it {late}."]]) is none
 }
+
+test "a part that's named by a letter or a numeral is kept" {
+  expect not is_published("Answer Section A.", each("Answer Section B.", "Answer the questions."))
+  expect is_published("Read Part II.", "Read part 2.")
+  expect not is_published("Read Part II.", "Read Part III.")
+  expect is_published("Answer question 2(a).", "Do question 2a.")
+  expect not is_published("Answer question 2(a).", "Do question 2(b).")
+  expect is_published("Give each section a heading.", "Add headings.")
+}
