@@ -184,3 +184,57 @@ test "a part that's named by a letter or a numeral is kept" {
   expect not is_published("Answer question 2(a).", "Do question 2(b).")
   expect is_published("Give each section a heading.", "Add headings.")
 }
+
+// Each list has the ways to write one part's name.
+const part_names: List<List<Str>> = [
+  ["A"],
+  ["B"],
+  ["C"],
+  ["L"],
+  ["100"],
+  ["50"],
+  ["I", "1"],
+  ["II", "2"],
+  ["IV", "4"],
+  ["V", "5"],
+  ["VI", "6"],
+  ["X", "10"],
+  ["XIX", "19"],
+  ["IIX"],
+  ["VIII", "8"],
+  ["2(a)", "2a", "2 (a)", "II(a)", "IIa"],
+  ["2(b)", "2b"],
+  ["2(b)(i)", "2b(i)"],
+  ["2(b)(ii)"],
+]
+
+const part_frames: List<Str> = [
+  "Answer Section _.",
+  "Do part _ in full.",
+  "Question _ is for everyone.",
+  "See Appendix _",
+  "Answer questions G and _.",
+  "Answer Part G or _.",
+  "Answer Parts G, H and _.",
+  "Read Act _.",
+  "Read chapters XX-_.",
+  "Take Option _, then stop.",
+]
+
+test "a part matches only the other ways to write its name" (frame: u8, first: u8) {
+  names = List.filled_by(5, at => part_names[(first + at) % part_names.size])
+  expect first_mistake(names.map(it => fill(part_frames[frame % part_frames.size], it))) is none
+}
+
+test "a bracketed letter is kept with its number, even where that isn't repeated or labelled" {
+  expect first_mistake([
+    ["Do questions 2(a) and (b).", "Do questions 2a and 2b.", "Do question 2a and question 2(b)."],
+    ["Do questions 2(a) and (c).", "Do question 2(a) and 2(c)."],
+    ["Do part (a).", "Do Part A."],
+    ["Do part (b)."],
+    ["Do 2(a).", "Do 2a."],
+    ["Do 2(b).", "Do 2b."],
+    ["Do Q2(a).", "Do Q2a."],
+    ["Do Q2(b)."],
+  ]) is none
+}
