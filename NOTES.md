@@ -3,7 +3,7 @@
 ## Rules that must always hold
 1. My edition asks for all the work: every requirement that my lecturer marked is covered by a passage.
 2. A requirement's dates and quantities reach me with the same values, and so does a word such as "unless". None is lost, changed or made up.
-3. My edition never changes which way a limit points.
+3. My edition never changes which way a limit points, or which part I'm to answer.
 4. I never meet a listed difficult term before its explanation.
 5. I only get an edition that my lecturer approved, and only while the assignment is still the one that they approved it for.
 6. An explanation is tucked away only if I marked its word as known, and I can still open it. Nothing else is ever tucked away.
@@ -28,6 +28,7 @@
 - A limit stays with its value. "At least 5" is "5 or more" but not "more than 5", and "before 3 May" isn't "by 3 May".
 - A limit after a quantity counts as one before it does, whatever is counted: "10 slides or fewer" and "10 slides maximum" are "at most 10 slides". An "or more" or the like that has no clear value, as in "grade B or above", still has to stay.
 - For a date, a time or a year X, "since X", "from X", "X onwards", "X or later" and "on or after X" are one limit, which isn't "after X". "X or earlier" is "by X", even after "from". A "from" that starts a range is no limit. "Week 3", "tomorrow" and "the end of March" are times too.
+- A part that's named by a capital letter, a Roman numeral or a bracketed letter has to stay, as "Section 3" does. Part II is part 2, and 2(a) is 2a. Only capitals made of I, V and X are numerals.
 - Two values that change places within one requirement or passage are a warning, since that may be a fair reordering.
 - A date that could be read either way, such as 03/04/2027, matches only the same figures.
 - A date keeps the parts that it was written with. The right weekday may be added to, or dropped from, a date with a year. 05:00 is in the morning, 5:00 is unclear, and midnight matches only midnight.

@@ -1,6 +1,7 @@
 // Finds the facts in a text, which are all that the service compares between a requirement and its
 // passages.
 import ./moments
+import ./parts
 import ./qualifiers { Qualifier }
 import ./quantities
 import ./tokens { Found, Tokens }
@@ -41,7 +42,7 @@ type Reader {
 
 // Reads whatever is at this position, and returns the next.
 fn Reader.step(edit self, at: Int) -> Int {
-  if values.read(@tokens, at) is some(found) {
+  if @value_after(@seen.last()?.found, at) is some(found) {
     return @add_range(at, found) else @add_value(at, found)
   }
 
@@ -71,6 +72,12 @@ fn Reader.step(edit self, at: Int) -> Int {
   at + 1
 }
 
+// Reads a value, which may go on from the last, as B does in "Section A or B".
+fn Reader.value_after(self, last: Found<Value>?, at: Int) -> Found<Value>? {
+  if last is some(earlier) and parts.read_next(@tokens, at, earlier) is some(found) { return found }
+  values.read(@tokens, at)
+}
+
 fn Reader.add(edit self, fact: Fact, start: Int, end: Int) {
   if fact is :value(value, _) {
     @seen.push(Seen { found: Found { value, end }, mention: @mentions.size })
@@ -91,7 +98,7 @@ fn Reader.release_limit(edit self) {
 
 // Reads "3 to 5 pages" as at least 3 pages and at most 5, and returns where that ends.
 fn Reader.add_range(edit self, at: Int, low: Found<Value>) -> Int? {
-  high = try values.read(@tokens, try quantities.rest_of_range(@tokens, at, low.end))
+  high = try @value_after(low, try quantities.rest_of_range(@tokens, at, low.end))
   if not values.can_span(low.value, high.value) { return none }
 
   @release_limit()

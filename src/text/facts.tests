@@ -21,6 +21,11 @@ test "these say the same" {
     ("Write 2 or more 500-word essays.", "Write at least 2 essays of 500 words."),
     ("Keep to a 10-slide limit.", "Use at most 10 slides or fewer."),
     ("Come Monday or later, Friday or earlier.", "Come from Monday. Come by Friday."),
+    ("Read Parts I, II and III.", "Read parts 1, 2 and 3."),
+    ("Read Parts II to IV.", "Read part 2 to part 4."),
+    ("Do Section A, B or C.", "Do Section A, Section B or Section C."),
+    ("See Appendices A and B.", "See Appendix A and Appendix B."),
+    ("Read part I carefully.", "Read Part 1."),
     ("Run it twice.", "Run it 2 times."),
     ("Submit no later than noon.", "Hand it in by 12pm."),
     ("Wikipedia is prohibited.", "Don’t use Wikipedia."),
@@ -47,6 +52,7 @@ test "these don't" {
     ("Submit next Friday.", "Submit this Friday."),
     ("Submit next week.", "Submit next month."),
     ("Come on Friday morning.", "Come on Friday evening."),
+    ("Do the first Section A question.", "Do the first Section B question."),
     ("Keep quotes to a minimum.", "Keep quotes."),
   )
   expect meaning(original) != meaning(plain)
@@ -92,11 +98,27 @@ test "a range, a source or an idiom sets no limit on a time" {
 expect meaning("Use work since 2015 written in English.")
   == meaning("Use work written in English from 2015 onwards.")
 
+test "a letter that names no part is passed over" {
+  (original, plain) = each(
+    ("Answer the question I set.", "Answer my question."),
+    ("Pick from topics I have listed.", "Pick from my topics."),
+    ("For Section B, I will help.", "For Section B, ask me."),
+    ("Answer the question(s).", "Answer."),
+    ("Find P(A).", "Find the odds."),
+    ("End the section. A table helps.", "End it with a table."),
+    ("(a) Read Section B and (b) write.", "Read Section B. Write."),
+    ("See Figure 1 - B cells.", "See Figure 1."),
+    ("Lecture 5p.m. today.", "Come at 17:00 today."),
+    ("Give each group 5g.", "Give each of them 5 grams."),
+  )
+  expect meaning(original) == meaning(plain)
+}
+
 const pieces: List<Text> = [
   "1", "2", "12", "30", "2027", "1,500", "2.5", "1/2", "17:30", "25/03/2027", "3rd", "A4", "-", ",",
   ".", "£", "%", "pm", "noon", "March", "Friday", "hours", "minutes", "pages", "chapter", "graphs",
   "to", "and", "between", "a", "half", "hundred", "of", "the", "at least", "or more", "before",
-  "from", "since", "or later", "or earlier", "maximum",
+  "from", "since", "or later", "or earlier", "maximum", "Part", "II", "B", "(a)",
 ]
 
 test "a figure is never passed over, whatever is around it" (before: [u8], after: [u8]) {

@@ -2,6 +2,7 @@
 // they were written.
 import ./dates { When }
 import ./numbers
+import ./parts
 import ./quantities { Quantity }
 import ./tokens { Found, Tokens }
 import ./units
@@ -17,6 +18,7 @@ pub fn read(tokens: Tokens, at: Int) -> Found<Value>? {
     return Found { value: :when(when.value), end: when.end }
   }
 
+  if parts.read(tokens, at) is some(found) { return found }
   if (labeled(tokens, at) else ranked(tokens, at)) is some(found) { return found }
   if quantities.read(tokens, at) is some(quantity) {
     return Found { value: :quantity(quantity.value), end: quantity.end }
@@ -49,7 +51,7 @@ const labels: List<Text> = [
   "term", "unit", "week", "year",
 ]
 
-fn label_at(tokens: Tokens, at: Int) -> Found<Text>? {
+pub fn label_at(tokens: Tokens, at: Int) -> Found<Text>? {
   if tokens.text(at) is "p" | "pp" {
     return Found { value: "page", end: tokens.skip(at + 1, ".") }
   }
@@ -84,10 +86,9 @@ fn labeled(tokens: Tokens, at: Int) -> Found<Value>? {
 }
 
 // The label of the second number in "chapters 3 and 4" or "pp. 10-20".
-fn shared_label(tokens: Tokens, at: Int) -> Text? {
-  if tokens.text(at - 1) is not "and" | "or" | "to" | "-" or numbers.whole(tokens, at - 2) is none {
-    return none
-  }
+pub fn shared_label(tokens: Tokens, at: Int) -> Text? {
+  if tokens.text(at - 1) is not "and" | "or" | "to" | "-" { return none }
+  if numbers.whole(tokens, at - 2) is none and not parts.is_numeral(tokens, at - 2) { return none }
 
   start = if tokens.text(at - 4) == "pp" { at - 4 } else { at - 3 }
   is_plural = tokens.text(start) == "pp" or tokens.text(start).ends_with("s")
@@ -97,7 +98,9 @@ fn shared_label(tokens: Tokens, at: Int) -> Text? {
 // Reads 3rd, or "third chapter".
 fn ranked(tokens: Tokens, at: Int) -> Found<Value>? {
   Found { value: rank, end } = try numbers.ordinal(tokens, at)
-  if label_at(tokens, end) is some(label) and tokens.kind(label.end) is not some(:figures) {
+  if label_at(tokens, end) is some(label)
+      and tokens.kind(label.end) is not some(:figures)
+      and parts.read(tokens, end) is none {
     return Found { value: :numbered(label.value, "{rank}"), end: label.end }
   }
 

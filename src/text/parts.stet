@@ -1,0 +1,187 @@
+// Reads a part that's named by a capital letter, a Roman numeral or a bracketed letter, as in
+// Section A, Part II or question 2(a).
+import ./amount { Amount }
+import ./dates
+import ./quantities { Quantity }
+import ./tokens { Found, Tokens }
+import ./units
+import ./values { Value }
+
+// `text` is the same for 2(a), 2a and II(a). `number` is the value of a numeral that stands alone.
+data Name { text: Text, number: Int? = none }
+
+// Figures after these often count something, as in "book 2 sessions", so they aren't among the
+// labels in values.stet. But a letter after one names a part.
+const other_labels: List<Text> = [
+  "act", "annex", "appendix", "book", "case", "group", "item", "module", "option", "paper",
+  "phase", "problem", "scene", "stage", "topic", "volume",
+]
+
+pub fn read(tokens: Tokens, at: Int) -> Found<Value>? {
+  labeled(tokens, at) else unlabeled(tokens, at)
+}
+
+fn labeled(tokens: Tokens, at: Int) -> Found<Value>? {
+  name = try name_at(tokens, at + 1)
+  word = tokens.text(at)
+  label = if word == "appendices" { "appendix" } else { units.singular(word) else word }
+
+  // No part is named in P(A), "question(s)" or "lecture 5p.m."
+  is_plural_sign = tokens.is_joined(at + 1) and tokens.text(at + 2) == "s"
+  if word is "p" | "pp" or is_plural_sign or dates.read(tokens, at + 1) is not none { return none }
+
+  is_known = values.label_at(tokens, at) is not none
+  if not is_known and not other_labels.has(label) { return none }
+
+  // As in "the question I set", but not "read part I carefully".
+  is_noun = label != word
+    or (not tokens.is_capitalized(at) and (not is_known or pointers.has(tokens.text(at - 1))))
+  if is_noun and tokens.text(at + 1) == "i" and starts_phrase(tokens, at + 1) { return none }
+
+  if is_known { return part(label, name) }
+  if name.value.number is some(number) { return as_figures(tokens, number, name.end) }
+  if may_be_measure(tokens, at + 1) { return none }
+  part(label, name)
+}
+
+const pointers: List<Text> = [
+  "a", "the", "this", "that", "each", "every", "any", "which", "whichever", "next", "last",
+]
+
+// Reads 2(a) or Q2(a).
+fn unlabeled(tokens: Tokens, at: Int) -> Found<Value>? {
+  if not has_digit(tokens.text(at)) or may_be_measure(tokens, at) { return none }
+  part("", try name_at(tokens, at))
+}
+
+// Reads a name that goes on from the `last` value, as B does in "Section A or B", and (b) does in
+// "2(a) and (b)".
+pub fn read_next(tokens: Tokens, at: Int, last: Found<Value>) -> Found<Value>? {
+  joiner = tokens.skip(last.end, ",")
+  next = if tokens.text(joiner) is "and" | "or" | "to" | "-" | "/" | "&" {
+    joiner + 1
+  } else {
+    joiner
+  }
+
+  if at != next or at == last.end { return none }
+
+  name = try name_at(tokens, at)
+  (follows_bracket, follows_capital) =
+    (tokens.text(last.end - 1) == ")", capitals(tokens, last.end - 1) is not none)
+  (label, last_name): (Str, Str) = match last.value {
+    :numbered(label, text) => (label, text)
+    :verbatim(text) if follows_bracket or follows_capital => ("", text)
+    :quantity(_) if is_numeral(tokens, last.end - 1) => ("", "")
+    else => return none
+  }
+
+  if tokens.text(at) == "(" {
+    if not follows_bracket { return none }
+    number_end = last_name.bytes.find_last_where(byte => byte.is_digit()) else -1
+    text = last_name[..number_end + 1] + name.value.text
+    return part(label, Found { value: Name { text }, end: name.end })
+  }
+
+  if has_digit(tokens.text(at)) {
+    return if may_be_measure(tokens, at) { none } else { part(label, name) }
+  }
+
+  // There's no second part in "Figure 1 - B cells", or in "For Section B, I want".
+  if not (follows_capital or follows_bracket) or starts_phrase(tokens, at) { return none }
+  number = name.value.number else return part(label, name)
+  if values.shared_label(tokens, at) is some(shared) {
+    part(shared, name)
+  } else {
+    as_figures(tokens, number, name.end)
+  }
+}
+
+fn part(label: Str, name: Found<Name>) -> Found<Value> {
+  text = name.value.text
+  Found { value: if label == "" { :verbatim(text) } else { :numbered(label, text) }, end: name.end }
+}
+
+// A numeral with no label of its own is a plain number, as the 2 is in "Part 1 or 2".
+fn as_figures(tokens: Tokens, number: Int, end: Int) -> Found<Value>? {
+  (unit, factor) = units.guess(tokens, end)
+  Found { value: :quantity(Quantity { amount: try Amount(number).times(factor), unit }), end }
+}
+
+// Whether the A or the I here is an ordinary word, as in "A map" or "I will".
+fn starts_phrase(tokens: Tokens, at: Int) -> Bool {
+  tokens.text(at) is "a" | "i"
+    and (units.may_name_a_thing(tokens, at + 1)
+      or tokens.text(at + 1) is "will" | "would" | "can" | "could" | "have" | "had" | "do" | "was")
+}
+
+// Without a label, 2b is a part, but 5g and 5A may be quantities.
+fn may_be_measure(tokens: Tokens, at: Int) -> Bool {
+  tokens.kind(at) is some(:figures)
+    and has_joined_letter(tokens, at)
+    and tokens.written(at + 1, at + 2) is not "a" | "b" | "c" | "d" | "e" | "f"
+}
+
+// Reads any name but a plain number.
+fn name_at(tokens: Tokens, at: Int) -> Found<Name>? {
+  text = tokens.text(at)
+  var name: Found<Name> = if bracketed(tokens, at) is some(letters) {
+    Found { value: capitals(tokens, at + 1) else Name { text: letters }, end: at + 3 }
+  } else if tokens.kind(at) is some(:figures) and has_joined_letter(tokens, at) {
+    Found { value: Name { text: text + tokens.text(at + 1) }, end: at + 2 }
+  } else if has_digit(text) and bracketed(tokens, at + 1) is not none {
+    Found { value: Name { text }, end: at + 1 }
+  } else {
+    Found { value: try capitals(tokens, at), end: at + 1 }
+  }
+
+  while bracketed(tokens, name.end) is some(letters) {
+    name.value.text.add(letters)
+    name.value.number = none
+    name.end += 3
+  }
+
+  name
+}
+
+fn has_digit(text: Str) -> Bool { text.bytes.any(byte => byte.is_digit()) }
+
+fn has_joined_letter(tokens: Tokens, at: Int) -> Bool {
+  tokens.is_joined(at + 1) and is_letter(tokens.text(at + 1))
+}
+
+fn is_letter(text: Str) -> Bool { text.size == 1 and text[0].is_letter() }
+
+// The letters of (a) or (ii).
+fn bracketed(tokens: Tokens, at: Int) -> Text? {
+  if tokens.text(at) != "(" or tokens.text(at + 2) != ")" { return none }
+  letters = tokens.text(at + 1)
+  if is_letter(letters) or letters.bytes.all(it => it is 'i' | 'v' | 'x') { letters } else { none }
+}
+
+const numeral_letters = ascii_set("IVX")
+
+// Reads B, IV or IIa.
+fn capitals(tokens: Tokens, at: Int) -> Name? {
+  if not tokens.is_capitalized(at) { return none }
+  word = tokens.written(at, at + 1).trim_suffix("'s").trim_suffix("’s")
+  size = word.skip(0, numeral_letters)
+  if size == 0 {
+    return if is_letter(word) { Name { text: word.lower_ascii() } } else { none }
+  }
+
+  letter = word[size..].lower_ascii()
+  if letter is not "" | "a" | "b" | "c" { return none }
+
+  // IIX isn't a number, so it only matches itself.
+  number = numerals.find(word[..size]) else return Name { text: word.lower_ascii() }
+  Name { text: "{number}{letter}", number: if letter == "" { number } else { none } }
+}
+
+pub fn is_numeral(tokens: Tokens, at: Int) -> Bool { capitals(tokens, at)?.number is not none }
+
+// Each numeral is at the position that's its value.
+const numerals: List<Text> = List.filled_by(40, number => {
+  "X".repeat(number / 10)
+    + ["", "I", "II", "III", "IV", "V", "VI", "VII", "VIII", "IX"][number % 10]
+})
