@@ -238,3 +238,10 @@ test "a bracketed letter is kept with its number, even where that isn't repeated
     ["Do Q2(b)."],
   ]) is none
 }
+
+test "a quantity keeps its whole unit" {
+  expect not is_published("Use 5 mg/ml.", each("Use 5 mg/l.", "Use 5 mg."))
+  expect is_published("Use 5 mg/ml.", "Use 5 mg per ml.")
+  expect not is_published("Survey 5 square metres.", "Survey 5 metres.")
+  expect is_published("You lose 5% per day.", "You lose 5% each day.")
+}
