@@ -245,3 +245,55 @@ test "a quantity keeps its whole unit" {
   expect not is_published("Survey 5 square metres.", "Survey 5 metres.")
   expect is_published("You lose 5% per day.", "You lose 5% each day.")
 }
+
+// Each list has the ways to write one unit.
+const unit_names: List<List<Str>> = [
+  ["mg", "milligrams"],
+  ["mg/ml", "mg per ml", "milligrams per millilitre"],
+  ["mg/l", "mg per litre", "mg of salt per litre"],
+  ["mg/dl", "mg per dl"],
+  ["g/l"],
+  ["mg/kg"],
+  ["mg/kg/day", "mg per kg per day"],
+  ["mg/kg/ml"],
+  ["mg/m²", "mg per square m"],
+  ["mg/m³", "mg per cubic m"],
+  ["mol"],
+  ["mol/l", "mol per litre"],
+  ["mol/ml"],
+  ["m"],
+  ["m/s"],
+  ["metres"],
+  ["square metres", "sq meters", "full square metres"],
+  ["cubic metres"],
+  ["square cm", "cm²"],
+  ["cubic cm", "cm³"],
+  ["miles"],
+  ["square miles"],
+  ["square feet", "square foot"],
+  ["square inches"],
+  ["plants"],
+  ["plants per acre"],
+  ["plants per square metre"],
+]
+
+const unit_frames: List<Str> = [
+  "Use 5 _.",
+  "Use five _ in the lab.",
+  "Use 5 to 10 _.",
+  "Use 5 _ or more.",
+  "Use 5 or more _.",
+]
+
+test "a unit matches only the other ways to write all of it" (frame: u8, first: u8) {
+  names = List.filled_by(5, at => unit_names[(first + at) % unit_names.size])
+  expect first_mistake(names.map(it => fill(unit_frames[frame % unit_frames.size], it))) is none
+}
+
+test "an area or a volume isn't converted as if it were a length" {
+  frame = each("Use _ square #.", "Use _ cubic #.", "Use _ #².", "Use 1 g per _ square #.")
+  expect not is_published(
+    frame.replace("_", "5").replace("#", "cm"),
+    frame.replace("_", "50").replace("#", "mm"),
+  )
+}
