@@ -3,7 +3,7 @@
 ## Rules that must always hold
 1. My edition asks for all the work: every requirement that my lecturer marked is covered by a passage.
 2. A requirement's dates and quantities reach me with the same values, and so does a word such as "unless". None is lost, changed or made up.
-3. My edition never changes which way a limit points, or which part I'm to answer.
+3. My edition never changes which way a limit points, which part I'm to answer, or a quantity's unit.
 4. I never meet a listed difficult term before its explanation.
 5. I only get an edition that my lecturer approved, and only while the assignment is still the one that they approved it for.
 6. An explanation is tucked away only if I marked its word as known, and I can still open it. Nothing else is ever tucked away.
@@ -25,6 +25,7 @@
 - What isn't known to be the same counts as different. So a fair rewording may be held back, and figures that aren't understood have to be copied.
 - A passage's values have to come from the requirements that it's linked to, so an unlinked one can have none. A title's come from the original title. An explanation can't have a date, a time or a measurement that the original lacks, and any other new number there is a warning.
 - Units convert where that's exact: 90 minutes is an hour and a half, but a month isn't 30 days, and a working day isn't a day. What's counted has to stay too, so 5 sources isn't 5 books.
+- The whole unit belongs to a quantity, with any "square" or "cubic", and any unit of measure after "/" or "per". Areas, volumes and what follows "per" don't convert. A page or a person isn't a unit of measure, and a rate such as "per day" is a value of its own.
 - A limit stays with its value. "At least 5" is "5 or more" but not "more than 5", and "before 3 May" isn't "by 3 May".
 - A limit after a quantity counts as one before it does, whatever is counted: "10 slides or fewer" and "10 slides maximum" are "at most 10 slides". An "or more" or the like that has no clear value, as in "grade B or above", still has to stay.
 - For a date, a time or a year X, "since X", "from X", "X onwards", "X or later" and "on or after X" are one limit, which isn't "after X". "X or earlier" is "by X", even after "from". A "from" that starts a range is no limit. "Week 3", "tomorrow" and "the end of March" are times too.

@@ -46,6 +46,8 @@ test "an explanation can't bring in a date or a length" {
     == ["made_up: 200 words"]
   expect found_after(it => it.terms[0].explanation = "What you send on Monday.")
     == ["made_up: Monday"]
+  measure = each("5 mg/ml", "5 square metres")
+  expect found_after(it => it.terms[0].explanation = "Use {measure}.") == ["made_up: {measure}"]
   expect found_after(it => it.terms[0].explanation = "It has two jobs.") == ["word_added? two"]
 }
 

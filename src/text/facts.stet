@@ -42,6 +42,10 @@ type Reader {
 
 // Reads whatever is at this position, and returns the next.
 fn Reader.step(edit self, at: Int) -> Int {
+  if @seen.last() is some(last) and quantities.is_power_of(@tokens, at, last.found.end) {
+    return at + 1
+  }
+
   if @value_after(@seen.last()?.found, at) is some(found) {
     return @add_range(at, found) else @add_value(at, found)
   }

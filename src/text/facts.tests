@@ -26,6 +26,7 @@ test "these say the same" {
     ("Do Section A, B or C.", "Do Section A, Section B or Section C."),
     ("See Appendices A and B.", "See Appendix A and Appendix B."),
     ("Read part I carefully.", "Read Part 1."),
+    ("Use 5 mg or less per ml.", "Use at most 5 mg of salt per ml."),
     ("Run it twice.", "Run it 2 times."),
     ("Submit no later than noon.", "Hand it in by 12pm."),
     ("Wikipedia is prohibited.", "Don’t use Wikipedia."),
@@ -53,6 +54,10 @@ test "these don't" {
     ("Submit next week.", "Submit next month."),
     ("Come on Friday morning.", "Come on Friday evening."),
     ("Do the first Section A question.", "Do the first Section B question."),
+    ("Use 1,5 mg/ml.", "Use 1,5 mg/l."),
+    ("Use 5 mg per day per kg.", "Use 5 mg per day per g."),
+    ("Use 5 mg of B12 per ml.", "Use 5 mg of B6 per ml."),
+    ("Give each section 5 square metres.", "Give each section 5 cubic metres."),
     ("Keep quotes to a minimum.", "Keep quotes."),
   )
   expect meaning(original) != meaning(plain)
@@ -118,7 +123,8 @@ const pieces: List<Text> = [
   "1", "2", "12", "30", "2027", "1,500", "2.5", "1/2", "17:30", "25/03/2027", "3rd", "A4", "-", ",",
   ".", "£", "%", "pm", "noon", "March", "Friday", "hours", "minutes", "pages", "chapter", "graphs",
   "to", "and", "between", "a", "half", "hundred", "of", "the", "at least", "or more", "before",
-  "from", "since", "or later", "or earlier", "maximum", "Part", "II", "B", "(a)",
+  "from", "since", "or later", "or earlier", "maximum", "Part", "II", "B", "(a)", "square", "mg",
+  "per", "/", "m²",
 ]
 
 test "a figure is never passed over, whatever is around it" (before: [u8], after: [u8]) {

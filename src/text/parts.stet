@@ -104,7 +104,7 @@ fn part(label: Str, name: Found<Name>) -> Found<Value> {
 
 // A numeral with no label of its own is a plain number, as the 2 is in "Part 1 or 2".
 fn as_figures(tokens: Tokens, number: Int, end: Int) -> Found<Value>? {
-  (unit, factor) = units.guess(tokens, end)
+  units.Guess { base: unit, factor, .. } = units.guess(tokens, end)
   Found { value: :quantity(Quantity { amount: try Amount(number).times(factor), unit }), end }
 }
 

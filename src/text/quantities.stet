@@ -1,13 +1,20 @@
 // Reads a quantity: a number, and what it counts or measures.
 import ./amount { Amount }
+import ./compounds
 import ./numbers
 import ./tokens { Found, Tokens }
-import ./units { Unit }
+import ./units { Guess, Unit }
 
 // `unit` is a base unit, so an hour and a half equals 90 minutes.
 pub data Quantity { amount: Amount, unit: Text, is_negative: Bool = false }
 
 pub fn read(tokens: Tokens, at: Int) -> Found<Quantity>? {
+  Found { value, end } = try signed(tokens, at)
+  per = compounds.divisors(tokens, end)  // as in £5 per kg
+  Found { value: Quantity { ..value, unit: value.unit + per.value }, end: per.end }
+}
+
+fn signed(tokens: Tokens, at: Int) -> Found<Quantity>? {
   if not is_minus_sign(tokens, at) {
     return money(tokens, at) else (counted(tokens, at) else one_period(tokens, at))
   }
@@ -66,18 +73,30 @@ fn counted(tokens: Tokens, at: Int) -> Found<Quantity>? {
 
   number = try numbers.read(tokens, at)
   has_of_a = tokens.text(number.end) == "of" and tokens.text(number.end + 1) is "a" | "an"
-  if units.read(tokens, if has_of_a { number.end + 2 } else { number.end }) is some(unit) {
-    return with_remainder(tokens, number.value, unit)
+  near_at = if has_of_a { number.end + 2 } else { number.end }
+  unit_at = if has_of_a { near_at } else { distant_unit_at(tokens, at, number.end) }
+  if compounds.read(tokens, unit_at) is some(unit) {
+    // Any words in between are still to be read.
+    end = if unit_at == near_at and not unit.has_gap { unit.end } else { number.end }
+    return Found {
+      value: Quantity { amount: try number.value.times(unit.factor), unit: unit.base },
+      end,
+    }
   }
 
-  unit_at = distant_unit_at(tokens, at, number.end)
-  (base, factor) = if units.read(tokens, unit_at) is some(shared) {
-    (shared.value.base, shared.value.factor)
-  } else {
-    units.guess(tokens, unit_at)
-  }
+  if units.read(tokens, near_at) is some(unit) { return with_remainder(tokens, number.value, unit) }
 
+  Guess { base, factor, .. } = units.guess(tokens, if has_of_a { number.end } else { unit_at })
   Found { value: Quantity { amount: try number.value.times(factor), unit: base }, end: number.end }
+}
+
+// Whether the ² or the like that's here belongs to the number that ends at `number_end`, as in "5
+// or more cm²", and so isn't a number of its own.
+pub fn is_power_of(tokens: Tokens, at: Int, number_end: Int) -> Bool {
+  tokens.is_joined(at)
+    and tokens.text(at) is "2" | "3"
+    and compounds.read(tokens, distant_unit_at(tokens, number_end - 1, number_end)) is some(unit)
+    and at < unit.end
 }
 
 // Where to look for the unit of the first number in "2 to 3 hours", "2 or more hours" or "2+

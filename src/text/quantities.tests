@@ -21,6 +21,9 @@ test "the same quantity, written differently" {
     ("one academic source", "1 source"),
     ("three case studies", "3 studies"),
     ("2-3 hours", "120 minutes"),
+    ("5 g/l", "5000 mg per litre"),
+    ("5 m/s", "5 m a second"),
+    ("300 words per page", "300 words"),
     ("5 to 10%", "5 percent"),
   )
   expect quantity(original) == quantity(plain)
@@ -40,6 +43,10 @@ test "different quantities" {
     ("£5m", "£5"),
     ("5 mV pulses", "5 MV pulses"),
     ("5 kelvin", "5 rankine"),
+    ("£5 per kg", "£5 per g"),
+    ("half a square metre", "half a metre"),
+    ("a quarter of a square metre", "a quarter of a square mile"),
+    ("5 square-metre plots", "5 metres"),
     ("20°C", "20°F"),
     ("minus 5 degrees", "5 degrees"),
     ("1 hour and 90 minutes", "150 minutes"),

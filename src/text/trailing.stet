@@ -34,6 +34,9 @@ pub fn read(tokens: Tokens, at: Int) -> Trailing? {
   if is_in_doubt or limit.points_both_ways(tokens) or limit.leads_on(tokens) { none } else { limit }
 }
 
+// The position after the words of a limit if they're here, and otherwise the same position.
+pub fn skip(tokens: Tokens, at: Int) -> Int { tokens.phrase(at, by_phrase)?.end else at }
+
 // Whether this is like "or more", which can follow any kind of value, and unlike "maximum".
 pub fn Trailing.is_comparison(self, tokens: Tokens) -> Bool { tokens.text(@start) is "or" | "and" }
 

@@ -51,27 +51,42 @@ pub fn read(tokens: Tokens, at: Int) -> Found<Unit>? {
 
 const longest_noun_phrase = 4
 
-// The base and factor for the words after a number, as in "5 peer-reviewed journal articles". If
-// none of them is a unit or a plural, the first has to do, so that 5 kelvin isn't 5 rankine. The
-// base is "" if the number stands alone.
-pub fn guess(tokens: Tokens, at: Int) -> (Text, Int) {
+// The word or words from `start` to `end` name a unit, which is `factor` of its `base`.
+pub data Guess { base: Text, factor: Int = 1, start: Int, end: Int }
+
+// The unit for the words after a number, as in "5 peer-reviewed journal articles". If none of them
+// is a unit or a plural, the first has to do, so that 5 kelvin isn't 5 rankine. The base is "" if
+// the number stands alone.
+pub fn guess(tokens: Tokens, at: Int) -> Guess {
   var next = after_hyphen(tokens, at), first_word: Text? = none
   for _ in 0..longest_noun_phrase {
-    if not may_name_a_thing(tokens, next) { break }
-    if read(tokens, next) is some(unit) { return (unit.value.base, unit.value.factor) }
+    is_name = may_name_a_thing(tokens, next)
+    if (is_name or first_word is none) and read(tokens, next) is some(Found { value: unit, end }) {
+      return Guess { base: unit.base, factor: unit.factor, start: next, end }
+    }
+
+    if not is_name { break }
 
     // An abbreviation keeps its case, since mV isn't MV.
     word = tokens.text(next)
-    if first_word is none and word.char_count() <= 2 and not word.bytes.any(it => it.is_digit()) {
-      return (tokens.written(next, next + 1), 1)
+    if first_word is none and is_abbreviation(word) {
+      return Guess { base: tokens.written(next, next + 1), start: next, end: next + 1 }
     }
 
-    if singular(word) is some(noun) { return (noun, 1) }
+    if singular(word) is some(noun) { return Guess { base: noun, start: next, end: next + 1 } }
     if first_word is none { first_word = word }
     next = after_hyphen(tokens, next + 1)
   }
 
-  (first_word else "", 1)
+  Guess {
+    base: first_word else "",
+    start: if first_word is none { next } else { next - 1 },
+    end: next,
+  }
+}
+
+pub fn is_abbreviation(word: Str) -> Bool {
+  word.char_count() <= 2 and not word.bytes.any(it => it.is_digit())
 }
 
 // Returns none unless the word looks like a plural.
@@ -82,7 +97,7 @@ pub fn singular(word: Str) -> Text? {
   word.strip_suffix(if takes_es { "es" } else { "s" })
 }
 
-fn after_hyphen(tokens: Tokens, at: Int) -> Int {
+pub fn after_hyphen(tokens: Tokens, at: Int) -> Int {
   if tokens.is_joined(at) { tokens.skip(at, "-") } else { at }
 }
 

@@ -1,5 +1,6 @@
 // Reads any value that an edition has to keep. Two values are equal if they mean the same, however
 // they were written.
+import ./compounds
 import ./dates { When }
 import ./numbers
 import ./parts
@@ -31,7 +32,12 @@ pub fn read(tokens: Tokens, at: Int) -> Found<Value>? {
 pub fn Value.is_measure(self) -> Bool {
   match self {
     :when(_) => true
-    :quantity(quantity) => units.Unit.all.any(unit => unit.base == quantity.unit)
+    :quantity(quantity) => {
+      first = quantity.unit.cut('/').0
+      units.Unit.all.any(unit => unit.base == first)
+        or first.starts_with("square ")
+        or first.starts_with("cubic ")
+    }
     :numbered(_, _) | :verbatim(_) => false
   }
 }
@@ -78,9 +84,9 @@ fn labeled(tokens: Tokens, at: Int) -> Found<Value>? {
   }
 
   // No section is numbered in "give each section 500 words".
-  if units.read(tokens, number.end) is not none or dates.read(tokens, start) is not none {
-    return none
-  }
+  has_unit = units.read(tokens, number.end) is not none
+    or compounds.read(tokens, number.end)?.has_gap == false
+  if has_unit or dates.read(tokens, start) is not none { return none }
 
   Found { value: :numbered(label, number.value), end: number.end }
 }
@@ -120,6 +126,11 @@ const exact_words: List<Text> = [
 fn verbatim(tokens: Tokens, at: Int) -> Found<Value>? {
   text = tokens.text(at)
   is_figures = tokens.kind(at) is some(:figures)
+  if is_figures and compounds.read(tokens, at + 1) is some(unit) {
+    end = if unit.has_gap { at + 1 } else { unit.end }
+    return Found { value: :verbatim("{text} {unit.factor} {unit.base}"), end }
+  }
+
   is_relative = text is "this" | "next" | "last"
   if units.read(tokens, at + 1) is some(unit)
       and (is_figures or (is_relative and unit.value.is_time())) {
