@@ -1,6 +1,6 @@
 // What may be published, when the original is one requirement that's marked whole.
 import error
-import ./assignment { Draft, Passage }
+import ./assignment { Draft, Passage, Term }
 
 fn set_as(original: Text) -> Assignment {
   Assignment { original: Original { title: "Essay", text: original } }
@@ -296,4 +296,22 @@ test "an area or a volume isn't converted as if it were a length" {
     frame.replace("_", "5").replace("#", "cm"),
     frame.replace("_", "50").replace("#", "mm"),
   )
+}
+
+test "an ending or a hyphen doesn't hide a term" {
+  var assignment = drafted("Present it neatly.", ["Check the formatting with your coauthor."])
+  for name in ["format", "co-author"] { assignment.list_term(Term { name }) }
+  expect Review(assignment).problems.map(it => "{it.kind.name}: {it.words}")
+    == ["no_explanation: format", "no_explanation: co author"]
+  expect approve(assignment, Moment.epoch()) is none
+
+  assignment.list_term(Term { name: "format", explanation: "How it looks." })
+  assignment.list_term(Term { name: "co-author", explanation: "Who writes with you." })
+  expect approve(assignment, Moment.epoch()) is some(edition)
+    and edition.blocks.map(block => block.wording()) == [
+      "Essay",
+      "format: How it looks.",
+      "co-author: Who writes with you.",
+      "Check the formatting with your coauthor.",
+    ]
 }

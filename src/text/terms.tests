@@ -22,6 +22,10 @@ test "a term is found however it's written" {
     ("criterion", "Meet the criteria."),
     ("peer review", "Use peer-reviewed work."),
     ("Harvard style", "Use Harvard\nStyle."),
+    ("model", "Show your modelling."),
+    ("submit", "Say what you submitted."),
+    ("co-author", "Name your coauthor."),
+    ("coursework", "Do the course-work."),
     ("C++", "Write it in C++."),
   )
   expect found([term], text) == [term]
