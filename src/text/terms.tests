@@ -41,3 +41,50 @@ test "part of a word or a phrase isn't the term" {
   )
   expect found([term], text).is_empty()
 }
+
+// A term, and then the forms that English's rules of spelling give it.
+const inflections: List<Str> = [
+  "draft, drafts, drafted, drafting",
+  "cite, cites, cited, citing",
+  "agree, agrees, agreed, agreeing",
+  "underlie, underlies, underlying",
+  "justify, justifies, justified, justifying",
+  "survey, surveys, surveyed, surveying",
+  "format, formats, formatted, formatting",
+  "model, models, modeled, modelled, modelling",
+  "equip, equips, equipped, equipping",
+  "quiz, quizzes, quizzed, quizzing",
+  "focus, focuses, focussed, focusing",
+  "mimic, mimics, mimicked, mimicking",
+  "co-author, co-authors, co-authored, co-authoring",
+  "peer review, peer reviews, peer reviewed",
+  "conflict of interest, conflicts of interest",
+  "sum up, sums up, summed up, summing up",
+]
+
+// Turns some spaces into hyphens, and then puts a hyphen between some of the letters.
+fn hyphenated(phrase: Str, choices: u32) -> Text {
+  var text = ""
+  for at, c in phrase.char_list() {
+    is_chosen = (choices >> at) & 1 == 1
+    if c is ' ' | '-' {
+      text.add(if is_chosen { "-" } else if c == ' ' { " " } else { "" })
+    } else {
+      text.add(if is_chosen and at > 0 and text.bytes.last() != ' ' { "-{c}" } else { "{c}" })
+    }
+  }
+
+  text
+}
+
+test "a term is found with any regular ending, wherever it or its use has hyphens" (
+  pick: u8,
+  in_term: u32,
+  in_use: u32,
+) {
+  forms = inflections[pick % inflections.size].split_text(", ").list()
+  term = hyphenated(forms[0], in_term)
+  for form in forms {
+    expect found([term], "See {hyphenated(form, in_use)}.") == [term]
+  }
+}
