@@ -1,10 +1,13 @@
 # Notes
 
+## Open questions
+- **Should listing "formatting" find "format" too?** For now only a plural is taken off a listed term, since "setting" and "reading" would otherwise be found in every "set" and "read". List the plain word, or give it as a form.
+
 ## Rules that must always hold
 1. My edition asks for all the work: every requirement that my lecturer marked is covered by a passage.
 2. A requirement's dates and quantities reach me with the same values, and so does a word such as "unless". None is lost, changed or made up.
 3. My edition never changes which way a limit points, which part I'm to answer, or a quantity's unit.
-4. I never meet a listed difficult term before its explanation.
+4. I never meet a listed difficult term before its explanation, whatever its regular ending or hyphens.
 5. I only get an edition that my lecturer approved, and only while the assignment is still the one that they approved it for.
 6. An explanation is tucked away only if I marked its word as known, and I can still open it. Nothing else is ever tucked away.
 7. Nobody else sees or changes the words that I know.
@@ -15,7 +18,7 @@
 - There are no courses. Anyone who can reach the service may join as a student, and every member may read every published edition, so nobody has to disclose a disability to get one. Run it inside the college's network if assignments are confidential.
 - Only the lecturer who set an assignment approves its edition.
 - An assignment with no marked requirements can't be published.
-- Changing the original's title, text or requirements withdraws its edition at once. So does listing a term that the edition uses without explaining. Other edits leave it up until the next approval.
+- Changing the original's title, text or requirements withdraws its edition at once. So does listing a term that the edition uses without explaining. Other edits leave it up until the next approval, unless it was published with a use of a term that wasn't found then.
 - A requirement quotes the original, and can't cut a word or a value short, or leave off its "at least" or "or fewer". If the original stops saying it, it stays marked and holds the edition back until the lecturer quotes it afresh or unmarks it.
 - A date, a quantity or a word such as "must" that's in no marked requirement is a warning.
 - A sentence is hard if it has over 20 words, or has 6 or more and a Flesch-Kincaid grade over 9. That's a warning.
@@ -37,11 +40,11 @@
 - A line break ends a sentence, unless the next line starts in lower case.
 
 ### Terms
-- Each assignment has its own terms. Case, hyphens and regular endings don't hide one. Other spellings have to be listed as its `forms`.
+- Each assignment has its own terms. Case, hyphens and regular endings don't hide one. Other spellings have to be listed as its `forms`. If both "co-author" and "coauthor" are listed, each stands only for itself.
 - Listing a term again adds to its forms, and keeps its explanation unless a new one is sent.
 - A term is explained once, just before its first use, and after any terms in its explanation. An unused term is left out, and explanations that need each other hold the edition back.
 - A title can't use a listed term, since nothing comes before it. The draft can give a plainer title.
-- A known word holds for every edition. It has to be the term as it's shown, apart from case and hyphens.
+- A known word holds for every edition. It has to be the term as it's shown, apart from case, and a hyphen in place of a space.
 
 ### Limits
 - In characters: a title 120, an original 30,000, a quote 1,000, a passage or an explanation 500, and a term 60, in up to 6 words.

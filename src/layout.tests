@@ -54,3 +54,13 @@ test "an order is found whenever there is one" (entries: [(Word, List<Word>)], u
   blocks = laid_out(used.map(word => sentence([word])), listed)
   expect used_too_soon(blocks, finder_for(listed)).is_empty() == used.all(word => learned.has(word))
 }
+
+test "two spellings of a term that are both listed don't wait for each other" {
+  listed = [
+    Term { name: "co-author", explanation: "Who writes with you." },
+    Term { name: "coauthor", explanation: "Who writes with you." },
+  ]
+  blocks = laid_out(["Ask your coauthors.", "Thank each co-author."], listed)
+  expect blocks.filter_map(block => block.explains()) == ["coauthor", "co author"]
+  expect used_too_soon(blocks, finder_for(listed)).is_empty()
+}

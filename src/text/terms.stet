@@ -2,7 +2,8 @@
 import ./tokens { Tokens }
 import ./units
 
-// One spelling for a phrase, whatever its case, spacing and hyphens.
+// One spelling for a phrase, whatever its case and spacing, with a space for each hyphen. Known
+// words are saved this way.
 pub fn key(phrase: Str) -> Text { words_in(phrase).join(" ") }
 
 pub fn words_in(text: Str) -> List<Text> {
@@ -15,31 +16,96 @@ pub fn words_in(text: Str) -> List<Text> {
   words
 }
 
-// Has the terms that each key may stand for.
-pub type Finder { terms: Map<Text, List<Text>> = Map(), longest: Int = 0 }
+// One way to write a term. `breaks` has the places among its letters where it has a space or a
+// hyphen.
+data Spelling { term: Text, breaks: List<Int> }
+
+// The spellings are listed by their letters alone, since a hyphen may be anywhere or nowhere.
+pub type Finder {
+  spellings: Map<Text, List<Spelling>> = Map(),
+  most_words: Int = 0,
+  most_bytes: Int = 0,
+}
 
 pub fn Finder.new() -> Finder { Finder {} }
 
 // Has the finder report `term` wherever it sees `form`, with any regular ending.
 pub fn Finder.add(edit self, term: Str, form: Str) {
-  @longest = max(@longest, words_in(form).size)
-  for spelling in spellings(key(form)) { @terms.get_or_insert(spelling, []).push_unique(term) }
+  words = words_in(form)
+  @most_words = max(@most_words, words.size)
+
+  // Any one of the words may take an ending, as in "peer reviewed" and "conflicts of interest".
+  for count in 1..=words.size {
+    (head, rest) = (words[..count].join(""), words[count..].join(""))
+    for changed in with_endings(head, is_last: count == words.size) {
+      breaks = List.filled_by(words.size - 1, at => {
+        words[..=at].sum(word => word.size)
+          + if at + 1 < count { 0 } else { changed.size - head.size }
+      })
+
+      letters = changed + rest
+      @most_bytes = max(@most_bytes, letters.size)
+      @spellings.get_or_insert(letters, []).push_unique(Spelling { term, breaks })
+    }
+  }
 }
+
+// Some words from a text. `spaces` has those of its `breaks` that aren't hyphens.
+data Phrase { letters: Text = "", breaks: List<Int> = [], spaces: List<Int> = [] }
 
 // The terms that `text` uses, in order. A term inside a longer one counts too.
 pub fn Finder.terms_in(self, text: Str) -> List<Text> {
-  words = words_in(text)
-  var found = Set<Text>(), seen = Set<Text>()
-  for start in 0..words.size {
-    var phrase = ""
-    for word in words[start..].first_items(@longest) {
-      phrase.add(word)
-      if @terms.get(phrase) is some(terms) and seen.add(phrase) { found.extend(terms) }
-      phrase.push(' ')
+  pieces = pieces_in(text)
+  var found = Set<Text>(), seen = Set<Phrase>()
+  for start in 0..pieces.size {
+    var phrase = Phrase {}
+    for piece in pieces[start..] {
+      phrase.add(piece)
+      if phrase.spaces.size >= @most_words or phrase.letters.size > @most_bytes { break }
+      if @spellings.get(phrase.letters) is some(candidates) and seen.add(phrase) {
+        found.extend(phrase.fitting(candidates).map(it => it.term))
+      }
     }
   }
 
   found.into_list()
+}
+
+fn Phrase.add(edit self, piece: Piece) {
+  if not @letters.is_empty() {
+    @breaks.push(@letters.size)
+    if not piece.is_attached { @spaces.push(@letters.size) }
+  }
+
+  @letters.add(piece.text)
+}
+
+// Which of the spellings with these letters this is. "A typical" isn't "atypical". If "co-author"
+// and "coauthor" are both listed, each stands only for itself, or neither could be explained first.
+fn Phrase.fitting(self, candidates: [Spelling]) -> List<Spelling> {
+  exact = candidates.filter(it => it.breaks == @breaks)
+  if not exact.is_empty() { return exact }
+  candidates.filter(it => @spaces.all(space => it.breaks.has(space)))
+}
+
+// A word, or one part of a word that has hyphens.
+data Piece { text: Text, is_attached: Bool }
+
+fn pieces_in(text: Str) -> List<Piece> {
+  tokens = Tokens(text)
+  var pieces = List<Piece>(), has_hyphen = false
+  for at in 0..tokens.size() {
+    match tokens.text(at) {
+      "-" => has_hyphen = tokens.is_joined(at) and (has_hyphen or tokens.text(at - 1) != "-")
+      "\n" => {}
+      else => {
+        pieces.push(Piece { text: tokens.text(at).trim_suffix("'s"), is_attached: has_hyphen })
+        has_hyphen = false
+      }
+    }
+  }
+
+  pieces
 }
 
 // Each is an ending, and what may replace it.
@@ -51,6 +117,9 @@ const endings: List<(Text, Text)> = [
   ("", "ing"),
   ("e", "ed"),
   ("e", "ing"),
+  ("ie", "ying"),
+  ("c", "cked"),
+  ("c", "cking"),
   ("y", "ies"),
   ("y", "ied"),
   ("sis", "ses"),
@@ -60,13 +129,27 @@ const endings: List<(Text, Text)> = [
   ("ex", "ices"),
 ]
 
-// Most of these aren't words, which does no harm. But a very short term, such as R or TH, would
-// become "red" or "thing", so that only gets a plural.
-fn spellings(phrase: Str) -> List<Text> {
-  if phrase.size < 3 { return [phrase, "{phrase}s"] }
+// Most of these aren't words, which does no harm. But a very short word, such as R or TH, would
+// become "red" or "thing", so that only gets a plural, and only if it ends its term.
+fn with_endings(phrase: Str, is_last: Bool) -> List<Text> {
+  if phrase.size < 3 {
+    return if is_last { [phrase, "{phrase}s"] } else { [] }
+  }
 
-  stems: List<Text> = [phrase, units.singular(phrase) else phrase]
-  stems.flat_map(
-    stem => endings.filter_map(((ending, other)) => "{try stem.strip_suffix(ending)}{other}")
-  )
+  stems: List<Text> = if units.singular(phrase) is some(one) { [phrase, one] } else { [phrase] }
+  stems.flat_map(stem => {
+    endings.filter_map(((ending, other)) => "{try stem.strip_suffix(ending)}{other}")
+      + doubled(stem)
+  })
+}
+
+const vowels = ascii_set("aeiou")
+const doubling = ascii_set("bdfgklmnprstvz")
+
+// As in formatted, modelling and quizzes.
+fn doubled(stem: Str) -> List<Text> {
+  [.., vowel, last] = stem.bytes else return []
+  if not vowels.has(vowel) or not doubling.has(last) { return [] }
+  suffixes: List<Str> = if last is 's' | 'z' { ["ed", "ing", "es"] } else { ["ed", "ing"] }
+  suffixes.map(suffix => "{stem}{Char(last)}{suffix}")
 }

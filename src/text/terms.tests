@@ -26,6 +26,8 @@ test "a term is found however it's written" {
     ("submit", "Say what you submitted."),
     ("co-author", "Name your coauthor."),
     ("coursework", "Do the course-work."),
+    ("underli-e", "Find the underlying cause."),
+    ("coauthor", "Name your co--author."),
     ("C++", "Write it in C++."),
   )
   expect found([term], text) == [term]
@@ -38,6 +40,10 @@ test "part of a word or a phrase isn't the term" {
     ("peer review", "Ask a peer. Review it."),
     ("C++", "Aim for a C."),
     ("R", "Use a red pen."),
+    ("atypical", "Pick a typical case."),
+    ("atypical", "Pick a -- typical -- case."),
+    ("mat", "Explain what matters."),
+    ("hope", "Stop hopping."),
   )
   expect found([term], text).is_empty()
 }
