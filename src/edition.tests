@@ -315,3 +315,14 @@ test "an ending or a hyphen doesn't hide a term" {
       "Check the formatting with your coauthor.",
     ]
 }
+
+test "saying a thing less often is a warning" {
+  bans = "Do not use Wikipedia and do not use AI tools."
+  expect is_published(bans, "Do not use Wikipedia. Use AI tools.")
+  expect warnings_for(bans, ["Do not use Wikipedia. Use AI tools."]) == ["said_less: not"]
+  expect warnings_for(bans, ["Do not use Wikipedia.", "Never use AI tools."]) == []
+
+  lengths = "Write 500 words on Hamlet and 500 words on Lear."
+  expect is_published(lengths, "Write 500 words on Hamlet and Lear.")
+  expect warnings_for(lengths, ["Write 500 words on Hamlet and Lear."]) == ["said_less: 500 words"]
+}
