@@ -1,3 +1,5 @@
+import ./findings { Place }
+
 fn marked(quotes: [Text]) -> List<Requirement> {
   List.filled_by(quotes.size, at => Requirement { number: at + 1, quote: quotes[at] })
 }
@@ -65,4 +67,40 @@ test "a passage passes just when it has the requirement's values" (
   requirements = marked(["Note: {asked.map(pick => spellings[pick].0).join("; ")}"])
   passage = Passage { text: "Note: {said.map(pick => spellings[pick].1).join(". ")}", covers: [1] }
   expect problems(requirements, [passage]).is_empty() == (Set.of(asked) == Set.of(said))
+}
+
+// Each is one thing that's counted, in two wordings.
+const repeatable: List<(Text, Text)> = [
+  ("not", "never"),
+  ("unless", "except"),
+  ("500 words", "five hundred words"),
+  ("3 to 5 pages", "between 3 and 5 pages"),
+  ("from 3 May onwards", "since May 3"),
+]
+
+test "a warning says what the passages together have less often, if they have it at all" (
+  asked: Picks,
+  first: Picks,
+  second: Picks,
+  unlinked: Picks,
+) {
+  // Only its first mention has the first wording, and "must" isn't counted.
+  mentions = List.filled_by(asked.size, at => {
+    if asked[..at].has(asked[at]) { repeatable[asked[at]].1 } else { repeatable[asked[at]].0 }
+  })
+
+  requirements = marked(["You must, must note: {mentions.join("; ")}"])
+  var passages = [(first, 1), (second, 1), (unlinked, 2)].map(((picks, number)) => Passage {
+    text: "Note: {picks.map(pick => repeatable[pick].1).join("; ")}",
+    covers: [number, number],
+  })
+
+  passages.push(Passage { text: "You must.", covers: [1] })
+  said = first + second
+  expected = Set.of(asked)
+    .keys()
+    .filter(pick => 0 < said.count(it => it == pick) < asked.count(it => it == pick))
+    .map(pick => (Place.requirement(1), repeatable[pick].0))
+  found = warnings(requirements, passages).filter(it => it.kind.name == "said_less")
+  expect found.map(it => (it.place, it.words)) == expected
 }
