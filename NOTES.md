@@ -37,6 +37,7 @@
 - A date that could be read either way, such as 03/04/2027, matches only the same figures.
 - A date keeps the parts that it was written with. The right weekday may be added to, or dropped from, a date with a year. 05:00 is in the morning, 5:00 is unclear, and midnight matches only midnight.
 - Losing or adding a word like "unless", "not", "only", "may", "before" or "after" holds an edition back, and so does losing "if". Close synonyms match. Adding "if", or a change to "must", "should", "or", "each" or "by", is a warning.
+- If a requirement has a value, a "not" or an "unless" more often than all its passages together, and they have it at least once, that's a `said_less` warning. Each such thing gets one, with its first wording in the requirement. A value is counted along with its limit.
 - A line break ends a sentence, unless the next line starts in lower case.
 
 ### Terms

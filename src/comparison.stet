@@ -1,7 +1,7 @@
 // Compares the marked requirements with the passages that replace them.
 import ./assignment { Passage, Requirement }
 import ./findings { Finding, Problem, Warning }
-import ./text/facts { Fact, Facts, facts_in }
+import ./text/facts { Fact, Facts, Usage, facts_in }
 
 // Plain English says "Write" for "You must write", so some words may go.
 pub fn must_stay(fact: Fact) -> Bool {
@@ -153,7 +153,10 @@ fn Asked.lost_words(self, all_said: [Said]) -> List<Text> {
     if must_stay(fact) { @is_kept(fact, all_said) }
   }
 
-  @facts.filter((fact, _) => must_stay(fact) and not @is_kept(fact, all_said)).values()
+  @facts
+    .filter((fact, _) => must_stay(fact) and not @is_kept(fact, all_said))
+    .values()
+    .map(it => it.words)
 }
 
 fn Said.made_up_words(self, all_asked: [Asked]) -> List<Text> {
@@ -161,7 +164,10 @@ fn Said.made_up_words(self, all_asked: [Asked]) -> List<Text> {
     if needs_source(fact) { @has_source(fact, all_asked) }
   }
 
-  @facts.filter((fact, _) => needs_source(fact) and not @has_source(fact, all_asked)).values()
+  @facts
+    .filter((fact, _) => needs_source(fact) and not @has_source(fact, all_asked))
+    .values()
+    .map(it => it.words)
 }
 
 // The differences that are often harmless.
@@ -169,20 +175,24 @@ pub fn warnings(requirements: [Requirement], passages: [Passage]) -> List<Findin
   (all_asked, all_said) = (requirements.map(it => Asked(it)), passages.map(it => Said(it)))
   var found = List<Finding<Warning>>()
   for asked in all_asked {
-    for fact, words in asked.facts {
+    for fact, Usage { words, .. } in asked.facts {
       if not must_stay(fact) and not asked.is_kept(fact, all_said) {
         found.push(Finding { kind: :word_dropped, place: :requirement(asked.number), words })
       }
     }
 
     covering = all_said.filter(said => said.covers.has(asked.number))
+    for words in asked.said_less(covering) {
+      found.push(Finding { kind: :said_less, place: :requirement(asked.number), words })
+    }
+
     if first_swap(asked.facts, covering.flat_map(said => said.facts.keys())) is some(words) {
       found.push(Finding { kind: :reordered, place: :requirement(asked.number), words })
     }
   }
 
   for at, said in all_said {
-    for fact, words in said.facts {
+    for fact, Usage { words, .. } in said.facts {
       if not needs_source(fact) and not said.has_source(fact, all_asked) {
         found.push(Finding { kind: :word_added, place: :passage(at + 1), words })
       }
@@ -199,12 +209,25 @@ pub fn warnings(requirements: [Requirement], passages: [Passage]) -> List<Findin
   found
 }
 
+// The words of each value, "not" or "unless" that these passages have, but less often. The two ends
+// of a range share their words, which are listed once.
+fn Asked.said_less(self, covering: [Said]) -> Set<Text> {
+  var found = Set<Text>()
+  for fact, usage in @facts {
+    if usage.times == 1 or fact is not :value(_, _) | :word(:negation | :exception) { continue }
+    times_said = covering.sum(said => said.facts.get(fact)?.times else 0)
+    if 0 < times_said < usage.times { found.add(usage.words) }
+  }
+
+  found
+}
+
 // The service can't tell which of two dates is the draft's and which the essay's, but it can see
 // that they've changed places. This returns the first two values that have.
 fn first_swap(listed: Facts, others: [Fact]) -> Text? {
   order = Set.of(others)
   var last: (Int, Text)? = none
-  for fact, words in listed {
+  for fact, Usage { words, .. } in listed {
     if fact is :word(_) { continue }
     position = order.position(fact) else continue
     if last is some((last_position, last_words)) and position < last_position {

@@ -101,6 +101,6 @@ test "a warning says what the passages together have less often, if they have it
     .keys()
     .filter(pick => 0 < said.count(it => it == pick) < asked.count(it => it == pick))
     .map(pick => (Place.requirement(1), repeatable[pick].0))
-  found = warnings(requirements, passages).filter(it => it.kind.name == "said_less")
+  found = warnings(requirements, passages).filter(it => it.kind is :said_less)
   expect found.map(it => (it.place, it.words)) == expected
 }

@@ -15,6 +15,7 @@ pub table Problem | message: Str {
 pub table Warning | message: Str {
   word_dropped    | "The requirement has this word, and its passages have nothing like it."
   word_added      | "This isn't in the part of the original that it stands for."
+  said_less       | "The requirement says this more often than its passages do. Check each use."
   reordered       | "These values are in another order. Check that they haven't been swapped."
   unmarked        | "The original says this, and no marked requirement does."
   hard_sentence   | "This sentence is hard to read."

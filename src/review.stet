@@ -4,7 +4,7 @@ import ./comparison { covers_all, loses_nothing, makes_nothing_up }
 import ./findings { Finding, Place, Problem, Warning }
 import ./layout { Block, explains_first, finder_for, passages_in }
 import ./text/difficulty
-import ./text/facts { Fact, facts_in }
+import ./text/facts { Fact, Usage, facts_in }
 import ./text/quotes { Quotable }
 import ./text/terms { key }
 import ./text/values { Value }
@@ -51,7 +51,7 @@ fn title_problems(original: Original, title: Str) -> List<Finding<Problem>> {
   known = facts_in(original.title)
   facts_in(title)
     .filter((fact, _) => comparison.needs_source(fact) and not known.has(fact))
-    .map((_, words) => Finding { kind: Problem.made_up, place: :title, words })
+    .map((_, usage) => Finding { kind: Problem.made_up, place: :title, words: usage.words })
 }
 
 // An explanation may count ("two ideas"), but mustn't bring in a deadline or a length of its own.
@@ -69,7 +69,7 @@ fn new_values(original: Original, blocks: [Block]) -> List<NewValue> {
   var found = List<NewValue>()
   for block in blocks {
     :explanation(explanation) = block else continue
-    for fact, words in facts_in(explanation.text) {
+    for fact, Usage { words, .. } in facts_in(explanation.text) {
       value = value_of(fact) else continue
       if not known.has(value) {
         found.push(NewValue { value, term: explanation.term, words })
@@ -128,7 +128,7 @@ fn unmarked(original: Original) -> List<Finding<Warning>> {
       (fact, _) => (comparison.must_stay(fact) or fact is :word(:obligation))
         and not marked.has(fact)
     )
-    .map((_, words) => Finding { kind: Warning.unmarked, place: :original, words })
+    .map((_, usage) => Finding { kind: Warning.unmarked, place: :original, words: usage.words })
 }
 
 fn hard_sentences(text: Str, place: Place) -> List<Finding<Warning>> {

@@ -10,8 +10,11 @@ import ./values { Value }
 
 pub type Fact = value(value: Value, limit: Qualifier?) | word(Qualifier)
 
-// Each fact in order, with the words in which it was first written.
-pub type Facts = Map<Fact, Text>
+// The words in which a fact was first written, and how many times it's in the text.
+pub data Usage { words: Text, times: Int }
+
+// Each fact in order.
+pub type Facts = Map<Fact, Usage>
 
 pub fn facts_in(text: Str) -> Facts {
   var reader = Reader { tokens: Tokens(text) }, at = 0
@@ -20,7 +23,10 @@ pub fn facts_in(text: Str) -> Facts {
 
   var facts = Facts()
   for Mention { fact, start, end } in reader.mentions {
-    if not facts.has(fact) { facts[fact] = reader.tokens.written(start, end) }
+    facts.get_or_insert_by(fact, () => Usage {
+      words: reader.tokens.written(start, end),
+      times: 0,
+    }).times += 1
   }
 
   facts

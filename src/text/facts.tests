@@ -1,6 +1,7 @@
 fn meaning(text: Str) -> Set<Fact> { Set.of(facts_in(text).keys()) }
 
-expect facts_in("Write at least 1,500 words by 12 March, unless you're ill.").values()
+expect facts_in("Write at least 1,500 words by 12 March, unless you're ill.")
+    .map((_, usage) => usage.words)
   == ["at least 1,500 words", "by", "12 March", "unless"]
 
 expect facts_in("Write about whales.").is_empty()
@@ -136,5 +137,5 @@ fn jumble(picks: [u8]) -> Text { picks.map(pick => pieces[pick % pieces.size]).j
 
 test "any text can be read, and each fact is quoted from it" (text: Text, picks: [u8]) {
   whole = text + jumble(picks).replace(" ", "")
-  for _, written in facts_in(whole) { expect tokens.unwrapped(whole).contains(written) }
+  for _, usage in facts_in(whole) { expect tokens.unwrapped(whole).contains(usage.words) }
 }
