@@ -66,13 +66,16 @@ const counted: List<Text> = [
   "8 A4 posters",
   "two 500-word essays",
   "3 daily posts",
+  "3 of these questions",
+  "3 of the questions",
+  "8 slides with pictures",
+  "8 articles about war",
+  "10 hours a week",
+  "3 comments per week",
 ]
 
-test "a limit means the same on either side of a quantity, whatever is counted" (
-  pick: u8,
-  ending: u8,
-) {
-  (quantity, rest) = (counted[pick % counted.size], [".", " in total.", ""][ending % 3])
+test "a limit means the same on either side of a quantity, whatever is counted" {
+  (quantity, rest) = (each(counted), each(".", " in total.", " covering it.", ""))
   (ahead, behind) = ("Use _ {quantity}{rest}", "Use {quantity} _{rest}")
   expect first_mistake([
     ["Use {quantity}{rest}"],
@@ -144,8 +147,8 @@ const times: List<Text> = [
   "the 3rd",
 ]
 
-test "a limit means the same on either side of a date, a time or a year" (pick: u8, ending: u8) {
-  (time, rest) = (times[pick % times.size], [".", " in the lab.", ""][ending % 3])
+test "a limit means the same on either side of a date, a time or a year" {
+  (time, rest) = (each(times), each(".", " in the lab.", ""))
   (ahead, behind) = ("Work _ {time}{rest}", "Work on {time} _{rest}")
   expect first_mistake([
     fill(ahead, ["since", "from", "on or after"])
@@ -221,9 +224,10 @@ const part_frames: List<Str> = [
   "Take Option _, then stop.",
 ]
 
-test "a part matches only the other ways to write its name" (frame: u8, first: u8) {
+test "a part matches only the other ways to write its name" {
+  (frame, first) = (each(part_frames), each(0..part_names.size))
   names = List.filled_by(5, at => part_names[(first + at) % part_names.size])
-  expect first_mistake(names.map(it => fill(part_frames[frame % part_frames.size], it))) is none
+  expect first_mistake(names.map(it => fill(frame, it))) is none
 }
 
 test "a bracketed letter is kept with its number, even where that isn't repeated or labelled" {
@@ -285,9 +289,10 @@ const unit_frames: List<Str> = [
   "Use 5 or more _.",
 ]
 
-test "a unit matches only the other ways to write all of it" (frame: u8, first: u8) {
+test "a unit matches only the other ways to write all of it" {
+  (frame, first) = (each(unit_frames), each(0..unit_names.size))
   names = List.filled_by(5, at => unit_names[(first + at) % unit_names.size])
-  expect first_mistake(names.map(it => fill(unit_frames[frame % unit_frames.size], it))) is none
+  expect first_mistake(names.map(it => fill(frame, it))) is none
 }
 
 test "an area or a volume isn't converted as if it were a length" {

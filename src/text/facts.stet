@@ -191,13 +191,17 @@ fn Reader.quantity_before(self, limit: Trailing) -> List<Seen> {
   last = @seen[@seen.size - 1]
   if not limit.reaches(@tokens, last.found.end) { return [] }
 
-  // In "two 500-word essays or more", the last value is part of what the one before it counts.
-  if last.found.end < limit.follows(@tokens)
-      and not last.is_count()
-      and @seen is [.., outer, _]
-      and outer.is_count()
-      and trailing.is_one_name(@tokens, outer.found.end, @mentions[last.mention].start) {
-    return [outer]
+  start = @mentions[last.mention].start
+  if @seen is [.., outer, _] and trailing.is_one_name(@tokens, outer.found.end, start) {
+    // The last value only describes the one before it in "two 500-word essays or more", and in "10
+    // hours a week or more".
+    is_in_name =
+      outer.is_count() and not last.is_count() and last.found.end < limit.follows(@tokens)
+    is_rate = outer.found.value is :quantity(_)
+      and @tokens.text(start) is "a" | "an" | "per" | "each" | "every" | "/"
+      and last.found.value.is_measure()
+      and not limit.may_set_gap(@tokens)
+    if is_in_name or is_rate { return [outer] }
   }
 
   if last.found.value is :quantity(_) { [last] } else { [] }

@@ -69,6 +69,8 @@ test "a limit isn't given to the wrong value" {
   (original, plain) = each(
     ("Send 5 pages at least two days early.", "At least 2 days early, send 5 pages."),
     ("Send 2 drafts at least a week apart.", "At least a week apart, send 2 drafts."),
+    ("Send 2 drafts a week or more before it.", "At least a week before it, send 2 drafts."),
+    ("Get 2 passes with merit or above.", "Get merit or above in 2 passes."),
     ("Use 5 slides or more than 900 words.", "Use more than 900 words or 5 slides."),
     ("Write 500 words on old or more recent art.", "On old or new art, write 500 words."),
     ("Put 2 labels on or under the chart.", "On or beneath the chart, put 2 labels."),

@@ -114,10 +114,12 @@ pub fn Trailing.reaches(self, tokens: Tokens, from: Int) -> Bool {
 
   is_name = is_one_name(tokens, from, to)
   is_plural = to > from and units.singular(tokens.text(to - 1)) is not none
-  is_described = is_description(tokens, from, to, may_list: is_plural)
+  is_described = is_description(tokens, from, to, is_plural)
+
+  // The sentence may go on, as in "10 slides of text or fewer covering it".
+  is_closed = @is_complete(tokens) or is_aside(tokens.text(@end))
   match first_word {
-    "or" | "and" =>
-      (is_name and (is_plural or to - from <= 1)) or (is_described and @is_complete(tokens))
+    "or" | "and" => (is_name and (is_plural or to - from <= 1)) or (is_described and is_closed)
 
     // There's one in "a 10-slide limit", but not in "3 factors limit the growth".
     "limit" => is_name and not is_plural and to == @start and @is_complete(tokens)
@@ -128,8 +130,19 @@ pub fn Trailing.reaches(self, tokens: Tokens, from: Int) -> Bool {
 
     // The maximum in "3 causes of the solar maximum" is what's counted.
     else => (is_name and is_plural)
-      or (is_described and @is_complete(tokens) and not has_word(tokens, from, to, "the"))
+      or (is_described and is_closed and (is_plural or not has_word(tokens, from, to, "the")))
   }
+}
+
+fn is_aside(word: Str) -> Bool {
+  word == "please"
+    or (["ing", "ed", "ly"].any(it => word.ends_with(it)) and not word.ends_with("eed"))
+}
+
+// Whether it may be about a gap between two times, as in "a week or more before the exam".
+pub fn Trailing.may_set_gap(self, tokens: Tokens) -> Bool {
+  tokens.text(tokens.skip(@end, "in")) is "before" | "after" | "early" | "earlier" | "late"
+    | "later" | "ahead" | "advance" | "apart" | "ago" | "from"
 }
 
 // Whether these are just the words of a name, such as "peer-reviewed articles".
@@ -146,11 +159,12 @@ fn is_in_name(tokens: Tokens, at: Int) -> Bool {
 }
 
 // Whether these are names with small words to link them, as in "photos on each slide".
-fn is_description(tokens: Tokens, from: Int, to: Int, may_list: Bool) -> Bool {
+fn is_description(tokens: Tokens, from: Int, to: Int, ends_in_plural: Bool) -> Bool {
   for at in from..to {
     is_link = match tokens.text(at) {
-      "of" | "in" | "on" | "for" | "from" | "per" | "/" | "the" | "your" => at + 1 < to
-      "and" | "or" => may_list
+      "of" | "in" | "on" | "for" | "from" | "about" | "per" | "/" => at + 1 < to
+      "the" | "these" | "those" | "your" => at + 1 < to
+      "and" | "or" | "with" => ends_in_plural  // and not in "2 passes with merit or above"
       "each" => true
       else => false
     }
