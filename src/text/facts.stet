@@ -1,5 +1,6 @@
 // Finds the facts in a text, which are all that the service compares between a requirement and its
 // passages.
+import ./compounds
 import ./moments
 import ./parts
 import ./qualifiers { Qualifier }
@@ -49,7 +50,7 @@ type Reader {
 // Reads whatever is at this position, and returns the next.
 fn Reader.step(edit self, at: Int) -> Int {
   if @seen.last() is some(last) and quantities.is_power_of(@tokens, at, last.found.end) {
-    return at + 1
+    return compounds.divisors(@tokens, at + 1).end
   }
 
   if @value_after(@seen.last()?.found, at) is some(found) {

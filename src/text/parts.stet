@@ -22,6 +22,7 @@ pub fn read(tokens: Tokens, at: Int) -> Found<Value>? {
 }
 
 fn labeled(tokens: Tokens, at: Int) -> Found<Value>? {
+  if tokens.kind(at) is not some(:word) { return none }
   name = try name_at(tokens, at + 1)
   word = tokens.text(at)
   label = if word == "appendices" { "appendix" } else { units.singular(word) else word }

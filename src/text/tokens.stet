@@ -59,10 +59,12 @@ pub fn Tokens.skip(self, at: Int, text: Str) -> Int {
 
 const longest_phrase = 4
 
-// Finds the longest of `phrases` that starts here. Each is its tokens with a space between them.
+// Finds the longest of `phrases` that starts here. Each is its tokens with a space between them,
+// and none has figures.
 pub fn Tokens.phrase<T: Copy + Owned>(self, at: Int, phrases: Map<Text, T>) -> Found<T>? {
   var found: Found<T>? = none, phrase = ""
   for next in at..min(at + longest_phrase, @list.size) {
+    if @list[next].kind is :figures { break }
     phrase.add(@list[next].text)
     if phrases.get(phrase) is some(value) { found = Found { value, end: next + 1 } }
     phrase.push(' ')
