@@ -106,7 +106,12 @@ fn measure(tokens: Tokens, at: Int) -> Found<Text>? {
 
   if tokens.text(at) == "s" { return Found { value: "second", end: at + 1 } }
   found = try any_name(tokens, at)
-  is_measure = units.is_abbreviation(tokens.text(at))
+
+  // Initials may describe the next word, as in "per EU country".
+  is_initials = found.value.size == 2
+    and found.value == found.value.upper_ascii()
+    and may_name_a_thing(tokens, found.end)
+  is_measure = (units.is_abbreviation(tokens.text(at)) and not is_initials)
     or other_measures.has(found.value)
     or ["gram", "litre", "liter", "metre", "meter"].any(it => found.value.ends_with(it))
   if is_measure { found } else { none }

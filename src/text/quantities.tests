@@ -24,6 +24,7 @@ test "the same quantity, written differently" {
     ("5 g/l", "5000 mg per litre"),
     ("5 m/s", "5 m a second"),
     ("300 words per page", "300 words"),
+    ("3 sources per EU country", "3 sources"),
     ("5 to 10%", "5 percent"),
   )
   expect quantity(original) == quantity(plain)
