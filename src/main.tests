@@ -1,8 +1,10 @@
+import json
 import tasks
 import server/access_test { Customer }
 import server/request_search
 import server/scenarios { Reply, anonymous, day, wait }
 import server/two_worlds
+import ./assignment { Passage }
 import ./college {
   admin_settings, approve, brief, is_published, prepare_essay, publish_essay, draft,
   essay_requirements, explain, log_in, member, quote, revision, set_essay, set_role, write_draft,
@@ -120,6 +122,34 @@ test "only its lecturer approves a draft, and only one that's ready" with scenar
     explain(sue, id, "hand", "To give.")
     expect approve(lee, id, seen + 2).status() == 204
     expect lee.get("/assignments/{id}").int_at("published_revision") == seen + 2
+  })
+}
+
+test "a reversed limit is held back, and a thing said less often is a warning" with scenarios {
+  with_server(() => {
+    (ann, lee, sue) = (member("ann"), member("lee", "lecturer"), member("sue", "support"))
+    original = "Use 10 slides or fewer. Do not use Wikipedia and do not use AI tools."
+    id = lee.post("/assignments", brief(original)).text_at("id")
+    path = "/assignments/{id}"
+    expect lee.post("{path}/requirements", quote("Use 10 slides")).text_at("error") == "not_a_quote"
+    expect lee.post("{path}/requirements", quote(original)).status() == 200
+
+    for (limit, is_faithful) in [("or more", false), ("maximum", true)] {
+      text = "Use 10 slides {limit}. Do not use Wikipedia. Use AI tools."
+      passages: List<Passage> = [Passage { text, covers: [1] }]
+      body = json.object().put("revision", revision(sue, id)).put("passages", passages).finish()
+      seen = sue.put("{path}/draft", body).int_at("revision")
+
+      review = lee.get("{path}/review")
+      expect (review.int_at("problems.size") == 0) == is_faithful
+      expect review.int_at("warnings.size") == 1
+      expect ["kind", "place", "words"].map(field => review.json_at("warnings.0.{field}"))
+        == [`"said_less"`, `{"requirement":1}`, `"not"`]
+
+      reply = approve(lee, id, seen)
+      expect if is_faithful { reply.status() == 204 } else { reply.text_at("error") == "held_back" }
+      expect ann.get("/editions/{id}").status() == if is_faithful { 200 } else { 404 }
+    }
   })
 }
 
