@@ -57,6 +57,19 @@ call $ann GET /editions/$id
 
 `…` is `/assignments/:id`. Staff are all but students, and a lecturer reaches only their own assignments. The lists of assignments and editions take `?limit=`, and `?from=` with the last page's `next`. NOTES.md has the limits, and the rules for comparing texts.
 
+## How far the comparison goes
+
+NOTES.md has the rules. The service goes by lists of words, and these are their limits.
+
+- **Limits after a quantity.** It knows "or more", "or fewer", "or over", "or under", "maximum", "minimum" and their close synonyms, which are in src/text/trailing.stet. One stays with its quantity across a description of up to 12 words, such as "articles from journals". Beyond that, or after a clause, it only has to be somewhere in the passages, so a fair "at least" may be held back. There it's missed if it seems to describe the next word, as in "or more recent art".
+- **Limits on a time.** "From" before a date is always taken as a limit, even in "your notes from Monday", unless it starts a range. A year is four digits, and "from 2000 students" and "from the 2015 report" have no limit. Other wordings, such as "starting 3 May", aren't known. Losing "by" or "or earlier" is only a warning.
+- **Parts.** A letter or a numeral counts after a word such as section, part, question, appendix, act or option, and in a list that goes on from one. 2(a) needs no such word. "Section b", "part ii", "Plan B" and a lone "(a)" aren't noticed. C and L are letters, and I, V and X are numbers, up to 39. As with figures, "Part I or II" doesn't match "Part I or Part II".
+- **Units.** A unit counts only with a number. After "/" or "per", it knows common units of measure and short abbreviations. "Per page" and "per person" aren't units, so losing one is at most a warning. 1 square metre doesn't match 10,000 square cm. "Per second" is part of the unit, and other rates over time are values of their own.
+- **Terms.** The endings are -s, -es, -ed and -ing, with their changes of spelling, and a few Latin and Greek plurals. List the plain word, since "formatting" doesn't find "format". "Formatter" and "submission" have to be listed as `forms`. So does "course work" for "coursework", since a space hides a term that has no space or hyphen there.
+- **Saying less.** `said_less` only counts. It can't tell a fair "500 words each" from a lost essay, or notice a "not" that has moved.
+- **Explanations** are checked for new values, but not for the limits on them, since "late" may fairly be explained as "after 3 May".
+- **Editions that are already published** aren't compared again. One that uses a term without explaining it is withdrawn at its assignment's next change. To check one, read its assignment's review.
+
 ## What's proved, and what isn't
 
 **Proved,** of any edition as it's approved:
@@ -66,9 +79,9 @@ call $ann GET /editions/$id
 
 **Also proved:** a student's copy has every part of the edition in order, and only the explanations of the given known words are tucked away. Only its lecturer can publish an assignment's edition. Nobody changes another member's known words. Adding and scaling amounts never rounds.
 
-**Checked at every change:** a published edition was approved for the original as it now stands, and explains first each term now listed that it uses.
+**Checked at every change to an assignment:** its published edition was approved for the original as it now stands, and explains first each term now listed that it uses.
 
-**Only tested:** finding the dates, quantities, small words and terms in English text, and deciding which spellings are equal. So are the checks of quotes and of the values in titles and explanations, that a sound draft is accepted, warnings, sentence difficulty, the page, what each role may see and do otherwise, races and crashes.
+**Only tested:** finding the dates, quantities, limits, units, parts, small words and terms in English text, and deciding which spellings are equal. So are the checks of quotes and of the values in titles and explanations, that a sound draft is accepted, warnings such as `said_less`, sentence difficulty, the page, what each role may see and do otherwise, races and crashes.
 
 **Left to the lecturer:** the service doesn't understand a sentence. It can't tell that "describe" replaced "evaluate", that "peer-reviewed" went missing from "5 sources", or which thing a date or a "not" belongs to within one requirement or passage. Two values that change places there get only a warning. So mark requirements one at a time, and read the preview before approving.
 
