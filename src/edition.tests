@@ -85,6 +85,52 @@ test "a limit means the same on either side of a quantity, whatever is counted" 
   ]) is none
 }
 
+test "an abbreviated limit stays with its value" {
+  shortest = "Write min. 2,000 words."
+  expect not is_published(shortest, each("Write 2,000 words.", "Write max. 2,000 words."))
+  expect is_published(shortest, each("Write at least 2,000 words.", "Write 2,000 words min."))
+  expect set_as(shortest).mark("2,000 words") fails error.Error { status: 409, .. }
+  expect first_mistake([
+    ["Plan: max. 500 words. Essay: 900 words.", "Plan: 500 words max. Essay: 900 words."],
+    ["Plan: 500 words. Essay: max. 900 words."],
+    [
+      "Write 2 essays (max. 500 words).",
+      "Write 2 essays, max. 500 words.",
+      "2 essays of ≤500 words",
+    ],
+    ["Write 2 essays max. 500 words is enough.", "Write at most 2 essays of 500 words."],
+    ["Talk for 10 min.", "Talk for 10 minutes."],
+    ["Talk for min. 10 min.", "Talk for 10 min min.", "Talk for 10+ min.", "10 or more min"],
+    ["Talk for 10 or fewer min.", "Talk for max. 10 min."],
+  ]) is none
+}
+
+// Each row has the ways to put one limit before a quantity, and then after it.
+const limit_wordings: List<(Str, Str)> = [
+  (
+    "min.|min|Min:|a min. of|at the very least|upwards of|no shorter than|a lower limit of|⩾|≧",
+    "min|min.|(min.)|at the very least|and up|or upwards|(lower limit)",
+  ),
+  (
+    "max.|max|a max. of|at the most|no greater than|not to exceed|a limit of|capped at|upto|⩽|≦",
+    "max|(max.)|at the very most|(upper limit)",
+  ),
+  ("in excess of|higher than|larger than", ""),
+  ("lower than|smaller than", ""),
+  ("approx.|approx|circa|ca.|in the region of|≈", "approx.|(approximately)|or thereabouts"),
+]
+
+test "each wording of a limit matches the plain one, and no other" {
+  (row, quantity) = (each(0..5), each("2,000 words", "8 slides", "1 slide", "£5", "10 min"))
+  (ahead, behind) = limit_wordings[row]
+  originals = fill("Use _ {quantity}.", ahead.split('|').list())
+    + fill("Use {quantity} _.", behind.split('|').filter(it => it != ""))
+  for at, plain in ["at least", "at most", "more than", "less than", "about", ""] {
+    passage = "Use {plain} {quantity}."
+    expect originals.filter(it => is_published(it, passage) != (at == row)) == []
+  }
+}
+
 test "a limit can't be turned around, even where it's unclear what it limits" {
   frame = each(
     "Get a grade B or _.",
@@ -118,6 +164,8 @@ test "a limit on a date stays with it" {
   expect warnings_for(deadline, ["Hand it in on 3 May or earlier."]) == []
   expect warnings_for(deadline, ["Hand it in on 3 May."]) == ["word_dropped: by"]
   expect not is_published(deadline, each("Hand it in from 3 May.", "Hand it in on 3 May or later."))
+  early = "Submit {each("ahead of", "in advance of", "sooner than")} 3 May."
+  expect is_published(early, "Submit before 3 May.") and not is_published(early, "Submit on 3 May.")
   expect is_published("Attend from 3 to 5 May.", "Come between 3 and 5 May.")
 }
 

@@ -49,14 +49,18 @@ table anywhere(qualifier: Qualifier) -> Str {
     due, deadline, no later than, not later than, on or before, at or before, in or before,
     at the latest
     """
-  :at_least   => "at least, minimum, no fewer than, no less than, not fewer than, not less than, ≥, > ="
-  :at_most    => """
-    at most, maximum, max, word limit, page limit, time limit, no more than, not more than,
-    no longer than, not exceed, not exceeding, may not exceed, cannot exceed, ≤, < =
+  :at_least   => """
+    at least, at the very least, minimum, min, no fewer than, no less than, not fewer than,
+    not less than, no shorter than, ≥, ⩾, ≧, > =
     """
-  :more_than  => "more than, longer than, greater than, exceed, exceeds, exceeding"
+  :at_most    => """
+    at most, at the very most, maximum, max, word limit, page limit, time limit, no more than,
+    not more than, no longer than, no greater than, not exceed, not exceeding, not to exceed,
+    may not exceed, cannot exceed, ≤, ⩽, ≦, < =
+    """
+  :more_than  => "more than, longer than, greater than, in excess of, exceed, exceeds, exceeding"
   :less_than  => "less than, fewer than, shorter than"
-  :about      => "approximately, roughly, plus or minus, ±, + / -"
+  :about      => "approximately, approx, roughly, plus or minus, ±, + / -"
   :before     => "before, prior to, earlier than"
   :after      => "after, later than"
   :since      => "on or after, at or after, in or after"
@@ -71,10 +75,15 @@ table leading(qualifier: Qualifier) -> Str {
   :start_of  => "start of, beginning of, early"
   :middle_of => "middle of, mid, mid -"
   :end_of    => "end of, late"
-  :at_most   => "up to, within"
-  :more_than => "over, above, >"
-  :less_than => "under, below, <"
-  :about     => "about, around, approx, approx ., ~"
+  :at_least  => "at the least, upwards of, lower limit of, no lower than, no smaller than"
+  :at_most   => """
+    up to, upto, up to and including, within, at the most, limit of, upper limit of, cap of,
+    ceiling of, limited to, capped at, no higher than, no larger than
+    """
+  :more_than => "over, above, higher than, larger than, >"
+  :less_than => "under, below, lower than, smaller than, <"
+  :about     => "about, around, circa, ca, in the region of, ~, ≈"
+  :before    => "ahead of, in advance of, sooner than"
   _          => ""
 }
 
@@ -83,11 +92,29 @@ const leading_phrases: Map<Text, Qualifier> = phrase_map(Qualifier.all, it => le
 
 pub fn read(tokens: Tokens, at: Int) -> Found<Qualifier>? {
   if tokens.text(at).ends_with("n't") { return Found { value: :negation, end: at + 1 } }
-  if tokens.phrase(at, anywhere_phrases) is some(found) { return found }
+  if is_minutes(tokens, at) { return none }
+  if phrase(tokens, at, anywhere_phrases) is some(found) { return found }
 
-  found = try tokens.phrase(at, leading_phrases)
+  found = try phrase(tokens, at, leading_phrases)
   is_deadline = found.value is :deadline and moments.find(tokens, found.end) is not none
   if is_deadline or leads_to_value(tokens, found.end) { found } else { none }
+}
+
+fn phrase(tokens: Tokens, at: Int, phrases: Map<Text, Qualifier>) -> Found<Qualifier>? {
+  Found { value, end } = try tokens.phrase(at, phrases)
+  Found { value, end: after_stop(tokens, end) }
+}
+
+// Skips the full stop in "min. 500 words", which doesn't end a sentence.
+pub fn after_stop(tokens: Tokens, at: Int) -> Int {
+  is_abbreviation = tokens.text(at - 1) is "min" | "max" | "approx" | "ca"
+  goes_on = tokens.kind(at + 1) is not none and not tokens.is_capitalized(at + 1)
+  if is_abbreviation and goes_on { tokens.skip(at, ".") } else { at }
+}
+
+// "Min" is read along with its number when it's a unit, except in "10 or more min" and "10+ min".
+pub fn is_minutes(tokens: Tokens, at: Int) -> Bool {
+  tokens.text(at) == "min" and tokens.text(at - 1) is "more" | "fewer" | "less" | "+"
 }
 
 pub fn leads_to_value(tokens: Tokens, at: Int) -> Bool {

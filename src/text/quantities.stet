@@ -135,6 +135,12 @@ fn one_period(tokens: Tokens, at: Int) -> Found<Quantity>? {
 
   // "A second draft" isn't a length of time.
   if not unit.value.is_time() or unit.value is :second { return none }
+
+  // Nor is "a min. of 5 pages".
+  is_minimum = tokens.text(at) == "a"
+    and tokens.text(at + 1) == "min"
+    and tokens.text(tokens.skip(at + 2, ".")) == "of"
+  if is_minimum { return none }
   with_remainder(tokens, Amount(1), unit)
 }
 

@@ -11,13 +11,14 @@ pub data Trailing { qualifier: Qualifier, start: Int, end: Int }
 table phrases(qualifier: Qualifier) -> Str {
   :at_least => """
     or more, or over, or above, or higher, or longer, or greater, or larger, or bigger, or older,
-    and over, and above, at least, at the least, minimum, +
+    or upwards, and over, and above, and up, and upwards, at least, at the least, at the very least,
+    minimum, min, lower limit, +
     """
   :at_most  => """
     or fewer, or less, or under, or below, or lower, or shorter, or smaller, or younger,
-    and under, and below, at most, at the most, maximum, max, limit
+    and under, and below, at most, at the most, at the very most, maximum, max, upper limit, limit
     """
-  :about    => "or so"
+  :about    => "or so, or thereabouts, approximately, approx"
   :since    => "or later, or after, and later, onward, onwards, at the earliest"
   :deadline => "or earlier, or sooner, or before, and earlier"
   _         => ""
@@ -26,6 +27,7 @@ table phrases(qualifier: Qualifier) -> Str {
 const by_phrase: Map<Text, Qualifier> = phrase_map(Qualifier.all, it => phrases(it))
 
 pub fn read(tokens: Tokens, at: Int) -> Trailing? {
+  if qualifiers.is_minutes(tokens, at) { return none }
   found = try tokens.phrase(at, by_phrase)
   limit = Trailing { qualifier: found.value, start: at, end: found.end }
   is_in_doubt = (tokens.text(at) == "and"
@@ -59,14 +61,17 @@ fn Trailing.leads_on(self, tokens: Tokens) -> Bool {
     return false
   }
 
-  next = tokens.skip(@end, "of")
+  // The full stop ends a sentence in "Use 5 pages max. 2 are for notes", but not in "2 essays (max.
+  // 500 words)".
+  is_set_off = @follows(tokens) < @start
+  next = tokens.skip(if is_set_off { qualifiers.after_stop(tokens, @end) } else { @end }, "of")
   if tokens.kind(next) is some(:figures)
       or numbers.read(tokens, tokens.skip(next, "£")) is not none {
     return true
   }
 
   // "At least a week" is a length of time, but "at least each week" and "maximum a week" are rates.
-  (next > @end or tokens.text(@start) == "at")
+  (tokens.text(next - 1) == "of" or tokens.text(@start) == "at")
     and tokens.text(next) is not "per" | "each" | "every" | "/"
     and quantities.read(tokens, next) is not none
 }

@@ -112,7 +112,8 @@ const grammar = """
   it of in on at to for from by with without within into about as per than before after during
   between until over under and or but so if unless except when where which who while because then
   only is are was were be has have had do does will would can could may might must shall should
-  max maximum minimum more less fewer plus using including excluding onward onwards
+  max maximum min minimum approx approximately more less fewer plus using including excluding
+  onward onwards
   """
 
 const grammar_words: Set<Text> = Set.of(grammar.words().map(word => "{word}"))
