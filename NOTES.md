@@ -31,6 +31,7 @@
 - The whole unit belongs to a quantity, with any "square" or "cubic", and any unit of measure after "/" or "per". Areas, volumes and what follows "per" don't convert. A page or a person isn't a unit of measure, and a rate such as "per day" is a value of its own.
 - A limit stays with its value. "At least 5" is "5 or more" but not "more than 5", and "before 3 May" isn't "by 3 May".
 - A limit after a quantity counts as one before it does, whatever is counted: "10 slides or fewer" and "10 slides maximum" are "at most 10 slides". An "or more" or the like that has no clear value, as in "grade B or above", still has to stay.
+- "Min.", "max." and "approx." are limits too. A word that only may be one, such as "nearly", "tops", "c." or "starting", is an `unread_limit` warning if it's beside a value or a grade in just one of a requirement and its passages.
 - For a date, a time or a year X, "since X", "from X", "X onwards", "X or later" and "on or after X" are one limit, which isn't "after X". "X or earlier" is "by X", even after "from". A "from" that starts a range is no limit. "Week 3", "tomorrow" and "the end of March" are times too.
 - A part that's named by a capital letter, a Roman numeral or a bracketed letter has to stay, as "Section 3" does. Part II is part 2, and 2(a) is 2a. Only capitals made of I, V and X are numerals.
 - Two values that change places within one requirement or passage are a warning, since that may be a fair reordering.

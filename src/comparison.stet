@@ -1,7 +1,8 @@
 // Compares the marked requirements with the passages that replace them.
 import ./assignment { Passage, Requirement }
 import ./findings { Finding, Problem, Warning }
-import ./text/facts { Fact, Facts, Usage, facts_in }
+import ./text/facts { Fact, Facts, Reading, Usage, facts_in }
+import ./text/hints { hints_in }
 
 // Plain English says "Write" for "You must write", so some words may go.
 pub fn must_stay(fact: Fact) -> Bool {
@@ -50,15 +51,17 @@ spec fn is_asked(fact: Fact, numbers: [Int], requirements: [Requirement]) -> Boo
 }
 
 // A requirement and a passage, once their texts have been read.
-data Asked { number: Int, facts: Facts }
-data Said { covers: List<Int>, facts: Facts }
+data Asked { number: Int, facts: Facts, hints: Set<Text> }
+data Said { covers: List<Int>, facts: Facts, hints: Set<Text> }
 
 fn Asked.new(requirement: Requirement) -> Asked {
-  Asked { number: requirement.number, facts: facts_in(requirement.quote) }
+  reading = Reading(requirement.quote)
+  Asked { number: requirement.number, facts: reading.facts(), hints: hints_in(reading) }
 }
 
 fn Said.new(passage: Passage) -> Said {
-  Said { covers: passage.covers, facts: facts_in(passage.text) }
+  reading = Reading(passage.text)
+  Said { covers: passage.covers, facts: reading.facts(), hints: hints_in(reading) }
 }
 
 fn Asked.is_kept(self, fact: Fact, all_said: [Said]) -> Bool {
@@ -186,6 +189,11 @@ pub fn warnings(requirements: [Requirement], passages: [Passage]) -> List<Findin
       found.push(Finding { kind: :said_less, place: :requirement(asked.number), words })
     }
 
+    for words in asked.hints {
+      if covering.any(said => said.hints.has(words)) { continue }
+      found.push(Finding { kind: :unread_limit, place: :requirement(asked.number), words })
+    }
+
     if first_swap(asked.facts, covering.flat_map(said => said.facts.keys())) is some(words) {
       found.push(Finding { kind: :reordered, place: :requirement(asked.number), words })
     }
@@ -198,8 +206,13 @@ pub fn warnings(requirements: [Requirement], passages: [Passage]) -> List<Findin
       }
     }
 
-    // A passage could also swap one requirement's value with another's.
     covered = all_asked.filter(asked => said.covers.has(asked.number))
+    for words in said.hints {
+      if covered.any(asked => asked.hints.has(words)) { continue }
+      found.push(Finding { kind: :unread_limit, place: :passage(at + 1), words })
+    }
+
+    // A passage could also swap one requirement's value with another's.
     if covered.size > 1
         and first_swap(said.facts, covered.flat_map(asked => asked.facts.keys())) is some(words) {
       found.push(Finding { kind: :reordered, place: :passage(at + 1), words })

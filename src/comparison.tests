@@ -29,6 +29,20 @@ expect compare("Late work loses 5%.", ["If you are late, you lose 5%."]) == ["wo
 expect compare("Plan: 3 May. Essay: 9 May.", ["Plan: 9 May. Essay: 3 May."])
   == ["reordered? 3 May; 9 May"]
 
+test "a word that may be a limit is a warning, unless both texts have it" {
+  expect compare("Write nearly 500 words.", ["Write 500 words."]) == ["unread_limit? nearly"]
+  expect compare("Write 500 words.", ["Write 500 words, tops."]) == ["unread_limit? tops"]
+  expect compare("Write nearly 500 words.", ["Write it.", "Use nearly 500 words."]) == []
+  expect compare("Get above a grade B.", ["Get below a grade B."])
+    == ["unread_limit? above", "unread_limit? below"]
+
+  passages = [Passage { text: "Work till 3 May.", covers: [2] }]
+  expect warnings(marked(["Work till 3 May.", "Work on 3 May."]), passages)
+      .filter(it => it.kind is :unread_limit)
+      .map(it => it.place)
+    == [:requirement(1), :passage(1)]
+}
+
 test "a value only counts in a passage that's linked to its requirement" {
   requirements = marked(["Plan: 3 May.", "Essay: 9 May."])
   passages = [

@@ -16,6 +16,7 @@ pub table Warning | message: Str {
   word_dropped    | "The requirement has this word, and its passages have nothing like it."
   word_added      | "This isn't in the part of the original that it stands for."
   said_less       | "The requirement says this more often than its passages do. Check each use."
+  unread_limit    | "This may limit the value beside it, and only one wording has it. Compare them."
   reordered       | "These values are in another order. Check that they haven't been swapped."
   unmarked        | "The original says this, and no marked requirement does."
   hard_sentence   | "This sentence is hard to read."

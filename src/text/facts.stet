@@ -17,15 +17,28 @@ pub data Usage { words: Text, times: Int }
 // Each fact in order.
 pub type Facts = Map<Fact, Usage>
 
-pub fn facts_in(text: Str) -> Facts {
+pub fn facts_in(text: Str) -> Facts { Reading(text).facts() }
+
+// A fact, and the tokens that it's written in.
+pub data Mention { fact: Fact, start: Int, end: Int }
+
+// `passed_over` has the positions of the tokens in which the reader saw nothing.
+pub data Reading { tokens: Tokens, mentions: List<Mention>, passed_over: List<Int> }
+
+pub fn Reading.new(text: Str) -> Reading {
   var reader = Reader { tokens: Tokens(text) }, at = 0
   while at < reader.tokens.size() { at = reader.step(at) }
   reader.release_limit()
 
+  Reader { tokens, mentions, passed_over, .. } = take reader
+  Reading { tokens, mentions, passed_over }
+}
+
+pub fn Reading.facts(self) -> Facts {
   var facts = Facts()
-  for Mention { fact, start, end } in reader.mentions {
+  for Mention { fact, start, end } in @mentions {
     facts.get_or_insert_by(fact, () => Usage {
-      words: reader.tokens.written(start, end),
+      words: @tokens.written(start, end),
       times: 0,
     }).times += 1
   }
@@ -33,7 +46,6 @@ pub fn facts_in(text: Str) -> Facts {
   facts
 }
 
-data Mention { fact: Fact, start: Int, end: Int }
 data Limit { qualifier: Qualifier, start: Int, end: Int }
 
 // A value, where it ends, and which of the mentions has it.
@@ -45,6 +57,7 @@ type Reader {
   mentions: List<Mention> = [],
   seen: List<Seen> = [],
   waiting: Limit? = none,
+  passed_over: List<Int> = [],
 }
 
 // Reads whatever is at this position, and returns the next.
@@ -80,6 +93,7 @@ fn Reader.step(edit self, at: Int) -> Int {
   }
 
   if @tokens.text(at) is "." | "," | ";" | "!" | "?" | "\n" { @release_limit() }
+  @passed_over.push(at)
   at + 1
 }
 

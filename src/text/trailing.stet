@@ -86,7 +86,7 @@ fn Trailing.is_complete(self, tokens: Tokens) -> Bool {
   not has_object and not may_name_a_thing(tokens, @end)
 }
 
-const determiners: List<Text> = [
+pub const determiners: List<Text> = [
   "a", "an", "the", "this", "that", "these", "those", "each", "every", "any", "all", "both", "your",
   "their", "our", "its", "my", "it",
 ]

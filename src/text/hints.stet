@@ -1,0 +1,88 @@
+// Finds the words beside a value that may limit it, but that the reader passed over. They have
+// other uses, as "starting" has in "the week starting 3 May", so it's for people to judge them.
+import unicode
+import ./facts { Reading }
+import ./tokens { Tokens }
+import ./trailing
+import ./units
+import ./values
+
+// Each is in lower case.
+pub fn hints_in(reading: Reading) -> Set<Text> {
+  Reading { tokens, mentions, passed_over } = reading
+  ends = Set.of(mentions.filter(it => it.fact is :value(_, _)).map(it => it.end))
+  var found = Set<Text>()
+  for at in passed_over {
+    if not may_lead(tokens, at) and not may_trail(tokens, at, ends) { continue }
+    word = tokens.text(at)
+    found.add(if word == "than" { "{tokens.text(at - 1)} than" } else { word })
+  }
+
+  found
+}
+
+fn word_set(words: Str) -> Set<Text> { Set.of(words.words().map(word => "{word}")) }
+
+const leading_words: Set<Text> = word_set("""
+  about above almost appx around average barely beginning below best beyond c cap capped ceiling
+  circa close commencing effective ending exactly few fewest floor following just least limit
+  limited little many maximally minimally most much near nearly order outside over past post pre
+  preceding precisely some something starting strictly subsequent than through til till under up
+  upto upwards within worst
+  """)
+
+const trailing_words: Set<Text> = word_set("""
+  average best cap ceiling earliest exactly floor ish latest least limit most onward onwards
+  plus precisely sharp thereabouts tops upward upwards worst +
+  """)
+
+// These only count after "and" or "or", so not in "the 3 questions below".
+const alternatives: Set<Text> = word_set("""
+  above below better beyond down earlier fewer greater higher later less lower more near over under
+  up worse
+  """)
+
+// What may stand between a limit and its value, as in "up to a total of" or "the limit is".
+const fillers: Set<Text> =
+  word_set("a an the of on as at to is be like total including over under - : (")
+
+const longest_gap = 5
+
+fn may_lead(tokens: Tokens, at: Int) -> Bool {
+  word = tokens.text(at)
+  is_as_of = word == "as" and tokens.text(at + 1) == "of"
+  if not leading_words.has(word) and not is_as_of and not is_relation(word) { return false }
+
+  start = if word is "c" | "appx" { tokens.skip(at + 1, ".") } else { at + 1 }
+  for next in start..=start + longest_gap {
+    if tokens.text(next) == "grade" or values.read(tokens, next) is not none { return true }
+    if not fillers.has(tokens.text(next)) { break }
+  }
+
+  false
+}
+
+// `ends` has the position after each value.
+fn may_trail(tokens: Tokens, at: Int, ends: Set<Int>) -> Bool {
+  word = tokens.text(at)
+  is_alternative = alternatives.has(word) and tokens.text(at - 1) is "and" | "or"
+  if not trailing_words.has(word) and not is_alternative { return false }
+
+  // As in "plus references" or "or under the chart".
+  if units.may_name_a_thing(tokens, at + 1) or trailing.determiners.has(tokens.text(at + 1)) {
+    return false
+  }
+
+  for earlier in reverse at - longest_gap..=at {
+    if ends.has(earlier) or tokens.text(earlier) == "grade" { return true }
+    if tokens.text(earlier - 1) is "." | ";" | "!" | "?" | "\n" { break }
+  }
+
+  false
+}
+
+// Whether this is a sign such as ≲, and not part of a sum.
+fn is_relation(word: Str) -> Bool {
+  word is not "=" | "+" | "×" | "÷" | "|"
+    and word.chars.any(c => unicode.category(c) is :math_symbol)
+}
