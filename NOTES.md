@@ -19,7 +19,7 @@
 - Only the lecturer who set an assignment approves its edition.
 - An assignment with no marked requirements can't be published.
 - Changing the original's title, text or requirements withdraws its edition at once. So does listing a term that the edition uses without explaining. Other edits leave it up until the next approval, so long as it explains each listed term that it uses.
-- A requirement quotes the original, and can't cut a word or a value short, or leave off its "at least" or "or fewer". If the original stops saying it, it stays marked and holds the edition back until the lecturer quotes it afresh or unmarks it.
+- A requirement quotes the original, and can't cut a word or a value short, or leave off its "at least" or "or fewer", even if the original has the shorter value somewhere else. If the original stops saying it, it stays marked and holds the edition back until the lecturer quotes it afresh or unmarks it.
 - A date, a quantity or a word such as "must" that's in no marked requirement is a warning.
 - A sentence is hard if it has over 20 words, or has 6 or more and a Flesch-Kincaid grade over 9. That's a warning.
 - A lecturer's assignments and editions stay when they leave or change role. An admin can withdraw or delete them.
