@@ -7,50 +7,105 @@ import ./trailing
 data Word { text: Text, ties: List<Fact> = [] }
 
 // `codes` has a number for each word, since a long text is much quicker to search by those.
-pub type Quotable { words: List<Word>, distinct: Set<Word>, codes: List<u16> }
+pub type Quotable {
+  pub readonly reading: Reading,
+  words: List<Word>,
+  distinct: Set<Word>,
+  codes: List<u16>,
+}
+  claim describes(@words, @reading)
+  claim @codes == @words.map(word => code(@distinct, word))
 
 pub fn Quotable.new(text: Str) -> Quotable {
-  words = words_of(text)
+  claim identical(result.reading, read(text))
+
+  reading = read(text)
+  words = words_in(reading)
   distinct = Set.of(words)
-  Quotable { codes: words.map(word => code(distinct, word)), words, distinct }
+  Quotable { codes: words.map(word => code(distinct, word)), reading, words, distinct }
 }
 
 // A quote has the same words in the same order, and they're read as they are in that place. So it
 // can't cut through a value, as "five pages" does in "at most twenty-five pages".
 pub fn Quotable.has(self, quote: Str) -> Bool {
-  words = words_of(quote)
+  claim result == is_run_of(@words, words_in(read(quote)))
+  claim if result { keeps_values_whole(@reading, read(quote)) }
+
+  words = words_in(read(quote))
   codes = words.map(word => code(@distinct, word))
   for start in 0..=@words.size - words.size {
     end = start + words.size
-    if @codes[start..end] == codes and @words[start..end] == words { return true }
+    if @codes[start..end] == codes and @words[start..end] == words {
+      prove every at in 0..words.size { @words[start + at] == words[at] }
+      prove stands_at(@reading, read(quote), start)
+      return true
+    }
   }
 
   false
 }
 
+spec fn is_run_of(words: [Word], part: [Word]) -> Bool {
+  any start in 0..=words.size - part.size { words[start..start + part.size] == part }
+}
+
+// The quote stands word for word at some place in the text. A value starts or ends at one of its
+// words just if the same value, with the same limit, does so in that place.
+pub spec fn keeps_values_whole(text: Reading, quote: Reading) -> Bool {
+  any start in 0..=text.tokens.size() - quote.tokens.size() { stands_at(text, quote, start) }
+}
+
+spec fn stands_at(text: Reading, quote: Reading, start: Int) -> Bool {
+  every at in 0..quote.tokens.size() {
+    quote.tokens.text(at) == text.tokens.text(start + at) and every fact: Fact {
+      if fact is :value(_, _) {
+        has_edge(quote.mentions, at, fact) == has_edge(text.mentions, start + at, fact)
+      }
+    }
+  }
+}
+
+spec fn has_edge(mentions: [Mention], at: Int, fact: Fact) -> Bool {
+  any it in mentions { it.fact == fact and (it.start == at or it.end == at + 1) }
+}
+
+spec fn describes(words: [Word], reading: Reading) -> Bool {
+  words.size == reading.tokens.size()
+    and (every at, word in words { word.text == reading.tokens.text(at) })
+    and has_ties(words, reading.mentions)
+}
+
+spec fn has_ties(words: [Word], mentions: [Mention]) -> Bool {
+  every at, word in words {
+    every fact: Fact {
+      if fact is :value(_, _) { word.ties.has(fact) == has_edge(mentions, at, fact) }
+    }
+  }
+}
+
+pub fn read(text: Str) -> Reading { Reading(text.trim()) }
+
 fn code(distinct: Set<Word>, word: Word) -> u16 { u16.wrap(distinct.position(word) else -1) }
 
-fn words_of(text: Str) -> List<Word> {
-  Reading { tokens, mentions, .. } = Reading(text.trim())
+// A value is tied to its first and last words, which take in its limit.
+fn words_in(reading: Reading) -> List<Word> {
+  claim describes(result, reading)
+
+  Reading { tokens, mentions, .. } = reading
   var words = List.filled_by(tokens.size(), at => Word { text: tokens.text(at) })
-  for mention in mentions {
-    for at in tied_positions(tokens, mention) { words[at].ties.push(mention.fact) }
+  for done, Mention { fact, start, end } in mentions {
+    invariant has_ties(words, mentions[..done])
+
+    if fact is :value(_, _) {
+      words[start].ties.push(fact)
+      words[end - 1].ties.push(fact)
+    } else if fact is :word(:at_least | :at_most | :more_than | :less_than | :about | :since) {
+      at = limited_word(tokens, start, end)
+      if tokens.kind(at) is some(:word | :figures) { words[at].ties.push(fact) }
+    }
   }
 
   words
-}
-
-// A value is tied to its first and last words, which take in its limit.
-fn tied_positions(tokens: Tokens, mention: Mention) -> List<Int> {
-  Mention { fact, start, end } = mention
-  match fact {
-    :value(_, _) => [start, end - 1]
-    :word(:at_least | :at_most | :more_than | :less_than | :about | :since) => {
-      at = limited_word(tokens, start, end)
-      if tokens.kind(at) is some(:word | :figures) { [at] } else { [] }
-    }
-    :word(_) => []
-  }
 }
 
 // What a limit that has no value is likely to be for, such as the B in "grade B or above", or the
