@@ -26,7 +26,7 @@
 
 ### Comparing
 - What isn't known to be the same counts as different. So a fair rewording may be held back, and figures that aren't understood have to be copied.
-- A passage's values have to come from the requirements that it's linked to, so an unlinked one can have none. A title's come from the original title. An explanation can't have a date, a time or a measurement that the original lacks, and any other new number there is a warning.
+- A passage's values have to come from the requirements that it's linked to, so an unlinked one can have none. A title's come from the original title. An explanation, with its term's name, can't have a date, a time or a measurement that the original lacks. Any other new number there is a warning, even a year or "the 9th" by itself, and so is a value whose limit differs from the original's.
 - Units convert where that's exact: 90 minutes is an hour and a half, but a month isn't 30 days, and a working day isn't a day. What's counted has to stay too, so 5 sources isn't 5 books.
 - The whole unit belongs to a quantity, with any "square" or "cubic", and any unit of measure after "/" or "per". Areas, volumes and what follows "per" don't convert. A page or a person isn't a unit of measure, and a rate such as "per day" is a value of its own.
 - A limit stays with its value. "At least 5" is "5 or more" but not "more than 5", and "before 3 May" isn't "by 3 May".

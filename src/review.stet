@@ -1,13 +1,13 @@
 // Decides whether an assignment's draft may be published, and says what stands in its way.
+import ./additions
 import ./assignment { Assignment, Original, Term }
 import ./comparison { covers_all, loses_nothing, makes_nothing_up }
 import ./findings { Finding, Place, Problem, Warning }
 import ./layout { Block, explains_first, finder_for, passages_in }
 import ./text/difficulty
-import ./text/facts { Fact, Usage, facts_in }
+import ./text/facts { facts_in }
 import ./text/quotes { Quotable }
 import ./text/terms { key }
-import ./text/values { Value }
 
 // `blocks` is what students would read.
 pub data Review { blocks: List<Block>, problems: List<Finding<Problem>> }
@@ -28,8 +28,7 @@ pub fn Review.new(assignment: Assignment) -> Review {
   blocks = layout.lay_out(title, draft.passages, listed)
   problems = marking_problems(original)
     + comparison.problems(original.requirements, draft.passages)
-    + title_problems(original, title)
-    + explanation_problems(original, blocks)
+    + additions.problems(original, blocks)
     + term_problems(listed, title, blocks)
   Review { blocks, problems }
 }
@@ -45,43 +44,6 @@ fn marking_problems(original: Original) -> List<Finding<Problem>> {
     place: :requirement(it.number),
     words: it.quote,
   })
-}
-
-fn title_problems(original: Original, title: Str) -> List<Finding<Problem>> {
-  known = facts_in(original.title)
-  facts_in(title)
-    .filter((fact, _) => comparison.needs_source(fact) and not known.has(fact))
-    .map((_, usage) => Finding { kind: Problem.made_up, place: :title, words: usage.words })
-}
-
-// An explanation may count ("two ideas"), but mustn't bring in a deadline or a length of its own.
-fn explanation_problems(original: Original, blocks: [Block]) -> List<Finding<Problem>> {
-  new_values(original, blocks)
-    .filter(it => it.value.is_measure())
-    .map(it => Finding { kind: Problem.made_up, place: :term(it.term), words: it.words })
-}
-
-data NewValue { value: Value, term: Text, words: Text }
-
-// The values in explanations that are nowhere in the original.
-fn new_values(original: Original, blocks: [Block]) -> List<NewValue> {
-  known = Set.of(facts_in(original.text).filter_map((fact, _) => value_of(fact)))
-  var found = List<NewValue>()
-  for block in blocks {
-    :explanation(explanation) = block else continue
-    for fact, Usage { words, .. } in facts_in(explanation.text) {
-      value = value_of(fact) else continue
-      if not known.has(value) {
-        found.push(NewValue { value, term: explanation.term, words })
-      }
-    }
-  }
-
-  found
-}
-
-fn value_of(fact: Fact) -> Value? {
-  if fact is :value(value, _) { value } else { none }
 }
 
 fn term_problems(listed: [Term], title: Str, blocks: [Block]) -> List<Finding<Problem>> {
@@ -105,13 +67,9 @@ fn term_problems(listed: [Term], title: Str, blocks: [Block]) -> List<Finding<Pr
 
 pub fn warnings(assignment: Assignment, blocks: [Block]) -> List<Finding<Warning>> {
   Assignment { original, draft, .. } = assignment
-  var found = unmarked(original) + comparison.warnings(original.requirements, draft.passages)
-  for it in new_values(original, blocks) {
-    if not it.value.is_measure() {
-      found.push(Finding { kind: :word_added, place: :term(it.term), words: it.words })
-    }
-  }
-
+  var found = unmarked(original)
+    + comparison.warnings(original.requirements, draft.passages)
+    + additions.warnings(original, blocks)
   for at, passage in draft.passages { found.append(hard_sentences(passage.text, :passage(at + 1))) }
   for block in blocks {
     if block is :explanation(it) { found.append(hard_sentences(it.text, :term(it.term))) }

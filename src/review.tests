@@ -51,6 +51,27 @@ test "an explanation can't bring in a date or a length" {
   expect found_after(it => it.terms[0].explanation = "It has two jobs.") == ["word_added? two"]
 }
 
+test "an explanation can't bring in a time, however it's written" {
+  time = each("tomorrow", "next week", "week 9", "5:30", "9/6/27", "9.6.27", "31/02/2027", "1,5 h")
+  expect found_after(it => it.terms[0].explanation = "Send it: {time}.") == ["made_up: {time}"]
+  expect found_after(it => it.terms[0].explanation = "Send it at 5 o'clock.") == ["made_up: 5"]
+  number = each("2015", "2:1", "A4", "3rd")
+  expect found_after(it => it.terms[0].explanation = "As in {number}.") == ["word_added? {number}"]
+}
+
+test "nor can the name of the term, which is shown with it" {
+  expect found_after(it => it.terms[0] = Term {
+    ..it.terms[0],
+    name: "9 June",
+    forms: ["abstract"],
+  }) == ["made_up: 9 June"]
+}
+
+test "a new limit on one of the original's values is a warning in an explanation" {
+  expect found_after(it => it.terms[0].explanation = "It has at least 150 words.")
+    == ["word_added? at least 150 words"]
+}
+
 test "only a term that's used needs an explanation, even if it's used in another" {
   expect found_after(it => it.list_term(Term { name: "viva" })) == []
   expect found_after(it => it.list_term(Term { name: "summary" })) == ["no_explanation: summary"]

@@ -11,18 +11,12 @@ import ./values { Value }
 pub fn is_time(tokens: Tokens, found: Found<Value>) -> Bool {
   match found.value {
     :when(_) => true
-    :quantity(quantity) => quantity.unit == "o'clock" or year(tokens, found) is not none
+    :quantity(_) if year(tokens, found) is not none => true
     :numbered("", _) => tokens.text(found.end - 1) is "st" | "nd" | "rd" | "th"
       and not units.may_name_a_thing(tokens, found.end)
-    :numbered(label, _) => label is "day" | "week" | "term" | "semester" | "year"
-    :verbatim(text) => text.cut(' ').0 is "today" | "tonight" | "tomorrow" | "this" | "next"
-        | "last"
-      or is_clock_time(text)
+    else => found.value.is_other_time()
   }
 }
-
-// 5:30 may be in either half of the day, so it isn't a `When`. 2:1 is a grade.
-fn is_clock_time(text: Str) -> Bool { text.cut(':').1?.size == 2 }
 
 // A year is read as a number, which may be taken to count the next word, as in "2015 written by".
 // This returns it without that word, or none if it does count something, as in "2000 people".

@@ -42,6 +42,29 @@ pub fn Value.is_measure(self) -> Bool {
   }
 }
 
+// Whether this is a time that isn't a `When`, such as week 3, tomorrow or 5 o'clock.
+pub fn Value.is_other_time(self) -> Bool {
+  match self {
+    :when(_) => false
+    :quantity(quantity) => quantity.unit == "o'clock"
+    :numbered(label, _) => label is "day" | "week" | "term" | "semester" | "year"
+    :verbatim(text) => text.cut(' ').0 is "today" | "tonight" | "tomorrow" | "this" | "next"
+        | "last"
+      or is_clock_time(text)
+  }
+}
+
+// 5:30 may be in either half of the day, so it isn't a `When`. 2:1 is a grade.
+fn is_clock_time(text: Str) -> Bool { text.cut(':').1?.size == 2 }
+
+// Whether a student could take this for a deadline or a length, even if it wasn't understood, as
+// 9/6/27 and "1,5 hours" aren't.
+pub fn Value.sets_work(self) -> Bool {
+  @is_measure()
+    or @is_other_time()
+    or (self is :verbatim(text) and (text.has('/') or text.has(' ') or text.count(".") == 2))
+}
+
 // Whether these can be the ends of a range. In "March 10 to 20", the second is a bare number.
 pub table can_span(low: Value, high: Value) -> Bool {
   :when(_)        | :when(_)                             => true
