@@ -6,14 +6,56 @@ import ./layout { Block }
 import ./text/facts { Fact, Facts, facts_in }
 import ./text/values { Value }
 
-pub fn problems(original: Original, blocks: [Block]) -> List<Finding<Problem>> {
-  known = values_in(facts_in(original.text))
-  blocks.flat_map(block => match block {
-    :title(heading) => made_up(:title, new_in_title(heading.text, original.title))
+pub spec fn adds_nothing(original: Original, blocks: [Block]) -> Bool {
+  every block in blocks { is_fair(block, original) }
+}
+
+pub spec fn is_fair(block: Block, original: Original) -> Bool {
+  match block {
+    :title(heading) => is_fair_title(heading.text, original.title)
     :explanation(it) =>
-      made_up(:term(it.term), new_measures(it.term, known) + new_measures(it.text, known))
-    :passage(_) => []
-  })
+      sets_no_work(it.term, original.text) and sets_no_work(it.text, original.text)
+    :passage(_) => true
+  }
+}
+
+pub spec fn is_fair_title(title: Str, original_title: Str) -> Bool {
+  every fact, _ in facts_in(title) {
+    if needs_source(fact) { facts_in(original_title).has(fact) }
+  }
+}
+
+pub spec fn sets_no_work(text: Str, original_text: Str) -> Bool {
+  every fact, _ in facts_in(text) {
+    if fact is :value(value, _) and value.sets_work() { has_value(facts_in(original_text), value) }
+  }
+}
+
+// Whether it's there with any limit, or none.
+spec fn has_value(facts: Facts, value: Value) -> Bool {
+  any fact, _ in facts { fact is :value(other, _) and other == value }
+}
+
+pub fn problems(original: Original, blocks: [Block]) -> List<Finding<Problem>> {
+  claim result.is_empty() == adds_nothing(original, blocks)
+
+  known = values_in(facts_in(original.text))
+  var found = List<Finding<Problem>>()
+  for at, block in blocks {
+    invariant found.is_empty() == every done in 0..at { is_fair(blocks[done], original) }
+
+    extra = match block {
+      :title(heading) => made_up(:title, new_in_title(heading.text, original.title))
+      :explanation(it) =>
+        made_up(:term(it.term), new_measures(it.term, known) + new_measures(it.text, known))
+      :passage(_) => []
+    }
+
+    prove extra.is_empty() == is_fair(block, original)
+    found += extra
+  }
+
+  found
 }
 
 fn made_up(place: Place, all_words: [Text]) -> List<Finding<Problem>> {
@@ -21,6 +63,8 @@ fn made_up(place: Place, all_words: [Text]) -> List<Finding<Problem>> {
 }
 
 fn new_in_title(title: Str, original_title: Str) -> List<Text> {
+  claim result.is_empty() == is_fair_title(title, original_title)
+
   known = facts_in(original_title)
   facts_in(title)
     .filter((fact, _) => needs_source(fact) and not known.has(fact))
@@ -29,6 +73,8 @@ fn new_in_title(title: Str, original_title: Str) -> List<Text> {
 }
 
 fn new_measures(text: Str, known: Set<Value>) -> List<Text> {
+  claim result.is_empty() == every fact, _ in facts_in(text) { not is_new_measure(fact, known) }
+
   facts_in(text).filter((fact, _) => is_new_measure(fact, known)).values().map(it => it.words)
 }
 
@@ -38,6 +84,8 @@ fn is_new_measure(fact: Fact, known: Set<Value>) -> Bool {
 }
 
 fn values_in(facts: Facts) -> Set<Value> {
+  claim every value: Value { result.has(value) == has_value(facts, value) }
+
   Set.of(facts.keys().filter_map(fact => if fact is :value(value, _) { value } else { none }))
 }
 

@@ -58,6 +58,9 @@ pub data Assignment {
   last_number: Int = 0,  // that a requirement was given
 }
 
+// The title that its edition would have.
+pub fn Assignment.title(self) -> Title { @draft.title else @original.title }
+
 pub fn Assignment.mark(edit self, quote: Quote) {
   @original.check_quote(quote)
   if @original.requirements.size >= max_requirements {

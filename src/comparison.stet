@@ -6,11 +6,25 @@ import ./text/hints { hints_in }
 
 // Plain English says "Write" for "You must write", so some words may go.
 pub fn must_stay(fact: Fact) -> Bool {
+  claim if changes_the_work(fact) { result }
+
   fact is not :word(:obligation | :advice | :choice | :each | :deadline)
 }
 
 // It also says "If you're late" for "Late submissions".
-pub fn needs_source(fact: Fact) -> Bool { must_stay(fact) and fact is not :word(:condition) }
+pub fn needs_source(fact: Fact) -> Bool {
+  claim if changes_the_work(fact) { result }
+
+  must_stay(fact) and fact is not :word(:condition)
+}
+
+// What a student would be misled by, if it were lost or added.
+spec fn changes_the_work(fact: Fact) -> Bool {
+  match fact {
+    :value(_, _) => true
+    :word(word) => word.is_limit or word is :exception | :negation | :only | :permission
+  }
+}
 
 pub spec fn covers_all(requirements: [Requirement], passages: [Passage]) -> Bool {
   every requirement in requirements {

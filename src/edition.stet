@@ -1,9 +1,10 @@
 // An approved edition. It's a copy, so staff can go on drafting while students read it.
 import server/store
+import ./additions { adds_nothing }
 import ./assignment { Assignment, Original }
 import ./comparison { covers_all, loses_nothing, makes_nothing_up }
-import ./layout { Block, explains_first, finder_for, passages_in }
-import ./review { Review }
+import ./layout { Block, explains_first, finder_for, is_written, passages_in }
+import ./review { Review, has_whole_quotes, is_sound }
 import ./text/facts { facts_in }
 
 // Only `approve` makes one, and nothing edits one. `original` is what it was approved for.
@@ -27,6 +28,23 @@ pub fn approve(assignment: Assignment, now: Moment) -> Edition? {
       and makes_nothing_up(requirements, passages)
       and explains_first(edition.blocks, finder_for(assignment.terms))
       and edition.original == assignment.original
+      and edition.revision == assignment.revision
+  }
+
+  // Nothing else holds a draft back.
+  claim (result is not none) == is_sound(assignment, review.blocks_of(assignment))
+
+  // No quote has lost its limit, or any other part of a value.
+  claim if result is not none {
+    not requirements.is_empty() and has_whole_quotes(assignment.original)
+  }
+
+  // Besides its passages, it has just the title and explanations that staff wrote. No date or
+  // measurement gets in through those.
+  claim if result is some(edition) {
+    edition.blocks.first() is some(:title(_))
+      and adds_nothing(assignment.original, edition.blocks)
+      and every block in edition.blocks { is_written(block, assignment.title(), assignment.terms) }
   }
 
   // Whichever words the comparison lets go, no student works to a wrong date or quantity, or misses

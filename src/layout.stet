@@ -39,6 +39,10 @@ pub fn lay_out(title: Str, passages: [Passage], listed: [Term]) -> List<Block> {
   // No passage is dropped, added, changed or moved.
   claim passages_in(result) == passages
 
+  // Nor does a student read anything else that staff didn't write.
+  claim result.first() is some(:title(_))
+  claim every block in result { is_written(block, title, listed) }
+
   var glossary = Glossary {
     finder: finder_for(listed),
     unused: Map.of(listed, it => (key(it.name), it)),
@@ -46,7 +50,10 @@ pub fn lay_out(title: Str, passages: [Passage], listed: [Term]) -> List<Block> {
 
   var blocks: List<Block> = [:title(Heading { text: title })]
   for passage in passages {
-    for explanation in glossary.take_for(passage.text) { blocks.push(:explanation(explanation)) }
+    invariant every _, term in glossary.unused { listed.has(term) }
+    invariant every block in blocks { is_written(block, title, listed) }
+
+    blocks += glossary.take_for(passage.text).map(it => Block.explanation(it))
     blocks.push(:passage(passage))
   }
 
@@ -57,10 +64,27 @@ pub spec fn passages_in(blocks: [Block]) -> [Passage] {
   blocks.filter_map(block => if block is :passage(passage) { some(passage) } else { none })
 }
 
+pub spec fn is_written(block: Block, title: Str, listed: [Term]) -> Bool {
+  match block {
+    :title(heading) => heading.text == title
+    :explanation(it) => any term in listed { is_from(it, term) }
+    :passage(_) => true
+  }
+}
+
+spec fn is_from(explanation: Explanation, term: Term) -> Bool {
+  term.name == explanation.term and term.explanation is some(text) and text == explanation.text
+}
+
 type Glossary { finder: Finder, unused: Map<Text, Term> }
 
 // The explanations that `text` still needs, each after those that it needs in turn.
 fn Glossary.take_for(edit self, text: Str) -> List<Explanation> {
+  claim every name, term in @unused { (old @unused).get(name) == term }
+  claim every it in result {
+    any _, term in old @unused { is_from(it, term) }
+  }
+
   var needed = List<Explanation>()
   for used in @finder.terms_in(text) {
     term = @unused.swap_remove(used) else continue

@@ -1,39 +1,61 @@
 // Decides whether an assignment's draft may be published, and says what stands in its way.
-import ./additions
+import ./additions { adds_nothing }
 import ./assignment { Assignment, Original, Term }
 import ./comparison { covers_all, loses_nothing, makes_nothing_up }
 import ./findings { Finding, Place, Problem, Warning }
-import ./layout { Block, explains_first, finder_for, passages_in }
+import ./layout { Block, explains_first, finder_for }
 import ./text/difficulty
 import ./text/facts { facts_in }
-import ./text/quotes { Quotable }
+import ./text/quotes { Quotable, keeps_values_whole }
 import ./text/terms { key }
 
 // `blocks` is what students would read.
 pub data Review { blocks: List<Block>, problems: List<Finding<Problem>> }
 
-pub fn Review.new(assignment: Assignment) -> Review {
-  spec requirements = assignment.original.requirements
-  spec passages = assignment.draft.passages
-  claim passages_in(result.blocks) == passages
-  claim if result.problems.is_empty() {
-    covers_all(requirements, passages)
-      and loses_nothing(requirements, passages)
-      and makes_nothing_up(requirements, passages)
-      and explains_first(result.blocks, finder_for(assignment.terms))
+// All that's asked of an assignment, and of the blocks that its draft is laid out in.
+pub spec fn is_sound(assignment: Assignment, blocks: [Block]) -> Bool {
+  Assignment { original, draft, terms: listed, .. } = assignment
+  is_marked(original)
+    and covers_all(original.requirements, draft.passages)
+    and loses_nothing(original.requirements, draft.passages)
+    and makes_nothing_up(original.requirements, draft.passages)
+    and adds_nothing(original, blocks)
+    and explains_first(blocks, finder_for(listed))
+}
+
+pub spec fn is_marked(original: Original) -> Bool {
+  not original.requirements.is_empty()
+    and every it in original.requirements { Quotable(original.text).has(it.quote) }
+}
+
+pub spec fn has_whole_quotes(original: Original) -> Bool {
+  every it in original.requirements {
+    keeps_values_whole(quotes.read(original.text), quotes.read(it.quote))
   }
+}
+
+pub fn blocks_of(assignment: Assignment) -> List<Block> {
+  layout.lay_out(assignment.title(), assignment.draft.passages, assignment.terms)
+}
+
+pub fn Review.new(assignment: Assignment) -> Review {
+  claim result.blocks == blocks_of(assignment)
+  claim result.problems.is_empty() == is_sound(assignment, result.blocks)
+  claim if result.problems.is_empty() { has_whole_quotes(assignment.original) }
 
   Assignment { original, draft, terms: listed, .. } = assignment
-  title = draft.title else original.title
-  blocks = layout.lay_out(title, draft.passages, listed)
+  blocks = blocks_of(assignment)
   problems = marking_problems(original)
     + comparison.problems(original.requirements, draft.passages)
     + additions.problems(original, blocks)
-    + term_problems(listed, title, blocks)
+    + term_problems(listed, assignment.title(), blocks)
   Review { blocks, problems }
 }
 
 fn marking_problems(original: Original) -> List<Finding<Problem>> {
+  claim result.is_empty() == is_marked(original)
+  claim if result.is_empty() { has_whole_quotes(original) }
+
   if original.requirements.is_empty() {
     return [Finding { kind: :nothing_marked, place: :original }]
   }

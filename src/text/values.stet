@@ -60,6 +60,8 @@ fn is_clock_time(text: Str) -> Bool { text.cut(':').1?.size == 2 }
 // Whether a student could take this for a deadline or a length, even if it wasn't understood, as
 // 9/6/27 and "1,5 hours" aren't.
 pub fn Value.sets_work(self) -> Bool {
+  claim if self is :when(_) { result }
+
   @is_measure()
     or @is_other_time()
     or (self is :verbatim(text) and (text.has('/') or text.has(' ') or text.count(".") == 2))
