@@ -10,7 +10,7 @@ pub spec fn adds_nothing(original: Original, blocks: [Block]) -> Bool {
   every block in blocks { is_fair(block, original) }
 }
 
-pub spec fn is_fair(block: Block, original: Original) -> Bool {
+spec fn is_fair(block: Block, original: Original) -> Bool {
   match block {
     :title(heading) => is_fair_title(heading.text, original.title)
     :explanation(it) =>

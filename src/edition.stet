@@ -3,8 +3,10 @@ import server/store
 import ./additions { adds_nothing }
 import ./assignment { Assignment, Original }
 import ./comparison { covers_all, loses_nothing, makes_nothing_up }
-import ./layout { Block, explains_first, finder_for, is_written, passages_in }
-import ./review { Review, has_whole_quotes, is_sound }
+import ./layout {
+  Block, Levels, can_be_learned, explains_first, finder_for, is_written, passages_in,
+}
+import ./review { Review, has_whole_quotes, is_faithful, is_sound }
 import ./text/facts { facts_in }
 
 // Only `approve` makes one, and nothing edits one. `original` is what it was approved for.
@@ -33,6 +35,14 @@ pub fn approve(assignment: Assignment, now: Moment) -> Edition? {
 
   // Nothing else holds a draft back.
   claim (result is not none) == is_sound(assignment, review.blocks_of(assignment))
+
+  // So a draft whose texts are faithful is accepted if there's any order to explain its terms in.
+  claim every levels: Levels {
+    if is_faithful(assignment)
+        and can_be_learned(levels, assignment.title(), passages, assignment.terms) {
+      result is not none
+    }
+  }
 
   // No quote has lost its limit, or any other part of a value.
   claim if result is not none {

@@ -1,4 +1,6 @@
 // Puts an edition in reading order, with each explanation just ahead of its term's first use.
+part layout_proof
+
 import json { Json }
 import ./assignment { Passage, Term }
 import ./text/terms { Finder, key }
@@ -43,6 +45,13 @@ pub fn lay_out(title: Str, passages: [Passage], listed: [Term]) -> List<Block> {
   claim result.first() is some(:title(_))
   claim every block in result { is_written(block, title, listed) }
 
+  // It finds an order whenever there is one.
+  claim every levels: Levels {
+    if can_be_learned(levels, title, passages, listed) {
+      explains_first(result, finder_for(listed))
+    }
+  }
+
   var glossary = Glossary {
     finder: finder_for(listed),
     unused: Map.of(listed, it => (key(it.name), it)),
@@ -52,9 +61,26 @@ pub fn lay_out(title: Str, passages: [Passage], listed: [Term]) -> List<Block> {
   for passage in passages {
     invariant every _, term in glossary.unused { listed.has(term) }
     invariant every block in blocks { is_written(block, title, listed) }
+    invariant identical(glossary.finder, finder_for(listed))
+    invariant every levels: Levels {
+      if can_be_learned(levels, title, passages, listed) { is_on_track(blocks, glossary, levels) }
+    }
 
-    blocks += glossary.take_for(passage.text).map(it => Block.explanation(it))
+    spec before = glossary
+    needed = glossary.take_for(passage.text)
+    spec earlier = blocks
+    blocks += needed.map(it => Block.explanation(it))
     blocks.push(:passage(passage))
+    prove every levels: Levels {
+      if can_be_learned(levels, title, passages, listed) { is_on_track(blocks, glossary, levels) }
+    } by {
+      spec wanted = before.finder.terms_in(passage.text)
+      prove is_on_track(earlier, before, levels)
+      prove have_levels(wanted, levels)
+      prove is_graded(before, levels)
+      prove is_in_order(before, wanted, needed, levels)
+      stays_on_track(earlier, blocks, before, glossary, passage, wanted, needed, levels)
+    }
   }
 
   blocks
@@ -72,26 +98,122 @@ pub spec fn is_written(block: Block, title: Str, listed: [Term]) -> Bool {
   }
 }
 
+// A level for each term that's needed, by its key.
+pub type Levels = Map<Text, Int>
+
+// The title uses no term, and each term in a passage has a level. A term that has a level is listed
+// with an explanation, whose other terms have lower ones.
+pub spec fn can_be_learned(
+  levels: Levels,
+  title: Str,
+  passages: [Passage],
+  listed: [Term],
+) -> Bool {
+  finder = finder_for(listed)
+  finder.terms_in(title).is_empty()
+    and (every passage in passages { have_levels(finder.terms_in(passage.text), levels) })
+    and (every name, _ in levels {
+      any term in listed { key(term.name) == name }
+    })
+    and every term in listed { builds_on_lower(term, levels, finder) }
+}
+
+spec fn have_levels(names: [Text], levels: Levels) -> Bool {
+  every name in names { levels.has(name) }
+}
+
+spec fn builds_on_lower(term: Term, levels: Levels, finder: Finder) -> Bool {
+  level = levels.get(key(term.name)) else return true
+  text = term.explanation else return false
+  every used in terms_of(Explanation { term: term.name, text }, finder) {
+    used == key(term.name) or (levels.get(used) is some(lower) and lower < level)
+  }
+}
+
+spec fn terms_of(explanation: Explanation, finder: Finder) -> [Text] {
+  finder.terms_in(Block.explanation(explanation).wording())
+}
+
 spec fn is_from(explanation: Explanation, term: Term) -> Bool {
   term.name == explanation.term and term.explanation is some(text) and text == explanation.text
 }
 
 type Glossary { finder: Finder, unused: Map<Text, Term> }
+  claim every name, term in @unused { key(term.name) == name }
 
 // The explanations that `text` still needs, each after those that it needs in turn.
 fn Glossary.take_for(edit self, text: Str) -> List<Explanation> {
-  claim every name, term in @unused { (old @unused).get(name) == term }
-  claim every it in result {
-    any _, term in old @unused { is_from(it, term) }
+  spec wanted = (old @finder).terms_in(text)
+  claim has_taken(old self, self, wanted, result)
+  claim every levels: Levels {
+    if is_graded(old self, levels) and have_levels(wanted, levels) {
+      is_in_order(old self, wanted, result, levels)
+    }
   }
 
   var needed = List<Explanation>()
-  for used in @finder.terms_in(text) {
+  names = @finder.terms_in(text)
+  for at, used in names {
+    invariant has_taken(old self, self, names[..at], needed)
+    invariant every levels: Levels {
+      if is_graded(old self, levels) and have_levels(names, levels) {
+        is_in_order(old self, names, needed, levels)
+      }
+    }
+
+    spec before = self
     term = @unused.swap_remove(used) else continue
     explanation = Explanation { term: term.name, text: term.explanation else continue }
+    spec without = self
 
     // allow(may-not-terminate): each level takes a term out of `unused`, which has at most 100.
-    needed.append(@take_for(Block.explanation(explanation).wording()))
+    first = @take_for(Block.explanation(explanation).wording())
+    spec uses = without.finder.terms_in(Block.explanation(explanation).wording())
+    prove before.unused.get(names[at]) is some(found) and is_from(explanation, found)
+    prove identical(without.finder, old @finder) and not without.unused.has(names[at])
+    prove every name: Text {
+      name == names[at] or without.unused.get(name) == before.unused.get(name)
+    }
+
+    prove terms_of(explanation, old @finder) == uses
+    prove has_taken(without, self, uses, first)
+    prove every levels: Levels {
+      if is_graded(without, levels) and have_levels(uses, levels) {
+        is_in_order(without, uses, first, levels)
+      }
+    }
+
+    prove every levels: Levels {
+      if is_graded(old self, levels) and have_levels(names, levels) {
+        is_in_order(old self, names, needed + first + [explanation], levels)
+      }
+    } by {
+      prove is_graded(old self, levels) and have_levels(names, levels)
+      prove 0 <= at < names.size
+      prove every name, it in before.unused { key(it.name) == name }
+      prove every name, it in without.unused { key(it.name) == name }
+      prove has_taken(old self, before, names[..at], needed)
+      prove is_in_order(old self, names, needed, levels)
+      prove if is_graded(without, levels) and have_levels(uses, levels) {
+        is_in_order(without, uses, first, levels)
+      }
+
+      stays_in_order(
+        old self,
+        before,
+        without,
+        self,
+        names,
+        at,
+        needed,
+        first,
+        explanation,
+        uses,
+        levels,
+      )
+    }
+
+    needed.append(first)
     needed.push(explanation)
   }
 
@@ -105,8 +227,12 @@ pub spec fn explains_first(blocks: [Block], finder: Finder) -> Bool {
 
 spec fn is_prepared_for(blocks: [Block], at: Int, finder: Finder) -> Bool {
   every term in finder.terms_in(blocks[at].wording()) {
-    any earlier in 0..=at { blocks[earlier].explains() == term }
+    any earlier in 0..=at { is_about(blocks[earlier], term) }
   }
+}
+
+spec fn is_about(block: Block, term: Text) -> Bool {
+  block is :explanation(it) and key(it.term) == term
 }
 
 // The keys of the terms that a reader would meet before any explanation of them.

@@ -1,5 +1,5 @@
 // Decides whether an assignment's draft may be published, and says what stands in its way.
-import ./additions { adds_nothing }
+import ./additions { adds_nothing, is_fair_title, sets_no_work }
 import ./assignment { Assignment, Original, Term }
 import ./comparison { covers_all, loses_nothing, makes_nothing_up }
 import ./findings { Finding, Place, Problem, Warning }
@@ -23,7 +23,22 @@ pub spec fn is_sound(assignment: Assignment, blocks: [Block]) -> Bool {
     and explains_first(blocks, finder_for(listed))
 }
 
-pub spec fn is_marked(original: Original) -> Bool {
+// All that's asked of the texts that staff wrote, apart from the order of terms.
+pub spec fn is_faithful(assignment: Assignment) -> Bool {
+  Assignment { original, draft, terms: listed, .. } = assignment
+  is_marked(original)
+    and covers_all(original.requirements, draft.passages)
+    and loses_nothing(original.requirements, draft.passages)
+    and makes_nothing_up(original.requirements, draft.passages)
+    and is_fair_title(assignment.title(), original.title)
+    and every term in listed {
+      if term.explanation is some(text) {
+        sets_no_work(term.name, original.text) and sets_no_work(text, original.text)
+      }
+    }
+}
+
+spec fn is_marked(original: Original) -> Bool {
   not original.requirements.is_empty()
     and every it in original.requirements { Quotable(original.text).has(it.quote) }
 }
@@ -41,6 +56,7 @@ pub fn blocks_of(assignment: Assignment) -> List<Block> {
 pub fn Review.new(assignment: Assignment) -> Review {
   claim result.blocks == blocks_of(assignment)
   claim result.problems.is_empty() == is_sound(assignment, result.blocks)
+  claim if is_faithful(assignment) { adds_nothing(assignment.original, result.blocks) }
   claim if result.problems.is_empty() { has_whole_quotes(assignment.original) }
 
   Assignment { original, draft, terms: listed, .. } = assignment
