@@ -227,6 +227,22 @@ test "edits that race with an approval never reach a student" with scenarios {
   })
 }
 
+test "a deadline that moves during an approval leaves no edition up" with scenarios {
+  with_server(() => {
+    (lee, devices) = (member("lee", "lecturer"), [log_in("lee"), log_in("lee")])
+    id = prepare_essay(lee, member("sue", "support"))
+    seen = revision(lee, id)
+    moved = brief(essay_requirements.join(" ").replace("twelfth", "fifth"))
+    statuses = simulate(only: [], () => tasks.map_index(2, i => {
+      if i == 0 { return approve(devices[i], id, seen).status() }
+      devices[i].put("/assignments/{id}", moved).status()
+    }))
+
+    expect statuses is [204 | 409, 200]
+    expect lee.get("/editions/{id}").status() == 404
+  })
+}
+
 // This runs many times, each with a different crash, power loss or fault of the disk.
 test "whatever fails, a moved deadline and the old edition are never saved together"
     with scenarios {

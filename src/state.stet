@@ -78,7 +78,11 @@ pub State is saved_state.Stored {
       editions.all_changes(before.editions, (id, _, _) => after.has_no_stale_edition(id))
     assignments_fit =
       assignments.all_changes(before.assignments, (id, _, _) => after.has_no_stale_edition(id))
-    tx.guard_rule("a published edition stands for its assignment", editions_fit and assignments_fit)
+    kept_editions_fit = tx.keeps_rule(
+      "a published edition stands for its assignment",
+      editions_fit and assignments_fit,
+    )
+    proved require kept_editions_fit
 
     only_own_words = known_words.all_changes(before.known_words, (member, _, new_row) => {
       member == tx.user_id and (new_row is none or new_row?.owner == member)

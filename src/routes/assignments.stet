@@ -74,6 +74,7 @@ fn create(caller: SignedIn<Text>, request: Request, brief: Brief) -> Response {
   database.write(request, caller, (state, tx) => {
     access.writer_for(tx).permit(:set_work)
     id = tx.new_id()
+    if state.editions.has(id) { panic("a new id has never been used") }
     assignment = Assignment { original: Original { title: brief.title, text: brief.text } }
     state.assignments.insert(id, Private(tx.user_id, assignment))
     Created(view_of(state, id, assignment)).respond()

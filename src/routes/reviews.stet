@@ -73,7 +73,9 @@ fn approve(caller: SignedIn<Text>, request: Request, id: Str, approval: Approval
   })
 
   database.write(request, caller, (state, tx) => {
-    access.assignment(state, access.writer_for(tx), id, :set_work).check_revision(approved.revision)
+    assignment = access.assignment(state, access.writer_for(tx), id, :set_work)
+    assignment.check_revision(approved.revision)
+    if not approved.stands_for(assignment) { panic("each change makes a new revision") }
     state.editions.put(id, approved)
     http.empty(204)
   })
