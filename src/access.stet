@@ -79,6 +79,5 @@ pub fn assignment(state: State, viewer: Viewer, id: Str, action: Action) -> Assi
 
 // No role can see anyone's known words but their own.
 pub fn known_words(state: State, viewer: Viewer) -> Set<Text> {
-  stored = state.known_words.get(viewer.reader.owner) else return Set()
-  stored.read(viewer.reader) else panic("known words are saved under their owner")
+  state.known_words_of(viewer.reader)
 }

@@ -11,6 +11,7 @@ import server/members
 import server/private_rows
 import server/saved_state
 import ./access { Role }
+import ./privacy
 import ./routes/accounts
 import ./routes/assignments
 import ./routes/drafts
@@ -27,6 +28,13 @@ claim never uses private_rows.read_as except [
   access.writer_for,
   access.read_assignment,
   state.State.has_no_stale_edition,
+]
+
+// Only these read known words, and privacy.stet proves that none depends on another member's.
+claim never uses state.State.known_words_of except [
+  editions.view_for,
+  known_words.listed_for,
+  known_words.apply,
 ]
 
 fn add_routes(edit router: http.Router<Text>) {

@@ -1,5 +1,5 @@
 // The stored data, and the rules that every change to it has to pass.
-import server/private_rows { Private }
+import server/private_rows { Private, Reader }
 import server/saved_state { Tx }
 import server/store
 import ./assignment { Assignment }
@@ -19,8 +19,9 @@ pub type State {
   // By their assignments' ids. Every member may read these.
   pub editions: store.Table<Text, Edition> = store.Table(),
 
-  // By member. Each word is saved as its `terms.key`.
-  pub known_words: store.Table<Text, Private<Set<Text>>> = store.Table(),
+  // By member. Each word is saved as its `terms.key`. The table is private, since even a count of
+  // its rows would say something about who needs help.
+  known_words: store.Table<Text, Private<Set<Text>>> = store.Table(),
 }
 
 pub State is store.Tables
@@ -43,12 +44,26 @@ pub fn State.has_no_stale_edition(self, id: Str) -> Bool {
     and published.stands_for(assignment)
 }
 
+pub fn State.known_words_of(self, reader: Reader) -> Set<Text> {
+  stored = @known_words.get(reader.owner) else return Set()
+  stored.read(reader) else panic("known words are saved under their owner")
+}
+
+// `State.rules` refuses to save this for anyone but that member.
+pub fn State.set_known_words(edit self, member: Str, words: Set<Text>?) {
+  if words is some(known) {
+    @known_words.put(member, Private(member, known))
+  } else {
+    @known_words.remove(member)
+  }
+}
+
 // The library calls this as the member who was removed. A lecturer's assignments stay, since
 // students may still be working on them.
 pub fn State.remove_member(edit self, edit tx: Tx, _member_id: Str) {
   // A new table won't compile until it's listed here.
   State { assignments: _, editions: _, known_words: _ } = self
-  @known_words.remove(tx.user_id)
+  @set_known_words(tx.user_id, none)
 }
 
 pub State is saved_state.Stored {

@@ -6,7 +6,7 @@ import server/page
 import server/verbs { Verbs }
 import ../access
 import ../sheet { Part }
-import ../state { database }
+import ../state { State, database }
 import ./paging { Listing, Wanted }
 
 pub fn add_routes(edit router: http.Router<Text>) {
@@ -27,14 +27,24 @@ fn list(_: SignedIn<Text>, request: Request, wanted: Wanted) -> Listing<Summary>
   })
 }
 
-data EditionView is Json { title: Text, approved_at: Moment, parts: List<Part> }
+pub data EditionView is Json { title: Text, approved_at: Moment, parts: List<Part> }
 
 fn show(caller: SignedIn<Text>, request: Request, id: Str) -> EditionView {
-  database.read(request, state => {
-    edition = error.found(state.editions.get(id))
-    parts = sheet.for_reader(edition.blocks, access.known_words(state, access.viewer_for(caller)))
-    EditionView { title: edition.title(), approved_at: edition.approved_at, parts }
-  })
+  database.read(request, state => view_for(state, caller, id))
+}
+
+pub fn view_for(state: State, caller: SignedIn<Text>, id: Str) -> EditionView {
+  // A member gets any edition that's published, and just as it was approved.
+  claim succeeds == (state.editions.row(id) is not none)
+  claim if succeeds {
+    state.editions.row(id) is some(published)
+      and result.parts
+        == sheet.for_reader(published.blocks, access.known_words(state, access.viewer_for(caller)))
+  }
+
+  edition = error.found(state.editions.get(id))
+  parts = sheet.for_reader(edition.blocks, access.known_words(state, access.viewer_for(caller)))
+  EditionView { title: edition.title(), approved_at: edition.approved_at, parts }
 }
 
 fn show_page(caller: SignedIn<Text>, request: Request, id: Str) -> Response {

@@ -2,10 +2,10 @@
 import error
 import json { Json }
 import server/http { Request, Response, SignedIn }
-import server/private_rows { Private }
+import server/saved_state { Tx }
 import server/verbs { Verbs }
 import ../access
-import ../state { database }
+import ../state { State, database }
 import ../text/terms { key }
 import ./drafts { term_name }
 
@@ -20,30 +20,44 @@ const max_words = 2_000
 data KnownWords is Json { words: List<Text> }
 
 fn list(caller: SignedIn<Text>, request: Request) -> KnownWords {
-  database.read(request, state => {
-    KnownWords { words: access.known_words(state, access.viewer_for(caller)).keys().sorted() }
-  })
+  database.read(request, state => KnownWords { words: listed_for(state, caller) })
+}
+
+pub fn listed_for(state: State, caller: SignedIn<Text>) -> List<Text> {
+  access.known_words(state, access.viewer_for(caller)).keys().sorted()
 }
 
 fn mark(caller: SignedIn<Text>, request: Request, word: http.WithSlashes) -> Response {
-  spelling = key(term_name(word))
-  revise(caller, request, known => { known.add(spelling) })
+  revise(caller, request, :mark(key(term_name(word))))
 }
 
 fn unmark(caller: SignedIn<Text>, request: Request, word: http.WithSlashes) -> Response {
-  spelling = key(word.text)
-  revise(caller, request, known => { known.swap_remove(spelling) })
+  revise(caller, request, :unmark(key(word.text)))
 }
 
-fn revise(caller: SignedIn<Text>, request: Request, change: pure fn(edit Set<Text>)) -> Response {
-  database.write(request, caller, (state, tx) => {
-    var known = access.known_words(state, access.writer_for(tx))
-    change(edit known)
-    if known.size > max_words {
-      fail error.conflict("you may mark at most {max_words} words", code: "too_many")
-    }
+pub type Change = mark(Text) | unmark(Text)
 
-    state.known_words.put(tx.user_id, Private(tx.user_id, known))
+fn revise(caller: SignedIn<Text>, request: Request, change: Change) -> Response {
+  database.write(request, caller, (state, tx) => {
+    apply(edit state, tx, change)
     http.empty(204)
   })
+}
+
+pub fn apply(edit state: State, tx: Tx, change: Change) {
+  // It leaves no trace where others could read it.
+  claim identical(state.assignments, old state.assignments)
+  claim identical(state.editions, old state.editions)
+
+  var known = access.known_words(state, access.writer_for(tx))
+  match change {
+    :mark(word) => _ = known.add(word)
+    :unmark(word) => _ = known.swap_remove(word)
+  }
+
+  if known.size > max_words {
+    fail error.conflict("you may mark at most {max_words} words", code: "too_many")
+  }
+
+  state.set_known_words(tx.user_id, known)
 }
