@@ -50,8 +50,8 @@ pub fn State.known_words_of(self, reader: Reader) -> Set<Text> {
 }
 
 // `State.rules` refuses to save this for anyone but that member.
-pub fn State.set_known_words(edit self, member: Str, words: Set<Text>?) {
-  if words is some(known) {
+pub fn State.set_known_words(edit self, member: Str, take words: Set<Text>?) {
+  if take words is some(known) {
     @known_words.put(member, Private(member, known))
   } else {
     @known_words.remove(member)

@@ -49,6 +49,15 @@ pub fn apply(edit state: State, tx: Tx, change: Change) {
   claim identical(state.assignments, old state.assignments)
   claim identical(state.editions, old state.editions)
 
+  // Only the word that was named is marked or unmarked.
+  spec before = access.known_words(old state, access.writer_for(tx))
+  claim if succeeds {
+    every word: Text {
+      access.known_words(state, access.writer_for(tx)).has(word)
+        == (change == :mark(word) or (before.has(word) and change != :unmark(word)))
+    }
+  }
+
   var known = access.known_words(state, access.writer_for(tx))
   match change {
     :mark(word) => _ = known.add(word)
