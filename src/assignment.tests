@@ -66,3 +66,15 @@ test "listing a term again loses nothing" {
     forms: ["a", "b", "c", "d"],
   }) fails error.Error { status: 409, .. }
 }
+
+test "each limit is in characters, and allows just what NOTES.md says" {
+  (extra, fits) = each((0, true), (1, false))
+  expect (Title.of("é".repeat(120 + extra)) is not none) == fits
+  expect (Wording.of("é".repeat(30_000 + extra)) is not none) == fits
+  expect (Quote.of("é".repeat(1_000 + extra)) is not none) == fits
+  expect (Short.of("é".repeat(500 + extra)) is not none) == fits
+  expect (TermName.of("é".repeat(60 + extra)) is not none) == fits
+  expect (TermName.of("a ".repeat(6 + extra)) is not none) == fits
+  expect (Links.of(List.filled(5 + extra, 1)) is not none) == fits
+  expect (Passages.of(List.filled(200 + extra, Passage { text: "Go." })) is not none) == fits
+}

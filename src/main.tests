@@ -53,6 +53,40 @@ test "only its lecturer marks an assignment's requirements" with scenarios {
   })
 }
 
+test "each route for staff lets in just the roles that README.md lists" with scenarios {
+  with_server(() => {
+    (lee, sue) = (member("lee", "lecturer"), member("sue", "support"))
+    callers = [
+      ("lecturer", lee),
+      ("support", sue),
+      ("admin", log_in("admin")),
+      ("student", member("ann")),
+    ]
+    routes: List<(Str, Str, Text, Str, Int)> = [
+      ("GET", "", "", "lecturer support admin", 200),
+      ("PUT", "", brief("Write."), "lecturer", 200),
+      ("DELETE", "", "", "lecturer admin", 204),
+      ("POST", "/requirements", quote("critical"), "lecturer", 200),
+      ("PUT", "/requirements/1", quote("critical"), "lecturer", 200),
+      ("DELETE", "/requirements/1", "", "lecturer", 200),
+      ("PUT", "/terms/viva", `{}`, "lecturer support", 200),
+      ("DELETE", "/terms/extension", "", "lecturer", 200),
+      ("PUT", "/draft", draft(6), "support", 200),
+      ("GET", "/review", "", "lecturer support admin", 200),
+      ("PUT", "/approval", `{"revision":6}`, "lecturer", 204),
+      ("DELETE", "/approval", "", "lecturer admin", 204),
+    ]
+
+    for (method, path, body, allowed, success) in routes {
+      for (role, caller) in callers {
+        status = caller.call(method, "/assignments/{publish_essay(lee, sue)}{path}", body).status()
+        expect (role, method, path, status)
+          == (role, method, path, if allowed.contains(role) { success } else { 403 })
+      }
+    }
+  })
+}
+
 test "when two writers save over the same revision, one is told" with scenarios {
   with_server(() => {
     (lee, writers) =
