@@ -6,14 +6,14 @@ import ./text/hints { hints_in }
 
 // Plain English says "Write" for "You must write", so some words may go.
 pub fn must_stay(fact: Fact) -> Bool {
-  claim if changes_the_work(fact) { result }
+  claim result == (changes_the_work(fact) or fact is :word(:condition))
 
   fact is not :word(:obligation | :advice | :choice | :each | :deadline)
 }
 
 // It also says "If you're late" for "Late submissions".
 pub fn needs_source(fact: Fact) -> Bool {
-  claim if changes_the_work(fact) { result }
+  claim result == changes_the_work(fact)
 
   must_stay(fact) and fact is not :word(:condition)
 }
@@ -22,7 +22,9 @@ pub fn needs_source(fact: Fact) -> Bool {
 spec fn changes_the_work(fact: Fact) -> Bool {
   match fact {
     :value(_, _) => true
-    :word(word) => word.is_limit or word is :exception | :negation | :only | :permission
+    :word(word) => word.is_limit
+      or word is :exception | :negation | :only | :permission
+      or word is :next | :last | :start_of | :middle_of | :end_of
   }
 }
 

@@ -75,10 +75,6 @@ pub fn lay_out(title: Str, passages: [Passage], listed: [Term]) -> List<Block> {
       if can_be_learned(levels, title, passages, listed) { is_on_track(blocks, glossary, levels) }
     } by {
       spec wanted = before.finder.terms_in(passage.text)
-      prove is_on_track(earlier, before, levels)
-      prove have_levels(wanted, levels)
-      prove is_graded(before, levels)
-      prove is_in_order(before, wanted, needed, levels)
       stays_on_track(earlier, blocks, before, glossary, passage, wanted, needed, levels)
     }
   }
@@ -169,35 +165,11 @@ fn Glossary.take_for(edit self, text: Str) -> List<Explanation> {
     // allow(may-not-terminate): each level takes a term out of `unused`, which has at most 100.
     first = @take_for(Block.explanation(explanation).wording())
     spec uses = without.finder.terms_in(Block.explanation(explanation).wording())
-    prove before.unused.get(names[at]) is some(found) and is_from(explanation, found)
-    prove identical(without.finder, old @finder) and not without.unused.has(names[at])
-    prove every name: Text {
-      name == names[at] or without.unused.get(name) == before.unused.get(name)
-    }
-
-    prove terms_of(explanation, old @finder) == uses
-    prove has_taken(without, self, uses, first)
-    prove every levels: Levels {
-      if is_graded(without, levels) and have_levels(uses, levels) {
-        is_in_order(without, uses, first, levels)
-      }
-    }
-
     prove every levels: Levels {
       if is_graded(old self, levels) and have_levels(names, levels) {
         is_in_order(old self, names, needed + first + [explanation], levels)
       }
     } by {
-      prove is_graded(old self, levels) and have_levels(names, levels)
-      prove 0 <= at < names.size
-      prove every name, it in before.unused { key(it.name) == name }
-      prove every name, it in without.unused { key(it.name) == name }
-      prove has_taken(old self, before, names[..at], needed)
-      prove is_in_order(old self, names, needed, levels)
-      prove if is_graded(without, levels) and have_levels(uses, levels) {
-        is_in_order(without, uses, first, levels)
-      }
-
       stays_in_order(
         old self,
         before,
