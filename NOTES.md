@@ -2,6 +2,7 @@
 
 ## Open questions
 - **Should listing "formatting" find "format" too?** For now only a plural is taken off a listed term, since "setting" and "reading" would otherwise be found in every "set" and "read". List the plain word, or give it as a form.
+- **Should a doubtful limit, such as "nearly" or "starting", hold an edition back?** For now it's a warning, since these words have other uses, as in "the week starting 3 May". So rule 3 rests on the lecturer for them.
 
 ## Rules that must always hold
 1. My edition asks for all the work: every requirement that my lecturer marked is covered by a passage.

@@ -61,29 +61,43 @@ call $ann GET /editions/$id
 
 NOTES.md has the rules. The service goes by lists of words, and these are their limits.
 
+- **Limits that aren't known.** The wordings that hold an edition back are in src/text/qualifiers.stet and trailing.stet. Doubtful ones, such as "nearly" or "tops", are in src/text/hints.stet, and only give an `unread_limit` warning, when they stand beside a value or a grade. Any other wording, such as "keep it shy of 500 words", is passed over with no warning.
 - **Limits after a quantity.** It knows "or more", "or fewer", "or over", "or under", "maximum", "minimum" and their close synonyms, which are in src/text/trailing.stet. One stays with its quantity across a description of up to 12 words, such as "articles from journals". Beyond that, or after a clause, it only has to be somewhere in the passages, so a fair "at least" may be held back. There it's missed if it seems to describe the next word, as in "or more recent art".
-- **Limits on a time.** "From" before a date is always taken as a limit, even in "your notes from Monday", unless it starts a range. A year is four digits, and "from 2000 students" and "from the 2015 report" have no limit. Other wordings, such as "starting 3 May", aren't known. Losing "by" or "or earlier" is only a warning.
+- **Limits on a time.** "From" before a date is always taken as a limit, even in "your notes from Monday", unless it starts a range. A year is four digits, and "from 2000 students" and "from the 2015 report" have no limit. Losing "by" or "or earlier" is only a warning, and so is losing a doubtful wording such as "starting" or "till".
 - **Parts.** A letter or a numeral counts after a word such as section, part, question, appendix, act or option, and in a list that goes on from one. 2(a) needs no such word. "Section b", "part ii", "Plan B" and a lone "(a)" aren't noticed. C and L are letters, and I, V and X are numbers, up to 39. As with figures, "Part I or II" doesn't match "Part I or Part II".
 - **Units.** A unit counts only with a number. After "/" or "per", it knows common units of measure and short abbreviations. "Per page" and "per person" aren't units, so losing one is at most a warning. 1 square metre doesn't match 10,000 square cm. "Per second" is part of the unit, and other rates over time are values of their own.
 - **Terms.** The endings are -s, -es, -ed and -ing, with their changes of spelling, and a few Latin and Greek plurals. List the plain word, since "formatting" doesn't find "format". "Formatter" and "submission" have to be listed as `forms`. So does "course work" for "coursework", since a space hides a term that has no space or hyphen there.
 - **Saying less.** `said_less` only counts. It can't tell a fair "500 words each" from a lost essay, or notice a "not" that has moved.
-- **Explanations** are checked for new values, but not for the limits on them, since "late" may fairly be explained as "after 3 May".
+- **Quotes** can't cut a value short, but may start after a "not" or stop before an "unless". That's an `unmarked` warning only if no other requirement has such a word.
+- **Explanations** are held back for new values, but a new limit on one is only a warning, since "late" may fairly be explained as "after 3 May".
 - **Editions that are already published** aren't compared again. One that uses a term without explaining it is withdrawn at its assignment's next change. To check one, read its assignment's review.
 
 ## What's proved, and what isn't
 
+Each proof about a text is about what was *found* in it. Finding is only tested, so a word that the reader passes over or misreads is outside every proof. The proofs cover calls that return, and trust the server library.
+
 **Proved,** of any edition as it's approved:
-- It has the draft's passages in order, and every marked requirement has a passage linked to it.
-- Each date, quantity or "unless" that was found in a requirement is found in a passage linked to it, and each one found in a passage is in a requirement that it's linked to.
+- It has the draft's passages in order, and nothing else but the title and explanations that staff wrote. There's at least one marked requirement, and each has a passage linked to it.
+- Each requirement stands word for word in the original, apart from case and spacing. Each value found in it is found at that place in the original, with the same limit, and it cuts off neither end of one that's found there.
+- Each date, quantity, limit, "not" or "unless" that was found in a requirement is found in a passage linked to it, and each one found in a passage is in a requirement that it's linked to.
+- Each of those that was found in its title is in the original's title.
+- Each date, time or measurement that was found in an explanation, or in its term's name, is somewhere in the original, though perhaps with another limit.
 - Each listed term that was found in its title, a passage or another term's explanation is explained earlier.
 
-**Also proved:** a student's copy has every part of the edition in order, and only the explanations of the given known words are tucked away. Only its lecturer can publish an assignment's edition. Nobody changes another member's known words. Adding and scaling amounts never rounds.
+**Proved,** of holding back: a draft is refused only if it fails one of those checks, loses an "if", or loses or adds a word such as "only" or "next". The check of a quote is a little stricter than that, since it also keeps a limit that has no value, as in "grade B or above", and that a fair quote passes it is only tested. If the texts pass, with those of any unused terms, the title has no term, and there's any order in which the terms that are used can be explained, the draft is accepted. That the route then saves it and answers 204 is only tested.
 
-**Checked at every change to an assignment:** its published edition was approved for the original as it now stands, and explains first each term now listed that it uses.
+**Proved,** of every route:
+- Only its lecturer can publish an assignment's edition, and nobody changes another member's known words.
+- No change leaves an edition up unless it was approved for the original as it now stands, and explains first each term now listed that's found in it. For an approval, that holds because it's checked again as it's saved.
+- Only three functions can read known words. They get an edition, list one's own words, and mark or unmark one. What they return or refuse never depends on another member's words, and marking a word changes no assignment or edition. This trusts the sign-in, and says nothing of timing or of the files on disk.
 
-**Only tested:** finding the dates, quantities, limits, units, parts, small words and terms in English text, and deciding which spellings are equal. So are the checks of quotes and of the values in titles and explanations, that a sound draft is accepted, warnings such as `said_less`, sentence difficulty, the page, what each role may see and do otherwise, races and crashes.
+**Also proved:** a student's copy has every part of the edition in order, and only the explanations of their own known words are tucked away. Marking or unmarking a word changes just that one. Adding and scaling amounts never rounds.
+
+**Only checked at run time:** that a lecturer has at most 1,000 assignments.
+
+**Only tested:** finding the dates, quantities, limits, units, parts, small words and terms in English text, deciding which spellings are equal, and telling a measurement or a time such as "week 9" from any other number. One test tries over 150 wordings of a limit, in varied surroundings, and fails if dropping one goes unnoticed. Warnings, sentence difficulty, the page and the JSON, what each role may see and do otherwise, races and crashes are only tested too.
 
 **Left to the lecturer:** the service doesn't understand a sentence. It can't tell that "describe" replaced "evaluate", that "peer-reviewed" went missing from "5 sources", or which thing a date or a "not" belongs to within one requirement or passage. Two values that change places there get only a warning. So mark requirements one at a time, and read the preview before approving.
 
 ## The code
-src/text/ reads English. src/comparison.stet and src/layout.stet hold the main rules, src/review.stet gathers them, and src/edition.stet is the only way to make an edition. src/routes/ has the handlers, src/access.stet the permissions and src/state.stet the stored data.
+src/text/ reads English. src/comparison.stet, src/additions.stet and src/layout.stet hold the main rules, src/review.stet gathers them, and src/edition.stet is the only way to make an edition. src/routes/ has the handlers, src/access.stet the permissions and src/state.stet the stored data. src/layout_proof.stet and src/privacy.stet only hold proofs.
