@@ -379,3 +379,10 @@ test "saying a thing less often is a warning" {
   expect is_published(lengths, "Write 500 words on Hamlet and Lear.")
   expect warnings_for(lengths, ["Write 500 words on Hamlet and Lear."]) == ["said_less: 500 words"]
 }
+
+test "a number keeps a unit that doesn't come straight after it" {
+  expect not is_published("You get 2 more days.", "You get 2 more weeks.")
+  expect not is_published("You have five (5) days.", "You have five (5) weeks.")
+  expect is_published("You have five (5) days.", "You have 5 days.")
+  expect not is_published("Answer 3 of the questions.", "Answer 3 of the sections.")
+}
