@@ -386,3 +386,30 @@ test "a number keeps a unit that doesn't come straight after it" {
   expect is_published("You have five (5) days.", "You have 5 days.")
   expect not is_published("Answer 3 of the questions.", "Answer 3 of the sections.")
 }
+
+// What people write between a number and what it counts.
+const gaps: List<Str> = [
+  "3 _",
+  "3 more _",
+  "3 plus _",
+  "3 or so _",
+  "three (3) _",
+  "3 (three) _",
+  "3 - _",
+  "3—_",
+  "**3** _",
+  "3 *_*",
+  "3 “_”",
+  "3 of the _",
+  "3 of your own _",
+  "3 (full) _",
+  "3 typed, double-spaced _",
+  "3 clear and concise _",
+  "3 neatly typed double-spaced A4 _",
+]
+
+test "what's counted can't be changed, whatever stands between it and its number" {
+  frame = each("Use #.", "You get at least # in total.").replace("#", each(gaps))
+  names: List<Str> = ["days", "weeks", "pages", "words", "slides", "essays"]
+  expect first_mistake(names.map(name => fill(frame, [name]))) is none
+}
