@@ -413,3 +413,11 @@ test "what's counted can't be changed, whatever stands between it and its number
   names: List<Str> = ["days", "weeks", "pages", "words", "slides", "essays"]
   expect first_mistake(names.map(name => fill(frame, [name]))) is none
 }
+
+test "a limit between a number and its unit stays" {
+  expect first_mistake([
+    ["Use 500 words.", "Use 500 words plus notes."],
+    ["Use 500 plus words.", "Use 500+ words.", "Use at least 500 words."],
+    ["Use 500 or so words.", "Use about 500 words."],
+  ]) is none
+}

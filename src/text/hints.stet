@@ -2,7 +2,7 @@
 // other uses, as "starting" has in "the week starting 3 May", so it's for people to judge them.
 import unicode
 import ./facts { Reading }
-import ./tokens { Tokens }
+import ./tokens { Tokens, word_set }
 import ./trailing
 import ./units
 import ./values
@@ -20,8 +20,6 @@ pub fn hints_in(reading: Reading) -> Set<Text> {
 
   found
 }
-
-fn word_set(words: Str) -> Set<Text> { Set.of(words.words().map(word => "{word}")) }
 
 const leading_words: Set<Text> = word_set("""
   about above almost appx around average barely beginning below best beyond c cap capped ceiling

@@ -4,6 +4,20 @@ import ./tokens { Found, Tokens }
 
 // Reads 2,500, 2.5 thousand, two and a half, 2½ or two thirds.
 pub fn read(tokens: Tokens, at: Int) -> Found<Amount>? {
+  number = try read_once(tokens, at)
+
+  // Formal writing repeats a number, as in "five (5) days".
+  if tokens.text(number.end) == "("
+      and read_once(tokens, number.end + 1) is some(again)
+      and again.value == number.value
+      and tokens.text(again.end) == ")" {
+    return Found { ..number, end: again.end + 1 }
+  }
+
+  number
+}
+
+fn read_once(tokens: Tokens, at: Int) -> Found<Amount>? {
   number = try (fraction(tokens, at) else mixed_number(tokens, at))
   scale = scales.get(tokens.text(number.end)) else return number
   Found { value: try number.value.times(scale), end: number.end + 1 }

@@ -103,7 +103,7 @@ pub fn is_power_of(tokens: Tokens, at: Int, number_end: Int) -> Bool {
 // hours".
 fn distant_unit_at(tokens: Tokens, start: Int, end: Int) -> Int {
   is_choice = tokens.text(end) == "or"
-  has_limit = is_choice and tokens.text(end + 1) is "more" | "fewer" | "less"
+  has_limit = is_choice and tokens.text(end + 1) is "more" | "fewer" | "less" | "so"
   name_at = if has_limit { end + 2 } else { end }
 
   // "Two 500-word essays" counts essays.

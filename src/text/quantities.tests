@@ -1,7 +1,8 @@
 fn quantity(text: Str) -> Quantity { read(Tokens(text), 0)?.value else panic("no quantity") }
 
 expect quantity("2 minutes") == Quantity { amount: Amount(120), unit: "second" }
-expect quantity("3 of the questions") == Quantity { amount: Amount(3), unit: "" }
+expect quantity("3 of the questions") == Quantity { amount: Amount(3), unit: "question" }
+expect quantity("3 of them") == Quantity { amount: Amount(3), unit: "" }
 expect read(Tokens(each("a second draft", "a page", "words", "-", "£")), 0) is none
 
 test "the same quantity, written differently" {

@@ -86,6 +86,8 @@ pub fn phrase_map<T: Copy + Owned>(rows: [T], phrases: fn(T) -> Text) -> Map<Tex
   map
 }
 
+pub fn word_set(words: Str) -> Set<Text> { Set.of(words.words().map(word => "{word}")) }
+
 // Drops invisible characters, and joins a line to the last if it starts in lower case. The line
 // breaks that are left end a heading, an item of a list or a paragraph.
 pub fn unwrapped(text: Str) -> Text {

@@ -12,7 +12,7 @@ table phrases(qualifier: Qualifier) -> Str {
   :at_least => """
     or more, or over, or above, or higher, or longer, or greater, or larger, or bigger, or older,
     or upwards, and over, and above, and up, and upwards, at least, at the least, at the very least,
-    minimum, min, lower limit, +
+    minimum, min, lower limit, +, plus
     """
   :at_most  => """
     or fewer, or less, or under, or below, or lower, or shorter, or smaller, or younger,
@@ -28,6 +28,10 @@ const by_phrase: Map<Text, Qualifier> = phrase_map(Qualifier.all, it => phrases(
 
 pub fn read(tokens: Tokens, at: Int) -> Trailing? {
   if qualifiers.is_minutes(tokens, at) { return none }
+
+  // "500 plus words" has a limit, but "500 words plus references" doesn't.
+  if tokens.text(at) == "plus" and numbers.read(tokens, at - 1) is none { return none }
+
   found = try tokens.phrase(at, by_phrase)
   limit = Trailing { qualifier: found.value, start: at, end: found.end }
   is_in_doubt = (tokens.text(at) == "and"

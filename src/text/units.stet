@@ -1,6 +1,6 @@
 // Reads what a number counts or measures.
 import ./numbers
-import ./tokens { Found, Tokens, phrase_map }
+import ./tokens { Found, Tokens, phrase_map, word_set }
 
 // One of a unit is `factor` of its `base`. A month has no fixed number of days, and nor has a
 // working day, so each is a base of its own.
@@ -49,7 +49,7 @@ pub fn read(tokens: Tokens, at: Int) -> Found<Unit>? {
   tokens.phrase(after_hyphen(tokens, at), by_spelling)
 }
 
-const longest_noun_phrase = 4
+const longest_noun_phrase = 6
 
 // The word or words from `start` to `end` name a unit, which is `factor` of its `base`.
 pub data Guess { base: Text, factor: Int = 1, start: Int, end: Int }
@@ -58,7 +58,7 @@ pub data Guess { base: Text, factor: Int = 1, start: Int, end: Int }
 // is a unit or a plural, the first has to do, so that 5 kelvin isn't 5 rankine. The base is "" if
 // the number stands alone.
 pub fn guess(tokens: Tokens, at: Int) -> Guess {
-  var next = after_hyphen(tokens, at), first_word: Text? = none
+  var next = phrase_start(tokens, at), first_word: Text? = none
   for _ in 0..longest_noun_phrase {
     is_name = may_name_a_thing(tokens, next)
     if (is_name or first_word is none) and read(tokens, next) is some(Found { value: unit, end }) {
@@ -75,7 +75,7 @@ pub fn guess(tokens: Tokens, at: Int) -> Guess {
 
     if singular(word) is some(noun) { return Guess { base: noun, start: next, end: next + 1 } }
     if first_word is none { first_word = word }
-    next = after_hyphen(tokens, next + 1)
+    next = next_word(tokens, next)
   }
 
   Guess {
@@ -83,6 +83,44 @@ pub fn guess(tokens: Tokens, at: Int) -> Guess {
     start: if first_word is none { next } else { next - 1 },
     end: next,
   }
+}
+
+// Where the words start that say what's counted, as in "2 more days" or "3 of the questions".
+fn phrase_start(tokens: Tokens, at: Int) -> Int {
+  next = after_marks(tokens, after_hyphen(tokens, at))
+  match tokens.text(next) {
+    "more" | "plus" | "-" | "—" if may_name_a_thing(tokens, next + 1) => next + 1
+    "of" if tokens.text(next + 1) is "the" | "these" | "those" | "your" => next + 2
+    "(" if is_describing(tokens.text(next + 1)) and tokens.text(next + 2) == ")" => next + 3
+    else => next
+  }
+}
+
+// A comma or an "and" only goes on with the phrase in the likes of "clear, concise pages".
+fn next_word(tokens: Tokens, at: Int) -> Int {
+  next = after_marks(tokens, after_hyphen(tokens, at + 1))
+  if is_describing(tokens.text(at)) { tokens.skip(tokens.skip(next, ","), "and") } else { next }
+}
+
+// Skips quotation marks, and the marks of bold or italic text.
+fn after_marks(tokens: Tokens, at: Int) -> Int {
+  var next = at
+  while next < at + 3 and tokens.text(next) is "*" | "_" | "'" | "\"" { next += 1 }
+  next
+}
+
+const describing = """
+  short long brief small large big full whole complete entire single new own other extra further
+  additional separate different distinct consecutive clear concise good main key final rough recent
+  relevant original academic critical formal written
+  """
+
+const describing_words: Set<Text> = word_set(describing)
+
+// Whether this word only says what a thing is like, and so can't be what's counted.
+fn is_describing(word: Str) -> Bool {
+  describing_words.has(word)
+    or (word.size > 4 and ["ed", "ly"].any(it => word.ends_with(it)) and not word.ends_with("eed"))
 }
 
 pub fn is_abbreviation(word: Str) -> Bool {
@@ -116,4 +154,4 @@ const grammar = """
   onward onwards
   """
 
-const grammar_words: Set<Text> = Set.of(grammar.words().map(word => "{word}"))
+const grammar_words: Set<Text> = word_set(grammar)
