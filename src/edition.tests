@@ -421,3 +421,9 @@ test "a limit between a number and its unit stays" {
     ["Use 500 or so words.", "Use about 500 words."],
   ]) is none
 }
+
+test "one of a thing can't become one of another" {
+  expect not is_published("Write one short paragraph.", "Write one short sentence.")
+  expect not is_published("Write 1 paragraph giving results.", "Write 1 sentence giving results.")
+  expect not is_published("Ask 5 young children.", "Ask 5 young men.")
+}
