@@ -427,3 +427,26 @@ test "one of a thing can't become one of another" {
   expect not is_published("Write 1 paragraph giving results.", "Write 1 sentence giving results.")
   expect not is_published("Ask 5 young children.", "Ask 5 young men.")
 }
+
+test "what's counted is found without a plural to mark it" {
+  frame = each(
+    "Write one short _.",
+    "Write 1 _ giving results.",
+    "Write one _ based on sources.",
+    "Write one neatly typed _.",
+    "Write one short opening _.",
+    "Write one thoughtful _.",
+    "Write a 5-_ essay covering themes.",
+  )
+  names: List<Str> = ["paragraph", "sentence", "reply", "heading", "page", "word"]
+  expect first_mistake(names.map(name => fill(frame, [name]))) is none
+  expect first_mistake(["men", "women", "children", "staff"].map(it => ["Ask 5 young {it}."]))
+    is none
+}
+
+test "one of a thing may still be described in other words" {
+  expect first_mistake([
+    ["Write one short paragraph.", "Write 1 paragraph giving results.", "Write 1 paragraph."],
+    ["Write a 5-paragraph essay covering themes.", "Write 5 paragraphs."],
+  ]) is none
+}
