@@ -436,6 +436,7 @@ test "what's counted is found without a plural to mark it" {
     "Write one neatly typed _.",
     "Write one short opening _.",
     "Write one thoughtful _.",
+    "Write one of the essay _s.",
     "Write a 5-_ essay covering themes.",
   )
   names: List<Str> = ["paragraph", "sentence", "reply", "heading", "page", "word"]

@@ -86,7 +86,9 @@ fn counted(tokens: Tokens, at: Int) -> Found<Quantity>? {
 
   if units.read(tokens, near_at) is some(unit) { return with_remainder(tokens, number.value, unit) }
 
-  Guess { base, factor, .. } = units.guess(tokens, if has_of_a { number.end } else { unit_at })
+  is_one = number.value == Amount(1) and unit_at == number.end and tokens.text(unit_at) != "of"
+  Guess { base, factor, .. } =
+    units.guess(tokens, if has_of_a { number.end } else { unit_at }, is_one)
   Found { value: Quantity { amount: try number.value.times(factor), unit: base }, end: number.end }
 }
 

@@ -57,11 +57,14 @@ pub data Guess { base: Text, factor: Int = 1, start: Int, end: Int }
 // The unit for the words after a number, as in "5 peer-reviewed journal articles". If none of them
 // is a unit or a plural, the first has to do, so that 5 kelvin isn't 5 rankine. The base is "" if
 // the number stands alone.
-pub fn guess(tokens: Tokens, at: Int) -> Guess {
-  var next = phrase_start(tokens, at), first_word: Text? = none
-  for _ in 0..longest_noun_phrase {
+pub fn guess(tokens: Tokens, at: Int, is_one: Bool = false) -> Guess {
+  start = phrase_start(tokens, at)
+  is_adjective = after_hyphen(tokens, at) > at  // as in "a 5-paragraph essay"
+  var next = start, last = start, names = List<Str>()
+  for count in 0..longest_noun_phrase {
     is_name = may_name_a_thing(tokens, next)
-    if (is_name or first_word is none) and read(tokens, next) is some(Found { value: unit, end }) {
+    if is_one and not names.is_empty() and starts_clause(tokens, next) { break }
+    if (is_name or count == 0) and read(tokens, next) is some(Found { value: unit, end }) {
       return Guess { base: unit.base, factor: unit.factor, start: next, end }
     }
 
@@ -69,20 +72,30 @@ pub fn guess(tokens: Tokens, at: Int) -> Guess {
 
     // An abbreviation keeps its case, since mV isn't MV.
     word = tokens.text(next)
-    if first_word is none and is_abbreviation(word) {
+    if count == 0 and is_abbreviation(word) {
       return Guess { base: tokens.written(next, next + 1), start: next, end: next + 1 }
     }
 
-    if singular(word) is some(noun) { return Guess { base: noun, start: next, end: next + 1 } }
-    if first_word is none { first_word = word }
+    if (irregular_plurals.get(word) else singular(word)) is some(noun) { return Guess { base: noun, start: next, end: next + 1 } }
+    if not is_describing(word) { names.push(word) }
+    last = next
     next = next_word(tokens, next)
+    if is_adjective and tokens.text(last + 1) != "-" { break }
   }
 
-  Guess {
-    base: first_word else "",
-    start: if first_word is none { next } else { next - 1 },
-    end: next,
-  }
+  if next == start { return Guess { base: "", start, end: start } }
+
+  // One of a thing has no plural to mark it, so any of these words may be what's counted.
+  base: Text = if not (is_one or is_adjective) { tokens.text(start) } else if names.is_empty() { tokens.text(last) } else { names.join(" ") }
+  Guess { base, start: last, end: last + 1 }
+}
+
+// Whether the name of one thing has ended, as in "1 slide shows" or "1 essay comparing poems".
+fn starts_clause(tokens: Tokens, at: Int) -> Bool {
+  word = tokens.text(at)
+  has_object = tokens.is_capitalized(at + 1) or singular(tokens.text(at + 1)) is not none
+    or (tokens.kind(at + 1) is some(:word | :figures) and not may_name_a_thing(tokens, at + 1))
+  singular(word) is not none or (word.ends_with("ing") and has_object)
 }
 
 // Where the words start that say what's counted, as in "2 more days" or "3 of the questions".
@@ -127,6 +140,12 @@ pub fn is_abbreviation(word: Str) -> Bool {
   word.char_count() <= 2 and not word.bytes.any(it => it.is_digit())
 }
 
+const irregular_plurals: Map<Text, Text> = Map.of_pairs([
+  ("children", "child"), ("men", "man"), ("women", "woman"), ("mice", "mouse"), ("teeth", "tooth"),
+  ("feet", "foot"), ("criteria", "criterion"), ("phenomena", "phenomenon"), ("stimuli", "stimulus"),
+  ("staff", "staff"),
+])
+
 // Returns none unless the word looks like a plural.
 pub fn singular(word: Str) -> Text? {
   if ["ss", "us", "is", "'s"].any(ending => word.ends_with(ending)) { return none }
@@ -151,7 +170,7 @@ const grammar = """
   between until over under and or but so if unless except when where which who while because then
   only is are was were be has have had do does will would can could may might must shall should
   max maximum min minimum approx approximately more less fewer plus using including excluding
-  onward onwards
+  onward onwards please today tonight tomorrow
   """
 
 const grammar_words: Set<Text> = word_set(grammar)
