@@ -451,3 +451,10 @@ test "one of a thing may still be described in other words" {
     ["Write a 5-paragraph essay covering themes.", "Write 5 paragraphs."],
   ]) is none
 }
+
+test "a unit can't become another that's written much like it" {
+  expect not is_published("You have 5 teaching weeks.", "You have 35 days.")
+  expect not is_published("Use 5 kilowatt hours.", "Use 5 megawatt hours.")
+  expect not is_published("Use a 5 mM solution.", "Use a 5 mm solution.")
+  expect not is_published("Spend ¥500.", "Spend ₹500.")
+}
