@@ -458,3 +458,25 @@ test "a unit can't become another that's written much like it" {
   expect not is_published("Use a 5 mM solution.", "Use a 5 mm solution.")
   expect not is_published("Spend ¥500.", "Spend ₹500.")
 }
+
+// Each row has amounts that differ only in one word, sign or capital of their unit. Those between
+// the same pair of bars are equal.
+const near_units: List<Str> = [
+  "5 weeks, 5 full weeks, 35 days, 5 calendar weeks|5 teaching weeks|35 teaching days|5 term weeks",
+  "5 days|5 working days, 5 full working days, a 5-working-day wait|5 school days",
+  "1 week|1 teaching week|1 reading week",
+  "5 hours|5 working hours|5 kilowatt hours, 5 kilowatt-hours|5 megawatt hours",
+  "5 miles|5 nautical miles|5 ounces|5 fluid ounces|5 years|5 light years",
+  "5 degrees|5 degrees centigrade, 5 °C|5 degrees Kelvin, 5 °K, 5 kelvin",
+  "5 mm, 5 millimetres|5 mM|5 Mm|5 mg|5 Mg|5 ml, 5 mL|5 ML",
+  "5 MB, 5 megabytes|5 Mb|5 g|5 G|5 h|5 H",
+  "5 mPa|5 MPa|5 mWh|5 MWh|5 mHz|5 MHz|5 Mbps|5 MBps",
+  "5|5‰|5′|5\u{2033}|5¢|¥5, 5¥|₹5|£5, GBP 5, 5 GBP|-£5",
+  "5|$5|US$5, USD 5, 5 USD|A$5|AUD 5|CHF 5|€5, EUR 5",
+]
+
+test "each word, sign and capital that tells two units apart is kept" {
+  (row, frame) = (each(near_units), each("Use _.", "Use at most _ in all."))
+  expect first_mistake(row.split('|').map(same => fill(frame, same.split_text(", ").list())))
+    is none
+}

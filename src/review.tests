@@ -84,3 +84,8 @@ test "a hard sentence is a warning" {
   expect found_after(it => it.draft.passages[0].text = hard) == ["hard_sentence? {hard}"]
   expect found_after(it => it.terms[0].explanation = hard) == ["hard_sentence? {hard}"]
 }
+
+test "an explanation can't bring in a measurement, whatever its unit" {
+  measure = each("5 teaching weeks", "5 miles", "5 nautical miles", "5 mM", "5 MPa", "5 Mb", "¥5")
+  expect found_after(it => it.terms[0].explanation = "Use {measure}.").any(it => it.starts_with("made_up"))
+}
