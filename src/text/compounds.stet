@@ -90,17 +90,10 @@ fn powered(tokens: Tokens, at: Int) -> Found<Text>? {
   Found { value: "{power} {unit.value}", end: sign_at + 1 }
 }
 
-// These have no row in the table of units, since nothing converts them.
-const other_measures: List<Text> = [
-  "inch", "foot", "yard", "mile", "acre", "hectare", "pint", "gallon", "ounce", "lb", "ton",
-  "tonne", "mol", "mole", "mmol", "kelvin", "newton", "joule", "kcal", "watt", "kwh", "volt", "amp",
-]
-
 // Reads a unit of measure. A page, a person or a day isn't one.
 fn measure(tokens: Tokens, at: Int) -> Found<Text>? {
   if units.read(tokens, at) is some(Found { value: unit, end }) {
-    is_other =
-      unit is :word | :page | :mark | :source | :person or (unit.is_time() and unit is not :second)
+    is_other = unit.is_counted() or (unit.is_time() and unit is not :second)
     return if is_other { none } else { Found { value: unit.name, end } }
   }
 
@@ -112,8 +105,7 @@ fn measure(tokens: Tokens, at: Int) -> Found<Text>? {
     and found.value == found.value.upper_ascii()
     and may_name_a_thing(tokens, found.end)
   is_measure = (units.is_abbreviation(tokens.text(at)) and not is_initials)
-    or other_measures.has(found.value)
-    or ["gram", "litre", "liter", "metre", "meter"].any(it => found.value.ends_with(it))
+    or units.is_other_measure(found.value)
   if is_measure { found } else { none }
 }
 

@@ -19,7 +19,7 @@ fn signed(tokens: Tokens, at: Int) -> Found<Quantity>? {
     return money(tokens, at) else (counted(tokens, at) else one_period(tokens, at))
   }
 
-  Found { value, end } = try counted(tokens, at + 1)
+  Found { value, end } = try (money(tokens, at + 1) else counted(tokens, at + 1))
   Found { value: Quantity { ..value, is_negative: true }, end }
 }
 
@@ -45,10 +45,26 @@ fn measure(amount: Amount, unit: Unit) -> Quantity? {
   Quantity { amount: try amount.times(unit.factor), unit: unit.base }
 }
 
+const currency_codes: List<Text> = [
+  "gbp", "eur", "usd", "aud", "cad", "nzd", "hkd", "sgd", "chf", "jpy", "cny", "inr", "zar",
+]
+
+// Reads a currency that comes before its amount, such as £, USD or the A$ in A$5.
+fn currency_at(tokens: Tokens, at: Int) -> Found<Text>? {
+  word = tokens.text(at)
+  if tokens.text(at + 1) == "$" and tokens.is_joined(at + 1) and tokens.kind(at) is some(:word) {
+    return Found { value: if word == "us" { "usd" } else { "{word}$" }, end: at + 2 }
+  }
+
+  is_sign = tokens.kind(at) is some(:symbol) and units.is_currency_sign(word)
+  if not is_sign and not currency_codes.has(word) { return none }
+  Found { value: units.read(tokens, at)?.value.base else word, end: at + 1 }
+}
+
 // Reads £5, or £5k.
 fn money(tokens: Tokens, at: Int) -> Found<Quantity>? {
-  if tokens.text(at) is not "£" | "$" | "€" { return none }
-  (currency, number) = ((try units.read(tokens, at)).value, try numbers.read(tokens, at + 1))
+  currency = try currency_at(tokens, at)
+  number = try numbers.read(tokens, currency.end)
   (scale, end) = match tokens.text(number.end) {
     "k" => (1_000, number.end + 1)
     "m" => (1_000_000, number.end + 1)
@@ -56,7 +72,7 @@ fn money(tokens: Tokens, at: Int) -> Found<Quantity>? {
     else => (1, number.end)
   }
 
-  Found { value: try measure(try number.value.times(scale), currency), end }
+  Found { value: Quantity { amount: try number.value.times(scale), unit: currency.value }, end }
 }
 
 fn counted(tokens: Tokens, at: Int) -> Found<Quantity>? {

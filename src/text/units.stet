@@ -1,4 +1,5 @@
 // Reads what a number counts or measures.
+import unicode
 import ./numbers
 import ./tokens { Found, Tokens, phrase_map, word_set }
 
@@ -23,15 +24,16 @@ pub table Unit     | base: Str          | factor: Int | spellings: Str {
   kilogram         | "milligram"        | 1_000_000   | "kg, kilogram, kilograms"
   millilitre       | "millilitre"       | 1           | "ml, millilitre, millilitres, milliliter, milliliters"
   litre            | "millilitre"       | 1000        | "l, litre, litres, liter, liters"
-  celsius          | "celsius"          | 1           | "° c, °c, degrees c, degrees celsius"
+  celsius          | "celsius"          | 1           | "° c, °c, degrees c, degrees celsius, degrees centigrade"
   fahrenheit       | "fahrenheit"       | 1           | "° f, °f, degrees f, degrees fahrenheit"
+  kelvin | "kelvin" | 1 | "kelvin, kelvins, ° k, degrees k, degrees kelvin"
   degree           | "degree"           | 1           | "°, degree, degrees"
   megabyte         | "megabyte"         | 1           | "mb, megabyte, megabytes"
   percent          | "percent"          | 1           | "%, percent, per cent"
   percentage_point | "percentage point" | 1           | "percentage point, percentage points"
-  pound            | "pound"            | 1           | "£, pound, pounds"
+  pound            | "pound"            | 1           | "£, pound, pounds, gbp"
   dollar           | "dollar"           | 1           | "$, dollar, dollars"
-  euro             | "euro"             | 1           | "€, euro, euros"
+  euro             | "euro"             | 1           | "€, euro, euros, eur"
   point            | "point"            | 1           | "pt, point, points"
   word             | "word"             | 1           | "word, words"
   page             | "page"             | 1           | "page, pages"
@@ -42,11 +44,45 @@ pub table Unit     | base: Str          | factor: Int | spellings: Str {
 
 pub fn Unit.is_time(self) -> Bool { @base is "second" | "working day" | "month" }
 
+// Whether this is a thing that's counted, and not a unit of measure.
+pub fn Unit.is_counted(self) -> Bool { self is :word | :page | :mark | :source | :person }
+
 const by_spelling: Map<Text, Unit> = phrase_map(Unit.all, unit => unit.spellings)
 
 // Reads a unit from the table that comes straight after a number, as in 500 words or 500-word.
 pub fn read(tokens: Tokens, at: Int) -> Found<Unit>? {
-  tokens.phrase(after_hyphen(tokens, at), by_spelling)
+  start = after_hyphen(tokens, at)
+  found = try tokens.phrase(start, by_spelling)
+  if lookalikes.has(tokens.written(start, found.end)) { none } else { found }
+}
+
+// These are other units than the table's mm, mg, ml, MB, g and h.
+const lookalikes: List<Text> = ["mM", "Mm", "Mg", "Ml", "ML", "Mb", "G", "H"]
+
+// These have no row in the table, since nothing converts them.
+const other_measures: List<Text> = [
+  "inch", "foot", "yard", "mile", "acre", "hectare", "pint", "gallon", "ounce", "lb", "ton",
+  "tonne", "mol", "mole", "mmol", "newton", "joule", "kcal", "watt", "kwh", "volt", "amp",
+]
+
+// Whether this names a unit of measure that isn't in the table.
+pub fn is_other_measure(name: Str) -> Bool {
+  other_measures.has(name)
+    or ["gram", "litre", "liter", "metre", "meter"].any(it => name.ends_with(it))
+    or lookalikes.has(name)
+    or is_milli_or_mega(name.lower_ascii())
+    or is_sign(name)
+}
+
+fn is_milli_or_mega(word: Str) -> Bool {
+  word.strip_prefix("m") is some("pa" | "hz" | "wh" | "ev" | "bq" | "sv" | "gy" | "bps")
+}
+
+// Whether this is a sign such as ¥ or ‰. NFKC splits a double prime in two.
+fn is_sign(word: Str) -> Bool { word is "‰" | "\u{2032}" | "\u{2032}\u{2032}" or is_currency_sign(word) }
+
+pub fn is_currency_sign(word: Str) -> Bool {
+  word.chars.any(c => unicode.category(c) is :currency_symbol)
 }
 
 const longest_noun_phrase = 6
@@ -58,6 +94,10 @@ pub data Guess { base: Text, factor: Int = 1, start: Int, end: Int }
 // is a unit or a plural, the first has to do, so that 5 kelvin isn't 5 rankine. The base is "" if
 // the number stands alone.
 pub fn guess(tokens: Tokens, at: Int, is_one: Bool = false) -> Guess {
+  if is_sign(tokens.text(at)) and read(tokens, at) is none {
+    return Guess { base: tokens.text(at), start: at, end: at + 1 }
+  }
+
   start = phrase_start(tokens, at)
   is_adjective = after_hyphen(tokens, at) > at  // as in "a 5-paragraph essay"
   var next = start, last = start, names = List<Str>()
@@ -65,7 +105,12 @@ pub fn guess(tokens: Tokens, at: Int, is_one: Bool = false) -> Guess {
     is_name = may_name_a_thing(tokens, next)
     if is_one and not names.is_empty() and starts_clause(tokens, next) { break }
     if (is_name or count == 0) and read(tokens, next) is some(Found { value: unit, end }) {
-      return Guess { base: unit.base, factor: unit.factor, start: next, end }
+      // 5 journal pages are 5 pages, but 5 teaching weeks aren't 35 days.
+      if names.is_empty() or unit.is_counted() {
+        return Guess { base: unit.base, factor: unit.factor, start: next, end }
+      }
+
+      return Guess { base: "{names.join(" ")} {unit.name}", start: next, end }
     }
 
     if not is_name { break }
@@ -76,7 +121,11 @@ pub fn guess(tokens: Tokens, at: Int, is_one: Bool = false) -> Guess {
       return Guess { base: tokens.written(next, next + 1), start: next, end: next + 1 }
     }
 
-    if (irregular_plurals.get(word) else singular(word)) is some(noun) { return Guess { base: noun, start: next, end: next + 1 } }
+    if (irregular_plurals.get(word) else singular(word)) is some(noun) {
+      base = if is_other_measure(noun) { "{names.join(" ")} {noun}".trim() } else { noun }
+      return Guess { base, start: next, end: next + 1 }
+    }
+
     if not is_describing(word) { names.push(word) }
     last = next
     next = next_word(tokens, next)
@@ -125,7 +174,7 @@ fn after_marks(tokens: Tokens, at: Int) -> Int {
 const describing = """
   short long brief small large big full whole complete entire single new own other extra further
   additional separate different distinct consecutive clear concise good main key final rough recent
-  relevant original academic critical formal written
+  relevant original academic critical formal written calendar
   """
 
 const describing_words: Set<Text> = word_set(describing)
@@ -137,7 +186,7 @@ fn is_describing(word: Str) -> Bool {
 }
 
 pub fn is_abbreviation(word: Str) -> Bool {
-  word.char_count() <= 2 and not word.bytes.any(it => it.is_digit())
+  (word.char_count() <= 2 and not word.bytes.any(it => it.is_digit())) or is_milli_or_mega(word)
 }
 
 const irregular_plurals: Map<Text, Text> = Map.of_pairs([

@@ -34,7 +34,9 @@ pub fn Value.is_measure(self) -> Bool {
     :when(_) => true
     :quantity(quantity) => {
       first = quantity.unit.cut('/').0
-      units.Unit.all.any(unit => unit.base == first)
+      name = first.cut_last(' ').1 else first  // the "week" in "teaching week"
+      units.Unit.all.any(unit => unit.base == first or (name != first and unit.name == name))
+        or units.is_other_measure(name)
         or first.starts_with("square ")
         or first.starts_with("cubic ")
     }
