@@ -480,3 +480,9 @@ test "each word, sign and capital that tells two units apart is kept" {
   expect first_mistake(row.split('|').map(same => fill(frame, same.split_text(", ").list())))
     is none
 }
+
+test "both ends of a range share its thousand" {
+  length = "Write between two and three thousand words."
+  expect not is_published(length, "Write 2 to 3,000 words.")
+  expect is_published(length, "Write 2,000 to 3,000 words.")
+}
