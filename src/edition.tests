@@ -486,3 +486,27 @@ test "both ends of a range share its thousand" {
   expect not is_published(length, "Write 2 to 3,000 words.")
   expect is_published(length, "Write 2,000 to 3,000 words.")
 }
+
+test "a range or a choice in words has the values that it has in figures" {
+  frame =
+    each("Use _ to # words.", "Use between _ and # slides.", "Use _ or # days.", "Use £_ to £#.")
+  (word, scale) = each(
+    ("dozen", 12),
+    ("hundred", 100),
+    ("thousand", 1_000),
+    ("hundred thousand", 100_000),
+    ("million", 1_000_000),
+    ("trillion", 1_000_000_000_000),
+  )
+  meanings: List<List<(Text, Text)>> = [
+    [("two", "three {word}"), ("two {word}", "three {word}"), ("{2 * scale}", "{3 * scale}")],
+    [("2", "{3 * scale}")],
+    [("2", "3")],
+
+    // With the scale, this range would run backwards.
+    [("five hundred", "one {word}"), ("500", "{scale}")],
+  ]
+  expect first_mistake(
+    meanings.map(pairs => pairs.map(it => frame.replace("_", it.0).replace("#", it.1)))
+  ) is none
+}
