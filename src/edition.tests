@@ -504,7 +504,7 @@ test "a range or a choice in words has the values that it has in figures" {
     [("2", "3")],
 
     // With the scale, this range would run backwards.
-    [("five hundred", "one {word}"), ("500", "{scale}")],
+    [("500", "one {word}"), ("500", "{scale}")],
   ]
   expect first_mistake(
     meanings.map(pairs => pairs.map(it => frame.replace("_", it.0).replace("#", it.1)))

@@ -29,3 +29,7 @@ pub fn Amount.plus(self, other: Amount) -> Amount? {
   right = try other.numerator.checked_mul(@denominator)
   Amount(try left.checked_add(right), try @denominator.checked_mul(other.denominator))
 }
+
+pub fn Amount.is_less_than(self, other: Amount) -> Bool {
+  i128(@numerator) * other.denominator < i128(other.numerator) * @denominator
+}

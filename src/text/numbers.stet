@@ -23,6 +23,20 @@ fn read_once(tokens: Tokens, at: Int) -> Found<Amount>? {
   Found { value: try number.value.times(scale), end: number.end + 1 }
 }
 
+// `low` starts a range or a choice, whose other number is here. It takes that one's scale words so
+// long as it stays the smaller, as in "two to three thousand".
+pub fn with_scale_of(tokens: Tokens, at: Int, low: Amount) -> Amount {
+  high = read(tokens, at) else return low
+  var scaled = low
+  for word_at in reverse at + 1..high.end {
+    larger = scaled.times(scales.get(tokens.text(word_at)) else break) else break
+    if not larger.is_less_than(high.value) { break }
+    scaled = larger
+  }
+
+  scaled
+}
+
 // Reads 21 or twenty-one.
 pub fn whole(tokens: Tokens, at: Int) -> Found<Int>? {
   if digits(tokens.text(at)) is some(value) { return Found { value, end: at + 1 } }
@@ -85,6 +99,7 @@ const scales: Map<Text, Int> = Map.of_pairs([
   ("thousand", 1_000),
   ("million", 1_000_000),
   ("billion", 1_000_000_000),
+  ("trillion", 1_000_000_000_000),
 ])
 
 fn mixed_number(tokens: Tokens, at: Int) -> Found<Amount>? {
@@ -158,7 +173,7 @@ fn in_words(tokens: Tokens, at: Int, below: Int = Int.max_value()) -> Found<Int>
     number = Found { value: try number.value.checked_mul(scale.value), end: scale.end }
     last_scale = scale.value
 
-    // allow(deep-input): each level has a smaller scale word, and there are five.
+    // allow(deep-input): each level has a smaller scale word, and there are six.
     rest = in_words(tokens, tokens.skip(scale.end, "and"), below: scale.value) else continue
 
     // "Between one thousand and two thousand" has two numbers.

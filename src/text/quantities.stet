@@ -64,7 +64,7 @@ fn currency_at(tokens: Tokens, at: Int) -> Found<Text>? {
 // Reads £5, or £5k.
 fn money(tokens: Tokens, at: Int) -> Found<Quantity>? {
   currency = try currency_at(tokens, at)
-  number = try numbers.read(tokens, currency.end)
+  number = try number_at(tokens, at, currency.end)
   (scale, end) = match tokens.text(number.end) {
     "k" => (1_000, number.end + 1)
     "m" => (1_000_000, number.end + 1)
@@ -73,6 +73,19 @@ fn money(tokens: Tokens, at: Int) -> Found<Quantity>? {
   }
 
   Found { value: Quantity { amount: try number.value.times(scale), unit: currency.value }, end }
+}
+
+// Reads the number of the quantity that begins at `start`.
+fn number_at(tokens: Tokens, start: Int, at: Int) -> Found<Amount>? {
+  Found { value, end } = try numbers.read(tokens, at)
+  next = if tokens.text(end) == "or" {
+    end + 1
+  } else {
+    rest_of_range(tokens, start, end) else return Found { value, end }
+  }
+
+  other_at = currency_at(tokens, next)?.end else next
+  Found { value: numbers.with_scale_of(tokens, other_at, value), end }
 }
 
 fn counted(tokens: Tokens, at: Int) -> Found<Quantity>? {
@@ -87,7 +100,7 @@ fn counted(tokens: Tokens, at: Int) -> Found<Quantity>? {
     return none
   }
 
-  number = try numbers.read(tokens, at)
+  number = try number_at(tokens, at, at)
   has_of_a = tokens.text(number.end) == "of" and tokens.text(number.end + 1) is "a" | "an"
   near_at = if has_of_a { number.end + 2 } else { number.end }
   unit_at = if has_of_a { near_at } else { distant_unit_at(tokens, at, number.end) }
