@@ -510,3 +510,11 @@ test "a range or a choice in words has the values that it has in figures" {
     meanings.map(pairs => pairs.map(it => frame.replace("_", it.0).replace("#", it.1)))
   ) is none
 }
+
+test "a deadline with no number in it can't be moved" {
+  expect not is_published("Submit in Spring 2027.", "Submit in Autumn 2027.")
+  expect not is_published("Submit by the end of term.", "Submit by the start of term.")
+  expect not is_published("Submit the following week.", "Submit the following day.")
+  expect is_published("Submit the following day.", "Hand it in the next day.")
+  expect not is_published("Submit at 5pm ET.", "Submit at 5pm PT.")
+}
