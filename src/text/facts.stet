@@ -3,6 +3,7 @@
 import ./compounds
 import ./moments
 import ./parts
+import ./periods
 import ./qualifiers { Qualifier }
 import ./quantities
 import ./tokens { Found, Tokens }
@@ -100,6 +101,12 @@ fn Reader.step(edit self, at: Int) -> Int {
 // Reads a value, which may go on from the last, as B does in "Section A or B".
 fn Reader.value_after(self, last: Found<Value>?, at: Int) -> Found<Value>? {
   if last is some(earlier) and parts.read_next(@tokens, at, earlier) is some(found) { return found }
+  if last is some(Found { value: :when(:minute_of_day(_)), end })
+      and @tokens.skip(end, "(") == at
+      and periods.zone(@tokens, at) is some(zone) {
+    return Found { value: :verbatim(zone.value), end: zone.end }
+  }
+
   values.read(@tokens, at)
 }
 
@@ -190,11 +197,11 @@ fn Reader.time_before(self, limit: Trailing) -> List<Seen> {
   // The zone in "5pm GMT" is a value too.
   has_zone = @seen is [.., time, zone]
     and (time.found.value, zone.found.value) is (:when(_), :verbatim(_))
-    and zone.found.end == time.found.end + 1
+    and @mentions[zone.mention].start == time.found.end
   end = if has_zone { @seen.size - 1 } else { @seen.size }
 
-  last = @seen[end - 1].found
-  if not moments.is_time(@tokens, last) or not limit.is_just_after(@tokens, last.end) { return [] }
+  is_just_after = limit.is_just_after(@tokens, @seen[@seen.size - 1].found.end)
+  if not is_just_after or not moments.is_time(@tokens, @seen[end - 1].found) { return [] }
 
   var start = end - 1
   while start > 0 and moments.rest_of(@tokens, @seen[start - 1].found) is not none { start -= 1 }

@@ -103,6 +103,10 @@ const scales: Map<Text, Int> = Map.of_pairs([
 ])
 
 fn mixed_number(tokens: Tokens, at: Int) -> Found<Amount>? {
+  if tokens.text(at) == "a" and tokens.text(at + 1) == "couple" and tokens.text(at + 2) == "of" {
+    return Found { value: Amount(2), end: at + 3 }
+  }
+
   number = if decimal(tokens.text(at)) is some(value) {
     Found { value, end: at + 1 }
   } else {

@@ -1,4 +1,5 @@
 // Reads the small words that change what a sentence asks for, such as "unless" and "at least".
+import ./dates
 import ./moments
 import ./tokens { Found, Tokens, phrase_map }
 import ./values
@@ -94,6 +95,12 @@ pub fn read(tokens: Tokens, at: Int) -> Found<Qualifier>? {
   if tokens.text(at).ends_with("n't") { return Found { value: :negation, end: at + 1 } }
   if is_minutes(tokens, at) { return none }
   if phrase(tokens, at, anywhere_phrases) is some(found) { return found }
+
+  // Before other values these have other uses, as in "should last 5 minutes".
+  is_following = tokens.text(at) == "following" and tokens.text(at - 1) == "the"
+  if (is_following or tokens.text(at) == "last") and dates.read(tokens, at + 1) is not none {
+    return Found { value: if is_following { :next } else { :last }, end: at + 1 }
+  }
 
   found = try phrase(tokens, at, leading_phrases)
   is_deadline = found.value is :deadline and moments.find(tokens, found.end) is not none

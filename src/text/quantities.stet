@@ -89,8 +89,8 @@ fn number_at(tokens: Tokens, start: Int, at: Int) -> Found<Amount>? {
 }
 
 fn counted(tokens: Tokens, at: Int) -> Found<Quantity>? {
-  if tokens.text(at) == "twice" {
-    return Found { value: Quantity { amount: Amount(2), unit: "time" }, end: at + 1 }
+  if repeats(tokens, at) is some(count) {
+    return Found { value: Quantity { amount: Amount(count), unit: "time" }, end: at + 1 }
   }
 
   // "Each one" doesn't count anything.
@@ -119,6 +119,23 @@ fn counted(tokens: Tokens, at: Int) -> Found<Quantity>? {
   Guess { base, factor, .. } =
     units.guess(tokens, if has_of_a { number.end } else { unit_at }, is_one)
   Found { value: Quantity { amount: try number.value.times(factor), unit: base }, end: number.end }
+}
+
+const after_once: List<Text> = [
+  "a", "per", "each", "every", "only", "or", "and", "in", "on", "by", "before", "after", "during",
+]
+
+fn repeats(tokens: Tokens, at: Int) -> Int? {
+  match tokens.text(at) {
+    "once" => {
+      // Nothing is counted in "once you finish" or "all at once".
+      starts_clause = tokens.kind(at + 1) is some(:word) and not after_once.has(tokens.text(at + 1))
+      if starts_clause or tokens.text(at - 1) == "at" { none } else { 1 }
+    }
+    "twice" => 2
+    "thrice" => 3
+    else => none
+  }
 }
 
 // Whether the ² or the like that's here belongs to the number that ends at `number_end`, as in "5
@@ -156,11 +173,14 @@ fn distant_unit_at(tokens: Tokens, start: Int, end: Int) -> Int {
 // Reads a length of time that has no number, such as "a week", "per day" or "daily".
 fn one_period(tokens: Tokens, at: Int) -> Found<Quantity>? {
   unit: Found<Unit> = match tokens.text(at) {
-    "a" | "an" | "per" | "each" | "every" | "/" => try units.read(tokens, at + 1)
+    "a" | "an" | "per" | "each" | "every" | "/" =>
+      units.read(tokens, at + 1) else return described_period(tokens, at + 1)
     "hourly" => Found { value: :hour, end: at + 1 }
     "daily" => Found { value: :day, end: at + 1 }
     "weekly" => Found { value: :week, end: at + 1 }
+    "fortnightly" => Found { value: :fortnight, end: at + 1 }
     "monthly" => Found { value: :month, end: at + 1 }
+    "yearly" | "annually" => Found { value: :year, end: at + 1 }
     else => return none
   }
 
@@ -173,6 +193,19 @@ fn one_period(tokens: Tokens, at: Int) -> Found<Quantity>? {
     and tokens.text(tokens.skip(at + 2, ".")) == "of"
   if is_minimum { return none }
   with_remainder(tokens, Amount(1), unit)
+}
+
+const period_words: List<Text> = [
+  "full", "whole", "single", "further", "extra", "calendar", "working", "teaching", "school",
+  "academic", "reading",
+]
+
+// Reads the rest of "a full day" or "each teaching week".
+fn described_period(tokens: Tokens, at: Int) -> Found<Quantity>? {
+  if not period_words.has(tokens.text(at)) { return none }
+  if not (try units.read(tokens, at + 1)).value.is_time() { return none }
+  Guess { base, factor, end, .. } = units.guess(tokens, at)
+  Found { value: Quantity { amount: Amount(factor), unit: base }, end }
 }
 
 // Adds what follows the unit in "1 hour and a half" or "1 hour 30 minutes".

@@ -105,7 +105,7 @@ pub fn Trailing.follows(self, tokens: Tokens) -> Int {
   if tokens.text(@start - 1) is "," | "(" { @start - 1 } else { @start }
 }
 
-// Whether this follows the time that ends at `from`, or its last words, as in "5pm UK time".
+// Whether this follows the time that ends at `from`, or its last words, as in "Friday lunchtime".
 pub fn Trailing.is_just_after(self, tokens: Tokens, from: Int) -> Bool {
   to = @follows(tokens)
   to <= from + 2 and is_one_name(tokens, from, to)

@@ -4,6 +4,7 @@ import ./compounds
 import ./dates { When }
 import ./numbers
 import ./parts
+import ./periods
 import ./quantities { Quantity }
 import ./tokens { Found, Tokens }
 import ./units
@@ -23,6 +24,10 @@ pub fn read(tokens: Tokens, at: Int) -> Found<Value>? {
   if (labeled(tokens, at) else ranked(tokens, at)) is some(found) { return found }
   if quantities.read(tokens, at) is some(quantity) {
     return Found { value: :quantity(quantity.value), end: quantity.end }
+  }
+
+  if periods.read(tokens, at) is some(period) {
+    return Found { value: :verbatim(period.value), end: period.end }
   }
 
   verbatim(tokens, at)
@@ -51,7 +56,8 @@ pub fn Value.is_other_time(self) -> Bool {
     :quantity(quantity) => quantity.unit == "o'clock"
     :numbered(label, _) => label is "day" | "week" | "term" | "semester" | "year"
     :verbatim(text) => text.cut(' ').0 is "today" | "tonight" | "tomorrow" | "this" | "next"
-        | "last"
+        | "last" | "yesterday"
+      or periods.is_season(text)
       or is_clock_time(text)
   }
 }
@@ -146,6 +152,7 @@ fn ranked(tokens: Tokens, at: Int) -> Found<Value>? {
 
 const exact_words: List<Text> = [
   "today", "tonight", "tomorrow", "morning", "afternoon", "evening", "double", "triple",
+  "yesterday", "weekend", "termly", "quarterly",
   "utc", "gmt", "bst", "cet", "cest", "est", "edt", "cst", "cdt", "mst", "mdt", "pst", "pdt",
 ]
 
@@ -158,9 +165,7 @@ fn verbatim(tokens: Tokens, at: Int) -> Found<Value>? {
     return Found { value: :verbatim("{text} {unit.factor} {unit.base}"), end }
   }
 
-  is_relative = text is "this" | "next" | "last"
-  if units.read(tokens, at + 1) is some(unit)
-      and (is_figures or (is_relative and unit.value.is_time())) {
+  if is_figures and units.read(tokens, at + 1) is some(unit) {
     return Found { value: :verbatim("{text} {unit.value.name}"), end: unit.end }
   }
 
