@@ -563,3 +563,19 @@ test "a part in lower case, a grade and a plan are kept" {
   expect not is_published("Get at least a grade B.", "Get at least a grade C.")
   expect not is_published("Read sections 3.1 and 3.10.", "Read sections 3.1 and 3.1.")
 }
+
+test "a part is kept whatever its case, its label or its place in a list" {
+  (frame, names) = each(
+    ("Answer section _.", "B, b|C, c|II, ii, 2|III, iii, 3|IV, iv, 4|A"),
+    ("Do part _ in full.", "B, b|C, c|II, ii, 2|III, iii, 3|IX, ix, 9"),
+    ("Do parts b and _.", "C, c|D, d"),
+    ("Get at least a grade _.", "A|B|C|D"),
+    ("Get a grade _ or above.", "A|B|C|D"),
+    ("Follow Plan _.", "A|B|C"),
+    ("Answer _.", "(a)|(b)|(ii)|(iii)"),
+    ("Read sections 3.2 and _.", "3.1|3.10|3.100"),
+    ("Use version _.", "3.1|3.10"),
+  )
+  expect first_mistake(names.split('|').map(same => fill(frame, same.split_text(", ").list())))
+    is none
+}
