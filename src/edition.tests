@@ -561,6 +561,7 @@ test "the same words are free to go where they aren't times" {
 test "a part in lower case, a grade and a plan are kept" {
   expect not is_published("Answer section b.", "Answer section c.")
   expect not is_published("Get at least a grade B.", "Get at least a grade C.")
+  expect not is_published("Get a grade B and above.", "Get a grade B.")
   expect not is_published("Read sections 3.1 and 3.10.", "Read sections 3.1 and 3.1.")
 }
 

@@ -112,6 +112,9 @@ test "a letter that names no part is passed over" {
     ("Pick from topics I have listed.", "Pick from my topics."),
     ("For Section B, I will help.", "For Section B, ask me."),
     ("Answer the question(s).", "Answer."),
+    ("Send the assignment via email.", "Email it."),
+    ("Add a figure e.g. a map.", "Add a map."),
+    ("Plan a talk.", "Get set to talk."),
     ("Find P(A).", "Find the odds."),
     ("End the section. A table helps.", "End it with a table."),
     ("(a) Read Section B and (b) write.", "Read Section B. Write."),

@@ -7,7 +7,7 @@ test hints {
   "Write c. 500 words, starting on 3 May."  => ["c", "starting"]
   "Score better than 60%."                  => ["better than"]
   "Get above a grade B."                    => ["above"]
-  "Get a grade B and above."                => ["above"]
+  "Get grade merit and above."              => ["above"]
   "Write at least 500 words."               => []
   "Write 500 words about the most recent."  => []
   "Answer the 3 questions below."           => []

@@ -1,4 +1,4 @@
-// Reads a part that's named by a capital letter, a Roman numeral or a bracketed letter, as in
+// Reads a part that's named by a letter, a Roman numeral or a bracketed letter, as in
 // Section A, Part II or question 2(a).
 import ./amount { Amount }
 import ./dates
@@ -13,8 +13,8 @@ data Name { text: Text, number: Int? = none }
 // Figures after these often count something, as in "book 2 sessions", so they aren't among the
 // labels in values.stet. But a letter after one names a part.
 const other_labels: List<Text> = [
-  "act", "annex", "appendix", "book", "case", "group", "item", "module", "option", "paper",
-  "phase", "problem", "scene", "stage", "topic", "volume",
+  "act", "annex", "appendix", "book", "case", "grade", "group", "item", "module", "option", "paper",
+  "phase", "plan", "problem", "scene", "stage", "topic", "volume",
 ]
 
 pub fn read(tokens: Tokens, at: Int) -> Found<Value>? {
@@ -49,9 +49,11 @@ const pointers: List<Text> = [
   "a", "the", "this", "that", "each", "every", "any", "which", "whichever", "next", "last",
 ]
 
-// Reads 2(a) or Q2(a).
+// Reads 2(a), Q2(a), or the (a) in "answer (a)".
 fn unlabeled(tokens: Tokens, at: Int) -> Found<Value>? {
-  if not has_digit(tokens.text(at)) or may_be_measure(tokens, at) { return none }
+  // Anywhere else, a lone (a) is more likely to start an item of a list.
+  is_set = tokens.text(at) == "(" and tokens.text(at - 1) is "answer" | "attempt"
+  if not (is_set or has_digit(tokens.text(at))) or may_be_measure(tokens, at) { return none }
   part("", try name_at(tokens, at))
 }
 
@@ -68,11 +70,11 @@ pub fn read_next(tokens: Tokens, at: Int, last: Found<Value>) -> Found<Value>? {
   if at != next or at == last.end { return none }
 
   name = try name_at(tokens, at)
-  (follows_bracket, follows_capital) =
-    (tokens.text(last.end - 1) == ")", capitals(tokens, last.end - 1) is not none)
+  (follows_bracket, follows_letter) =
+    (tokens.text(last.end - 1) == ")", letters_at(tokens, last.end - 1) is not none)
   (label, last_name): (Str, Str) = match last.value {
     :numbered(label, text) => (label, text)
-    :verbatim(text) if follows_bracket or follows_capital => ("", text)
+    :verbatim(text) if follows_bracket or follows_letter => ("", text)
     :quantity(_) if is_numeral(tokens, last.end - 1) => ("", "")
     else => return none
   }
@@ -89,7 +91,7 @@ pub fn read_next(tokens: Tokens, at: Int, last: Found<Value>) -> Found<Value>? {
   }
 
   // There's no second part in "Figure 1 - B cells", or in "For Section B, I want".
-  if not (follows_capital or follows_bracket) or starts_phrase(tokens, at) { return none }
+  if not (follows_letter or follows_bracket) or starts_phrase(tokens, at) { return none }
   number = name.value.number else return part(label, name)
   if values.shared_label(tokens, at) is some(shared) {
     part(shared, name)
@@ -127,13 +129,13 @@ fn may_be_measure(tokens: Tokens, at: Int) -> Bool {
 fn name_at(tokens: Tokens, at: Int) -> Found<Name>? {
   text = tokens.text(at)
   var name: Found<Name> = if bracketed(tokens, at) is some(letters) {
-    Found { value: capitals(tokens, at + 1) else Name { text: letters }, end: at + 3 }
+    Found { value: letters_at(tokens, at + 1) else Name { text: letters }, end: at + 3 }
   } else if tokens.kind(at) is some(:figures) and has_joined_letter(tokens, at) {
     Found { value: Name { text: text + tokens.text(at + 1) }, end: at + 2 }
   } else if has_digit(text) and bracketed(tokens, at + 1) is not none {
     Found { value: Name { text }, end: at + 1 }
   } else {
-    Found { value: try capitals(tokens, at), end: at + 1 }
+    Found { value: try letters_at(tokens, at), end: at + 1 }
   }
 
   while bracketed(tokens, name.end) is some(letters) {
@@ -162,10 +164,17 @@ fn bracketed(tokens: Tokens, at: Int) -> Text? {
 
 const numeral_letters = ascii_set("IVX")
 
-// Reads B, IV or IIa.
-fn capitals(tokens: Tokens, at: Int) -> Name? {
-  if not tokens.is_capitalized(at) { return none }
-  word = tokens.written(at, at + 1).trim_suffix("'s").trim_suffix("’s")
+// Reads B, IV or IIa, or b or iv.
+fn letters_at(tokens: Tokens, at: Int) -> Name? {
+  if tokens.kind(at) is not some(:word) { return none }
+  written = tokens.written(at, at + 1).trim_suffix("'s").trim_suffix("’s")
+
+  // In lower case, "a", "i" and "via" are words, and the e in "e.g." starts one.
+  is_lower = not tokens.is_capitalized(at)
+  starts_word = tokens.is_joined(at + 2) and tokens.text(at + 1) is "." | "-" and tokens.kind(at + 2) is some(:word)
+  if is_lower and (written is "a" | "i" | "via" or starts_word) { return none }
+
+  word: Text = if is_lower { written.upper_ascii() } else { written }
   size = word.skip(0, numeral_letters)
   if size == 0 {
     return if is_letter(word) { Name { text: word.lower_ascii() } } else { none }
@@ -179,7 +188,7 @@ fn capitals(tokens: Tokens, at: Int) -> Name? {
   Name { text: "{number}{letter}", number: if letter == "" { number } else { none } }
 }
 
-pub fn is_numeral(tokens: Tokens, at: Int) -> Bool { capitals(tokens, at)?.number is not none }
+pub fn is_numeral(tokens: Tokens, at: Int) -> Bool { letters_at(tokens, at)?.number is not none }
 
 // Each numeral is at the position that's its value.
 const numerals: List<Text> = List.filled_by(40, number => {

@@ -87,7 +87,7 @@ pub table can_span(low: Value, high: Value) -> Bool {
 const labels: List<Text> = [
   "appendix", "assignment", "chapter", "day", "exercise", "figure", "lecture", "level", "page",
   "paragraph", "part", "question", "room", "section", "semester", "slide", "step", "table", "task",
-  "term", "unit", "week", "year",
+  "term", "unit", "version", "week", "year",
 ]
 
 pub fn label_at(tokens: Tokens, at: Int) -> Found<Text>? {
@@ -127,7 +127,10 @@ fn labeled(tokens: Tokens, at: Int) -> Found<Value>? {
 // The label of the second number in "chapters 3 and 4" or "pp. 10-20".
 pub fn shared_label(tokens: Tokens, at: Int) -> Text? {
   if tokens.text(at - 1) is not "and" | "or" | "to" | "-" { return none }
-  if numbers.whole(tokens, at - 2) is none and not parts.is_numeral(tokens, at - 2) { return none }
+  follows_number = tokens.kind(at - 2) is some(:figures)
+    or numbers.whole(tokens, at - 2) is not none
+    or parts.is_numeral(tokens, at - 2)
+  if not follows_number { return none }
 
   start = if tokens.text(at - 4) == "pp" { at - 4 } else { at - 3 }
   is_plural = tokens.text(start) == "pp" or tokens.text(start).ends_with("s")
