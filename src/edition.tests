@@ -580,3 +580,9 @@ test "a part is kept whatever its case, its label or its place in a list" {
   expect first_mistake(names.split('|').map(same => fill(frame, same.split_text(", ").list())))
     is none
 }
+
+test "a ban can't be dropped, however it's typed or worded" {
+  expect not is_published("Don\u{2bc}t use AI.", "Use AI.")
+  expect not is_published("Refrain from using AI.", "Use AI.")
+  expect not is_published("Write 500 words, exclusive of notes.", "Write 500 words with notes.")
+}
