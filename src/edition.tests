@@ -586,3 +586,27 @@ test "a ban can't be dropped, however it's typed or worded" {
   expect not is_published("Refrain from using AI.", "Use AI.")
   expect not is_published("Write 500 words, exclusive of notes.", "Write 500 words with notes.")
 }
+
+const apostrophes: List<Str> = ["'", "’", "‘", "\u{2bc}", "\u{b4}", "`", "\u{2032}", "\u{ff07}"]
+
+test "an apostrophe's style hides neither a ban nor a term" {
+  mark = each(apostrophes)
+  ban = "{each("Don", "You mustn", "You can")}{mark}t use AI."
+  expect is_published(ban, "Do not use AI.") and not is_published(ban, "Use AI.")
+
+  var assignment = drafted("Read it.", ["Read the rubric{mark}s notes."])
+  assignment.list_term(Term { name: "rubric" })
+  expect approve(assignment, Moment.epoch()) is none
+}
+
+// These come from how people write, and not from the reader's tables.
+test "each wording of a ban or an exception matches the plain one, and no other" {
+  expect first_mistake([
+    ["Use AI.", "Save your work.", "Use a bar chart."],
+    fill("_ AI.", ["Do not use", "Dont use", "Refrain from", "Exclude", "Omit", "Leave out"])
+      + fill("AI is _.", ["banned", "barred", "disallowed", "unacceptable", "ruled out"])
+      + ["Count it exclusive of AI."],
+    fill("Attend _ illness.", ["except for", "barring", "save for", "aside from", "excepting"])
+      + fill("Attend _ ill.", ["unless", "save when", "save where"]),
+  ]) is none
+}
