@@ -34,11 +34,16 @@ pub table Qualifier | is_limit: Bool {
 
 // Phrases that count wherever they are.
 table anywhere(qualifier: Qualifier) -> Str {
-  :exception  => "unless, except, apart from, other than, with the exception of"
+  :exception  => """
+    unless, except, excepting, apart from, aside from, other than, with the exception of, barring,
+    save for, save when, save where
+    """
   :condition  => "if, provided that, providing that, as long as, so long as, in the event, should you"
   :negation   => """
     not, no, never, none, nothing, nobody, no one, neither, nor, without, cannot, can not, may not,
-    not allowed, not permitted, avoid, prohibited, forbidden, excluding, excludes, excluded
+    not allowed, not permitted, avoid, prohibited, forbidden, exclude, excluding, excludes,
+    excluded, exclusive of, omit, leave out, refrain, banned, barred, disallowed, unacceptable,
+    ruled out, dont, doesnt, mustnt, shouldnt, isnt, arent
     """
   :only       => "only, solely, exclusively"
   :permission => "may, can, optional, optionally, allowed, permitted"

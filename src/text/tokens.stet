@@ -23,7 +23,7 @@ pub fn Tokens.new(text: Str) -> Tokens {
     }
 
     (kind, end) = scan(source, start, first, is_joined: list.last()?.end == start)
-    list.push(Token { kind, text: folded(source[start..end]), start, end })
+    list.push(Token { kind, text: folded(source[start..end], kind), start, end })
     start = end
   }
 
@@ -121,12 +121,17 @@ fn scan(text: Str, start: Int, first: Char, is_joined: Bool) -> (Kind, Int) {
   (if unicode.category(first) is :other_number | :letter_number { :figures } else { :symbol }, next)
 }
 
+// Keyboards and word processors give all of these for one.
+fn is_apostrophe(c: Char) -> Bool {
+  c is '\'' | '’' | '‘' | '`' | '\u{b4}' | '\u{2bc}' | '\u{2032}' | '\u{ff07}'
+}
+
 // A word may have digits and apostrophes in it, as A4 and don't do.
 fn word_end(text: Str, from: Int) -> Int {
   var at = from
   while char_at(text, at) is some(c) {
     next = at + c.utf8_size()
-    is_inside = if c is '\'' | '’' {
+    is_inside = if is_apostrophe(c) {
       char_at(text, next) is some(after) and unicode.is_letter(after)
     } else {
       unicode.is_letter(c) or unicode.is_digit(c) or unicode.category(c) is :nonspacing_mark
@@ -151,11 +156,15 @@ fn figures_end(text: Str, from: Int) -> Int {
   at
 }
 
-fn folded(token: Str) -> Text {
-  if token.is_ascii() { return token.lower_ascii() }
+fn folded(token: Str, kind: Kind) -> Text {
+  if token.is_ascii() and not token.has('`') { return token.lower_ascii() }
+
+  // This comes first, since NFKC would split an accent that stands for an apostrophe.
+  var plain = ""
+  for c in token.chars { plain.push_char(if kind is :word and is_apostrophe(c) { '\'' } else { c }) }
 
   var text = ""
-  for c in unicode.fold_full(unicode.nfkc(token)).chars {
+  for c in unicode.fold_full(unicode.nfkc(plain)).chars {
     text.push_char(match c {
       '‘' | '’' => '\''
       '“' | '”' => '"'
