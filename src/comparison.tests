@@ -118,3 +118,11 @@ test "a warning says what the passages together have less often, if they have it
   found = warnings(requirements, passages).filter(it => it.kind is :said_less)
   expect found.map(it => (it.place, it.words)) == expected
 }
+
+test "a change to the word that says how a value applies is a warning" {
+  expect compare("Keep it shy of 500 words.", ["Write 500 words."]) == ["unread_limit? shy"]
+  expect compare("Send it 2 days early.", ["Send it 2 days late."])
+    == ["unread_limit? early", "unread_limit? late"]
+  expect compare("Write 500 words per question.", ["Write 500 words per essay."])
+    == ["unread_limit? per question", "unread_limit? per essay"]
+}
