@@ -25,6 +25,7 @@ const before_a_quantity = """
   over a total of, upwards of, in excess of, over, under, above, below, beyond, within, more than,
   fewer than, better than, no shorter than, no greater than, not to exceed, as many as, as few as,
   as much as, a limit of, the limit is, a cap of, a ceiling of, a floor of, limited to, capped at,
+  shy of, short of, north of, south of, inside, upward of, an estimated, in the order of,
   <, >, ≤, ≥, ⩽, ⩾, ≲, ≳, ≈, ~, ±
   """
 
@@ -92,3 +93,15 @@ type Picks = List<u8> where it.size <= 6
 test "a limit is never passed over, whatever is around it" (before: Picks, after: Picks) {
   expect passed_over(jumble(before), ", {jumble(after)}") == []
 }
+
+test "which way a gap runs, and what a rate is for, never change unnoticed" {
+  (frame, endings) = each(
+    ("Send it 2 days _.", "early|late|earlier|later|in advance|ahead|ago|apart|beforehand|afterwards|now"),
+    ("Write 500 words _.", "per question|per essay|per page|for each part|in every answer|now"),
+    ("Cite 3 books _, typed.", "per person|per group|now"),
+  )
+  readings = endings.split('|').map(it => noticed(frame.replace("_", it)))
+  expect readings.all(reading => readings.count(it => it == reading) == 1)
+}
+
+expect hints("Write 500 words per question.") == hints("For each question, write 500 words.")
