@@ -11,8 +11,10 @@ import ./values
 pub fn hints_in(reading: Reading) -> Set<Text> {
   Reading { tokens, mentions, passed_over } = reading
   ends = Set.of(mentions.filter(it => it.fact is :value(_, _)).map(it => it.end))
+  has_quantity = mentions.any(it => it.fact is :value(:quantity(_), _))
   var found = Set<Text>()
   for at in passed_over {
+    if has_quantity and rate_at(tokens, at) is some(rate) { found.add(rate) }
     if not may_lead(tokens, at) and not may_trail(tokens, at, ends) { continue }
     word = tokens.text(at)
     found.add(if word == "than" { "{tokens.text(at - 1)} than" } else { word })
@@ -23,15 +25,16 @@ pub fn hints_in(reading: Reading) -> Set<Text> {
 
 const leading_words: Set<Text> = word_set("""
   about above almost appx around average barely beginning below best beyond c cap capped ceiling
-  circa close commencing effective ending exactly few fewest floor following just least limit
-  limited little many maximally minimally most much near nearly order outside over past post pre
-  preceding precisely some something starting strictly subsequent than through til till under up
-  upto upwards within worst
+  circa close commencing effective ending estimated exactly few fewest floor following inside just
+  least limit limited little many maximally minimally most much near nearly north order outside over
+  past post pre preceding precisely short shy some something south starting strictly subsequent than
+  through til till under up upto upward upwards within worst
   """)
 
 const trailing_words: Set<Text> = word_set("""
-  average best cap ceiling earliest exactly floor ish latest least limit most onward onwards
-  plus precisely sharp thereabouts tops upward upwards worst +
+  advance afterwards ago ahead apart average beforehand best cap ceiling earlier earliest early
+  exactly floor ish late later latest least limit most onward onwards plus precisely sharp
+  thereabouts tops upward upwards worst +
   """)
 
 // These only count after "and" or "or", so not in "the 3 questions below".
@@ -46,9 +49,19 @@ const fillers: Set<Text> =
 
 const longest_gap = 5
 
+// What a quantity may be for, as in "per question" or "for each question".
+fn rate_at(tokens: Tokens, at: Int) -> Text? {
+  is_rate = tokens.text(at - 1) == "per"
+    or (tokens.text(at - 1) is "each" | "every" and tokens.text(at - 2) is "for" | "in" | "on")
+  if is_rate and units.may_name_a_thing(tokens, at) { "per {tokens.text(at)}" } else { none }
+}
+
 fn may_lead(tokens: Tokens, at: Int) -> Bool {
   word = tokens.text(at)
   is_as_of = word == "as" and tokens.text(at + 1) == "of"
+
+  // As in "a short 500-word essay".
+  if word is "short" | "north" | "south" and tokens.text(at + 1) != "of" { return false }
   if not leading_words.has(word) and not is_as_of and not is_relation(word) { return false }
 
   start = if word is "c" | "appx" { tokens.skip(at + 1, ".") } else { at + 1 }
