@@ -89,3 +89,15 @@ test "an explanation can't bring in a measurement, whatever its unit" {
   measure = each("5 teaching weeks", "5 miles", "5 nautical miles", "5 mM", "5 MPa", "5 Mb", "¥5")
   expect found_after(it => it.terms[0].explanation = "Use {measure}.").any(it => it.starts_with("made_up"))
 }
+
+fn unmarked_in(text: Text, all_quotes: [Text]) -> List<Text> {
+  var assignment = Assignment { original: Original { title: "Essay", text } }
+  for quote in all_quotes { assignment.mark(quote) }
+  unmarked(assignment.original).map(it => it.words)
+}
+
+test "a \"not\" that's left unmarked is a warning, even if another requirement has one" {
+  expect unmarked_in("Do not use Wikipedia. Do not use AI.", ["use Wikipedia.", "Do not use AI."])
+    == ["not"]
+  expect unmarked_in("You must cite it. You must sign it.", ["You must cite it."]) == ["must"]
+}
