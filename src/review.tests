@@ -101,3 +101,19 @@ test "a \"not\" that's left unmarked is a warning, even if another requirement h
     == ["not"]
   expect unmarked_in("You must cite it. You must sign it.", ["You must cite it."]) == ["must"]
 }
+
+type Sign = Int where 0 <= it < 5
+type Sentences = List<(Sign, Bool)> where it.size <= 6
+
+test "a warning lists just what's in the sentences that aren't marked" (drawn: Sentences) {
+  signs = ["not", "unless", "must", "500 words", "3 May"]
+  topics = ["art", "law", "war", "tea", "oil", "ice"]
+  var text = "Read this.", marked = List<Text>(), expected = Set<Text>()
+  for at, (pick, is_marked_here) in drawn {
+    sentence = "For {topics[at]}: {signs[pick]}."
+    text.add(" {sentence}")
+    if is_marked_here { marked.push(sentence) } else { expected.add(signs[pick]) }
+  }
+
+  expect unmarked_in(text, marked) == expected.keys()
+}
