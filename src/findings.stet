@@ -18,7 +18,7 @@ pub table Warning | message: Str {
   said_less       | "The requirement says this more often than its passages do. Check each use."
   unread_limit    | "This may limit the value beside it, and only one wording has it. Compare them."
   reordered       | "These values are in another order. Check that they haven't been swapped."
-  unmarked        | "The original says this, and no marked requirement does."
+  unmarked        | "The original says this outside the marked requirements."
   hard_sentence   | "This sentence is hard to read."
 }
 

@@ -5,7 +5,6 @@ import ./comparison { covers_all, loses_nothing, makes_nothing_up }
 import ./findings { Finding, Place, Problem, Warning }
 import ./layout { Block, explains_first, finder_for }
 import ./text/difficulty
-import ./text/facts { facts_in }
 import ./text/quotes { Quotable, keeps_values_whole }
 import ./text/terms { key }
 
@@ -118,13 +117,10 @@ pub fn warnings(assignment: Assignment, blocks: [Block]) -> List<Finding<Warning
 
 // Signs of a requirement that the lecturer forgot to mark.
 fn unmarked(original: Original) -> List<Finding<Warning>> {
-  marked = Set.of(original.requirements.flat_map(it => facts_in(it.quote).keys()))
-  facts_in(original.text)
-    .filter(
-      (fact, _) => (comparison.must_stay(fact) or fact is :word(:obligation))
-        and not marked.has(fact)
-    )
-    .map((_, usage) => Finding { kind: Warning.unmarked, place: :original, words: usage.words })
+  Quotable(original.text)
+    .facts_outside(original.requirements.map(it => it.quote))
+    .filter((fact, _) => comparison.must_stay(fact) or fact is :word(:obligation))
+    .map((_, words) => Finding { kind: Warning.unmarked, place: :original, words })
 }
 
 fn hard_sentences(text: Str, place: Place) -> List<Finding<Warning>> {

@@ -45,6 +45,31 @@ pub fn Quotable.has(self, quote: Str) -> Bool {
   false
 }
 
+// The facts that none of these quotes takes in whole, each with its first such wording. A quote
+// counts at every place where it stands.
+pub fn Quotable.facts_outside(self, quotes: [Text]) -> Map<Fact, Text> {
+  var is_quoted = List.filled(@codes.size, false)
+  for quote in quotes {
+    codes = words_in(read(quote)).map(word => code(@distinct, word))
+    var done = 0
+    for start in 0..=@codes.size - codes.size {
+      end = start + codes.size
+      if @codes[start..end] != codes { continue }
+      for at in max(start, done)..end { is_quoted[at] = true }
+      done = end
+    }
+  }
+
+  var found = Map<Fact, Text>()
+  for Mention { fact, start, end } in @reading.mentions {
+    if is_quoted[start..end].has(false) and not found.has(fact) {
+      found[fact] = @reading.tokens.written(start, end)
+    }
+  }
+
+  found
+}
+
 spec fn is_run_of(words: [Word], part: [Word]) -> Bool {
   any start in 0..=words.size - part.size { words[start..start + part.size] == part }
 }
