@@ -131,7 +131,7 @@ fn word_end(text: Str, from: Int) -> Int {
   var at = from
   while char_at(text, at) is some(c) {
     next = at + c.utf8_size()
-    is_inside = if is_apostrophe(c) {
+    is_inside = if is_apostrophe(c) and not unicode.is_letter(c) {
       char_at(text, next) is some(after) and unicode.is_letter(after)
     } else {
       unicode.is_letter(c) or unicode.is_digit(c) or unicode.category(c) is :nonspacing_mark
@@ -162,6 +162,9 @@ fn folded(token: Str, kind: Kind) -> Text {
   // This comes first, since NFKC would split an accent that stands for an apostrophe.
   var plain = ""
   for c in token.chars { plain.push_char(if kind is :word and is_apostrophe(c) { '\'' } else { c }) }
+
+  // U+02BC is a letter, so it stays in its word even at the end.
+  if plain.size > 1 and plain.ends_with("'") { _ = plain.pop() }
 
   var text = ""
   for c in unicode.fold_full(unicode.nfkc(plain)).chars {

@@ -9,6 +9,7 @@ expect split("") == ""
 
 test "how a word was typed or pasted makes no difference" {
   expect split("de\u{fb01}ne") == "define"
+  expect split("students\u{2bc} notes") == "students|notes"
   expect split("cita\u{ad}tion\u{a0}style") == "citation|style"
   expect split("pre\u{301}cis") == split("PRÉCIS")
 }
