@@ -610,3 +610,8 @@ test "each wording of a ban or an exception matches the plain one, and no other"
       + fill("Attend _ ill.", ["unless", "save when", "save where"]),
   ]) is none
 }
+
+test "a hidden mark can't show a value backwards" {
+  // A student sees "Read 12 pages."
+  expect not is_published("Read 21 pages.", "Read \u{202e}21\u{202c} pages.")
+}
