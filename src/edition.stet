@@ -44,6 +44,11 @@ pub fn approve(assignment: Assignment, now: Moment) -> Edition? {
     }
   }
 
+  // A student sees each figure in the order in which it was compared.
+  claim if result is some(edition) {
+    every block in edition.blocks { block.is_shown_in_order() }
+  }
+
   // No quote has lost its limit, or any other part of a value.
   claim if result is not none {
     not requirements.is_empty() and has_whole_quotes(assignment.original)

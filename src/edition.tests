@@ -615,3 +615,28 @@ test "a hidden mark can't show a value backwards" {
   // A student sees "Read 12 pages."
   expect not is_published("Read 21 pages.", "Read \u{202e}21\u{202c} pages.")
 }
+
+type Spot = title | passage | term_name | explanation
+
+test "a mark that runs right to left holds an edition back, wherever a student would meet it" {
+  (mark, is_harmless) = each(
+    ("\u{61c}", false),
+    ("\u{200f}", false),
+    ("\u{202b}", false),
+    ("\u{202e}", false),
+    ("\u{2067}", false),
+    ("\u{2068}", false),
+    ("\u{200e}", true),
+    ("\u{ad}", true),
+  )
+  var assignment = drafted("Add a rubric.", ["Add a rubric."])
+  assignment.list_term(Term { name: "rubric", explanation: "A guide." })
+  match each(Spot.all) {
+    :title => assignment.draft.title = "{mark}Essay"
+    :passage => assignment.draft.passages[0].text = "Add {mark}a rubric."
+    :term_name => assignment.terms[0].name = "rub{mark}ric"
+    :explanation => assignment.terms[0].explanation = "A guide.{mark}"
+  }
+
+  expect (approve(assignment, Moment.epoch()) is not none) == is_harmless
+}

@@ -4,6 +4,7 @@ part layout_proof
 import json { Json }
 import ./assignment { Passage, Term }
 import ./text/terms { Finder, key }
+import ./text/tokens { may_be_reversed }
 
 pub data Heading { text: Text }
 pub data Explanation { term: Text, text: Text }
@@ -16,6 +17,14 @@ pub fn Block.wording(self) -> Text {
     :title(heading) => heading.text
     :explanation(explanation) => "{explanation.term}: {explanation.text}"
     :passage(passage) => passage.text
+  }
+}
+
+pub fn Block.is_shown_in_order(self) -> Bool {
+  match self {
+    :title(heading) => not may_be_reversed(heading.text)
+    :explanation(it) => not may_be_reversed(it.term) and not may_be_reversed(it.text)
+    :passage(passage) => not may_be_reversed(passage.text)
   }
 }
 

@@ -106,6 +106,11 @@ pub fn unwrapped(text: Str) -> Text {
   joined
 }
 
+// Whether this has an invisible mark that can make a screen show 21 as 12.
+pub fn may_be_reversed(text: Str) -> Bool {
+  text.chars.any(c => c is '\u{61c}' | '\u{200f}' | '\u{202b}' | '\u{202e}' | '\u{2067}' | '\u{2068}')
+}
+
 fn char_at(text: Str, at: Int) -> Char? { (try text.decode_char(at)).0 }
 
 fn has_digit_at(text: Str, at: Int) -> Bool { char_at(text, at) is some(c) and unicode.is_digit(c) }
