@@ -7,6 +7,7 @@ import ./layout { Block, explains_first, finder_for }
 import ./text/difficulty
 import ./text/quotes { Quotable, keeps_values_whole }
 import ./text/terms { key }
+import ./text/tokens { may_be_reversed }
 
 // `blocks` is what students would read.
 pub data Review { blocks: List<Block>, problems: List<Finding<Problem>> }
@@ -19,6 +20,7 @@ pub spec fn is_sound(assignment: Assignment, blocks: [Block]) -> Bool {
     and loses_nothing(original.requirements, draft.passages)
     and makes_nothing_up(original.requirements, draft.passages)
     and adds_nothing(original, blocks)
+    and are_shown_in_order(blocks)
     and explains_first(blocks, finder_for(listed))
 }
 
@@ -30,10 +32,23 @@ pub spec fn is_faithful(assignment: Assignment) -> Bool {
     and loses_nothing(original.requirements, draft.passages)
     and makes_nothing_up(original.requirements, draft.passages)
     and is_fair_title(assignment.title(), original.title)
+    and has_no_reversing_marks(assignment)
     and every term in listed {
       if term.explanation is some(text) {
         sets_no_work(term.name, original.text) and sets_no_work(text, original.text)
       }
+    }
+}
+
+spec fn are_shown_in_order(blocks: [Block]) -> Bool {
+  every block in blocks { block.is_shown_in_order() }
+}
+
+spec fn has_no_reversing_marks(assignment: Assignment) -> Bool {
+  not may_be_reversed(assignment.title())
+    and (every passage in assignment.draft.passages { not may_be_reversed(passage.text) })
+    and every term in assignment.terms {
+      if term.explanation is some(text) { not may_be_reversed(term.name) and not may_be_reversed(text) }
     }
 }
 
@@ -56,6 +71,7 @@ pub fn Review.new(assignment: Assignment) -> Review {
   claim result.blocks == blocks_of(assignment)
   claim result.problems.is_empty() == is_sound(assignment, result.blocks)
   claim if is_faithful(assignment) { adds_nothing(assignment.original, result.blocks) }
+  claim if is_faithful(assignment) { are_shown_in_order(result.blocks) }
   claim if result.problems.is_empty() { has_whole_quotes(assignment.original) }
 
   Assignment { original, draft, terms: listed, .. } = assignment
@@ -63,6 +79,7 @@ pub fn Review.new(assignment: Assignment) -> Review {
   problems = marking_problems(original)
     + comparison.problems(original.requirements, draft.passages)
     + additions.problems(original, blocks)
+    + reversed_texts(blocks)
     + term_problems(listed, assignment.title(), blocks)
   Review { blocks, problems }
 }
@@ -81,6 +98,27 @@ fn marking_problems(original: Original) -> List<Finding<Problem>> {
     place: :requirement(it.number),
     words: it.quote,
   })
+}
+
+fn reversed_texts(blocks: [Block]) -> List<Finding<Problem>> {
+  claim result.is_empty() == are_shown_in_order(blocks)
+
+  blocks.filter(block => not block.is_shown_in_order()).map(block => Finding {
+    kind: Problem.hidden_mark,
+    place: place_of(block, blocks),
+    words: block.wording(),
+  })
+}
+
+fn place_of(block: Block, blocks: [Block]) -> Place {
+  match block {
+    :title(_) => :title
+    :explanation(it) => :term(it.term)
+    :passage(_) => {
+      at = blocks.find(block) else panic("it's one of the blocks")
+      :passage(blocks[..=at].count(it => it is :passage(_)))
+    }
+  }
 }
 
 fn term_problems(listed: [Term], title: Str, blocks: [Block]) -> List<Finding<Problem>> {

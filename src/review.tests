@@ -117,3 +117,9 @@ test "a warning lists just what's in the sentences that aren't marked" (drawn: S
 
   expect unmarked_in(text, marked) == expected.keys()
 }
+
+test "a review says which passage has a hidden mark" {
+  var assignment = report()
+  assignment.draft.passages.push(Passage { text: "Keep it \u{202e}short." })
+  expect Review(assignment).problems.map(it => (it.kind, it.place)) == [(:hidden_mark, :passage(2))]
+}
