@@ -64,3 +64,17 @@ test "two spellings of a term that are both listed don't wait for each other" {
   expect blocks.filter_map(block => block.explains()) == ["coauthor", "co author"]
   expect used_too_soon(blocks, finder_for(listed)).is_empty()
 }
+
+test "a term and its plural that are both listed don't wait for each other" {
+  listed = [
+    Term { name: "mean", explanation: "The average." },
+    Term { name: "means", explanation: "A way to do it." },
+  ]
+  blocks = laid_out(["Give the mean.", "Use any means."], listed)
+  expect used_too_soon(blocks, finder_for(listed)).is_empty()
+}
+
+test "a term that's listed in the plural is explained before its singular" {
+  listed = [Term { name: "criteria", explanation: "What it's judged by." }]
+  expect laid_out(["Meet each criterion."], listed).filter_map(it => it.explains()) == ["criteria"]
+}
