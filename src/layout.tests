@@ -78,3 +78,19 @@ test "a term that's listed in the plural is explained before its singular" {
   listed = [Term { name: "criteria", explanation: "What it's judged by." }]
   expect laid_out(["Meet each criterion."], listed).filter_map(it => it.explains()) == ["criteria"]
 }
+
+const plurals: List<(Text, Text)> = [
+  ("citation", "citations"), ("study", "studies"), ("movie", "movies"), ("approach", "approaches"),
+  ("niche", "niches"), ("bias", "biases"), ("quiz", "quizzes"), ("API", "APIs"), ("CPU", "CPUs"),
+  ("veto", "vetoes"), ("criterion", "criteria"), ("phenomenon", "phenomena"), ("datum", "data"),
+  ("hypothesis", "hypotheses"), ("matrix", "matrices"), ("index", "indices"),
+  ("stimulus", "stimuli"), ("formula", "formulae"), ("null hypothesis", "null hypotheses"),
+]
+
+test "a word in either number is explained first, whichever numbers are listed" {
+  (one, many) = each(plurals)
+  names: List<Text> = each([one], [many], [one, many], [many, one])
+  listed = names.map(name => Term { name, explanation: "Hard." })
+  blocks = laid_out(["See {each(one, many)}."], listed)
+  expect blocks[1] is :explanation(_) and used_too_soon(blocks, finder_for(listed)).is_empty()
+}
