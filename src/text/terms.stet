@@ -18,7 +18,10 @@ pub fn words_in(text: Str) -> List<Text> {
 
 // One way to write a term. `breaks` has the places among its letters where it has a space or a
 // hyphen.
-data Spelling { term: Text, breaks: List<Int> }
+data Spelling { term: Text, breaks: List<Int>, source: Source }
+
+// Whether it's just as it was listed, or has an ending added, or has had a plural taken off.
+type Source = listed | added_to | singular
 
 // The spellings are listed by their letters alone, since a hyphen may be anywhere or nowhere.
 pub type Finder {
@@ -37,7 +40,7 @@ pub fn Finder.add(edit self, term: Str, form: Str) {
   // Any one of the words may take an ending, as in "peer reviewed" and "conflicts of interest".
   for count in 1..=words.size {
     (head, rest) = (words[..count].join(""), words[count..].join(""))
-    for changed in with_endings(head, is_last: count == words.size) {
+    for (changed, source) in variants(head, is_last: count == words.size) {
       breaks = List.filled_by(words.size - 1, at => {
         words[..=at].sum(word => word.size)
           + if at + 1 < count { 0 } else { changed.size - head.size }
@@ -45,7 +48,7 @@ pub fn Finder.add(edit self, term: Str, form: Str) {
 
       letters = changed + rest
       @most_bytes = max(@most_bytes, letters.size)
-      @spellings.get_or_insert(letters, []).push_unique(Spelling { term, breaks })
+      @spellings.get_or_insert(letters, []).push_unique(Spelling { term, breaks, source })
     }
   }
 }
@@ -82,8 +85,10 @@ fn Phrase.add(edit self, piece: Piece) {
 
 // Which of the spellings with these letters this is. "A typical" isn't "atypical". If "co-author"
 // and "coauthor" are both listed, each stands only for itself, or neither could be explained first.
+// Nor does "mean" stand for "means", if it's listed itself.
 fn Phrase.fitting(self, candidates: [Spelling]) -> List<Spelling> {
   exact = candidates.filter(it => it.breaks == @breaks)
+  if exact.any(it => it.source is :listed) { return exact.filter(it => it.source is not :singular) }
   if not exact.is_empty() { return exact }
   candidates.filter(it => @spaces.all(space => it.breaks.has(space)))
 }
@@ -127,20 +132,35 @@ const endings: List<(Text, Text)> = [
   ("um", "a"),
   ("ix", "ices"),
   ("ex", "ices"),
+  ("us", "i"),
+  ("a", "ae"),
+]
+
+// Each is a plural's ending, and the singular's. These are the ones that `units.singular` lacks.
+const other_plurals: List<(Text, Text)> = [
+  ("ies", "ie"), ("ches", "che"), ("ses", "s"), ("zzes", "z"), ("oes", "o"), ("is", "i"), ("us", "u"),
+  ("ses", "sis"), ("ia", "ion"), ("mena", "menon"), ("a", "um"), ("ices", "ix"), ("ices", "ex"),
+  ("i", "us"), ("ae", "a"),
 ]
 
 // Most of these aren't words, which does no harm. But a very short word, such as R or TH, would
 // become "red" or "thing", so that only gets a plural, and only if it ends its term.
-fn with_endings(phrase: Str, is_last: Bool) -> List<Text> {
+fn variants(phrase: Str, is_last: Bool) -> List<(Text, Source)> {
   if phrase.size < 3 {
-    return if is_last { [phrase, "{phrase}s"] } else { [] }
+    return if is_last { [(phrase, :listed), ("{phrase}s", :added_to)] } else { [] }
   }
 
-  stems: List<Text> = if units.singular(phrase) is some(one) { [phrase, one] } else { [phrase] }
-  stems.flat_map(stem => {
-    endings.filter_map(((ending, other)) => "{try stem.strip_suffix(ending)}{other}")
-      + doubled(stem)
-  })
+  added = with_endings(phrase)
+  singulars = (units.singular(phrase).map(one => with_endings(one)) else [])
+    + replaced(phrase, other_plurals).filter(one => one.size >= 3)
+  added.map(it => (it, if it == phrase { Source.listed } else { Source.added_to }))
+    + singulars.filter(it => not added.has(it)).map(it => (it, Source.singular))
+}
+
+fn with_endings(stem: Str) -> List<Text> { replaced(stem, endings) + doubled(stem) }
+
+fn replaced(word: Str, changes: [(Text, Text)]) -> List<Text> {
+  changes.filter_map(((ending, other)) => "{try word.strip_suffix(ending)}{other}")
 }
 
 const vowels = ascii_set("aeiou")
