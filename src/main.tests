@@ -315,6 +315,13 @@ test "a student has at most 2,000 known words" with scenarios {
   })
 }
 
+test "a short request can't store a long known word" with scenarios {
+  with_server(() => {
+    // Each of these characters is saved as a phrase of 33 bytes.
+    expect member("ann").put("/known-words/{"%EF%B7%BA".repeat(60)}", "").status() == 400
+  })
+}
+
 // Ann marks a word in only one of two worlds. Then the others try every route, and the test fails
 // if they're sent anything different.
 test "nobody else can tell which words Ann knows" with scenarios {
