@@ -17,6 +17,9 @@ pub fn add_routes(edit router: http.Router<Text>) {
 
 const max_words = 2_000
 
+// This fits 60 characters of any script, but not of those few that fold to a whole phrase.
+const max_word_bytes = 256
+
 data KnownWords is Json { words: List<Text> }
 
 fn list(caller: SignedIn<Text>, request: Request) -> KnownWords {
@@ -48,6 +51,9 @@ pub fn apply(edit state: State, tx: Tx, change: Change) {
   // It leaves no trace where others could read it.
   claim identical(state.assignments, old state.assignments)
   claim identical(state.editions, old state.editions)
+
+  // All of a member's words are saved together, so none may be long.
+  claim if succeeds and change is :mark(word) { word.size <= max_word_bytes }
 
   // Only the word that was named is marked or unmarked.
   spec before = access.known_words(old state, access.writer_for(tx))
