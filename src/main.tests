@@ -318,7 +318,11 @@ test "a student has at most 2,000 known words" with scenarios {
 test "a short request can't store a long known word" with scenarios {
   with_server(() => {
     // Each of these characters is saved as a phrase of 33 bytes.
-    expect member("ann").put("/known-words/{"%EF%B7%BA".repeat(60)}", "").status() == 400
+    ann = member("ann")
+    expect ann.put("/known-words/{"%EF%B7%BA".repeat(60)}", "").status() == 400
+
+    // These have 4 bytes, which is the most that any has.
+    expect ann.put("/known-words/{"%F0%A0%80%80".repeat(60)}", "").status() == 204
   })
 }
 

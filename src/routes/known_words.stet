@@ -64,6 +64,10 @@ pub fn apply(edit state: State, tx: Tx, change: Change) {
     }
   }
 
+  if change is :mark(word) and word.size > max_word_bytes {
+    fail error.bad_request("that word is too long")
+  }
+
   var known = access.known_words(state, access.writer_for(tx))
   match change {
     :mark(word) => _ = known.add(word)
