@@ -326,6 +326,20 @@ test "a short request can't store a long known word" with scenarios {
   })
 }
 
+test "a known word can be unmarked as it's listed, or as it was typed" with scenarios {
+  with_server(() => {
+    ann = member("ann")
+    for typed in ["Peer-Review", "C++", "5\u{2103}", "and\u{2026}so", "boss's's", "E=mc²"] {
+      for is_as_listed in [true, false] {
+        expect ann.put("/known-words/{typed.percent_encode()}", "").status() == 204
+        word = if is_as_listed { ann.get("/known-words").text_at("words.0") } else { typed }
+        expect ann.delete("/known-words/{word.percent_encode()}").status() == 204
+        expect ann.get("/known-words").json_at("words") == "[]"
+      }
+    }
+  })
+}
+
 // Ann marks a word in only one of two worlds. Then the others try every route, and the test fails
 // if they're sent anything different.
 test "nobody else can tell which words Ann knows" with scenarios {
