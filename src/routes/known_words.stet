@@ -31,18 +31,19 @@ pub fn listed_for(state: State, caller: SignedIn<Text>) -> List<Text> {
 }
 
 fn mark(caller: SignedIn<Text>, request: Request, word: http.WithSlashes) -> Response {
-  revise(caller, request, :mark(key(term_name(word))))
+  revise(caller, request, [:mark(key(term_name(word)))])
 }
 
 fn unmark(caller: SignedIn<Text>, request: Request, word: http.WithSlashes) -> Response {
-  revise(caller, request, :unmark(key(word.text)))
+  // It may be sent as it's listed, and a few keys change when they're folded again.
+  revise(caller, request, [:unmark(word.text), :unmark(key(word.text))])
 }
 
 pub type Change = mark(Text) | unmark(Text)
 
-fn revise(caller: SignedIn<Text>, request: Request, change: Change) -> Response {
+fn revise(caller: SignedIn<Text>, request: Request, changes: [Change]) -> Response {
   database.write(request, caller, (state, tx) => {
-    apply(edit state, tx, change)
+    for change in changes { apply(edit state, tx, change) }
     http.empty(204)
   })
 }
