@@ -640,3 +640,16 @@ test "a mark that runs right to left holds an edition back, wherever a student w
 
   expect (approve(assignment, Moment.epoch()) is not none) == is_harmless
 }
+
+test "ordinary words after a value don't become part of it" {
+  (original, plain) = each(
+    ("Answer one of the following:", "Do one of these:"),
+    ("Choose one topic listed below.", "Pick 1 topic."),
+    ("Submit one copy online.", "Hand in 1 copy. Do it online."),
+    ("Write one essay analysing poetry.", "Write 1 essay about poems."),
+    ("Submit by 5pm allowing time to print.", "Hand it in by 5pm."),
+  )
+  expect is_published(original, plain)
+}
+
+expect not is_published("Wait 1 university working day.", "Wait 1 university working week.")

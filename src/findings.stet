@@ -7,7 +7,7 @@ pub table Problem | message: Str {
   not_covered     | "No passage covers this requirement."
   lost            | "The requirement says this, and its passages don't."
   made_up         | "This isn't in the part of the original that it stands for."
-  hidden_mark | "This has an invisible right-to-left mark, which can show 21 as 12. Retype it."
+  hidden_mark     | "This has an invisible right-to-left mark, which can show 21 as 12. Retype it."
   term_in_title   | "Nothing can be explained before the title. Give the draft a plainer one."
   no_explanation  | "This term is used, and has no explanation."
   circular        | "This term's explanation needs another, which needs this one."

@@ -80,11 +80,25 @@ test "a term that's listed in the plural is explained before its singular" {
 }
 
 const plurals: List<(Text, Text)> = [
-  ("citation", "citations"), ("study", "studies"), ("movie", "movies"), ("approach", "approaches"),
-  ("niche", "niches"), ("bias", "biases"), ("quiz", "quizzes"), ("API", "APIs"), ("CPU", "CPUs"),
-  ("veto", "vetoes"), ("criterion", "criteria"), ("phenomenon", "phenomena"), ("datum", "data"),
-  ("hypothesis", "hypotheses"), ("matrix", "matrices"), ("index", "indices"),
-  ("stimulus", "stimuli"), ("formula", "formulae"), ("null hypothesis", "null hypotheses"),
+  ("citation", "citations"),
+  ("study", "studies"),
+  ("movie", "movies"),
+  ("approach", "approaches"),
+  ("niche", "niches"),
+  ("bias", "biases"),
+  ("quiz", "quizzes"),
+  ("API", "APIs"),
+  ("CPU", "CPUs"),
+  ("veto", "vetoes"),
+  ("criterion", "criteria"),
+  ("phenomenon", "phenomena"),
+  ("datum", "data"),
+  ("hypothesis", "hypotheses"),
+  ("matrix", "matrices"),
+  ("index", "indices"),
+  ("stimulus", "stimuli"),
+  ("formula", "formulae"),
+  ("null hypothesis", "null hypotheses"),
 ]
 
 test "a word in either number is explained first, whichever numbers are listed" {

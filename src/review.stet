@@ -48,7 +48,9 @@ spec fn has_no_reversing_marks(assignment: Assignment) -> Bool {
   not may_be_reversed(assignment.title())
     and (every passage in assignment.draft.passages { not may_be_reversed(passage.text) })
     and every term in assignment.terms {
-      if term.explanation is some(text) { not may_be_reversed(term.name) and not may_be_reversed(text) }
+      if term.explanation is some(text) {
+        not may_be_reversed(term.name) and not may_be_reversed(text)
+      }
     }
 }
 

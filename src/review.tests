@@ -87,7 +87,8 @@ test "a hard sentence is a warning" {
 
 test "an explanation can't bring in a measurement, whatever its unit" {
   measure = each("5 teaching weeks", "5 miles", "5 nautical miles", "5 mM", "5 MPa", "5 Mb", "¥5")
-  expect found_after(it => it.terms[0].explanation = "Use {measure}.").any(it => it.starts_with("made_up"))
+  expect found_after(it => it.terms[0].explanation = "Use {measure}.")
+    .any(it => it.starts_with("made_up"))
 }
 
 fn unmarked_in(text: Text, all_quotes: [Text]) -> List<Text> {

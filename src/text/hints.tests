@@ -96,7 +96,10 @@ test "a limit is never passed over, whatever is around it" (before: Picks, after
 
 test "which way a gap runs, and what a rate is for, never change unnoticed" {
   (frame, endings) = each(
-    ("Send it 2 days _.", "early|late|earlier|later|in advance|ahead|ago|apart|beforehand|afterwards|now"),
+    (
+      "Send it 2 days _.",
+      "early|late|earlier|later|in advance|ahead|ago|apart|beforehand|afterwards|now",
+    ),
     ("Write 500 words _.", "per question|per essay|per page|for each part|in every answer|now"),
     ("Cite 3 books _, typed.", "per person|per group|now"),
   )

@@ -171,7 +171,9 @@ fn letters_at(tokens: Tokens, at: Int) -> Name? {
 
   // In lower case, "a", "i" and "via" are words, and the e in "e.g." starts one.
   is_lower = not tokens.is_capitalized(at)
-  starts_word = tokens.is_joined(at + 2) and tokens.text(at + 1) is "." | "-" and tokens.kind(at + 2) is some(:word)
+  starts_word = tokens.is_joined(at + 2)
+    and tokens.text(at + 1) is "." | "-"
+    and tokens.kind(at + 2) is some(:word)
   if is_lower and (written is "a" | "i" | "via" or starts_word) { return none }
 
   word: Text = if is_lower { written.upper_ascii() } else { written }

@@ -10,7 +10,9 @@ pub fn read(tokens: Tokens, at: Int) -> Found<Text>? {
   relative(tokens, at) else bare(tokens, at)
 }
 
-const plain_seasons: List<Text> = ["summer", "autumn", "winter", "easter", "christmas", "michaelmas"]
+const plain_seasons: List<Text> = [
+  "summer", "autumn", "winter", "easter", "christmas", "michaelmas",
+]
 
 // These have other meanings.
 const doubtful_seasons: List<Text> = ["spring", "fall", "hilary", "lent", "trinity"]
@@ -25,7 +27,8 @@ fn season(tokens: Tokens, at: Int) -> Text? {
   names_period = next is "term" | "semester" | "break" | "holiday" | "vacation"
     or (numbers.digits(next) is some(number) and dates.is_year(number))
   follows_time_word = word is "spring" | "fall"
-    and tokens.text(before_the(tokens, at)) is "in" | "by" | "until" | "before" | "after" | "next" | "last"
+    and tokens.text(before_the(tokens, at)) is "in" | "by" | "until" | "before" | "after" | "next"
+      | "last"
   if not names_period and not follows_time_word { return none }
   if word == "fall" { "autumn" } else { word }
 }
@@ -52,8 +55,8 @@ fn relative(tokens: Tokens, at: Int) -> Found<Text>? {
 // Reads the week in "the end of the week" or "the week before".
 fn bare(tokens: Tokens, at: Int) -> Found<Text>? {
   of_at = before_the(tokens, at)
-  is_divided =
-    tokens.text(of_at) == "of" and tokens.text(of_at - 1) is "start" | "beginning" | "middle" | "end"
+  is_divided = tokens.text(of_at) == "of"
+    and tokens.text(of_at - 1) is "start" | "beginning" | "middle" | "end"
   if is_divided and tokens.text(at) is "module" | "course" {
     return Found { value: tokens.text(at), end: at + 1 }
   }
@@ -85,6 +88,7 @@ pub fn zone(tokens: Tokens, at: Int) -> Found<Text>? {
     return Found { value: word, end: tokens.skip(at + 1, "time") }
   }
 
+  if not tokens.is_capitalized(at) and word != "local" { return none }
   if tokens.text(at + 1) == "time" { return Found { value: word, end: at + 2 } }
   has_two_words = units.may_name_a_thing(tokens, at + 1) and tokens.text(at + 2) == "time"
   if has_two_words { Found { value: "{word}-{tokens.text(at + 1)}", end: at + 3 } } else { none }

@@ -138,9 +138,21 @@ const endings: List<(Text, Text)> = [
 
 // Each is a plural's ending, and the singular's. These are the ones that `units.singular` lacks.
 const other_plurals: List<(Text, Text)> = [
-  ("ies", "ie"), ("ches", "che"), ("ses", "s"), ("zzes", "z"), ("oes", "o"), ("is", "i"), ("us", "u"),
-  ("ses", "sis"), ("ia", "ion"), ("mena", "menon"), ("a", "um"), ("ices", "ix"), ("ices", "ex"),
-  ("i", "us"), ("ae", "a"),
+  ("ies", "ie"),
+  ("ches", "che"),
+  ("ses", "s"),
+  ("zzes", "z"),
+  ("oes", "o"),
+  ("is", "i"),
+  ("us", "u"),
+  ("ses", "sis"),
+  ("ia", "ion"),
+  ("mena", "menon"),
+  ("a", "um"),
+  ("ices", "ix"),
+  ("ices", "ex"),
+  ("i", "us"),
+  ("ae", "a"),
 ]
 
 // Most of these aren't words, which does no harm. But a very short word, such as R or TH, would

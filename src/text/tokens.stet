@@ -108,7 +108,9 @@ pub fn unwrapped(text: Str) -> Text {
 
 // Whether this has an invisible mark that can make a screen show 21 as 12.
 pub fn may_be_reversed(text: Str) -> Bool {
-  text.chars.any(c => c is '\u{61c}' | '\u{200f}' | '\u{202b}' | '\u{202e}' | '\u{2067}' | '\u{2068}')
+  text.chars.any(
+    c => c is '\u{61c}' | '\u{200f}' | '\u{202b}' | '\u{202e}' | '\u{2067}' | '\u{2068}'
+  )
 }
 
 fn char_at(text: Str, at: Int) -> Char? { (try text.decode_char(at)).0 }
@@ -166,7 +168,9 @@ fn folded(token: Str, kind: Kind) -> Text {
 
   // This comes first, since NFKC would split an accent that stands for an apostrophe.
   var plain = ""
-  for c in token.chars { plain.push_char(if kind is :word and is_apostrophe(c) { '\'' } else { c }) }
+  for c in token.chars {
+    plain.push_char(if kind is :word and is_apostrophe(c) { '\'' } else { c })
+  }
 
   // U+02BC is a letter, so it stays in its word even at the end.
   if plain.size > 1 and plain.ends_with("'") { _ = plain.pop() }

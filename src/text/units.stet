@@ -26,7 +26,7 @@ pub table Unit     | base: Str          | factor: Int | spellings: Str {
   litre            | "millilitre"       | 1000        | "l, litre, litres, liter, liters"
   celsius          | "celsius"          | 1           | "° c, °c, degrees c, degrees celsius, degrees centigrade"
   fahrenheit       | "fahrenheit"       | 1           | "° f, °f, degrees f, degrees fahrenheit"
-  kelvin | "kelvin" | 1 | "kelvin, kelvins, ° k, degrees k, degrees kelvin"
+  kelvin           | "kelvin"           | 1           | "kelvin, kelvins, ° k, degrees k, degrees kelvin"
   degree           | "degree"           | 1           | "°, degree, degrees"
   megabyte         | "megabyte"         | 1           | "mb, megabyte, megabytes"
   percent          | "percent"          | 1           | "%, percent, per cent"
@@ -79,7 +79,9 @@ fn is_milli_or_mega(word: Str) -> Bool {
 }
 
 // Whether this is a sign such as ¥ or ‰. NFKC splits a double prime in two.
-fn is_sign(word: Str) -> Bool { word is "‰" | "\u{2032}" | "\u{2032}\u{2032}" or is_currency_sign(word) }
+fn is_sign(word: Str) -> Bool {
+  word is "‰" | "\u{2032}" | "\u{2032}\u{2032}" or is_currency_sign(word)
+}
 
 pub fn is_currency_sign(word: Str) -> Bool {
   word.chars.any(c => unicode.category(c) is :currency_symbol)
@@ -135,16 +137,28 @@ pub fn guess(tokens: Tokens, at: Int, is_one: Bool = false) -> Guess {
   if next == start { return Guess { base: "", start, end: start } }
 
   // One of a thing has no plural to mark it, so any of these words may be what's counted.
-  base: Text = if not (is_one or is_adjective) { tokens.text(start) } else if names.is_empty() { tokens.text(last) } else { names.join(" ") }
+  base: Text = if not (is_one or is_adjective) {
+    tokens.text(start)
+  } else if names.is_empty() {
+    tokens.text(last)
+  } else {
+    names.join(" ")
+  }
+
   Guess { base, start: last, end: last + 1 }
 }
 
 // Whether the name of one thing has ended, as in "1 slide shows" or "1 essay comparing poems".
 fn starts_clause(tokens: Tokens, at: Int) -> Bool {
   word = tokens.text(at)
-  has_object = tokens.is_capitalized(at + 1) or singular(tokens.text(at + 1)) is not none
-    or (tokens.kind(at + 1) is some(:word | :figures) and not may_name_a_thing(tokens, at + 1))
-  singular(word) is not none or (word.ends_with("ing") and has_object)
+
+  // The name goes on in "1 chapter heading" and "1 university working day".
+  is_verb = word.ends_with("ing")
+    and tokens.kind(at + 1) is some(:word | :figures)
+    and read(tokens, at + 1)?.value.is_time() != true
+  is_verb
+    or singular(word) is not none
+    or word is "above" | "below" | "here" | "there" | "online" | "again" | "now" | "first"
 }
 
 // Where the words start that say what's counted, as in "2 more days" or "3 of the questions".
@@ -152,7 +166,8 @@ fn phrase_start(tokens: Tokens, at: Int) -> Int {
   next = after_marks(tokens, after_hyphen(tokens, at))
   match tokens.text(next) {
     "more" | "plus" | "-" | "—" if may_name_a_thing(tokens, next + 1) => next + 1
-    "of" if tokens.text(next + 1) is "the" | "these" | "those" | "your" => next + 2
+    "of" if tokens.text(next + 1) is "the" | "these" | "those" | "your" =>
+      tokens.skip(next + 2, "following")
     "(" if is_describing(tokens.text(next + 1)) and tokens.text(next + 2) == ")" => next + 3
     else => next
   }
@@ -181,8 +196,11 @@ const describing_words: Set<Text> = word_set(describing)
 
 // Whether this word only says what a thing is like, and so can't be what's counted.
 fn is_describing(word: Str) -> Bool {
+  if word is "reply" | "supply" | "family" | "assembly" | "anomaly" { return false }
   describing_words.has(word)
-    or (word.size > 4 and ["ed", "ly"].any(it => word.ends_with(it)) and not word.ends_with("eed"))
+    or (word.size > 4
+      and ["ed", "ly", "ful", "ous"].any(it => word.ends_with(it))
+      and not word.ends_with("eed"))
 }
 
 pub fn is_abbreviation(word: Str) -> Bool {
@@ -190,8 +208,15 @@ pub fn is_abbreviation(word: Str) -> Bool {
 }
 
 const irregular_plurals: Map<Text, Text> = Map.of_pairs([
-  ("children", "child"), ("men", "man"), ("women", "woman"), ("mice", "mouse"), ("teeth", "tooth"),
-  ("feet", "foot"), ("criteria", "criterion"), ("phenomena", "phenomenon"), ("stimuli", "stimulus"),
+  ("children", "child"),
+  ("men", "man"),
+  ("women", "woman"),
+  ("mice", "mouse"),
+  ("teeth", "tooth"),
+  ("feet", "foot"),
+  ("criteria", "criterion"),
+  ("phenomena", "phenomenon"),
+  ("stimuli", "stimulus"),
   ("staff", "staff"),
 ])
 
