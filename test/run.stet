@@ -3,6 +3,7 @@
 // its address in URL.
 import exec
 import json { Json }
+import random
 import settings
 import unix
 import web
@@ -81,14 +82,48 @@ fn prepare_largest(lecturer: web.Client, support: web.Client) -> Text {
   id
 }
 
-fn main() {
-  var server = start()
-  (lecturer, student) = (join("lee", "lecturer"), join("ann", "student"))
-  id = prepare_largest(lecturer, join("sue", "support"))
-  if not lecturer.get_json<Review>("/assignments/{id}/review").is_ready { panic("it's held back") }
+// The same letter `size` times, with hyphens at up to `hyphens` places.
+fn hyphenated(edit rng: random.Rng, size: Int, hyphens: Int) -> Text {
+  var letters = List<Text>.filled(size, "a")
+  for _ in 0..hyphens { letters[1 + rng.below(size - 1)] = "-a" }
+  letters.join("")
+}
 
+// Returns the id of an assignment whose terms and forms all have the same letters, as its passages
+// do at every place. That's the most work for the finder, which runs while other writers wait.
+fn prepare_lookalikes(lecturer: web.Client, support: web.Client) -> Text {
+  var rng = random.new(1)
+  brief = json.object().put("title", "Letters").put("text", "Read.").finish()
+  id = lecturer.post_json<Assignment>("/assignments", brief).id
+  _ = lecturer.post_json<Assignment>("/assignments/{id}/requirements", `{"quote": "Read."}`)
+  for _ in 0..100 {
+    forms = List.filled_by(5, _ => hyphenated(edit rng, 30, 5))
+    term = json.object().put("explanation", "Hard.").put("forms", forms).finish()
+    put(support, "/assignments/{id}/terms/{hyphenated(edit rng, 30, 5)}", term)
+  }
+
+  passages = List.filled_by(200, _ => Passage { text: hyphenated(edit rng, 280, 220), covers: [1] })
+  revision = support.get_json<Assignment>("/assignments/{id}").revision
+  draft = json.object().put("revision", revision).put("passages", passages).finish()
+  put(support, "/assignments/{id}/draft", draft)
+  id
+}
+
+fn approve(lecturer: web.Client, id: Str) {
   revision = lecturer.get_json<Assignment>("/assignments/{id}").revision
   put(lecturer, "/assignments/{id}/approval", json.object().put("revision", revision).finish())
+}
+
+fn main() {
+  var server = start()
+  (lecturer, support) = (join("lee", "lecturer"), join("sue", "support"))
+  student = join("ann", "student")
+  approve(lecturer, prepare_lookalikes(lecturer, support))
+
+  id = prepare_largest(lecturer, support)
+  if not lecturer.get_json<Review>("/assignments/{id}/review").is_ready { panic("it's held back") }
+
+  approve(lecturer, id)
   put(student, "/known-words/150", "")
 
   // It's all really on the disk.
