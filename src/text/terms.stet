@@ -59,14 +59,20 @@ data Phrase { letters: Text = "", breaks: List<Int> = [], spaces: List<Int> = []
 // The terms that `text` uses, in order. A term inside a longer one counts too.
 pub fn Finder.terms_in(self, text: Str) -> List<Text> {
   pieces = pieces_in(text)
-  var found = Set<Text>(), seen = Set<Phrase>()
+  var found = Set<Text>(), seen = Set<(Text, List<Int>)>()
   for start in 0..pieces.size {
     var phrase = Phrase {}
     for piece in pieces[start..] {
       phrase.add(piece)
       if phrase.spaces.size >= @most_words or phrase.letters.size > @most_bytes { break }
-      if @spellings.get(phrase.letters) is some(candidates) and seen.add(phrase) {
-        found.extend(phrase.fitting(candidates).map(it => it.term))
+      candidates = @spellings.get(phrase.letters) else continue
+      exact = phrase.exact_matches(candidates)
+      found.extend(exact.map(it => it.term))
+
+      // Other matches don't depend on its hyphens, so those needn't be looked for again.
+      // allow(repeated-copy): a phrase has at most five spaces.
+      if exact.is_empty() and seen.add((phrase.letters, phrase.spaces)) {
+        found.extend(candidates.filter(it => phrase.may_be(it)).map(it => it.term))
       }
     }
   }
@@ -83,15 +89,16 @@ fn Phrase.add(edit self, piece: Piece) {
   @letters.add(piece.text)
 }
 
-// Which of the spellings with these letters this is. "A typical" isn't "atypical". If "co-author"
-// and "coauthor" are both listed, each stands only for itself, or neither could be explained first.
-// Nor does "mean" stand for "means", if it's listed itself.
-fn Phrase.fitting(self, candidates: [Spelling]) -> List<Spelling> {
+// If "co-author" and "coauthor" are both listed, each stands only for itself, or neither could be
+// explained first. Nor does "mean" stand for "means", if it's listed itself.
+fn Phrase.exact_matches(self, candidates: [Spelling]) -> List<Spelling> {
   exact = candidates.filter(it => it.breaks == @breaks)
-  if exact.any(it => it.source is :listed) { return exact.filter(it => it.source is not :singular) }
-  if not exact.is_empty() { return exact }
-  candidates.filter(it => @spaces.all(space => it.breaks.has(space)))
+  is_listed = exact.any(it => it.source is :listed)
+  exact.filter(it => not (is_listed and it.source is :singular))
 }
+
+// A hyphen may be anywhere, but "a typical" isn't "atypical".
+fn Phrase.may_be(self, spelling: Spelling) -> Bool { @spaces.all(it => spelling.breaks.has(it)) }
 
 // A word, or one part of a word that has hyphens.
 data Piece { text: Text, is_attached: Bool }
