@@ -2,7 +2,10 @@
 
 ## Open questions
 - **Should listing "formatting" find "format" too?** For now only a plural is taken off a listed term, since "setting" and "reading" would otherwise be found in every "set" and "read". List the plain word, or give it as a form.
-- **Should a doubtful limit, such as "nearly" or "starting", hold an edition back?** For now it's a warning, since these words have other uses, as in "the week starting 3 May". So rule 3 rests on the lecturer for them.
+- **Should a doubtful limit, such as "nearly" or "starting", hold an edition back?** For now it's a warning, since these words have other uses, as in "the week starting 3 May". So rule 3 rests on the lecturer for them, for "2 days early" against "2 days late", and for "per question" against "per essay".
+- **Should an edition come down when a newer version of the service would hold it back?** For now it stays up, since students may be working from it. So rules 2 to 4 only hold as far as the version that approved it could tell. The alternative is to review every edition at startup.
+- **Should a quote that leaves off its "not" or "unless" be refused?** For now it's a warning, since the "not" may belong to something else.
+- **Should a year or "the 9th" in an explanation hold an edition back?** For now it's a warning, since an explanation may fairly say "a style from 1881" or "the 3rd stage".
 
 ## Rules that must always hold
 1. My edition asks for all the work: every requirement that my lecturer marked is covered by a passage.
@@ -21,20 +24,24 @@
 - An assignment with no marked requirements can't be published.
 - Changing the original's title, text or requirements withdraws its edition at once. So does listing a term that the edition uses without explaining. Other edits leave it up until the next approval, so long as it explains each listed term that it uses.
 - A requirement quotes the original, and can't cut a word or a value short, or leave off its "at least" or "or fewer", even if the original has the shorter value somewhere else. If the original stops saying it, it stays marked and holds the edition back until the lecturer quotes it afresh or unmarks it.
-- A date, a quantity or a word such as "must" that's in no marked requirement is a warning.
+- A date, a quantity or a word such as "must" that stands outside the marked requirements is a warning, even if one of them says the same. A quote counts at each place where the original has it.
+- An invisible right-to-left mark in the title, a passage or an explanation holds an edition back, since it can show 21 as 12.
 - A sentence is hard if it has over 20 words, or has 6 or more and a Flesch-Kincaid grade over 9. That's a warning.
 - A lecturer's assignments and editions stay when they leave or change role. An admin can withdraw or delete them.
 
 ### Comparing
 - What isn't known to be the same counts as different. So a fair rewording may be held back, and figures that aren't understood have to be copied.
 - A passage's values have to come from the requirements that it's linked to, so an unlinked one can have none. A title's come from the original title. An explanation, with its term's name, can't have a date, a time or a measurement that the original lacks. Any other new number there is a warning, even a year or "the 9th" by itself, and so is a value whose limit differs from the original's.
-- Units convert where that's exact: 90 minutes is an hour and a half, but a month isn't 30 days, and a working day isn't a day. What's counted has to stay too, so 5 sources isn't 5 books.
+- Units convert where that's exact: 90 minutes is an hour and a half, but a month isn't 30 days, and a working day isn't a day. What's counted has to stay too, so 5 sources isn't 5 books. One of a thing keeps its whole name, apart from words such as "short", so 1 essay plan isn't 1 essay.
+- A word before a unit of measure belongs to it, unless it's one such as "full" or "extra", so 5 teaching weeks isn't 5 weeks or 35 days. Capitals count where they make another unit, as in mM and mm, and so does any currency.
+- "Two to three thousand" starts at 2,000. The first number takes the second's scale unless that would make it the larger.
+- A season, a time zone, "the end of term", "the following day" and "every other week" are values too. "Fall" is autumn, and "following" is "next".
 - The whole unit belongs to a quantity, with any "square" or "cubic", and any unit of measure after "/" or "per". Areas, volumes and what follows "per" don't convert. A page or a person isn't a unit of measure, and a rate such as "per day" is a value of its own.
 - A limit stays with its value. "At least 5" is "5 or more" but not "more than 5", and "before 3 May" isn't "by 3 May".
 - A limit after a quantity counts as one before it does, whatever is counted: "10 slides or fewer" and "10 slides maximum" are "at most 10 slides". An "or more" or the like that has no clear value, as in "grade B or above", still has to stay.
-- "Min.", "max." and "approx." are limits too. A word that only may be one, such as "nearly", "tops", "c." or "starting", is an `unread_limit` warning if it's beside a value or a grade in just one of a requirement and its passages.
+- "Min.", "max." and "approx." are limits too. A word that only may be one, such as "nearly", "tops", "c." or "starting", is an `unread_limit` warning if it's beside a value or a grade in just one of a requirement and its passages. So is "early" or "late" after a value, and what a quantity is "per" or "for each".
 - For a date, a time or a year X, "since X", "from X", "X onwards", "X or later" and "on or after X" are one limit, which isn't "after X". "X or earlier" is "by X", even after "from". A "from" that starts a range is no limit. "Week 3", "tomorrow" and "the end of March" are times too.
-- A part that's named by a capital letter, a Roman numeral or a bracketed letter has to stay, as "Section 3" does. Part II is part 2, and 2(a) is 2a. Only capitals made of I, V and X are numerals.
+- A part that's named by a letter, a Roman numeral or a bracketed letter has to stay, as "Section 3" does, and so does a grade's letter. Part II is part 2, and 2(a) is 2a. Only names made of I, V and X are numerals.
 - Two values that change places within one requirement or passage are a warning, since that may be a fair reordering.
 - A date that could be read either way, such as 03/04/2027, matches only the same figures.
 - A date keeps the parts that it was written with. The right weekday may be added to, or dropped from, a date with a year. 05:00 is in the morning, 5:00 is unclear, and midnight matches only midnight.
@@ -43,13 +50,13 @@
 - A line break ends a sentence, unless the next line starts in lower case.
 
 ### Terms
-- Each assignment has its own terms. Case, hyphens and regular endings don't hide one. Other spellings have to be listed as its `forms`. If both "co-author" and "coauthor" are listed, each stands only for itself.
+- Each assignment has its own terms. Case, hyphens and regular endings don't hide one. Other spellings have to be listed as its `forms`. If both "co-author" and "coauthor" are listed, each stands only for itself. A listed plural finds its singular, unless that's listed too.
 - Listing a term again adds to its forms, and keeps its explanation unless a new one is sent.
 - A term is explained once, just before its first use, and after any terms in its explanation. An unused term is left out, and explanations that need each other hold the edition back.
 - A title can't use a listed term, since nothing comes before it. The draft can give a plainer title.
-- A known word holds for every edition. It has to be the term as it's shown, apart from case, and a hyphen in place of a space.
+- A known word holds for every edition. It has to be the term as it's shown, apart from case, a final 's, and a hyphen in place of a space.
 
 ### Limits
 - In characters: a title 120, an original 30,000, a quote 1,000, a passage or an explanation 500, and a term 60, in up to 6 words.
 - An assignment has up to 100 requirements, 200 passages and 100 terms. A passage has up to 5 links, and a term 5 forms.
-- A lecturer has up to 1,000 assignments, and a member 2,000 known words.
+- A lecturer has up to 1,000 assignments, and a member 2,000 known words, each of at most 256 bytes as it's listed.

@@ -61,14 +61,16 @@ call $ann GET /editions/$id
 
 NOTES.md has the rules. The service goes by lists of words, and these are their limits.
 
-- **Limits that aren't known.** The wordings that hold an edition back are in src/text/qualifiers.stet and trailing.stet. Doubtful ones, such as "nearly" or "tops", are in src/text/hints.stet, and only give an `unread_limit` warning, when they stand beside a value or a grade. Any other wording, such as "keep it shy of 500 words", is passed over with no warning.
+- **Limits that aren't known.** The wordings that hold an edition back are in src/text/qualifiers.stet and trailing.stet. Doubtful ones, such as "nearly" or "tops", are in src/text/hints.stet, and only give an `unread_limit` warning, when they stand beside a value or a grade. Any other wording, such as "500 words should be plenty", is passed over with no warning.
 - **Limits after a quantity.** It knows "or more", "or fewer", "or over", "or under", "maximum", "minimum" and their close synonyms, which are in src/text/trailing.stet. One stays with its quantity across a description of up to 12 words, such as "articles from journals". Beyond that, or after a clause, it only has to be somewhere in the passages, so a fair "at least" may be held back. There it's missed if it seems to describe the next word, as in "or more recent art".
 - **Limits on a time.** "From" before a date is always taken as a limit, even in "your notes from Monday", unless it starts a range. A year is four digits, and "from 2000 students" and "from the 2015 report" have no limit. Losing "by" or "or earlier" is only a warning, and so is losing a doubtful wording such as "starting" or "till".
-- **Parts.** A letter or a numeral counts after a word such as section, part, question, appendix, act or option, and in a list that goes on from one. 2(a) needs no such word. "Section b", "part ii", "Plan B" and a lone "(a)" aren't noticed. C and L are letters, and I, V and X are numbers, up to 39. As with figures, "Part I or II" doesn't match "Part I or Part II".
-- **Units.** A unit counts only with a number. After "/" or "per", it knows common units of measure and short abbreviations. "Per page" and "per person" aren't units, so losing one is at most a warning. 1 square metre doesn't match 10,000 square cm. "Per second" is part of the unit, and other rates over time are values of their own.
-- **Terms.** The endings are -s, -es, -ed and -ing, with their changes of spelling, and a few Latin and Greek plurals. List the plain word, since "formatting" doesn't find "format". "Formatter" and "submission" have to be listed as `forms`. So does "course work" for "coursework", since a space hides a term that has no space or hyphen there.
+- **Times in words.** The seasons, terms, relative days and zones that it knows are in src/text/periods.stet. "After reading week", "at night" and "the sixties" aren't read, nor is AD or BC before a year. "Sat", "sun" and "may" only count with a capital.
+- **Parts.** A letter or a numeral counts after a word such as section, part, question, appendix, act, option, plan or grade, and in a list that goes on from one. 2(a) needs no such word. A lower-case "a" or "i" isn't noticed, nor is a lone "(a)", except after "answer" or "attempt". C and L are letters, and I, V and X are numbers, up to 39. As with figures, "Part I or II" doesn't match "Part I or Part II". With no label, 3.10 is the number 3.1.
+- **Units.** A unit counts only with a number, so "a page" may become "a paragraph", and "both" or "hundreds of" may go. It's looked for in the next six words. The second unit in "5 N m" is passed over, and so is a quotation mark for feet or inches. After "/" or "per", it knows common units of measure and short abbreviations. "Per page" and "per person" aren't units, so losing or changing one is a warning. 1 square metre doesn't match 10,000 square cm. "Per second" is part of the unit, and other rates over time are values of their own.
+- **Terms.** The endings are -s, -es, -ed and -ing, with their changes of spelling, and a few Latin and Greek plurals. List the plain word, since "formatting" doesn't find "format". "Formatter" and "submission" have to be listed as `forms`. So does "course work" for "coursework", since a space hides a term that has no space or hyphen there. A term's accents and punctuation have to be there too, so list "et al" and not "et al.", and give "SD" as a form of "standard deviation" and not in brackets after it.
+- **Bans and exceptions** are known by the wordings in src/text/qualifiers.stet. A prefix, as in "non-academic", isn't one.
 - **Saying less.** `said_less` only counts. It can't tell a fair "500 words each" from a lost essay, or notice a "not" that has moved.
-- **Quotes** can't cut a value short, but may start after a "not" or stop before an "unless". That's an `unmarked` warning only if no other requirement has such a word.
+- **Quotes** can't cut a value short, but may start after a "not" or stop before an "unless". That's an `unmarked` warning, unless another quote takes that word in.
 - **Explanations** are held back for new values, but a new limit on one is only a warning, since "late" may fairly be explained as "after 3 May".
 - **Editions that are already published** aren't compared again. One that uses a term without explaining it is withdrawn at its assignment's next change. To check one, read its assignment's review.
 
@@ -83,6 +85,7 @@ Each proof about a text is about what was *found* in it. Finding is only tested,
 - Each of those that was found in its title is in the original's title.
 - Each date, time or measurement that was found in an explanation, or in its term's name, is somewhere in the original, though perhaps with another limit.
 - Each listed term that was found in its title, a passage or another term's explanation is explained earlier.
+- None of its texts has one of the six invisible marks that run right to left.
 
 **Proved,** of holding back: a draft is refused only if it fails one of those checks, loses an "if", or loses or adds a word such as "only" or "next". The check of a quote is a little stricter than that, since it also keeps a limit that has no value, as in "grade B or above", and that a fair quote passes it is only tested. If the texts pass, with those of any unused terms, the title has no term, and there's any order in which the terms that are used can be explained, the draft is accepted. That the route then saves it and answers 204 is only tested.
 
@@ -91,11 +94,11 @@ Each proof about a text is about what was *found* in it. Finding is only tested,
 - No change leaves an edition up unless it was approved for the original as it now stands, and explains first each term now listed that's found in it. For an approval, that holds because it's checked again as it's saved.
 - Only three functions can read known words. They get an edition, list one's own words, and mark or unmark one. What they return or refuse never depends on another member's words, and marking a word changes no assignment or edition. This trusts the sign-in, and says nothing of timing or of the files on disk.
 
-**Also proved:** a student's copy has every part of the edition in order, and only the explanations of their own known words are tucked away. Marking or unmarking a word changes just that one. Adding and scaling amounts never rounds.
+**Also proved:** a student's copy has every part of the edition in order, and only the explanations of their own known words are tucked away. Marking or unmarking a word changes just that one, as it's typed or as it's listed, and no word of over 256 bytes can be marked. Adding and scaling amounts never rounds.
 
 **Only checked at run time:** that a lecturer has at most 1,000 assignments.
 
-**Only tested:** finding the dates, quantities, limits, units, parts, small words and terms in English text, deciding which spellings are equal, and telling a measurement or a time such as "week 9" from any other number. One test tries over 150 wordings of a limit, in varied surroundings, and fails if dropping one goes unnoticed. Warnings, sentence difficulty, the page and the JSON, what each role may see and do otherwise, races and crashes are only tested too.
+**Only tested:** that the approval route saves the edition that was checked, with no change in between. Also finding the dates, quantities, limits, units, parts, small words and terms in English text, deciding which spellings are equal, and telling a measurement or a time such as "week 9" from any other number. One test tries over 150 wordings of a limit, in varied surroundings, and fails if dropping one goes unnoticed. Warnings, sentence difficulty, the page and the JSON, what each role may see and do otherwise, races and crashes are only tested too.
 
 **Left to the lecturer:** the service doesn't understand a sentence. It can't tell that "describe" replaced "evaluate", that "peer-reviewed" went missing from "5 sources", or which thing a date or a "not" belongs to within one requirement or passage. Two values that change places there get only a warning. So mark requirements one at a time, and read the preview before approving.
 
