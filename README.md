@@ -94,7 +94,7 @@ Each proof about a text is about what was *found* in it. Finding is only tested,
 - No change leaves an edition up unless it was approved for the original as it now stands, and explains first each term now listed that's found in it. For an approval, that holds because it's checked again as it's saved.
 - Only three functions can read known words. They get an edition, list one's own words, and mark or unmark one. What they return or refuse never depends on another member's words, and marking a word changes no assignment or edition. This trusts the sign-in, and says nothing of timing or of the files on disk.
 
-**Also proved:** a student's copy has every part of the edition in order, and only the explanations of their own known words are tucked away. Marking or unmarking a word changes just that one, as it's typed or as it's listed, and no word of over 256 bytes can be marked. Adding and scaling amounts never rounds.
+**Also proved:** a student's copy has every part of the edition in order, and only the explanations of their own known words are tucked away. Marking or unmarking a word changes just that one, and no word of over 256 bytes can be marked. Turning what a member sends into that word is only tested. Adding and scaling amounts never rounds.
 
 **Only checked at run time:** that a lecturer has at most 1,000 assignments.
 
