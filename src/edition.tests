@@ -653,3 +653,34 @@ test "ordinary words after a value don't become part of it" {
 }
 
 expect not is_published("Wait 1 university working day.", "Wait 1 university working week.")
+
+// The problems, and then the warnings.
+fn findings_in(assignment: Assignment) -> List<Text> {
+  Review { blocks, problems } = Review(assignment)
+  problems.map(it => "{it.kind.name}: {it.words}")
+    + review.warnings(assignment, blocks).map(it => "{it.kind.name}? {it.words}")
+}
+
+fn findings_for(original: Text, passage: Text) -> List<Text> {
+  findings_in(drafted(original, [passage]))
+}
+
+test "a page can't become a paragraph" {
+  page = "Write a page on your method."
+  expect not is_published(page, "Write a paragraph on your method.")
+  expect findings_for(page, "Write a paragraph on your method.")
+    == ["lost: a page", "made_up: a paragraph"]
+  expect findings_for(page, "Write about your method.") == ["lost: a page"]
+  expect findings_for(page, "Write 1 page on your method.") == []
+  expect is_published("Write one page.", "Write a page.")
+
+  short = "Write at most a short paragraph."
+  expect is_published(short, "Write up to 1 paragraph.")
+  expect not is_published(short, "Write at most a short sentence.")
+  expect is_published("Write a page and a half.", "Write 1.5 pages.")
+  expect not is_published("Walk a mile.", "Walk a kilometre.")
+
+  expect is_published("Add a page number.", "Number the pages.")
+  expect is_published("Write 300 words per page.", "Write 300 words a page.")
+  expect is_published("Write an essay.", "Write a piece.")
+}
