@@ -9,7 +9,7 @@
 
 ## Rules that must always hold
 1. My edition asks for all the work: every requirement that my lecturer marked is covered by a passage.
-2. A requirement's dates and quantities reach me with the same values, and so does a word such as "unless". None is lost, changed or made up.
+2. A requirement's dates and quantities reach me with the same values, and so does a word such as "unless". None is lost, changed or made up, even if it's written as "a page".
 3. My edition never changes which way a limit points, which part I'm to answer, or a quantity's unit.
 4. I never meet a listed difficult term before its explanation, whatever its regular ending or hyphens.
 5. I only get an edition that my lecturer approved, and only while the assignment is still the one that they approved it for.
@@ -33,6 +33,7 @@
 - What isn't known to be the same counts as different. So a fair rewording may be held back, and figures that aren't understood have to be copied.
 - A passage's values have to come from the requirements that it's linked to, so an unlinked one can have none. A title's come from the original title. An explanation, with its term's name, can't have a date, a time or a measurement that the original lacks. Any other new number there is a warning, even a year or "the 9th" by itself, and so is a value whose limit differs from the original's.
 - Units convert where that's exact: 90 minutes is an hour and a half, but a month isn't 30 days, and a working day isn't a day. What's counted has to stay too, so 5 sources isn't 5 books. One of a thing keeps its whole name, apart from words such as "short", so 1 essay plan isn't 1 essay.
+- "A" or "an" before page, paragraph, sentence, slide or a unit of measure is 1 of it, across a word such as "short", with any limit, and with "and a half". It counts nothing else, nor a rate, as in "300 words a page", nor a word that only describes the next, as in "a page number". In an explanation it's treated as "1 page" is.
 - A word before a unit of measure belongs to it, unless it's one such as "full" or "extra", so 5 teaching weeks isn't 5 weeks or 35 days. Capitals count where they make another unit, as in mM and mm, and so does any currency.
 - "Two to three thousand" starts at 2,000. The first number takes the second's scale unless that would make it the larger.
 - A season, a time zone, "the end of term", "the following day" and "every other week" are values too. "Fall" is autumn, and "following" is "next".

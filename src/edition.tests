@@ -721,13 +721,14 @@ const amount_frames: List<Str> = [
   "Do _ next week.",
   "Do _ two days before it.",
   "Make it _ long.",
-  "Make 2 parts _ wide.",
+  "Make 2 rods _ wide.",
   "Do 2 parts (_ each).",
   "Do 500 words and _.",
   "For task 1 do _.",
   "For essay 1 write _.",
   "In 2027 write _.",
   "For 10 marks give readers _.",
+  "Give each of the 3 topics _.",
 ]
 
 test "\"a\" is 1 of an amount, and no other number or amount, wherever it stands" {
@@ -735,7 +736,7 @@ test "\"a\" is 1 of an amount, and no other number or amount, wherever it stands
   (one, many) = amounts[first]
   name = one.cut(' ').1 else panic("it has an article")
   expect first_mistake([
-    fill(frame, [one, "one {name}", "1 {many}"]),
+    fill(frame, [one, "one {name}", "1 {name}"]),
     fill(frame, ["2 {many}"]),
     fill(frame, [amounts[(first + 1) % amounts.size].0]),
     fill(frame, ["it"]),
@@ -798,6 +799,7 @@ test "what follows \"a\" keeps its own meaning" {
     ("Wait a second.", "Wait 1 second."),
     ("Pay a £5 fee.", "Pay 5 pounds."),
     ("Find a page 3 story.", "Find a story on page 3."),
+    ("Write a paragraph 200-300 words long.", "Write 1 paragraph of 200 to 300 words."),
     ("Keep to a page limit of 5.", "Keep to at most 5."),
     ("Write a min. of 5 pages.", "Write at least 5 pages."),
     ("Write a daily paragraph.", "Write 1 paragraph each day."),

@@ -1,5 +1,6 @@
 // Finds the facts in a text, which are all that the service compares between a requirement and its
 // passages.
+import ./articles
 import ./compounds
 import ./moments
 import ./parts
@@ -101,6 +102,7 @@ fn Reader.step(edit self, at: Int) -> Int {
 // Reads a value, which may go on from the last, as B does in "Section A or B".
 fn Reader.value_after(self, last: Found<Value>?, at: Int) -> Found<Value>? {
   if last is some(earlier) and parts.read_next(@tokens, at, earlier) is some(found) { return found }
+  if last is some(earlier) and articles.is_rate(@tokens, at, earlier) { return none }
   if last is some(Found { value: :when(:minute_of_day(_)), end })
       and @tokens.skip(end, "(") == at
       and periods.zone(@tokens, at) is some(zone) {

@@ -1,5 +1,6 @@
 // Reads a quantity: a number, and what it counts or measures.
 import ./amount { Amount }
+import ./articles
 import ./compounds
 import ./numbers
 import ./tokens { Found, Tokens }
@@ -16,7 +17,8 @@ pub fn read(tokens: Tokens, at: Int) -> Found<Quantity>? {
 
 fn signed(tokens: Tokens, at: Int) -> Found<Quantity>? {
   if not is_minus_sign(tokens, at) {
-    return money(tokens, at) else (counted(tokens, at) else one_period(tokens, at))
+    found = money(tokens, at) else counted(tokens, at)
+    return found else (one_period(tokens, at) else articles.read(tokens, at))
   }
 
   Found { value, end } = try (money(tokens, at + 1) else counted(tokens, at + 1))
@@ -210,8 +212,7 @@ fn described_period(tokens: Tokens, at: Int) -> Found<Quantity>? {
 
 // Adds what follows the unit in "1 hour and a half" or "1 hour 30 minutes".
 fn with_remainder(tokens: Tokens, amount: Amount, unit: Found<Unit>) -> Found<Quantity>? {
-  if numbers.added_fraction(tokens, unit.end) is some(part)
-      and units.read(tokens, part.end) is none {
+  if fraction_after_unit(tokens, unit.end) is some(part) {
     return Found { value: try measure(try amount.plus(part.value), unit.value), end: part.end }
   }
 
@@ -222,6 +223,12 @@ fn with_remainder(tokens: Tokens, amount: Amount, unit: Found<Unit>) -> Found<Qu
     value: Quantity { ..quantity, amount: try quantity.amount.plus(rest.value) },
     end: rest.end,
   }
+}
+
+// Reads "and a half", but not in "and a half-hour talk".
+pub fn fraction_after_unit(tokens: Tokens, at: Int) -> Found<Amount>? {
+  part = try numbers.added_fraction(tokens, at)
+  if units.read(tokens, part.end) is none { part } else { none }
 }
 
 // Reads a length of time that's less than one of `larger`, in their base unit.

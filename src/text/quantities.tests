@@ -3,7 +3,7 @@ fn quantity(text: Str) -> Quantity { read(Tokens(text), 0)?.value else panic("no
 expect quantity("2 minutes") == Quantity { amount: Amount(120), unit: "second" }
 expect quantity("3 of the questions") == Quantity { amount: Amount(3), unit: "question" }
 expect quantity("3 of them") == Quantity { amount: Amount(3), unit: "" }
-expect read(Tokens(each("a second draft", "a page", "words", "-", "£")), 0) is none
+expect read(Tokens(each("a second draft", "a word", "words", "-", "£")), 0) is none
 
 test "the same quantity, written differently" {
   (original, plain) = each(

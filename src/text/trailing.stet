@@ -1,5 +1,6 @@
 // Reads a limit that's written after its value, as in "10 slides or fewer". The same words have
 // other uses, as in "2 essays on old or more recent art", so their neighbours have to decide.
+import ./articles
 import ./numbers
 import ./qualifiers { Qualifier }
 import ./quantities
@@ -73,6 +74,10 @@ fn Trailing.leads_on(self, tokens: Tokens) -> Bool {
       or numbers.read(tokens, tokens.skip(next, "£")) is not none {
     return true
   }
+
+  // "A page" is a value too, except in a rate such as "300 words maximum a page".
+  is_bare_word = not is_set_off and @end == @start + 1 and tokens.kind(@start) is some(:word)
+  if not is_bare_word and articles.is_at(tokens, next) { return true }
 
   // "At least a week" is a length of time, but "at least each week" and "maximum a week" are rates.
   (tokens.text(next - 1) == "of" or tokens.text(@start) == "at")

@@ -74,6 +74,16 @@ pub fn is_other_measure(name: Str) -> Bool {
     or is_sign(name)
 }
 
+const prefixes: List<Text> = ["nano", "micro", "milli", "centi", "deci", "kilo", "mega", "giga"]
+
+// Whether this can only be such a measure, unlike a diagram or a parameter.
+pub fn is_named_measure(word: Str) -> Bool {
+  name = prefixes.filter_map(prefix => word.strip_prefix(prefix)).first() else word
+  other_measures.has(name)
+    or name is "gram" | "litre" | "liter" | "metre" | "meter" | "byte" | "second" | "ampere" | "ohm"
+      | "pascal" | "hertz" | "calorie" | "radian"
+}
+
 fn is_milli_or_mega(word: Str) -> Bool {
   word.strip_prefix("m") is some("pa" | "hz" | "wh" | "ev" | "bq" | "sv" | "gy" | "bps")
 }
@@ -105,7 +115,7 @@ pub fn guess(tokens: Tokens, at: Int, is_one: Bool = false) -> Guess {
   var next = start, last = start, names = List<Str>()
   for count in 0..longest_noun_phrase {
     is_name = may_name_a_thing(tokens, next)
-    if is_one and not names.is_empty() and starts_clause(tokens, next) { break }
+    if is_one and not names.is_empty() and ends_name(tokens, last, next) { break }
     if (is_name or count == 0) and read(tokens, next) is some(Found { value: unit, end }) {
       // 5 journal pages are 5 pages, but 5 teaching weeks aren't 35 days.
       if names.is_empty() or unit.is_counted() {
@@ -148,7 +158,33 @@ pub fn guess(tokens: Tokens, at: Int, is_one: Bool = false) -> Guess {
   Guess { base, start: last, end: last + 1 }
 }
 
-// Whether the name of one thing has ended, as in "1 slide shows" or "1 essay comparing poems".
+// Whether the name of one thing ends with the word at `last`.
+fn ends_name(tokens: Tokens, last: Int, next: Int) -> Bool {
+  word = tokens.text(last)
+  is_amount = word is "paragraph" | "sentence" | "slide" or is_named_measure(word)
+  starts_clause(tokens, next) or (is_amount and ends_amount(tokens, next))
+}
+
+// Whether this can follow an amount such as "a page", and isn't a noun that it would describe.
+pub fn ends_amount(tokens: Tokens, at: Int) -> Bool {
+  word = tokens.text(at)
+  if word is "heading" | "opening" | "ending" | "numbering" | "spacing" | "setting" { return false }
+  not may_name_a_thing(tokens, at)
+    or word.ends_with("ing")
+    or is_describing(word)
+    or starts_clause(tokens, at)
+    or after_an_amount.has(word)
+}
+
+const after_an_amount: Set<Text> = word_set("""
+  wide high deep tall thick square longer shorter apart away ahead back north south east west across
+  against along around behind beside down like near off out through towards up next last early
+  earlier late later beforehand afterwards since till once twice also alone altogether either enough
+  instead just overall too tops total worth yourself how what whether whose why although however nor
+  though
+  """)
+
+// As in "1 slide shows" or "1 essay comparing poems".
 fn starts_clause(tokens: Tokens, at: Int) -> Bool {
   word = tokens.text(at)
 
@@ -159,6 +195,17 @@ fn starts_clause(tokens: Tokens, at: Int) -> Bool {
   is_verb
     or singular(word) is not none
     or word is "above" | "below" | "here" | "there" | "online" | "again" | "now" | "first"
+}
+
+// Where a name starts, after any words such as "short".
+pub fn after_description(tokens: Tokens, at: Int) -> Int {
+  var next = phrase_start(tokens, at)
+  for _ in 1..longest_noun_phrase {
+    if not is_describing(tokens.text(next)) or not may_name_a_thing(tokens, next) { break }
+    next = next_word(tokens, next)
+  }
+
+  next
 }
 
 // Where the words start that say what's counted, as in "2 more days" or "3 of the questions".
@@ -180,7 +227,7 @@ fn next_word(tokens: Tokens, at: Int) -> Int {
 }
 
 // Skips quotation marks, and the marks of bold or italic text.
-fn after_marks(tokens: Tokens, at: Int) -> Int {
+pub fn after_marks(tokens: Tokens, at: Int) -> Int {
   var next = at
   while next < at + 3 and tokens.text(next) is "*" | "_" | "'" | "\"" { next += 1 }
   next
@@ -189,7 +236,7 @@ fn after_marks(tokens: Tokens, at: Int) -> Int {
 const describing = """
   short long brief small large big full whole complete entire single new own other extra further
   additional separate different distinct consecutive clear concise good main key final rough recent
-  relevant original academic critical formal written calendar
+  relevant original academic critical formal written calendar very
   """
 
 const describing_words: Set<Text> = word_set(describing)
