@@ -825,3 +825,13 @@ test "a rate isn't an amount of its own" {
   name = each("page", "slide", "typed page", "mile")
   expect facts_in("Use {quantity} a {name}.").keys() == facts_in("Use {quantity}.").keys()
 }
+
+test "\"both\" and \"all\" can't vanish" {
+  both = "Answer both questions."
+  expect not is_published(both, each("Answer a question.", "Answer all questions."))
+  expect findings_for(both, "Answer a question.") == ["lost: both"]
+  expect findings_for(both, "Answer all questions.") == ["lost: both", "word_added? all"]
+  expect findings_for(both, "Do both questions.") == []
+  expect findings_for("Answer all questions.", "Answer some questions.") == ["word_dropped? all"]
+  expect findings_for("Read the poems.", "Read both poems.") == ["word_added? both"]
+}
