@@ -835,3 +835,38 @@ test "\"both\" and \"all\" can't vanish" {
   expect findings_for("Answer all questions.", "Answer some questions.") == ["word_dropped? all"]
   expect findings_for("Read the poems.", "Read both poems.") == ["word_added? both"]
 }
+
+test "\"both\" and \"all\" match only themselves, wherever they stand" {
+  frame = each(
+    "Answer _ questions.",
+    "_ of them are set.",
+    "Read them _.",
+    "Do _ the plan and the essay.",
+    "Use 500 words for _ parts.",
+    "Use 500 words or more in _.",
+    "Send at least _ drafts by 3 May.",
+    "Write a page on (_) poems.",
+    "Do Section A, *_* parts.",
+  )
+  words = ["both", "all", "each", "some", "two"]
+  (asked, said) = (each(words), each(words))
+  found = findings_for(frame.replace("_", asked), frame.replace("_", said))
+  expected: List<(Bool, Text)> = [
+    (asked == "both", "lost: both"),
+    (asked == "all", "word_dropped? all"),
+    (said == "both", "word_added? both"),
+    (said == "all", "word_added? all"),
+  ]
+  expect found.filter(it => it.ends_with(" both") or it.ends_with(" all"))
+    == expected.filter(it => it.0 and asked != said).map(it => it.1)
+}
+
+test "a \"both\" that's said less often, or isn't marked, is a warning" {
+  twice = "Read both poems and answer both questions."
+  expect findings_for(twice, "Read both poems. Answer a question.") == ["said_less? both"]
+
+  var assignment = set_as("Answer both questions. Bring all your notes.")
+  assignment.mark("questions")
+  assignment.rewrite(Draft { passages: [Passage { text: "Answer.", covers: [1] }] })
+  expect findings_in(assignment) == ["unmarked? both"]
+}
