@@ -9,7 +9,7 @@
 
 ## Rules that must always hold
 1. My edition asks for all the work: every requirement that my lecturer marked is covered by a passage.
-2. A requirement's dates and quantities reach me with the same values, and so does a word such as "unless". None is lost, changed or made up, even if it's written as "a page".
+2. A requirement's dates and quantities reach me with the same values, and so does a word such as "unless". None is lost, changed or made up, even if it's written as "a page" or "both".
 3. My edition never changes which way a limit points, which part I'm to answer, or a quantity's unit.
 4. I never meet a listed difficult term before its explanation, whatever its regular ending or hyphens.
 5. I only get an edition that my lecturer approved, and only while the assignment is still the one that they approved it for.
@@ -47,7 +47,8 @@
 - A date that could be read either way, such as 03/04/2027, matches only the same figures.
 - A date keeps the parts that it was written with. The right weekday may be added to, or dropped from, a date with a year. 05:00 is in the morning, 5:00 is unclear, and midnight matches only midnight.
 - Losing or adding a word like "unless", "not", "only", "may", "before" or "after" holds an edition back, and so does losing "if". Close synonyms match. Adding "if", or a change to "must", "should", "or", "each" or "by", is a warning.
-- If a requirement has a value, a "not" or an "unless" more often than all its passages together, and they have it at least once, that's a `said_less` warning. Each such thing gets one, with its first wording in the requirement. A value is counted along with its limit.
+- Losing "both" holds an edition back, wherever it stands, and adding it is a warning. Losing or adding "all" is a warning. Each matches only itself, so neither matches "each" or "two".
+- If a requirement has a value, a "both", a "not" or an "unless" more often than all its passages together, and they have it at least once, that's a `said_less` warning. Each such thing gets one, with its first wording in the requirement. A value is counted along with its limit.
 - A line break ends a sentence, unless the next line starts in lower case.
 
 ### Terms

@@ -6,16 +6,16 @@ import ./text/hints { hints_in }
 
 // Plain English says "Write" for "You must write", so some words may go.
 pub fn must_stay(fact: Fact) -> Bool {
-  claim result == (changes_the_work(fact) or fact is :word(:condition))
+  claim result == (changes_the_work(fact) or fact is :word(:condition | :both))
 
-  fact is not :word(:obligation | :advice | :choice | :each | :deadline)
+  fact is not :word(:obligation | :advice | :choice | :each | :all_of | :deadline)
 }
 
-// It also says "If you're late" for "Late submissions".
+// It also says "If you're late" for "Late submissions", and "both poems" for "the poems".
 pub fn needs_source(fact: Fact) -> Bool {
   claim result == changes_the_work(fact)
 
-  must_stay(fact) and fact is not :word(:condition)
+  must_stay(fact) and fact is not :word(:condition | :both)
 }
 
 // What a student would be misled by, if it were lost or added.
@@ -238,12 +238,15 @@ pub fn warnings(requirements: [Requirement], passages: [Passage]) -> List<Findin
   found
 }
 
-// The words of each value, "not" or "unless" that these passages have, but less often. The two ends
-// of a range share their words, which are listed once.
+// The words of each value, "both", "not" or "unless" that these passages have, but less often. The
+// two ends of a range share their words, which are listed once.
 fn Asked.said_less(self, covering: [Said]) -> Set<Text> {
   var found = Set<Text>()
   for fact, usage in @facts {
-    if usage.times == 1 or fact is not :value(_, _) | :word(:negation | :exception) { continue }
+    if usage.times == 1 or fact is not :value(_, _) | :word(:both | :negation | :exception) {
+      continue
+    }
+
     times_said = covering.sum(said => said.facts.get(fact)?.times else 0)
     if 0 < times_said < usage.times { found.add(usage.words) }
   }

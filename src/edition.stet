@@ -63,11 +63,11 @@ pub fn approve(assignment: Assignment, now: Moment) -> Edition? {
   }
 
   // Whichever words the comparison lets go, no student works to a wrong date or quantity, or misses
-  // an "unless".
+  // an "unless" or a "both".
   claim if result is not none {
     every requirement in requirements {
       every fact, _ in facts_in(requirement.quote) {
-        if fact is :value(_, _) | :word(:exception) {
+        if fact is :value(_, _) | :word(:exception | :both) {
           any passage in passages { facts_in(passage.text).has(fact) }
         }
       }

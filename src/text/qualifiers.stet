@@ -16,6 +16,8 @@ pub table Qualifier | is_limit: Bool {
   advice            | false
   choice            | false
   each              | false
+  both              | false
+  all_of            | false
   deadline          | false
   next              | false
   last              | false
@@ -51,6 +53,8 @@ table anywhere(qualifier: Qualifier) -> Str {
   :advice     => "should, ought, recommended, advised, encouraged"
   :choice     => "or, either"
   :each       => "each, every, per"
+  :both       => "both"
+  :all_of     => "all"
   :deadline   => """
     due, deadline, no later than, not later than, on or before, at or before, in or before,
     at the latest
