@@ -870,3 +870,37 @@ test "a \"both\" that's said less often, or isn't marked, is a warning" {
   assignment.rewrite(Draft { passages: [Passage { text: "Answer.", covers: [1] }] })
   expect findings_in(assignment) == ["unmarked? both"]
 }
+
+fn with_terms(original: Text, passage: Text, names: [Text]) -> Assignment {
+  var assignment = drafted(original, [passage])
+  for name in names { assignment.list_term(Term { name, explanation: "Hard." }) }
+  assignment
+}
+
+// What a student reads after the title, or none if it's held back.
+fn edition_of(assignment: Assignment) -> List<Text>? {
+  (try approve(assignment, Moment.epoch())).blocks[1..].map(block => block.wording())
+}
+
+test "an accent or a final full stop doesn't hide a term" {
+  (name, original, passage) = each(
+    ("et al.", "Use et al. for long lists of names.", "Write et al for the other names."),
+    ("précis", "Write a précis.", "Write a precis."),
+    ("precis", "Write a précis.", "Write a précis."),
+  )
+  var assignment = with_terms(original, passage, [name])
+  expect edition_of(assignment) is some(read) and read == ["{name}: Hard.", "{passage}"]
+
+  assignment.terms[0].explanation = none
+  expect edition_of(assignment) is none
+  expect Review(assignment).problems.map(it => it.kind) == [:no_explanation]
+}
+
+test "a term with a short form in brackets is found by either part" {
+  (original, name) = ("Report the standard deviation (SD).", "standard deviation (SD)")
+  passage = each("Give the standard deviation.", "Give the SD.")
+  expect edition_of(with_terms(original, passage, [name])) is some(read)
+    and read == ["{name}: Hard.", "{passage}"]
+  expect edition_of(with_terms(original, "Give the SD.", [name, "SD"])) is some(short)
+    and short == ["SD: Hard.", "Give the SD."]
+}
