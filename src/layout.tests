@@ -108,3 +108,82 @@ test "a word in either number is explained first, whichever numbers are listed" 
   blocks = laid_out(["See {each(one, many)}."], listed)
   expect blocks[1] is :explanation(_) and used_too_soon(blocks, finder_for(listed)).is_empty()
 }
+
+// Each row has ways to write one term. The first few may be listed, and all may be used.
+const writings: List<(Int, Str)> = [
+  (3, "précis|precis|pre\u{301}cis|PRÉCIS|prècis"),
+  (3, "résumé|resume|resumé|résumés|resumes"),
+  (2, "cliché|cliche|clichés|clichéd|cliched"),
+  (2, "naïve Bayes|naive Bayes|naïve-Bayes"),
+  (2, "Ångström|Angstrom|ångströms"),
+  (2, "smørrebrød|smorrebrod"),
+  (2, "et al.|et al|Et Al"),
+  (2, "e.g.|e.g"),
+  (4, "éd.|éd|ed.|ed"),
+  (1, "standard deviation (SD)|standard deviation|standard-deviations|SD|SDs|SD (of it)"),
+  (2, "f() (call)|f() [call]|f()|calls"),
+  (2, "résumé (CV)|resume (CV).|résumé|resumes|CV"),
+  (1, "ibidem (ibid.)|ibidem|ibid.|ibid"),
+]
+
+fn explained(texts: [Text], names: [Str]) -> List<Text> {
+  listed = names.map(name => Term { name, explanation: "Hard." })
+  blocks = laid_out(texts, listed)
+  expect used_too_soon(blocks, finder_for(listed)).is_empty()
+  blocks.filter_map(block => if block is :explanation(it) { it.term } else { none })
+}
+
+test "a term is explained once, as it's listed, whichever way it's listed and used" {
+  (listable, row) = each(writings)
+  ways = row.split('|').list()
+  (name, used) = (each(ways[..listable]), each(ways))
+  expect explained(["See {used} here.", "{used}"], [name]) == ["{name}"]
+}
+
+test "a spelling that's listed stands only for itself" {
+  names: List<Str> = each(
+    ["résumé", "resume", "resumé"],
+    ["et al.", "et al"],
+    ["éd.", "éd", "ed.", "ed"],
+    ["standard deviation (SD)", "social distance (SD)", "SD (standard deviation)"],
+    ["mean (statistics)", "mode (statistics)"],
+    ["mean (arithmetic mean)", "mean (geometric mean)", "means (money)"],
+  )
+  name = each(names)
+  expect explained(["See {name} here."], each(names, names.reversed())) == ["{name}"]
+}
+
+test "a use that may be either of two terms gets both, unless it's plainly one" {
+  (names, text, expected): (List<Str>, Text, List<Text>) = each(
+    (["résumé", "resume"], "See resumé.", ["résumé", "resume"]),
+    (["résumé", "resume"], "See résumés.", ["résumé"]),
+    (["art.", "art"], "Study art. Then rest.", ["art", "art."]),
+    (["mean (average)", "mean (unkind)"], "See the mean.", ["mean (average)", "mean (unkind)"]),
+    (["standard deviation (SD)", "SD"], "See the SDs.", ["SD"]),
+    (["GP", "positioning (GPS)"], "Use GPS.", ["GP", "positioning (GPS)"]),
+    (["standard error (SE)", "error (E)"], "See SE.", ["error (E)", "standard error (SE)"]),
+  )
+  expect explained([text], names) == expected
+}
+
+test "only words in brackets after a space are a part of their own" {
+  (name, text) = each(
+    ("O(n)", "Let n be O."),
+    ("(a) x", "Let a be x."),
+    ("full stop (.)", "End it."),
+    ("x≠y", "Let x=y."),
+  )
+  expect explained([text], [name]) == []
+}
+
+type Picks = List<u8> where it.size <= 6
+
+test "spellings of a term that are listed together never wait for each other" (
+  row: u8,
+  picks: Picks,
+) {
+  ways = writings[row % writings.size].1.split('|').list()
+  names = Map.of(picks.map(it => ways[it % ways.size]), name => (key(name), name)).values()
+
+  for name in names { expect explained(["See {name} here."], names).has(name) }
+}
