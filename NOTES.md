@@ -11,7 +11,7 @@
 1. My edition asks for all the work: every requirement that my lecturer marked is covered by a passage.
 2. A requirement's dates and quantities reach me with the same values, and so does a word such as "unless". None is lost, changed or made up, even if it's written as "a page" or "both".
 3. My edition never changes which way a limit points, which part I'm to answer, or a quantity's unit.
-4. I never meet a listed difficult term before its explanation, whatever its regular ending or hyphens.
+4. I never meet a listed difficult term before its explanation, whatever its regular ending, its hyphens, its accents, its final full stop or its short form in brackets.
 5. I only get an edition that my lecturer approved, and only while the assignment is still the one that they approved it for.
 6. An explanation is tucked away only if I marked its word as known, and I can still open it. Nothing else is ever tucked away.
 7. Nobody else sees or changes the words that I know.
@@ -52,9 +52,11 @@
 - A line break ends a sentence, unless the next line starts in lower case.
 
 ### Terms
-- Each assignment has its own terms. Case, hyphens and regular endings don't hide one. Other spellings have to be listed as its `forms`. If both "co-author" and "coauthor" are listed, each stands only for itself. A listed plural finds its singular, unless that's listed too.
+- Each assignment has its own terms. Case, hyphens, accents, a final full stop and regular endings don't hide one, whether the list or the text has them. Other spellings have to be listed as its `forms`. A listed plural finds its singular, unless that's listed too.
+- A term or a form that ends in a space and then words in round or square brackets is also found by either part alone. "O(n)" has no parts.
+- A spelling that's listed stands only for its own term, as with "co-author" and "coauthor", "résumé" and "resume", or "SD" and "standard deviation (SD)". One that isn't, and that fits several terms, stands for each. So does "art." at the end of a sentence, if "art" and "art." are both listed.
 - Listing a term again adds to its forms, and keeps its explanation unless a new one is sent.
-- A term is explained once, just before its first use, and after any terms in its explanation. An unused term is left out, and explanations that need each other hold the edition back.
+- A term is explained once, as it was listed, just before its first use, and after any terms in its explanation. An unused term is left out, and explanations that need each other hold the edition back.
 - A title can't use a listed term, since nothing comes before it. The draft can give a plainer title.
 - A known word holds for every edition. It has to be the term as it's shown, apart from case, a final 's, and a hyphen in place of a space.
 

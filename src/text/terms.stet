@@ -1,4 +1,5 @@
 // Finds difficult terms in a text.
+import unicode
 import ./tokens { Tokens }
 import ./units
 
@@ -17,15 +18,18 @@ pub fn words_in(text: Str) -> List<Text> {
 }
 
 // One way to write a term. `breaks` has the places among its letters where it has a space or a
-// hyphen.
-data Spelling { term: Text, breaks: List<Int>, source: Source }
+// hyphen. `accented` has those letters with their accents, unless this is a short spelling, which
+// leaves out the term's accents, its final full stop or one of its two parts.
+data Spelling { term: Text, breaks: List<Int>, source: Source, accented: Text? }
 
 // Whether it's just as it was listed, or has an ending added, or has had a plural taken off.
 type Source = listed | added_to | singular
 
-// The spellings are listed by their letters alone, since a hyphen may be anywhere or nowhere.
+// The spellings are listed by their letters alone, since a hyphen or an accent may be anywhere or
+// nowhere. `divisible` has the term for each form that has parts, by its key.
 pub type Finder {
   spellings: Map<Text, List<Spelling>> = Map(),
+  divisible: Map<Text, Text> = Map(),
   most_words: Int = 0,
   most_bytes: Int = 0,
 }
@@ -36,48 +40,154 @@ pub fn Finder.new() -> Finder { Finder {} }
 pub fn Finder.add(edit self, term: Str, form: Str) {
   words = words_in(form)
   @most_words = max(@most_words, words.size)
+  @add_spellings(term, words, is_short: false)
+
+  parts = parts_of(form)
+  if not parts.is_empty() { @divisible[key(form)] = term }
+  for part in [words] + parts {
+    plain = part.map(word => without_accents(word))
+    if plain != words { @add_spellings(term, plain, is_short: true) }
+  }
+}
+
+fn Finder.add_spellings(edit self, term: Str, words: [Text], is_short: Bool) {
+  sizes = words.map(word => without_accents(word).size)
 
   // Any one of the words may take an ending, as in "peer reviewed" and "conflicts of interest".
   for count in 1..=words.size {
     (head, rest) = (words[..count].join(""), words[count..].join(""))
     for (changed, source) in variants(head, is_last: count == words.size) {
+      letters = without_accents(changed + rest)
+      growth = letters.size - sizes.sum()
       breaks = List.filled_by(words.size - 1, at => {
-        words[..=at].sum(word => word.size)
-          + if at + 1 < count { 0 } else { changed.size - head.size }
+        sizes[..=at].sum() + if at + 1 < count { 0 } else { growth }
       })
 
-      letters = changed + rest
+      accented: Text? = if is_short { none } else { changed + rest }
       @most_bytes = max(@most_bytes, letters.size)
-      @spellings.get_or_insert(letters, []).push_unique(Spelling { term, breaks, source })
+      @spellings.get_or_insert(letters, []).push_unique(Spelling { term, breaks, source, accented })
     }
   }
 }
 
+// The words of each part that stands for this form: all but its final full stop, and what's before
+// and inside its final brackets, if a space comes between.
+fn parts_of(form: Str) -> List<List<Text>> {
+  tokens = Tokens(form.trim())
+  (whole, last) = (words_in(form), without_stop(tokens, tokens.size()) - 1)
+  var spans: List<(Int, Int)> = [(0, tokens.size())]
+  opening = if tokens.text(last) == "]" { "[" } else { "(" }
+  if tokens.text(last) is ")" | "]" {
+    for at in reverse 1..last {
+      if tokens.text(at) != opening { continue }
+      if not tokens.is_joined(at) { spans += [(0, at), (at + 1, last)] }
+      break
+    }
+  }
+
+  spans
+    .map(((start, end)) => (start, without_stop(tokens, end)))
+    .filter(((start, end)) => has_word(tokens, start, end))
+    .map(((start, end)) => words_in(tokens.written(start, end)))
+    .filter(words => words != whole)
+}
+
+fn without_stop(tokens: Tokens, end: Int) -> Int {
+  if tokens.text(end - 1) == "." { end - 1 } else { end }
+}
+
+fn has_word(tokens: Tokens, start: Int, end: Int) -> Bool {
+  for at in start..end {
+    if tokens.kind(at) is some(:word | :figures) { return true }
+  }
+
+  false
+}
+
+fn without_accents(text: Str) -> Text {
+  if text.is_ascii() { return text }
+
+  // Only a letter has accents, so the stroke in ≠ stays.
+  var plain = "", follows_letter = false
+  for c in unicode.nfd(text).chars {
+    if follows_letter and c is '\u{300}'..='\u{36f}' { continue }
+    follows_letter = unicode.is_letter(c)
+    plain.push_char(match c {
+      'ø' => 'o'
+      'ł' => 'l'
+      'đ' => 'd'
+      else => c
+    })
+  }
+
+  plain
+}
+
 // Some words from a text. `spaces` has those of its `breaks` that aren't hyphens.
-data Phrase { letters: Text = "", breaks: List<Int> = [], spaces: List<Int> = [] }
+data Phrase {
+  letters: Text = "",
+  accented: Text = "",
+  breaks: List<Int> = [],
+  spaces: List<Int> = [],
+}
 
 // The terms that `text` uses, in order. A term inside a longer one counts too.
 pub fn Finder.terms_in(self, text: Str) -> List<Text> {
   pieces = pieces_in(text)
-  var found = Set<Text>(), seen = Set<(Text, List<Int>)>()
+  wholes = @wholes_in(pieces)
+  var found = Set<Text>(), seen = Set<(Text, List<Int>, Bool)>()
   for start in 0..pieces.size {
     var phrase = Phrase {}
-    for piece in pieces[start..] {
-      phrase.add(piece)
+    for end in start + 1..=pieces.size {
+      phrase.add(pieces[end - 1])
       if phrase.spaces.size >= @most_words or phrase.letters.size > @most_bytes { break }
       candidates = @spellings.get(phrase.letters) else continue
+
+      // If "et al." is listed, it isn't "et al" as well, unless its stop may end a sentence.
+      whole = wholes[start]
+      if whole?.start == start and whole?.end == end + 1 and pieces[end].is_inner_stop { continue }
+
       exact = phrase.exact_matches(candidates)
       found.extend(exact.map(it => it.term))
+      if exact.any(it => it.source is :listed) { continue }
 
-      // Other matches don't depend on its hyphens, so those needn't be looked for again.
+      // In "mean (statistics)", neither part stands for "mode (statistics)".
+      if whole is some(outer) and end <= outer.end and candidates.any(it => it.term == outer.term) {
+        continue
+      }
+
+      // Other matches don't depend on its hyphens or accents, so those needn't be looked for again.
       // allow(repeated-copy): a phrase has at most five spaces.
-      if exact.is_empty() and seen.add((phrase.letters, phrase.spaces)) {
-        found.extend(candidates.filter(it => phrase.may_be(it)).map(it => it.term))
+      if seen.add((phrase.letters, phrase.spaces, exact.is_empty())) {
+        others = candidates.filter(it => phrase.may_be(it) and (exact.is_empty() or it.is_bare()))
+        found.extend(others.map(it => it.term))
       }
     }
   }
 
   found.into_list()
+}
+
+// Whether this is a short spelling with no ending. So "GPS" finds "positioning (GPS)", even if it's
+// also the plural of a listed "GP".
+fn Spelling.is_bare(self) -> Bool { @accented is none and @source is :listed }
+
+// A form that has parts, and the pieces of a text in which it stands just as it was listed.
+data Whole { term: Str, start: Int, end: Int }
+
+// For each piece, the longest such form that it's in.
+fn Finder.wholes_in(self, pieces: [Piece]) -> List<Whole?> {
+  var wholes = List<Whole?>.filled(pieces.size, none)
+  for last, piece in pieces {
+    if @divisible.is_empty() or piece.accented is not "." | ")" | "]" { continue }
+    for start in max(last + 1 - @most_words, 0)..last {
+      term = @divisible.get(pieces[start..=last].map(it => it.accented).join(" ")) else continue
+      for at in start..=last { wholes[at] = Whole { term, start, end: last + 1 } }
+      break
+    }
+  }
+
+  wholes
 }
 
 fn Phrase.add(edit self, piece: Piece) {
@@ -86,13 +196,15 @@ fn Phrase.add(edit self, piece: Piece) {
     if not piece.is_attached { @spaces.push(@letters.size) }
   }
 
-  @letters.add(piece.text)
+  @letters.add(piece.letters)
+  @accented.add(piece.accented)
 }
 
 // If "co-author" and "coauthor" are both listed, each stands only for itself, or neither could be
-// explained first. Nor does "mean" stand for "means", if it's listed itself.
+// explained first. So it is with "résumé" and "resume". Nor does "mean" stand for "means", if it's
+// listed itself.
 fn Phrase.exact_matches(self, candidates: [Spelling]) -> List<Spelling> {
-  exact = candidates.filter(it => it.breaks == @breaks)
+  exact = candidates.filter(it => it.breaks == @breaks and it.accented == @accented)
   is_listed = exact.any(it => it.source is :listed)
   exact.filter(it => not (is_listed and it.source is :singular))
 }
@@ -100,8 +212,9 @@ fn Phrase.exact_matches(self, candidates: [Spelling]) -> List<Spelling> {
 // A hyphen may be anywhere, but "a typical" isn't "atypical".
 fn Phrase.may_be(self, spelling: Spelling) -> Bool { @spaces.all(it => spelling.breaks.has(it)) }
 
-// A word, or one part of a word that has hyphens.
-data Piece { text: Text, is_attached: Bool }
+// A word, a sign, or one part of a word that has hyphens. An inner stop is a full stop after which
+// the sentence plainly goes on.
+data Piece { letters: Text, accented: Text, is_attached: Bool, is_inner_stop: Bool }
 
 fn pieces_in(text: Str) -> List<Piece> {
   tokens = Tokens(text)
@@ -111,13 +224,29 @@ fn pieces_in(text: Str) -> List<Piece> {
       "-" => has_hyphen = tokens.is_joined(at) and (has_hyphen or tokens.text(at - 1) != "-")
       "\n" => {}
       else => {
-        pieces.push(Piece { text: tokens.text(at).trim_suffix("'s"), is_attached: has_hyphen })
+        accented = tokens.text(at).trim_suffix("'s")
+        pieces.push(Piece {
+          letters: without_accents(accented),
+          accented,
+          is_attached: has_hyphen,
+          is_inner_stop: accented == "." and goes_on(tokens, at + 1),
+        })
+
         has_hyphen = false
       }
     }
   }
 
   pieces
+}
+
+fn goes_on(tokens: Tokens, at: Int) -> Bool {
+  kind = tokens.kind(at) else return false
+  match kind {
+    :word => tokens.written(at, at + 1).chars.first() is some(first) and unicode.is_lower(first)
+    :figures => true
+    :symbol => tokens.text(at) is "," | ":" | ";" | "("
+  }
 }
 
 // Each is an ending, and what may replace it.
