@@ -57,6 +57,7 @@
 - A spelling that's listed stands only for its own term, as with "co-author" and "coauthor", "résumé" and "resume", or "SD" and "standard deviation (SD)". One that isn't, and that fits several terms, stands for each. So does "art." at the end of a sentence, if "art" and "art." are both listed.
 - Listing a term again adds to its forms, and keeps its explanation unless a new one is sent.
 - A term is explained once, as it was listed, just before its first use, and after any terms in its explanation. An unused term is left out, and explanations that need each other hold the edition back.
+- A listed term that's found neither in the original, with its title, nor in the preview is a `term_not_found` warning.
 - A title can't use a listed term, since nothing comes before it. The draft can give a plainer title.
 - A known word holds for every edition. It has to be the term as it's shown, apart from case, a final 's, and a hyphen in place of a space.
 

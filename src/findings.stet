@@ -20,6 +20,7 @@ pub table Warning | message: Str {
   unread_limit    | "This may limit the value beside it, and only one wording has it. Compare them."
   reordered       | "These values are in another order. Check that they haven't been swapped."
   unmarked        | "The original says this outside the marked requirements."
+  term_not_found  | "This term isn't in the original or the preview. Check how it's spelled there."
   hard_sentence   | "This sentence is hard to read."
 }
 

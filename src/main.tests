@@ -187,6 +187,32 @@ test "a reversed limit is held back, and a thing said less often is a warning" w
   })
 }
 
+test "a student meets a term's explanation first, and staff are told if it wasn't found"
+    with scenarios {
+  with_server(() => {
+    (ann, lee, sue) = (member("ann"), member("lee", "lecturer"), member("sue", "support"))
+    id = lee.post("/assignments", brief("Write a synopsis.")).text_at("id")
+    path = "/assignments/{id}"
+    expect lee.post("{path}/requirements", quote("Write a synopsis.")).status() == 200
+    passages: List<Passage> = [Passage { text: "Tell the story in short.", covers: [1] }]
+    body = json.object().put("revision", revision(sue, id)).put("passages", passages).finish()
+    expect sue.put("{path}/draft", body).status() == 200
+
+    expect sue.put("{path}/terms/synopsis", `{}`).status() == 200
+    explain(sue, id, "narrative (story)".percent_encode(), "What takes place.")
+    expect lee.get("{path}/review").json_at("warnings") == "[]"
+
+    expect sue.put("{path}/terms/synopsys", `{}`).status() == 200
+    review = lee.get("{path}/review")
+    expect review.int_at("warnings.size") == 1
+    expect ["kind", "place"].map(field => review.json_at("warnings.0.{field}"))
+      == [`"term_not_found"`, `{"term":"synopsys"}`]
+
+    expect approve(lee, id, revision(lee, id)).status() == 204
+    expect ann.get("/editions/{id}").text_at("parts.1.block.term") == "narrative (story)"
+  })
+}
+
 type Upset = reword | mark | requote | unmark | list_used_term | withdraw
 
 test "an edition is withdrawn when it no longer stands for its assignment" with scenarios {

@@ -147,6 +147,7 @@ pub fn warnings(assignment: Assignment, blocks: [Block]) -> List<Finding<Warning
   var found = unmarked(original)
     + comparison.warnings(original.requirements, draft.passages)
     + additions.warnings(original, blocks)
+    + terms_not_found(assignment, blocks)
   for at, passage in draft.passages { found.append(hard_sentences(passage.text, :passage(at + 1))) }
   for block in blocks {
     if block is :explanation(it) { found.append(hard_sentences(it.text, :term(it.term))) }
@@ -161,6 +162,23 @@ fn unmarked(original: Original) -> List<Finding<Warning>> {
     .facts_outside(original.requirements.map(it => it.quote))
     .filter((fact, _) => comparison.must_stay(fact) or fact is :word(:obligation))
     .map((_, words) => Finding { kind: Warning.unmarked, place: :original, words })
+}
+
+// Signs of a term that's spelled one way in the list, and another way where it's used.
+fn terms_not_found(assignment: Assignment, blocks: [Block]) -> List<Finding<Warning>> {
+  Assignment { original, terms: listed, .. } = assignment
+  finder = finder_for(listed)
+  found = Set.of(
+    finder.terms_in(original.title)
+      + finder.terms_in(original.text)
+      + blocks.flat_map(block => finder.terms_in(block.wording()))
+  )
+
+  listed.filter(term => not found.has(key(term.name))).map(term => Finding {
+    kind: Warning.term_not_found,
+    place: :term(term.name),
+    words: term.name,
+  })
 }
 
 fn hard_sentences(text: Str, place: Place) -> List<Finding<Warning>> {

@@ -73,10 +73,32 @@ test "a new limit on one of the original's values is a warning in an explanation
 }
 
 test "only a term that's used needs an explanation, even if it's used in another" {
-  expect found_after(it => it.list_term(Term { name: "viva" })) == []
+  expect found_after(it => it.list_term(Term { name: "viva" })) == ["term_not_found? viva"]
   expect found_after(it => it.list_term(Term { name: "summary" })) == ["no_explanation: summary"]
   expect found_after(it => it.list_term(Term { name: "summary", explanation: "An abstract." }))
     == ["circular: abstract"]
+}
+
+test "a listed term is a warning just if it's in neither the original nor the preview" {
+  place = each(0..7)
+  found = found_after(it => {
+    it.list_term(Term { name: "Viva", explanation: "A spoken exam.", forms: ["oral"] })
+    it.draft.title = "Report"
+    match place {
+      0 => it.original.title = "Viva"
+      1 => it.original.text = "{it.original.text} Come to orals."
+      2 => it.draft.title = "Viva"
+      3 => it.draft.passages.push(Passage { text: "Come to the viva." })
+      4 => it.terms[0].explanation = "A summary for the viva."
+
+      // This term is in the original, but its explanation isn't in the preview.
+      5 => it.list_term(Term { name: "include", explanation: "Put in the viva." })
+      else => {}
+    }
+  })
+
+  expect found.filter(it => it.starts_with("term_not_found"))
+    == if place < 5 { [] } else { ["term_not_found? Viva"] }
 }
 
 test "a hard sentence is a warning" {
