@@ -904,3 +904,11 @@ test "a term with a short form in brackets is found by either part" {
   expect edition_of(with_terms(original, "Give the SD.", [name, "SD"])) is some(short)
     and short == ["SD: Hard.", "Give the SD."]
 }
+
+test "half of a unit can't be lost" {
+  torque = "Apply a torque of 5 N m."
+  expect not is_published(torque, each("Apply 5 N.", "Apply 5 N cm."))
+  expect is_published(torque, "Turn it with 5 N·m.")
+  expect not is_published("Use 5 kW h.", "Use 5 kW.")
+  expect is_published("Cut a rod 5 m in length.", "Cut a rod that is 5 m long.")
+}
