@@ -912,3 +912,55 @@ test "half of a unit can't be lost" {
   expect not is_published("Use 5 kW h.", "Use 5 kW.")
   expect is_published("Cut a rod 5 m in length.", "Cut a rod that is 5 m long.")
 }
+
+// Each row has units that differ in one symbol. A # is where two symbols are joined.
+const products: List<Str> = [
+  "N|N#m|N#cm|N#mm|kN#m|N#s|N#m#s|N#m/s",
+  "kW|kW#h|MW#h|kW#s|mW#h",
+  "kg|kg#m|kg#m²|kg#m³|kg#m#s⁻¹|kg#m#s⁻²|kg#m/s|g#m",
+  "Pa|Pa#s|kPa|kPa#s|kPa#m|mol#kg|mol#K",
+  "A#h|A#s|mA#h|mA|V|V#A|kV#A|Ω#m|Ω#cm|µS#cm⁻¹",
+  "m|m#s|ms|m²|m²#s|m²#K/W|m#K",
+  "ft|ft#lb|ft#lbf|lb#ft|°C|°C#h|ml#min⁻¹",
+  "J|J/kg|J/kg#K|J/kg#°C|J/(mol#K)|J/(mol#s)|J per MW#h|J per MW#s",
+]
+
+test "a unit of several symbols matches just itself, however they're joined" {
+  frame = each(unit_frames + ["Use 1 _.", "Use 5_, at most.", "Use 5 extra _.", "Use 1,5 _."])
+  meanings = each(products)
+    .split('|')
+    .map(unit => [" ", "·", " · ", "⋅"].map(it => frame.replace("_", unit).replace("#", it)))
+  expect first_mistake(meanings) is none
+}
+
+test "an ordinary word after a symbol isn't part of its unit" {
+  (original, plain) = each(
+    ("Cut 5 m in all.", "Cut 5 m."),
+    ("Add 5 g a day.", "Add 5 g each day."),
+    ("Lift it 5 m up.", "Raise it 5 m."),
+    ("Use 5 kg min.", "Use at least 5 kg."),
+    ("Cut it 5 cm x 3 cm.", "Cut it 5 cm wide and 3 cm high."),
+    ("Use 5 ml pH paper.", "Use 5 ml of it."),
+    ("Use a 5 cm T-piece.", "Use 5 cm of it."),
+    ("Book a 2 h TA session.", "Book 2 hours."),
+    ("Cut 5 m · A ruler helps.", "Cut 5 m."),
+    ("Cut 5 m. N is north.", "Cut 5 m."),
+    ("Cut 2 cm-3 cm.", "Cut 2 to 3 cm."),
+    ("Write 1 paragraph explaining N m.", "Write 1 paragraph."),
+  )
+  expect is_published(original, plain)
+}
+
+test "a unit of several symbols is like any other" {
+  expect is_published("Use 5 kg m.", "Use 5000 g m.")
+  expect is_published("Use 5 N m.", each("Use 5 N-m.", "Use 5 N.m."))
+  expect is_published("Use 5 W/(m K).", "Use 5 W per m·K.")
+  expect first_mistake([["Use a kW h.", "Use 1 kW·h."], ["Use a kW.", "Use 1 kW."], ["Use it."]])
+    is none
+  expect not is_published("Pay £5 per kW h.", "Pay £5 per kW.")
+  expect set_as("Apply 5 N m.").mark("Apply 5 N") fails error.Error { status: 409, .. }
+
+  var assignment = drafted("Set the torque.", ["Set the torque."])
+  assignment.list_term(Term { name: "torque", explanation: "A twist of 5 N m." })
+  expect findings_in(assignment) == ["made_up: 5 N m"]
+}
