@@ -67,7 +67,7 @@ NOTES.md has the rules. The service goes by lists of words, and these are their 
 - **Times in words.** The seasons, terms, relative days and zones that it knows are in src/text/periods.stet. "After reading week", "at night" and "the sixties" aren't read, nor is AD or BC before a year. "Sat", "sun" and "may" only count with a capital.
 - **Parts.** A letter or a numeral counts after a word such as section, part, question, appendix, act, option, plan or grade, and in a list that goes on from one. 2(a) needs no such word. A lower-case "a" or "i" isn't noticed, nor is a lone "(a)", except after "answer" or "attempt". C and L are letters, and I, V and X are numbers, up to 39. As with figures, "Part I or II" doesn't match "Part I or Part II". With no label, 3.10 is the number 3.1.
 - **"A page".** It's 1 page unless it touches a quantity before it, which makes it a rate, or a noun after it, which it describes. So "give 3 topics a page" and "a page summary" aren't counted, and "page" may become "paragraph" there. A noun is any word that isn't known to be something else, such as "on", "long" or one in -ing, -ed, -ly or -s. "A page long" and "a page each" are never rates. The other way round, "3 photos on a slide" and "a page settings menu" are counted, so a fair rewording may be held back. Only words such as "short", "full" or "typed" may come between, so "a title page", "an A4 page" and "an introductory paragraph" aren't counted. Nor are "a point" and "a degree of", which seldom measure anything.
-- **Units.** Any other unit counts only with a number, so "hundreds of" may go. It's looked for in the next six words. The second unit in "5 N m" is passed over, and so is a quotation mark for feet or inches. After "/" or "per", it knows common units of measure and short abbreviations. "Per page" and "per person" aren't units, so losing or changing one is a warning. 1 square metre doesn't match 10,000 square cm. "Per second" is part of the unit, and other rates over time are values of their own.
+- **Units.** Any other unit counts only with a number, so "hundreds of" may go. It's looked for in the next six words. A unit may have up to seven symbols, as "5 N m" has two. Those after the first have to be in src/text/symbols.stet, so the ends of "5 lb in" and "5 kW hours" are passed over. So is an "A" before a noun or a "min" there, unless a "·" joins it, and a quotation mark for feet or inches. "5 Nm" doesn't match "5 N m". After "/" or "per", it knows common units of measure and short abbreviations. "Per page" and "per person" aren't units, so losing or changing one is a warning. 1 square metre doesn't match 10,000 square cm. "Per second" is part of the unit, and other rates over time are values of their own.
 - **Terms.** The endings are -s, -es, -ed and -ing, with their changes of spelling, and a few Latin and Greek plurals. List the plain word, since "formatting" doesn't find "format". "Formatter" and "submission" have to be listed as `forms`. So does "course work" for "coursework", since a space hides a term that has no space or hyphen there. A term's inner punctuation has to be there too, so "Ph.D." doesn't find "PhD". Case is ignored in a short form as well, so "information technology (IT)" finds every "it", and "mean (statistics)" every "statistics". Each bracket or other sign counts as one of a term's 6 words. `term_not_found` only says that a term was found nowhere, so it misses one that's spelled as listed in the original and another way in a passage.
 - **Bans and exceptions** are known by the wordings in src/text/qualifiers.stet. A prefix, as in "non-academic", isn't one.
 - **Saying less.** `said_less` only counts. It can't tell a fair "500 words each" from a lost essay, or notice a "not" that has moved.

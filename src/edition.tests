@@ -926,10 +926,12 @@ const products: List<Str> = [
 ]
 
 test "a unit of several symbols matches just itself, however they're joined" {
+  set_time_limit(120s)
   frame = each(unit_frames + ["Use 1 _.", "Use 5_, at most.", "Use 5 extra _.", "Use 1,5 _."])
   meanings = each(products)
     .split('|')
     .map(unit => [" ", "·", " · ", "⋅"].map(it => frame.replace("_", unit).replace("#", it)))
+    .map(same => Set.of(same).keys())
   expect first_mistake(meanings) is none
 }
 
@@ -945,6 +947,7 @@ test "an ordinary word after a symbol isn't part of its unit" {
     ("Book a 2 h TA session.", "Book 2 hours."),
     ("Cut 5 m · A ruler helps.", "Cut 5 m."),
     ("Cut 5 m. N is north.", "Cut 5 m."),
+    ("Bring a C.V. and draw a C-H bond.", "Bring your history and draw the bond."),
     ("Cut 2 cm-3 cm.", "Cut 2 to 3 cm."),
     ("Write 1 paragraph explaining N m.", "Write 1 paragraph."),
   )

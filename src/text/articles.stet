@@ -4,6 +4,7 @@ import ./compounds
 import ./numbers
 import ./qualifiers
 import ./quantities { Quantity }
+import ./symbols
 import ./tokens { Found, Tokens }
 import ./trailing
 import ./units { Guess, may_name_a_thing }
@@ -55,6 +56,10 @@ fn name_after(tokens: Tokens, at: Int) -> Name? {
 
 // A measure may have two words, as a square mile and a kilowatt hour do.
 fn long_measure_end(tokens: Tokens, at: Int) -> Int? {
+  if symbols.symbol(tokens, at) is not none and symbols.read(tokens, at) is some(product) {
+    return product.end
+  }
+
   has_first_word = units.is_named_measure(tokens.text(at))
     or tokens.text(at) is "square" | "cubic" | "nautical" | "fluid" | "metric"
     or (tokens.text(at), tokens.text(at + 1)) is ("light", "year")
@@ -76,7 +81,7 @@ fn measure_end(tokens: Tokens, at: Int) -> Int? {
     return if unit.value.is_counted() { none } else { unit.end }
   }
 
-  if units.is_named_measure(word) { at + 1 } else { none }
+  if units.is_named_measure(word) or symbols.symbol(tokens, at) is not none { at + 1 } else { none }
 }
 
 // Whether the name that ends here is only part of another, as in "a page number".

@@ -1,5 +1,6 @@
-// Reads a unit that has more than one part, such as "square metres" or "mg per ml". Only the unit
-// before the "per" converts, and only if it isn't an area or a volume.
+// Reads a unit that has more than one part, such as "square metres", "N m" or "mg per ml". Only its
+// first part converts, and only if that isn't an area or a volume.
+import ./symbols
 import ./tokens { Found, Tokens }
 import ./trailing
 import ./units { Guess, after_hyphen, may_name_a_thing }
@@ -12,19 +13,13 @@ const longest_substance = 3
 pub fn read(tokens: Tokens, at: Int) -> Compound? {
   plain = units.guess(tokens, at)
   start = after_hyphen(tokens, at)
-
-  // "Square" may come after other words, as in "5 full square metres".
-  var first = plain, has_power = false
-  for next in start..plain.end {
-    found = powered(tokens, next) else continue
-    first = Guess { base: found.value, factor: 1, start: next, end: found.end }
-    has_power = true
-    break
-  }
+  joined =
+    product(tokens, units.after_description(tokens, at)) else first_power(tokens, start, plain.end)
+  first = joined else plain
 
   // As in "5 mg of salt per litre".
   var per_at = first.end
-  if has_power or measure(tokens, first.start) is not none {
+  if joined is not none or measure(tokens, first.start) is not none {
     per_at = tokens.skip(per_at, "of")
     while per_at <= first.end + longest_substance and may_name_a_thing(tokens, per_at) {
       per_at += 1
@@ -33,11 +28,32 @@ pub fn read(tokens: Tokens, at: Int) -> Compound? {
 
   per_at = trailing.skip(tokens, per_at)  // as in "5 mg or less per litre"
   per = divisors(tokens, per_at)
-  if per.value == "" and not has_power { return none }
+  if per.value == "" and joined is none { return none }
 
   end = if per.value == "" { first.end } else { per.end }
   has_gap = first.start > start or (per.value != "" and per_at > first.end)
   Compound { base: first.base + per.value, factor: first.factor, end, has_gap }
+}
+
+// Reads "N m" or "kg·m".
+fn product(tokens: Tokens, at: Int) -> Guess? {
+  Found { value: name, end } = try symbols.read(tokens, at)
+  if units.read(tokens, at)?.value is some(unit)
+      and name.strip_prefix("{unit.name}·") is some(rest) {
+    return Guess { base: "{unit.base}·{rest}", factor: unit.factor, start: at, end }
+  }
+
+  Guess { base: name, start: at, end }
+}
+
+// "Square" may come after other words, as in "5 full square metres".
+fn first_power(tokens: Tokens, from: Int, to: Int) -> Guess? {
+  for at in from..to {
+    found = powered(tokens, at) else continue
+    return Guess { base: found.value, start: at, end: found.end }
+  }
+
+  none
 }
 
 // Reads "per kg per ml" as "/kilogram/millilitre", and returns "" if there's nothing like that.
@@ -53,7 +69,12 @@ pub fn divisors(tokens: Tokens, at: Int) -> Found<Text> {
 
 fn divisor(tokens: Tokens, at: Int) -> Found<Text>? {
   match tokens.text(at) {
-    "per" | "/" => powered(tokens, at + 1) else measure(tokens, at + 1)
+    "per" | "/" if tokens.text(at + 1) == "(" => {  // as in W/(m K)
+      inner = try symbols.read(tokens, at + 2)
+      Found { ..inner, end: tokens.skip(inner.end, ")") }
+    }
+    "per" | "/" =>
+      symbols.read(tokens, at + 1) else (powered(tokens, at + 1) else measure(tokens, at + 1))
 
     // "Per day" is a value by itself. "Per second" isn't, so its other wordings are needed here.
     "a" | "each" | "every"

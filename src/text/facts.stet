@@ -7,6 +7,7 @@ import ./parts
 import ./periods
 import ./qualifiers { Qualifier }
 import ./quantities
+import ./symbols
 import ./tokens { Found, Tokens }
 import ./trailing { Trailing }
 import ./values { Value }
@@ -65,7 +66,7 @@ type Reader {
 // Reads whatever is at this position, and returns the next.
 fn Reader.step(edit self, at: Int) -> Int {
   if @seen.last() is some(last) and quantities.is_power_of(@tokens, at, last.found.end) {
-    return compounds.divisors(@tokens, at + 1).end
+    return compounds.divisors(@tokens, symbols.following(@tokens, at + 1).end).end
   }
 
   if @value_after(@seen.last()?.found, at) is some(found) {

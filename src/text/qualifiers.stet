@@ -1,6 +1,7 @@
 // Reads the small words that change what a sentence asks for, such as "unless" and "at least".
 import ./dates
 import ./moments
+import ./symbols
 import ./tokens { Found, Tokens, phrase_map }
 import ./values
 
@@ -128,9 +129,12 @@ pub fn after_stop(tokens: Tokens, at: Int) -> Int {
   if is_abbreviation and goes_on { tokens.skip(at, ".") } else { at }
 }
 
-// "Min" is read along with its number when it's a unit, except in "10 or more min" and "10+ min".
+// "Min" is read along with its number when it's a unit, except in "10 or more min", "10+ min" and
+// "10 extra ml·min".
 pub fn is_minutes(tokens: Tokens, at: Int) -> Bool {
-  tokens.text(at) == "min" and tokens.text(at - 1) is "more" | "fewer" | "less" | "+"
+  if tokens.text(at) != "min" { return false }
+  tokens.text(at - 1) is "more" | "fewer" | "less" | "+"
+    or [at - 1, at - 2].any(first => symbols.read(tokens, first) is some(unit) and at < unit.end)
 }
 
 pub fn leads_to_value(tokens: Tokens, at: Int) -> Bool {

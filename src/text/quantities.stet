@@ -3,6 +3,7 @@ import ./amount { Amount }
 import ./articles
 import ./compounds
 import ./numbers
+import ./symbols
 import ./tokens { Found, Tokens }
 import ./units { Guess, Unit }
 
@@ -194,6 +195,9 @@ fn one_period(tokens: Tokens, at: Int) -> Found<Quantity>? {
     and tokens.text(at + 1) == "min"
     and tokens.text(tokens.skip(at + 2, ".")) == "of"
   if is_minimum { return none }
+
+  // "A h" is an ampere hour.
+  if symbols.read(tokens, at) is not none { return none }
   with_remainder(tokens, Amount(1), unit)
 }
 

@@ -1,6 +1,7 @@
 // Reads what a number counts or measures.
 import unicode
 import ./numbers
+import ./symbols
 import ./tokens { Found, Tokens, phrase_map, word_set }
 
 // One of a unit is `factor` of its `base`. A month has no fixed number of days, and nor has a
@@ -129,8 +130,11 @@ pub fn guess(tokens: Tokens, at: Int, is_one: Bool = false) -> Guess {
 
     // An abbreviation keeps its case, since mV isn't MV.
     word = tokens.text(next)
-    if count == 0 and is_abbreviation(word) {
-      return Guess { base: tokens.written(next, next + 1), start: next, end: next + 1 }
+    is_described_symbol =
+      count > 0 and names.is_empty() and symbols.symbol(tokens, next) is not none
+    if (count == 0 and is_abbreviation(word)) or is_described_symbol {
+      base = if is_abbreviation(word) { tokens.written(next, next + 1) } else { word }
+      return Guess { base, start: next, end: next + 1 }
     }
 
     if (irregular_plurals.get(word) else singular(word)) is some(noun) {

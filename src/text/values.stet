@@ -6,6 +6,7 @@ import ./numbers
 import ./parts
 import ./periods
 import ./quantities { Quantity }
+import ./symbols
 import ./tokens { Found, Tokens }
 import ./units
 
@@ -42,6 +43,7 @@ pub fn Value.is_measure(self) -> Bool {
       name = first.cut_last(' ').1 else first  // the "week" in "teaching week"
       units.Unit.all.any(unit => unit.base == first or (name != first and unit.name == name))
         or units.is_other_measure(name)
+        or first.contains("·")
         or first.starts_with("square ")
         or first.starts_with("cubic ")
     }
@@ -170,6 +172,12 @@ fn verbatim(tokens: Tokens, at: Int) -> Found<Value>? {
 
   if is_figures and units.read(tokens, at + 1) is some(unit) {
     return Found { value: :verbatim("{text} {unit.value.name}"), end: unit.end }
+  }
+
+  if is_figures
+      and units.may_name_a_thing(tokens, at + 1)
+      and symbols.symbol(tokens, at + 1) is some(symbol) {
+    return Found { value: :verbatim("{text} {symbol.value}"), end: symbol.end }
   }
 
   is_exact = is_figures or text.bytes.any(byte => byte.is_digit()) or exact_words.has(text)
