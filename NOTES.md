@@ -1,11 +1,8 @@
 # Notes
 
 ## Open questions
-- **Should listing "formatting" find "format" too?** For now only a plural is taken off a listed term, since "setting" and "reading" would otherwise be found in every "set" and "read". List the plain word, or give it as a form.
-- **Should a doubtful limit, such as "nearly" or "starting", hold an edition back?** For now it's a warning, since these words have other uses, as in "the week starting 3 May". So rule 3 rests on the lecturer for them, for "2 days early" against "2 days late", and for "per question" against "per essay".
-- **Should an edition come down when a newer version of the service would hold it back?** For now it stays up, since students may be working from it. So rules 2 to 4 only hold as far as the version that approved it could tell. The alternative is to review every edition at startup.
-- **Should a quote that leaves off its "not" or "unless" be refused?** For now it's a warning, since the "not" may belong to something else.
-- **Should a year or "the 9th" in an explanation hold an edition back?** For now it's a warning, since an explanation may fairly say "a style from 1881" or "the 3rd stage".
+- **Should "a page" in an explanation hold an edition back?** For now it does unless the original has it too, as "1 page" and "a week" do. So "A page that lists your sources" has to become "The page that lists your sources". "A paragraph", "a sentence" and "a slide" are only warnings there.
+- **Are "a point" and "a degree of" amounts?** For now they aren't, though both words are units after a number, since "make a point" and "a degree of care" are far commoner.
 
 ## Rules that must always hold
 1. My edition asks for all the work: every requirement that my lecturer marked is covered by a passage.
@@ -16,24 +13,29 @@
 6. An explanation is tucked away only if I marked its word as known, and I can still open it. Nothing else is ever tucked away.
 7. Nobody else sees or changes the words that I know.
 
+Rules 2 to 4 hold as far as the version of the service that approved the edition could tell. For a doubtful limit, rule 3 rests on the lecturer.
+
 ## Other rules
 
 ### Publishing
 - There are no courses. Anyone who can reach the service may join as a student, and every member may read every published edition, so nobody has to disclose a disability to get one. Run it inside the college's network if assignments are confidential.
+- Marking known words has no rate limit. The audit log shows which members mark or unmark words, but not the words.
 - Only the lecturer who set an assignment approves its edition.
 - An assignment with no marked requirements can't be published.
 - Changing the original's title, text or requirements withdraws its edition at once. So does listing a term that the edition uses without explaining. Other edits leave it up until the next approval, so long as it explains each listed term that it uses.
+- An edition stays up when a newer version of the service would hold it back, since students may be working from it. Editions aren't reviewed at startup.
 - A requirement quotes the original, and can't cut a word or a value short, or leave off its "at least" or "or fewer", even if the original has the shorter value somewhere else. If the original stops saying it, it stays marked and holds the edition back until the lecturer quotes it afresh or unmarks it.
-- A date, a quantity or a word such as "must" that stands outside the marked requirements is a warning, even if one of them says the same. A quote counts at each place where the original has it.
+- A quote may leave off its "not" or "unless", since that may belong to something else. That's a warning.
+- A date, a quantity or a word such as "both" or "must" that stands outside the marked requirements is a warning, even if one of them says the same. A quote counts at each place where the original has it.
 - An invisible right-to-left mark in the title, a passage or an explanation holds an edition back, since it can show 21 as 12.
 - A sentence is hard if it has over 20 words, or has 6 or more and a Flesch-Kincaid grade over 9. That's a warning.
 - A lecturer's assignments and editions stay when they leave or change role. An admin can withdraw or delete them.
 
 ### Comparing
 - What isn't known to be the same counts as different. So a fair rewording may be held back, and figures that aren't understood have to be copied.
-- A passage's values have to come from the requirements that it's linked to, so an unlinked one can have none. A title's come from the original title. An explanation, with its term's name, can't have a date, a time or a measurement that the original lacks. Any other new number there is a warning, even a year or "the 9th" by itself, and so is a value whose limit differs from the original's.
+- A passage's values have to come from the requirements that it's linked to, so an unlinked one can have none. A title's come from the original title. An explanation, with its term's name, can't have a date, a time or a measurement that the original lacks. Any other new number there is a warning, and so is a value whose limit differs from the original's. A year or "the 9th" by itself is only a warning too, since an explanation may fairly say "a style from 1881" or "the 3rd stage".
 - Units convert where that's exact: 90 minutes is an hour and a half, but a month isn't 30 days, and a working day isn't a day. What's counted has to stay too, so 5 sources isn't 5 books. One of a thing keeps its whole name, apart from words such as "short", so 1 essay plan isn't 1 essay.
-- "A" or "an" before page, paragraph, sentence, slide or a unit of measure is 1 of it, across a word such as "short", with any limit, and with "and a half". It counts nothing else, nor a rate, as in "300 words a page", nor a word that only describes the next, as in "a page number". In an explanation it's treated as "1 page" is.
+- "A" or "an" before page, paragraph, sentence, slide or a unit of measure is 1 of it, across a word such as "short", with any limit, and with "and a half". It counts nothing else, nor a rate, as in "300 words a page", nor a word that only describes the next, as in "a page number".
 - A word before a unit of measure belongs to it, unless it's one such as "full" or "extra", so 5 teaching weeks isn't 5 weeks or 35 days. Capitals count where they make another unit, as in mM and mm, and so does any currency.
 - "Two to three thousand" starts at 2,000. The first number takes the second's scale unless that would make it the larger.
 - A season, a time zone, "the end of term", "the following day" and "every other week" are values too. "Fall" is autumn, and "following" is "next".
@@ -41,7 +43,7 @@
 - A unit's symbol that follows another is part of the unit, as in 5 N m, and a space matches a "·" there. So do the hyphen and the full stop in N-m and N.m. An ordinary word such as "in" or "a" isn't a symbol there. Only the first symbol converts.
 - A limit stays with its value. "At least 5" is "5 or more" but not "more than 5", and "before 3 May" isn't "by 3 May".
 - A limit after a quantity counts as one before it does, whatever is counted: "10 slides or fewer" and "10 slides maximum" are "at most 10 slides". An "or more" or the like that has no clear value, as in "grade B or above", still has to stay.
-- "Min.", "max." and "approx." are limits too. A word that only may be one, such as "nearly", "tops", "c." or "starting", is an `unread_limit` warning if it's beside a value or a grade in just one of a requirement and its passages. So is "early" or "late" after a value, and what a quantity is "per" or "for each".
+- "Min.", "max." and "approx." are limits too. A word that only may be one, such as "nearly", "tops", "c." or "starting", is an `unread_limit` warning if it's beside a value or a grade in just one of a requirement and its passages. So is "early" or "late" after a value, and what a quantity is "per" or "for each". None of these holds an edition back, since they have other uses, as in "the week starting 3 May".
 - For a date, a time or a year X, "since X", "from X", "X onwards", "X or later" and "on or after X" are one limit, which isn't "after X". "X or earlier" is "by X", even after "from". A "from" that starts a range is no limit. "Week 3", "tomorrow" and "the end of March" are times too.
 - A part that's named by a letter, a Roman numeral or a bracketed letter has to stay, as "Section 3" does, and so does a grade's letter. Part II is part 2, and 2(a) is 2a. Only names made of I, V and X are numerals.
 - Two values that change places within one requirement or passage are a warning, since that may be a fair reordering.
@@ -53,7 +55,7 @@
 - A line break ends a sentence, unless the next line starts in lower case.
 
 ### Terms
-- Each assignment has its own terms. Case, hyphens, accents, a final full stop and regular endings don't hide one, whether the list or the text has them. Other spellings have to be listed as its `forms`. A listed plural finds its singular, unless that's listed too.
+- Each assignment has its own terms. Case, hyphens, accents, a final full stop and regular endings don't hide one, whether the list or the text has them. Other spellings have to be listed as its `forms`. A listed plural finds its singular, unless that's listed too. No other ending is taken off, so "formatting" doesn't find "format", nor "setting" every "set".
 - A term or a form that ends in a space and then words in round or square brackets is also found by either part alone. "O(n)" has no parts.
 - A spelling that's listed stands only for its own term, as with "co-author" and "coauthor", "résumé" and "resume", or "SD" and "standard deviation (SD)". One that isn't, and that fits several terms, stands for each. So does "art." at the end of a sentence, if "art" and "art." are both listed.
 - Listing a term again adds to its forms, and keeps its explanation unless a new one is sent.

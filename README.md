@@ -35,6 +35,10 @@ call $ann PUT /known-words/synopsis
 call $ann GET /editions/$id
 ```
 
+Whoever runs it should know:
+- Anyone who can reach the service may join, and there's no rate limit on marking words. One mark can rewrite about 0.5 MB on disk.
+- The audit log shows which members mark words, though not the words. That can reveal who needs help, so keep the log as private as the data.
+
 ## Routes
 
 | Route | Who | What it does |
