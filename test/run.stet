@@ -89,17 +89,26 @@ fn hyphenated(edit rng: random.Rng, size: Int, hyphens: Int) -> Text {
   letters.join("")
 }
 
+// With parts and accents, a term has the most spellings. Each `number` gives a different one.
+fn with_parts(number: Int) -> Text {
+  parts = [number / 25, number % 25].map(at => "á{"a".repeat(at)}-{"a".repeat(25 - at)}")
+  "{parts[0]} ({parts[1]})"
+}
+
 // Returns the id of an assignment whose terms and forms all have the same letters, as its passages
 // do at every place. That's the most work for the finder, which runs while other writers wait.
-fn prepare_lookalikes(lecturer: web.Client, support: web.Client) -> Text {
+fn prepare_lookalikes(lecturer: web.Client, support: web.Client, has_parts: Bool) -> Text {
   var rng = random.new(1)
   brief = json.object().put("title", "Letters").put("text", "Read.").finish()
   id = lecturer.post_json<Assignment>("/assignments", brief).id
   _ = lecturer.post_json<Assignment>("/assignments/{id}/requirements", `{"quote": "Read."}`)
-  for _ in 0..100 {
-    forms = List.filled_by(5, _ => hyphenated(edit rng, 30, 5))
-    term = json.object().put("explanation", "Hard.").put("forms", forms).finish()
-    put(support, "/assignments/{id}/terms/{hyphenated(edit rng, 30, 5)}", term)
+  for number in 0..100 {
+    names = List.filled_by(6, at => {
+      if has_parts { with_parts(6 * number + at) } else { hyphenated(edit rng, 30, 5) }
+    })
+
+    term = json.object().put("explanation", "Hard.").put("forms", names[..5]).finish()
+    put(support, "/assignments/{id}/terms/{names[5]}", term)
   }
 
   passages = List.filled_by(200, _ => Passage { text: hyphenated(edit rng, 280, 220), covers: [1] })
@@ -118,7 +127,9 @@ fn main() {
   var server = start()
   (lecturer, support) = (join("lee", "lecturer"), join("sue", "support"))
   student = join("ann", "student")
-  approve(lecturer, prepare_lookalikes(lecturer, support))
+  for has_parts in [false, true] {
+    approve(lecturer, prepare_lookalikes(lecturer, support, has_parts))
+  }
 
   id = prepare_largest(lecturer, support)
   if not lecturer.get_json<Review>("/assignments/{id}/review").is_ready { panic("it's held back") }

@@ -18,17 +18,18 @@ pub fn words_in(text: Str) -> List<Text> {
 }
 
 // One way to write a term. `breaks` has the places among its letters where it has a space or a
-// hyphen. `accented` has those letters with their accents, unless this is a short spelling, which
-// leaves out the term's accents, its final full stop or one of its two parts.
-data Spelling { term: Text, breaks: List<Int>, source: Source, accented: Text? }
+// hyphen. A short spelling leaves out its accents, its final full stop or one of its two parts.
+data Spelling { term: Text, breaks: List<Int>, source: Source, is_short: Bool }
 
 // Whether it's just as it was listed, or has an ending added, or has had a plural taken off.
 type Source = listed | added_to | singular
 
 // The spellings are listed by their letters alone, since a hyphen or an accent may be anywhere or
-// nowhere. `divisible` has the term for each form that has parts, by its key.
+// nowhere. `exact` has those that aren't short again, by their accented letters and their breaks.
+// `divisible` has the term for each form that has parts, by its key.
 pub type Finder {
   spellings: Map<Text, List<Spelling>> = Map(),
+  exact: Map<(Text, List<Int>), List<Spelling>> = Map(),
   divisible: Map<Text, Text> = Map(),
   most_words: Int = 0,
   most_bytes: Int = 0,
@@ -63,9 +64,14 @@ fn Finder.add_spellings(edit self, term: Str, words: [Text], is_short: Bool) {
         sizes[..=at].sum() + if at + 1 < count { 0 } else { growth }
       })
 
-      accented: Text? = if is_short { none } else { changed + rest }
       @most_bytes = max(@most_bytes, letters.size)
-      @spellings.get_or_insert(letters, []).push_unique(Spelling { term, breaks, source, accented })
+      spelling = Spelling { term, breaks, source, is_short }
+      if not is_short {
+        @exact.get_or_insert((changed + rest, breaks), []).push_unique(spelling)
+      }
+
+      edit alike = @spellings.get_or_insert(letters, [])
+      if alike.last() != spelling { alike.push(spelling) }
     }
   }
 }
@@ -147,7 +153,7 @@ pub fn Finder.terms_in(self, text: Str) -> List<Text> {
       whole = wholes[start]
       if whole?.start == start and whole?.end == end + 1 and pieces[end].is_inner_stop { continue }
 
-      exact = phrase.exact_matches(candidates)
+      exact = @exact_matches(phrase)
       found.extend(exact.map(it => it.term))
       if exact.any(it => it.source is :listed) { continue }
 
@@ -159,8 +165,9 @@ pub fn Finder.terms_in(self, text: Str) -> List<Text> {
       // Other matches don't depend on its hyphens or accents, so those needn't be looked for again.
       // allow(repeated-copy): a phrase has at most five spaces.
       if seen.add((phrase.letters, phrase.spaces, exact.is_empty())) {
-        others = candidates.filter(it => phrase.may_be(it) and (exact.is_empty() or it.is_bare()))
-        found.extend(others.map(it => it.term))
+        for it in candidates {
+          if phrase.may_be(it) and (exact.is_empty() or it.is_bare()) { found.add(it.term) }
+        }
       }
     }
   }
@@ -170,7 +177,7 @@ pub fn Finder.terms_in(self, text: Str) -> List<Text> {
 
 // Whether this is a short spelling with no ending. So "GPS" finds "positioning (GPS)", even if it's
 // also the plural of a listed "GP".
-fn Spelling.is_bare(self) -> Bool { @accented is none and @source is :listed }
+fn Spelling.is_bare(self) -> Bool { @is_short and @source is :listed }
 
 // A form that has parts, and the pieces of a text in which it stands just as it was listed.
 data Whole { term: Str, start: Int, end: Int }
@@ -203,8 +210,8 @@ fn Phrase.add(edit self, piece: Piece) {
 // If "co-author" and "coauthor" are both listed, each stands only for itself, or neither could be
 // explained first. So it is with "résumé" and "resume". Nor does "mean" stand for "means", if it's
 // listed itself.
-fn Phrase.exact_matches(self, candidates: [Spelling]) -> List<Spelling> {
-  exact = candidates.filter(it => it.breaks == @breaks and it.accented == @accented)
+fn Finder.exact_matches(self, phrase: Phrase) -> List<Spelling> {
+  exact = @exact.get((phrase.accented, phrase.breaks)) else return []
   is_listed = exact.any(it => it.source is :listed)
   exact.filter(it => not (is_listed and it.source is :singular))
 }
