@@ -16,6 +16,7 @@ pub fn read(tokens: Tokens, at: Int) -> Found<Quantity>? {
 
   // The words between are still to be read in "a daily paragraph" or "a recommended page".
   for between in at + 1..name.start {
+    // allow(may-not-terminate): no article stands among them, so it doesn't come back here again.
     if qualifiers.read(tokens, between) is not none or values.read(tokens, between) is not none {
       return Found { value: Quantity { amount: Amount(factor), unit }, end: at + 1 }
     }
