@@ -57,7 +57,7 @@ Rules 2 to 4 hold as far as the version of the service that approved the edition
 ### Terms
 - Each assignment has its own terms. Case, hyphens, accents, a final full stop and regular endings don't hide one, whether the list or the text has them. Other spellings have to be listed as its `forms`. A listed plural finds its singular, unless that's listed too. No other ending is taken off, so "formatting" doesn't find "format", nor "setting" every "set".
 - A term or a form that ends in a space and then words in round or square brackets is also found by either part alone. "O(n)" has no parts.
-- A spelling that's listed stands only for its own term, as with "co-author" and "coauthor", "résumé" and "resume", or "SD" and "standard deviation (SD)". One that isn't, and that fits several terms, stands for each. So does "art." at the end of a sentence, if "art" and "art." are both listed.
+- A spelling that's listed stands only for its own term, as with "co-author" and "coauthor", "résumé" and "resume", or "SD" and "standard deviation (SD)". One that isn't, and that fits several terms, stands for each. So does "art." at the end of a sentence, if "art" and "art." are both listed. A term inside a longer one still counts, so a listed "SD" is explained before "standard deviation (SD)" is.
 - Listing a term again adds to its forms, and keeps its explanation unless a new one is sent.
 - A term is explained once, as it was listed, just before its first use, and after any terms in its explanation. An unused term is left out, and explanations that need each other hold the edition back.
 - A listed term that's found neither in the original, with its title, nor in the preview is a `term_not_found` warning.

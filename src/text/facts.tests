@@ -130,7 +130,7 @@ const pieces: List<Text> = [
   ".", "£", "%", "pm", "noon", "March", "Friday", "hours", "minutes", "pages", "chapter", "graphs",
   "to", "and", "between", "a", "half", "hundred", "of", "the", "at least", "or more", "before",
   "from", "since", "or later", "or earlier", "maximum", "Part", "II", "B", "(a)", "square", "mg",
-  "per", "/", "m²",
+  "per", "/", "m²", "page", "short", "mile", "second", "N", "m", "A", "·", "⁻¹", "^", "(", "min",
 ]
 
 test "a figure is never passed over, whatever is around it" (before: [u8], after: [u8]) {

@@ -94,3 +94,13 @@ test "a term is found with any regular ending, wherever it or its use has hyphen
     expect found([term], "See {hyphenated(form, in_use)}.") == [term]
   }
 }
+
+const scraps: List<Str> = ["a", "é", "e\u{301}", "\u{301}", "SD", " ", "-", ".", "(", ")", "[", "]"]
+
+// That's more than the six words or signs that a listed term may have.
+type Picks = List<u8> where it.size <= 15
+
+test "a term is found as it's listed, whatever signs and accents it has" (picks: Picks) {
+  term = "x" + picks.map(pick => scraps[pick % scraps.size]).join("")
+  expect found([term], "See {term}: it's hard.") == [term]
+}
