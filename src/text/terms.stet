@@ -52,18 +52,22 @@ pub fn Finder.add(edit self, term: Str, form: Str) {
 }
 
 fn Finder.add_spellings(edit self, term: Str, words: [Text], is_short: Bool) {
-  sizes = words.map(word => without_accents(word).size)
+  plain = words.map(word => without_accents(word))
 
   // Any one of the words may take an ending, as in "peer reviewed" and "conflicts of interest".
   for count in 1..=words.size {
     (head, rest) = (words[..count].join(""), words[count..].join(""))
+    (plain_head, plain_rest) = (plain[..count].join(""), plain[count..].join(""))
     for (changed, source) in variants(head, is_last: count == words.size) {
-      letters = without_accents(changed + rest)
-      growth = letters.size - sizes.sum()
       breaks = List.filled_by(words.size - 1, at => {
-        sizes[..=at].sum() + if at + 1 < count { 0 } else { growth }
+        plain[..=at].sum(word => word.size)
+          + if at + 1 < count { 0 } else { changed.size - head.size }
       })
 
+      // An ending has no accents, so the plain letters change in the same way.
+      var kept = min(head.size, changed.size)
+      while head.bytes[..kept] != changed.bytes[..kept] { kept -= 1 }
+      letters = "{plain_head[..plain_head.size - (head.size - kept)]}{changed[kept..]}{plain_rest}"
       @most_bytes = max(@most_bytes, letters.size)
       spelling = Spelling { term, breaks, source, is_short }
       if not is_short {

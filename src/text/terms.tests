@@ -29,6 +29,7 @@ test "a term is found however it's written" {
     ("underli-e", "Find the underlying cause."),
     ("coauthor", "Name your co--author."),
     ("C++", "Write it in C++."),
+    ("x \u{301}a", "See x \u{301}a."),
   )
   expect found([term], text) == [term]
 }
