@@ -1,8 +1,8 @@
 # Notes
 
 ## Open questions
-- **Should "a page" in an explanation hold an edition back?** For now it does unless the original has it too, as "1 page" and "a week" do. So "A page that lists your sources" has to become "The page that lists your sources". "A paragraph", "a sentence" and "a slide" are only warnings there.
-- **Are "a point" and "a degree of" amounts?** For now they aren't, though both words are units after a number, since "make a point" and "a degree of care" are far commoner.
+- **May a sign-off accept a value that's said once more, or once less, without its limit?** For now it can't, since no limit was dropped or added, and a date could be lost that way. So "Cite at least 5 sources" can't become "Use at least 5 sources. List the 5 sources", though "List them" will do.
+- **May a bare number gain what it counts and change its limit too?** For now it can't, since a limit may only change on the same value. So "groups of up to four" can become "up to 4 people", but not "Do not have more than 4 people".
 
 ## Rules that must always hold
 1. My edition asks for all the work: every requirement that my lecturer marked is covered by a passage.
@@ -12,8 +12,10 @@
 5. I only get an edition that my lecturer approved, and only while the assignment is still the one that they approved it for.
 6. An explanation is tucked away only if I marked its word as known, and I can still open it. Nothing else is ever tucked away.
 7. Nobody else sees or changes the words that I know.
+8. A sign-off only ever counts for the exact wording that my lecturer signed.
+9. No sign-off lets a date, a number or a part be changed, lost or made up, or a unit be changed or lost.
 
-Rules 2 to 4 hold as far as the version of the service that approved the edition could tell. For a doubtful limit, rule 3 rests on the lecturer.
+Rules 2 to 4 and 9 hold as far as the version of the service that approved the edition could tell. For a doubtful limit, rule 3 rests on the lecturer. So do rules 2 and 3 for what a sign-off accepts, which is listed below.
 
 ## Other rules
 
@@ -35,7 +37,8 @@ Rules 2 to 4 hold as far as the version of the service that approved the edition
 - What isn't known to be the same counts as different. So a fair rewording may be held back, and figures that aren't understood have to be copied.
 - A passage's values have to come from the requirements that it's linked to, so an unlinked one can have none. A title's come from the original title. An explanation, with its term's name, can't have a date, a time or a measurement that the original lacks. Any other new number there is a warning, and so is a value whose limit differs from the original's. A year or "the 9th" by itself is only a warning too, since an explanation may fairly say "a style from 1881" or "the 3rd stage".
 - Units convert where that's exact: 90 minutes is an hour and a half, but a month isn't 30 days, and a working day isn't a day. What's counted has to stay too, so 5 sources isn't 5 books. One of a thing keeps its whole name, apart from words such as "short", so 1 essay plan isn't 1 essay.
-- "A" or "an" before page, paragraph, sentence, slide or a unit of measure is 1 of it, across a word such as "short", with any limit, and with "and a half". It counts nothing else, nor a rate, as in "300 words a page", nor a word that only describes the next, as in "a page number".
+- "A" or "an" before page, paragraph, sentence, slide or a unit of measure is 1 of it, across a word such as "short", with any limit, and with "and a half". It counts nothing else, nor a rate, as in "300 words a page", nor a word that only describes the next, as in "a page number". "A point" and "a degree of" aren't amounts, though both words are units after a number.
+- "A page" in an explanation holds an edition back unless the original has it too, as "1 page" and "a week" do. "A paragraph", "a sentence" and "a slide" are only warnings there.
 - A word before a unit of measure belongs to it, unless it's one such as "full" or "extra", so 5 teaching weeks isn't 5 weeks or 35 days. Capitals count where they make another unit, as in mM and mm, and so does any currency.
 - "Two to three thousand" starts at 2,000. The first number takes the second's scale unless that would make it the larger.
 - A season, a time zone, "the end of term", "the following day" and "every other week" are values too. "Fall" is autumn, and "following" is "next".
@@ -54,6 +57,19 @@ Rules 2 to 4 hold as far as the version of the service that approved the edition
 - If a requirement has a value, a "both", a "not" or an "unless" more often than all its passages together, and they have it at least once, that's a `said_less` warning. Each such thing gets one, with its first wording in the requirement. A value is counted along with its limit.
 - A line break ends a sentence, unless the next line starts in lower case.
 
+### Signing off
+- Only its lecturer signs off a requirement, or takes that back. Signing needs the current revision, a reason and a linked passage, and signing again replaces the reason. Each makes a new revision, even if there was nothing to take back.
+- A sign-off accepts a `lost` at its requirement, or a `made_up` at a passage whose requirements are all signed off, and only these:
+  - "Not", "unless", "if", "only", "may" or "both", a "before" or "after" with no value, and their synonyms.
+  - A limit that's dropped or added, where the other wording has that same value with none. If the value loses one limit and gains another, that's a replacement, even if it's also there with none.
+  - A limit that's replaced by its exact opposite on the same value, where a "not" is lost from that requirement or made up in that passage. The pairs are "at most" and "more than", "at least" and "fewer than", "by" and "after", and "from" and "before".
+  - A bare number whose passage adds what it counts or measures, with the same limit, unless one of that passage's requirements has that quantity already. The number goes by how it's written, so "four" may become "4 hours", and "60" can't become "1 minute". One bare number can't become two quantities, nor two become one. A number that names a year or a part, as in "in 2015" or "Act 2", isn't bare.
+- For a sign-off, "by" before a date or a time is a limit, and so are its synonyms, such as "due" and "or earlier". The "before" in "before next Monday" or "before the end of term" has a value, and so does such an "after".
+- Everything else still holds the edition back, including anything in the title, an explanation or an unlinked passage. A sign-off changes no warning, and students see nothing of it.
+- `can_sign_off` is false for what's lost from a requirement that has no passage, since that can't be signed.
+- A sign-off ends for good when its quote changes or is unmarked, or when its passages change in text, links, number or order among themselves. Unmarking another requirement of the same passage changes its links. Listing the same links in another order doesn't.
+- An edition stays up when a draft's edit ends a sign-off. Taking a sign-off back withdraws the edition just if it would have been held back without a sign-off of that requirement, even one that has since ended.
+
 ### Terms
 - Each assignment has its own terms. Case, hyphens, accents, a final full stop and regular endings don't hide one, whether the list or the text has them. Other spellings have to be listed as its `forms`. A listed plural finds its singular, unless that's listed too. No other ending is taken off, so "formatting" doesn't find "format", nor "setting" every "set".
 - A term or a form that ends in a space and then words in round or square brackets is also found by either part alone. "O(n)" has no parts.
@@ -65,6 +81,6 @@ Rules 2 to 4 hold as far as the version of the service that approved the edition
 - A known word holds for every edition. It has to be the term as it's shown, apart from case, a final 's, and a hyphen in place of a space.
 
 ### Limits
-- In characters: a title 120, an original 30,000, a quote 1,000, a passage or an explanation 500, and a term 60, in up to 6 words.
+- In characters: a title 120, an original 30,000, a quote 1,000, a passage, an explanation or a sign-off's reason 500, and a term 60, in up to 6 words.
 - An assignment has up to 100 requirements, 200 passages and 100 terms. A passage has up to 5 links, and a term 5 forms.
 - A lecturer has up to 1,000 assignments, and a member 2,000 known words, each of at most 256 bytes as it's listed.
