@@ -56,6 +56,9 @@ pub data Assignment {
   terms: List<Term> = [],
   revision: Int = 1,     // counts changes, so that someone can say which version they're acting on
   last_number: Int = 0,  // that a requirement was given
+
+  // The lecturer's reason for each requirement that's signed off, by its number.
+  sign_offs: Map<Int, Short> = Map(),
 }
 
 // The title that its edition would have.
@@ -99,6 +102,41 @@ pub fn Assignment.rewrite(edit self, take draft: Draft) {
   }
 
   @draft = draft
+}
+
+pub fn Draft.linked_to(self, number: Int) -> List<Passage> {
+  @passages.filter(passage => passage.covers.has(number))
+}
+
+// `seen` is the revision that the lecturer read, so they can't sign words that they haven't seen.
+pub fn Assignment.sign_off(edit self, number: Int, seen: Int, reason: Short) {
+  _ = error.found(@original.position_of(number))
+  @check_revision(seen)
+  if @draft.linked_to(number).is_empty() {
+    fail error.conflict("no passage is linked to requirement {number}", code: "not_covered")
+  }
+
+  @sign_offs[number] = reason
+}
+
+pub fn Assignment.take_back_sign_off(edit self, number: Int) {
+  _ = error.found(@original.position_of(number))
+  _ = @sign_offs.swap_remove(number)
+}
+
+// All that a sign-off is for: a requirement's quote, and the text and links of its passages.
+pub data Pairing { quote: Quote?, passages: List<(Short, Set<Int>)> }
+
+pub fn Assignment.pairing(self, number: Int) -> Pairing {
+  Pairing {
+    quote: @original.requirements.first_where(it => it.number == number)?.quote,
+    passages: @draft.linked_to(number).map(passage => (passage.text, Set.of(passage.covers))),
+  }
+}
+
+// Ends each sign-off whose wording has changed since `before`.
+pub fn Assignment.end_changed_sign_offs(edit self, before: Assignment) {
+  @sign_offs = @sign_offs.filter((number, _) => @pairing(number) == before.pairing(number))
 }
 
 // Adds a term, or adds to the one that has its name. So explaining a term can't drop the forms that

@@ -96,3 +96,37 @@ pub fn publish_essay(lecturer: TestClient, support: TestClient) -> Text {
 pub fn is_published(staff: TestClient, id: Str) -> Bool {
   staff.get("/assignments/{id}").contains("published_revision")
 }
+
+// Replaces the draft's passages.
+pub fn write_passages(support: TestClient, id: Str, passages: List<Passage>) {
+  body = json.object().put("revision", revision(support, id)).put("passages", passages).finish()
+  expect support.put("/assignments/{id}/draft", body).status() == 200
+}
+
+// Sets an assignment that has just these requirements, drafts it and returns its id.
+pub fn set_reworded(
+  lecturer: TestClient,
+  support: TestClient,
+  quotes: [Text],
+  passages: List<Passage>,
+) -> Text {
+  id = lecturer.post("/assignments", brief(quotes.join(" "))).text_at("id")
+  for text in quotes {
+    expect lecturer.post("/assignments/{id}/requirements", quote(text)).status() == 200
+  }
+
+  write_passages(support, id, passages)
+  id
+}
+
+pub fn sign_off_path(id: Str, number: Int = 1) -> Text {
+  "/assignments/{id}/requirements/{number}/sign-off"
+}
+
+pub fn signature(seen_revision: Int, reason: Str = "It means the same.") -> Text {
+  json.object().put("revision", seen_revision).put("reason", reason).finish()
+}
+
+pub fn sign_off(lecturer: TestClient, id: Str, number: Int = 1) {
+  expect lecturer.put(sign_off_path(id, number), signature(revision(lecturer, id))).status() == 200
+}

@@ -7,10 +7,11 @@ import server/two_worlds
 import ./assignment { Passage }
 import ./college {
   admin_settings, approve, brief, is_published, prepare_essay, publish_essay, draft,
-  essay_requirements, explain, log_in, member, quote, revision, set_essay, set_role, write_draft,
+  essay_requirements, explain, log_in, member, quote, revision, set_essay, set_role, sign_off,
+  signature, write_draft,
 }
 
-fn with_server(scene: fn()) { scenarios.run(main, settings: admin_settings, scene) }
+pub fn with_server(scene: fn()) { scenarios.run(main, settings: admin_settings, scene) }
 
 test "only a lecturer sets an assignment" with scenarios {
   with_server(() => {
@@ -69,6 +70,8 @@ test "each route for staff lets in just the roles that README.md lists" with sce
       ("POST", "/requirements", quote("critical"), "lecturer", 200),
       ("PUT", "/requirements/1", quote("critical"), "lecturer", 200),
       ("DELETE", "/requirements/1", "", "lecturer", 200),
+      ("PUT", "/requirements/1/sign-off", signature(6), "lecturer", 200),
+      ("DELETE", "/requirements/1/sign-off", "", "lecturer", 200),
       ("PUT", "/terms/viva", `{}`, "lecturer support", 200),
       ("DELETE", "/terms/extension", "", "lecturer", 200),
       ("PUT", "/draft", draft(6), "support", 200),
@@ -408,6 +411,7 @@ fn set_up_customer(name: Str) -> Customer {
   explain(lecturer, id, "extension", "More time, from {name}.")
   expect lecturer.put("/known-words/{name}", "").status() == 204
   write_draft(support, id)
+  sign_off(lecturer, id)
   expect approve(lecturer, id, revision(lecturer, id)).status() == 204
   Customer {
     people: [lecturer],

@@ -44,6 +44,23 @@ pub fn State.has_no_stale_edition(self, id: Str) -> Bool {
     and published.stands_for(assignment)
 }
 
+// Whether each sign-off that a change leaves is for wording that it didn't touch, and is either as
+// it was or written by the assignment's lecturer.
+pub fn keeps_sign_offs_true(
+  old_row: Private<Assignment>?,
+  new_row: Private<Assignment>?,
+  writer: Str,
+) -> Bool {
+  stored = new_row else return true
+  after = stored.read(private_rows.read_as(stored.owner)) else return false
+  earlier = old_row else return after.sign_offs.is_empty()
+  before = earlier.read(private_rows.read_as(earlier.owner)) else return false
+  after.sign_offs.all((number, reason) => {
+    after.pairing(number) == before.pairing(number)
+      and (writer == stored.owner or before.sign_offs.get(number) == reason)
+  })
+}
+
 pub fn State.known_words_of(self, reader: Reader) -> Set<Text> {
   stored = @known_words.get(reader.owner) else return Set()
   stored.read(reader) else panic("known words are saved under their owner")
@@ -79,6 +96,14 @@ pub State is saved_state.Stored {
 
     kept_true_owner = tx.keeps_rule("an assignment belongs to the lecturer who set it", true_owner)
     proved require kept_true_owner
+
+    true_sign_offs = assignments.all_changes(before.assignments, (_, old_row, new_row) => {
+      keeps_sign_offs_true(old_row, new_row, tx.user_id)
+    })
+
+    kept_true_sign_offs =
+      tx.keeps_rule("a sign-off is for the wording that its lecturer signed", true_sign_offs)
+    proved require kept_true_sign_offs
 
     approved_by_owner = editions.all_changes(before.editions, (id, _, new_edition) => {
       new_edition is none or assignments.get(id)?.owner == tx.user_id

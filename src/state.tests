@@ -14,9 +14,9 @@ fn approved(assignment: Assignment, now: Moment = Moment.epoch() + 1h) -> Editio
 }
 
 // Returns whether the rules let `user_id` make this edit, once Lee has published an essay.
-fn is_allowed(user_id: Str, make_edit: fn(edit State)) -> Bool {
+fn is_allowed(user_id: Str, make_edit: fn(edit State), from: Assignment = essay()) -> Bool {
   var before = State {}
-  before.assignments.put("essay", Private("lee", essay()))
+  before.assignments.put("essay", Private("lee", from))
   before.editions.put("essay", approved(essay(), Moment.epoch()))
   var after = copy before, tx = saved_state.fake_tx(user_id, Moment.epoch())
   make_edit(edit after)
@@ -46,6 +46,27 @@ test "a published edition stands for its assignment" {
 
   expect not is_allowed("lee", state => state.editions.put("essay", approved(reworded)))
   expect not is_allowed("lee", state => state.assignments.remove("essay"))
+}
+
+test "a sign-off is for the wording that its lecturer signed" {
+  var signed = essay()
+  signed.sign_off(1, signed.revision, "It means the same.")
+  expect is_allowed("lee", state => state.replace_assignment("essay", signed))
+  expect not is_allowed("sue", state => state.replace_assignment("essay", signed))
+  expect not is_allowed("lee", state => state.assignments.put("report", Private("lee", signed)))
+
+  var explained = copy signed, reasoned = copy signed
+  explained.list_term(Term { name: "viva" })
+  reasoned.sign_offs[1] = "Sue says so."
+  expect is_allowed("sue", state => state.replace_assignment("essay", explained), from: signed)
+  expect not is_allowed("sue", state => state.replace_assignment("essay", reasoned), from: signed)
+
+  var requoted = copy signed, rewritten = copy signed
+  requoted.requote(1, "irony")
+  rewritten.draft.passages[0].text = "Write about wit."
+  for changed in [requoted, rewritten] {
+    expect not is_allowed("lee", state => state.replace_assignment("essay", changed), from: signed)
+  }
 }
 
 fn set_essays(edit state: State, count: Int) {

@@ -45,8 +45,10 @@ pub fn revise(
   change: pure fn(edit Assignment) fails error.Error,
 ) -> Response {
   database.write(request, caller, (state, tx) => {
-    var assignment = access.assignment(state, access.writer_for(tx), id, action)
+    before = access.assignment(state, access.writer_for(tx), id, action)
+    var assignment = copy before
     change(edit assignment)
+    assignment.end_changed_sign_offs(before)
     assignment.revision += 1
     state.replace_assignment(id, assignment)
     http.json_of(200, view_of(state, id, assignment))

@@ -1,14 +1,16 @@
-// The routes by which a lecturer marks requirements in the original.
+// The routes by which a lecturer marks requirements in the original, and signs off their rewording.
 import json { Json }
 import server/http { Request, Response, SignedIn }
 import server/verbs { Verbs }
-import ../assignment { Quote }
+import ../assignment { Quote, Short }
 import ./assignments { revise }
 
 pub fn add_routes(edit router: http.Router<Text>) {
   router.write("POST /assignments/:id/requirements", mark)
   router.write("PUT /assignments/:id/requirements/:number", requote)
   router.write("DELETE /assignments/:id/requirements/:number", unmark)
+  router.write("PUT /assignments/:id/requirements/:number/sign-off", sign_off)
+  router.write("DELETE /assignments/:id/requirements/:number/sign-off", take_back)
 }
 
 data Mark is Json { quote: Quote }
@@ -23,4 +25,22 @@ fn requote(caller: SignedIn<Text>, request: Request, id: Str, number: Int, new: 
 
 fn unmark(caller: SignedIn<Text>, request: Request, id: Str, number: Int) -> Response {
   revise(caller, request, id, :set_work, assignment => assignment.unmark(number))
+}
+
+data SignOff is Json { revision: Int, reason: Short }
+
+fn sign_off(
+  caller: SignedIn<Text>,
+  request: Request,
+  id: Str,
+  number: Int,
+  new: SignOff,
+) -> Response {
+  revise(caller, request, id, :set_work, assignment => {
+    assignment.sign_off(number, new.revision, new.reason)
+  })
+}
+
+fn take_back(caller: SignedIn<Text>, request: Request, id: Str, number: Int) -> Response {
+  revise(caller, request, id, :set_work, assignment => assignment.take_back_sign_off(number))
 }

@@ -21,12 +21,16 @@ pub fn add_routes(edit router: http.Router<Text>) {
 data FindingView { kind: Text, place: Place, words: Text, message: Text }
 data Difficulty { original_grade: Int?, draft_grade: Int?, sentences: List<Sentence> }
 
+data SideBySide { number: Int, quote: Text, passages: List<Text>, reason: Text? }
+SideBySide is Json { writes_null = true }
+
 data ReviewView is Json {
   revision: Int,
   is_ready: Bool,
   problems: List<FindingView>,
   warnings: List<FindingView>,
   difficulty: Difficulty,
+  side_by_side: List<SideBySide>,
   preview: List<Block>,
 }
 
@@ -47,6 +51,12 @@ fn view_of(assignment: Assignment) -> ReviewView {
       draft_grade: overall_grade(sentences),
       sentences,
     },
+    side_by_side: assignment.original.requirements.map(it => SideBySide {
+      number: it.number,
+      quote: it.quote,
+      passages: assignment.draft.linked_to(it.number).map(passage => passage.text),
+      reason: assignment.sign_offs.get(it.number),
+    }),
     preview: blocks,
   }
 }
