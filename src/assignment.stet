@@ -50,15 +50,16 @@ pub data Draft is Json { title: Title? = none, passages: Passages = [] }
 // write it, such as "plagiarise" for "plagiarism".
 pub data Term is Json { name: TermName, explanation: Short? = none, forms: Forms = [] }
 
+// The lecturer's reason for each requirement that's signed off, by its number.
+pub type SignOffs = Map<Int, Short>
+
 pub data Assignment {
   original: Original,
   draft: Draft = Draft {},
   terms: List<Term> = [],
   revision: Int = 1,     // counts changes, so that someone can say which version they're acting on
   last_number: Int = 0,  // that a requirement was given
-
-  // The lecturer's reason for each requirement that's signed off, by its number.
-  sign_offs: Map<Int, Short> = Map(),
+  sign_offs: SignOffs = SignOffs(),
 }
 
 // The title that its edition would have.

@@ -1,6 +1,7 @@
 // Compares the marked requirements with the passages that replace them.
-import ./assignment { Passage, Requirement }
+import ./assignment { Passage, Requirement, SignOffs }
 import ./findings { Finding, Problem, Warning }
+import ./rewording { Signable }
 import ./text/facts { Fact, Facts, Reading, Usage, facts_in }
 import ./text/hints { hints_in }
 
@@ -38,7 +39,7 @@ pub spec fn loses_nothing(requirements: [Requirement], passages: [Passage]) -> B
   every requirement in requirements { survives(requirement, passages) }
 }
 
-spec fn survives(requirement: Requirement, passages: [Passage]) -> Bool {
+pub spec fn survives(requirement: Requirement, passages: [Passage]) -> Bool {
   every fact, _ in facts_in(requirement.quote) {
     if must_stay(fact) { is_said(fact, requirement.number, passages) }
   }
@@ -54,7 +55,7 @@ pub spec fn makes_nothing_up(requirements: [Requirement], passages: [Passage]) -
   every passage in passages { is_faithful(passage, requirements) }
 }
 
-spec fn is_faithful(passage: Passage, requirements: [Requirement]) -> Bool {
+pub spec fn is_faithful(passage: Passage, requirements: [Requirement]) -> Bool {
   every fact, _ in facts_in(passage.text) {
     if needs_source(fact) { is_asked(fact, passage.covers, requirements) }
   }
@@ -64,6 +65,51 @@ spec fn is_asked(fact: Fact, numbers: [Int], requirements: [Requirement]) -> Boo
   any requirement in requirements {
     numbers.has(requirement.number) and facts_in(requirement.quote).has(fact)
   }
+}
+
+// Nothing is lost or made up, apart from what these sign-offs accept.
+pub spec fn is_kept_or_signed(
+  requirements: [Requirement],
+  passages: [Passage],
+  signed: SignOffs,
+) -> Bool {
+  signable = Signable(requirements, passages)
+  (every at, requirement in requirements {
+    survives_or_is_signed(requirement, passages, signable.lost[at], signed)
+  })
+    and every at, passage in passages {
+      is_faithful_or_signed(passage, requirements, signable.made_up[at], signed)
+    }
+}
+
+spec fn survives_or_is_signed(
+  requirement: Requirement,
+  passages: [Passage],
+  signable: Set<Fact>,
+  signed: SignOffs,
+) -> Bool {
+  every fact, _ in facts_in(requirement.quote) {
+    if must_stay(fact) and not is_said(fact, requirement.number, passages) {
+      signable.has(fact) and signed.has(requirement.number)
+    }
+  }
+}
+
+spec fn is_faithful_or_signed(
+  passage: Passage,
+  requirements: [Requirement],
+  signable: Set<Fact>,
+  signed: SignOffs,
+) -> Bool {
+  every fact, _ in facts_in(passage.text) {
+    if needs_source(fact) and not is_asked(fact, passage.covers, requirements) {
+      signable.has(fact) and is_signed(passage, signed)
+    }
+  }
+}
+
+pub spec fn is_signed(passage: Passage, signed: SignOffs) -> Bool {
+  not passage.covers.is_empty() and every number in passage.covers { signed.has(number) }
 }
 
 // A requirement and a passage, once their texts have been read.
@@ -88,13 +134,21 @@ fn Said.has_source(self, fact: Fact, all_asked: [Asked]) -> Bool {
   all_asked.any(asked => @covers.has(asked.number) and asked.facts.has(fact))
 }
 
+// These include the ones that sign-offs accept.
 pub fn problems(requirements: [Requirement], passages: [Passage]) -> List<Finding<Problem>> {
-  claim result.is_empty()
-    == (covers_all(requirements, passages)
-      and loses_nothing(requirements, passages)
-      and makes_nothing_up(requirements, passages))
+  claim every signed: SignOffs {
+    are_accepted(result, signed)
+      == (covers_all(requirements, passages) and is_kept_or_signed(requirements, passages, signed))
+  }
 
-  uncovered(requirements, passages) + lost(requirements, passages) + made_up(requirements, passages)
+  signable = Signable(requirements, passages)
+  uncovered(requirements, passages)
+    + lost(requirements, passages, signable.lost)
+    + made_up(requirements, passages, signable.made_up)
+}
+
+pub spec fn are_accepted(found: [Finding<Problem>], signed: SignOffs) -> Bool {
+  every it in found { it.is_accepted(signed) }
 }
 
 fn uncovered(requirements: [Requirement], passages: [Passage]) -> List<Finding<Problem>> {
@@ -109,8 +163,17 @@ fn uncovered(requirements: [Requirement], passages: [Passage]) -> List<Finding<P
     })
 }
 
-fn lost(requirements: [Requirement], passages: [Passage]) -> List<Finding<Problem>> {
-  claim result.is_empty() == loses_nothing(requirements, passages)
+fn lost(
+  requirements: [Requirement],
+  passages: [Passage],
+  signable: [Set<Fact>],
+) -> List<Finding<Problem>> {
+  require signable.size == requirements.size
+  claim every signed: SignOffs {
+    are_accepted(result, signed) == every at, requirement in requirements {
+      survives_or_is_signed(requirement, passages, signable[at], signed)
+    }
+  }
 
   all_said = passages.map(passage => Said(passage))
   prove every i in 0..passages.size { facts_in(passages[i].text) returns _ }
@@ -121,27 +184,38 @@ fn lost(requirements: [Requirement], passages: [Passage]) -> List<Finding<Proble
 
   var found = List<Finding<Problem>>()
   for at, requirement in requirements {
-    invariant found.is_empty() == every done in 0..at { survives(requirements[done], passages) }
-
-    missing = Asked(requirement).lost_words(all_said)
-    prove missing.is_empty() == survives(requirement, passages) by {
-      prove every fact: Fact {
-        Asked(requirement).is_kept(fact, all_said) == is_said(fact, requirement.number, passages)
+    invariant every signed: SignOffs {
+      are_accepted(found, signed) == every done in 0..at {
+        survives_or_is_signed(requirements[done], passages, signable[done], signed)
       }
     }
 
-    found += missing.map(words => Finding {
+    prove every fact: Fact {
+      Asked(requirement).is_kept(fact, all_said) == is_said(fact, requirement.number, passages)
+    }
+
+    found += Asked(requirement).lost_facts(all_said).map((fact, usage) => Finding {
       kind: Problem.lost,
       place: :requirement(requirement.number),
-      words,
+      words: usage.words,
+      signers: if signable[at].has(fact) { [requirement.number] } else { [] },
     })
   }
 
   found
 }
 
-fn made_up(requirements: [Requirement], passages: [Passage]) -> List<Finding<Problem>> {
-  claim result.is_empty() == makes_nothing_up(requirements, passages)
+fn made_up(
+  requirements: [Requirement],
+  passages: [Passage],
+  signable: [Set<Fact>],
+) -> List<Finding<Problem>> {
+  require signable.size == passages.size
+  claim every signed: SignOffs {
+    are_accepted(result, signed) == every at, passage in passages {
+      is_faithful_or_signed(passage, requirements, signable[at], signed)
+    }
+  }
 
   all_asked = requirements.map(requirement => Asked(requirement))
   prove every i in 0..requirements.size { facts_in(requirements[i].quote) returns _ }
@@ -152,41 +226,33 @@ fn made_up(requirements: [Requirement], passages: [Passage]) -> List<Finding<Pro
 
   var found = List<Finding<Problem>>()
   for at, passage in passages {
-    invariant found.is_empty() == every done in 0..at { is_faithful(passages[done], requirements) }
-
-    extra = Said(passage).made_up_words(all_asked)
-    prove extra.is_empty() == is_faithful(passage, requirements) by {
-      prove every fact: Fact {
-        Said(passage).has_source(fact, all_asked) == is_asked(fact, passage.covers, requirements)
+    invariant every signed: SignOffs {
+      are_accepted(found, signed) == every done in 0..at {
+        is_faithful_or_signed(passages[done], requirements, signable[done], signed)
       }
     }
 
-    found += extra.map(words => Finding { kind: Problem.made_up, place: :passage(at + 1), words })
+    prove every fact: Fact {
+      Said(passage).has_source(fact, all_asked) == is_asked(fact, passage.covers, requirements)
+    }
+
+    found += Said(passage).made_up_facts(all_asked).map((fact, usage) => Finding {
+      kind: Problem.made_up,
+      place: :passage(at + 1),
+      words: usage.words,
+      signers: if signable[at].has(fact) { passage.covers } else { [] },
+    })
   }
 
   found
 }
 
-fn Asked.lost_words(self, all_said: [Said]) -> List<Text> {
-  claim result.is_empty() == every fact, _ in @facts {
-    if must_stay(fact) { @is_kept(fact, all_said) }
-  }
-
-  @facts
-    .filter((fact, _) => must_stay(fact) and not @is_kept(fact, all_said))
-    .values()
-    .map(it => it.words)
+fn Asked.lost_facts(self, all_said: [Said]) -> Facts {
+  @facts.filter((fact, _) => must_stay(fact) and not @is_kept(fact, all_said))
 }
 
-fn Said.made_up_words(self, all_asked: [Asked]) -> List<Text> {
-  claim result.is_empty() == every fact, _ in @facts {
-    if needs_source(fact) { @has_source(fact, all_asked) }
-  }
-
-  @facts
-    .filter((fact, _) => needs_source(fact) and not @has_source(fact, all_asked))
-    .values()
-    .map(it => it.words)
+fn Said.made_up_facts(self, all_asked: [Asked]) -> Facts {
+  @facts.filter((fact, _) => needs_source(fact) and not @has_source(fact, all_asked))
 }
 
 // The differences that are often harmless.

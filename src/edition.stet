@@ -2,7 +2,7 @@
 import server/store
 import ./additions { adds_nothing }
 import ./assignment { Assignment, Original }
-import ./comparison { covers_all, loses_nothing, makes_nothing_up }
+import ./comparison { covers_all, is_signed, survives }
 import ./layout {
   Block, Levels, can_be_learned, explains_first, finder_for, is_written, passages_in,
 }
@@ -15,6 +15,9 @@ pub type Edition {
   pub readonly blocks: List<Block>,
   pub readonly revision: Int,
   pub readonly approved_at: Moment,
+
+  // The numbers of the requirements without whose sign-offs it would have been held back.
+  pub readonly thanks_to: Set<Int> = Set(),
 }
 
 pub Edition is store.Row, Equal
@@ -23,14 +26,21 @@ pub Edition is store.Row, Equal
 pub fn approve(assignment: Assignment, now: Moment) -> Edition? {
   spec requirements = assignment.original.requirements
   spec passages = assignment.draft.passages
+  spec signed = assignment.sign_offs
   claim if result is some(edition) {
     passages_in(edition.blocks) == passages
       and covers_all(requirements, passages)
-      and loses_nothing(requirements, passages)
-      and makes_nothing_up(requirements, passages)
       and explains_first(edition.blocks, finder_for(assignment.terms))
       and edition.original == assignment.original
       and edition.revision == assignment.revision
+  }
+
+  // A sign-off makes no difference to other requirements, nor to a passage that has another.
+  claim if result is not none {
+    (every it in requirements { signed.has(it.number) or survives(it, passages) })
+      and every it in passages {
+        is_signed(it, signed) or comparison.is_faithful(it, requirements)
+      }
   }
 
   // Nothing else holds a draft back.
@@ -63,11 +73,11 @@ pub fn approve(assignment: Assignment, now: Moment) -> Edition? {
   }
 
   // Whichever words the comparison lets go, no student works to a wrong date or quantity, or misses
-  // an "unless" or a "both".
+  // an "unless" or a "both", where nothing is signed off.
   claim if result is not none {
     every requirement in requirements {
       every fact, _ in facts_in(requirement.quote) {
-        if fact is :value(_, _) | :word(:exception | :both) {
+        if fact is :value(_, _) | :word(:exception | :both) and not signed.has(requirement.number) {
           any passage in passages { facts_in(passage.text).has(fact) }
         }
       }
@@ -77,16 +87,22 @@ pub fn approve(assignment: Assignment, now: Moment) -> Edition? {
   claim if result is not none {
     every passage in passages {
       every fact, _ in facts_in(passage.text) {
-        if fact is :value(_, _) | :word(:exception) {
+        if fact is :value(_, _) | :word(:exception) and not is_signed(passage, signed) {
           any requirement in requirements { facts_in(requirement.quote).has(fact) }
         }
       }
     }
   }
 
-  Review { blocks, problems } = Review(assignment)
+  Review { blocks, problems, accepted } = Review(assignment)
   if not problems.is_empty() { return none }
-  Edition { original: assignment.original, blocks, revision: assignment.revision, approved_at: now }
+  Edition {
+    original: assignment.original,
+    blocks,
+    revision: assignment.revision,
+    approved_at: now,
+    thanks_to: Set.of(accepted.flat_map(it => it.signers)),
+  }
 }
 
 // Whether students may still have this edition, now that the assignment is as given.

@@ -656,7 +656,7 @@ expect not is_published("Wait 1 university working day.", "Wait 1 university wor
 
 // The problems, and then the warnings.
 fn findings_in(assignment: Assignment) -> List<Text> {
-  Review { blocks, problems } = Review(assignment)
+  Review { blocks, problems, .. } = Review(assignment)
   problems.map(it => "{it.kind.name}: {it.words}")
     + review.warnings(assignment, blocks).map(it => "{it.kind.name}? {it.words}")
 }

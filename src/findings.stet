@@ -1,5 +1,6 @@
 // What a review can find. A problem holds the edition back, and a warning is for people to judge.
 import json { Json }
+import ./assignment { SignOffs }
 
 pub table Problem | message: Str {
   nothing_marked  | "The lecturer hasn't marked any requirements."
@@ -27,7 +28,14 @@ pub table Warning | message: Str {
 // Passages count from 1, in the draft's order.
 pub type Place = original | title | requirement(Int) | passage(Int) | term(Text)
 
-// `words` are the ones at issue, as they were written.
-pub data Finding<Kind> { kind: Kind, place: Place, words: Text = "" }
+// `words` are the ones at issue, as they were written. `signers` has the numbers of the
+// requirements whose sign-offs would together accept this, and is empty if none would.
+pub data Finding<Kind> { kind: Kind, place: Place, words: Text = "", signers: List<Int> = [] }
+
+pub fn Finding.can_sign_off(self) -> Bool { not @signers.is_empty() }
+
+pub fn Finding.is_accepted(self, signed: SignOffs) -> Bool {
+  @can_sign_off() and @signers.all(number => signed.has(number))
+}
 
 pub Place is Json

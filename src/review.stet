@@ -1,7 +1,7 @@
 // Decides whether an assignment's draft may be published, and says what stands in its way.
 import ./additions { adds_nothing, is_fair_title, sets_no_work }
 import ./assignment { Assignment, Original, Term }
-import ./comparison { covers_all, loses_nothing, makes_nothing_up }
+import ./comparison { covers_all, is_kept_or_signed, loses_nothing, makes_nothing_up }
 import ./findings { Finding, Place, Problem, Warning }
 import ./layout { Block, explains_first, finder_for }
 import ./text/difficulty
@@ -9,16 +9,19 @@ import ./text/quotes { Quotable, keeps_values_whole }
 import ./text/terms { key }
 import ./text/tokens { may_be_reversed }
 
-// `blocks` is what students would read.
-pub data Review { blocks: List<Block>, problems: List<Finding<Problem>> }
+// `blocks` is what students would read. `accepted` would be problems, but for sign-offs.
+pub data Review {
+  blocks: List<Block>,
+  problems: List<Finding<Problem>>,
+  accepted: List<Finding<Problem>>,
+}
 
 // All that's asked of an assignment, and of the blocks that its draft is laid out in.
 pub spec fn is_sound(assignment: Assignment, blocks: [Block]) -> Bool {
   Assignment { original, draft, terms: listed, .. } = assignment
   is_marked(original)
     and covers_all(original.requirements, draft.passages)
-    and loses_nothing(original.requirements, draft.passages)
-    and makes_nothing_up(original.requirements, draft.passages)
+    and is_kept_or_signed(original.requirements, draft.passages, assignment.sign_offs)
     and adds_nothing(original, blocks)
     and are_shown_in_order(blocks)
     and explains_first(blocks, finder_for(listed))
@@ -76,14 +79,15 @@ pub fn Review.new(assignment: Assignment) -> Review {
   claim if is_faithful(assignment) { are_shown_in_order(result.blocks) }
   claim if result.problems.is_empty() { has_whole_quotes(assignment.original) }
 
-  Assignment { original, draft, terms: listed, .. } = assignment
+  Assignment { original, draft, terms: listed, sign_offs, .. } = assignment
   blocks = blocks_of(assignment)
+  compared = comparison.problems(original.requirements, draft.passages)
   problems = marking_problems(original)
-    + comparison.problems(original.requirements, draft.passages)
+    + compared.filter(it => not it.is_accepted(sign_offs))
     + additions.problems(original, blocks)
     + reversed_texts(blocks)
     + term_problems(listed, assignment.title(), blocks)
-  Review { blocks, problems }
+  Review { blocks, problems, accepted: compared.filter(it => it.is_accepted(sign_offs)) }
 }
 
 fn marking_problems(original: Original) -> List<Finding<Problem>> {

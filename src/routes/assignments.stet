@@ -49,10 +49,14 @@ pub fn revise(
     var assignment = copy before
     change(edit assignment)
     assignment.end_changed_sign_offs(before)
-    assignment.revision += 1
-    state.replace_assignment(id, assignment)
-    http.json_of(200, view_of(state, id, assignment))
+    save_revision(edit state, id, assignment)
   })
+}
+
+pub fn save_revision(edit state: State, id: Str, take assignment: Assignment) -> Response {
+  assignment.revision += 1
+  state.replace_assignment(id, assignment)
+  http.json_of(200, view_of(state, id, assignment))
 }
 
 data Summary is Json { id: Text, title: Text, is_published: Bool }

@@ -2,8 +2,10 @@
 import json { Json }
 import server/http { Request, Response, SignedIn }
 import server/verbs { Verbs }
+import ../access
 import ../assignment { Quote, Short }
-import ./assignments { revise }
+import ../state { database }
+import ./assignments { revise, save_revision }
 
 pub fn add_routes(edit router: http.Router<Text>) {
   router.write("POST /assignments/:id/requirements", mark)
@@ -41,6 +43,15 @@ fn sign_off(
   })
 }
 
+// The edition may rest on a sign-off that has since ended, so there needn't be one to take back.
 fn take_back(caller: SignedIn<Text>, request: Request, id: Str, number: Int) -> Response {
-  revise(caller, request, id, :set_work, assignment => assignment.take_back_sign_off(number))
+  database.write(request, caller, (state, tx) => {
+    var assignment = access.assignment(state, access.writer_for(tx), id, :set_work)
+    assignment.take_back_sign_off(number)
+    if state.editions.get(id) is some(published) and published.thanks_to.has(number) {
+      state.editions.remove(id)
+    }
+
+    save_revision(edit state, id, assignment)
+  })
 }

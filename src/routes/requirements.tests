@@ -3,7 +3,8 @@ import tasks
 import server/scenarios { TestClient, kill, start }
 import ../assignment { Passage }
 import ../college {
-  brief, log_in, member, quote, revision, set_reworded, sign_off_path, signature, write_passages,
+  approve, brief, log_in, member, quote, revision, set_reworded, sign_off_path, signature,
+  write_passages,
 }
 import ../main { with_server }
 
@@ -173,5 +174,143 @@ test "a passage that's changed during a sign-off is never signed" with scenarios
       } else {
         (409, 200, "Do not work.", "null")
       }
+  })
+}
+
+fn is_held_back(lecturer: TestClient, id: Str) -> Bool {
+  reply = approve(lecturer, id, revision(lecturer, id))
+  reply.status() == 409 and reply.text_at("error") == "held_back"
+}
+
+fn is_ready(staff: TestClient, id: Str) -> Bool {
+  review = staff.get("/assignments/{id}/review")
+  review.json_at("problems") == "[]" and review.json_at("is_ready") == "true"
+}
+
+fn publish(lecturer: TestClient, id: Str) {
+  expect is_ready(lecturer, id) and approve(lecturer, id, revision(lecturer, id)).status() == 204
+}
+
+// Returns the id of an edition that's up thanks to a sign-off.
+fn publish_signed(lecturer: TestClient, support: TestClient) -> Text {
+  id = set_reworded(lecturer, support, [anonymous_work], linked(no_name))
+  college.sign_off(lecturer, id)
+  publish(lecturer, id)
+  id
+}
+
+test "a sign-off lets a fair rewording through, and students see nothing of it" with scenarios {
+  with_server(() => {
+    (ann, lee, sue) = (member("ann"), member("lee", "lecturer"), member("sue", "support"))
+    id = set_reworded(lee, sue, [anonymous_work], linked(no_name))
+    held = sue.get("/assignments/{id}/review")
+    expect is_held_back(lee, id) and held.int_at("problems.size") == 1
+    expect ["kind", "words", "can_sign_off"].map(field => held.json_at("problems.0.{field}"))
+      == [`"made_up"`, `"not"`, "true"]
+    expect held.json_at("accepted") == "[]" and reason(sue, id) == "null"
+
+    college.sign_off(lee, id)
+    signed = sue.get("/assignments/{id}/review")
+    expect signed.int_at("revision") == held.int_at("revision") + 1
+    expect signed.json_at("accepted") == held.json_at("problems")
+    expect signed.json_at("warnings") == held.json_at("warnings")
+    expect ["kind", "words"].map(it => signed.text_at("warnings.0.{it}"))
+      == ["word_dropped", "must"]
+    expect signed.json_at("side_by_side")
+      == `[{"number":1,"quote":"Work must be anonymous.",`
+        + `"passages":["Do not put your name on it."],"reason":"It means the same."}]`
+
+    publish(lee, id)
+    for shown in [ann.get("/editions/{id}"), ann.get("/editions/{id}/page")] {
+      expect shown.contains(no_name)
+      expect not ["the same", "sign_off", "thanks"].any(it => shown.contains(it))
+    }
+  })
+}
+
+test "an edition outlasts the sign-off that it rests on, until that's taken back" with scenarios {
+  with_server(() => {
+    (ann, lee, sue) = (member("ann"), member("lee", "lecturer"), member("sue", "support"))
+    id = publish_signed(lee, sue)
+    edition = ann.get("/editions/{id}").body
+    expect edition.contains(no_name)
+    drafts: List<(List<Passage>, Bool)> = [
+      (linked(no_name), true),
+      ([Passage { text: "Your essay" }, Passage { text: no_name, covers: [1] }], true),
+      (linked("Do not put your number on it."), false),
+      (linked(no_name), false),
+    ]
+
+    for (passages, is_signed) in drafts {
+      write_passages(sue, id, passages)
+      expect if is_signed { is_ready(sue, id) } else { is_held_back(lee, id) }
+      expect (reason(sue, id) != "null") == is_signed
+      expect ann.get("/editions/{id}").body == edition
+    }
+
+    kill()
+    start([])
+    reply = lee.delete(sign_off_path(id))
+    expect reply.status() == 200 and not reply.contains("published_revision")
+    expect ann.get("/editions/{id}").status() == 404
+  })
+}
+
+test "taking back a sign-off leaves an edition that didn't need it" with scenarios {
+  with_server(() => {
+    (ann, lee, sue) = (member("ann"), member("lee", "lecturer"), member("sue", "support"))
+    id = set_reworded(lee, sue, ["Submit a PDF."], linked("Send a PDF."))
+    college.sign_off(lee, id)
+    publish(lee, id)
+    for _ in 0..2 {
+      expect lee.delete(sign_off_path(id)).status() == 200
+      expect ann.get("/editions/{id}").status() == 200
+    }
+
+    college.sign_off(lee, id)
+    kill()
+    start([])
+    expect reason(lee, id) == `"It means the same."`
+
+    // Only the draft needs this one.
+    write_passages(sue, id, linked("Send only a PDF."))
+    college.sign_off(lee, id)
+    expect lee.delete(sign_off_path(id)).status() == 200
+    expect ann.get("/editions/{id}").status() == 200
+
+    // And only an earlier edition needed this one.
+    other = publish_signed(lee, sue)
+    write_passages(sue, other, linked("Keep it anonymous."))
+    publish(lee, other)
+    expect lee.delete(sign_off_path(other)).status() == 200
+    expect ann.get("/editions/{other}").status() == 200
+  })
+}
+
+test "a sign-off that's taken back during an approval leaves no edition up" with scenarios {
+  with_server(() => {
+    (lee, devices) = (member("lee", "lecturer"), [log_in("lee"), log_in("lee")])
+    id = set_reworded(lee, member("sue", "support"), [anonymous_work], linked(no_name))
+    college.sign_off(lee, id)
+    seen = revision(lee, id)
+    statuses = simulate(only: [], () => tasks.map_index(2, i => {
+      if i == 0 { return approve(devices[i], id, seen).status() }
+      devices[i].delete(sign_off_path(id)).status()
+    }))
+
+    expect statuses is [204 | 409, 200]
+    expect lee.get("/editions/{id}").status() == 404
+  })
+}
+
+test "whatever fails, a sign-off and its edition go together" with scenarios {
+  with_server(() => {
+    lee = member("lee", "lecturer")
+    id = publish_signed(lee, member("sue", "support"))
+    reply = simulate(() => lee.delete(sign_off_path(id)))
+
+    is_taken_back = reason(lee, id) == "null"
+    if reply.end is :status(200) { expect is_taken_back }
+    expect lee.get("/editions/{id}").status() == if is_taken_back { 404 } else { 200 }
   })
 }

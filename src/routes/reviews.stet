@@ -6,7 +6,7 @@ import server/verbs { Verbs }
 import ../access
 import ../assignment { Assignment }
 import ../edition
-import ../findings { Place }
+import ../findings { Finding, Place, Problem }
 import ../layout { Block }
 import ../review { Review }
 import ../state { database }
@@ -18,7 +18,8 @@ pub fn add_routes(edit router: http.Router<Text>) {
   router.write("DELETE /assignments/:id/approval", withdraw)
 }
 
-data FindingView { kind: Text, place: Place, words: Text, message: Text }
+data ProblemView { kind: Text, place: Place, words: Text, message: Text, can_sign_off: Bool }
+data WarningView { kind: Text, place: Place, words: Text, message: Text }
 data Difficulty { original_grade: Int?, draft_grade: Int?, sentences: List<Sentence> }
 
 data SideBySide { number: Int, quote: Text, passages: List<Text>, reason: Text? }
@@ -27,24 +28,35 @@ SideBySide is Json { writes_null = true }
 data ReviewView is Json {
   revision: Int,
   is_ready: Bool,
-  problems: List<FindingView>,
-  warnings: List<FindingView>,
+  problems: List<ProblemView>,
+  accepted: List<ProblemView>,
+  warnings: List<WarningView>,
   difficulty: Difficulty,
   side_by_side: List<SideBySide>,
   preview: List<Block>,
 }
 
+fn ProblemView.new(problem: Finding<Problem>) -> ProblemView {
+  Finding { kind, place, words, .. } = problem
+  ProblemView {
+    kind: kind.name,
+    place,
+    words,
+    message: kind.message,
+    can_sign_off: problem.can_sign_off(),
+  }
+}
+
 fn view_of(assignment: Assignment) -> ReviewView {
-  Review { blocks, problems } = Review(assignment)
+  Review { blocks, problems, accepted } = Review(assignment)
   sentences = assignment.draft.passages.flat_map(passage => sentences_in(passage.text))
   ReviewView {
     revision: assignment.revision,
     is_ready: problems.is_empty(),
-    problems: problems.map(it => {
-      FindingView { kind: it.kind.name, place: it.place, words: it.words, message: it.kind.message }
-    }),
+    problems: problems.map(it => ProblemView(it)),
+    accepted: accepted.map(it => ProblemView(it)),
     warnings: review.warnings(assignment, blocks).map(it => {
-      FindingView { kind: it.kind.name, place: it.place, words: it.words, message: it.kind.message }
+      WarningView { kind: it.kind.name, place: it.place, words: it.words, message: it.kind.message }
     }),
     difficulty: Difficulty {
       original_grade: overall_grade(sentences_in(assignment.original.text)),
