@@ -1,19 +1,26 @@
 // Decides which differences between a requirement and its passages a lecturer may sign off.
 import ./assignment { Passage, Requirement }
-import ./text/facts { Fact, Facts, facts_in }
+import ./text/bounds
+import ./text/facts { Fact, Facts, Reading }
+import ./text/qualifiers { Qualifier }
+import ./text/values { Value }
 
 // What sign-offs would accept, by each requirement's position and by each passage's.
 pub data Signable { lost: List<Set<Fact>>, made_up: List<Set<Fact>> }
 
 pub fn Signable.new(requirements: [Requirement], passages: [Passage]) -> Signable {
-  quotes = requirements.map(
-    it => Side(it.quote, positions(passages, passage => passage.covers.has(it.number)))
-  )
-  texts =
-    passages.map(it => Side(it.text, positions(requirements, asked => it.covers.has(asked.number))))
+  quotes = requirements.map(it => {
+    Side(it.quote, positions(passages, passage => passage.covers.has(it.number)))
+  })
+
+  texts = passages.map(it => {
+    Side(it.text, positions(requirements, requirement => it.covers.has(requirement.number)))
+  })
+
+  (losses, gains) = (quotes.map(it => Change(it, texts)), texts.map(it => Change(it, quotes)))
   Signable {
-    lost: quotes.map(quote => quote.signable(texts)),
-    made_up: texts.map(text => text.signable(quotes)),
+    lost: List.filled_by(quotes.size, at => quotes[at].signable(losses[at], texts, gains)),
+    made_up: List.filled_by(texts.size, at => texts[at].signable(gains[at], quotes, losses)),
   }
 }
 
@@ -22,19 +29,80 @@ fn positions<T>(items: [T], is_wanted: fn(T) -> Bool) -> List<Int> {
 }
 
 // A quote or a passage. Losing a thing from one and making it up in the other go by the same rules.
-// `links` has the positions of its counterparts, which are a quote's passages or a passage's
-// quotes.
-data Side { facts: Facts, links: List<Int> }
+data Side {
+  facts: Facts,
+  meanings: Map<Fact, Set<Fact>>,
+  meant: Set<Fact>,  // all that the facts stand for
+  links: List<Int>,  // the positions of a quote's passages, or of a passage's quotes
+}
 
-fn Side.new(text: Str, take links: List<Int>) -> Side { Side { facts: facts_in(text), links } }
+fn Side.new(text: Str, take links: List<Int>) -> Side {
+  reading = Reading(text)
+  meanings = bounds.meanings(reading)
+  meant = Set.of(meanings.values().flat_map(it => it.keys()))
+  Side { facts: reading.facts(), meanings, meant, links }
+}
 
-fn Side.signable(self, others: [Side]) -> Set<Fact> {
+// What a side has, and none of those that it's linked to has.
+data Change { facts: Facts, limits: Map<Value, List<Qualifier>> }
+
+fn Change.new(side: Side, others: [Side]) -> Change {
+  var limits = Map<Value, List<Qualifier>>()
+  for fact in side.meant {
+    if fact is :value(value, some(limit)) and not side.links.any(at => others[at].meant.has(fact)) {
+      limits.get_or_insert(value, []).push(limit)
+    }
+  }
+
+  facts = side.facts.filter((fact, _) => not side.links.any(at => others[at].facts.has(fact)))
+  Change { facts, limits }
+}
+
+// `own` is this side's change, and `theirs` has one for each of the others.
+fn Side.signable(self, own: Change, others: [Side], theirs: [Change]) -> Set<Fact> {
   if @links.is_empty() { return Set() }
-  Set.of(@facts.keys().filter(fact => {
-    is_small_word(fact) and not @links.any(at => others[at].facts.has(fact))
+  Set.of(own.facts.keys().filter(fact => {
+    (@meanings.get(fact) else panic("each fact has a meaning")).all(meant => match meant {
+      :word(word) => is_small(word)
+      :value(value, limit) => @is_fair_limit(value, limit, own, others, theirs)
+    })
   }))
 }
 
-fn is_small_word(fact: Fact) -> Bool {
-  fact is :word(:negation | :exception | :condition | :only | :permission | :both)
+fn is_small(word: Qualifier) -> Bool {
+  word is :negation | :exception | :condition | :only | :permission | :both | :before | :after
+}
+
+// Whether the others have this value, and differ only by a limit that's dropped or added, or that's
+// turned around along with a "not".
+fn Side.is_fair_limit(
+  self,
+  value: Value,
+  limit: Qualifier?,
+  own: Change,
+  others: [Side],
+  theirs: [Change],
+) -> Bool {
+  rivals = @links.filter(at => theirs[at].limits.has(value))
+  own_limit = limit else return not rivals.is_empty()
+  if rivals.is_empty() {
+    return @links.any(at => others[at].meant.has(:value(value, none)))
+  }
+
+  rivals.all(at => {
+    (own.facts.has(:word(:negation)) or theirs[at].facts.has(:word(:negation)))
+      and theirs[at].limits.get(value)?.all(it => are_opposite(own_limit, it)) == true
+  })
+}
+
+table are_opposite(one: Qualifier, other: Qualifier) -> Bool {
+  :at_most   | :more_than => true
+  :more_than | :at_most   => true
+  :at_least  | :less_than => true
+  :less_than | :at_least  => true
+  :deadline  | :after     => true
+  :after     | :deadline  => true
+  :since     | :before    => true
+  :before    | :since     => true
+  _          | _          => false
 }

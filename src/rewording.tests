@@ -77,6 +77,144 @@ test "no sign-off accepts another word, or a value" {
   expect reworded(asked, said) == held_back([]) and reworded(said, asked) == held_back([])
 }
 
+expect reworded(
+  "Obtain ethics approval prior to data collection.",
+  "Get ethics approval first. Then collect data.",
+) == ready(["prior to"])
+
+expect reworded("Use the readings from week 3.", "Use the week 3 readings.").is_ready
+
+test "a word limit may be turned around, but only with a \"not\" and the same value" {
+  asked = "Essays must not exceed 2,000 words."
+  expect reworded(asked, "Do not write more than 2,000 words.")
+    == ready(["not exceed 2,000 words", "not", "more than 2,000 words"])
+  expect reworded(
+    asked,
+    each(
+      "Do not write more than 2,500 words.",
+      "Do not write more than 2,000 pages.",
+      "Do not write too much.",
+    ),
+  ) == held_back(["not"])
+  expect reworded(asked, "Write more than 2,000 words.") == held_back([])
+}
+
+test "any other change of limit is held back" {
+  expect reworded(
+    "Cite at least 5 sources.",
+    each(
+      "Use up to 5 sources.",
+      "Use more than 5 sources.",
+      "Use at least 5 books.",
+      "Use 5 books.",
+    ),
+  ) == held_back([])
+  expect reworded("Submit by 3 May.", each("Hand it in after 3 May.", "Hand it in before 3 May."))
+    == held_back([])
+  expect reworded("Submit by 3 May.", "Do not hand it in after 3 May.").is_ready
+  expect reworded("It is due before 3 May.", "Do not hand it in from 3 May.").is_ready
+}
+
+// The first of `limits` is none, and the next four are two pairs of opposites. The
+// comparison sees no difference between the two that are `unread`, so there's nothing to sign off.
+fn check_limits(limits: [Str], value: Str, unread: (Int, Int)? = none) {
+  (asked, said) = (each(0..limits.size), each(0..limits.size))
+  (asks_not, says_not) = (each(false, true), each(false, true))
+  pair = (min(asked, said), max(asked, said))
+  is_opposite = pair is (1, 2) | (3, 4)
+  is_fair = asked == said or asked == 0 or said == 0 or (is_opposite and asks_not != says_not)
+  assignment = drafted(
+    ["{if asks_not { "Never go" } else { "Go" }} {limits[asked]} {value}."],
+    [
+      Passage {
+        text: "{if says_not { "Don't work" } else { "Work" }} {limits[said]} {value}.",
+        covers: [1],
+      },
+    ],
+  )
+  if pair == unread {
+    expect is_ready(assignment) == (asks_not == says_not)
+  } else {
+    expect is_ready(signed(assignment, [1])) == is_fair
+  }
+}
+
+test "each limit on a quantity against each other, with and without a \"not\"" {
+  check_limits(
+    ["", "at most", "more than", "at least", "fewer than", "about"],
+    each("5 pages", "5"),
+  )
+}
+
+const time_limits: List<Str> = ["during", "by", "after", "from", "before"]
+
+test "each limit on a time against each other, with and without a \"not\"" {
+  time = each(
+    "3 May",
+    "5pm on Friday",
+    "week 3",
+    "next Monday",
+    "this Friday",
+    "tomorrow",
+    "2030",
+    "the end of March",
+  )
+  check_limits(time_limits, time)
+}
+
+test "and on a time that has no date, where \"from\" isn't read" {
+  time = each("the end of term", "the start of the week", "the weekend")
+  check_limits(time_limits, time, unread: (1, 3))
+}
+
+test "a deadline is a limit, however it's worded" {
+  asked = each(
+    "Submit no later than 3 May.",
+    "Submit on or before 3 May.",
+    "You have until 3 May.",
+    "Submit on 3 May or earlier.",
+    "Submit on 3 May at the latest.",
+    "It is due on 3 May.",
+    "The deadline for the essay is 3 May.",
+    "3 May is the deadline.",
+  )
+  expect reworded(asked, "Do not hand it in after 3 May.").is_ready
+  expect reworded(asked, "Hand it in {each("after", "before", "from")} 3 May.") == held_back([])
+}
+
+test "\"by\" limits just its own date or time" {
+  expect reworded(
+    "Submit by 3 May and meet on 9 May.",
+    "Send it by 3 May. Meet after 9 May.",
+  ).is_ready
+  expect reworded("It is due soon. Meet on 9 May.", "It is due soon. Meet after 9 May.").is_ready
+  expect reworded("Cut it by 10% on 9 May.", "Cut at least 10% after 9 May.").is_ready
+  time = each("the end of chapter 3", "the second Monday", "lecture 3")
+  expect reworded("Submit by {time}.", "Hand it in after {time}.") == held_back([])
+}
+
+test "a limit can't be changed by also giving its value without one" {
+  expect not reworded("Cite at least 5 sources.", "Use 5 sources. Use up to 5 sources.").is_ready
+  expect reworded(
+    "Read 5 sources. Cite at least 5 sources.",
+    "Read 5 sources. Use up to 5 sources.",
+  ) == held_back([])
+  expect reworded("Plan on 3 May. Submit after 3 May.", "Hand it in after 3 May.") == held_back([])
+  expect reworded("Submit by 3 May.", "Hand it in by 3 May, never after 3 May.")
+    == held_back(["never"])
+}
+
+test "a \"not\" only turns a limit around in its own requirement or passage" {
+  (limit, flipped) = ("Write at most 500 words.", "Write more than 500 words.")
+  expect once_signed(
+    [limit],
+    [Passage { text: flipped, covers: [1] }, Passage { text: "Do not copy.", covers: [1] }],
+  ) == held_back(["not"])
+  expect once_signed([limit, "Do not copy."], [Passage { text: flipped, covers: [1, 2] }])
+    == held_back(["not"])
+  expect reworded("Do not copy. {limit}", "Do not copy. {flipped}") == held_back([])
+}
+
 test "what a passage makes up needs all of its requirements signed off" {
   var assignment = drafted(
     ["Work must be anonymous.", "Submit a PDF."],

@@ -34,12 +34,12 @@ pub fn year(tokens: Tokens, found: Found<Value>) -> Value? {
   }
 }
 
-const lead_in: List<Text> = [
+pub const lead_in: List<Text> = [
   "the", "this", "next", "last", "final", "first", "second", "third", "fourth", "start",
   "beginning", "middle", "end", "of", "early", "mid", "late", "-",
 ]
 
-const longest_lead_in = 5
+pub const longest_lead_in = 5
 
 // Where the time is that's named here, after any words such as "the end of".
 pub fn find(tokens: Tokens, from: Int) -> Int? {
