@@ -3,7 +3,7 @@ import ./assignment { Original }
 import ./comparison { needs_source }
 import ./findings { Finding, Place, Problem, Warning }
 import ./layout { Block }
-import ./text/facts { Fact, Facts, facts_in }
+import ./text/facts { Fact, facts_in, has_value, values_in }
 import ./text/values { Value }
 
 pub spec fn adds_nothing(original: Original, blocks: [Block]) -> Bool {
@@ -29,11 +29,6 @@ pub spec fn sets_no_work(text: Str, original_text: Str) -> Bool {
   every fact, _ in facts_in(text) {
     if fact is :value(value, _) and value.sets_work() { has_value(facts_in(original_text), value) }
   }
-}
-
-// Whether it's there with any limit, or none.
-spec fn has_value(facts: Facts, value: Value) -> Bool {
-  any fact, _ in facts { fact is :value(other, _) and other == value }
 }
 
 pub fn problems(original: Original, blocks: [Block]) -> List<Finding<Problem>> {
@@ -81,12 +76,6 @@ fn new_measures(text: Str, known: Set<Value>) -> List<Text> {
 // An explanation may count ("two ideas"), but mustn't bring in a deadline or a length of its own.
 fn is_new_measure(fact: Fact, known: Set<Value>) -> Bool {
   fact is :value(value, _) and value.sets_work() and not known.has(value)
-}
-
-fn values_in(facts: Facts) -> Set<Value> {
-  claim every value: Value { result.has(value) == has_value(facts, value) }
-
-  Set.of(facts.keys().filter_map(fact => if fact is :value(value, _) { value } else { none }))
 }
 
 // Any other new number in an explanation, or a value that has a new limit there. That may be fair,

@@ -1,7 +1,8 @@
 // Decides which differences between a requirement and its passages a lecturer may sign off.
 import ./assignment { Passage, Requirement }
 import ./text/bounds
-import ./text/facts { Fact, Facts, Reading }
+import ./text/counts
+import ./text/facts { Fact, Facts, Reading, values_in }
 import ./text/qualifiers { Qualifier }
 import ./text/values { Value }
 
@@ -18,9 +19,14 @@ pub fn Signable.new(requirements: [Requirement], passages: [Passage]) -> Signabl
   })
 
   (losses, gains) = (quotes.map(it => Change(it, texts)), texts.map(it => Change(it, quotes)))
+  counted = List.filled_by(quotes.size, at => quotes[at].counted(losses[at], texts, losses, gains))
   Signable {
-    lost: List.filled_by(quotes.size, at => quotes[at].signable(losses[at], texts, gains)),
-    made_up: List.filled_by(texts.size, at => texts[at].signable(gains[at], quotes, losses)),
+    lost: List.filled_by(quotes.size, at => {
+      quotes[at].signable(losses[at], texts, gains).union(counted[at])
+    }),
+    made_up: List.filled_by(texts.size, at => {
+      texts[at].signable(gains[at], quotes, losses).union(texts[at].counting(gains[at], counted))
+    }),
   }
 }
 
@@ -31,6 +37,9 @@ fn positions<T>(items: [T], is_wanted: fn(T) -> Bool) -> List<Int> {
 // A quote or a passage. Losing a thing from one and making it up in the other go by the same rules.
 data Side {
   facts: Facts,
+  values: Set<Value>,
+  bare_numbers: Set<Fact>,
+  without_units: Map<Fact, Fact>,
   meanings: Map<Fact, Set<Fact>>,
   meant: Set<Fact>,  // all that the facts stand for
   links: List<Int>,  // the positions of a quote's passages, or of a passage's quotes
@@ -38,13 +47,30 @@ data Side {
 
 fn Side.new(text: Str, take links: List<Int>) -> Side {
   reading = Reading(text)
-  meanings = bounds.meanings(reading)
-  meant = Set.of(meanings.values().flat_map(it => it.keys()))
-  Side { facts: reading.facts(), meanings, meant, links }
+  (facts, meanings) = (reading.facts(), bounds.meanings(reading))
+  Side {
+    values: values_in(facts),
+    bare_numbers: counts.bare_numbers(reading),
+    without_units: counts.without_units(reading),
+    meant: Set.of(meanings.values().flat_map(it => it.keys())),
+    facts,
+    meanings,
+    links,
+  }
+}
+
+// Whether this is a value that none of the linked sides has, with any limit.
+fn Side.is_alone_in(self, fact: Fact, others: [Side]) -> Bool {
+  fact is :value(value, _) and not @links.any(at => others[at].values.has(value))
 }
 
 // What a side has, and none of those that it's linked to has.
-data Change { facts: Facts, limits: Map<Value, List<Qualifier>> }
+data Change {
+  facts: Facts,
+  limits: Map<Value, List<Qualifier>>,
+  bare_numbers: Map<Fact, Int>,       // how often each is said
+  quantities: Map<Fact, List<Fact>>,  // each mention of one, by what it is without its unit
+}
 
 fn Change.new(side: Side, others: [Side]) -> Change {
   var limits = Map<Value, List<Qualifier>>()
@@ -55,10 +81,20 @@ fn Change.new(side: Side, others: [Side]) -> Change {
   }
 
   facts = side.facts.filter((fact, _) => not side.links.any(at => others[at].facts.has(fact)))
-  Change { facts, limits }
+  var bare_numbers = Map<Fact, Int>(), quantities = Map<Fact, List<Fact>>()
+  for fact, usage in facts {
+    if not side.is_alone_in(fact, others) { continue }
+    if side.bare_numbers.has(fact) { bare_numbers[fact] = usage.times }
+    if side.without_units.get(fact) is some(number) {
+      quantities.get_or_insert(number, []).grow_by(usage.times, fact)
+    }
+  }
+
+  Change { facts, limits, bare_numbers, quantities }
 }
 
-// `own` is this side's change, and `theirs` has one for each of the others.
+// The small words and the changes of limit. `own` is this side's change, and `theirs` has one for
+// each of the others.
 fn Side.signable(self, own: Change, others: [Side], theirs: [Change]) -> Set<Fact> {
   if @links.is_empty() { return Set() }
   Set.of(own.facts.keys().filter(fact => {
@@ -105,4 +141,26 @@ table are_opposite(one: Qualifier, other: Qualifier) -> Bool {
   :since     | :before    => true
   :before    | :since     => true
   _          | _          => false
+}
+
+// The bare numbers of this quote for which its passages add what they count. It has to be one for
+// one, or else "4 people" could hide the loss of another four, or bring "4 pages" in with it.
+fn Side.counted(self, own: Change, texts: [Side], losses: [Change], gains: [Change]) -> Set<Fact> {
+  Set.of(own.bare_numbers.keys().filter(number => {
+    adders = @links.filter(at => gains[at].quantities.has(number))
+    added = adders.flat_map(at => gains[at].quantities.get(number) else [])
+    askers = Set.of(adders.flat_map(at => texts[at].links)).keys()
+    times_lost = askers.sum(at => losses[at].bare_numbers.get(number) else 0)
+    not adders.is_empty() and Set.of(added).size <= times_lost <= added.size
+  }))
+}
+
+// The quantities of this passage that stand for those numbers.
+fn Side.counting(self, own: Change, counted: [Set<Fact>]) -> Set<Fact> {
+  var found = Set<Fact>()
+  for number, added in own.quantities {
+    if @links.any(at => counted[at].has(number)) { found.extend(added) }
+  }
+
+  found
 }

@@ -215,6 +215,92 @@ test "a \"not\" only turns a limit around in its own requirement or passage" {
   expect reworded("Do not copy. {limit}", "Do not copy. {flipped}") == held_back([])
 }
 
+test "a bare number may gain what it counts or measures" {
+  expect reworded("Work in groups of four.", "Work in a group of 4 people.")
+    == ready(["four", "4 people"])
+  (asked, said) = each(
+    ("Work in groups of at least four.", "Work with 4 people or more."),
+    ("Work in groups of 3 to 5.", "Work with 3 to 5 students."),
+    ("The word limit is 2000.", "Use up to 2,000 words."),
+    ("Comment on four.", "Discuss 4 poems."),
+    ("Get a mark of 40.", "Get 40%."),
+    ("The hours needed are four.", "It takes 4 hours."),
+    ("The hours needed are 1 to 60.", "It takes 1 to 60 hours."),
+    ("Pay a fee of five.", "Pay £5."),
+    ("Work in groups of four.", "Find 4 people. Work with those 4 people."),
+    ("Work in groups of four. Answer any four.", "Work with 4 people. Do 4 questions."),
+  )
+  expect reworded(asked, said).is_ready
+}
+
+test "but its number, its sign and its limit stay, and no unit is lost or changed" {
+  (asked, said) = each(
+    ("Work in groups of four.", "Work in a group of 5 people."),
+    ("Work in groups of four.", "Work in a group of up to 4 people."),
+    ("Work in groups of at least four.", "Work in a group of up to 4 people."),
+    ("Work in groups of four.", "Read chapter 4."),
+    ("Work in groups of four.", "Meet on 4 May."),
+    ("Set it to four.", "Set it to -4 degrees."),
+    ("Work in a group of 4 people.", "Work in groups of four."),
+    ("The time allowed is 60.", "It is allowed 1 minute."),
+    ("The time allowed is 60.", "It is allowed a minute."),
+    ("The time allowed is 1.", "It is allowed 1 hour 30 minutes."),
+    ("The time allowed is 4.", "It is allowed 240 minutes."),
+    ("Pay a fee of five.", "Pay £5k."),
+  )
+  expect reworded(asked, said) == held_back([])
+}
+
+test "a part, a date or a measure isn't a bare number, even if it's read as one" {
+  (asked, said) = each(
+    ("Read Act 2.", "Read 2 acts."),
+    ("Read Act II.", "Read 2 acts."),
+    ("Read Section 1 or 2.", "Read Section 1 or 2 pages."),
+    ("Read Act 1 or 2.", "Read Act 1 or 2 pages."),
+    ("Come on 3 or 4 May.", "Come for 3 days, or on 4 May."),
+    ("Cite work published in 2015.", "Cite 2015 works."),
+    ("Leave a margin of 2 in.", "Leave 2 cm."),
+    ("Leave a 2in margin.", "Leave 2 cm."),
+    ("Leave a 2\" margin.", "Leave 2 cm."),
+    ("Set the current to 5 A.", "Set it to 5 mA."),
+  )
+  expect reworded(asked, said) == held_back([])
+}
+
+test "counting a bare number can't lose another, or make one up" {
+  (asked, said) = each(
+    ("Work in groups of four and cite 4 sources.", "Work in a group. Use 4 sources."),
+    ("Work in groups of four.", "Work in a group of 4 people. Write 4 pages."),
+    ("Work in groups of four.", "Work in groups of four. Write 4 pages."),
+    ("Work in groups of four. Answer any four.", "Work in a group of 4 people."),
+  )
+  expect reworded(asked, said) == held_back([])
+  expect not reworded(
+    "Work in groups of four and cite at least 4 sources.",
+    "Use 4 sources.",
+  ).is_ready
+}
+
+test "nor can it among several requirements or passages" {
+  (groups, people) = ("Work in groups of four.", "Work with 4 people.")
+  expect once_signed(
+    [groups, each("Interview 4 people.", "Answer any four.")],
+    [Passage { text: people, covers: [1, 2] }],
+  ) == held_back([])
+  expect once_signed(
+    [groups],
+    [Passage { text: people, covers: [1] }, Passage { text: "Write 4 pages.", covers: [1] }],
+  ) == held_back([])
+  expect once_signed(
+    [groups, "Answer any four."],
+    [Passage { text: "{people} Do 4 questions.", covers: [1, 2] }],
+  ).is_ready
+  expect once_signed(
+    [groups, "Answer any four."],
+    [Passage { text: people, covers: [1] }, Passage { text: "Do 4 questions.", covers: [2] }],
+  ).is_ready
+}
+
 test "what a passage makes up needs all of its requirements signed off" {
   var assignment = drafted(
     ["Work must be anonymous.", "Submit a PDF."],
@@ -270,5 +356,45 @@ test "an edition is thanks to just the sign-offs that it couldn't do without" (
   for number in 1..=3 {
     expect published.thanks_to.has(number)
       == not is_ready(signed(unsigned, [1, 2, 3].filter(it => it != number)))
+  }
+}
+
+// Each value's number or name, and its unit.
+const things: List<(Str, Str)> = [
+  ("4", ""),
+  ("4", "people"),
+  ("4", "hours"),
+  ("240", "minutes"),
+  ("60", ""),
+  ("3 May", ""),
+  ("Part B", ""),
+]
+
+const lead_ins: List<Str> = ["", "", "not", "at most", "more than", "by", "after"]
+
+type Pick = Int where 0 <= it < 7
+type Phrases = List<(Pick, Pick)> where it.size <= 3
+
+fn phrased(phrases: Phrases) -> Text {
+  "Note; {phrases.map(((lead, at)) => "{lead_ins[lead]} {things[at].0} {things[at].1}").join("; ")}."
+}
+
+// Whether `said` is `asked`, or says what that counts. 240 minutes are 4 hours.
+fn stands_for(said: Pick, asked: Pick) -> Bool {
+  said == asked or (said, asked) is (2, 3) | (3, 2) | (1, 0) | (2, 0)
+}
+
+test "however limits and small words change, what's published has the same values" (
+  asked: Phrases,
+  kept: Phrases,
+  leads: [Pick; 3],
+) {
+  // Most of the requirement's values are said again, or hardly any draft would be ready.
+  said = List.filled_by(asked.size, at => (leads[at], asked[at].1))
+  for passage in [said, kept, said.last_items(2) + kept.first_items(1)] {
+    assignment = drafted([phrased(asked)], [Passage { text: phrased(passage), covers: [1] }])
+    if not is_ready(signed(assignment, [1])) { continue }
+    expect asked.all(((_, value)) => passage.any(it => stands_for(it.1, value)))
+    expect passage.all(((_, value)) => asked.any(it => stands_for(value, it.1)))
   }
 }

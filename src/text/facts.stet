@@ -22,6 +22,17 @@ pub type Facts = Map<Fact, Usage>
 
 pub fn facts_in(text: Str) -> Facts { Reading(text).facts() }
 
+// Whether it's there with any limit, or none.
+pub spec fn has_value(facts: Facts, value: Value) -> Bool {
+  any fact, _ in facts { fact is :value(other, _) and other == value }
+}
+
+pub fn values_in(facts: Facts) -> Set<Value> {
+  claim every value: Value { result.has(value) == has_value(facts, value) }
+
+  Set.of(facts.keys().filter_map(fact => if fact is :value(value, _) { value } else { none }))
+}
+
 // A fact, and the tokens that it's written in.
 pub data Mention { fact: Fact, start: Int, end: Int }
 

@@ -12,7 +12,7 @@ data Name { text: Text, number: Int? = none }
 
 // Figures after these often count something, as in "book 2 sessions", so they aren't among the
 // labels in values.stet. But a letter after one names a part.
-const other_labels: List<Text> = [
+pub const other_labels: List<Text> = [
   "act", "annex", "appendix", "book", "case", "grade", "group", "item", "module", "option", "paper",
   "phase", "plan", "problem", "scene", "stage", "topic", "volume",
 ]
