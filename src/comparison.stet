@@ -1,6 +1,6 @@
 // Compares the marked requirements with the passages that replace them.
 import ./assignment { Passage, Requirement, SignOffs }
-import ./findings { Finding, Problem, Warning }
+import ./findings { Finding, Place, Problem, Warning }
 import ./rewording { Signable }
 import ./text/facts { Fact, Facts, Reading, Usage, facts_in }
 import ./text/hints { hints_in }
@@ -75,37 +75,31 @@ pub spec fn is_kept_or_signed(
 ) -> Bool {
   signable = Signable(requirements, passages)
   (every at, requirement in requirements {
-    survives_or_is_signed(requirement, passages, signable.lost[at], signed)
+    every fact: Fact {
+      if is_lost(fact, requirement, passages) {
+        signable.lost[at].has(fact) and signed.has(requirement.number)
+      }
+    }
   })
     and every at, passage in passages {
-      is_faithful_or_signed(passage, requirements, signable.made_up[at], signed)
+      every fact: Fact {
+        if is_made_up(fact, passage, requirements) {
+          signable.made_up[at].has(fact) and is_signed(passage, signed)
+        }
+      }
     }
 }
 
-spec fn survives_or_is_signed(
-  requirement: Requirement,
-  passages: [Passage],
-  signable: Set<Fact>,
-  signed: SignOffs,
-) -> Bool {
-  every fact, _ in facts_in(requirement.quote) {
-    if must_stay(fact) and not is_said(fact, requirement.number, passages) {
-      signable.has(fact) and signed.has(requirement.number)
-    }
-  }
+spec fn is_lost(fact: Fact, requirement: Requirement, passages: [Passage]) -> Bool {
+  facts_in(requirement.quote).has(fact)
+    and must_stay(fact)
+    and not is_said(fact, requirement.number, passages)
 }
 
-spec fn is_faithful_or_signed(
-  passage: Passage,
-  requirements: [Requirement],
-  signable: Set<Fact>,
-  signed: SignOffs,
-) -> Bool {
-  every fact, _ in facts_in(passage.text) {
-    if needs_source(fact) and not is_asked(fact, passage.covers, requirements) {
-      signable.has(fact) and is_signed(passage, signed)
-    }
-  }
+spec fn is_made_up(fact: Fact, passage: Passage, requirements: [Requirement]) -> Bool {
+  facts_in(passage.text).has(fact)
+    and needs_source(fact)
+    and not is_asked(fact, passage.covers, requirements)
 }
 
 pub spec fn is_signed(passage: Passage, signed: SignOffs) -> Bool {
@@ -141,10 +135,14 @@ pub fn problems(requirements: [Requirement], passages: [Passage]) -> List<Findin
       == (covers_all(requirements, passages) and is_kept_or_signed(requirements, passages, signed))
   }
 
+  Differences { lost, made_up } = Differences(requirements, passages)
+  found = uncovered(requirements, passages)
+  if lost.all(it => it.is_empty()) and made_up.all(it => it.is_empty()) { return found }
+
   signable = Signable(requirements, passages)
-  uncovered(requirements, passages)
-    + lost(requirements, passages, signable.lost)
-    + made_up(requirements, passages, signable.made_up)
+  found
+    + lost_findings(requirements, lost, signable.lost)
+    + made_up_findings(passages, made_up, signable.made_up)
 }
 
 pub spec fn are_accepted(found: [Finding<Problem>], signed: SignOffs) -> Bool {
@@ -163,88 +161,119 @@ fn uncovered(requirements: [Requirement], passages: [Passage]) -> List<Finding<P
     })
 }
 
-fn lost(
-  requirements: [Requirement],
-  passages: [Passage],
-  signable: [Set<Fact>],
-) -> List<Finding<Problem>> {
-  require signable.size == requirements.size
-  claim every signed: SignOffs {
-    are_accepted(result, signed) == every at, requirement in requirements {
-      survives_or_is_signed(requirement, passages, signable[at], signed)
+// By each requirement's position, and by each passage's.
+data Differences { lost: List<Facts>, made_up: List<Facts> }
+
+fn Differences.new(requirements: [Requirement], passages: [Passage]) -> Differences {
+  claim result.lost.size == requirements.size and result.made_up.size == passages.size
+  claim every at, requirement in requirements {
+    every fact: Fact {
+      result.lost[at].has(fact) == is_lost(fact, requirement, passages)
     }
   }
 
-  all_said = passages.map(passage => Said(passage))
-  prove every i in 0..passages.size { facts_in(passages[i].text) returns _ }
-  prove every i in 0..passages.size {
-    all_said[i].covers == passages[i].covers
-      and identical(all_said[i].facts, facts_in(passages[i].text))
-  }
-
-  var found = List<Finding<Problem>>()
-  for at, requirement in requirements {
-    invariant every signed: SignOffs {
-      are_accepted(found, signed) == every done in 0..at {
-        survives_or_is_signed(requirements[done], passages, signable[done], signed)
-      }
-    }
-
-    prove every fact: Fact {
-      Asked(requirement).is_kept(fact, all_said) == is_said(fact, requirement.number, passages)
-    }
-
-    found += Asked(requirement).lost_facts(all_said).map((fact, usage) => Finding {
-      kind: Problem.lost,
-      place: :requirement(requirement.number),
-      words: usage.words,
-      signers: if signable[at].has(fact) { [requirement.number] } else { [] },
-    })
-  }
-
-  found
-}
-
-fn made_up(
-  requirements: [Requirement],
-  passages: [Passage],
-  signable: [Set<Fact>],
-) -> List<Finding<Problem>> {
-  require signable.size == passages.size
-  claim every signed: SignOffs {
-    are_accepted(result, signed) == every at, passage in passages {
-      is_faithful_or_signed(passage, requirements, signable[at], signed)
+  claim every at, passage in passages {
+    every fact: Fact {
+      result.made_up[at].has(fact) == is_made_up(fact, passage, requirements)
     }
   }
 
-  all_asked = requirements.map(requirement => Asked(requirement))
+  (all_asked, all_said) = (requirements.map(it => Asked(it)), passages.map(it => Said(it)))
   prove every i in 0..requirements.size { facts_in(requirements[i].quote) returns _ }
   prove every i in 0..requirements.size {
     all_asked[i].number == requirements[i].number
       and identical(all_asked[i].facts, facts_in(requirements[i].quote))
   }
 
+  prove every i in 0..passages.size { facts_in(passages[i].text) returns _ }
+  prove every i in 0..passages.size {
+    all_said[i].covers == passages[i].covers
+      and identical(all_said[i].facts, facts_in(passages[i].text))
+  }
+
+  Differences {
+    lost: all_asked.map(asked => asked.lost_facts(all_said)),
+    made_up: all_said.map(said => said.made_up_facts(all_asked)),
+  }
+}
+
+fn lost_findings(
+  requirements: [Requirement],
+  lost: [Facts],
+  signable: [Set<Fact>],
+) -> List<Finding<Problem>> {
+  require lost.size == requirements.size and signable.size == requirements.size
+  claim every signed: SignOffs {
+    are_accepted(result, signed) == every at, requirement in requirements {
+      every fact, _ in lost[at] { signable[at].has(fact) and signed.has(requirement.number) }
+    }
+  }
+
+  var found = List<Finding<Problem>>()
+  for at, Requirement { number, .. } in requirements {
+    invariant every signed: SignOffs {
+      are_accepted(found, signed) == every done in 0..at {
+        every fact, _ in lost[done] {
+          signable[done].has(fact) and signed.has(requirements[done].number)
+        }
+      }
+    }
+
+    found += findings_at(:requirement(number), :lost, lost[at], signable[at], [number])
+  }
+
+  found
+}
+
+fn made_up_findings(
+  passages: [Passage],
+  made_up: [Facts],
+  signable: [Set<Fact>],
+) -> List<Finding<Problem>> {
+  require made_up.size == passages.size and signable.size == passages.size
+  claim every signed: SignOffs {
+    are_accepted(result, signed) == every at, passage in passages {
+      every fact, _ in made_up[at] { signable[at].has(fact) and is_signed(passage, signed) }
+    }
+  }
+
   var found = List<Finding<Problem>>()
   for at, passage in passages {
     invariant every signed: SignOffs {
       are_accepted(found, signed) == every done in 0..at {
-        is_faithful_or_signed(passages[done], requirements, signable[done], signed)
+        every fact, _ in made_up[done] {
+          signable[done].has(fact) and is_signed(passages[done], signed)
+        }
       }
     }
 
-    prove every fact: Fact {
-      Said(passage).has_source(fact, all_asked) == is_asked(fact, passage.covers, requirements)
-    }
-
-    found += Said(passage).made_up_facts(all_asked).map((fact, usage) => Finding {
-      kind: Problem.made_up,
-      place: :passage(at + 1),
-      words: usage.words,
-      signers: if signable[at].has(fact) { passage.covers } else { [] },
-    })
+    found += findings_at(:passage(at + 1), :made_up, made_up[at], signable[at], passage.covers)
   }
 
   found
+}
+
+fn findings_at(
+  place: Place,
+  kind: Problem,
+  found: Facts,
+  signable: Set<Fact>,
+  signers: [Int],
+) -> List<Finding<Problem>> {
+  claim every signed: SignOffs {
+    are_accepted(result, signed) == every fact, _ in found {
+      signable.has(fact)
+        and not signers.is_empty()
+        and every number in signers { signed.has(number) }
+    }
+  }
+
+  found.map((fact, usage) => Finding {
+    kind,
+    place,
+    words: usage.words,
+    signers: if signable.has(fact) { signers } else { [] },
+  })
 }
 
 fn Asked.lost_facts(self, all_said: [Said]) -> Facts {

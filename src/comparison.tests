@@ -1,5 +1,3 @@
-import ./findings { Place }
-
 fn marked(quotes: [Text]) -> List<Requirement> {
   List.filled_by(quotes.size, at => Requirement { number: at + 1, quote: quotes[at] })
 }
