@@ -137,6 +137,11 @@ pub fn Assignment.pairing(self, number: Int) -> Pairing {
 
 // Ends each sign-off whose wording has changed since `before`.
 pub fn Assignment.end_changed_sign_offs(edit self, before: Assignment) {
+  claim identical(self, Assignment { ..old self, sign_offs: @sign_offs })
+  claim every number, reason in @sign_offs {
+    (old @sign_offs).get(number) == reason and @pairing(number) == before.pairing(number)
+  }
+
   @sign_offs = @sign_offs.filter((number, _) => @pairing(number) == before.pairing(number))
 }
 

@@ -1,7 +1,7 @@
 // Compares the marked requirements with the passages that replace them.
 import ./assignment { Passage, Requirement, SignOffs }
 import ./findings { Finding, Place, Problem, Warning }
-import ./rewording { Signable }
+import ./rewording { Signable, may_be_lost, may_be_made_up }
 import ./text/facts { Fact, Facts, Reading, Usage, facts_in }
 import ./text/hints { hints_in }
 
@@ -39,7 +39,7 @@ pub spec fn loses_nothing(requirements: [Requirement], passages: [Passage]) -> B
   every requirement in requirements { survives(requirement, passages) }
 }
 
-pub spec fn survives(requirement: Requirement, passages: [Passage]) -> Bool {
+spec fn survives(requirement: Requirement, passages: [Passage]) -> Bool {
   every fact, _ in facts_in(requirement.quote) {
     if must_stay(fact) { is_said(fact, requirement.number, passages) }
   }
@@ -55,7 +55,7 @@ pub spec fn makes_nothing_up(requirements: [Requirement], passages: [Passage]) -
   every passage in passages { is_faithful(passage, requirements) }
 }
 
-pub spec fn is_faithful(passage: Passage, requirements: [Requirement]) -> Bool {
+spec fn is_faithful(passage: Passage, requirements: [Requirement]) -> Bool {
   every fact, _ in facts_in(passage.text) {
     if needs_source(fact) { is_asked(fact, passage.covers, requirements) }
   }
@@ -67,27 +67,50 @@ spec fn is_asked(fact: Fact, numbers: [Int], requirements: [Requirement]) -> Boo
   }
 }
 
-// Nothing is lost or made up, apart from what these sign-offs accept.
-pub spec fn is_kept_or_signed(
+// A sign-off makes no difference to other requirements, nor to a passage that has one of those too.
+pub spec fn differs_only_where_signed(
   requirements: [Requirement],
   passages: [Passage],
   signed: SignOffs,
 ) -> Bool {
-  signable = Signable(requirements, passages)
-  (every at, requirement in requirements {
-    every fact: Fact {
-      if is_lost(fact, requirement, passages) {
-        signable.lost[at].has(fact) and signed.has(requirement.number)
-      }
+  (every it in requirements { signed.has(it.number) or survives(it, passages) })
+    and every it in passages { is_signed(it, signed) or is_faithful(it, requirements) }
+}
+
+// Whatever is lost or made up is signed off, and is no more than a sign-off may let go.
+pub spec fn differs_within_bounds(
+  requirements: [Requirement],
+  passages: [Passage],
+  signed: SignOffs,
+) -> Bool {
+  (every it in requirements { loses_within_bounds(it, passages, signed) })
+    and every it in passages { adds_within_bounds(it, requirements, signed) }
+}
+
+spec fn loses_within_bounds(
+  requirement: Requirement,
+  passages: [Passage],
+  signed: SignOffs,
+) -> Bool {
+  opaque
+  every fact: Fact {
+    if is_lost(fact, requirement, passages) {
+      signed.has(requirement.number) and may_be_lost(fact, requirement, passages)
     }
-  })
-    and every at, passage in passages {
-      every fact: Fact {
-        if is_made_up(fact, passage, requirements) {
-          signable.made_up[at].has(fact) and is_signed(passage, signed)
-        }
-      }
+  }
+}
+
+spec fn adds_within_bounds(
+  passage: Passage,
+  requirements: [Requirement],
+  signed: SignOffs,
+) -> Bool {
+  opaque
+  every fact: Fact {
+    if is_made_up(fact, passage, requirements) {
+      is_signed(passage, signed) and may_be_made_up(fact, passage, requirements)
     }
+  }
 }
 
 spec fn is_lost(fact: Fact, requirement: Requirement, passages: [Passage]) -> Bool {
@@ -130,19 +153,81 @@ fn Said.has_source(self, fact: Fact, all_asked: [Asked]) -> Bool {
 
 // These include the ones that sign-offs accept.
 pub fn problems(requirements: [Requirement], passages: [Passage]) -> List<Finding<Problem>> {
+  claim result.is_empty()
+    == (covers_all(requirements, passages)
+      and loses_nothing(requirements, passages)
+      and makes_nothing_up(requirements, passages))
   claim every signed: SignOffs {
-    are_accepted(result, signed)
-      == (covers_all(requirements, passages) and is_kept_or_signed(requirements, passages, signed))
+    if are_accepted(result, signed) {
+      covers_all(requirements, passages)
+        and differs_within_bounds(requirements, passages, signed)
+        and differs_only_where_signed(requirements, passages, signed)
+    }
   }
 
   Differences { lost, made_up } = Differences(requirements, passages)
+  prove every at, it in requirements { lost[at].is_empty() == survives(it, passages) }
+  prove every at, it in passages { made_up[at].is_empty() == is_faithful(it, requirements) }
   found = uncovered(requirements, passages)
-  if lost.all(it => it.is_empty()) and made_up.all(it => it.is_empty()) { return found }
+  prove every signed: SignOffs {
+    if are_accepted(found, signed) { found.is_empty() }
+  } by {
+    prove if not found.is_empty() { not found[0].is_accepted(signed) }
+  }
+
+  if lost.all(it => it.is_empty()) and made_up.all(it => it.is_empty()) {
+    prove every signed: SignOffs {
+      every it in requirements { loses_within_bounds(it, passages, signed) }
+    }
+
+    prove every signed: SignOffs {
+      every it in passages { adds_within_bounds(it, requirements, signed) }
+    }
+
+    return found
+  }
 
   signable = Signable(requirements, passages)
-  found
-    + lost_findings(requirements, lost, signable.lost)
-    + made_up_findings(passages, made_up, signable.made_up)
+  losses = lost_findings(requirements, lost, signable.lost)
+  gains = made_up_findings(passages, made_up, signable.made_up)
+  prove every signed: SignOffs {
+    every at, it in requirements {
+      if are_accepted(losses, signed) {
+        loses_within_bounds(it, passages, signed)
+          and (signed.has(it.number) or survives(it, passages))
+      }
+    }
+  } by {
+    prove if are_accepted(losses, signed) {
+      every fact, _ in lost[at] { signable.lost[at].has(fact) and signed.has(it.number) }
+    }
+
+    unfold loses_within_bounds(it, passages, signed)
+  }
+
+  prove every signed: SignOffs {
+    every at, it in passages {
+      if are_accepted(gains, signed) {
+        adds_within_bounds(it, requirements, signed)
+          and (is_signed(it, signed) or is_faithful(it, requirements))
+      }
+    }
+  } by {
+    prove if are_accepted(gains, signed) {
+      every fact, _ in made_up[at] { signable.made_up[at].has(fact) and is_signed(it, signed) }
+    }
+
+    unfold adds_within_bounds(it, requirements, signed)
+  }
+
+  prove every signed: SignOffs {
+    are_accepted(found + losses + gains, signed)
+      == (are_accepted(found, signed)
+        and are_accepted(losses, signed)
+        and are_accepted(gains, signed))
+  }
+
+  found + losses + gains
 }
 
 pub spec fn are_accepted(found: [Finding<Problem>], signed: SignOffs) -> Bool {
@@ -151,6 +236,7 @@ pub spec fn are_accepted(found: [Finding<Problem>], signed: SignOffs) -> Bool {
 
 fn uncovered(requirements: [Requirement], passages: [Passage]) -> List<Finding<Problem>> {
   claim result.is_empty() == covers_all(requirements, passages)
+  claim every it in result { not it.can_sign_off() }
 
   requirements
     .filter(it => not passages.any(passage => passage.covers.has(it.number)))
@@ -166,6 +252,8 @@ data Differences { lost: List<Facts>, made_up: List<Facts> }
 
 fn Differences.new(requirements: [Requirement], passages: [Passage]) -> Differences {
   claim result.lost.size == requirements.size and result.made_up.size == passages.size
+  claim every it in requirements { facts_in(it.quote) returns _ }
+  claim every it in passages { facts_in(it.text) returns _ }
   claim every at, requirement in requirements {
     every fact: Fact {
       result.lost[at].has(fact) == is_lost(fact, requirement, passages)
@@ -178,13 +266,14 @@ fn Differences.new(requirements: [Requirement], passages: [Passage]) -> Differen
     }
   }
 
-  (all_asked, all_said) = (requirements.map(it => Asked(it)), passages.map(it => Said(it)))
+  all_asked = requirements.map(it => Asked(it))
   prove every i in 0..requirements.size { facts_in(requirements[i].quote) returns _ }
   prove every i in 0..requirements.size {
     all_asked[i].number == requirements[i].number
       and identical(all_asked[i].facts, facts_in(requirements[i].quote))
   }
 
+  all_said = passages.map(it => Said(it))
   prove every i in 0..passages.size { facts_in(passages[i].text) returns _ }
   prove every i in 0..passages.size {
     all_said[i].covers == passages[i].covers
@@ -203,6 +292,7 @@ fn lost_findings(
   signable: [Set<Fact>],
 ) -> List<Finding<Problem>> {
   require lost.size == requirements.size and signable.size == requirements.size
+  claim result.is_empty() == every it in lost { it.is_empty() }
   claim every signed: SignOffs {
     are_accepted(result, signed) == every at, requirement in requirements {
       every fact, _ in lost[at] { signable[at].has(fact) and signed.has(requirement.number) }
@@ -211,6 +301,7 @@ fn lost_findings(
 
   var found = List<Finding<Problem>>()
   for at, Requirement { number, .. } in requirements {
+    invariant found.is_empty() == every done in 0..at { lost[done].is_empty() }
     invariant every signed: SignOffs {
       are_accepted(found, signed) == every done in 0..at {
         every fact, _ in lost[done] {
@@ -231,6 +322,7 @@ fn made_up_findings(
   signable: [Set<Fact>],
 ) -> List<Finding<Problem>> {
   require made_up.size == passages.size and signable.size == passages.size
+  claim result.is_empty() == every it in made_up { it.is_empty() }
   claim every signed: SignOffs {
     are_accepted(result, signed) == every at, passage in passages {
       every fact, _ in made_up[at] { signable[at].has(fact) and is_signed(passage, signed) }
@@ -239,6 +331,7 @@ fn made_up_findings(
 
   var found = List<Finding<Problem>>()
   for at, passage in passages {
+    invariant found.is_empty() == every done in 0..at { made_up[done].is_empty() }
     invariant every signed: SignOffs {
       are_accepted(found, signed) == every done in 0..at {
         every fact, _ in made_up[done] {

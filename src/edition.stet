@@ -2,7 +2,7 @@
 import server/store
 import ./additions { adds_nothing }
 import ./assignment { Assignment, Original }
-import ./comparison { covers_all, is_signed, survives }
+import ./comparison { covers_all, differs_only_where_signed, differs_within_bounds, is_signed }
 import ./layout {
   Block, Levels, can_be_learned, explains_first, finder_for, is_written, passages_in,
 }
@@ -30,18 +30,15 @@ pub fn approve(assignment: Assignment, now: Moment) -> Edition? {
   claim if result is some(edition) {
     passages_in(edition.blocks) == passages
       and covers_all(requirements, passages)
+      and differs_only_where_signed(requirements, passages, signed)
       and explains_first(edition.blocks, finder_for(assignment.terms))
       and edition.original == assignment.original
       and edition.revision == assignment.revision
   }
 
-  // A sign-off makes no difference to other requirements, nor to a passage that has another.
-  claim if result is not none {
-    (every it in requirements { signed.has(it.number) or survives(it, passages) })
-      and every it in passages {
-        is_signed(it, signed) or comparison.is_faithful(it, requirements)
-      }
-  }
+  // Whatever is signed off, no date, number or part is changed, lost or made up, and no unit is
+  // changed or lost.
+  claim if result is not none { differs_within_bounds(requirements, passages, signed) }
 
   // Nothing else holds a draft back.
   claim (result is not none) == is_sound(assignment, review.blocks_of(assignment))
@@ -95,6 +92,7 @@ pub fn approve(assignment: Assignment, now: Moment) -> Edition? {
   }
 
   Review { blocks, problems, accepted } = Review(assignment)
+  prove passages_in(blocks) == passages
   if not problems.is_empty() { return none }
   Edition {
     original: assignment.original,

@@ -1,7 +1,10 @@
 // Decides whether an assignment's draft may be published, and says what stands in its way.
 import ./additions { adds_nothing, is_fair_title, sets_no_work }
 import ./assignment { Assignment, Original, Term }
-import ./comparison { covers_all, is_kept_or_signed, loses_nothing, makes_nothing_up }
+import ./comparison {
+  are_accepted, covers_all, differs_only_where_signed, differs_within_bounds, loses_nothing,
+  makes_nothing_up,
+}
 import ./findings { Finding, Place, Problem, Warning }
 import ./layout { Block, explains_first, finder_for }
 import ./text/difficulty
@@ -20,8 +23,10 @@ pub data Review {
 pub spec fn is_sound(assignment: Assignment, blocks: [Block]) -> Bool {
   Assignment { original, draft, terms: listed, .. } = assignment
   is_marked(original)
-    and covers_all(original.requirements, draft.passages)
-    and is_kept_or_signed(original.requirements, draft.passages, assignment.sign_offs)
+    and are_accepted(
+      comparison.problems(original.requirements, draft.passages),
+      assignment.sign_offs,
+    )
     and adds_nothing(original, blocks)
     and are_shown_in_order(blocks)
     and explains_first(blocks, finder_for(listed))
@@ -73,10 +78,19 @@ pub fn blocks_of(assignment: Assignment) -> List<Block> {
 }
 
 pub fn Review.new(assignment: Assignment) -> Review {
+  spec requirements = assignment.original.requirements
+  spec passages = assignment.draft.passages
+  spec signed = assignment.sign_offs
   claim result.blocks == blocks_of(assignment)
   claim result.problems.is_empty() == is_sound(assignment, result.blocks)
   claim if is_faithful(assignment) { adds_nothing(assignment.original, result.blocks) }
   claim if is_faithful(assignment) { are_shown_in_order(result.blocks) }
+  claim if result.problems.is_empty() {
+    covers_all(requirements, passages)
+      and differs_only_where_signed(requirements, passages, signed)
+      and differs_within_bounds(requirements, passages, signed)
+  }
+
   claim if result.problems.is_empty() { has_whole_quotes(assignment.original) }
 
   Assignment { original, draft, terms: listed, sign_offs, .. } = assignment

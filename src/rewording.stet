@@ -2,40 +2,176 @@
 import ./assignment { Passage, Requirement }
 import ./text/bounds
 import ./text/counts
-import ./text/facts { Fact, Facts, Reading, values_in }
+import ./text/facts { Fact, Facts, Reading, facts_in, has_value, values_in }
 import ./text/qualifiers { Qualifier }
 import ./text/values { Value }
 
 // What sign-offs would accept, by each requirement's position and by each passage's.
 pub data Signable { lost: List<Set<Fact>>, made_up: List<Set<Fact>> }
 
-pub fn Signable.new(requirements: [Requirement], passages: [Passage]) -> Signable {
-  quotes = requirements.map(it => {
-    Side(it.quote, positions(passages, passage => passage.covers.has(it.number)))
-  })
+// The most that a sign-off may let go: a small word, a value's limit, or a bare number that's said
+// with a unit.
+pub spec fn may_be_lost(fact: Fact, requirement: Requirement, passages: [Passage]) -> Bool {
+  opaque
+  any passage in passages {
+    passage.covers.has(requirement.number)
+      and (is_echoed(fact, facts_in(passage.text))
+        or any said: Fact { adds_unit(passage.text, said, fact) })
+  }
+}
 
-  texts = passages.map(it => {
-    Side(it.text, positions(requirements, requirement => it.covers.has(requirement.number)))
-  })
+pub spec fn may_be_made_up(fact: Fact, passage: Passage, requirements: [Requirement]) -> Bool {
+  opaque
+  any requirement in requirements {
+    passage.covers.has(requirement.number)
+      and (is_echoed(fact, facts_in(requirement.quote))
+        or any asked, _ in facts_in(requirement.quote) { adds_unit(passage.text, fact, asked) })
+  }
+}
+
+spec fn is_echoed(fact: Fact, others: Facts) -> Bool {
+  match fact {
+    :word(word) =>
+      word is :negation | :exception | :condition | :only | :permission | :both | :before | :after
+    :value(value, _) => has_value(others, value)
+  }
+}
+
+// Whether `text` has `said`, which is the number `asked` with a unit.
+spec fn adds_unit(text: Str, said: Fact, asked: Fact) -> Bool {
+  opaque
+  counts.without_units(Reading(text)).get(said) == asked and counts.is_with_unit(said, asked)
+}
+
+pub fn Signable.new(requirements: [Requirement], passages: [Passage]) -> Signable {
+  claim result.lost.size == requirements.size and result.made_up.size == passages.size
+  claim every at, requirement in requirements {
+    every fact in result.lost[at] { may_be_lost(fact, requirement, passages) }
+  }
+
+  claim every at, passage in passages {
+    every fact in result.made_up[at] { may_be_made_up(fact, passage, requirements) }
+  }
+
+  quotes = requirements.map(it => Side(it.quote, passages_for(it, passages)))
+  texts = passages.map(it => Side(it.text, requirements_for(it, requirements)))
+  prove every at, it in requirements { quotes[at].is_of(it.quote) }
+  prove every at, it in passages { texts[at].is_of(it.text) }
+  prove every at, it in requirements {
+    every link in quotes[at].links {
+      0 <= link < passages.size and passages[link].covers.has(it.number)
+    }
+  }
+
+  prove every at, it in passages {
+    every link in texts[at].links {
+      0 <= link < requirements.size and it.covers.has(requirements[link].number)
+    }
+  }
+
+  signable = signable_in(quotes, texts)
+  prove every at, it in requirements {
+    every fact in signable.lost[at] { may_be_lost(fact, it, passages) }
+  } by {
+    loss_is_bounded(fact, it, passages, quotes[at], texts)
+  }
+
+  prove every at, it in passages {
+    every fact in signable.made_up[at] { may_be_made_up(fact, it, requirements) }
+  } by {
+    gain_is_bounded(fact, it, requirements, texts[at], quotes)
+  }
+
+  signable
+}
+
+proof fn loss_is_bounded(
+  fact: Fact,
+  requirement: Requirement,
+  passages: [Passage],
+  quote: Side,
+  texts: [Side],
+) {
+  require texts.size == passages.size, every at, it in passages { texts[at].is_of(it.text) }
+  require every at in quote.links {
+    0 <= at < passages.size and passages[at].covers.has(requirement.number)
+  }
+
+  require quote.has_echo(fact, texts) or quote.is_counted(fact, texts)
+  claim may_be_lost(fact, requirement, passages)
+
+  prove every at in quote.links {
+    if texts[at].has_number(fact) {
+      any said: Fact { adds_unit(passages[at].text, said, fact) }
+    }
+  }
+}
+
+proof fn gain_is_bounded(
+  fact: Fact,
+  passage: Passage,
+  requirements: [Requirement],
+  text: Side,
+  quotes: [Side],
+) {
+  require quotes.size == requirements.size,
+    every at, it in requirements { quotes[at].is_of(it.quote) }
+  require text.is_of(passage.text)
+  require every at in text.links {
+    0 <= at < requirements.size and passage.covers.has(requirements[at].number)
+  }
+
+  require text.has_echo(fact, quotes) or text.counts(fact, quotes)
+  claim may_be_made_up(fact, passage, requirements)
+}
+
+fn passages_for(requirement: Requirement, passages: [Passage]) -> List<Int> {
+  claim every at in result {
+    0 <= at < passages.size and passages[at].covers.has(requirement.number)
+  }
+
+  List.filled_by(passages.size, at => at).filter(at => passages[at].covers.has(requirement.number))
+}
+
+fn requirements_for(passage: Passage, requirements: [Requirement]) -> List<Int> {
+  claim every at in result {
+    0 <= at < requirements.size and passage.covers.has(requirements[at].number)
+  }
+
+  List
+    .filled_by(requirements.size, at => at)
+    .filter(at => passage.covers.has(requirements[at].number))
+}
+
+fn signable_in(quotes: [Side], texts: [Side]) -> Signable {
+  claim result.lost.size == quotes.size and result.made_up.size == texts.size
+  claim every at, quote in quotes {
+    every fact in result.lost[at] { quote.has_echo(fact, texts) or quote.is_counted(fact, texts) }
+  }
+
+  claim every at, text in texts {
+    every fact in result.made_up[at] { text.has_echo(fact, quotes) or text.counts(fact, quotes) }
+  }
 
   (losses, gains) = (quotes.map(it => Change(it, texts)), texts.map(it => Change(it, quotes)))
+  prove every at, text in texts { gains[at].is_of(text) }
   counted = List.filled_by(quotes.size, at => quotes[at].counted(losses[at], texts, losses, gains))
+  prove every at, quote in quotes {
+    every fact in counted[at] { quote.facts.has(fact) and quote.is_counted(fact, texts) }
+  }
+
   Signable {
     lost: List.filled_by(quotes.size, at => {
       quotes[at].signable(losses[at], texts, gains).union(counted[at])
     }),
     made_up: List.filled_by(texts.size, at => {
-      texts[at].signable(gains[at], quotes, losses).union(texts[at].counting(gains[at], counted))
+      texts[at].signable(gains[at], quotes, losses).union(texts[at].counting(quotes, counted))
     }),
   }
 }
 
-fn positions<T>(items: [T], is_wanted: fn(T) -> Bool) -> List<Int> {
-  List.filled_by(items.size, at => at).filter(at => is_wanted(items[at]))
-}
-
 // A quote or a passage. Losing a thing from one and making it up in the other go by the same rules.
-data Side {
+type Side {
   facts: Facts,
   values: Set<Value>,
   bare_numbers: Set<Fact>,
@@ -44,8 +180,35 @@ data Side {
   meant: Set<Fact>,  // all that the facts stand for
   links: List<Int>,  // the positions of a quote's passages, or of a passage's quotes
 }
+  claim every value: Value { @values.has(value) == has_value(@facts, value) }
+
+spec fn Side.is_of(self, text: Str) -> Bool {
+  identical(@facts, facts_in(text))
+    and every said, asked in @without_units { adds_unit(text, said, asked) }
+}
+
+spec fn Side.has_echo(self, fact: Fact, others: [Side]) -> Bool {
+  any at in @links {
+    others.get(at) is some(other) and is_echoed(fact, other.facts)
+  }
+}
+
+spec fn Side.has_number(self, number: Fact) -> Bool {
+  any _, bare in @without_units { bare == number }
+}
+
+spec fn Side.is_counted(self, number: Fact, texts: [Side]) -> Bool {
+  any at in @links { texts.get(at) is some(text) and text.has_number(number) }
+}
+
+spec fn Side.counts(self, fact: Fact, quotes: [Side]) -> Bool {
+  @without_units.get(fact) is some(number)
+    and any at in @links { quotes.get(at) is some(quote) and quote.facts.has(number) }
+}
 
 fn Side.new(text: Str, take links: List<Int>) -> Side {
+  claim result.is_of(text) and result.links == links
+
   reading = Reading(text)
   (facts, meanings) = (reading.facts(), bounds.meanings(reading))
   Side {
@@ -72,7 +235,13 @@ data Change {
   quantities: Map<Fact, List<Fact>>,  // each mention of one, by what it is without its unit
 }
 
+spec fn Change.is_of(self, side: Side) -> Bool {
+  every number, _ in @quantities { side.has_number(number) }
+}
+
 fn Change.new(side: Side, others: [Side]) -> Change {
+  claim result.is_of(side)
+
   var limits = Map<Value, List<Qualifier>>()
   for fact in side.meant {
     if fact is :value(value, some(limit)) and not side.links.any(at => others[at].meant.has(fact)) {
@@ -83,6 +252,8 @@ fn Change.new(side: Side, others: [Side]) -> Change {
   facts = side.facts.filter((fact, _) => not side.links.any(at => others[at].facts.has(fact)))
   var bare_numbers = Map<Fact, Int>(), quantities = Map<Fact, List<Fact>>()
   for fact, usage in facts {
+    invariant every number, _ in quantities { side.has_number(number) }
+
     if not side.is_alone_in(fact, others) { continue }
     if side.bare_numbers.has(fact) { bare_numbers[fact] = usage.times }
     if side.without_units.get(fact) is some(number) {
@@ -96,11 +267,18 @@ fn Change.new(side: Side, others: [Side]) -> Change {
 // The small words and the changes of limit. `own` is this side's change, and `theirs` has one for
 // each of the others.
 fn Side.signable(self, own: Change, others: [Side], theirs: [Change]) -> Set<Fact> {
+  require every at in @links { 0 <= at < others.size }
+  claim every fact in result { @has_echo(fact, others) }
+
   if @links.is_empty() { return Set() }
   Set.of(own.facts.keys().filter(fact => {
-    (@meanings.get(fact) else panic("each fact has a meaning")).all(meant => match meant {
-      :word(word) => is_small(word)
-      :value(value, limit) => @is_fair_limit(value, limit, own, others, theirs)
+    is_candidate = if fact is :word(word) { is_small(word) } else { not @is_alone_in(fact, others) }
+    is_candidate and (@meanings.get(fact) else panic("each fact has a meaning")).all(meant => {
+      if meant is :value(value, limit) {
+        @is_fair_limit(value, limit, own, others, theirs)
+      } else {
+        true
+      }
     })
   }))
 }
@@ -146,7 +324,13 @@ table are_opposite(one: Qualifier, other: Qualifier) -> Bool {
 // The bare numbers of this quote for which its passages add what they count. It has to be one for
 // one, or else "4 people" could hide the loss of another four, or bring "4 pages" in with it.
 fn Side.counted(self, own: Change, texts: [Side], losses: [Change], gains: [Change]) -> Set<Fact> {
-  Set.of(own.bare_numbers.keys().filter(number => {
+  claim every number in result { @facts.has(number) }
+  claim if gains.size == texts.size and every at, text in texts { gains[at].is_of(text) } {
+    every number in result { @is_counted(number, texts) }
+  }
+
+  Set.of(@facts.keys().filter(number => {
+    if not own.bare_numbers.has(number) { return false }
     adders = @links.filter(at => gains[at].quantities.has(number))
     added = adders.flat_map(at => gains[at].quantities.get(number) else [])
     askers = Set.of(adders.flat_map(at => texts[at].links)).keys()
@@ -156,11 +340,18 @@ fn Side.counted(self, own: Change, texts: [Side], losses: [Change], gains: [Chan
 }
 
 // The quantities of this passage that stand for those numbers.
-fn Side.counting(self, own: Change, counted: [Set<Fact>]) -> Set<Fact> {
-  var found = Set<Fact>()
-  for number, added in own.quantities {
-    if @links.any(at => counted[at].has(number)) { found.extend(added) }
+fn Side.counting(self, quotes: [Side], counted: [Set<Fact>]) -> Set<Fact> {
+  claim if counted.size == quotes.size and every at, quote in quotes {
+    every it in counted[at] { quote.facts.has(it) }
+  } {
+    every fact in result { @counts(fact, quotes) }
   }
 
-  found
+  Set.of(
+    @without_units
+      .filter((fact, number) => {
+        @links.any(at => counted[at].has(number)) and @is_alone_in(fact, quotes)
+      })
+      .keys()
+  )
 }

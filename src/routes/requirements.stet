@@ -38,8 +38,10 @@ fn sign_off(
   number: Int,
   new: SignOff,
 ) -> Response {
-  revise(caller, request, id, :set_work, assignment => {
+  database.write(request, caller, (state, tx) => {
+    var assignment = access.assignment(state, access.writer_for(tx), id, :set_work)
     assignment.sign_off(number, new.revision, new.reason)
+    save_revision(edit state, id, assignment)
   })
 }
 

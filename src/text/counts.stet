@@ -52,8 +52,12 @@ fn is_name(tokens: Tokens, at: Int, end: Int) -> Bool {
 // For each quantity that has a unit, the fact that it would be without. That goes by its number as
 // it's written, so "4 hours" gives 4, and "1 hour 30 minutes" gives nothing.
 pub fn without_units(reading: Reading) -> Map<Fact, Fact> {
+  claim every said, bare in result { is_with_unit(said, bare) }
+
   var found = Map<Fact, Fact>()
   for mention in reading.mentions {
+    invariant every said, bare in found { is_with_unit(said, bare) }
+
     :value(:quantity(quantity), limit) = mention.fact else continue
     if quantity.unit == "" or found.has(mention.fact) { continue }
     amount = written_amount(reading.tokens, mention, quantity) else continue
@@ -63,13 +67,37 @@ pub fn without_units(reading: Reading) -> Map<Fact, Fact> {
   found
 }
 
+// Both are quantities, with the same sign and limit. Their amounts are the same too, unless the
+// unit is one that converts.
+pub spec fn is_with_unit(said: Fact, bare: Fact) -> Bool {
+  said is :value(:quantity(quantity), limit)
+    and bare is :value(:quantity(number), bare_limit)
+    and number.unit == ""
+    and (number.is_negative, bare_limit) == (quantity.is_negative, limit)
+    and is_written_as(quantity, number.amount)
+}
+
+spec fn is_written_as(quantity: Quantity, number: Amount) -> Bool {
+  number == quantity.amount or any unit in Unit.all {
+    quantity.unit.starts_with(unit.base) and number.times(unit.factor) == quantity.amount
+  }
+}
+
 fn written_amount(tokens: Tokens, mention: Mention, quantity: Quantity) -> Amount? {
-  factors = Unit.all.filter(unit => quantity.unit.starts_with(unit.base)).map(unit => unit.factor)
-  if factors.all(factor => factor == 1) { return quantity.amount }
+  claim if result is some(number) { is_written_as(quantity, number) }
+
+  converts = Unit.all.any(unit => unit.factor > 1 and quantity.unit.starts_with(unit.base))
+  if not converts { return quantity.amount }
 
   (at, _) = try place_of(tokens, mention)
   number = (numbers.read(tokens, at) else try numbers.read(tokens, at + 1)).value  // after any sign
-  if factors.any(factor => number.times(factor) == quantity.amount) { number } else { none }
+  for unit in Unit.all {
+    if quantity.unit.starts_with(unit.base) and number.times(unit.factor) == quantity.amount {
+      return number
+    }
+  }
+
+  none
 }
 
 // Where a mention's quantity starts and ends, without its limit or the other end of its range.
