@@ -15,6 +15,8 @@ data Assignment is Json { id: Text, revision: Int }
 data Passage is Json { text: Text, covers: List<Int> }
 data Review is Json { is_ready: Bool }
 data Part { is_tucked_away: Bool }
+data Summary { id: Text }
+data Editions is Json { items: List<Summary> }
 data Edition is Json { parts: List<Part> }
 
 // Starts the server, and waits until it says that it's ready.
@@ -118,6 +120,24 @@ fn prepare_lookalikes(lecturer: web.Client, support: web.Client, has_parts: Bool
   id
 }
 
+// Puts a limit on each value in the largest assignment's passages, and signs off every requirement.
+fn reword_and_sign(lecturer: web.Client, support: web.Client, id: Str) {
+  passages = List.filled_by(200, at => Passage {
+    text: List.filled_by(100, step => ">{100 + (at / 20 * 25 + step) % 250};").join(""),
+    covers: List.filled_by(5, link => (at + 20 * link) % 100 + 1),
+  })
+
+  revision = support.get_json<Assignment>("/assignments/{id}").revision
+  draft = json.object().put("revision", revision).put("passages", passages).finish()
+  put(support, "/assignments/{id}/draft", draft)
+  if lecturer.get_json<Review>("/assignments/{id}/review").is_ready { panic("it needs sign-offs") }
+
+  for number in 1..=100 {
+    body = json.object().put("revision", revision + number).put("reason", "é".repeat(500)).finish()
+    put(lecturer, "/assignments/{id}/requirements/{number}/sign-off", body)
+  }
+}
+
 fn approve(lecturer: web.Client, id: Str) {
   revision = lecturer.get_json<Assignment>("/assignments/{id}").revision
   put(lecturer, "/assignments/{id}/approval", json.object().put("revision", revision).finish())
@@ -135,6 +155,8 @@ fn main() {
   if not lecturer.get_json<Review>("/assignments/{id}/review").is_ready { panic("it's held back") }
 
   approve(lecturer, id)
+  reword_and_sign(lecturer, support, id)
+  approve(lecturer, id)
   put(student, "/known-words/150", "")
 
   // It's all really on the disk.
@@ -144,6 +166,17 @@ fn main() {
   if parts.size != 1 + 100 + 200 { panic("the edition has lost a part") }
   if parts.count(part => part.is_tucked_away) != 1 { panic("the known word is lost") }
   _ = student.get("/editions/{id}/page")
+  if not lecturer.get_json<Review>("/assignments/{id}/review").is_ready {
+    panic("a sign-off is lost")
+  }
+
+  _ = lecturer.request("/assignments/{id}/requirements/100/sign-off", web.Request {
+    method: "DELETE",
+  })
+
+  if student.get_json<Editions>("/editions").items.any(it => it.id == id) {
+    panic("the edition wasn't withdrawn")
+  }
 
   // On Windows, :term is a kill.
   stopped = exec.stop(server, :term, 10s)
