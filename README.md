@@ -1,6 +1,6 @@
 # Plain Editions of Assignments
 
-An HTTP service that publishes easier-to-read editions of college assignments. A lecturer marks the requirements in the original, and support staff write short passages linked to them. The lecturer can approve the result only if every requirement is covered, its dates and quantities are unchanged, and each listed difficult term is explained before it's used. Students get the edition as JSON or as a page, with explanations tucked away for the words that they know.
+An HTTP service that publishes easier-to-read editions of college assignments. A lecturer marks the requirements in the original, and support staff write short passages linked to them. The lecturer can approve the result only if every requirement is covered, its dates and quantities are unchanged, and each listed difficult term is explained before it's used. Where a fair rewording is held back, the lecturer can sign it off. Students get the edition as JSON or as a page, with explanations tucked away for the words that they know.
 
 ## Running it
 
@@ -35,6 +35,23 @@ call $ann PUT /known-words/synopsis
 call $ann GET /editions/$id
 ```
 
+Good plain English can be held back, as when it brings in a "not". The lecturer can sign off such a rewording, one requirement at a time:
+
+```sh
+text="Work must be anonymous."
+id=$(call $lee POST /assignments '{"title": "Essay", "text": "'"$text"'"}' | field id)
+call $lee POST /assignments/$id/requirements '{"quote": "'"$text"'"}'
+call $sue PUT /assignments/$id/draft '{"revision": 2, "passages": [
+  {"text": "Do not put your name on it.", "covers": [1]}]}'
+call $sue GET /assignments/$id/review | field problems  # made_up "not", with can_sign_off true
+call $lee GET /assignments/$id/review | field side_by_side
+call $lee PUT /assignments/$id/requirements/1/sign-off '{"revision": 3, "reason": "It means the same."}'
+call $lee GET /assignments/$id/review | field accepted  # the "not" has moved here
+call $lee PUT /assignments/$id/approval '{"revision": 4}'
+```
+
+**A signed-off requirement's small words and limits rest on the lecturer.** The service still checks its dates, numbers, parts and units, but lets a "not", an "unless" or an "at most" come or go. So read `side_by_side`, and each problem that has `can_sign_off`, before signing. NOTES.md lists what a sign-off accepts, and when it ends.
+
 Whoever runs it should know:
 - Anyone who can reach the service may join, and there's no rate limit on marking words. One mark can rewrite about 0.5 MB on disk.
 - The audit log shows which members mark words, though not the words. That can reveal who needs help, so keep the log as private as the data.
@@ -50,10 +67,12 @@ Whoever runs it should know:
 | `GET /assignments`, `GET /assignments/:id` | staff | Shows the work so far, with its `revision` |
 | `DELETE /assignments/:id` | lecturer, admin | Deletes it, and its edition |
 | `POST …/requirements`, `PUT` or `DELETE …/requirements/:number` | lecturer | Marks a `quote` from the original, quotes it afresh, or unmarks it |
+| `PUT …/requirements/:number/sign-off` | lecturer | Signs off its rewording at that `revision`, with a `reason`, or gets 409 `stale` or `not_covered` |
+| `DELETE …/requirements/:number/sign-off` | lecturer | Takes that back, and withdraws an edition that was published thanks to it |
 | `PUT …/terms/:term` | lecturer, support | Lists a difficult term, with an optional `explanation` and other `forms` |
 | `DELETE …/terms/:term` | lecturer | Takes it off the list |
 | `PUT …/draft` | support | Replaces the `passages` and the optional `title` of that `revision` |
-| `GET …/review` | staff | Returns `problems`, `warnings`, `difficulty` and a `preview` |
+| `GET …/review` | staff | Returns `problems`, those that sign-offs have `accepted`, `warnings`, `difficulty`, each requirement `side_by_side` with its passages, and a `preview` |
 | `PUT …/approval` | lecturer | Publishes that `revision`, or gets 409 `held_back` or `stale` |
 | `DELETE …/approval` | lecturer, admin | Withdraws the edition |
 | `GET /editions`, `GET /editions/:id`, `GET /editions/:id/page` | any member | Lists editions, or returns one as JSON or HTML |
@@ -67,7 +86,7 @@ NOTES.md has the rules. The service goes by lists of words, and these are their 
 
 - **Limits that aren't known.** The wordings that hold an edition back are in src/text/qualifiers.stet and trailing.stet. Doubtful ones, such as "nearly" or "tops", are in src/text/hints.stet, and only give an `unread_limit` warning, when they stand beside a value or a grade. Any other wording, such as "500 words should be plenty", is passed over with no warning.
 - **Limits after a quantity.** It knows "or more", "or fewer", "or over", "or under", "maximum", "minimum" and their close synonyms, which are in src/text/trailing.stet. One stays with its quantity across a description of up to 12 words, such as "articles from journals". Beyond that, or after a clause, it only has to be somewhere in the passages, so a fair "at least" may be held back. There it's missed if it seems to describe the next word, as in "or more recent art".
-- **Limits on a time.** "From" before a date is always taken as a limit, even in "your notes from Monday", unless it starts a range. A year is four digits, and "from 2000 students" and "from the 2015 report" have no limit. Losing "by" or "or earlier" is only a warning, and so is losing a doubtful wording such as "starting" or "till".
+- **Limits on a time.** "From" before a date is always taken as a limit, even in "your notes from Monday", unless it starts a range. A year is four digits, and "from 2000 students" and "from the 2015 report" have no limit. Losing "by" or "or earlier" is only a warning, and so is losing a doubtful wording such as "starting" or "till". Neither "by" nor "from" is read before "the end of term" or "the start of the week", so one can become the other there with no warning.
 - **Times in words.** The seasons, terms, relative days and zones that it knows are in src/text/periods.stet. "After reading week", "at night" and "the sixties" aren't read, nor is AD or BC before a year. "Sat", "sun" and "may" only count with a capital.
 - **Parts.** A letter or a numeral counts after a word such as section, part, question, appendix, act, option, plan or grade, and in a list that goes on from one. 2(a) needs no such word. A lower-case "a" or "i" isn't noticed, nor is a lone "(a)", except after "answer" or "attempt". C and L are letters, and I, V and X are numbers, up to 39. As with figures, "Part I or II" doesn't match "Part I or Part II". With no label, 3.10 is the number 3.1.
 - **"A page".** It's 1 page unless it touches a quantity before it, which makes it a rate, or a noun after it, which it describes. So "give 3 topics a page" and "a page summary" aren't counted, and "page" may become "paragraph" there. A noun is any word that isn't known to be something else, such as "on", "long" or one in -ing, -ed, -ly or -s. "A page long" and "a page each" are never rates. The other way round, "3 photos on a slide" and "a page settings menu" are counted, so a fair rewording may be held back. Only words such as "short", "full" or "typed" may come between, so "a title page", "an A4 page" and "an introductory paragraph" aren't counted. Nor are "a point" and "a degree of", which seldom measure anything.
@@ -77,6 +96,7 @@ NOTES.md has the rules. The service goes by lists of words, and these are their 
 - **Saying less.** `said_less` only counts. It can't tell a fair "500 words each" from a lost essay, or notice a "not" that has moved.
 - **Quotes** can't cut a value short, but may start after a "not" or stop before an "unless". That's an `unmarked` warning, unless another quote takes that word in.
 - **Explanations** are held back for new values, but a new limit on one is only a warning, since "late" may fairly be explained as "after 3 May".
+- **Sign-offs.** "By" counts as a limit before any value but a quantity, so not in "by 5". "Due" and "deadline" are taken to be for the next time in their sentence, or else the last. A "before" or "after" has a value only if one follows it, so a sign-off can turn "2 days before the exam" into "2 days after". A number whose meaning wasn't read may pass as bare, and so gain any unit, as in "the events of 1914", "meet at 5" or "a 1 in margin".
 - **Editions that are already published** aren't compared again. One that uses a term without explaining it is withdrawn at its assignment's next change. To check one, read its assignment's review.
 
 ## What's proved, and what isn't
@@ -86,17 +106,19 @@ Each proof about a text is about what was *found* in it. Finding is only tested,
 **Proved,** of any edition as it's approved:
 - It has the draft's passages in order, and nothing else but the title and explanations that staff wrote. There's at least one marked requirement, and each has a passage linked to it.
 - Each requirement stands word for word in the original, apart from case and spacing. Each value found in it is found at that place in the original, with the same limit, and it cuts off neither end of one that's found there.
-- Each date, quantity, limit, "not" or "unless" that was found in a requirement is found in a passage linked to it, and each one found in a passage is in a requirement that it's linked to.
+- Each date, quantity, limit, "not" or "unless" that was found in a requirement is found in a passage linked to it, unless the requirement is signed off. Each one found in a passage is in a requirement that it's linked to, unless it has links and they're all signed off.
 - Each of those that was found in its title is in the original's title.
-- Each "both" that was found in a requirement is found in a passage linked to it, though perhaps less often.
+- Each "both" that was found in a requirement that isn't signed off is found in a passage linked to it, though perhaps less often.
+- Whatever is signed off, each date, quantity or part that was found in a requirement is found in a passage linked to it, and the other way round, with the same unit but perhaps another limit. The one exception is a number with no unit, whose passage has it with one and with the same limit. Of the words that hold an edition back, only "not", "unless", "if", "only", "may", "both", "before", "after" and their synonyms can come or go. Which changes of limit are accepted is only tested, and so is that bare numbers and their quantities match one for one.
 - Each date, time or measurement that was found in an explanation, or in its term's name, is somewhere in the original, though perhaps with another limit.
 - Each listed term that was found in its title, a passage or another term's explanation is explained earlier.
 - None of its texts has one of the six invisible marks that run right to left.
 
-**Proved,** of holding back: a draft is refused only if it fails one of those checks, loses an "if", or loses or adds a word such as "only" or "next". The check of a quote is a little stricter than that, since it also keeps a limit that has no value, as in "grade B or above", and that a fair quote passes it is only tested. If the texts pass, with those of any unused terms, the title has no term, and there's any order in which the terms that are used can be explained, the draft is accepted. That the route then saves it and answers 204 is only tested.
+**Proved,** of holding back: a draft is refused only if it fails one of those checks, loses an "if", or loses or adds a word such as "only" or "next". The check of a quote is a little stricter than that, since it also keeps a limit that has no value, as in "grade B or above", and that a fair quote passes it is only tested. If the texts pass, with those of any unused terms, the title has no term, and there's any order in which the terms that are used can be explained, the draft is accepted. That the route then saves it and answers 204 is only tested, and so is that sign-offs accept all that they should.
 
 **Proved,** of every route:
 - Only its lecturer can publish an assignment's edition, and nobody changes another member's known words.
+- Only its lecturer can sign off a requirement or change the reason, and no sign-off outlasts a change to its quote, or to the text, links, number or order of its passages. That signing needs the revision that the lecturer read is only tested.
 - No change leaves an edition up unless it was approved for the original as it now stands, and explains first each term now listed that's found in it. For an approval, that holds because it's checked again as it's saved.
 - Only three functions can read known words. They get an edition, list one's own words, and mark or unmark one. What they return or refuse never depends on another member's words, and marking a word changes no assignment or edition. This trusts the sign-in, and says nothing of timing or of the files on disk.
 
@@ -104,9 +126,9 @@ Each proof about a text is about what was *found* in it. Finding is only tested,
 
 **Only checked at run time:** that a lecturer has at most 1,000 assignments.
 
-**Only tested:** that the approval route saves the edition that was checked, with no change in between. Also finding the dates, quantities, limits, units, parts, small words and terms in English text, deciding which spellings are equal, and telling a measurement or a time such as "week 9" from any other number. One test tries over 150 wordings of a limit, in varied surroundings, and fails if dropping one goes unnoticed. Warnings, sentence difficulty, the page and the JSON, what each role may see and do otherwise, races and crashes are only tested too.
+**Only tested:** that the approval route saves the edition that was checked, with no change in between, and that taking a sign-off back withdraws just an edition that needed it. Also finding the dates, quantities, limits, units, parts, small words and terms in English text, deciding which spellings are equal, and telling a measurement or a time such as "week 9" from any other number. One test tries over 150 wordings of a limit, in varied surroundings, and fails if dropping one goes unnoticed. Warnings, sentence difficulty, the page and the JSON, what each role may see and do otherwise, races and crashes are only tested too.
 
 **Left to the lecturer:** the service doesn't understand a sentence. It can't tell that "describe" replaced "evaluate", that "peer-reviewed" went missing from "5 sources", or which thing a date or a "not" belongs to within one requirement or passage. Two values that change places there get only a warning. So mark requirements one at a time, and read the preview before approving.
 
 ## The code
-src/text/ reads English. src/comparison.stet, src/additions.stet and src/layout.stet hold the main rules, src/review.stet gathers them, and src/edition.stet is the only way to make an edition. src/routes/ has the handlers, src/access.stet the permissions and src/state.stet the stored data. src/layout_proof.stet and src/privacy.stet only hold proofs.
+src/text/ reads English. src/comparison.stet, src/additions.stet and src/layout.stet hold the main rules, src/rewording.stet says what can be signed off, src/review.stet gathers them, and src/edition.stet is the only way to make an edition. src/routes/ has the handlers, src/access.stet the permissions and src/state.stet the stored data. src/layout_proof.stet and src/privacy.stet only hold proofs.
