@@ -129,6 +129,19 @@ pub fn Assignment.take_back_sign_off(edit self, number: Int) {
 pub data Pairing { quote: Quote?, passages: List<(Short, Set<Int>)> }
 
 pub fn Assignment.pairing(self, number: Int) -> Pairing {
+  // The rule for stored sign-offs compares these, so nothing that a lecturer reads may be left out.
+  spec linked = @draft.passages.filter(passage => passage.covers.has(number))
+  claim if result.quote is some(quote) {
+    any it in @original.requirements { it.number == number and it.quote == quote }
+  } else {
+    every it in @original.requirements { it.number != number }
+  }
+
+  claim result.passages.size == linked.size and every at, passage in linked {
+    result.passages[at].0 == passage.text
+      and every link: Int { result.passages[at].1.has(link) == passage.covers.has(link) }
+  }
+
   Pairing {
     quote: @original.requirements.first_where(it => it.number == number)?.quote,
     passages: @draft.linked_to(number).map(passage => (passage.text, Set.of(passage.covers))),
