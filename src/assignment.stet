@@ -126,15 +126,15 @@ pub fn Assignment.take_back_sign_off(edit self, number: Int) {
 }
 
 // All that a sign-off is for: a requirement's quote, and the text and links of its passages.
-pub data Pairing { quote: Quote?, passages: List<(Short, Set<Int>)> }
+data Pairing { quote: Quote?, passages: List<(Short, List<Int>)> }
 
-pub fn Assignment.pairing(self, number: Int) -> Pairing {
+fn Pairing.new(original: Original, draft: Draft, number: Int) -> Pairing {
   // The rule for stored sign-offs compares these, so nothing that a lecturer reads may be left out.
-  spec linked = @draft.passages.filter(passage => passage.covers.has(number))
+  spec linked = draft.passages.filter(passage => passage.covers.has(number))
   claim if result.quote is some(quote) {
-    any it in @original.requirements { it.number == number and it.quote == quote }
+    any it in original.requirements { it.number == number and it.quote == quote }
   } else {
-    every it in @original.requirements { it.number != number }
+    every it in original.requirements { it.number != number }
   }
 
   claim result.passages.size == linked.size and every at, passage in linked {
@@ -143,19 +143,29 @@ pub fn Assignment.pairing(self, number: Int) -> Pairing {
   }
 
   Pairing {
-    quote: @original.requirements.first_where(it => it.number == number)?.quote,
-    passages: @draft.linked_to(number).map(passage => (passage.text, Set.of(passage.covers))),
+    quote: original.requirements.first_where(it => it.number == number)?.quote,
+    passages: draft.linked_to(number).map(passage => (passage.text, in_order(passage.covers))),
   }
 }
 
-// Ends each sign-off whose wording has changed since `before`.
-pub fn Assignment.end_changed_sign_offs(edit self, before: Assignment) {
-  claim identical(self, Assignment { ..old self, sign_offs: @sign_offs })
-  claim every number, reason in @sign_offs {
-    (old @sign_offs).get(number) == reason and @pairing(number) == before.pairing(number)
+fn in_order(links: [Int]) -> List<Int> {
+  claim every link: Int { result.has(link) == links.has(link) }
+
+  Set.of(links).keys().sorted()
+}
+
+// The sign-offs that would still stand, if the original and the draft were changed to these.
+pub fn Assignment.sign_offs_for(self, original: Original, draft: Draft) -> SignOffs {
+  claim every number, reason in result {
+    @sign_offs.get(number) == reason and @has_wording(original, draft, number)
   }
 
-  @sign_offs = @sign_offs.filter((number, _) => @pairing(number) == before.pairing(number))
+  @sign_offs.filter((number, _) => @has_wording(original, draft, number))
+}
+
+// Whether this requirement and its passages are worded here as they are in those.
+pub fn Assignment.has_wording(self, original: Original, draft: Draft, number: Int) -> Bool {
+  Pairing(@original, @draft, number) == Pairing(original, draft, number)
 }
 
 // Adds a term, or adds to the one that has its name. So explaining a term can't drop the forms that

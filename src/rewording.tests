@@ -314,8 +314,7 @@ test "what a passage makes up needs all of its requirements signed off" {
 
   before = copy assignment
   assignment.draft.passages.push(Passage { text: "Do not worry." })
-  assignment.end_changed_sign_offs(before)
-  expect assignment.sign_offs.size == 2
+  expect before.sign_offs_for(assignment.original, assignment.draft).size == 2
   expect not is_ready(assignment) and problems_of(assignment) == [("not", false)]
 }
 

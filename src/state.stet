@@ -56,7 +56,7 @@ pub fn keeps_sign_offs_true(
   earlier = old_row else return after.sign_offs.is_empty()
   before = earlier.read(private_rows.read_as(earlier.owner)) else return false
   after.sign_offs.all((number, reason) => {
-    after.pairing(number) == before.pairing(number)
+    before.has_wording(after.original, after.draft, number)
       and (writer == stored.owner or before.sign_offs.get(number) == reason)
   })
 }

@@ -48,7 +48,7 @@ pub fn revise(
     before = access.assignment(state, access.writer_for(tx), id, action)
     var assignment = copy before
     change(edit assignment)
-    assignment.end_changed_sign_offs(before)
+    assignment.sign_offs = before.sign_offs_for(assignment.original, assignment.draft)
     save_revision(edit state, id, assignment)
   })
 }
