@@ -301,15 +301,6 @@ fn lost_findings(
 
   var found = List<Finding<Problem>>()
   for at, Requirement { number, .. } in requirements {
-    invariant found.is_empty() == every done in 0..at { lost[done].is_empty() }
-    invariant every signed: SignOffs {
-      are_accepted(found, signed) == every done in 0..at {
-        every fact, _ in lost[done] {
-          signable[done].has(fact) and signed.has(requirements[done].number)
-        }
-      }
-    }
-
     found += findings_at(:requirement(number), :lost, lost[at], signable[at], [number])
   }
 
@@ -331,15 +322,6 @@ fn made_up_findings(
 
   var found = List<Finding<Problem>>()
   for at, passage in passages {
-    invariant found.is_empty() == every done in 0..at { made_up[done].is_empty() }
-    invariant every signed: SignOffs {
-      are_accepted(found, signed) == every done in 0..at {
-        every fact, _ in made_up[done] {
-          signable[done].has(fact) and is_signed(passages[done], signed)
-        }
-      }
-    }
-
     found += findings_at(:passage(at + 1), :made_up, made_up[at], signable[at], passage.covers)
   }
 

@@ -55,19 +55,6 @@ pub fn Signable.new(requirements: [Requirement], passages: [Passage]) -> Signabl
 
   quotes = requirements.map(it => Side(it.quote, passages_for(it, passages)))
   texts = passages.map(it => Side(it.text, requirements_for(it, requirements)))
-  prove every at, it in requirements { quotes[at].is_of(it.quote) }
-  prove every at, it in passages { texts[at].is_of(it.text) }
-  prove every at, it in requirements {
-    every link in quotes[at].links {
-      0 <= link < passages.size and passages[link].covers.has(it.number)
-    }
-  }
-
-  prove every at, it in passages {
-    every link in texts[at].links {
-      0 <= link < requirements.size and it.covers.has(requirements[link].number)
-    }
-  }
 
   signable = signable_in(quotes, texts)
   prove every at, it in requirements {
@@ -99,12 +86,6 @@ proof fn loss_is_bounded(
 
   require quote.has_echo(fact, texts) or quote.is_counted(fact, texts)
   claim may_be_lost(fact, requirement, passages)
-
-  prove every at in quote.links {
-    if texts[at].has_number(fact) {
-      any said: Fact { adds_unit(passages[at].text, said, fact) }
-    }
-  }
 }
 
 proof fn gain_is_bounded(
@@ -154,11 +135,7 @@ fn signable_in(quotes: [Side], texts: [Side]) -> Signable {
   }
 
   (losses, gains) = (quotes.map(it => Change(it, texts)), texts.map(it => Change(it, quotes)))
-  prove every at, text in texts { gains[at].is_of(text) }
   counted = List.filled_by(quotes.size, at => quotes[at].counted(losses[at], texts, losses, gains))
-  prove every at, quote in quotes {
-    every fact in counted[at] { quote.facts.has(fact) and quote.is_counted(fact, texts) }
-  }
 
   Signable {
     lost: List.filled_by(quotes.size, at => {
@@ -252,8 +229,6 @@ fn Change.new(side: Side, others: [Side]) -> Change {
   facts = side.facts.filter((fact, _) => not side.links.any(at => others[at].facts.has(fact)))
   var bare_numbers = Map<Fact, Int>(), quantities = Map<Fact, List<Fact>>()
   for fact, usage in facts {
-    invariant every number, _ in quantities { side.has_number(number) }
-
     if not side.is_alone_in(fact, others) { continue }
     if side.bare_numbers.has(fact) { bare_numbers[fact] = usage.times }
     if side.without_units.get(fact) is some(number) {

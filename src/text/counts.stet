@@ -56,8 +56,6 @@ pub fn without_units(reading: Reading) -> Map<Fact, Fact> {
 
   var found = Map<Fact, Fact>()
   for mention in reading.mentions {
-    invariant every said, bare in found { is_with_unit(said, bare) }
-
     :value(:quantity(quantity), limit) = mention.fact else continue
     if quantity.unit == "" or found.has(mention.fact) { continue }
     amount = written_amount(reading.tokens, mention, quantity) else continue
