@@ -246,6 +246,8 @@ test "but its number, its sign and its limit stay, and no unit is lost or change
     ("The time allowed is 60.", "It is allowed a minute."),
     ("The time allowed is 1.", "It is allowed 1 hour 30 minutes."),
     ("The time allowed is 4.", "It is allowed 240 minutes."),
+    ("The time allowed is 4.", "It is allowed 4 hours. Read for 240 minutes."),
+    ("The time allowed is 4.", "It is allowed 240 minutes. Read for 4 hours."),
     ("Pay a fee of five.", "Pay £5k."),
   )
   expect reworded(asked, said) == held_back([])

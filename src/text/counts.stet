@@ -50,19 +50,26 @@ fn is_name(tokens: Tokens, at: Int, end: Int) -> Bool {
 }
 
 // For each quantity that has a unit, the fact that it would be without. That goes by its number as
-// it's written, so "4 hours" gives 4, and "1 hour 30 minutes" gives nothing.
+// it's written, so "4 hours" gives 4, and "1 hour 30 minutes" gives nothing. Nor does one that's
+// written both as "4 hours" and as "240 minutes".
 pub fn without_units(reading: Reading) -> Map<Fact, Fact> {
   claim every said, bare in result { is_with_unit(said, bare) }
 
-  var found = Map<Fact, Fact>()
+  var found = Map<Fact, Fact>(), unclear = Set<Fact>()
   for mention in reading.mentions {
     :value(:quantity(quantity), limit) = mention.fact else continue
-    if quantity.unit == "" or found.has(mention.fact) { continue }
-    amount = written_amount(reading.tokens, mention, quantity) else continue
-    found[mention.fact] = :value(:quantity(Quantity { ..quantity, amount, unit: "" }), limit)
+    if quantity.unit == "" { continue }
+    amount = written_amount(reading.tokens, mention, quantity) else {
+      unclear.add(mention.fact)
+      continue
+    }
+
+    bare: Fact = :value(:quantity(Quantity { ..quantity, amount, unit: "" }), limit)
+    if found.get(mention.fact) is some(earlier) and earlier != bare { unclear.add(mention.fact) }
+    found[mention.fact] = bare
   }
 
-  found
+  found.filter((fact, _) => not unclear.has(fact))
 }
 
 // Both are quantities, with the same sign and limit. Their amounts are the same too, unless the
