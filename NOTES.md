@@ -1,8 +1,7 @@
 # Notes
 
 ## Open questions
-- **May a sign-off accept a value that's said once more, or once less, without its limit?** For now it can't, since no limit was dropped or added, and a date could be lost that way. So "Cite at least 5 sources" can't become "Use at least 5 sources. List the 5 sources", though "List them" will do.
-- **May a bare number gain what it counts and change its limit too?** For now it can't, since a limit may only change on the same value. So "groups of up to four" can become "up to 4 people", but not "Do not have more than 4 people".
+None.
 
 ## Rules that must always hold
 1. My edition asks for all the work: every requirement that my lecturer marked is covered by a passage.
@@ -14,8 +13,10 @@
 7. Nobody else sees or changes the words that I know.
 8. A sign-off only ever counts for the exact wording that my lecturer signed.
 9. No sign-off lets a date, a number or a part be changed, lost or made up, or a unit be changed or lost.
+10. When I ask for one requirement, I get every passage that my edition links to it, word for word, and no other passage.
+11. When I don't ask for one, I get the whole edition, just as it was approved.
 
-Rules 2 to 4 and 9 hold as far as the version of the service that approved the edition could tell. For a doubtful limit, rule 3 rests on the lecturer. So do rules 2 and 3 for what a sign-off accepts, which is listed below.
+Rules 4 to 7 hold when I ask for one requirement too. Rules 2 to 4 and 9 hold as far as the version of the service that approved the edition could tell. For a doubtful limit, rule 3 rests on the lecturer. So do rules 2 and 3 for what a sign-off accepts, which is listed below.
 
 ## Other rules
 
@@ -64,6 +65,8 @@ Rules 2 to 4 and 9 hold as far as the version of the service that approved the e
   - A limit that's dropped or added, where the other wording has that same value with none. If the value loses one limit and gains another, that's a replacement, even if it's also there with none.
   - A limit that's replaced by its exact opposite on the same value, where a "not" is lost from that requirement or made up in that passage. The pairs are "at most" and "more than", "at least" and "fewer than", "by" and "after", and "from" and "before".
   - A bare number whose passage adds what it counts or measures, with the same limit, unless one of that passage's requirements has that quantity already. The number goes by how it's written, so "four" may become "4 hours", and "60" can't become "1 minute". One bare number can't become two quantities, nor two become one. A number that names a year or a part, as in "in 2015" or "Act 2", isn't bare.
+- A sign-off doesn't accept a value that's said once more, or once less, without its limit. So "Cite at least 5 sources" can't become "Use at least 5 sources. List the 5 sources", though "List them" will do.
+- A bare number can't gain what it counts and change its limit too. So "groups of up to four" can become "up to 4 people", but not "Do not have more than 4 people".
 - For a sign-off, "by" before a date or a time is a limit, and so are its synonyms, such as "due" and "or earlier". The "before" in "before next Monday" or "before the end of term" has a value, and so does such an "after".
 - Everything else still holds the edition back, including anything in the title, an explanation or an unlinked passage. A sign-off changes no warning, and students see nothing of it.
 - `can_sign_off` is false for what's lost from a requirement that has no passage, since that can't be signed.
@@ -79,6 +82,12 @@ Rules 2 to 4 and 9 hold as far as the version of the service that approved the e
 - A listed term that's found neither in the original, with its title, nor in the preview is a `term_not_found` warning.
 - A title can't use a listed term, since nothing comes before it. The draft can give a plainer title.
 - A known word holds for every edition. It has to be the term as it's shown, apart from case, a final 's, and a hyphen in place of a space.
+
+### One requirement at a time
+- It has the explanations that its passages need, even those that the whole edition gives at another passage, and those that they need in turn. Each comes once, just before its first use there.
+- Explanations are worded as they were approved, and stay if their terms are unlisted. A form that's listed after the approval counts too, because of rule 4, so it can bring in one of the edition's explanations.
+- An edition that was approved before this view existed has no record of its terms' forms. Once such a term is unlisted, its explanation goes only with the passage that it stands before, and with those that use its name.
+- A whole number is figures, with or without a minus sign. So `01` is 1, and `-1` or one of any length gets 404. An empty or repeated `requirement` gets 400, as `1.0` does, whether or not the edition is published.
 
 ### Limits
 - In characters: a title 120, an original 30,000, a quote 1,000, a passage, an explanation or a sign-off's reason 500, and a term 60, in up to 6 words.
