@@ -1,13 +1,15 @@
 // An approved edition. It's a copy, so staff can go on drafting while students read it.
 import server/store
 import ./additions { adds_nothing }
-import ./assignment { Assignment, Original }
+import ./assignment { Assignment, Original, Term }
 import ./comparison { covers_all, differs_only_where_signed, differs_within_bounds, is_signed }
+import ./excerpt
 import ./layout {
   Block, Levels, can_be_learned, explains_first, finder_for, is_written, passages_in,
 }
 import ./review { Review, has_whole_quotes, is_faithful, is_sound }
 import ./text/facts { facts_in }
+import ./text/terms { Finder, key }
 
 // Only `approve` makes one, and nothing edits one. `original` is what it was approved for.
 pub type Edition {
@@ -18,6 +20,9 @@ pub type Edition {
 
   // The numbers of the requirements without whose sign-offs it would have been held back.
   pub readonly thanks_to: Set<Int> = Set(),
+
+  // The terms as they were listed then. Older versions of the service didn't save them.
+  terms: List<Term>? = none,
 }
 
 pub Edition is store.Row, Equal
@@ -100,6 +105,7 @@ pub fn approve(assignment: Assignment, now: Moment) -> Edition? {
     revision: assignment.revision,
     approved_at: now,
     thanks_to: Set.of(accepted.flat_map(it => it.signers)),
+    terms: assignment.terms,
   }
 }
 
@@ -110,6 +116,26 @@ pub fn Edition.stands_for(self, assignment: Assignment) -> Bool {
 
   @original == assignment.original
     and layout.used_too_soon(@blocks, finder_for(assignment.terms)).is_empty()
+}
+
+// What a student reads for requirement `number`, or none if the edition has no such requirement.
+// `listed` has the terms as they are now, whose new forms have to be explained too.
+pub fn Edition.excerpt(self, number: Int, listed: [Term]) -> List<Block>? {
+  if not @original.requirements.any(it => it.number == number) { return none }
+  var finders: List<Finder> = [finder_for(listed)]
+  if @terms != listed { finders.push(@own_finder(listed)) }
+  excerpt.pick(@blocks, number, finders)
+}
+
+// Finds the terms that this explains, even those that are no longer `listed`.
+fn Edition.own_finder(self, listed: [Term]) -> Finder {
+  if @terms is some(approved) { return finder_for(approved) }
+  var finder = finder_for(listed)
+  for block in @blocks {
+    if block is :explanation(it) { finder.add(key(it.term), it.term) }
+  }
+
+  finder
 }
 
 pub fn Edition.title(self) -> Str {
