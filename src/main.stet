@@ -22,11 +22,12 @@ import ./routes/reviews
 import ./state { database }
 
 // These are the only ways into a private row. Those in access.stet have claims about whom they let
-// in, and the last two only return a Bool.
+// in, `excerpt` only returns blocks of a published edition, and the last two only return a Bool.
 claim never uses private_rows.read_as except [
   access.viewer_for,
   access.writer_for,
   access.read_assignment,
+  state.State.excerpt,
   state.State.has_no_stale_edition,
   state.keeps_sign_offs_true,
 ]

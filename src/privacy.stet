@@ -10,8 +10,15 @@ import ./state { State }
 
 type Outcome<T> = replied(T) | refused(error.Error)
 
-fn edition_for(state: State, caller: SignedIn<Text>, id: Str) -> Outcome<EditionView> {
-  :replied(editions.view_for(state, caller, id) catch refusal { return :refused(refusal) })
+fn edition_for(
+  state: State,
+  caller: SignedIn<Text>,
+  id: Str,
+  requirement: Int?,
+) -> Outcome<EditionView> {
+  :replied(editions.view_for(state, caller, id, requirement) catch refusal {
+    return :refused(refusal)
+  })
 }
 
 // With `words` as none, it's as if the other member had never marked one.
@@ -19,15 +26,16 @@ pub fn reads_reveal_nothing(
   edit state: State,
   caller: SignedIn<Text>,
   id: Str,
+  requirement: Int?,
   other: Str,
   words: Set<Text>?,
 ) -> ProofOnly<Bool> fails nothing {
   claim result
 
   if other == caller.id { return proof_only(true) }
-  before = (edition_for(state, caller, id), known_words.listed_for(state, caller))
+  before = (edition_for(state, caller, id, requirement), known_words.listed_for(state, caller))
   state.set_known_words(other, words)
-  after = (edition_for(state, caller, id), known_words.listed_for(state, caller))
+  after = (edition_for(state, caller, id, requirement), known_words.listed_for(state, caller))
   proof_only(identical(before, after))
 }
 

@@ -4,6 +4,7 @@ import server/saved_state { Tx }
 import server/store
 import ./assignment { Assignment }
 import ./edition { Edition }
+import ./layout { Block }
 
 pub data AssignmentIndexes { lecturer: store.Index<Text> }
 
@@ -42,6 +43,15 @@ pub fn State.has_no_stale_edition(self, id: Str) -> Bool {
   stored = @assignments.get(id) else return false
   stored.read(private_rows.read_as(stored.owner)) is some(assignment)
     and published.stands_for(assignment)
+}
+
+// One requirement of a published edition. Every member may read this. The assignment is opened just
+// for its terms, which help to choose among the edition's own blocks.
+pub fn State.excerpt(self, id: Str, number: Int) -> List<Block>? {
+  published = try @editions.get(id)
+  stored = @assignments.get(id) else panic("an edition is removed with its assignment")
+  assignment = stored.read(private_rows.read_as(stored.owner)) else panic("its owner may read it")
+  published.excerpt(number, assignment.terms)
 }
 
 // Whether each sign-off that a change leaves is for wording that it didn't touch, and is either as
