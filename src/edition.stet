@@ -121,10 +121,26 @@ pub fn Edition.stands_for(self, assignment: Assignment) -> Bool {
 // What a student reads for requirement `number`, or none if the edition has no such requirement.
 // `listed` has the terms as they are now, whose new forms have to be explained too.
 pub fn Edition.excerpt(self, number: Int, listed: [Term]) -> List<Block>? {
+  claim (result is not none) == any it in @original.requirements { it.number == number }
+  claim if result is some(blocks) {
+    @is_excerpt(blocks, number)
+      and if explains_first(@blocks, finder_for(listed)) {
+        explains_first(blocks, finder_for(listed))
+      }
+  }
+
   if not @original.requirements.any(it => it.number == number) { return none }
   var finders: List<Finder> = [finder_for(listed)]
   if @terms != listed { finders.push(@own_finder(listed)) }
   excerpt.pick(@blocks, number, finders)
+}
+
+// Whether `blocks` has its title and just the passages that it links to that requirement, in order,
+// and nothing that it doesn't have.
+pub spec fn Edition.is_excerpt(self, blocks: [Block], number: Int) -> Bool {
+  passages_in(blocks) == passages_in(@blocks).filter(it => it.covers.has(number))
+    and (every block in blocks { @blocks.has(block) })
+    and if @blocks.first() is some(:title(_)) { blocks.first() == @blocks.first() }
 }
 
 // Finds the terms that this explains, even those that are no longer `listed`.

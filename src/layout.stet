@@ -212,7 +212,7 @@ spec fn is_prepared_for(blocks: [Block], at: Int, finder: Finder) -> Bool {
   }
 }
 
-spec fn is_about(block: Block, term: Text) -> Bool {
+pub spec fn is_about(block: Block, term: Text) -> Bool {
   block is :explanation(it) and key(it.term) == term
 }
 

@@ -4,7 +4,7 @@ import server/saved_state { Tx }
 import server/store
 import ./assignment { Assignment }
 import ./edition { Edition }
-import ./layout { Block }
+import ./layout { Block, explains_first, finder_for }
 
 pub data AssignmentIndexes { lecturer: store.Index<Text> }
 
@@ -48,6 +48,17 @@ pub fn State.has_no_stale_edition(self, id: Str) -> Bool {
 // One requirement of a published edition. Every member may read this. The assignment is opened just
 // for its terms, which help to choose among the edition's own blocks.
 pub fn State.excerpt(self, id: Str, number: Int) -> List<Block>? {
+  claim if result is some(blocks) {
+    @editions.row(id) is some(published) and published.is_excerpt(blocks, number)
+  }
+
+  // No term that's listed today comes before its explanation.
+  claim if result is some(blocks) and @has_no_stale_edition(id) {
+    @assignments.row(id) is some(stored)
+      and stored.read(private_rows.read_as(stored.owner)) is some(assignment)
+      and explains_first(blocks, finder_for(assignment.terms))
+  }
+
   published = try @editions.get(id)
   stored = @assignments.get(id) else panic("an edition is removed with its assignment")
   assignment = stored.read(private_rows.read_as(stored.owner)) else panic("its owner may read it")

@@ -55,6 +55,21 @@ pub fn view_for(state: State, caller: SignedIn<Text>, id: Str, requirement: Int?
         == sheet.for_reader(published.blocks, access.known_words(state, access.viewer_for(caller)))
   }
 
+  // They get any of its requirements, with just the passages that it links to that one.
+  claim if requirement is some(number) {
+    succeeds
+      == (state.editions.row(id) is some(published)
+        and any it in published.original.requirements { it.number == number })
+  }
+
+  claim if succeeds and requirement is some(number) {
+    state.editions.row(id) is some(published)
+      and state.excerpt(id, number) is some(blocks)
+      and published.is_excerpt(blocks, number)
+      and result.parts
+        == sheet.for_reader(blocks, access.known_words(state, access.viewer_for(caller)))
+  }
+
   edition = error.found(state.editions.get(id))
   known = access.known_words(state, access.viewer_for(caller))
   parts = match requirement {
