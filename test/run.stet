@@ -12,6 +12,8 @@ const password: Literal = "a long password"
 
 data Member is Json { id: Text, token: Text }
 data Assignment is Json { id: Text, revision: Int }
+data Term { name: Text }
+data Glossary is Json { terms: List<Term> }
 data Passage is Json { text: Text, covers: List<Int> }
 data Review is Json { is_ready: Bool }
 data Part { is_tucked_away: Bool }
@@ -143,12 +145,24 @@ fn approve(lecturer: web.Client, id: Str) {
   put(lecturer, "/assignments/{id}/approval", json.object().put("revision", revision).finish())
 }
 
+// Its one requirement has every passage. Once its terms change, each is searched for both lists.
+fn read_only_requirement(lecturer: web.Client, student: web.Client, id: Str) {
+  term = lecturer.get_json<Glossary>("/assignments/{id}").terms[0].name
+  put(lecturer, "/assignments/{id}/terms/{term}", `{"explanation": "Harder."}`)
+  whole = student.get_json<Edition>("/editions/{id}").parts
+  if student.get_json<Edition>("/editions/{id}?requirement=1").parts.size != whole.size {
+    panic("the only requirement isn't the whole edition")
+  }
+}
+
 fn main() {
   var server = start()
   (lecturer, support) = (join("lee", "lecturer"), join("sue", "support"))
   student = join("ann", "student")
   for has_parts in [false, true] {
-    approve(lecturer, prepare_lookalikes(lecturer, support, has_parts))
+    lookalikes = prepare_lookalikes(lecturer, support, has_parts)
+    approve(lecturer, lookalikes)
+    read_only_requirement(lecturer, student, lookalikes)
   }
 
   id = prepare_largest(lecturer, support)
@@ -166,6 +180,13 @@ fn main() {
   if parts.size != 1 + 100 + 200 { panic("the edition has lost a part") }
   if parts.count(part => part.is_tucked_away) != 1 { panic("the known word is lost") }
   _ = student.get("/editions/{id}/page")
+
+  // Each requirement has 10 passages, and the first of them needs every explanation.
+  if student.get_json<Edition>("/editions/{id}?requirement=1").parts.size != 1 + 100 + 10 {
+    panic("a requirement has the wrong parts")
+  }
+
+  _ = student.get("/editions/{id}/page?requirement=100")
   if not lecturer.get_json<Review>("/assignments/{id}/review").is_ready {
     panic("a sign-off is lost")
   }
