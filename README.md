@@ -1,6 +1,6 @@
 # Plain Editions of Assignments
 
-An HTTP service that publishes easier-to-read editions of college assignments. A lecturer marks the requirements in the original, and support staff write short passages linked to them. The lecturer can approve the result only if every requirement is covered, its dates and quantities are unchanged, and each listed difficult term is explained before it's used. Where a fair rewording is held back, the lecturer can sign it off. Students get the edition as JSON or as a page, with explanations tucked away for the words that they know.
+An HTTP service that publishes easier-to-read editions of college assignments. A lecturer marks the requirements in the original, and support staff write short passages linked to them. The lecturer can approve the result only if every requirement is covered, its dates and quantities are unchanged, and each listed difficult term is explained before it's used. Where a fair rewording is held back, the lecturer can sign it off. Students get the edition as JSON or as a page, whole or one requirement at a time, with explanations tucked away for the words that they know.
 
 ## Running it
 
@@ -33,6 +33,14 @@ call $lee PUT /assignments/$id/approval '{"revision": 4}'
 
 call $ann PUT /known-words/synopsis
 call $ann GET /editions/$id
+```
+
+A student who's working on one task can ask for just that requirement, by its number in a passage's `covers`. They get the title, the passages that are linked to it, and the explanations that those need:
+
+```sh
+call $ann GET "/editions/$id?requirement=1"
+call $ann GET "/editions/$id/page?requirement=1"
+call $ann GET "/editions/$id?requirement=2"  # 404, since this edition has only one
 ```
 
 Good plain English can be held back, as when it brings in a "not". The lecturer can sign off such a rewording, one requirement at a time:
@@ -75,7 +83,7 @@ Whoever runs it should know:
 | `GET …/review` | staff | Returns `problems`, those that sign-offs have `accepted`, `warnings`, `difficulty`, each requirement `side_by_side` with its passages, and a `preview` |
 | `PUT …/approval` | lecturer | Publishes that `revision`, or gets 409 `held_back` or `stale` |
 | `DELETE …/approval` | lecturer, admin | Withdraws the edition |
-| `GET /editions`, `GET /editions/:id`, `GET /editions/:id/page` | any member | Lists editions, or returns one as JSON or HTML |
+| `GET /editions`, `GET /editions/:id`, `GET /editions/:id/page` | any member | Lists editions, or returns one as JSON or HTML. With `?requirement=N` it has just that requirement, or gets 404 if there's none, and 400 if N isn't a whole number |
 | `GET /known-words`, `PUT` or `DELETE /known-words/:word` | any member | Lists, marks or unmarks their own known words |
 
 `…` is `/assignments/:id`. Staff are all but students, and a lecturer reaches only their own assignments. The lists of assignments and editions take `?limit=`, and `?from=` with the last page's `next`. NOTES.md has the limits, and the rules for comparing texts.
@@ -122,7 +130,9 @@ Each proof about a text is about what was *found* in it. Finding is only tested,
 - No change leaves an edition up unless it was approved for the original as it now stands, and explains first each term now listed that's found in it. For an approval, that holds because it's checked again as it's saved.
 - Only three functions can read known words. They get an edition, list one's own words, and mark or unmark one. What they return or refuse never depends on another member's words, and marking a word changes no assignment or edition. This trusts the sign-in, and says nothing of timing or of the files on disk.
 
-**Also proved:** a student's copy has every part of the edition in order, and only the explanations of their own known words are tucked away. Marking or unmarking a word changes just that one, and no word of over 256 bytes can be marked. Turning what a member sends into that word is only tested. Adding and scaling amounts never rounds.
+**Proved,** of one requirement: a member gets it just if the published edition has that number. It starts with the edition's title, and has exactly the passages that the edition links to it, word for word and in order, and nothing that the edition lacks. Each term now listed that's found in it is explained first. Reading the number from the query is only tested. So is that each explanation comes once and only where it's needed, and that it stays when its term is unlisted.
+
+**Also proved:** a student's copy has every part of the edition in order, or of the requirement that they asked for, and only the explanations of their own known words are tucked away. Marking or unmarking a word changes just that one, and no word of over 256 bytes can be marked. Turning what a member sends into that word is only tested. Adding and scaling amounts never rounds.
 
 **Only checked at run time:** that a lecturer has at most 1,000 assignments.
 
@@ -131,4 +141,4 @@ Each proof about a text is about what was *found* in it. Finding is only tested,
 **Left to the lecturer:** the service doesn't understand a sentence. It can't tell that "describe" replaced "evaluate", that "peer-reviewed" went missing from "5 sources", or which thing a date or a "not" belongs to within one requirement or passage. Two values that change places there get only a warning. So mark requirements one at a time, and read the preview before approving.
 
 ## The code
-src/text/ reads English. src/comparison.stet, src/additions.stet and src/layout.stet hold the main rules, src/rewording.stet says what can be signed off, src/review.stet gathers them, and src/edition.stet is the only way to make an edition. src/routes/ has the handlers, src/access.stet the permissions and src/state.stet the stored data. src/layout_proof.stet and src/privacy.stet only hold proofs.
+src/text/ reads English. src/comparison.stet, src/additions.stet and src/layout.stet hold the main rules, src/rewording.stet says what can be signed off, src/review.stet gathers them, and src/edition.stet is the only way to make an edition. src/excerpt.stet picks out one requirement. src/routes/ has the handlers, src/access.stet the permissions and src/state.stet the stored data. src/layout_proof.stet and src/privacy.stet only hold proofs.
