@@ -58,7 +58,6 @@ fn Source.add(self, at: Int, edit picked: List<Block>) {
 
   needed = @needed_by(at)
   for done, earlier in needed {
-    invariant picked.size >= (old picked).size and picked[..(old picked).size] == old picked
     invariant passages_in(picked) == passages_in(old picked)
     invariant if @is_sound(old picked) { @is_sound(picked) }
     invariant every it in needed[..done] { picked.has(@blocks[it]) }

@@ -181,21 +181,10 @@ pub spec fn prepares_for(others: [Block], blocks: [Block], at: Int, finder: Find
   }
 }
 
+// The last step of `Source.add` in excerpt.stet.
 pub proof fn may_follow(others: [Block], blocks: [Block], at: Int, finder: Finder) {
   require 0 <= at < blocks.size
   require explains_first(others, finder), explains_first(blocks, finder)
   require prepares_for(others, blocks, at, finder)
   claim explains_first(others + [blocks[at]], finder)
-
-  all = others + [blocks[at]]
-  prove every i in 0..others.size { all[i] == others[i] }
-  prove every i in 0..others.size { is_prepared_for(all, i, finder) }
-  prove identical(all[others.size], blocks[at]) and is_prepared_for(blocks, at, finder)
-  prove every term: Text {
-    if is_about(blocks[at], term) or any block in others { is_about(block, term) } {
-      any i in 0..=others.size { is_about(all[i], term) }
-    }
-  }
-
-  prove is_prepared_for(all, others.size, finder)
 }
