@@ -109,20 +109,28 @@ NOTES.md has the rules. The service goes by lists of words, and these are their 
 
 ## What's proved, and what isn't
 
-Each proof about a text is about what was *found* in it. Finding is only tested, so a word that the reader passes over or misreads is outside every proof. The proofs cover calls that return, and trust the server library.
+Each proof about a text is about what was *found* in it. Finding is only tested, so a word that the service passes over or misreads is outside every proof. REVIEWS.md has dates, limits and units that got through that way. The proofs cover calls that return, and trust the server library.
 
-**Proved,** of any edition as it's approved:
+Three gaps are shared by the rules about dates, quantities and limits:
+- "By", "due" and "no later than" don't count as limits. Their date is proved to stay, but they may go.
+- A limit is proved to stay with its value only if the two were read as one, as "before 3 May" is. In "before the end of May", the word just has to stay somewhere.
+- What's said twice only has to be kept once.
+
+**Proved,** of any edition that this version approves:
 - It has the draft's passages in order, and nothing else but the title and explanations that staff wrote. There's at least one marked requirement, and each has a passage linked to it.
-- Each requirement stands word for word in the original, apart from case and spacing. Each value found in it is found at that place in the original, with the same limit, and it cuts off neither end of one that's found there.
-- Each date, quantity, limit, "not" or "unless" that was found in a requirement is found in a passage linked to it, unless the requirement is signed off. Each one found in a passage is in a requirement that it's linked to, unless it has links and they're all signed off.
-- Each of those that was found in its title is in the original's title.
-- Each "both" that was found in a requirement that isn't signed off is found in a passage linked to it, though perhaps less often.
-- Whatever is signed off, each date, quantity or part that was found in a requirement is found in a passage linked to it, and the other way round, with the same unit but perhaps another limit. The one exception is a number with no unit, whose passage has it with one and with the same limit. Of the words that hold an edition back, only "not", "unless", "if", "only", "may", "both", "before", "after" and their synonyms can come or go. Which changes of limit are accepted is only tested, and so is that bare numbers and their quantities match one for one.
-- Each date, time or measurement that was found in an explanation, or in its term's name, is somewhere in the original, though perhaps with another limit.
+- Each requirement stands word for word in the original, apart from case and spacing. It doesn't cut short a value that was found there, or leave off that value's limit.
+- Each date, quantity, limit, "not", "unless" or "both" that was found in a requirement is found in a passage linked to it, unless the requirement is signed off.
+- Each date, quantity, limit, "not" or "unless" that was found in a passage is in a requirement that it's linked to, unless it has links and they're all signed off. Each one found in the title is in the original's title.
+- Even with a sign-off, a requirement and its passages keep the dates, quantities and parts that were found in them, with their units, and gain no others. Their limits may change, and a number with no unit may gain one. It's only tested that the right ones are accepted. That includes telling "groups of 4" from "Act 4", and matching each such number to one quantity in the passages.
+- Of the other words that hold an edition back, a sign-off accepts only "not", "unless", "if", "only", "may", "both", "before", "after" and their synonyms.
+- Each date, time or measurement that was found in an explanation, or in its term's name, is somewhere in the original, though perhaps with another limit. This leaves out most counts, such as "9 slides", and a day by itself, such as "the 9th".
 - Each listed term that was found in its title, a passage or another term's explanation is explained earlier.
 - None of its texts has one of the six invisible marks that run right to left.
 
-**Proved,** of holding back: a draft is refused only if it fails one of those checks, loses an "if", or loses or adds a word such as "only" or "next". The check of a quote is a little stricter than that, since it also keeps a limit that has no value, as in "grade B or above", and that a fair quote passes it is only tested. If the texts pass, with those of any unused terms, the title has no term, and there's any order in which the terms that are used can be explained, the draft is accepted. That the route then saves it and answers 204 is only tested, and so is that sign-offs accept all that they should.
+**Proved,** of holding back:
+- A draft is refused only if it fails one of those checks, loses an "if", or loses or adds a word such as "only" or "next". The check of a quote is a little stricter, since it also keeps the "or above" in "grade B or above". That a fair quote passes is only tested.
+- A draft is never refused over the order of its explanations, if any order would work. This assumes that its title has no term, and that all its texts pass the other checks, even unused explanations.
+- That the route then saves the edition is only tested. So is that sign-offs accept all that they should.
 
 **Proved,** of every route:
 - Only its lecturer can publish an assignment's edition, and nobody changes another member's known words.
@@ -130,7 +138,7 @@ Each proof about a text is about what was *found* in it. Finding is only tested,
 - No change leaves an edition up unless it was approved for the original as it now stands, and explains first each term now listed that's found in it. For an approval, that holds because it's checked again as it's saved.
 - Only three functions can read known words. They get an edition, list one's own words, and mark or unmark one. What they return or refuse never depends on another member's words, and marking a word changes no assignment or edition. This trusts the sign-in, and says nothing of timing or of the files on disk.
 
-**Proved,** of one requirement: a member gets it just if the published edition has that number. It starts with the edition's title, and has exactly the passages that the edition links to it, word for word and in order, and nothing that the edition lacks. Each term now listed that's found in it is explained first. Reading the number from the query is only tested. So is that each explanation comes once and only where it's needed, and that it stays when its term is unlisted.
+**Proved,** of one requirement: a member gets it just if the published edition has that number. It starts with the edition's title, and has exactly the passages that the edition links to it, word for word and in order, and nothing that the edition lacks. Each term now listed that's found in it is explained first, so long as the whole edition does that. One that an older version approved may not. Reading the number from the query is only tested. So is that each explanation comes once and only where it's needed, and that it stays when its term is unlisted.
 
 **Also proved:** a student's copy has every part of the edition in order, or of the requirement that they asked for, and only the explanations of their own known words are tucked away. Marking or unmarking a word changes just that one, and no word of over 256 bytes can be marked. Turning what a member sends into that word is only tested. Adding and scaling amounts never rounds.
 
@@ -138,7 +146,7 @@ Each proof about a text is about what was *found* in it. Finding is only tested,
 
 **Only tested:** that the approval route saves the edition that was checked, with no change in between, and that taking a sign-off back withdraws just an edition that needed it. Also finding the dates, quantities, limits, units, parts, small words and terms in English text, deciding which spellings are equal, and telling a measurement or a time such as "week 9" from any other number. One test tries over 150 wordings of a limit, in varied surroundings, and fails if dropping one goes unnoticed. Warnings, sentence difficulty, the page and the JSON, what each role may see and do otherwise, races and crashes are only tested too.
 
-**Left to the lecturer:** the service doesn't understand a sentence. It can't tell that "describe" replaced "evaluate", that "peer-reviewed" went missing from "5 sources", or which thing a date or a "not" belongs to within one requirement or passage. Two values that change places there get only a warning. So mark requirements one at a time, and read the preview before approving.
+**Left to the lecturer:** the service doesn't understand a sentence. It can't tell that "describe" replaced "evaluate", that "peer-reviewed" went missing from "5 sources", or which thing a date or a "not" belongs to within one requirement or passage. Two values that change places there get at most a warning. So mark requirements one at a time, and read the preview before approving.
 
 ## The code
 src/text/ reads English. src/comparison.stet, src/additions.stet and src/layout.stet hold the main rules, src/rewording.stet says what can be signed off, src/review.stet gathers them, and src/edition.stet is the only way to make an edition. src/excerpt.stet picks out one requirement. src/routes/ has the handlers, src/access.stet the permissions and src/state.stet the stored data. src/layout_proof.stet and src/privacy.stet only hold proofs.
