@@ -1,4 +1,7 @@
 // How a text is wrapped makes no difference to what may be published.
+import ./text/bounds
+import ./text/facts { Fact, Reading }
+import ./text/hints { hints_in }
 import ./verdicts { can_quote, verdict }
 
 test "a wrapped line hides no limit" {
@@ -27,4 +30,148 @@ test "a blank line, a complete line and an item of a list still stand apart" {
   expect verdict("Bring:\n- 20 samples", "Bring 20 samples.") == :clean
   expect verdict("Look it over\n\n500 words are needed.", "Check it. 500 words are needed.")
     == :clean
+}
+
+// All that a review or a sign-off goes by.
+data Meaning { facts: List<Fact>, hints: Set<Text>, for_sign_offs: Map<Fact, Set<Fact>> }
+
+fn meaning(text: Str) -> Meaning {
+  reading = Reading(text)
+  Meaning {
+    facts: reading.mentions.map(it => it.fact),
+    hints: hints_in(reading),
+    for_sign_offs: bounds.meanings(reading),
+  }
+}
+
+// These come from how people write, and have each kind of value, limit and label.
+const sentences: List<Str> = """
+  Write up to 500 words on Hamlet.
+  Write over 1,500 words but under 2,000 words.
+  Use no more than 10 slides. Then rest.
+  Write nearly 500 words, or c. 3 pages.
+  The maximum length for Part 1 is 2,000 words.
+  Word limit: 2,000 words
+  Maximum length 500 words
+  Write min. 500 words and max. 900 words.
+  Write 2 essays (max. 500 words).
+  Write 2 essays, at least 500 words each.
+  Use 10 slides (maximum) and 5 sources or more.
+  Send 2 drafts at least 3 days before the exam.
+  Use ≤ 500 words, or 400 words ± 10 %.
+  Write two 500-word essays in five (5) days.
+  Cite at least 5 Harvard references.
+  Cite 3 recent UK Supreme Court cases or more.
+  Cite 5 or more JSTOR articles.
+  Write between 1,500 and 2,000 words.
+  Write 1,500– 2,000 words.
+  Answer questions 1 to 5. Then stop.
+  Answer Section A. Then answer Part II.
+  Answer Section A first, and read part I carefully.
+  Do Sections A, B and C of Act 2.
+  Do question 2 (a) and (b) today.
+  Read chapters 3 and 4, p. 12 and pp. 20 to 30 of the notes.
+  Do the Week 3 readings.
+  Get at least a grade B or above.
+  Submit by 3 May 2027 via Moodle.
+  Submit by May 3, 2027 at 5 PM.
+  Submit by 3 May 5pm GMT.
+  Submit before Friday 12 March 2027.
+  Submit before Friday 3 May.
+  Submit before 5pm Friday, or after 9am on Monday.
+  Submit at 5pm Hong Kong time.
+  Submit by Sept. 3 at the latest.
+  The deadline is 17:00 (ET) on 3 May.
+  Work from 3 May to 9 May.
+  Work from Monday until 5pm next Friday.
+  Use sources published since 2015.
+  Start in early March, after the end of Spring 2027.
+  Submit 1 essay next Friday, starting Monday.
+  Talk for 1 hour 30 minutes.
+  Chill to -20 °C and then to -80 °C.
+  Use -20 degrees Celsius.
+  Temperature: -20 °C
+  Apply 5 N m to 20 mg per L.
+  Upload at most 5 MB, and pay USD 5 or £ 4.
+  WRITE UP TO 500 WORDS BY 3 MAY.
+  USE 10 SLIDES OR FEWER.
+  """.lines()
+
+test "a sentence means the same wherever it's wrapped" {
+  (words, line_break) = (each(sentences).words().list(), each("\n", " \r\n  "))
+  wrapped =
+    List.filled_by(words.size, at => words[..at].join(" ") + line_break + words[at..].join(" "))
+  expect wrapped.filter(it => meaning(it) != meaning(words.join(" "))) == []
+}
+
+test "and however often" (breaks: [Bool; 16]) {
+  for sentence in sentences {
+    var wrapped = ""
+    for at, word in sentence.words().list() {
+      wrapped.add(word + if breaks[at] { "\n" } else { " " })
+    }
+
+    expect (wrapped, meaning(wrapped)) == (wrapped, meaning(sentence))
+  }
+}
+
+const complete_lines: List<Str> = """
+  Due 3 May
+  Due in May
+  Submit before 3 May
+  9 June: the talk
+  May 5 is the exam
+  Friday 7 June
+  Week 3
+  2000 words
+  1500-2000 words
+  2000 survey responses
+  20 samples
+  1 essay
+  500 words max
+  5 sources minimum
+  10 slides or fewer
+  Maximum: 3 pages
+  Length: 500
+  Sources: 5
+  Marks are given for style
+  Essay 2
+  Work in groups of 4
+  Groups of up to 4
+  Submit essays online
+  Write a page
+  Read the chapter
+  Read chapter 3
+  Answer all questions
+  A table helps here
+  I will mark it
+  £5 fee
+  """.lines()
+
+test "lines that are each complete mean what they do alone" {
+  first = each(complete_lines)
+  expect complete_lines.filter(next => meaning("{first}\n{next}") != meaning("{first}\n\n{next}"))
+    == []
+}
+
+test "no limit or label reaches over a blank line, or into an item of a list" {
+  (one, two) = each(
+    ("\n", "\n"),
+    (" \r\n", "\t\n"),
+    ("- ", "- "),
+    ("– ", "– "),
+    ("* ", "* "),
+    ("• ", "• "),
+    ("1. ", "2. "),
+    ("9) ", "10) "),
+    ("(1) ", "(2) "),
+    ("(a) ", "(b) "),
+    ("(i) ", "(ii) "),
+    ("A. ", "B. "),
+    ("I. ", "II. "),
+  )
+  line = each("Look it over", "Questions", "Do question 2", "Due in May", "Keep to a minimum:")
+  list = "{line}\n{one}20 samples to look over\n{two}500 words"
+  expect meaning(list) == meaning(list.replace("\n", "\n\n"))
+  expect can_quote(list, each("20 samples", "500 words"))
 }
