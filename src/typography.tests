@@ -28,7 +28,8 @@ test "a blank line, a complete line and an item of a list still stand apart" {
   expect verdict("Due 3 May\n2000 words", "It is due 3 May. Write 2,000 words.") == :clean
   expect can_quote("Due 3 May\n2000 words", each("Due 3 May", "2000 words"))
   expect verdict("Bring:\n- 20 samples", "Bring 20 samples.") == :clean
-  expect verdict("Look it over\n\n500 words are needed.", "Check it. 500 words are needed.")
+  count = each("500", "five hundred")
+  expect verdict("Look it over\n\n{count} words are needed.", "Check it. 500 words are needed.")
     == :clean
 }
 
@@ -51,6 +52,9 @@ const sentences: List<Str> = """
   Use no more than 10 slides. Then rest.
   Write nearly 500 words, or c. 3 pages.
   The maximum length for Part 1 is 2,000 words.
+  For Part 1 write at least 500 words.
+  For essay 1 write at most 500 words.
+  Each of the 3 parts needs at least 500 words.
   Word limit: 2,000 words
   Maximum length 500 words
   Write min. 500 words and max. 900 words.
@@ -72,6 +76,8 @@ const sentences: List<Str> = """
   Do question 2 (a) and (b) today.
   Read chapters 3 and 4, p. 12 and pp. 20 to 30 of the notes.
   Do the Week 3 readings.
+  Section A covers the war.
+  Part 1 needs a plan.
   Get at least a grade B or above.
   Submit by 3 May 2027 via Moodle.
   Submit by May 3, 2027 at 5 PM.
@@ -98,10 +104,13 @@ const sentences: List<Str> = """
   """.lines()
 
 test "a sentence means the same wherever it's wrapped" {
-  (words, line_break) = (each(sentences).words().list(), each("\n", " \r\n  "))
-  wrapped =
-    List.filled_by(words.size, at => words[..at].join(" ") + line_break + words[at..].join(" "))
-  expect wrapped.filter(it => meaning(it) != meaning(words.join(" "))) == []
+  line_break = each("\n", " \r\n  ")
+  expect sentences.flat_map(sentence => {
+    words = sentence.words().list()
+    List
+      .filled_by(words.size, at => words[..at].join(" ") + line_break + words[at..].join(" "))
+      .filter(it => meaning(it) != meaning(sentence))
+  }) == []
 }
 
 test "and however often" (breaks: [Bool; 16]) {
@@ -131,11 +140,14 @@ const complete_lines: List<Str> = """
   500 words max
   5 sources minimum
   10 slides or fewer
+  10 slides maximum
+  1 slide max
   Maximum: 3 pages
   Length: 500
   Sources: 5
   Marks are given for style
   Essay 2
+  Essay Question
   Work in groups of 4
   Groups of up to 4
   Submit essays online
@@ -149,9 +161,8 @@ const complete_lines: List<Str> = """
   """.lines()
 
 test "lines that are each complete mean what they do alone" {
-  first = each(complete_lines)
-  expect complete_lines.filter(next => meaning("{first}\n{next}") != meaning("{first}\n\n{next}"))
-    == []
+  pairs = complete_lines.flat_map(first => complete_lines.map(next => "{first}\n{next}"))
+  expect pairs.filter(it => meaning(it) != meaning(it.replace("\n", "\n\n"))) == []
 }
 
 test "no limit or label reaches over a blank line, or into an item of a list" {
@@ -174,4 +185,30 @@ test "no limit or label reaches over a blank line, or into an item of a list" {
   list = "{line}\n{one}20 samples to look over\n{two}500 words"
   expect meaning(list) == meaning(list.replace("\n", "\n\n"))
   expect can_quote(list, each("20 samples", "500 words"))
+}
+
+test "a dash that touches its number is a minus sign, unless it's plainly a bullet" {
+  expect verdict("Temperature\n-20 °C", "Keep it at -20 °C.") == :clean
+  expect verdict("Bring:\n-20 samples", "Bring 20 samples.") == :clean
+  expect verdict("Bring:\n-20 ml of oil\n-5 g of salt", "Bring 20 ml of oil and 5 g of salt.")
+    == :clean
+}
+
+test "a quote may be wrapped in other places, but its values have to read the same" {
+  expect can_quote("Read\nHamlet by 3 May.", "Read Hamlet by\n3 May.")
+  expect can_quote("Steps\n1. Read it\n2. Send it", each("Steps\n1. Read it", "it\n2. Send it"))
+  expect not can_quote("Look it over\n\n500 words", "Look it over 500 words")
+  expect not can_quote("Length: 500\nSources: 5", "Length: 500 Sources: 5")
+}
+
+const layout_pieces: List<Str> = [
+  "\n", "\n", "\n", " ", "-", "(", ")", ".", ":", "1", "2", "2027", "May", "Section", "A", "Words",
+  "UK", "Cite", "max", "5pm", "to",
+]
+
+test "a text can be quoted whole, however it's laid out" (picks: [u8]) {
+  text =
+    "Note " + picks.first_items(100).map(it => layout_pieces[it % layout_pieces.size]).join(" ")
+  expect can_quote(text, text)
+  expect verdict(text.first_bytes(500), text.first_bytes(500)) is :clean | :warned
 }

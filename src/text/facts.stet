@@ -2,6 +2,7 @@
 // passages.
 import ./articles
 import ./compounds
+import ./lines
 import ./moments
 import ./parts
 import ./periods
@@ -40,13 +41,29 @@ pub data Mention { fact: Fact, start: Int, end: Int }
 pub data Reading { tokens: Tokens, mentions: List<Mention>, passed_over: List<Int> }
 
 pub fn Reading.new(text: Str) -> Reading {
-  var reader = Reader { tokens: Tokens(text) }, at = 0
+  var reader = Reader { tokens: lines.joined(Tokens(text)) }, at = 0
   while at < reader.tokens.size() { at = reader.step(at) }
   reader.release_limit()
 
   Reader { tokens, mentions, passed_over, .. } = take reader
   Reading { tokens, mentions, passed_over }
 }
+
+// The same mentions, among fewer tokens. None of those that are dropped may start or end one.
+pub fn Reading.without(self, dropped: Set<Int>) -> Reading {
+  gaps = dropped.keys().sorted()
+  Reading {
+    tokens: @tokens.without(dropped),
+    mentions: @mentions.map(it => Mention {
+      ..it,
+      start: moved(it.start, gaps),
+      end: moved(it.end, gaps),
+    }),
+    passed_over: @passed_over.filter(at => not dropped.has(at)).map(at => moved(at, gaps)),
+  }
+}
+
+fn moved(at: Int, gaps: [Int]) -> Int { at - gaps.partition_point(gap => gap < at) }
 
 pub fn Reading.facts(self) -> Facts {
   var facts = Facts()
@@ -236,7 +253,7 @@ fn Reader.quantity_before(self, limit: Trailing) -> List<Seen> {
     is_rate = outer.found.value is :quantity(_)
       and @tokens.text(start) is "a" | "an" | "per" | "each" | "every" | "/"
       and last.found.value.is_measure()
-      and not limit.may_set_gap(@tokens)
+      and not trailing.sets_gap(@tokens, limit.end)
     if is_in_name or is_rate { return [outer] }
   }
 

@@ -56,7 +56,7 @@ fn rate_at(tokens: Tokens, at: Int) -> Text? {
   if is_rate and units.may_name_a_thing(tokens, at) { "per {tokens.text(at)}" } else { none }
 }
 
-fn may_lead(tokens: Tokens, at: Int) -> Bool {
+pub fn may_lead(tokens: Tokens, at: Int) -> Bool {
   word = tokens.text(at)
   is_as_of = word == "as" and tokens.text(at + 1) == "of"
 

@@ -2,6 +2,7 @@
 // Section A, Part II or question 2(a).
 import ./amount { Amount }
 import ./dates
+import ./numbers
 import ./quantities { Quantity }
 import ./tokens { Found, Tokens }
 import ./units
@@ -116,6 +117,25 @@ fn starts_phrase(tokens: Tokens, at: Int) -> Bool {
   tokens.text(at) is "a" | "i"
     and (units.may_name_a_thing(tokens, at + 1)
       or tokens.text(at + 1) is "will" | "would" | "can" | "could" | "have" | "had" | "do" | "was")
+}
+
+// Whether it plainly is, as in "A table helps", and unlike "A covers it" or "I carefully".
+pub fn starts_sentence(tokens: Tokens, at: Int) -> Bool {
+  next = tokens.text(at + 1)
+  starts_phrase(tokens, at)
+    and tokens.kind(at + 2) is some(:word)
+    and next is not "first" | "next" | "overall"
+    and not next.ends_with("ly")
+    and not units.is_plural(tokens, at + 1)
+}
+
+// Whether this label is an ordinary noun, as in "the chapter", "all questions" or "10 slides".
+pub fn is_common_noun(tokens: Tokens, at: Int) -> Bool {
+  last = tokens.text(at - 1)
+  not tokens.is_capitalized(at)
+    and (pointers.has(last)
+      or last is "all" | "both" | "your"
+      or numbers.read(tokens, at - 1) is not none)
 }
 
 // Without a label, 2b is a part, but 5g and 5A may be quantities.

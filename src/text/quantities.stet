@@ -36,6 +36,24 @@ pub fn rest_of_range(tokens: Tokens, start: Int, end: Int) -> Int? {
   }
 }
 
+// Whether the number here plainly counts the words after it, and so isn't a day, a year or a part.
+// It does in "20 soil samples", "1 essay" and "3-5 pages", but not in "2027 via emails".
+pub fn counts_things(tokens: Tokens, at: Int) -> Bool {
+  number = numbers.read(tokens, at) else return false
+  next = distant_unit_at(tokens, at, number.end)
+  word = tokens.text(next)
+  if units.read(tokens, next) is not none { return true }
+  if word is "via" | "through" | "online" or word.ends_with("ing") { return false }
+
+  is_adjective = units.after_hyphen(tokens, next) > next
+  if is_adjective { return units.may_name_a_thing(tokens, next + 1) }
+  name = units.guess(tokens, next)
+  units.may_name_a_thing(tokens, next)
+    and (number.value == Amount(1)
+      or units.is_plural(tokens, name.start)
+      or units.read(tokens, name.start) is not none)
+}
+
 // A dash that starts a line is a bullet, and one that's joined to a word or figures is a hyphen.
 fn is_minus_sign(tokens: Tokens, at: Int) -> Bool {
   if tokens.text(at) != "-" { return tokens.text(at) == "minus" }

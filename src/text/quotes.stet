@@ -108,7 +108,13 @@ spec fn has_ties(words: [Word], mentions: [Mention]) -> Bool {
   }
 }
 
-pub fn read(text: Str) -> Reading { Reading(text.trim()) }
+// A quote needn't be wrapped as the original is, so long as its values are read the same.
+pub fn read(text: Str) -> Reading {
+  reading = Reading(text.trim())
+  tokens = reading.tokens
+  ignored = tokens.positions_where(at => tokens.is_single_break(at))
+  if ignored.is_empty() { reading } else { reading.without(Set.of(ignored)) }
+}
 
 fn code(distinct: Set<Word>, word: Word) -> u16 { u16.wrap(distinct.position(word) else -1) }
 

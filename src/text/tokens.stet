@@ -57,11 +57,33 @@ pub fn Tokens.skip(self, at: Int, text: Str) -> Int {
   if @text(at) == text { at + 1 } else { at }
 }
 
+// Whether this is a line break that has no blank line beside it. Before lower case, `unwrapped`
+// only leaves one for a blank line.
+pub fn Tokens.is_single_break(self, at: Int) -> Bool {
+  @text(at) == "\n"
+    and [at - 1, at + 1].all(beside => @text(beside) is not "" | "\n")
+    and not starts_in_lower_case(@written(at + 1, at + 2))
+}
+
+fn starts_in_lower_case(text: Str) -> Bool {
+  char_at(text, 0) is some(first) and unicode.is_lower(first)
+}
+
+pub fn Tokens.positions_where(self, is_wanted: fn(Int) -> Bool) -> List<Int> {
+  List.filled_by(@list.size, at => at).filter(is_wanted)
+}
+
+// The same text, with spaces in place of the tokens at these positions.
+pub fn Tokens.without(self, dropped: Set<Int>) -> Tokens {
+  Tokens { source: @source, list: @positions_where(at => not dropped.has(at)).map(at => @list[at]) }
+}
+
 const longest_phrase = 4
 
 // Finds the longest of `phrases` that starts here. Each is its tokens with a space between them,
 // and none has figures.
 pub fn Tokens.phrase<T: Copy + Owned>(self, at: Int, phrases: Map<Text, T>) -> Found<T>? {
+  if at < 0 { return none }
   var found: Found<T>? = none, phrase = ""
   for next in at..min(at + longest_phrase, @list.size) {
     if @list[next].kind is :figures { break }
@@ -88,8 +110,7 @@ pub fn phrase_map<T: Copy + Owned>(rows: [T], phrases: fn(T) -> Text) -> Map<Tex
 
 pub fn word_set(words: Str) -> Set<Text> { Set.of(words.words().map(word => "{word}")) }
 
-// Drops invisible characters, and joins a line to the last if it starts in lower case. The line
-// breaks that are left end a heading, an item of a list or a paragraph.
+// Drops invisible characters, and joins a line to the last if it starts in lower case.
 pub fn unwrapped(text: Str) -> Text {
   var joined = ""
   for index, line in text.lines() {

@@ -153,10 +153,10 @@ fn is_aside(word: Str) -> Bool {
     or (["ing", "ed", "ly"].any(it => word.ends_with(it)) and not word.ends_with("eed"))
 }
 
-// Whether it may be about a gap between two times, as in "a week or more before the exam".
-pub fn Trailing.may_set_gap(self, tokens: Tokens) -> Bool {
-  tokens.text(tokens.skip(@end, "in")) is "before" | "after" | "early" | "earlier" | "late"
-    | "later" | "ahead" | "advance" | "apart" | "ago" | "from"
+// Whether the words here may make a gap between two times, as in "a week or more before the exam".
+pub fn sets_gap(tokens: Tokens, at: Int) -> Bool {
+  tokens.text(tokens.skip(at, "in")) is "before" | "after" | "early" | "earlier" | "late" | "later"
+    | "ahead" | "advance" | "apart" | "ago" | "from"
 }
 
 // Whether these are just the words of a name, such as "peer-reviewed articles".

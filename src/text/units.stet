@@ -271,6 +271,11 @@ const irregular_plurals: Map<Text, Text> = Map.of_pairs([
   ("staff", "staff"),
 ])
 
+pub fn is_plural(tokens: Tokens, at: Int) -> Bool {
+  word = tokens.text(at)
+  may_name_a_thing(tokens, at) and (irregular_plurals.has(word) or singular(word) is not none)
+}
+
 // Returns none unless the word looks like a plural.
 pub fn singular(word: Str) -> Text? {
   if ["ss", "us", "is", "'s"].any(ending => word.ends_with(ending)) { return none }
