@@ -1,4 +1,4 @@
-// How a text is wrapped makes no difference to what may be published.
+// How a text is wrapped, or put in bold, makes no difference to what may be published.
 import ./text/bounds
 import ./text/facts { Fact, Reading }
 import ./text/hints { hints_in }
@@ -211,4 +211,21 @@ test "a text can be quoted whole, however it's laid out" (picks: [u8]) {
     "Note " + picks.first_items(100).map(it => layout_pieces[it % layout_pieces.size]).join(" ")
   expect can_quote(text, text)
   expect verdict(text.first_bytes(500), text.first_bytes(500)) is :clean | :warned
+}
+
+test "bold marks hide no limit" {
+  length = each("Write up to **500 words**.", "Write **up to** _500_ words.")
+  expect verdict(length, "Write up to 500 words.") == :clean
+  expect verdict(length, "Write 500 words.") == :needs_sign_off
+  expect not can_quote(length, "500 words")
+}
+
+test "marks hide no part, sign or direction" {
+  (original, faithful, wrong) = each(
+    ("Answer Section ‘A’.", "Answer Section A.", "Answer Section ‘B’."),
+    ("Store it at **-20 °C**.", "Store it at -20 °C.", "Store it at 20 °C."),
+    ("Submit before **3 May**.", "Submit before 3 May.", "Submit after **3 May**."),
+  )
+  expect verdict(original, faithful) == :clean
+  expect verdict(original, wrong) == :refused
 }
