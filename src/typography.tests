@@ -229,3 +229,93 @@ test "marks hide no part, sign or direction" {
   expect verdict(original, faithful) == :clean
   expect verdict(original, wrong) == :refused
 }
+
+const marks: List<(Str, Str)> = [
+  ("**", "**"),
+  ("*", "*"),
+  ("__", "__"),
+  ("_", "_"),
+  ("\"", "\""),
+  ("'", "'"),
+  ("“", "”"),
+  ("‘", "’"),
+  ("«", "»"),
+  ("***", "***"),
+  ("**‘", "’**"),
+]
+
+// The sentence with these marks around each run of its words in turn.
+fn marked_runs(sentence: Str, opening: Str, closing: Str) -> List<Text> {
+  words = sentence.words().list()
+  var found = List<Text>()
+  for start in 0..words.size {
+    for end in start + 1..=words.size {
+      run = words[start..end].join(" ")
+      inner = run.trim_suffix(".").trim_suffix(",")
+      marked = "{opening}{inner}{closing}{run[inner.size..]}"
+      found.push("{words[..start].join(" ")} {marked} {words[end..].join(" ")}")
+    }
+  }
+
+  found
+}
+
+test "a sentence means the same whichever of its words have marks around them" {
+  (opening, closing) = each(marks)
+  expect sentences.flat_map(sentence => {
+    plain = meaning(sentence)
+    marked_runs(sentence, opening, closing).filter(it => meaning(it) != plain)
+  }) == []
+}
+
+test "and if they're around part of a word" {
+  (opening, closing) = each(marks[..4])
+  text = each(
+    "by <5>pm on the <3>rd of May",
+    "by 5<pm> on <3>/5/2027",
+    "up to £<5> or <20>% of a <500>-word essay",
+    "question 2<(a)> at -<20> °<C>",
+    "under 1,<500> words",
+  )
+  expect meaning(text.replace("<", opening).replace(">", closing))
+    == meaning(text.replace("<", "").replace(">", ""))
+}
+
+test "and if it's wrapped as well" (picks: [(u8, Bool); 16]) {
+  for sentence in sentences {
+    var text = ""
+    for at, word in sentence.words().list() {
+      (pick, is_wrapped) = picks[at]
+      (opening, closing) = marks.get(pick % 16) else ("", "")
+      text.add("{opening}{word}{closing}{if is_wrapped { "\n" } else { " " }}")
+    }
+
+    expect (text, meaning(text)) == (text, meaning(sentence))
+  }
+}
+
+test "a quote needn't have the original's marks, and can't leave off a limit behind them" {
+  (opening, closing) = each(marks)
+  original = "{opening}Note: read it.{closing} Write up to {opening}500 words{closing}."
+  expect can_quote(original, each("up to 500 words", "up to {opening}500 words{closing}"))
+  expect can_quote(original, "read it.{closing} Write")
+  expect not can_quote(original, each("500 words", "{opening}500 words{closing}"))
+}
+
+test "a mark that means something stays" {
+  (original, wrong) = each(
+    ("Work out 2*3*4.", "Work out 234."),
+    ("Work out 2**3 and 4**5.", "Work out 23 and 45."),
+    ("Name it essay_1_2.", "Name it essay12."),
+    ("Leave a 2\" margin and a 3\" gap.", "Leave 2 cm and a 3 cm gap."),
+    ("Don't copy the students' work.", "Copy the students' work."),
+  )
+  expect verdict(original, wrong) is :needs_sign_off | :refused
+  expect not can_quote("Leave a 2\" margin.", "Leave a 2' margin.")
+}
+
+test "a title or a saying that starts with \"A\" names no part" {
+  (opening, closing) = each(marks)
+  name = each("A good law is just", "A Doll’s House", "A Streetcar")
+  expect verdict("Discuss the topic {opening}{name}{closing}.", "Discuss this: {name}.") == :clean
+}
