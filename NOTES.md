@@ -15,7 +15,7 @@ None.
 9. No sign-off lets a date, a number or a part be changed, lost or made up, or a unit be changed or lost.
 10. When I ask for one requirement, I get every passage that my edition links to it, word for word, and no other passage.
 11. When I don't ask for one, I get the whole edition, just as it was approved.
-12. Wrapping a sentence never costs me a limit or a part.
+12. Wrapping a sentence, or putting its words in bold, never costs me a limit or a part.
 
 Rules 4 to 7 hold when I ask for one requirement too. Rules 2 to 4, 9 and 12 hold as far as the version of the service that approved the edition could tell. For a doubtful limit, rule 3 rests on the lecturer. So do rules 2 and 3 for what a sign-off accepts, which is listed below.
 
@@ -29,7 +29,7 @@ Rules 4 to 7 hold when I ask for one requirement too. Rules 2 to 4, 9 and 12 hol
 - Changing the original's title, text or requirements withdraws its edition at once. So does listing a term that the edition uses without explaining. Other edits leave it up until the next approval, so long as it explains each listed term that it uses.
 - An edition stays up when a newer version of the service would hold it back, since students may be working from it. Editions aren't reviewed at startup.
 - A requirement quotes the original, and can't cut a word or a value short, or leave off its "at least" or "or fewer", even if the original has the shorter value somewhere else. If the original stops saying it, it stays marked and holds the edition back until the lecturer quotes it afresh or unmarks it.
-- A quote may be wrapped in other places than the original, so long as its values read the same. It has to keep a blank line.
+- A quote may be wrapped in other places than the original, and have other asterisks, underscores or quotation marks, so long as its values read the same. It has to keep a blank line.
 - A quote may leave off its "not" or "unless", since that may belong to something else. That's a warning.
 - A date, a quantity or a word such as "both" or "must" that stands outside the marked requirements is a warning, even if one of them says the same. A quote counts at each place where the original has it.
 - An invisible right-to-left mark in the title, a passage or an explanation holds an edition back, since it can show 21 as 12.
@@ -58,6 +58,7 @@ Rules 4 to 7 hold when I ask for one requirement too. Rules 2 to 4, 9 and 12 hol
 - Losing or adding a word like "unless", "not", "only", "may", "before" or "after" holds an edition back, and so does losing "if". Close synonyms match. Adding "if", or a change to "must", "should", "or", "each" or "by", is a warning.
 - Losing "both" holds an edition back, wherever it stands, and adding it is a warning. Losing or adding "all" is a warning. Each matches only itself, so neither matches "each" or "two".
 - If a requirement has a value, a "both", a "not" or an "unless" more often than all its passages together, and they have it at least once, that's a `said_less` warning. Each such thing gets one, with its first wording in the requirement. A value is counted along with its limit.
+- Pairs of asterisks, underscores or quotation marks make no difference, and a finding's `words` leave them out. Texts are shown as typed.
 - A single line break is a space within a value or a range, and between a value and its limit or label. A blank line separates, and so do the items of a list and lines that are each complete, such as "Due 3 May" and "2000 words".
 
 ### Signing off

@@ -746,7 +746,7 @@ test "\"a\" is 1 of an amount, and no other number or amount, wherever it stands
 test "\"a\" still counts across a description, and with a half" {
   (name, described) = (
     each("page", "paragraph", "sentence", "slide", "mile", "litre", "hour"),
-    each("short", "very short", "detailed", "clear, concise", "neatly typed", "*full*"),
+    each("short", "very short", "detailed", "clear, concise", "neatly typed", "full", "*full*"),
   )
   expect first_mistake([
     fill("Do _ {name}.", ["a", "a {described}", "one {described}"]),

@@ -203,12 +203,12 @@ test "a quote may be wrapped in other places, but its values have to read the sa
 
 const layout_pieces: List<Str> = [
   "\n", "\n", "\n", " ", "-", "(", ")", ".", ":", "1", "2", "2027", "May", "Section", "A", "Words",
-  "UK", "Cite", "max", "5pm", "to",
+  "UK", "Cite", "max", "5pm", "to", "*", "**", "_", "'", "\"",
 ]
 
 test "a text can be quoted whole, however it's laid out" (picks: [u8]) {
-  text =
-    "Note " + picks.first_items(100).map(it => layout_pieces[it % layout_pieces.size]).join(" ")
+  text = "Note "
+    + picks.first_items(100).map(it => layout_pieces[it % layout_pieces.size]).join(each(" ", ""))
   expect can_quote(text, text)
   expect verdict(text.first_bytes(500), text.first_bytes(500)) is :clean | :warned
 }

@@ -3,6 +3,7 @@
 import ./articles
 import ./compounds
 import ./lines
+import ./marks
 import ./moments
 import ./parts
 import ./periods
@@ -41,7 +42,7 @@ pub data Mention { fact: Fact, start: Int, end: Int }
 pub data Reading { tokens: Tokens, mentions: List<Mention>, passed_over: List<Int> }
 
 pub fn Reading.new(text: Str) -> Reading {
-  var reader = Reader { tokens: lines.joined(Tokens(text)) }, at = 0
+  var reader = Reader { tokens: lines.joined(Tokens(marks.removed(text))) }, at = 0
   while at < reader.tokens.size() { at = reader.step(at) }
   reader.release_limit()
 

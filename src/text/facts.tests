@@ -142,5 +142,6 @@ fn jumble(picks: [u8]) -> Text { picks.map(pick => pieces[pick % pieces.size]).j
 
 test "any text can be read, and each fact is quoted from it" (text: Text, picks: [u8]) {
   whole = text + jumble(picks).replace(" ", "")
-  for _, usage in facts_in(whole) { expect tokens.unwrapped(whole).contains(usage.words) }
+  plain = tokens.unwrapped(marks.removed(whole))
+  for _, usage in facts_in(whole) { expect plain.contains(usage.words) }
 }

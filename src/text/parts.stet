@@ -113,7 +113,7 @@ fn as_figures(tokens: Tokens, number: Int, end: Int) -> Found<Value>? {
 }
 
 // Whether the A or the I here is an ordinary word, as in "A map" or "I will".
-fn starts_phrase(tokens: Tokens, at: Int) -> Bool {
+pub fn starts_phrase(tokens: Tokens, at: Int) -> Bool {
   tokens.text(at) is "a" | "i"
     and (units.may_name_a_thing(tokens, at + 1)
       or tokens.text(at + 1) is "will" | "would" | "can" | "could" | "have" | "had" | "do" | "was")

@@ -229,7 +229,9 @@ fn described_period(tokens: Tokens, at: Int) -> Found<Quantity>? {
   if not period_words.has(tokens.text(at)) { return none }
   if not (try units.read(tokens, at + 1)).value.is_time() { return none }
   Guess { base, factor, end, .. } = units.guess(tokens, at)
-  Found { value: Quantity { amount: Amount(factor), unit: base }, end }
+  part = fraction_after_unit(tokens, end) else Found { value: Amount(0), end }
+  amount = try (try Amount(1).plus(part.value)).times(factor)
+  Found { value: Quantity { amount, unit: base }, end: part.end }
 }
 
 // Adds what follows the unit in "1 hour and a half" or "1 hour 30 minutes".

@@ -1,5 +1,6 @@
 // Decides whether one text is fairly quoted from another.
 import ./facts { Fact, Mention, Reading }
+import ./marks
 import ./tokens { Tokens }
 import ./trailing
 
@@ -108,11 +109,12 @@ spec fn has_ties(words: [Word], mentions: [Mention]) -> Bool {
   }
 }
 
-// A quote needn't be wrapped as the original is, so long as its values are read the same.
+// A quote needn't be wrapped as the original is, and may take in just one of a pair of marks, so
+// long as its values are read the same.
 pub fn read(text: Str) -> Reading {
   reading = Reading(text.trim())
   tokens = reading.tokens
-  ignored = tokens.positions_where(at => tokens.is_single_break(at))
+  ignored = tokens.positions_where(at => tokens.is_single_break(at) or marks.is_stray(tokens, at))
   if ignored.is_empty() { reading } else { reading.without(Set.of(ignored)) }
 }
 

@@ -230,7 +230,7 @@ fn next_word(tokens: Tokens, at: Int) -> Int {
   if is_describing(tokens.text(at)) { tokens.skip(tokens.skip(next, ","), "and") } else { next }
 }
 
-// Skips quotation marks, and the marks of bold or italic text.
+// Skips any quotation marks, asterisks and underscores that weren't taken out as pairs.
 pub fn after_marks(tokens: Tokens, at: Int) -> Int {
   var next = at
   while next < at + 3 and tokens.text(next) is "*" | "_" | "'" | "\"" { next += 1 }
