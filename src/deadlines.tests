@@ -1,5 +1,5 @@
 // A deadline keeps its month and its direction, however it's written.
-import ./verdicts { can_quote, verdict }
+import ./verdicts { Verdict, can_quote, verdict }
 
 test "a deadline in words can't be turned around" {
   (original, wrong) = each(
@@ -30,4 +30,131 @@ test "but it may be put in other words" {
   term = "Submit by the end of term."
   expect verdict(term, "Hand it in by the end of term.") == :clean
   expect verdict(term, "Do not hand it in after the end of term.") == :needs_sign_off
+}
+
+// Each has a time, and a later one that's much like it.
+const times_in_words: List<(Str, Str)> = [
+  ("the end of March", "the end of May"),
+  ("the start of term", "the end of term"),
+  ("the end of this term", "the end of next term"),
+  ("the start of the week", "the middle of the week"),
+  ("the end of the day", "the end of the module"),
+  ("the beginning of week 3", "the end of week 3"),
+  ("early March", "late March"),
+  ("mid-March", "mid-May"),
+  ("early 2030", "late 2030"),
+  ("early next week", "late next week"),
+  ("last Monday", "next Monday"),
+  ("this Monday", "this Friday"),
+  ("the previous Friday", "the following Friday"),
+  ("the first Monday in March", "the first Monday in May"),
+  ("the second Friday of May", "the last Friday of May"),
+  ("the first week of March", "the first week of May"),
+  ("5pm next Monday", "5pm next Friday"),
+  ("noon today", "noon tomorrow"),
+  ("Friday morning", "Friday evening"),
+  ("the previous day", "the weekend"),
+  ("last summer", "next summer"),
+]
+
+// What comes of changing each of these frames to each other one, with these times at # and @.
+fn verdicts_for(frames: [Str], first: Str, second: Str = "") -> List<Verdict> {
+  texts = frames.map(it => it.replace("#", first).replace("@", second))
+  texts.flat_map(original => texts.map(passage => verdict(original, passage)))
+}
+
+test "a limit does to a time in words just what it does to a date" {
+  set_time_limit(120s)
+  frames: List<Str> = [
+    "Go during #.",
+    "Go by #.",
+    "It is due #.",
+    "Go from #.",
+    "Go # onwards.",
+    "Go before #.",
+    "Go ahead of #.",
+    "Go after #.",
+    "Never go after #.",
+    "Go starting #.",
+  ]
+  expected = verdicts_for(frames, "3 May")
+  expect times_in_words.map(it => it.0).filter(it => verdicts_for(frames, it) != expected) == []
+}
+
+test "and so do two limits in one sentence" {
+  frames: List<Str> = [
+    "Go after # and rest before @.",
+    "Go before # and rest after @.",
+    "Go from # and rest by @.",
+    "Go by # and rest from @.",
+  ]
+  expected = verdicts_for(frames, "3 May", "9 May")
+  expect times_in_words.filter(it => verdicts_for(frames, it.0, it.1) != expected) == []
+}
+
+test "and a range" {
+  frames: List<Str> = ["Go from # to @.", "Go between # and @.", "Go from @ to #.", "Go # and @."]
+  (first, second) = each(
+    ("early March", "late May"),
+    ("the start of term", "the end of term"),
+    ("Monday", "next Friday"),
+    ("tomorrow", "next week"),
+  )
+  expect verdicts_for(frames, first, second) == verdicts_for(frames, "3 May", "9 May")
+}
+
+test "a quote can't leave the limit off a time in words" {
+  (time, limit) = (each(times_in_words).0, each("before", "after", "from"))
+  expect not can_quote("Go {limit} {time}.", time)
+  expect can_quote("Go during {time}.", each(time, time.trim_prefix("the ")))
+}
+
+test "a word that places a time stays with its own" {
+  frame = each("Start in # March and stop in @ May.", "Start # Monday and stop @ Friday.")
+  (one, other) = each(
+    ("early", "late"),
+    ("early", "mid"),
+    ("the start of", "the end of"),
+    ("last", "next"),
+    ("the previous", "the following"),
+  )
+  original = frame.replace("#", one).replace("@", other)
+  expect verdict(original, frame.replace("#", other).replace("@", one)) == :refused
+  expect verdict(original, original.replace(" and stop", ". Stop")) == :clean
+}
+
+test "and may still be put in other words, or be left off when the time is said again" {
+  (original, passage) = each(
+    ("Start early in March.", "Start at the beginning of March."),
+    ("Stop in late May.", "Stop at the end of May."),
+    ("Come next Monday.", "Come next Monday. Bring a pen on Monday."),
+  )
+  expect verdict(original, passage) == :clean
+}
+
+test "no length of time changes sides, even if the same words are still there" {
+  length = each(
+    "2 days",
+    "a week",
+    "at least 48 hours",
+    "3 full working days",
+    "2 weeks or more",
+    "the day",
+  )
+  (early, late) = each(("before", "after"), ("prior to", "following"), ("ahead of", "after"))
+  rest = each("", " Rest after it. Plan before it.")
+  (one, other) =
+    ("Submit {length} {early} the exam.{rest}", "Submit {length} {late} the exam.{rest}")
+  expect verdict(one, other) == :refused and verdict(other, one) == :refused
+}
+
+test "but a \"before\" or an \"after\" may still move, or be signed off" {
+  expect verdict("Wait 10 minutes before you measure.", "Before you measure, wait 10 minutes.")
+    == :clean
+  (original, passage) = each(
+    ("Submit 2 days before the exam.", "Hand it in 48 hours ahead of the exam."),
+    ("Wait 10 minutes before you measure.", "Wait 10 minutes. After that, measure."),
+    ("Get approval before you start.", "Start after you get approval."),
+  )
+  expect verdict(original, passage) == :needs_sign_off
 }

@@ -115,9 +115,8 @@ test "any other change of limit is held back" {
   expect reworded("It is due before 3 May.", "Do not hand it in from 3 May.").is_ready
 }
 
-// The first of `limits` is none, and the next four are two pairs of opposites. The
-// comparison sees no difference between the two that are `unread`, so there's nothing to sign off.
-fn check_limits(limits: [Str], value: Str, unread: (Int, Int)? = none) {
+// The first of `limits` is none, and the next four are two pairs of opposites.
+fn check_limits(limits: [Str], value: Str) {
   (asked, said) = (each(0..limits.size), each(0..limits.size))
   (asks_not, says_not) = (each(false, true), each(false, true))
   pair = (min(asked, said), max(asked, said))
@@ -132,11 +131,7 @@ fn check_limits(limits: [Str], value: Str, unread: (Int, Int)? = none) {
       },
     ],
   )
-  if pair == unread {
-    expect is_ready(assignment) == (asks_not == says_not)
-  } else {
-    expect is_ready(signed(assignment, [1])) == is_fair
-  }
+  expect is_ready(signed(assignment, [1])) == is_fair
 }
 
 test "each limit on a quantity against each other, with and without a \"not\"" {
@@ -162,9 +157,8 @@ test "each limit on a time against each other, with and without a \"not\"" {
   check_limits(time_limits, time)
 }
 
-test "and on a time that has no date, where \"from\" isn't read" {
-  time = each("the end of term", "the start of the week", "the weekend")
-  check_limits(time_limits, time, unread: (1, 3))
+test "and on a time that has no date" {
+  check_limits(time_limits, each("the end of term", "the start of the week", "the weekend"))
 }
 
 test "a deadline is a limit, however it's worded" {
