@@ -16,8 +16,9 @@ None.
 10. When I ask for one requirement, I get every passage that my edition links to it, word for word, and no other passage.
 11. When I don't ask for one, I get the whole edition, just as it was approved.
 12. Wrapping a sentence, or putting its words in bold, never costs me a limit or a part.
+13. My deadline keeps its month and its direction, even when it's written in words.
 
-Rules 4 to 7 hold when I ask for one requirement too. Rules 2 to 4, 9 and 12 hold as far as the version of the service that approved the edition could tell. For a doubtful limit, rule 3 rests on the lecturer. So do rules 2 and 3 for what a sign-off accepts, which is listed below.
+Rules 4 to 7 hold when I ask for one requirement too. Rules 2 to 4, 9, 12 and 13 hold as far as the version of the service that approved the edition could tell. For a doubtful limit, rule 3 rests on the lecturer. So do rules 2 and 3 for what a sign-off accepts, which is listed below.
 
 ## Other rules
 
@@ -50,7 +51,8 @@ Rules 4 to 7 hold when I ask for one requirement too. Rules 2 to 4, 9 and 12 hol
 - A limit stays with its value. "At least 5" is "5 or more" but not "more than 5", and "before 3 May" isn't "by 3 May".
 - A limit after a quantity counts as one before it does, whatever is counted: "10 slides or fewer" and "10 slides maximum" are "at most 10 slides". An "or more" or the like that has no clear value, as in "grade B or above", still has to stay.
 - "Min.", "max." and "approx." are limits too. A word that only may be one, such as "nearly", "tops", "c." or "starting", is an `unread_limit` warning if it's beside a value or a grade in just one of a requirement and its passages. So is "early" or "late" after a value, and what a quantity is "per" or "for each". None of these holds an edition back, since they have other uses, as in "the week starting 3 May".
-- For a date, a time or a year X, "since X", "from X", "X onwards", "X or later" and "on or after X" are one limit, which isn't "after X". "X or earlier" is "by X", even after "from". A "from" that starts a range is no limit. "Week 3", "tomorrow" and "the end of March" are times too.
+- For a date, a time or a year X, "since X", "from X", "X onwards", "X or later" and "on or after X" are one limit, which isn't "after X". "X or earlier" is "by X", even after "from". A "from" that starts a range is no limit. "Week 3", "tomorrow", "next Monday", "the weekend" and "the end of term" are times too, and take a limit or make a range just as "3 May" does.
+- "Early", "mid", "late", "next", "last" and the "second" of "the second Monday" stay with their own time. "Early March" is "the start of March", and "late March" is "the end of March". A passage may name that month or day again by itself.
 - A part that's named by a letter, a Roman numeral or a bracketed letter has to stay, as "Section 3" does, and so does a grade's letter. Part II is part 2, and 2(a) is 2a. Only names made of I, V and X are numerals.
 - Two values that change places within one requirement or passage are a warning, since that may be a fair reordering.
 - A date that could be read either way, such as 03/04/2027, matches only the same figures.

@@ -92,6 +92,11 @@ test "and so do two limits in one sentence" {
   expect times_in_words.filter(it => verdicts_for(frames, it.0, it.1) != expected) == []
 }
 
+expect verdict(
+  "Go after the end of lecture 3 and rest before the end of lecture 5.",
+  "Go before the end of lecture 3 and rest after the end of lecture 5.",
+) == :refused
+
 test "and a range" {
   frames: List<Str> = ["Go from # to @.", "Go between # and @.", "Go from @ to #.", "Go # and @."]
   (first, second) = each(

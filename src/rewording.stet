@@ -275,7 +275,7 @@ fn Side.is_fair_limit(
   rivals = @links.filter(at => theirs[at].limits.has(value))
   own_limit = limit else return not rivals.is_empty()
   if rivals.is_empty() {
-    return @links.any(at => others[at].meant.has(:value(value, none)))
+    return @links.any(at => others[at].meant.has(:value(copy value, none)))
   }
 
   rivals.all(at => {

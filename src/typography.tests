@@ -93,6 +93,8 @@ const sentences: List<Str> = """
   Use sources published since 2015.
   Start in early March, after the end of Spring 2027.
   Submit 1 essay next Friday, starting Monday.
+  Start after the previous Friday and stop before the last Monday in May.
+  Work between early March and the end of Week 3.
   Talk for 1 hour 30 minutes.
   Chill to -20 °C and then to -80 °C.
   Use -20 degrees Celsius.

@@ -1,4 +1,4 @@
-// Ties "by" to its date, and "before" to the Monday in "before next Monday". The reader leaves
+// Ties "by" to its date, and "before" to the pages in "before the last 5 pages". The reader leaves
 // these as words by themselves, but a sign-off has to treat them as limits.
 import ./facts { Fact, Mention, Reading }
 import ./moments
@@ -38,7 +38,7 @@ pub fn meanings(reading: Reading) -> Map<Fact, Set<Fact>> {
 // A run of tokens.
 data Span { start: Int, end: Int }
 
-// The reader passes over the first word of "by the end of term" and "from the weekend".
+// The reader passes over the first word of "by the end of chapter 3" and "from 9/6/27".
 fn unread_limit(tokens: Tokens, at: Int) -> Mention? {
   limit: Qualifier = match tokens.text(at) {
     "by" | "until" | "till" => :deadline
@@ -54,7 +54,7 @@ fn unread_limit(tokens: Tokens, at: Int) -> Mention? {
 // The value that's named here, after any words such as "the end of".
 fn value_from(tokens: Tokens, from: Int) -> Found<Value>? {
   for at in (moments.find(tokens, from) else from)..=from + moments.longest_lead_in {
-    if values.read(tokens, at) is some(found) { return found }
+    if moments.read(tokens, at) is some(found) { return found }
     if not moments.lead_in.has(tokens.text(at)) { break }
   }
 
@@ -68,7 +68,7 @@ fn just_after(tokens: Tokens, word: Mention) -> Span? {
   if is_amount and word.fact is :word(:deadline) { return none }
 
   // "By 5pm on Friday" limits the day as well as the time.
-  while moments.rest_of(tokens, last) is some(next) { last = values.read(tokens, next) else break }
+  while moments.rest_of(tokens, last) is some(next) { last = moments.read(tokens, next) else break }
   Span { start: word.end, end: last.end }
 }
 
@@ -94,7 +94,8 @@ fn times_in(reading: Reading) -> List<Span> {
   for Mention { fact, start, end } in reading.mentions {
     :value(value, _) = fact else continue
     found = Found { value, end }
-    if not moments.is_time(reading.tokens, found) { continue }
+    is_within_last = times.last() is some(earlier) and earlier.start < start and end <= earlier.end
+    if is_within_last or not moments.is_time(reading.tokens, found) { continue }
     if next == start and edit times.last() is some(last) {
       last.end = end
     } else {

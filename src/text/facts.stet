@@ -113,7 +113,9 @@ fn Reader.step(edit self, at: Int) -> Int {
     // "Before you write 500 words" doesn't limit the 500.
     is_loose =
       qualifier is :before | :after | :since and not qualifiers.leads_to_value(@tokens, end)
-    if qualifier is :since and moments.find(@tokens, end) is some(time_at) {
+    may_lead_in = qualifier is :since or is_loose
+    if may_lead_in
+        and (moments.find(@tokens, end) else moments.find_part(@tokens, end)) is some(time_at) {
       @wait(Limit { qualifier, start: at, end: time_at })
     } else if qualifier.is_limit and not is_loose {
       @wait(Limit { qualifier, start: at, end })
@@ -139,7 +141,7 @@ fn Reader.value_after(self, last: Found<Value>?, at: Int) -> Found<Value>? {
     return Found { value: :verbatim(zone.value), end: zone.end }
   }
 
-  values.read(@tokens, at)
+  moments.read(@tokens, at)
 }
 
 fn Reader.add(edit self, fact: Fact, start: Int, end: Int) {
@@ -148,6 +150,13 @@ fn Reader.add(edit self, fact: Fact, start: Int, end: Int) {
   }
 
   @mentions.push(Mention { fact, start, end })
+}
+
+// "The end of March" names March too, so a passage may speak of March again.
+fn Reader.add_time_within(edit self, at: Int, found: Found<Value>) {
+  if found.value is not :placed(_, _) { return }
+  (time, start) = moments.time_within(@tokens, at, found.end)
+  @mentions.push(Mention { fact: :value(time, none), start, end: found.end })
 }
 
 fn Reader.wait(edit self, limit: Limit) {
@@ -162,27 +171,34 @@ fn Reader.release_limit(edit self) {
 
 // Reads "3 to 5 pages" as at least 3 pages and at most 5, and returns where that ends.
 fn Reader.add_range(edit self, at: Int, low: Found<Value>) -> Int? {
-  high = try @value_after(low, try quantities.rest_of_range(@tokens, at, low.end))
-  if not values.can_span(low.value, high.value) { return none }
+  high_at = try quantities.rest_of_range(@tokens, at, low.end)
+  high = try @value_after(copy low, high_at)
+  if not moments.can_span(low.value, high.value) { return none }
 
   @release_limit()
-  @add(:value(low.value, :at_least), at, high.end)
-  @add(:value(high.value, :at_most), at, high.end)
+  start = @tokens.skip(at, "the")
+  @add(:value(low.value, :at_least), start, high.end)
+  @add_time_within(at, low)
+  @add(:value(high.value, :at_most), start, high.end)
+  @add_time_within(high_at, high)
   high.end
 }
 
 fn Reader.add_value(edit self, at: Int, found: Found<Value>) -> Int {
   Found { value, end } = found
-  if @waiting is some(limit) and (value is :quantity(_) or @tokens.skip(limit.end, "the") == at) {
+  start = @tokens.skip(at, "the")
+  if @waiting is some(limit)
+      and (value is :quantity(_) or @tokens.skip(limit.end, "the") == start) {
     year = if limit.qualifier is :since { moments.year(@tokens, found) } else { none }
     @add(:value(year else value, limit.qualifier), limit.start, end)
 
     // "Before 5pm on Friday" limits the day as well as the time.
-    @waiting = moments.rest_of(@tokens, found).map(next => Limit { ..limit, start: at, end: next })
-    return end
+    @waiting = moments.rest_of(@tokens, found).map(next => Limit { ..limit, start, end: next })
+  } else {
+    @add(:value(value, none), start, end)
   }
 
-  @add(:value(value, none), at, end)
+  @add_time_within(at, found)
   end
 }
 
@@ -229,6 +245,7 @@ fn Reader.time_before(self, limit: Trailing) -> List<Seen> {
   // The zone in "5pm GMT" is a value too.
   has_zone = @seen is [.., time, zone]
     and (time.found.value, zone.found.value) is (:when(_), :verbatim(_))
+    and not moments.is_time(@tokens, zone.found)
     and @mentions[zone.mention].start == time.found.end
   end = if has_zone { @seen.size - 1 } else { @seen.size }
 

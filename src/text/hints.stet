@@ -2,10 +2,10 @@
 // other uses, as "starting" has in "the week starting 3 May", so it's for people to judge them.
 import unicode
 import ./facts { Reading }
+import ./moments
 import ./tokens { Tokens, word_set }
 import ./trailing
 import ./units
-import ./values
 
 // Each is in lower case.
 pub fn hints_in(reading: Reading) -> Set<Text> {
@@ -45,7 +45,7 @@ const alternatives: Set<Text> = word_set("""
 
 // What may stand between a limit and its value, as in "up to a total of" or "the limit is".
 const fillers: Set<Text> =
-  word_set("a an the of on as at to is be like total including over under - : (")
+  word_set("a an the this of on as at to is be like total including over under - : (")
 
 const longest_gap = 5
 
@@ -66,7 +66,7 @@ pub fn may_lead(tokens: Tokens, at: Int) -> Bool {
 
   start = if word is "c" | "appx" { tokens.skip(at + 1, ".") } else { at + 1 }
   for next in start..=start + longest_gap {
-    if tokens.text(next) == "grade" or values.read(tokens, next) is not none { return true }
+    if tokens.text(next) == "grade" or moments.read(tokens, next) is not none { return true }
     if not fillers.has(tokens.text(next)) { break }
   }
 

@@ -91,6 +91,7 @@ fn Lines.is_linked(self, at: Int) -> Bool {
   @alone(at) is not none
     and (word == ":"
       or moments.lead_in.has(word)
+      or word is "previous" | "following"
       or hints.may_lead(@flat, at - 1)
       or @follows_limit(at))
 }
@@ -136,7 +137,7 @@ fn Lines.completes(self, last: Last, at: Int) -> Bool {
   is_count = @first_value(at) is some(:quantity(_)) and counts_things(@apart, @places[at])
   match last.value {
     // There's no date in "Due in May⏎20 samples", nor in "Week 3⏎May is busy".
-    :when(_) =>
+    :when(_) | :placed(_, _) =>
       not is_count and not (last.start + 1 == at and values.label_at(@flat, at - 2) is not none)
 
     // No part is named in "Essay Question⏎A student claims" or "Use 10 slides⏎3 sources".

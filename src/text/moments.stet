@@ -2,10 +2,88 @@
 import ./amount { Amount }
 import ./dates
 import ./numbers
+import ./periods
 import ./quantities { Quantity }
 import ./tokens { Found, Tokens }
 import ./units
 import ./values { Value }
+
+// Reads any value, along with the words that place a time, as in "the end of March".
+pub fn read(tokens: Tokens, at: Int) -> Found<Value>? {
+  placed(tokens, at, most_places) else values.read(tokens, at)
+}
+
+const most_places = 3  // as in "the end of the last Friday"
+
+const places: Map<Text, Text> = Map.of_pairs([
+  ("start of", "start"),
+  ("beginning of", "start"),
+  ("early", "start"),
+  ("early -", "start"),
+  ("early in", "start"),
+  ("middle of", "middle"),
+  ("mid", "middle"),
+  ("mid -", "middle"),
+  ("end of", "end"),
+  ("late", "end"),
+  ("late -", "end"),
+  ("late in", "end"),
+])
+
+fn placed(tokens: Tokens, at: Int, depth: Int) -> Found<Value>? {
+  decreases depth
+
+  if depth <= 0 { return none }
+  start = tokens.skip(at, "the")
+  place = tokens.phrase(start, places) else return picked(tokens, start)
+  for time_at in place.end..=place.end + 1 {
+    if (placed(tokens, time_at, depth - 1) else values.read(tokens, time_at)) is some(found) {
+      // Work may be "late in the morning" in another sense.
+      is_doubtful = tokens.text(place.end - 1) == "in" and not is_month(found.value)
+      if is_doubtful or not is_time(tokens, found) { return none }
+      return Found {
+        value: :placed(place.value, year(tokens, found) else found.value),
+        end: found.end,
+      }
+    }
+
+    if tokens.text(time_at) is not "the" | "this" { break }
+  }
+
+  none
+}
+
+// Reads "next Monday", "last summer" or "the second Friday".
+fn picked(tokens: Tokens, at: Int) -> Found<Value>? {
+  follows_the = tokens.text(at - 1) == "the"
+  place: Found<Text> = match tokens.text(at) {
+    "next" | "last" | "previous" => Found { value: tokens.text(at), end: at + 1 }
+    "following" if follows_the => Found { value: "next", end: at + 1 }
+    "final" if follows_the => Found { value: "last", end: at + 1 }
+    else => {
+      rank = try numbers.ordinal(tokens, at)
+      if dates.read(tokens, rank.end)?.value is not some(:weekday(_)) { return none }
+      Found { value: "{rank.value}", end: rank.end }
+    }
+  }
+
+  Found { value, end } = try values.read(tokens, place.end)
+  is_named = value is :when(_) or (value is :verbatim(text) and periods.is_season(text))
+  if is_named { Found { value: :placed(place.value, value), end } } else { none }
+}
+
+fn is_month(value: Value) -> Bool { value is :when(:date(date)) and date.day is none }
+
+// The time that's placed by the words from `start` to `end`, and where its own words start.
+pub fn time_within(tokens: Tokens, start: Int, end: Int) -> (Value, Int) {
+  for at in start + 1..end {
+    if values.read(tokens, at) is some(found) and found.end == end {
+      return (year(tokens, found) else found.value, at)
+    }
+  }
+
+  panic("a placed time ends in a time")
+}
 
 // Whether this is a date, a time or a year, in any form.
 pub fn is_time(tokens: Tokens, found: Found<Value>) -> Bool {
@@ -14,8 +92,25 @@ pub fn is_time(tokens: Tokens, found: Found<Value>) -> Bool {
     :quantity(_) if year(tokens, found) is not none => true
     :numbered("", _) => tokens.text(found.end - 1) is "st" | "nd" | "rd" | "th"
       and not units.may_name_a_thing(tokens, found.end)
-    else => found.value.is_other_time()
+    else => is_in_words(found.value) or found.value.is_other_time()
   }
+}
+
+// Whether this is a time such as "tomorrow", "the weekend" or "the end of term".
+fn is_in_words(value: Value) -> Bool {
+  match value {
+    :placed(_, _) => true
+    :verbatim(text) =>
+      periods.is_period(text) or (value.is_other_time() and not values.is_clock_time(text))
+    else => false
+  }
+}
+
+fn is_date_or_in_words(value: Value) -> Bool { value is :when(_) or is_in_words(value) }
+
+// Whether these can be the ends of a range.
+pub fn can_span(low: Value, high: Value) -> Bool {
+  values.can_span(low, high) or (is_date_or_in_words(low) and is_date_or_in_words(high))
 }
 
 // A year is read as a number, which may be taken to count the next word, as in "2015 written by".
@@ -41,21 +136,41 @@ pub const lead_in: List<Text> = [
 
 pub const longest_lead_in = 5
 
-// Where the time is that's named here, after any words such as "the end of".
+// Where the time is that's named here, after any words such as "this".
 pub fn find(tokens: Tokens, from: Int) -> Int? {
   for at in from..=from + longest_lead_in {
-    if values.read(tokens, at) is some(found) and is_time(tokens, found) { return at }
+    if read(tokens, at) is some(found) and is_time(tokens, found) { return at }
     if not lead_in.has(tokens.text(at)) { break }
   }
 
   none
 }
 
+// Where the part is in "the end of lecture 3".
+pub fn find_part(tokens: Tokens, at: Int) -> Int? {
+  place = try tokens.phrase(tokens.skip(at, "the"), places)
+  if values.read(tokens, place.end)?.value is some(:numbered(_, _)) { place.end } else { none }
+}
+
 // Where the date is that goes with this time, or the time that goes with this date.
 pub fn rest_of(tokens: Tokens, found: Found<Value>) -> Int? {
   var next = found.end
   for filler in [",", "on", "at", "the"] { next = tokens.skip(next, filler) }
-  if found.value is :when(_) and dates.read(tokens, next) is not none { next } else { none }
+  if found.value is :when(_) | :placed(_, _) and dates.read(tokens, next) is not none {
+    return next
+  }
+
+  // As in "the last Friday in May" or "the first week of May".
+  if tokens.text(found.end) is "in" | "of" {
+    is_in_month = found.value is :placed(_, :when(:weekday(_)))
+      or (tokens.text(found.end - 1) is "day" | "week" and is_time(tokens, found))
+    is_month_next = read(tokens, found.end + 1)?.value is some(month) and is_month(month)
+    return if is_in_month and is_month_next { found.end + 1 } else { none }
+  }
+
+  // As in "5pm next Friday" or "tomorrow at noon".
+  if tokens.text(found.end) == "," or not is_date_or_in_words(found.value) { return none }
+  if is_date_or_in_words((try read(tokens, next)).value) { next } else { none }
 }
 
 // If the word here is a "since" or a "from" that sets a limit, returns where its time is.
@@ -73,7 +188,7 @@ pub fn since(tokens: Tokens, at: Int) -> Int? {
 
   if tokens.text(at) != "from" { return none }
   start = try find(tokens, at + 1)
-  found = try values.read(tokens, start)
+  found = try read(tokens, start)
   is_name = tokens.text(start - 1) == "the" and year(tokens, found) is not none  // the 2015 report
   if is_name or starts_range(tokens, found) { none } else { start }
 }
@@ -81,7 +196,7 @@ pub fn since(tokens: Tokens, at: Int) -> Int? {
 // As in "9am on Monday to 5pm on Friday", "Monday morning till Friday" or "March 10 to 20".
 fn starts_range(tokens: Tokens, first: Found<Value>) -> Bool {
   var last = first
-  while rest_of(tokens, last) is some(next) { last = values.read(tokens, next) else break }
+  while rest_of(tokens, last) is some(next) { last = read(tokens, next) else break }
 
   for at in last.end..=last.end + 1 {
     if tokens.text(at) is "-" | "to" | "until" | "till" | "through" {

@@ -19,6 +19,14 @@ const doubtful_seasons: List<Text> = ["spring", "fall", "hilary", "lent", "trini
 
 pub fn is_season(word: Str) -> Bool { plain_seasons.has(word) or doubtful_seasons.has(word) }
 
+// Whether this names a stretch of time, unlike "every other week" or "a few days".
+pub fn is_period(text: Str) -> Bool {
+  text is "term" | "semester" | "module" | "course" | "weekend" | "morning" | "afternoon"
+      | "evening"
+    or text.cut(' ').0 is "previous" | "same"
+    or units.Unit.from_name(text)?.is_time() == true
+}
+
 fn season(tokens: Tokens, at: Int) -> Text? {
   (word, next) = (tokens.text(at), tokens.text(at + 1))
   if plain_seasons.has(word) { return word }
@@ -44,17 +52,13 @@ fn relative(tokens: Tokens, at: Int) -> Found<Text>? {
 
   // "This term" and "the same term" are as likely to be about a word.
   if tokens.text(at + 1) == "term" and which is not "next" | "last" | "previous" { return none }
-  if which == "previous" and dates.read(tokens, at + 1) is not none {
-    return Found { value: which, end: at + 1 }
-  }
-
   Found { value: name, end } = try period(tokens, at + 1)
   Found { value: "{which} {name}", end }
 }
 
 // Reads the week in "the end of the week" or "the week before".
 fn bare(tokens: Tokens, at: Int) -> Found<Text>? {
-  of_at = before_the(tokens, at)
+  of_at = if tokens.text(at - 1) == "this" { at - 2 } else { before_the(tokens, at) }
   is_divided = tokens.text(of_at) == "of"
     and tokens.text(of_at - 1) is "start" | "beginning" | "middle" | "end"
   if is_divided and tokens.text(at) is "module" | "course" {

@@ -1,9 +1,7 @@
 // Reads the small words that change what a sentence asks for, such as "unless" and "at least".
-import ./dates
 import ./moments
 import ./symbols
 import ./tokens { Found, Tokens, phrase_map }
-import ./values
 
 // A limit belongs to a value if there's one for it, so that "at least 3 and at most 5" can't be
 // turned around.
@@ -106,15 +104,9 @@ pub fn read(tokens: Tokens, at: Int) -> Found<Qualifier>? {
   if is_minutes(tokens, at) { return none }
   if phrase(tokens, at, anywhere_phrases) is some(found) { return found }
 
-  // Before other values these have other uses, as in "should last 5 minutes".
-  is_following = tokens.text(at) == "following" and tokens.text(at - 1) == "the"
-  if (is_following or tokens.text(at) == "last") and dates.read(tokens, at + 1) is not none {
-    return Found { value: if is_following { :next } else { :last }, end: at + 1 }
-  }
-
   found = try phrase(tokens, at, leading_phrases)
-  is_deadline = found.value is :deadline and moments.find(tokens, found.end) is not none
-  if is_deadline or leads_to_value(tokens, found.end) { found } else { none }
+  is_for_time = found.value is :deadline | :before and moments.find(tokens, found.end) is not none
+  if is_for_time or leads_to_value(tokens, found.end) { found } else { none }
 }
 
 fn phrase(tokens: Tokens, at: Int, phrases: Map<Text, Qualifier>) -> Found<Qualifier>? {
@@ -138,5 +130,5 @@ pub fn is_minutes(tokens: Tokens, at: Int) -> Bool {
 }
 
 pub fn leads_to_value(tokens: Tokens, at: Int) -> Bool {
-  values.read(tokens, tokens.skip(at, "the")) is not none
+  moments.read(tokens, tokens.skip(at, "the")) is not none
 }

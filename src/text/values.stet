@@ -14,6 +14,7 @@ pub type Value =
   | when(When)
   | quantity(Quantity)
   | numbered(label: Text, number: Text)  // chapter 3, which isn't 3 chapters
+  | placed(place: Text, time: Value)     // the end of March, or next Monday
   | verbatim(Text)                       // what isn't understood, and so only matches itself
 
 pub fn read(tokens: Tokens, at: Int) -> Found<Value>? {
@@ -47,7 +48,7 @@ pub fn Value.is_measure(self) -> Bool {
         or first.starts_with("square ")
         or first.starts_with("cubic ")
     }
-    :numbered(_, _) | :verbatim(_) => false
+    :numbered(_, _) | :placed(_, _) | :verbatim(_) => false
   }
 }
 
@@ -55,6 +56,7 @@ pub fn Value.is_measure(self) -> Bool {
 pub fn Value.is_other_time(self) -> Bool {
   match self {
     :when(_) => false
+    :placed(_, time) => time is :when(_) or time.is_other_time()
     :quantity(quantity) => quantity.unit == "o'clock"
     :numbered(label, _) => label is "day" | "week" | "term" | "semester" | "year"
     :verbatim(text) => text.cut(' ').0 is "today" | "tonight" | "tomorrow" | "this" | "next"
@@ -65,7 +67,7 @@ pub fn Value.is_other_time(self) -> Bool {
 }
 
 // 5:30 may be in either half of the day, so it isn't a `When`. 2:1 is a grade.
-fn is_clock_time(text: Str) -> Bool { text.cut(':').1?.size == 2 }
+pub fn is_clock_time(text: Str) -> Bool { text.cut(':').1?.size == 2 }
 
 // Whether a student could take this for a deadline or a length, even if it wasn't understood, as
 // 9/6/27 and "1,5 hours" aren't.
