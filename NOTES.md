@@ -53,6 +53,7 @@ Rules 4 to 7 hold when I ask for one requirement too. Rules 2 to 4, 9, 12 and 13
 - "Min.", "max." and "approx." are limits too. A word that only may be one, such as "nearly", "tops", "c." or "starting", is an `unread_limit` warning if it's beside a value or a grade in just one of a requirement and its passages. So is "early" or "late" after a value, and what a quantity is "per" or "for each". None of these holds an edition back, since they have other uses, as in "the week starting 3 May".
 - For a date, a time or a year X, "since X", "from X", "X onwards", "X or later" and "on or after X" are one limit, which isn't "after X". "X or earlier" is "by X", even after "from". A "from" that starts a range is no limit. "Week 3", "tomorrow", "next Monday", "the weekend" and "the end of term" are times too, and take a limit or make a range just as "3 May" does.
 - "Early", "mid", "late", "next", "last" and the "second" of "the second Monday" stay with their own time. "Early March" is "the start of March", and "late March" is "the end of March". A passage may name that month or day again by itself.
+- A length of time can't change sides, as from "2 days before" to "2 days after" or "2 days later", even with a sign-off. That's a `lost` of its own. "2 days early" against "2 days late" is only an `unread_limit` warning.
 - A part that's named by a letter, a Roman numeral or a bracketed letter has to stay, as "Section 3" does, and so does a grade's letter. Part II is part 2, and 2(a) is 2a. Only names made of I, V and X are numerals.
 - Two values that change places within one requirement or passage are a warning, since that may be a fair reordering.
 - A date that could be read either way, such as 03/04/2027, matches only the same figures.

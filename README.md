@@ -107,7 +107,7 @@ NOTES.md has the rules. The service goes by lists of words, and these are their 
 - **Saying less.** `said_less` only counts. It can't tell a fair "500 words each" from a lost essay, or notice a "not" that has moved.
 - **Quotes** can't cut a value short, but may start after a "not" or stop before an "unless". That's an `unmarked` warning, unless another quote takes that word in.
 - **Explanations** are held back for new values, but a new limit on one is only a warning, since "late" may fairly be explained as "after 3 May".
-- **Sign-offs.** "By" counts as a limit before any value but a quantity, so not in "by 5". "Due" and "deadline" are taken to be for the next time in their sentence, or else the last. A "before" or "after" has a value only if one follows it, so a sign-off can turn "2 days before the exam" into "2 days after". A number whose meaning wasn't read may pass as bare, and so gain any unit, as in "the events of 1914", "meet at 5" or "a 1 in margin".
+- **Sign-offs.** "By" counts as a limit before any value but a quantity, so not in "by 5". "Due" and "deadline" are taken to be for the next time in their sentence, or else the last. A "before" or "after" is held to its side only if a value follows it, or a length of time comes just before it in both wordings. So a sign-off can turn "before the exam" into "after the exam", and "2 days before the exam" into "after the exam, within 2 days". A number whose meaning wasn't read may pass as bare, and so gain any unit, as in "the events of 1914", "meet at 5" or "a 1 in margin".
 - **Editions that are already published** aren't compared again. One that uses a term without explaining it is withdrawn at its assignment's next change. To check one, read its assignment's review.
 
 ## What's proved, and what isn't
@@ -125,6 +125,7 @@ Three gaps are shared by the rules about dates, quantities and limits:
 - Each date, quantity, limit, "not", "unless" or "both" that was found in a requirement is found in a passage linked to it, unless the requirement is signed off.
 - Each date, quantity, limit, "not" or "unless" that was found in a passage is in a requirement that it's linked to, unless it has links and they're all signed off. Each one found in the title is in the original's title.
 - Even with a sign-off, a requirement and its passages keep the dates, quantities and parts that were found in them, with their units, and gain no others. Their limits may change, and a number with no unit may gain one. It's only tested that the right ones are accepted. That includes telling "groups of 4" from "Act 4", and matching each such number to one quantity in the passages.
+- Even with a sign-off, a length of time that was found just before a "before" or an "after" in a requirement isn't found on only the other side in its passages.
 - Of the other words that hold an edition back, a sign-off accepts only "not", "unless", "if", "only", "may", "both", "before", "after" and their synonyms.
 - Each date, time or measurement that was found in an explanation, or in its term's name, is somewhere in the original, though perhaps with another limit. This leaves out most counts, such as "9 slides", and a day by itself, such as "the 9th".
 - Each listed term that was found in its title, a passage or another term's explanation is explained earlier.

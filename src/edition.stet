@@ -3,6 +3,7 @@ import server/store
 import ./additions { adds_nothing }
 import ./assignment { Assignment, Original, Term }
 import ./comparison { covers_all, differs_only_where_signed, differs_within_bounds, is_signed }
+import ./directions { keeps_directions }
 import ./excerpt
 import ./layout {
   Block, Levels, can_be_learned, explains_first, finder_for, is_written, passages_in,
@@ -44,6 +45,9 @@ pub fn approve(assignment: Assignment, now: Moment) -> Edition? {
   // Whatever is signed off, no date, number or part is changed, lost or made up, and no unit is
   // changed or lost.
   claim if result is not none { differs_within_bounds(requirements, passages, signed) }
+
+  // Nor does "2 days before" become "2 days after".
+  claim if result is not none { keeps_directions(requirements, passages) }
 
   // Nothing else holds a draft back.
   claim (result is not none) == is_sound(assignment, review.blocks_of(assignment))

@@ -5,6 +5,7 @@ import ./comparison {
   are_accepted, covers_all, differs_only_where_signed, differs_within_bounds, loses_nothing,
   makes_nothing_up,
 }
+import ./directions { keeps_directions }
 import ./findings { Finding, Place, Problem, Warning }
 import ./layout { Block, explains_first, finder_for }
 import ./text/difficulty
@@ -27,6 +28,7 @@ pub spec fn is_sound(assignment: Assignment, blocks: [Block]) -> Bool {
       comparison.problems(original.requirements, draft.passages),
       assignment.sign_offs,
     )
+    and keeps_directions(original.requirements, draft.passages)
     and adds_nothing(original, blocks)
     and are_shown_in_order(blocks)
     and explains_first(blocks, finder_for(listed))
@@ -39,6 +41,7 @@ pub spec fn is_faithful(assignment: Assignment) -> Bool {
     and covers_all(original.requirements, draft.passages)
     and loses_nothing(original.requirements, draft.passages)
     and makes_nothing_up(original.requirements, draft.passages)
+    and keeps_directions(original.requirements, draft.passages)
     and is_fair_title(assignment.title(), original.title)
     and has_no_reversing_marks(assignment)
     and every term in listed {
@@ -98,6 +101,7 @@ pub fn Review.new(assignment: Assignment) -> Review {
   compared = comparison.problems(original.requirements, draft.passages)
   problems = marking_problems(original)
     + compared.filter(it => not it.is_accepted(sign_offs))
+    + directions.problems(original.requirements, draft.passages)
     + additions.problems(original, blocks)
     + reversed_texts(blocks)
     + term_problems(listed, assignment.title(), blocks)

@@ -1,0 +1,61 @@
+// Finds each length of time that's set before or after something, as in "2 days before the exam".
+import ./facts { Mention, Reading }
+import ./qualifiers
+import ./tokens { Found, Tokens }
+import ./trailing
+import ./units { Unit }
+import ./values { Value }
+
+// It isn't `is_certain` if its side is a word with other uses, such as "early" or "following".
+pub data Gap { length: Value, is_before: Bool, is_certain: Bool, words: Text }
+
+const longest_name = 3  // as in "2 full teaching weeks"
+
+pub fn gaps_in(text: Str) -> List<Gap> {
+  Reading { tokens, mentions, .. } = Reading(text)
+  mentions.filter_map(mention => gap_from(tokens, mention))
+}
+
+fn gap_from(tokens: Tokens, mention: Mention) -> Gap? {
+  :value(length, _) = mention.fact else return none
+  if not is_length_of_time(length) { return none }
+
+  // The unit and the limit may still be to come, as in "2 or more days before".
+  var at = mention.end
+  for _ in 0..=longest_name {
+    at = tokens.skip(tokens.skip(trailing.skip(tokens, at), ")"), "in")
+    if side_at(tokens, at) is some(Found { value: (is_before, is_certain), end }) {
+      return Gap { length, is_before, is_certain, words: tokens.written(mention.start, end) }
+    }
+
+    if not units.may_name_a_thing(tokens, at) { break }
+    at += 1
+  }
+
+  none
+}
+
+fn is_length_of_time(value: Value) -> Bool {
+  name: Str = match value {
+    :quantity(quantity) => quantity.unit.cut_last(' ').1 else quantity.unit
+    :verbatim(text) => text
+    else => return false
+  }
+
+  Unit.from_name(name)?.is_time() == true
+}
+
+// Whether the words here mean "before", and whether they can only mean that or "after".
+fn side_at(tokens: Tokens, at: Int) -> Found<(Bool, Bool)>? {
+  if qualifiers.read(tokens, at) is some(Found { value, end }) and value is :before | :after {
+    return Found { value: (value is :before, true), end }
+  }
+
+  is_before = match tokens.text(at) {
+    "early" | "earlier" | "ahead" | "advance" | "beforehand" | "prior" | "preceding" => true
+    "late" | "later" | "afterwards" | "following" | "past" => false
+    else => return none
+  }
+
+  Found { value: (is_before, false), end: at + 1 }
+}
