@@ -1,5 +1,7 @@
 // A deadline keeps its month and its direction, however it's written.
-import ./verdicts { Verdict, can_quote, verdict }
+import ./assignment { Term }
+import ./review { Review }
+import ./verdicts { Verdict, can_quote, drafted, verdict }
 
 test "a deadline in words can't be turned around" {
   (original, wrong) = each(
@@ -162,4 +164,32 @@ test "but a \"before\" or an \"after\" may still move, or be signed off" {
     ("Get approval before you start.", "Start after you get approval."),
   )
   expect verdict(original, passage) == :needs_sign_off
+}
+
+test "a short month or weekday can't change, or go" {
+  (original, wrong) = each(
+    ("Submit by the end of Oct.", "Submit by the end of Dec."),
+    ("Submit by the end of Oct.", "Submit it."),
+    ("Submit on the last Friday in Nov.", "Submit on the last Friday in Dec."),
+    ("Submit on 3/Nov/2027.", "Submit on 3/Dec/2027."),
+    ("Submit by 03-Nov-27.", "Submit by 03-Dec-27."),
+    ("Submit by Weds.", "Submit soon."),
+  )
+  expect verdict(original, wrong) == :refused
+}
+
+test "but it may be written in full" {
+  (original, passage) = each(
+    ("Submit by the end of Oct.", "Submit by the end of October."),
+    ("Submit on 3/Nov/2027.", "Submit on 3 November 2027."),
+    ("Submit by Weds.", "Submit by Wednesday."),
+  )
+  expect verdict(original, passage) == :clean
+}
+
+test "an explanation can't bring in a short month" {
+  var assignment = drafted("Submit a synopsis by 3 May.", "Submit a synopsis by 3 May.")
+  assignment.list_term(Term { name: "synopsis", explanation: "It is due by the end of Nov." })
+  expect Review(assignment).problems.map(it => (it.kind, it.words))
+    == [(:made_up, "end of Nov"), (:made_up, "Nov")]
 }
