@@ -1,7 +1,7 @@
 // A deadline keeps its month and its direction, however it's written.
 import ./assignment { Term }
 import ./review { Review }
-import ./verdicts { Verdict, can_quote, drafted, verdict }
+import ./verdicts { Verdict, can_quote, drafted, meaning, verdict }
 
 test "a deadline in words can't be turned around" {
   (original, wrong) = each(
@@ -192,4 +192,113 @@ test "an explanation can't bring in a short month" {
   assignment.list_term(Term { name: "synopsis", explanation: "It is due by the end of Nov." })
   expect Review(assignment).problems.map(it => (it.kind, it.words))
     == [(:made_up, "end of Nov"), (:made_up, "Nov")]
+}
+
+// Each has a full name, and then its usual short ones.
+const month_names: List<Str> = [
+  "January Jan", "February Feb", "March Mar", "April Apr", "June Jun", "July Jul", "August Aug",
+  "September Sep Sept", "October Oct", "November Nov", "December Dec",
+]
+
+const weekday_names: List<Str> = [
+  "Monday Mon",
+  "Tuesday Tue Tues",
+  "Wednesday Wed Weds",
+  "Thursday Thu Thur Thurs",
+  "Friday Fri",
+  "Saturday Sat",
+  "Sunday Sun",
+]
+
+// The sentences that mean something else with a short name at # than with the full one.
+fn misread(frames: [Str], names: Str) -> List<Text> {
+  words = names.words().list()
+  shorts = words[1..].flat_map(
+    it => List<Text>.filled_by(3, at => ["{it}", "{it}.", it.upper_ascii()][at])
+  )
+  frames.flat_map(frame => {
+    full = meaning(frame.replace("#", words[0]))
+    shorts
+      .map(short => frame.replace("#", short).replace("..", "."))
+      .filter(it => meaning(it) != full)
+  })
+}
+
+test "a short month means what the full one does, wherever it stands" {
+  expect misread(
+    [
+      "Submit in #.",
+      "Submit in #. Write 500 words.",
+      "Submit by the end of #. 20 samples are needed.",
+      "Submit by 3 #. 2000 students take part.",
+      "# is the deadline",
+      "Submit before late # or fail.",
+      "Submit on the last Friday in # at noon.",
+      "Submit before 3 # 2027 at 5pm.",
+      "Submit before # 3rd, 2027.",
+      "Submit on the 3rd of #, 2027.",
+      "Submit by 3 #\n2027.",
+      "Submit by #\n3.",
+      "Submit by 3 #\n2000 words",
+      "Work from # to May.",
+      "Work 3 #-9 May.",
+      "Work in # or later.",
+      "Work from 3 # onwards.",
+      "The maximum for # is 500 words.",
+    ],
+    each(month_names),
+  ) == []
+}
+
+test "and so does a short weekday" {
+  expect misread(
+    [
+      "Submit by #.",
+      "Submit by #. Write 500 words.",
+      "Submit by #. May is busy.",
+      "Submit before # at 5pm.",
+      "Submit before # 12 March 2027.",
+      "Submit before #, March 12, 2027.",
+      "Submit before # March 12.",
+      "Submit on the last # in May.",
+      "Submit before next # morning.",
+      "Work #-Sunday.",
+      "Work on # or later.",
+    ],
+    each(weekday_names),
+  ) == []
+}
+
+test "a date with a named month is the same with slashes or hyphens" {
+  (frame, mark) =
+    (each("Submit before #.", "Submit on # at 5pm.", "Work from # to 9 May."), each("/", "-", "–"))
+  name = each("Nov", "November", "NOV", "nov", "May", "Sept")
+  dates: List<Text> = [
+    "3 {name} 2027",
+    "03 {name} 27",
+    "3rd {name}",
+    "{name} 3 2027",
+    "{name} 3",
+    "{name} 2027",
+  ]
+  texts = dates.map(date => (frame.replace("#", date), frame.replace("#", date.replace(" ", mark))))
+  expect texts.filter(it => meaning(it.0) != meaning(it.1)) == []
+  expect meaning(frame.replace("#", "2027{mark}{name}{mark}03")) == meaning(texts[0].0)
+}
+
+test "a year of two figures stays too" {
+  expect verdict("Submit by 03-Nov-27.", each("Submit by 03-Nov-28.", "Submit by 3 November."))
+    == :refused
+}
+
+test "a hyphen or a slash between two dates still parts them" {
+  (original, passage) = each(
+    ("Work 3 Nov-15 Dec.", "Work 3 November to 15 December."),
+    ("Work 3-Nov-15-Dec.", "Work 3 November to 15 December."),
+    ("Work March-5 April.", "Work March to 5 April."),
+    ("Work Nov 10-20.", "Work November 10 to 20."),
+    ("Work May 2026-May 2027.", "Work May 2026 to May 2027."),
+    ("Come 3 May/14 May.", "Come 3 May, then 14 May."),
+  )
+  expect verdict(original, passage) == :clean
 }

@@ -1,8 +1,5 @@
 // How a text is wrapped, or put in bold, makes no difference to what may be published.
-import ./text/bounds
-import ./text/facts { Fact, Reading }
-import ./text/hints { hints_in }
-import ./verdicts { can_quote, verdict }
+import ./verdicts { can_quote, meaning, verdict }
 
 test "a wrapped line hides no limit" {
   length = "Write up to{each("\n", "\r\n")}500 words."
@@ -31,18 +28,6 @@ test "a blank line, a complete line and an item of a list still stand apart" {
   count = each("500", "five hundred")
   expect verdict("Look it over\n\n{count} words are needed.", "Check it. 500 words are needed.")
     == :clean
-}
-
-// All that a review or a sign-off goes by.
-data Meaning { facts: List<Fact>, hints: Set<Text>, for_sign_offs: Map<Fact, Set<Fact>> }
-
-fn meaning(text: Str) -> Meaning {
-  reading = Reading(text)
-  Meaning {
-    facts: reading.mentions.map(it => it.fact),
-    hints: hints_in(reading),
-    for_sign_offs: bounds.meanings(reading),
-  }
 }
 
 // These come from how people write, and have each kind of value, limit and label.

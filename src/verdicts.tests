@@ -2,7 +2,10 @@
 import error
 import ./assignment { Assignment, Draft, Original, Passage }
 import ./edition { approve }
-import ./review { Review }
+import ./review
+import ./text/bounds
+import ./text/facts { Fact, Reading }
+import ./text/hints { hints_in }
 
 // `needs_sign_off` is held back until it's signed off, and `refused` is held back even then.
 pub type Verdict = clean | warned | needs_sign_off | refused
@@ -28,4 +31,16 @@ pub fn can_quote(original: Text, quote: Text) -> Bool {
   var assignment = Assignment { original: Original { title: "Essay", text: original } }
   assignment.mark(quote) catch error.Error { status: 409, .. } { return false }
   true
+}
+
+// All that a review or a sign-off goes by.
+pub data Meaning { facts: List<Fact>, hints: Set<Text>, for_sign_offs: Map<Fact, Set<Fact>> }
+
+pub fn meaning(text: Str) -> Meaning {
+  reading = Reading(text)
+  Meaning {
+    facts: reading.mentions.map(it => it.fact),
+    hints: hints_in(reading),
+    for_sign_offs: bounds.meanings(reading),
+  }
 }
