@@ -16,7 +16,7 @@ None.
 10. When I ask for one requirement, I get every passage that my edition links to it, word for word, and no other passage.
 11. When I don't ask for one, I get the whole edition, just as it was approved.
 12. Wrapping a sentence, or putting its words in bold, never costs me a limit or a part.
-13. My deadline keeps its month and its direction, even when it's written in words.
+13. My deadline keeps its month and its direction, even when it's written in words or cut short.
 
 Rules 4 to 7 hold when I ask for one requirement too. Rules 2 to 4, 9, 12 and 13 hold as far as the version of the service that approved the edition could tell. For a doubtful limit, rule 3 rests on the lecturer. So do rules 2 and 3 for what a sign-off accepts, which is listed below.
 
@@ -57,6 +57,7 @@ Rules 4 to 7 hold when I ask for one requirement too. Rules 2 to 4, 9, 12 and 13
 - A part that's named by a letter, a Roman numeral or a bracketed letter has to stay, as "Section 3" does, and so does a grade's letter. Part II is part 2, and 2(a) is 2a. Only names made of I, V and X are numerals.
 - Two values that change places within one requirement or passage are a warning, since that may be a fair reordering.
 - A date that could be read either way, such as 03/04/2027, matches only the same figures.
+- A usual short month or weekday counts as its full name does, with or without a full stop. A date with a named month is the same with slashes or hyphens. A year of two figures has no century, so 03-Nov-27 isn't 3 November 2027.
 - A date keeps the parts that it was written with. The right weekday may be added to, or dropped from, a date with a year. 05:00 is in the morning, 5:00 is unclear, and midnight matches only midnight.
 - Losing or adding a word like "unless", "not", "only", "may", "before" or "after" holds an edition back, and so does losing "if". Close synonyms match. Adding "if", or a change to "must", "should", "or", "each" or "by", is a warning.
 - Losing "both" holds an edition back, wherever it stands, and adding it is a warning. Losing or adding "all" is a warning. Each matches only itself, so neither matches "each" or "two".

@@ -236,6 +236,8 @@ test "a short month means what the full one does, wherever it stands" {
       "Submit on the last Friday in # at noon.",
       "Submit before 3 # 2027 at 5pm.",
       "Submit before # 3rd, 2027.",
+      "Submit in the week of # 3.",
+
       "Submit on the 3rd of #, 2027.",
       "Submit by 3 #\n2027.",
       "Submit by #\n3.",
@@ -301,4 +303,11 @@ test "a hyphen or a slash between two dates still parts them" {
     ("Come 3 May/14 May.", "Come 3 May, then 14 May."),
   )
   expect verdict(original, passage) == :clean
+}
+
+test "a quote may end at a short name's full stop, but not part of the way through its date" {
+  expect can_quote("Submit by 3 Oct. at noon.", each("Submit by 3 Oct.", "Submit by 3 Oct"))
+  expect can_quote("Submit by 3 Oct. Then rest.", "Submit by 3 Oct.")
+  expect not can_quote("Submit by 3 Oct. 2027.", "Submit by 3 Oct.")
+  expect not can_quote("Submit by 3/Oct/2027.", "Oct/2027")
 }

@@ -72,6 +72,7 @@ const sentences: List<Str> = """
   Submit before 5pm Friday, or after 9am on Monday.
   Submit at 5pm Hong Kong time.
   Submit by Sept. 3 at the latest.
+  Submit before Fri. 12 Mar. 2027 at 5pm.
   The deadline is 17:00 (ET) on 3 May.
   Work from 3 May to 9 May.
   Work from Monday until 5pm next Friday.

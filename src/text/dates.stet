@@ -1,7 +1,7 @@
 // Reads dates, days of the week and times of day.
 import time
 import ./numbers
-import ./quantities { rest_of_range }
+import ./quantities { counts_things, rest_of_range }
 import ./tokens { Found, Tokens }
 import ./units
 
@@ -36,12 +36,12 @@ fn weekday_of(when: When) -> Int? {
 }
 
 fn date(tokens: Tokens, at: Int) -> Found<When>? {
-  Found { value, end } =
-    (day_first(tokens, at) else month_first(tokens, at)) else return in_figures(tokens, at)
+  named = day_first(tokens, at) else (month_first(tokens, at) else year_first(tokens, at))
+  Found { value, end } = named else return in_figures(tokens, at)
   Found { value: :date(value), end }
 }
 
-// Reads 12 March, or the twelfth of March 2027.
+// Reads 12 March, the twelfth of March 2027, or 12-Mar-27.
 fn day_first(tokens: Tokens, at: Int) -> Found<Date>? {
   day = try day_of_month(tokens, at)
 
@@ -52,25 +52,68 @@ fn day_first(tokens: Tokens, at: Int) -> Found<Date>? {
     none
   }
 
-  month_at = tokens.skip((last_day else day).end, "of")
+  days_end = (last_day else day).end
+  is_tight = is_separator(tokens, days_end)
+  month_at = if is_tight { days_end + 1 } else { tokens.skip(days_end, "of") }
   month = try month_number(tokens, month_at)
-  year = year_after(tokens, month_at + 1)
+
+  // The month has its own day in "Week 3-May 5".
+  has_own_day =
+    day_of_month(tokens, month_at + 1) is not none and time_of_day(tokens, month_at + 1) is none
+  if is_tight and has_own_day { return none }
+
+  year = year_after(tokens, month_at + 1) else short_year_after(tokens, month_at + 1, is_tight)
   end = if last_day is none { year?.end else (month_at + 1) } else { day.end }
   Found { value: Date { year: year?.value, month, day: day.value }, end }
 }
 
-// Reads March, March 2027, or Mar. 12th, 2027.
+// Reads March, March 2027, Mar 12th, 2027, or Mar/12/2027.
 fn month_first(tokens: Tokens, at: Int) -> Found<Date>? {
   month = try month_number(tokens, at)
-  is_short = not months.has(tokens.text(at))
-  next = if is_short { tokens.skip(at + 1, ".") } else { at + 1 }
-  day = day_of_month(tokens, tokens.skip(next, "the"))
-  year = year_after(tokens, day?.end else next)
-  end = (year else day)?.end
 
-  // By itself, Jan is more likely to be a person.
-  if end is none and is_short { return none }
-  Found { value: Date { year: year?.value, month, day: day?.value }, end: end else (at + 1) }
+  // "March-5 April" is a range.
+  has_own_month =
+    day_of_month(tokens, at + 2) is some(it) and month_number(tokens, it.end) is not none
+  is_tight = is_separator(tokens, at + 1) and not has_own_month
+  day_at = if is_tight { at + 2 } else { tokens.skip(at + 1, "the") }
+  if day_and_year(tokens.text(day_at)) is some((day, year)) and is_tight {
+    return Found { value: Date { year, month, day }, end: day_at + 1 }
+  }
+
+  day = day_of_month(tokens, day_at)
+  year = match day {
+    some(Found { end, .. }) => year_after(tokens, end) else short_year_after(tokens, end, is_tight)
+    none => year_after(tokens, at + 1)
+  }
+
+  Found {
+    value: Date { year: year?.value, month, day: day?.value },
+    end: (year else day)?.end else (at + 1),
+  }
+}
+
+// Figures with a slash between them are one token.
+fn day_and_year(text: Str) -> (Int, Int)? {
+  (first, second) = text.cut('/')
+  (day, year) = (try numbers.digits(first), try numbers.digits(try second))
+  if 1 <= day <= 31 and (is_year(year) or second?.size == 2) { (day, year) } else { none }
+}
+
+// Reads 2027-Mar-12.
+fn year_first(tokens: Tokens, at: Int) -> Found<Date>? {
+  if not is_separator(tokens, at + 1) or not is_separator(tokens, at + 3) { return none }
+  (year, month) = (try numbers.digits(tokens.text(at)), try month_number(tokens, at + 2))
+  day = try day_of_month(tokens, at + 4)
+  if is_year(year) {
+    Found { value: Date { year, month, day: day.value }, end: day.end }
+  } else {
+    none
+  }
+}
+
+// Whether this is a hyphen or a slash that stands for a space, as in 3/Nov/2027.
+fn is_separator(tokens: Tokens, at: Int) -> Bool {
+  tokens.text(at) is "-" | "/" and tokens.is_joined(at) and tokens.is_joined(at + 1)
 }
 
 // Reads 2027-03-25, 25/03/2027 or 3.25.2027.
@@ -111,13 +154,71 @@ fn day_of_month(tokens: Tokens, at: Int) -> Found<Int>? {
 
 // There's no year in "by 12 March, 2000 words".
 fn year_after(tokens: Tokens, at: Int) -> Found<Int>? {
-  next = tokens.skip(at, ",")
+  next = if is_separator(tokens, at) { at + 1 } else { tokens.skip(at, ",") }
   value = try numbers.digits(tokens.text(next))
   if is_year(value) and units.read(tokens, next + 1) is none {
     Found { value, end: next + 1 }
   } else {
     none
   }
+}
+
+// Reads the 27 of 03-Nov-27 or "3 Nov 27", and leaves it without a century. `is_tight` says that
+// the day is joined to its month, as it isn't in the range "Nov 10-20".
+fn short_year_after(tokens: Tokens, at: Int, is_tight: Bool) -> Found<Int>? {
+  next = if is_tight and is_separator(tokens, at) { at + 1 } else { at }
+  value = try numbers.digits(tokens.text(next))
+  is_year_here = if next > at {
+    month_number(tokens, if is_separator(tokens, next + 1) { next + 2 } else { next + 1 }) is none
+  } else {
+    tokens.text(next + 1) is "" | "\n" | "." | "," | ";" | ")" | "at"
+      or (tokens.text(next + 1) == "to" and month_number(tokens, next + 3) is not none)
+  }
+
+  if is_year_here and tokens.text(next).size == 2 { Found { value, end: next + 1 } } else { none }
+}
+
+// Takes out the full stop after a short month or weekday, unless it also ends the sentence.
+pub fn without_stops(take tokens: Tokens) -> Tokens {
+  stops = tokens.positions_where(at => is_short_stop(tokens, at) and goes_on(tokens, at))
+  if stops.is_empty() { tokens } else { tokens.without(Set.of(stops)) }
+}
+
+// Whether this is the full stop in "Oct." or "Fri."
+pub fn is_short_stop(tokens: Tokens, at: Int) -> Bool {
+  tokens.text(at) == "."
+    and tokens.is_joined(at)
+    and is_short(tokens.text(at - 1))
+    and tokens.text(at - 1) != "may"
+    and (month_number(tokens, at - 1) else weekday(tokens, at - 1)) is not none
+}
+
+fn goes_on(tokens: Tokens, stop: Int) -> Bool {
+  if tokens.text(stop + 1) is "," | ";" | ":" | "-" | "/" | "(" | ")" { return true }
+  next = if tokens.is_single_break(stop + 1) { stop + 2 } else { stop + 1 }
+  if tokens.kind(next) is some(:word) and not tokens.is_capitalized(next) { return true }
+
+  if weekday(tokens, stop - 1) is not none {
+    figures_at = if month_number(tokens, next) is none {
+      next
+    } else {
+      tokens.skip(tokens.skip(next + 1, "."), "\n")
+    }
+
+    return tokens.kind(figures_at) is some(:figures)
+      and (read(tokens, next) is not none or not counts_things(tokens, figures_at))
+  }
+
+  if time_of_day(tokens, next) is not none { return true }
+  if year_after(tokens, next) is not none { return not counts_things(tokens, next) }
+
+  // No day follows in "3 Oct. 20 is the pass mark" or "the end of Oct. 20 samples are needed".
+  day_end = if tokens.text(stop - 2) == "of" { stop - 2 } else { stop - 1 }
+  has_day = [1, 2].any(size => day_of_month(tokens, day_end - size)?.end == day_end)
+  may_be_whole = tokens.text(stop - 2) is "of" | "in" | "early" | "mid" | "late"
+  day_of_month(tokens, next) is not none
+    and not has_day
+    and not (may_be_whole and counts_things(tokens, next))
 }
 
 const months: List<Text> = [
@@ -137,12 +238,18 @@ fn weekday(tokens: Tokens, at: Int) -> Int? { place_among(weekdays, tokens, at) 
 fn place_among(names: [Text], tokens: Tokens, at: Int) -> Int? {
   word = tokens.text(at)
   is_ordinary_word = word is "may" | "mar" | "sat" | "sun" | "wed" and not tokens.is_capitalized(at)
-  if is_ordinary_word { return none }
+  follows_day = is_separator(tokens, at - 1) and tokens.kind(at - 2) is some(:figures)
+  if is_ordinary_word and not follows_day { return none }
 
-  is_short = word.size == 3 or word is "sept" | "tues" | "thur" | "thurs"
+  stem = if word == "weds" { "wed" } else { word }
+  is_cut = is_short(word)
   1 + try names.find_where(
-    name => name == word.trim_suffix("s") or (is_short and name.starts_with(word))
+    name => name == word.trim_suffix("s") or (is_cut and name.starts_with(stem))
   )
+}
+
+fn is_short(word: Str) -> Bool {
+  word.size == 3 or word is "sept" | "tues" | "weds" | "thur" | "thurs"
 }
 
 const noon = 12 * 60

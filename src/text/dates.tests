@@ -1,12 +1,14 @@
 import zone
 
-fn when(text: Str) -> When { read(Tokens(text), 0)?.value else panic("no date or time") }
+fn when(text: Str) -> When {
+  read(without_stops(Tokens(text)), 0)?.value else panic("no date or time")
+}
 
 expect when("12 March, 2000 words") == :date(Date { year: none, month: 3, day: 12 })
+expect when("Jan") == when("January")
 expect when("March 5 pages") == :date(Date { year: none, month: 3, day: none })
 
-expect read(Tokens(each("3 may be", "sat", "Jan", "31/02/2027", "3.2.1", "5:00", "13pm")), 0)
-  is none
+expect read(Tokens(each("3 may be", "sat", "31/02/2027", "3.2.1", "5:00", "13pm")), 0) is none
 
 test "the same date or time, written differently" {
   (original, plain) = each(

@@ -2,6 +2,7 @@
 // passages.
 import ./articles
 import ./compounds
+import ./dates
 import ./lines
 import ./marks
 import ./moments
@@ -42,7 +43,8 @@ pub data Mention { fact: Fact, start: Int, end: Int }
 pub data Reading { tokens: Tokens, mentions: List<Mention>, passed_over: List<Int> }
 
 pub fn Reading.new(text: Str) -> Reading {
-  var reader = Reader { tokens: lines.joined(Tokens(marks.removed(text))) }, at = 0
+  var reader = Reader { tokens: lines.joined(dates.without_stops(Tokens(marks.removed(text)))) }
+  var at = 0
   while at < reader.tokens.size() { at = reader.step(at) }
   reader.release_limit()
 

@@ -3,6 +3,7 @@ import ./facts { Fact, Mention, Reading }
 import ./marks
 import ./tokens { Tokens }
 import ./trailing
+import ./dates
 
 // A token, and the facts that can't be quoted without it, nor it without them.
 data Word { text: Text, ties: List<Fact> = [] }
@@ -109,12 +110,15 @@ spec fn has_ties(words: [Word], mentions: [Mention]) -> Bool {
   }
 }
 
-// A quote needn't be wrapped as the original is, and may take in just one of a pair of marks, so
-// long as its values are read the same.
+// A quote needn't be wrapped as the original is. It may take in just one of a pair of marks, or end
+// at the stop in "Oct.", so long as its values are read the same.
 pub fn read(text: Str) -> Reading {
   reading = Reading(text.trim())
   tokens = reading.tokens
-  ignored = tokens.positions_where(at => tokens.is_single_break(at) or marks.is_stray(tokens, at))
+  ignored = tokens.positions_where(at => {
+    tokens.is_single_break(at) or marks.is_stray(tokens, at) or dates.is_short_stop(tokens, at)
+  })
+
   if ignored.is_empty() { reading } else { reading.without(Set.of(ignored)) }
 }
 
