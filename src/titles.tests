@@ -1,9 +1,11 @@
 // What the original's title asks for doesn't vanish under a draft's title.
+import error
 import json
 import server/scenarios { TestClient }
-import ./assignment { Passage }
+import ./assignment { Assignment, Draft, Original, Passage, Term }
 import ./college { approve, member, quote, revision }
 import ./main { with_server }
+import ./review { Review }
 
 const essay = "Write an essay."
 const long_title = "Essay (2,000 words, due 3 May)"
@@ -57,4 +59,79 @@ test "a quote from the title is a requirement" with scenarios {
     expect approve(lee, id, revision(lee, id)).status() == 204
     expect member("ann").get("/editions/{id}?requirement=2").contains("It is due 3 May.")
   })
+}
+
+fn findings_in(assignment: Assignment) -> List<Text> {
+  Review { blocks, problems, .. } = Review(assignment)
+  problems.map(it => "{it.kind.name} at {it.place}: {it.words}")
+    + review.warnings(assignment, blocks).map(it => "{it.kind.name} at {it.place}? {it.words}")
+}
+
+const phrases: List<Str> = [
+  "not", "unless", "must", "both", "500 words", "up to 9 pages", "3 May", "late Oct", "Part B",
+  "art",
+]
+
+type Phrase = Int where 0 <= it < 10
+type Fate = dropped | marked | kept
+type Drawn = List<(Phrase, Fate)> where it.size <= 5
+
+test "a title is marked and warned of as a text is, apart from what the edition's keeps" (
+  drawn: Drawn,
+) {
+  // No phrase comes twice, so each has one fate.
+  fates = Map.of(drawn, ((pick, fate)) => (Int(pick), fate))
+  all = fates.map((pick, _) => phrases[pick])
+  kept = fates.filter((_, fate) => fate is :kept).map((pick, _) => phrases[pick])
+  rest = all.filter(it => not kept.has(it))
+  var in_title = Assignment {
+    original: Original { title: "Essay; {all.join("; ")}", text: essay },
+    draft: Draft { title: "Task; {kept.join("; ")}" },
+  }
+
+  var in_text = Assignment {
+    original: Original { title: "Essay", text: "{essay} Note; {rest.join("; ")}" },
+  }
+
+  for pick, fate in fates {
+    if fate is not :marked { continue }
+    in_title.mark(phrases[pick])
+    in_text.mark(phrases[pick])
+  }
+
+  expect findings_in(in_title) == findings_in(in_text)
+}
+
+fn titled(title: Text) -> Assignment {
+  var assignment = Assignment { original: Original { title, text: essay } }
+  assignment.mark(essay)
+  assignment.rewrite(Draft { title: "Essay", passages: [Passage { text: essay, covers: [1] }] })
+  assignment
+}
+
+test "a title doesn't keep a thing by saying it less often" {
+  var assignment = titled("Do not copy, and do not use AI, in up to 9 pages")
+  assignment.draft.title = "Do not copy, and use AI"
+  expect findings_in(assignment)
+    == ["unmarked at original? not", "unmarked at original? up to 9 pages"]
+}
+
+test "no quote cuts a title's value short, or runs on into the text" {
+  words = each("9 pages", "by 3", "3 May Write", "3 May\nWrite", "3 May\n\nWrite")
+  expect titled("Up to 9 pages by 3 May").mark(words) fails error.Error { status: 409, .. }
+}
+
+test "a title's requirement is like any other" {
+  var assignment = titled("Essay, due 3 May")
+  assignment.list_term(Term { name: "essay", explanation: "The work for 3 May." })
+  assignment.draft.title = "Task"
+  expect findings_in(assignment).has("made_up at term(\"essay\"): 3 May")
+
+  assignment.mark("Essay")
+  assignment.requote(2, "due 3 May")
+  assignment.draft.passages.push(Passage { text: "It is due 3 May.", covers: [2] })
+  expect findings_in(assignment) == []
+
+  assignment.original.title = "Essay"
+  expect findings_in(assignment).has("outdated_quote at requirement(2): due 3 May")
 }
