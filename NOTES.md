@@ -17,8 +17,9 @@ None.
 11. When I don't ask for one, I get the whole edition, just as it was approved.
 12. Wrapping a sentence, or putting its words in bold, never costs me a limit or a part.
 13. My deadline keeps its month and its direction, even when it's written in words or cut short.
+14. No date or quantity leaves my assignment's title without my lecturer being told.
 
-Rules 4 to 7 hold when I ask for one requirement too. Rules 2 to 4, 9, 12 and 13 hold as far as the version of the service that approved the edition could tell. For a doubtful limit, rule 3 rests on the lecturer. So do rules 2 and 3 for what a sign-off accepts, which is listed below.
+Rules 4 to 7 hold when I ask for one requirement too. Rules 2 to 4, 9 and 12 to 14 hold as far as the version of the service that approved the edition could tell. For a doubtful limit, rule 3 rests on the lecturer. So do rules 2 and 3 for what a sign-off accepts, which is listed below.
 
 ## Other rules
 
@@ -29,17 +30,17 @@ Rules 4 to 7 hold when I ask for one requirement too. Rules 2 to 4, 9, 12 and 13
 - An assignment with no marked requirements can't be published.
 - Changing the original's title, text or requirements withdraws its edition at once. So does listing a term that the edition uses without explaining. Other edits leave it up until the next approval, so long as it explains each listed term that it uses.
 - An edition stays up when a newer version of the service would hold it back, since students may be working from it. Editions aren't reviewed at startup.
-- A requirement quotes the original, and can't cut a word or a value short, or leave off its "at least" or "or fewer", even if the original has the shorter value somewhere else. If the original stops saying it, it stays marked and holds the edition back until the lecturer quotes it afresh or unmarks it.
+- A requirement quotes the original's title or its text, and never runs from one into the other. It can't cut a word or a value short, or leave off its "at least" or "or fewer", even if the original has the shorter value somewhere else. If the original stops saying it, it stays marked and holds the edition back until the lecturer quotes it afresh or unmarks it.
 - A quote may be wrapped in other places than the original, and have other asterisks, underscores or quotation marks, so long as its values read the same. It has to keep a blank line.
 - A quote may leave off its "not" or "unless", since that may belong to something else. That's a warning.
-- A date, a quantity or a word such as "both" or "must" that stands outside the marked requirements is a warning, even if one of them says the same. A quote counts at each place where the original has it.
+- A date, a quantity or a word such as "both" or "must" that stands outside the marked requirements is a warning, even if one of them says the same. That goes for the original's title too, unless the edition's title says it as often. Its place is `original`, and a thing that's in both the title and the text gets one warning. A quote counts at each place where the original has it.
 - An invisible right-to-left mark in the title, a passage or an explanation holds an edition back, since it can show 21 as 12.
 - A sentence is hard if it has over 20 words, or has 6 or more and a Flesch-Kincaid grade over 9. That's a warning. For this, a line break ends a sentence unless the next line starts in lower case.
 - A lecturer's assignments and editions stay when they leave or change role. An admin can withdraw or delete them.
 
 ### Comparing
 - What isn't known to be the same counts as different. So a fair rewording may be held back, and figures that aren't understood have to be copied.
-- A passage's values have to come from the requirements that it's linked to, so an unlinked one can have none. A title's come from the original title. An explanation, with its term's name, can't have a date, a time or a measurement that the original lacks. Any other new number there is a warning, and so is a value whose limit differs from the original's. A year or "the 9th" by itself is only a warning too, since an explanation may fairly say "a style from 1881" or "the 3rd stage".
+- A passage's values have to come from the requirements that it's linked to, so an unlinked one can have none. A title's come from the original title. An explanation, with its term's name, can't have a date, a time or a measurement that the original lacks. The original's title only counts for that where a requirement quotes it. Any other new number there is a warning, and so is a value whose limit differs from the original's. A year or "the 9th" by itself is only a warning too, since an explanation may fairly say "a style from 1881" or "the 3rd stage".
 - Units convert where that's exact: 90 minutes is an hour and a half, but a month isn't 30 days, and a working day isn't a day. What's counted has to stay too, so 5 sources isn't 5 books. One of a thing keeps its whole name, apart from words such as "short", so 1 essay plan isn't 1 essay.
 - "A" or "an" before page, paragraph, sentence, slide or a unit of measure is 1 of it, across a word such as "short", with any limit, and with "and a half". It counts nothing else, nor a rate, as in "300 words a page", nor a word that only describes the next, as in "a page number". "A point" and "a degree of" aren't amounts, though both words are units after a number.
 - "A page" in an explanation holds an edition back unless the original has it too, as "1 page" and "a week" do. "A paragraph", "a sentence" and "a slide" are only warnings there.

@@ -74,7 +74,7 @@ Whoever runs it should know:
 | `POST /assignments`, `PUT /assignments/:id` | lecturer | Sets the original's `title` and `text` |
 | `GET /assignments`, `GET /assignments/:id` | staff | Shows the work so far, with its `revision` |
 | `DELETE /assignments/:id` | lecturer, admin | Deletes it, and its edition |
-| `POST …/requirements`, `PUT` or `DELETE …/requirements/:number` | lecturer | Marks a `quote` from the original, quotes it afresh, or unmarks it |
+| `POST …/requirements`, `PUT` or `DELETE …/requirements/:number` | lecturer | Marks a `quote` from the original's title or text, quotes it afresh, or unmarks it |
 | `PUT …/requirements/:number/sign-off` | lecturer | Signs off its rewording at that `revision`, with a `reason`, or gets 409 `stale` or `not_covered` |
 | `DELETE …/requirements/:number/sign-off` | lecturer | Takes that back, and withdraws an edition that was published thanks to it |
 | `PUT …/terms/:term` | lecturer, support | Lists a difficult term, with an optional `explanation` and other `forms` |
@@ -121,7 +121,7 @@ Three gaps are shared by the rules about dates, quantities and limits:
 
 **Proved,** of any edition that this version approves:
 - It has the draft's passages in order, and nothing else but the title and explanations that staff wrote. There's at least one marked requirement, and each has a passage linked to it.
-- Each requirement stands word for word in the original, apart from case, spacing, single line breaks, asterisks, underscores, quotation marks and the full stop in "Oct." or "Fri." It doesn't cut short a value that was found there, or leave off that value's limit.
+- Each requirement stands word for word in the original's title or in its text, apart from case, spacing, single line breaks, asterisks, underscores, quotation marks and the full stop in "Oct." or "Fri." It doesn't cut short a value that was found there, or leave off that value's limit.
 - Each date, quantity, limit, "not", "unless" or "both" that was found in a requirement is found in a passage linked to it, unless the requirement is signed off.
 - Each date, quantity, limit, "not" or "unless" that was found in a passage is in a requirement that it's linked to, unless it has links and they're all signed off. Each one found in the title is in the original's title.
 - Even with a sign-off, a requirement and its passages keep the dates, quantities and parts that were found in them, with their units, and gain no others. Their limits may change, and a number with no unit may gain one. It's only tested that the right ones are accepted. That includes telling "groups of 4" from "Act 4", and matching each such number to one quantity in the passages.

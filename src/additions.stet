@@ -14,7 +14,7 @@ spec fn is_fair(block: Block, original: Original) -> Bool {
   match block {
     :title(heading) => is_fair_title(heading.text, original.title)
     :explanation(it) =>
-      sets_no_work(it.term, original.text) and sets_no_work(it.text, original.text)
+      sets_no_work(it.term, original.stated()) and sets_no_work(it.text, original.stated())
     :passage(_) => true
   }
 }
@@ -34,7 +34,7 @@ pub spec fn sets_no_work(text: Str, original_text: Str) -> Bool {
 pub fn problems(original: Original, blocks: [Block]) -> List<Finding<Problem>> {
   claim result.is_empty() == adds_nothing(original, blocks)
 
-  known = values_in(facts_in(original.text))
+  known = values_in(facts_in(original.stated()))
   var found = List<Finding<Problem>>()
   for at, block in blocks {
     invariant found.is_empty() == every done in 0..at { is_fair(blocks[done], original) }
@@ -81,7 +81,7 @@ fn is_new_measure(fact: Fact, known: Set<Value>) -> Bool {
 // Any other new number in an explanation, or a value that has a new limit there. That may be fair,
 // as when "late" is explained as "after 3 May".
 pub fn warnings(original: Original, blocks: [Block]) -> List<Finding<Warning>> {
-  stated = facts_in(original.text)
+  stated = facts_in(original.stated())
   known = values_in(stated)
   var found = List<Finding<Warning>>()
   for block in blocks {

@@ -196,12 +196,19 @@ fn Assignment.position_of_term(self, name: Str) -> Int? {
   @terms.find_where(term => terms.key(term.name) == key)
 }
 
+// All that an explanation may draw on: the text, and the requirements that quote the title.
+pub fn Original.stated(self) -> Text {
+  title = Quotable(@title)
+  if title.reading.mentions.is_empty() { return @text }
+  @text + @requirements.filter(it => title.has(it.quote)).map(it => "\n\n{it.quote}").join("")
+}
+
 fn Original.position_of(self, number: Int) -> Int? {
   @requirements.find_where(it => it.number == number)
 }
 
 fn Original.check_quote(self, quote: Str) {
-  if not Quotable(@text).has(quote) {
+  if not Quotable(@text).has(quote) and not Quotable(@title).has(quote) {
     fail error.conflict(
       "quote the original, without cutting a word or a value short",
       code: "not_a_quote",

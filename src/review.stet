@@ -9,6 +9,7 @@ import ./directions { keeps_directions }
 import ./findings { Finding, Place, Problem, Warning }
 import ./layout { Block, explains_first, finder_for }
 import ./text/difficulty
+import ./text/facts { Fact, facts_in }
 import ./text/quotes { Quotable, keeps_values_whole }
 import ./text/terms { key }
 import ./text/tokens { may_be_reversed }
@@ -46,7 +47,7 @@ pub spec fn is_faithful(assignment: Assignment) -> Bool {
     and has_no_reversing_marks(assignment)
     and every term in listed {
       if term.explanation is some(text) {
-        sets_no_work(term.name, original.text) and sets_no_work(text, original.text)
+        sets_no_work(term.name, original.stated()) and sets_no_work(text, original.stated())
       }
     }
 }
@@ -66,13 +67,15 @@ spec fn has_no_reversing_marks(assignment: Assignment) -> Bool {
 }
 
 spec fn is_marked(original: Original) -> Bool {
-  not original.requirements.is_empty()
-    and every it in original.requirements { Quotable(original.text).has(it.quote) }
+  not original.requirements.is_empty() and every it in original.requirements {
+    Quotable(original.text).has(it.quote) or Quotable(original.title).has(it.quote)
+  }
 }
 
 pub spec fn has_whole_quotes(original: Original) -> Bool {
   every it in original.requirements {
     keeps_values_whole(quotes.read(original.text), quotes.read(it.quote))
+      or keeps_values_whole(quotes.read(original.title), quotes.read(it.quote))
   }
 }
 
@@ -116,12 +119,14 @@ fn marking_problems(original: Original) -> List<Finding<Problem>> {
     return [Finding { kind: :nothing_marked, place: :original }]
   }
 
-  source = Quotable(original.text)
-  original.requirements.filter(it => not source.has(it.quote)).map(it => Finding {
-    kind: Problem.outdated_quote,
-    place: :requirement(it.number),
-    words: it.quote,
-  })
+  (text, title) = (Quotable(original.text), Quotable(original.title))
+  original.requirements
+    .filter(it => not text.has(it.quote) and not title.has(it.quote))
+    .map(it => Finding {
+      kind: Problem.outdated_quote,
+      place: :requirement(it.number),
+      words: it.quote,
+    })
 }
 
 fn reversed_texts(blocks: [Block]) -> List<Finding<Problem>> {
@@ -166,7 +171,7 @@ fn term_problems(listed: [Term], title: Str, blocks: [Block]) -> List<Finding<Pr
 
 pub fn warnings(assignment: Assignment, blocks: [Block]) -> List<Finding<Warning>> {
   Assignment { original, draft, .. } = assignment
-  var found = unmarked(original)
+  var found = unmarked(original, assignment.title())
     + comparison.warnings(original.requirements, draft.passages)
     + additions.warnings(original, blocks)
     + terms_not_found(assignment, blocks)
@@ -178,10 +183,21 @@ pub fn warnings(assignment: Assignment, blocks: [Block]) -> List<Finding<Warning
   found
 }
 
-// Signs of a requirement that the lecturer forgot to mark.
-fn unmarked(original: Original) -> List<Finding<Warning>> {
-  Quotable(original.text)
-    .facts_outside(original.requirements.map(it => it.quote))
+// Signs of a requirement that the lecturer forgot to mark. `title` is the edition's.
+fn unmarked(original: Original, title: Str) -> List<Finding<Warning>> {
+  marked = original.requirements.map(it => it.quote)
+  kept = facts_in(title)
+  dropped = facts_in(original.title).filter((fact, it) => (kept.get(fact)?.times else 0) < it.times)
+  var outside = Map<Fact, Text>()
+  if not dropped.is_empty() {
+    outside = Quotable(original.title).facts_outside(marked).filter((fact, _) => dropped.has(fact))
+  }
+
+  for fact, words in Quotable(original.text).facts_outside(marked) {
+    _ = outside.get_or_insert(fact, words)
+  }
+
+  outside
     .filter((fact, _) => comparison.must_stay(fact) or fact is :word(:obligation))
     .map((_, words) => Finding { kind: Warning.unmarked, place: :original, words })
 }

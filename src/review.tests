@@ -35,8 +35,9 @@ test "the marks have to fit the original" {
 }
 
 test "a title can't change a value, or use a difficult term" {
-  expect found_after(it => it.draft.title = "Your report") == []
-  expect found_after(it => it.draft.title = "Report 2") == ["made_up: 2"]
+  expect found_after(it => it.draft.title = "Your report 1") == []
+  expect found_after(it => it.draft.title = "Your report") == ["unmarked? 1"]
+  expect found_after(it => it.draft.title = "Report 2") == ["made_up: 2", "unmarked? 1"]
   expect found_after(it => it.original.title = "Abstracts") == ["term_in_title: abstract"]
 }
 
@@ -116,7 +117,7 @@ test "an explanation can't bring in a measurement, whatever its unit" {
 fn unmarked_in(text: Text, all_quotes: [Text]) -> List<Text> {
   var assignment = Assignment { original: Original { title: "Essay", text } }
   for quote in all_quotes { assignment.mark(quote) }
-  unmarked(assignment.original).map(it => it.words)
+  unmarked(assignment.original, assignment.title()).map(it => it.words)
 }
 
 test "a \"not\" that's left unmarked is a warning, even if another requirement has one" {
