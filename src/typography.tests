@@ -75,6 +75,7 @@ const sentences: List<Str> = """
   Submit before Fri. 12 Mar. 2027 at 5pm.
   The deadline is 17:00 (ET) on 3 May.
   Work from 3 May to 9 May.
+  Work 3 May –9 May.
   Work from Monday until 5pm next Friday.
   Use sources published since 2015.
   Start in early March, after the end of Spring 2027.
@@ -130,6 +131,9 @@ const complete_lines: List<Str> = """
   10 slides or fewer
   10 slides maximum
   1 slide max
+  Keep quotes to a minimum
+  Exam: 2 hours
+  10 minutes reading time
   Maximum: 3 pages
   Length: 500
   Sources: 5

@@ -40,6 +40,11 @@ data Last { start: Int, value: Value, end: Int }
 
 // Whether the words from `start` go on into the line that starts at `at`.
 fn Lines.goes_on(self, start: Int, at: Int) -> Bool {
+  // "Keep quotes to a minimum" limits nothing that follows.
+  if (@flat.text(at - 3), @flat.text(at - 2), @flat.text(at - 1)) is ("to", "a", "minimum") {
+    return @cannot_start(at)
+  }
+
   last = @last_value(start, at) else return @is_linked(at) or @starts_with_quantity(at)
   if last.end > at { return @completes(last, at) }
 
@@ -147,6 +152,10 @@ fn Lines.completes(self, last: Last, at: Int) -> Bool {
       not (is_new and (parts.is_common_noun(@flat, at - 1) or @is_heading(at)))
     }
 
+    // Nor is there one length of time in "Exam: 2 hours⏎10 minutes reading time".
+    :quantity(_) if is_count and units.read(@flat, at - 1)?.value.is_time() == true =>
+      @flat.text(last.start - 1) == "for" or not units.may_name_a_thing(@flat, last.end)
+
     // Nor are sources counted in "Length: 500⏎Sources: 5".
     :quantity(_) | :verbatim(_) => {
       is_bare = @alone(last.start)?.value is some(:quantity(Quantity { unit: "", .. }))
@@ -222,9 +231,11 @@ fn Lines.has_zone_across(self, last: Last, at: Int) -> Bool {
     and zone.end > at
 }
 
-// Whether this line has the rest of a time, as in "5pm⏎Friday" or "Friday⏎3 May".
+// Whether this line has the rest of a time, as in "5pm⏎Friday", "Friday⏎3 May" or "3 May⏎–9 May".
 fn Lines.is_one_time(self, last: Last, at: Int) -> Bool {
   match (last.value, @first_value(at)) {
+    (:when(_), some(:when(_))) if @flat.text(at) == "-" =>
+      not lists.is_among_dashes(@apart, @places[at])
     (:when(:minute_of_day(_)), some(:when(:minute_of_day(_)))) => false
     (:when(:minute_of_day(_)), some(:when(_))) | (:when(_), some(:when(:minute_of_day(_)))) => true
     (:when(:weekday(_)), some(:when(:date(_)))) => true
