@@ -98,7 +98,7 @@ NOTES.md has the rules. The service goes by lists of words, and these are their 
 - **Limits that aren't known.** The wordings that hold an edition back are in src/text/qualifiers.stet and trailing.stet. Doubtful ones, such as "nearly" or "tops", are in src/text/hints.stet, and only give an `unread_limit` warning, when they stand beside a value or a grade. Any other wording, such as "500 words should be plenty", is passed over with no warning.
 - **Limits after a quantity.** It knows "or more", "or fewer", "or over", "or under", "maximum", "minimum" and their close synonyms, which are in src/text/trailing.stet. One stays with its quantity across a description of up to 12 words, such as "articles from journals". Beyond that, or after a clause, it only has to be somewhere in the passages, so a fair "at least" may be held back. There it's missed if it seems to describe the next word, as in "or more recent art".
 - **Limits on a time.** "From" before a date is always taken as a limit, even in "your notes from Monday", unless it starts a range. A year is four digits, and "from 2000 students" and "from the 2015 report" have no limit. Losing "by" or "or earlier" is only a warning, and so is losing a doubtful wording such as "starting" or "till". In "before Monday of week 3", the limit is for Monday alone.
-- **Times in words.** The seasons, terms, relative days and zones that it knows are in src/text/periods.stet. "After reading week", "the end of the exam", "at night" and "the sixties" aren't read, nor is AD or BC before a year. "Sat", "sun", "wed", "mar" and "may" only count with a capital. "Jan" is always a month, even where it's a person, as "April" and "June" are. A number after "Oct." is taken for its day, unless it has one already, or the number counts things after the likes of "the end of Oct."
+- **Times in words.** The seasons, terms, relative days and zones that it knows are in src/text/periods.stet. "After reading week", "the end of the exam", "at night" and "the sixties" aren't read, nor is AD or BC before a year. "Sun" and "may" only count with a capital, and "sat", "wed" and "mar" with one or after a word such as "by". In "early to mid March", only "mid" is read. "Jan" is always a month, even where it's a person, as "April" and "June" are. A number after "Oct." is taken for its day, unless it has one already, or the number counts things after the likes of "the end of Oct."
 - **Parts.** A letter or a numeral counts after a word such as section, part, question, appendix, act, option, plan or grade, and in a list that goes on from one. 2(a) needs no such word. A lower-case "a" or "i" isn't noticed, nor is a lone "(a)", except after "answer" or "attempt". C and L are letters, and I, V and X are numbers, up to 39. As with figures, "Part I or II" doesn't match "Part I or Part II". With no label, 3.10 is the number 3.1.
 - **"A page".** It's 1 page unless it touches a quantity before it, which makes it a rate, or a noun after it, which it describes. So "give 3 topics a page" and "a page summary" aren't counted, and "page" may become "paragraph" there. A noun is any word that isn't known to be something else, such as "on", "long" or one in -ing, -ed, -ly or -s. "A page long" and "a page each" are never rates. The other way round, "3 photos on a slide" and "a page settings menu" are counted, so a fair rewording may be held back. Only words such as "short", "full" or "typed" may come between, so "a title page", "an A4 page" and "an introductory paragraph" aren't counted. Nor are "a point" and "a degree of", which seldom measure anything.
 - **Units.** Any other unit counts only with a number, so "hundreds of" may go. It's looked for in the next six words. A unit may have up to seven symbols, as "5 N m" has two. Those after the first have to be in src/text/symbols.stet, so the ends of "5 lb in" and "5 kW hours" are passed over. So is an "A" before a noun or a "min" there, unless a "·" joins it, and a quotation mark for feet or inches. "5 Nm" doesn't match "5 N m". After "/" or "per", it knows common units of measure and short abbreviations. "Per page" and "per person" aren't units, so losing or changing one is a warning. 1 square metre doesn't match 10,000 square cm. "Per second" is part of the unit, and other rates over time are values of their own.

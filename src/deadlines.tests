@@ -41,6 +41,7 @@ const times_in_words: List<(Str, Str)> = [
   ("the end of this term", "the end of next term"),
   ("the start of the week", "the middle of the week"),
   ("the end of the day", "the end of the module"),
+  ("the start of the academic year", "the end of the academic year"),
   ("the beginning of week 3", "the end of week 3"),
   ("early March", "late March"),
   ("mid-March", "mid-May"),
@@ -134,6 +135,7 @@ test "and may still be put in other words, or be left off when the time is said 
   (original, passage) = each(
     ("Start early in March.", "Start at the beginning of March."),
     ("Stop in late May.", "Stop at the end of May."),
+    ("Use your notes from the morning class.", "Use your morning notes."),
     ("Come next Monday.", "Come next Monday. Bring a pen on Monday."),
   )
   expect verdict(original, passage) == :clean
@@ -147,6 +149,7 @@ test "no length of time changes sides, even if the same words are still there" {
     "3 full working days",
     "2 weeks or more",
     "the day",
+    "a few days",
   )
   (early, late) = each(("before", "after"), ("prior to", "following"), ("ahead of", "after"))
   rest = each("", " Rest after it. Plan before it.")
@@ -183,6 +186,7 @@ test "but it may be written in full" {
     ("Submit by the end of Oct.", "Submit by the end of October."),
     ("Submit on 3/Nov/2027.", "Submit on 3 November 2027."),
     ("Submit by Weds.", "Submit by Wednesday."),
+    ("Submit by wed.", "Submit by Wednesday."),
   )
   expect verdict(original, passage) == :clean
 }
@@ -274,7 +278,7 @@ test "and so does a short weekday" {
 test "a date with a named month is the same with slashes or hyphens" {
   (frame, mark) =
     (each("Submit before #.", "Submit on # at 5pm.", "Work from # to 9 May."), each("/", "-", "–"))
-  name = each("Nov", "November", "NOV", "nov", "May", "Sept")
+  name = each("Nov", "November", "NOV", "nov", "May", "Sept", "Sept.")
   dates: List<Text> = [
     "3 {name} 2027",
     "03 {name} 27",

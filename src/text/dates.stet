@@ -111,9 +111,12 @@ fn year_first(tokens: Tokens, at: Int) -> Found<Date>? {
   }
 }
 
-// Whether this is a hyphen or a slash that stands for a space, as in 3/Nov/2027.
+// Whether this is a hyphen or a slash that stands for a space, as in 3/Nov/2027 or 3-Nov.-27.
 fn is_separator(tokens: Tokens, at: Int) -> Bool {
-  tokens.text(at) is "-" | "/" and tokens.is_joined(at) and tokens.is_joined(at + 1)
+  tokens.text(at) is "-" | "/"
+    and tokens.is_joined(at + 1)
+    and (tokens.is_joined(at)
+      or (at > 0 and tokens.written(at - 1, at + 1).has('.') and is_short(tokens.text(at - 1))))
 }
 
 // Reads 2027-03-25, 25/03/2027 or 3.25.2027.
@@ -215,10 +218,12 @@ fn goes_on(tokens: Tokens, stop: Int) -> Bool {
   // No day follows in "3 Oct. 20 is the pass mark" or "the end of Oct. 20 samples are needed".
   day_end = if tokens.text(stop - 2) == "of" { stop - 2 } else { stop - 1 }
   has_day = [1, 2].any(size => day_of_month(tokens, day_end - size)?.end == day_end)
+  if has_day {
+    return short_year_after(tokens, next, is_tight: false) is not none
+  }
+
   may_be_whole = tokens.text(stop - 2) is "of" | "in" | "early" | "mid" | "late"
-  day_of_month(tokens, next) is not none
-    and not has_day
-    and not (may_be_whole and counts_things(tokens, next))
+  day_of_month(tokens, next) is not none and not (may_be_whole and counts_things(tokens, next))
 }
 
 const months: List<Text> = [
@@ -239,7 +244,9 @@ fn place_among(names: [Text], tokens: Tokens, at: Int) -> Int? {
   word = tokens.text(at)
   is_ordinary_word = word is "may" | "mar" | "sat" | "sun" | "wed" and not tokens.is_capitalized(at)
   follows_day = is_separator(tokens, at - 1) and tokens.kind(at - 2) is some(:figures)
-  if is_ordinary_word and not follows_day { return none }
+  follows_time_word = word is "mar" | "sat" | "wed"
+    and tokens.text(at - 1) is "by" | "on" | "until" | "from" | "before" | "after" | "next" | "of"
+  if is_ordinary_word and not follows_day and not follows_time_word { return none }
 
   stem = if word == "weds" { "wed" } else { word }
   is_cut = is_short(word)

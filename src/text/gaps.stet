@@ -37,12 +37,12 @@ fn gap_from(tokens: Tokens, mention: Mention) -> Gap? {
 
 fn is_length_of_time(value: Value) -> Bool {
   name: Str = match value {
-    :quantity(quantity) => quantity.unit.cut_last(' ').1 else quantity.unit
+    :quantity(quantity) => quantity.unit
     :verbatim(text) => text
     else => return false
   }
 
-  Unit.from_name(name)?.is_time() == true
+  Unit.from_name(name.cut_last(' ').1 else name)?.is_time() == true
 }
 
 // Whether the words here mean "before", and whether they can only mean that or "after".

@@ -65,7 +65,7 @@ fn Lines.last_value(self, start: Int, end: Int) -> Last? {
   while at < end {
     if values.read(@flat, at) is some(found) {
       last = Last { start: at, value: found.value, end: found.end }
-      at = found.end
+      at = if found.end < end { @flat.skip(found.end, "-") } else { found.end }  // in a range
     } else {
       at += 1
     }

@@ -190,7 +190,10 @@ pub fn since(tokens: Tokens, at: Int) -> Int? {
   start = try find(tokens, at + 1)
   found = try read(tokens, start)
   is_name = tokens.text(start - 1) == "the" and year(tokens, found) is not none  // the 2015 report
-  if is_name or starts_range(tokens, found) { none } else { start }
+  describes_next = found.value is :verbatim(text)  // the morning session
+    and periods.is_period(text)
+    and not units.ends_amount(tokens, found.end)
+  if is_name or describes_next or starts_range(tokens, found) { none } else { start }
 }
 
 // As in "9am on Monday to 5pm on Friday", "Monday morning till Friday" or "March 10 to 20".

@@ -66,7 +66,7 @@ fn bare(tokens: Tokens, at: Int) -> Found<Text>? {
   }
 
   if not is_divided and tokens.text(at - 1) != "the" { return none }
-  found = try period(tokens, at)
+  found = try period(tokens, tokens.skip(at, "academic"))
   is_offset = tokens.text(at) != "term"
     and tokens.text(found.end) is "before" | "after" | "prior" | "following"
   if is_divided or is_offset { found } else { none }
