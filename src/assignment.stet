@@ -199,8 +199,8 @@ fn Assignment.position_of_term(self, name: Str) -> Int? {
 // All that an explanation may draw on: the text, and the requirements that quote the title.
 pub fn Original.stated(self) -> Text {
   title = Quotable(@title)
-  if title.reading.mentions.is_empty() { return @text }
-  @text + @requirements.filter(it => title.has(it.quote)).map(it => "\n\n{it.quote}").join("")
+  quoted = title.may_hold(@requirements.map(it => it.quote)).filter(it => title.has(it))
+  @text + quoted.map(it => "\n\n{it}").join("")
 }
 
 fn Original.position_of(self, number: Int) -> Int? {

@@ -9,7 +9,7 @@ import ./directions { keeps_directions }
 import ./findings { Finding, Place, Problem, Warning }
 import ./layout { Block, explains_first, finder_for }
 import ./text/difficulty
-import ./text/facts { Fact, facts_in }
+import ./text/facts { facts_in }
 import ./text/quotes { Quotable, keeps_values_whole }
 import ./text/terms { key }
 import ./text/tokens { may_be_reversed }
@@ -188,11 +188,9 @@ fn unmarked(original: Original, title: Str) -> List<Finding<Warning>> {
   marked = original.requirements.map(it => it.quote)
   kept = facts_in(title)
   dropped = facts_in(original.title).filter((fact, it) => (kept.get(fact)?.times else 0) < it.times)
-  var outside = Map<Fact, Text>()
-  if not dropped.is_empty() {
-    outside = Quotable(original.title).facts_outside(marked).filter((fact, _) => dropped.has(fact))
-  }
-
+  heading = Quotable(original.title)
+  var outside =
+    heading.facts_outside(heading.may_hold(marked)).filter((fact, _) => dropped.has(fact))
   for fact, words in Quotable(original.text).facts_outside(marked) {
     _ = outside.get_or_insert(fact, words)
   }

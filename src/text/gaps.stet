@@ -1,6 +1,6 @@
 // Finds each length of time that's set before or after something, as in "2 days before the exam".
 import ./facts { Mention, Reading }
-import ./qualifiers
+import ./marks
 import ./tokens { Found, Tokens }
 import ./trailing
 import ./units { Unit }
@@ -12,6 +12,10 @@ pub data Gap { length: Value, is_before: Bool, is_certain: Bool, words: Text }
 const longest_name = 3  // as in "2 full teaching weeks"
 
 pub fn gaps_in(text: Str) -> List<Gap> {
+  // Most texts have no such word, and needn't be read.
+  words = Tokens(marks.removed(text))
+  if words.positions_where(at => side_at(words, at) is not none).is_empty() { return [] }
+
   Reading { tokens, mentions, .. } = Reading(text)
   mentions.filter_map(mention => gap_from(tokens, mention))
 }
@@ -47,15 +51,14 @@ fn is_length_of_time(value: Value) -> Bool {
 
 // Whether the words here mean "before", and whether they can only mean that or "after".
 fn side_at(tokens: Tokens, at: Int) -> Found<(Bool, Bool)>? {
-  if qualifiers.read(tokens, at) is some(Found { value, end }) and value is :before | :after {
-    return Found { value: (value is :before, true), end }
-  }
-
-  is_before = match tokens.text(at) {
-    "early" | "earlier" | "ahead" | "advance" | "beforehand" | "prior" | "preceding" => true
-    "late" | "later" | "afterwards" | "following" | "past" => false
+  word = tokens.text(at)
+  is_before = match word {
+    "before" | "prior" | "early" | "earlier" | "sooner" | "ahead" | "advance" => true
+    "beforehand" | "preceding" => true
+    "after" | "late" | "later" | "afterwards" | "following" | "past" => false
     else => return none
   }
 
-  Found { value: (is_before, false), end: at + 1 }
+  end = tokens.skip(at + 1, if word == "prior" { "to" } else { "than" })
+  Found { value: (is_before, word is "before" | "after" or end > at + 1), end }
 }

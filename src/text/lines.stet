@@ -25,7 +25,13 @@ pub fn joined(take apart: Tokens) -> Tokens {
   var wraps = Set<Int>(), start = 0
   for count, at in doubtful.keys() {
     next = at - count
-    if lines.goes_on(start, next) { wraps.add(at) } else { start = next }
+    last = lines.last_value(start, next)
+    if lines.goes_on(last, next) {
+      wraps.add(at)
+      start = last?.start else (next - 1)
+    } else {
+      start = next
+    }
   }
 
   lines.apart.without(wraps)
@@ -38,14 +44,14 @@ data Lines { apart: Tokens, flat: Tokens, places: List<Int> }
 // The last value that starts before a break, as it's read without the break.
 data Last { start: Int, value: Value, end: Int }
 
-// Whether the words from `start` go on into the line that starts at `at`.
-fn Lines.goes_on(self, start: Int, at: Int) -> Bool {
+// Whether the sentence goes on into the line that starts at `at`.
+fn Lines.goes_on(self, last_value: Last?, at: Int) -> Bool {
   // "Keep quotes to a minimum" limits nothing that follows.
   if (@flat.text(at - 3), @flat.text(at - 2), @flat.text(at - 1)) is ("to", "a", "minimum") {
     return @cannot_start(at)
   }
 
-  last = @last_value(start, at) else return @is_linked(at) or @starts_with_quantity(at)
+  last = last_value else return @is_linked(at) or @starts_with_quantity(at)
   if last.end > at { return @completes(last, at) }
 
   is_unfinished = last.value is :quantity(_) and @alone(last.start)?.value != last.value
@@ -102,7 +108,7 @@ fn Lines.is_linked(self, at: Int) -> Bool {
 }
 
 fn Lines.follows_limit(self, at: Int) -> Bool {
-  [1, 2, 3, 4].any(size => {
+  @flat.kind(at - 1) is not some(:figures) and [1, 2, 3, 4].any(size => {
     qualifiers.read(@flat, at - size) is some(Found { value, end })
       and end == at
       and (value.is_limit or value is :deadline)

@@ -15,27 +15,29 @@ pub fn read(tokens: Tokens, at: Int) -> Found<Value>? {
 
 const most_places = 3  // as in "the end of the last Friday"
 
-const places: Map<Text, Text> = Map.of_pairs([
-  ("start of", "start"),
-  ("beginning of", "start"),
-  ("early", "start"),
-  ("early -", "start"),
-  ("early in", "start"),
-  ("middle of", "middle"),
-  ("mid", "middle"),
-  ("mid -", "middle"),
-  ("end of", "end"),
-  ("late", "end"),
-  ("late -", "end"),
-  ("late in", "end"),
-])
+// Reads "start of", "mid-" or "late in".
+fn place_at(tokens: Tokens, at: Int) -> Found<Text>? {
+  (word, next) = (tokens.text(at), tokens.text(at + 1))
+  name: Str = match word {
+    "start" | "beginning" | "early" => "start"
+    "middle" | "mid" => "middle"
+    "end" | "late" => "end"
+    else => return none
+  }
+
+  if word is "early" | "mid" | "late" {
+    return Found { value: name, end: if next is "-" | "in" { at + 2 } else { at + 1 } }
+  }
+
+  if next == "of" { Found { value: name, end: at + 2 } } else { none }
+}
 
 fn placed(tokens: Tokens, at: Int, depth: Int) -> Found<Value>? {
   decreases depth
 
   if depth <= 0 { return none }
   start = tokens.skip(at, "the")
-  place = tokens.phrase(start, places) else return picked(tokens, start)
+  place = place_at(tokens, start) else return picked(tokens, start)
   for time_at in place.end..=place.end + 1 {
     if (placed(tokens, time_at, depth - 1) else values.read(tokens, time_at)) is some(found) {
       // Work may be "late in the morning" in another sense.
@@ -148,7 +150,7 @@ pub fn find(tokens: Tokens, from: Int) -> Int? {
 
 // Where the part is in "the end of lecture 3".
 pub fn find_part(tokens: Tokens, at: Int) -> Int? {
-  place = try tokens.phrase(tokens.skip(at, "the"), places)
+  place = try place_at(tokens, tokens.skip(at, "the"))
   if values.read(tokens, place.end)?.value is some(:numbered(_, _)) { place.end } else { none }
 }
 

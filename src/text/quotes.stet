@@ -47,6 +47,12 @@ pub fn Quotable.has(self, quote: Str) -> Bool {
   false
 }
 
+// Those of these quotes that are short enough to be here, which saves reading the rest for a title.
+pub fn Quotable.may_hold(self, quotes: [Text]) -> List<Text> {
+  room = @words.sum(word => word.text.size)
+  quotes.filter(quote => quote.bytes.count(it => it.is_letter() or it.is_digit()) <= room)
+}
+
 // The facts that none of these quotes takes in whole, each with its first such wording. A quote
 // counts at every place where it stands.
 pub fn Quotable.facts_outside(self, quotes: [Text]) -> Map<Fact, Text> {
