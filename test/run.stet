@@ -86,6 +86,28 @@ fn prepare_largest(lecturer: web.Client, support: web.Client) -> Text {
   id
 }
 
+// Returns the id of the largest assignment that's wrapped after every word, each in bold.
+fn prepare_wrapped(lecturer: web.Client, support: web.Client) -> Text {
+  passage = "**Go**\n**3**\n**days**\n**before**\n**late**\n**Oct.**\n\n".repeat(9)
+  quote = passage.repeat(2)
+  brief = json.object().put("title", "Due 3 May").put("text", quote.repeat(32)).finish()
+  id = lecturer.post_json<Assignment>("/assignments", brief).id
+  for _ in 0..100 {
+    mark = json.object().put("quote", quote).finish()
+    _ = lecturer.post_json<Assignment>("/assignments/{id}/requirements", mark)
+  }
+
+  passages = List.filled_by(200, at => Passage {
+    text: passage,
+    covers: List.filled_by(5, link => (at + 20 * link) % 100 + 1),
+  })
+
+  revision = support.get_json<Assignment>("/assignments/{id}").revision
+  draft = json.object().put("revision", revision).put("passages", passages).finish()
+  put(support, "/assignments/{id}/draft", draft)
+  id
+}
+
 // The same letter `size` times, with hyphens at up to `hyphens` places.
 fn hyphenated(edit rng: random.Rng, size: Int, hyphens: Int) -> Text {
   var letters = List<Text>.filled(size, "a")
@@ -164,6 +186,10 @@ fn main() {
     approve(lecturer, lookalikes)
     read_only_requirement(lecturer, student, lookalikes)
   }
+
+  wrapped = prepare_wrapped(lecturer, support)
+  _ = lecturer.get_json<Review>("/assignments/{wrapped}/review")
+  approve(lecturer, wrapped)
 
   id = prepare_largest(lecturer, support)
   if not lecturer.get_json<Review>("/assignments/{id}/review").is_ready { panic("it's held back") }
