@@ -125,7 +125,7 @@ Three gaps are shared by the rules about dates, quantities and limits:
 - Each date, quantity, limit, "not", "unless" or "both" that was found in a requirement is found in a passage linked to it, unless the requirement is signed off.
 - Each date, quantity, limit, "not" or "unless" that was found in a passage is in a requirement that it's linked to, unless it has links and they're all signed off. Each one found in the title is in the original's title.
 - Even with a sign-off, a requirement and its passages keep the dates, quantities and parts that were found in them, with their units, and gain no others. Their limits may change, and a number with no unit may gain one. It's only tested that the right ones are accepted. That includes telling "groups of 4" from "Act 4", and matching each such number to one quantity in the passages.
-- Even with a sign-off, a length of time that was found just before a "before" or an "after" in a requirement isn't found on only the other side in its passages.
+- Even with a sign-off, a length of time that was found just before a "before" or an "after" in a requirement isn't found on only the other side in its passages. That goes for "2 days early" against "2 days after" too.
 - Of the other words that hold an edition back, a sign-off accepts only "not", "unless", "if", "only", "may", "both", "before", "after" and their synonyms.
 - Each date, time or measurement that was found in an explanation, or in its term's name, is somewhere in the original, though perhaps with another limit. This leaves out most counts, such as "9 slides", and a day by itself, such as "the 9th".
 - Each listed term that was found in its title, a passage or another term's explanation is explained earlier.
@@ -148,9 +148,9 @@ Three gaps are shared by the rules about dates, quantities and limits:
 
 **Only checked at run time:** that a lecturer has at most 1,000 assignments.
 
-**Only tested:** that the approval route saves the edition that was checked, with no change in between, and that taking a sign-off back withdraws just an edition that needed it. Also finding the dates, quantities, limits, units, parts, small words and terms in English text, deciding which spellings are equal, and telling a measurement or a time such as "week 9" from any other number. One test tries over 150 wordings of a limit, in varied surroundings, and fails if dropping one goes unnoticed. Warnings, sentence difficulty, the page and the JSON, what each role may see and do otherwise, races and crashes are only tested too.
+**Only tested:** that the approval route saves the edition that was checked, with no change in between, and that taking a sign-off back withdraws just an edition that needed it. Also finding the dates, quantities, limits, units, parts, small words and terms in English text, deciding which line breaks and marks to read past, in a comparison or a quote, finding the title's requirements that an explanation may draw on, deciding which spellings are equal, and telling a measurement or a time such as "week 9" from any other number. One test tries over 150 wordings of a limit, in varied surroundings, and fails if dropping one goes unnoticed. Warnings, including those for what a title drops, sentence difficulty, the page and the JSON, what each role may see and do otherwise, races and crashes are only tested too.
 
 **Left to the lecturer:** the service doesn't understand a sentence. It can't tell that "describe" replaced "evaluate", that "peer-reviewed" went missing from "5 sources", or which thing a date or a "not" belongs to within one requirement or passage. Two values that change places there get at most a warning. So mark requirements one at a time, and read the preview before approving.
 
 ## The code
-src/text/ reads English. src/comparison.stet, src/additions.stet and src/layout.stet hold the main rules, src/rewording.stet says what can be signed off, src/review.stet gathers them, and src/edition.stet is the only way to make an edition. src/excerpt.stet picks out one requirement. src/routes/ has the handlers, src/access.stet the permissions and src/state.stet the stored data. src/layout_proof.stet and src/privacy.stet only hold proofs.
+src/text/ reads English. src/comparison.stet, src/directions.stet, src/additions.stet and src/layout.stet hold the main rules, src/rewording.stet says what can be signed off, src/review.stet gathers them, and src/edition.stet is the only way to make an edition. src/excerpt.stet picks out one requirement. src/routes/ has the handlers, src/access.stet the permissions and src/state.stet the stored data. src/layout_proof.stet and src/privacy.stet only hold proofs.

@@ -4,9 +4,11 @@ import ./findings { Finding, Problem }
 import ./text/gaps { Gap, gaps_in }
 
 pub spec fn keeps_directions(requirements: [Requirement], passages: [Passage]) -> Bool {
-  every requirement in requirements {
-    every gap in gaps_in(requirement.quote) { is_kept(gap, requirement.number, passages) }
-  }
+  every it in requirements { are_kept(gaps_in(it.quote), it.number, passages) }
+}
+
+spec fn are_kept(gaps: [Gap], number: Int, passages: [Passage]) -> Bool {
+  every gap in gaps { is_kept(gap, number, passages) }
 }
 
 // If a linked passage has that length of time on the other side, one has it on the same side too.
@@ -31,20 +33,52 @@ pub fn problems(requirements: [Requirement], passages: [Passage]) -> List<Findin
   claim result.is_empty() == keeps_directions(requirements, passages)
 
   all_asked = requirements.map(it => gaps_in(it.quote))
+  prove every at in 0..requirements.size { gaps_in(requirements[at].quote) returns _ }
+  prove every at in 0..requirements.size {
+    identical(all_asked[at], gaps_in(requirements[at].quote))
+  }
+
   if all_asked.all(it => it.is_empty()) { return [] }
 
   all_said = passages.map(it => Said { covers: it.covers, gaps: gaps_in(it.text) })
+  prove every at in 0..passages.size { gaps_in(passages[at].text) returns _ }
+  prove describes(all_said, passages)
   var found = List<Finding<Problem>>()
   for at, Requirement { number, .. } in requirements {
-    found += all_asked[at]
-      .filter(gap => is_turned(gap, number, all_said))
-      .map(gap => Finding { kind: Problem.lost, place: :requirement(number), words: gap.words })
+    invariant found.is_empty() == every done in 0..at {
+      are_kept(all_asked[done], requirements[done].number, passages)
+    }
+
+    extra = turned(all_asked[at], number, all_said)
+    prove extra.is_empty() == are_kept(all_asked[at], number, passages)
+    found += extra
   }
 
   found
 }
 
+spec fn describes(all_said: [Said], passages: [Passage]) -> Bool {
+  all_said.size == passages.size and every at in 0..passages.size {
+    all_said[at].covers == passages[at].covers
+      and identical(all_said[at].gaps, gaps_in(passages[at].text))
+  }
+}
+
+fn turned(asked: [Gap], number: Int, all_said: [Said]) -> List<Finding<Problem>> {
+  claim every passages: List<Passage> {
+    if describes(all_said, passages) { result.is_empty() == are_kept(asked, number, passages) }
+  }
+
+  asked
+    .filter(gap => is_turned(gap, number, all_said))
+    .map(gap => Finding { kind: Problem.lost, place: :requirement(number), words: gap.words })
+}
+
 fn is_turned(gap: Gap, number: Int, all_said: [Said]) -> Bool {
+  claim every passages: List<Passage> {
+    if describes(all_said, passages) { result == not is_kept(gap, number, passages) }
+  }
+
   not all_said.any(said => said.covers.has(number) and said.gaps.any(it => is_same(it, gap)))
     and all_said.any(said => said.covers.has(number) and said.gaps.any(it => is_rival(it, gap)))
 }

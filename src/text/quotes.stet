@@ -36,6 +36,8 @@ pub fn Quotable.has(self, quote: Str) -> Bool {
   words = words_in(read(quote))
   codes = words.map(word => code(@distinct, word))
   for start in 0..=@words.size - words.size {
+    invariant every done in 0..start { @words[done..done + words.size] != words }
+
     end = start + words.size
     if @codes[start..end] == codes and @words[start..end] == words {
       prove every at in 0..words.size { @words[start + at] == words[at] }
