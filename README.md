@@ -93,7 +93,7 @@ Whoever runs it should know:
 NOTES.md has the rules. The service goes by lists of words, and these are their limits.
 
 - **Line breaks.** A line that starts in lower case goes on from the last. So does one that starts with a number after a word that may limit or label it, so "Look it over" limits a "500 words" on the next line, unless a blank line comes between. A limit that follows its own quantity, as in "500 words max", stays with that. A number that ends a line takes its noun from the next, as in "Cite 5" and "UK cases", only after a limit or a verb that's listed in src/text/lines.stet.
-- **Lists.** A line is an item if it starts with a bullet, or with a dash and a space. One that starts with "5." or "(b)" is an item if it's next in order to another such line. A dash that touches its number is a minus sign. After a line that could be complete, it's a bullet if it counts things, as in "-20 samples", or if the line next to it starts with a dash too.
+- **Lists.** A line is an item if it starts with a bullet, or with a dash and a space. One that starts with "5." or "(b)", and goes on, is an item if it's next in order to another such line, or is a "1." under a plural such as "Questions". A dash that touches its number is a minus sign. After a line that could be complete, it's a bullet if it counts things, as in "-20 samples", or if the line next to it starts with a dash too.
 - **Marks.** A lone asterisk, underscore or quotation mark isn't taken out, nor is one between two digits, as in 2\*3, so it can still part a value from its limit. Nor is the mark before an "A" or "I" that starts a title or a sentence, so that the book "A Doll's House" isn't book A.
 - **Limits that aren't known.** The wordings that hold an edition back are in src/text/qualifiers.stet and trailing.stet. Doubtful ones, such as "nearly" or "tops", are in src/text/hints.stet, and only give an `unread_limit` warning, when they stand beside a value or a grade. Any other wording, such as "500 words should be plenty", is passed over with no warning.
 - **Limits after a quantity.** It knows "or more", "or fewer", "or over", "or under", "maximum", "minimum" and their close synonyms, which are in src/text/trailing.stet. One stays with its quantity across a description of up to 12 words, such as "articles from journals". Beyond that, or after a clause, it only has to be somewhere in the passages, so a fair "at least" may be held back. There it's missed if it seems to describe the next word, as in "or more recent art".

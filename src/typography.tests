@@ -62,6 +62,7 @@ const sentences: List<Str> = """
   Read chapters 3 and 4, p. 12 and pp. 20 to 30 of the notes.
   Do the Week 3 readings.
   Section A covers the war.
+  Do Section A. Then do Section B.
   Part 1 needs a plan.
   Get at least a grade B or above.
   Submit by 3 May 2027 via Moodle.

@@ -186,8 +186,9 @@ fn Lines.is_ordinary_word(self, at: Int) -> Bool {
 
 const instructions: Set<Text> = word_set("""
   add analyse analyze answer ask attach attempt attend bring check choose cite collect compare
-  complete describe discuss do draw email explain find finish give hand include interview keep list make pick
-  prepare present provide read review see select send show solve start study submit take try upload use watch write
+  complete describe discuss do draw email explain find finish give hand include interview keep list
+  make pick prepare present provide read review see select send show solve start study submit take
+  try upload use watch write
   """)
 
 // Whether this line says what the last one's number counts, as in "Cite 5⏎UK cases". It doesn't in

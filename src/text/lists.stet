@@ -43,7 +43,8 @@ pub fn is_among_dashes(tokens: Tokens, at: Int) -> Bool {
 fn marker_at(tokens: Tokens, at: Int) -> Marker? {
   name_at = tokens.skip(at, "(")
   (name, closing) = (tokens.text(name_at), tokens.text(name_at + 1))
-  if closing is not "." | ")" or tokens.text(name_at + 2) is "and" | "or" | "," { return none }
+  has_item = tokens.text(name_at + 2) is not "" | "\n" | "and" | "or" | ","
+  if closing is not "." | ")" or not has_item { return none }
   kind = if tokens.kind(name_at) is some(:figures) { "1" } else { "a" }
   Marker { at, style: "{if name_at > at { "(" } else { "" }}{kind}{closing}", name }
 }
