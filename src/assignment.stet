@@ -208,10 +208,12 @@ fn Original.position_of(self, number: Int) -> Int? {
 }
 
 fn Original.check_quote(self, quote: Str) {
-  if not Quotable(@text).has(quote) and not Quotable(@title).has(quote) {
-    fail error.conflict(
-      "quote the original, without cutting a word or a value short",
-      code: "not_a_quote",
-    )
+  for source in [@text[..], @title[..]] {
+    if Quotable(source).has(quote) { return }
   }
+
+  fail error.conflict(
+    "quote the original, without cutting a word or a value short",
+    code: "not_a_quote",
+  )
 }
