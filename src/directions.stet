@@ -33,25 +33,16 @@ pub fn problems(requirements: [Requirement], passages: [Passage]) -> List<Findin
   claim result.is_empty() == keeps_directions(requirements, passages)
 
   all_asked = requirements.map(it => gaps_in(it.quote))
-  prove every at in 0..requirements.size { gaps_in(requirements[at].quote) returns _ }
-  prove every at in 0..requirements.size {
-    identical(all_asked[at], gaps_in(requirements[at].quote))
-  }
-
   if all_asked.all(it => it.is_empty()) { return [] }
 
   all_said = passages.map(it => Said { covers: it.covers, gaps: gaps_in(it.text) })
-  prove every at in 0..passages.size { gaps_in(passages[at].text) returns _ }
-  prove describes(all_said, passages)
   var found = List<Finding<Problem>>()
   for at, Requirement { number, .. } in requirements {
     invariant found.is_empty() == every done in 0..at {
       are_kept(all_asked[done], requirements[done].number, passages)
     }
 
-    extra = turned(all_asked[at], number, all_said)
-    prove extra.is_empty() == are_kept(all_asked[at], number, passages)
-    found += extra
+    found += turned(all_asked[at], number, all_said)
   }
 
   found

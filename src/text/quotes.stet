@@ -40,7 +40,6 @@ pub fn Quotable.has(self, quote: Str) -> Bool {
 
     end = start + words.size
     if @codes[start..end] == codes and @words[start..end] == words {
-      prove every at in 0..words.size { @words[start + at] == words[at] }
       prove stands_at(@reading, read(quote), start)
       return true
     }
