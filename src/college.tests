@@ -30,20 +30,24 @@ pub const essay_requirements: List<Text> = [
   "Submissions are due by 17:00 on the twelfth of March 2027 unless an extension has been granted.",
 ]
 
-pub fn brief(text: Str) -> Text {
-  json.object().put("title", "Essay").put("text", text).finish()
+pub fn brief(text: Str, title: Str = "Essay") -> Text {
+  json.object().put("title", title).put("text", text).finish()
 }
 
 pub fn quote(text: Str) -> Text { json.object().put("quote", text).finish() }
 
-// Sets an essay, marks its two requirements and returns its id.
-pub fn set_essay(lecturer: TestClient) -> Text {
-  id = lecturer.post("/assignments", brief(essay_requirements.join(" "))).text_at("id")
-  for text in essay_requirements {
+// Sets an assignment, marks these requirements and returns its id.
+pub fn set_assignment(lecturer: TestClient, body: Str, quotes: [Text]) -> Text {
+  id = lecturer.post("/assignments", body).text_at("id")
+  for text in quotes {
     expect lecturer.post("/assignments/{id}/requirements", quote(text)).status() == 200
   }
 
   id
+}
+
+pub fn set_essay(lecturer: TestClient) -> Text {
+  set_assignment(lecturer, brief(essay_requirements.join(" ")), essay_requirements)
 }
 
 pub const plain_length = "Write an appraisal. You must use no more than 2,000 words."
@@ -55,18 +59,24 @@ pub fn revision(staff: TestClient, id: Str) -> Int {
   staff.get("/assignments/{id}").int_at("revision")
 }
 
-// A draft of the essay, with `deadline` as its passage for the second requirement.
-pub fn draft(seen_revision: Int, deadline: Str = plain_deadline) -> Text {
-  passages: List<Passage> = [
-    Passage { text: plain_length, covers: [1] },
-    Passage { text: deadline, covers: [2] },
-  ]
-  json.object().put("revision", seen_revision).put("passages", passages).finish()
+pub fn draft(seen_revision: Int, passages: List<Passage>, title: Text? = none) -> Text {
+  body = json.object().put("revision", seen_revision).put("passages", passages)
+  if title is none { body.finish() } else { body.put("title", title).finish() }
+}
+
+// Replaces the draft.
+pub fn write_passages(support: TestClient, id: Str, passages: List<Passage>, title: Text? = none) {
+  body = draft(revision(support, id), passages, title)
+  expect support.put("/assignments/{id}/draft", body).status() == 200
+}
+
+// The essay's passages, with `deadline` for its second requirement.
+pub fn essay_passages(deadline: Str = plain_deadline) -> List<Passage> {
+  [Passage { text: plain_length, covers: [1] }, Passage { text: deadline, covers: [2] }]
 }
 
 pub fn write_draft(support: TestClient, id: Str, deadline: Str = plain_deadline) {
-  expect support.put("/assignments/{id}/draft", draft(revision(support, id), deadline)).status()
-    == 200
+  write_passages(support, id, essay_passages(deadline))
 }
 
 pub fn explain(staff: TestClient, id: Str, term: Str, explanation: Str) {
@@ -76,6 +86,20 @@ pub fn explain(staff: TestClient, id: Str, term: Str, explanation: Str) {
 
 pub fn approve(lecturer: TestClient, id: Str, seen_revision: Int) -> Reply {
   lecturer.put("/assignments/{id}/approval", json.object().put("revision", seen_revision).finish())
+}
+
+pub fn is_ready(staff: TestClient, id: Str) -> Bool {
+  review = staff.get("/assignments/{id}/review")
+  review.json_at("problems") == "[]" and review.json_at("is_ready") == "true"
+}
+
+pub fn publish(lecturer: TestClient, id: Str) {
+  expect is_ready(lecturer, id) and approve(lecturer, id, revision(lecturer, id)).status() == 204
+}
+
+pub fn is_held_back(lecturer: TestClient, id: Str) -> Bool {
+  reply = approve(lecturer, id, revision(lecturer, id))
+  reply.status() == 409 and reply.text_at("error") == "held_back"
 }
 
 // Takes an essay as far as a draft that's ready, and returns its id.
@@ -89,18 +113,12 @@ pub fn prepare_essay(lecturer: TestClient, support: TestClient) -> Text {
 
 pub fn publish_essay(lecturer: TestClient, support: TestClient) -> Text {
   id = prepare_essay(lecturer, support)
-  expect approve(lecturer, id, revision(lecturer, id)).status() == 204
+  publish(lecturer, id)
   id
 }
 
 pub fn is_published(staff: TestClient, id: Str) -> Bool {
   staff.get("/assignments/{id}").contains("published_revision")
-}
-
-// Replaces the draft's passages.
-pub fn write_passages(support: TestClient, id: Str, passages: List<Passage>) {
-  body = json.object().put("revision", revision(support, id)).put("passages", passages).finish()
-  expect support.put("/assignments/{id}/draft", body).status() == 200
 }
 
 // Sets an assignment that has just these requirements, drafts it and returns its id.
@@ -110,11 +128,7 @@ pub fn set_reworded(
   quotes: [Text],
   passages: List<Passage>,
 ) -> Text {
-  id = lecturer.post("/assignments", brief(quotes.join(" "))).text_at("id")
-  for text in quotes {
-    expect lecturer.post("/assignments/{id}/requirements", quote(text)).status() == 200
-  }
-
+  id = set_assignment(lecturer, brief(quotes.join(" ")), quotes)
   write_passages(support, id, passages)
   id
 }

@@ -1,15 +1,14 @@
-import json
 import tasks
 import server/access_test { Customer }
 import server/request_search
 import server/scenarios { Reply, anonymous, day, wait }
 import server/two_worlds
-import ./assignment { Passage }
 import ./college {
-  admin_settings, approve, brief, is_published, prepare_essay, publish_essay, draft,
-  essay_requirements, explain, log_in, member, quote, revision, set_essay, set_role, sign_off,
-  signature, write_draft,
+  admin_settings, approve, brief, draft, essay_passages, essay_requirements, explain, is_published,
+  log_in, member, prepare_essay, publish_essay, quote, revision, set_essay, set_reworded, set_role,
+  sign_off, signature, write_draft, write_passages,
 }
+import ./verdicts { linked }
 
 pub fn with_server(scene: fn()) { scenarios.run(main, settings: admin_settings, scene) }
 
@@ -74,7 +73,8 @@ test "each route for staff lets in just the roles that README.md lists" with sce
       ("DELETE", "/requirements/1/sign-off", "", "lecturer", 200),
       ("PUT", "/terms/viva", `{}`, "lecturer support", 200),
       ("DELETE", "/terms/extension", "", "lecturer", 200),
-      ("PUT", "/draft", draft(6), "support", 200),
+      ("PUT", "/draft", draft(6, essay_passages()), "support", 200),
+      ("PUT", "/draft", `{"revision":6,"title":null,"passages":[]}`, "support", 200),
       ("GET", "/review", "", "lecturer support admin", 200),
       ("PUT", "/approval", `{"revision":6}`, "lecturer", 204),
       ("DELETE", "/approval", "", "lecturer admin", 204),
@@ -97,7 +97,8 @@ test "when two writers save over the same revision, one is told" with scenarios 
     id = set_essay(lee)
     seen = revision(lee, id)
     statuses = simulate(only: [], () => tasks.map_index(2, i => {
-      writers[i].put("/assignments/{id}/draft", draft(seen, "By writer {i}.")).status()
+      body = draft(seen, essay_passages("By writer {i}."))
+      writers[i].put("/assignments/{id}/draft", body).status()
     }))
 
     expect statuses.sorted() == [200, 409]
@@ -172,10 +173,7 @@ test "a reversed limit is held back, and a thing said less often is a warning" w
     expect lee.post("{path}/requirements", quote(original)).status() == 200
 
     for (limit, is_faithful) in [("or more", false), ("maximum", true)] {
-      text = "Use 10 slides {limit}. Do not use Wikipedia. Use AI tools."
-      passages: List<Passage> = [Passage { text, covers: [1] }]
-      body = json.object().put("revision", revision(sue, id)).put("passages", passages).finish()
-      seen = sue.put("{path}/draft", body).int_at("revision")
+      write_passages(sue, id, linked("Use 10 slides {limit}. Do not use Wikipedia. Use AI tools."))
 
       review = lee.get("{path}/review")
       expect (review.int_at("problems.size") == 0) == is_faithful
@@ -183,7 +181,7 @@ test "a reversed limit is held back, and a thing said less often is a warning" w
       expect ["kind", "place", "words"].map(field => review.json_at("warnings.0.{field}"))
         == [`"said_less"`, `{"requirement":1}`, `"not"`]
 
-      reply = approve(lee, id, seen)
+      reply = approve(lee, id, revision(lee, id))
       expect if is_faithful { reply.status() == 204 } else { reply.text_at("error") == "held_back" }
       expect ann.get("/editions/{id}").status() == if is_faithful { 200 } else { 404 }
     }
@@ -194,12 +192,8 @@ test "a student meets a term's explanation first, and staff are told if it wasn'
     with scenarios {
   with_server(() => {
     (ann, lee, sue) = (member("ann"), member("lee", "lecturer"), member("sue", "support"))
-    id = lee.post("/assignments", brief("Write a synopsis.")).text_at("id")
+    id = set_reworded(lee, sue, ["Write a synopsis."], linked("Tell the story in short."))
     path = "/assignments/{id}"
-    expect lee.post("{path}/requirements", quote("Write a synopsis.")).status() == 200
-    passages: List<Passage> = [Passage { text: "Tell the story in short.", covers: [1] }]
-    body = json.object().put("revision", revision(sue, id)).put("passages", passages).finish()
-    expect sue.put("{path}/draft", body).status() == 200
 
     expect sue.put("{path}/terms/synopsis", `{}`).status() == 200
     explain(sue, id, "narrative (story)".percent_encode(), "What takes place.")
@@ -278,7 +272,7 @@ test "edits that race with an approval never reach a student" with scenarios {
     (ann, lee, sue) = (member("ann"), member("lee", "lecturer"), member("sue", "support"))
     id = prepare_essay(lee, sue)
     seen = revision(lee, id)
-    unseen = draft(seen, "{college.plain_deadline} Bring cake.")
+    unseen = draft(seen, essay_passages("{college.plain_deadline} Bring cake."))
     statuses = simulate(only: [], () => tasks.map_index(2, i => {
       if i == 0 { return approve(lee, id, seen).status() }
       sue.put("/assignments/{id}/draft", unseen).status()

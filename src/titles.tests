@@ -1,9 +1,8 @@
 // What the original's title asks for doesn't vanish under a draft's title.
 import error
-import json
 import server/scenarios { TestClient }
 import ./assignment { Assignment, Draft, Original, Passage, Term }
-import ./college { approve, member, quote, revision }
+import ./college { approve, brief, member, quote, revision, set_assignment, write_passages }
 import ./main { with_server }
 import ./review { Review }
 
@@ -11,19 +10,14 @@ const essay = "Write an essay."
 const long_title = "Essay (2,000 words, due 3 May)"
 
 fn set_titled(lecturer: TestClient, title: Str) -> Text {
-  brief = json.object().put("title", title).put("text", essay).finish()
-  id = lecturer.post("/assignments", brief).text_at("id")
-  expect lecturer.post("/assignments/{id}/requirements", quote(essay)).status() == 200
-  id
+  set_assignment(lecturer, brief(essay, title), [essay])
 }
 
 // Drafts the essay, with any passage for requirement 2, and returns the review's findings.
 fn review_of(support: TestClient, id: Str, title: Text?, second: Text? = none) -> List<Text> {
   var passages: List<Passage> = [Passage { text: essay, covers: [1] }]
   if second is some(text) { passages.push(Passage { text, covers: [2] }) }
-  body = json.object().put("revision", revision(support, id)).put("title", title)
-  expect support.put("/assignments/{id}/draft", body.put("passages", passages).finish()).status()
-    == 200
+  write_passages(support, id, passages, title)
 
   reply = support.get("/assignments/{id}/review")
   ["problems", "warnings"].flat_map(list => List.filled_by(reply.int_at("{list}.size"), at => {

@@ -13,7 +13,7 @@ pub type Verdict = clean | warned | needs_sign_off | refused
 pub fn drafted(original: Text, passage: Text) -> Assignment {
   var assignment = Assignment { original: Original { title: "Essay", text: original } }
   assignment.mark(original)
-  assignment.rewrite(Draft { passages: [Passage { text: passage, covers: [1] }] })
+  assignment.rewrite(Draft { passages: linked(passage) })
   assignment
 }
 
@@ -44,3 +44,6 @@ pub fn meaning(text: Str) -> Meaning {
     for_sign_offs: bounds.meanings(reading),
   }
 }
+
+// The only passage of a draft, which is linked to requirement 1.
+pub fn linked(text: Text) -> List<Passage> { [Passage { text, covers: [1] }] }

@@ -59,6 +59,29 @@ fn put(api: web.Client, path: Url, body: Str) {
   _ = api.request(path, web.Request { method: "PUT", body: :bytes("application/json", body) })
 }
 
+fn set_assignment(lecturer: web.Client, title: Str, text: Str, quotes: [Text]) -> Text {
+  brief = json.object().put("title", title).put("text", text).finish()
+  id = lecturer.post_json<Assignment>("/assignments", brief).id
+  for quote in quotes {
+    mark = json.object().put("quote", quote).finish()
+    _ = lecturer.post_json<Assignment>("/assignments/{id}/requirements", mark)
+  }
+
+  id
+}
+
+fn revision(staff: web.Client, id: Str) -> Int {
+  staff.get_json<Assignment>("/assignments/{id}").revision
+}
+
+fn write_passages(support: web.Client, id: Str, passages: List<Passage>) {
+  draft = json.object().put("revision", revision(support, id)).put("passages", passages).finish()
+  put(support, "/assignments/{id}/draft", draft)
+}
+
+// The links of the passage at `at`. With 200 passages, each of 100 requirements gets 10.
+fn five_links(at: Int) -> List<Int> { List.filled_by(5, link => (at + 20 * link) % 100 + 1) }
+
 // 500 characters, with 125 different values.
 fn figures(first: Int) -> Text { List.filled_by(125, at => "{first + at};").join("") }
 
@@ -66,23 +89,18 @@ fn figures(first: Int) -> Text { List.filled_by(125, at => "{first + at};").join
 // as long as it may be. Each explanation needs the next.
 fn prepare_largest(lecturer: web.Client, support: web.Client) -> Text {
   quote = figures(100) + figures(225)
-  brief = json.object().put("title", "Sums").put("text", quote.repeat(30)).finish()
-  id = lecturer.post_json<Assignment>("/assignments", brief).id
+  id = set_assignment(lecturer, "Sums", quote.repeat(30), List.filled(100, quote))
   for term in 100..200 {
-    mark = json.object().put("quote", quote).finish()
-    _ = lecturer.post_json<Assignment>("/assignments/{id}/requirements", mark)
     explanation = json.object().put("explanation", "{term + 1};{" a".repeat(248)}").finish()
     put(support, "/assignments/{id}/terms/{term}", explanation)
   }
 
   passages = List.filled_by(200, at => Passage {
     text: figures(if at < 100 { 100 } else { 225 }),
-    covers: List.filled_by(5, link => (at + 20 * link) % 100 + 1),
+    covers: five_links(at),
   })
 
-  revision = support.get_json<Assignment>("/assignments/{id}").revision
-  draft = json.object().put("revision", revision).put("passages", passages).finish()
-  put(support, "/assignments/{id}/draft", draft)
+  write_passages(support, id, passages)
   id
 }
 
@@ -90,21 +108,10 @@ fn prepare_largest(lecturer: web.Client, support: web.Client) -> Text {
 fn prepare_wrapped(lecturer: web.Client, support: web.Client) -> Text {
   passage = "**Go**\n**3**\n**days**\n**before**\n**late**\n**Oct.**\n\n".repeat(9)
   quote = passage.repeat(2)
-  brief = json.object().put("title", "Due 3 May").put("text", quote.repeat(32)).finish()
-  id = lecturer.post_json<Assignment>("/assignments", brief).id
-  for _ in 0..100 {
-    mark = json.object().put("quote", quote).finish()
-    _ = lecturer.post_json<Assignment>("/assignments/{id}/requirements", mark)
-  }
+  id = set_assignment(lecturer, "Due 3 May", quote.repeat(32), List.filled(100, quote))
+  passages = List.filled_by(200, at => Passage { text: passage, covers: five_links(at) })
 
-  passages = List.filled_by(200, at => Passage {
-    text: passage,
-    covers: List.filled_by(5, link => (at + 20 * link) % 100 + 1),
-  })
-
-  revision = support.get_json<Assignment>("/assignments/{id}").revision
-  draft = json.object().put("revision", revision).put("passages", passages).finish()
-  put(support, "/assignments/{id}/draft", draft)
+  write_passages(support, id, passages)
   id
 }
 
@@ -125,9 +132,7 @@ fn with_parts(number: Int) -> Text {
 // do at every place. That's the most work for the finder, which runs while other writers wait.
 fn prepare_lookalikes(lecturer: web.Client, support: web.Client, has_parts: Bool) -> Text {
   var rng = random.new(1)
-  brief = json.object().put("title", "Letters").put("text", "Read.").finish()
-  id = lecturer.post_json<Assignment>("/assignments", brief).id
-  _ = lecturer.post_json<Assignment>("/assignments/{id}/requirements", `{"quote": "Read."}`)
+  id = set_assignment(lecturer, "Letters", "Read.", ["Read."])
   for number in 0..100 {
     names = List.filled_by(6, at => {
       if has_parts { with_parts(6 * number + at) } else { hyphenated(edit rng, 30, 5) }
@@ -138,9 +143,7 @@ fn prepare_lookalikes(lecturer: web.Client, support: web.Client, has_parts: Bool
   }
 
   passages = List.filled_by(200, _ => Passage { text: hyphenated(edit rng, 280, 220), covers: [1] })
-  revision = support.get_json<Assignment>("/assignments/{id}").revision
-  draft = json.object().put("revision", revision).put("passages", passages).finish()
-  put(support, "/assignments/{id}/draft", draft)
+  write_passages(support, id, passages)
   id
 }
 
@@ -148,23 +151,22 @@ fn prepare_lookalikes(lecturer: web.Client, support: web.Client, has_parts: Bool
 fn reword_and_sign(lecturer: web.Client, support: web.Client, id: Str) {
   passages = List.filled_by(200, at => Passage {
     text: List.filled_by(100, step => ">{100 + (at / 20 * 25 + step) % 250};").join(""),
-    covers: List.filled_by(5, link => (at + 20 * link) % 100 + 1),
+    covers: five_links(at),
   })
 
-  revision = support.get_json<Assignment>("/assignments/{id}").revision
-  draft = json.object().put("revision", revision).put("passages", passages).finish()
-  put(support, "/assignments/{id}/draft", draft)
+  write_passages(support, id, passages)
   if lecturer.get_json<Review>("/assignments/{id}/review").is_ready { panic("it needs sign-offs") }
 
+  first = revision(lecturer, id)
   for number in 1..=100 {
-    body = json.object().put("revision", revision + number).put("reason", "é".repeat(500)).finish()
+    body = json.object().put("revision", first + number - 1).put("reason", "é".repeat(500)).finish()
     put(lecturer, "/assignments/{id}/requirements/{number}/sign-off", body)
   }
 }
 
 fn approve(lecturer: web.Client, id: Str) {
-  revision = lecturer.get_json<Assignment>("/assignments/{id}").revision
-  put(lecturer, "/assignments/{id}/approval", json.object().put("revision", revision).finish())
+  body = json.object().put("revision", revision(lecturer, id)).finish()
+  put(lecturer, "/assignments/{id}/approval", body)
 }
 
 // Its one requirement has every passage. Once its terms change, each is searched for both lists.

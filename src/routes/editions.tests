@@ -2,7 +2,7 @@
 import tasks
 import server/scenarios { TestClient, anonymous, kill, start }
 import ../assignment { Passage }
-import ../college { approve, explain, member, revision, set_reworded, write_passages }
+import ../college { explain, member, publish, set_reworded, write_passages }
 import ../main { with_server }
 
 const story = "The story, told in short."
@@ -14,10 +14,6 @@ fn essay_with(middle: List<Passage>) -> List<Passage> {
   [Passage { text: "Your essay" }, Passage { text: "Write a synopsis.", covers: [1] }]
     + middle
     + [Passage { text: "Use 200 words.", covers: [1] }]
-}
-
-fn publish(lecturer: TestClient, id: Str) {
-  expect approve(lecturer, id, revision(lecturer, id)).status() == 204
 }
 
 // Gives the scene a student, the lecturer, a member of support and the published essay's id.

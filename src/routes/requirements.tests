@@ -3,15 +3,14 @@ import tasks
 import server/scenarios { TestClient, kill, start }
 import ../assignment { Passage }
 import ../college {
-  approve, brief, log_in, member, quote, revision, set_reworded, sign_off_path, signature,
-  write_passages,
+  approve, brief, draft, is_held_back, is_ready, log_in, member, publish, quote, revision,
+  set_reworded, sign_off_path, signature, write_passages,
 }
 import ../main { with_server }
+import ../verdicts { linked }
 
 const anonymous_work = "Work must be anonymous."
 const no_name = "Do not put your name on it."
-
-fn linked(text: Text) -> List<Passage> { [Passage { text, covers: [1] }] }
 
 // As JSON.
 fn reason(staff: TestClient, id: Str) -> Text {
@@ -161,7 +160,7 @@ test "a passage that's changed during a sign-off is never signed" with scenarios
     (lee, sue) = (member("lee", "lecturer"), member("sue", "support"))
     id = set_reworded(lee, sue, [anonymous_work], linked(no_name))
     seen = revision(lee, id)
-    unseen = json.object().put("revision", seen).put("passages", linked("Do not work.")).finish()
+    unseen = draft(seen, linked("Do not work."))
     statuses = simulate(only: [], () => tasks.map_index(2, i => {
       if i == 0 { return lee.put(sign_off_path(id), signature(seen)).status() }
       sue.put("/assignments/{id}/draft", unseen).status()
@@ -175,20 +174,6 @@ test "a passage that's changed during a sign-off is never signed" with scenarios
         (409, 200, "Do not work.", "null")
       }
   })
-}
-
-fn is_held_back(lecturer: TestClient, id: Str) -> Bool {
-  reply = approve(lecturer, id, revision(lecturer, id))
-  reply.status() == 409 and reply.text_at("error") == "held_back"
-}
-
-fn is_ready(staff: TestClient, id: Str) -> Bool {
-  review = staff.get("/assignments/{id}/review")
-  review.json_at("problems") == "[]" and review.json_at("is_ready") == "true"
-}
-
-fn publish(lecturer: TestClient, id: Str) {
-  expect is_ready(lecturer, id) and approve(lecturer, id, revision(lecturer, id)).status() == 204
 }
 
 // Returns the id of an edition that's up thanks to a sign-off.
