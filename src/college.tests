@@ -3,6 +3,7 @@
 import json
 import server/scenarios { Reply, TestClient, anonymous, as_user }
 import ./assignment { Passage }
+import ./verdicts { finding_line }
 
 pub const admin_settings: List<Text> = ["ADMIN_NAME=admin", "ADMIN_PASSWORD=admin password"]
 
@@ -86,6 +87,15 @@ pub fn explain(staff: TestClient, id: Str, term: Str, explanation: Str) {
 
 pub fn approve(lecturer: TestClient, id: Str, seen_revision: Int) -> Reply {
   lecturer.put("/assignments/{id}/approval", json.object().put("revision", seen_revision).finish())
+}
+
+// The problems in an assignment's review, and then the warnings.
+pub fn findings_at(staff: TestClient, id: Str) -> List<Text> {
+  review = staff.get("/assignments/{id}/review")
+  ["problems", "warnings"].flat_map(list => List.filled_by(review.int_at("{list}.size"), at => {
+    (kind, words) = (review.text_at("{list}.{at}.kind"), review.text_at("{list}.{at}.words"))
+    finding_line(kind, words, is_warning: list == "warnings")
+  }))
 }
 
 pub fn is_ready(staff: TestClient, id: Str) -> Bool {

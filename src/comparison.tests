@@ -1,37 +1,40 @@
+import ./verdicts { drafted, findings_for, findings_in, linked }
+
 fn marked(quotes: [Text]) -> List<Requirement> {
   List.filled_by(quotes.size, at => Requirement { number: at + 1, quote: quotes[at] })
 }
 
-// What's found when `texts` replace one requirement.
-fn compare(quote: Text, texts: [Text]) -> List<Text> {
-  (requirements, passages) = (marked([quote]), texts.map(text => Passage { text, covers: [1] }))
-  problems(requirements, passages).map(it => "{it.kind.name}: {it.words}")
-    + warnings(requirements, passages).map(it => "{it.kind.name}? {it.words}")
-}
+expect findings_in(
+  drafted(
+    ["Submit two thousand words on the first of May."],
+    linked("Write 2,000 words.") + linked("Hand in on May 1."),
+  )
+) == []
 
-expect compare("Submit two thousand words on the first of May.", [
-  "Write 2,000 words.", "Hand in on May 1.",
-]) == []
+expect findings_in(drafted(["Discuss Hamlet."], [])) == ["not_covered: Discuss Hamlet."]
 
-expect compare("Discuss Hamlet.", []) == ["not_covered: Discuss Hamlet."]
-
-expect compare("Write 2000 words.", ["Write 200 words."])
+expect findings_for("Write 2000 words.", "Write 200 words.")
   == ["lost: 2000 words", "made_up: 200 words"]
 
-expect compare("Submit on 3 May.", ["Submit on 3 May.", "4 May is fine."]) == ["made_up: 4 May"]
-expect compare("Attend unless ill.", ["Come if ill."]) == ["lost: unless", "word_added? if"]
-expect compare("Use Wikipedia.", ["Don't use Wikipedia."]) == ["made_up: Don't"]
-expect compare("You must attend.", ["You may come."]) == ["made_up: may", "word_dropped? must"]
-expect compare("Late work loses 5%.", ["If you are late, you lose 5%."]) == ["word_added? If"]
+expect findings_in(
+  drafted(["Submit on 3 May."], linked("Submit on 3 May.") + linked("4 May is fine."))
+) == ["made_up: 4 May"]
 
-expect compare("Plan: 3 May. Essay: 9 May.", ["Plan: 9 May. Essay: 3 May."])
+expect findings_for("Attend unless ill.", "Come if ill.") == ["lost: unless", "word_added? if"]
+expect findings_for("Use Wikipedia.", "Don't use Wikipedia.") == ["made_up: Don't"]
+expect findings_for("You must attend.", "You may come.") == ["made_up: may", "word_dropped? must"]
+expect findings_for("Late work loses 5%.", "If you are late, you lose 5%.") == ["word_added? If"]
+
+expect findings_for("Plan: 3 May. Essay: 9 May.", "Plan: 9 May. Essay: 3 May.")
   == ["reordered? 3 May; 9 May"]
 
 test "a word that may be a limit is a warning, unless both texts have it" {
-  expect compare("Write nearly 500 words.", ["Write 500 words."]) == ["unread_limit? nearly"]
-  expect compare("Write 500 words.", ["Write 500 words, tops."]) == ["unread_limit? tops"]
-  expect compare("Write nearly 500 words.", ["Write it.", "Use nearly 500 words."]) == []
-  expect compare("Get above a grade B.", ["Get below a grade B."])
+  expect findings_for("Write nearly 500 words.", "Write 500 words.") == ["unread_limit? nearly"]
+  expect findings_for("Write 500 words.", "Write 500 words, tops.") == ["unread_limit? tops"]
+  expect findings_in(
+    drafted(["Write nearly 500 words."], linked("Write it.") + linked("Use nearly 500 words."))
+  ) == []
+  expect findings_for("Get above a grade B.", "Get below a grade B.")
     == ["unread_limit? above", "unread_limit? below"]
 
   passages = [Passage { text: "Work till 3 May.", covers: [2] }]
@@ -118,9 +121,9 @@ test "a warning says what the passages together have less often, if they have it
 }
 
 test "a change to the word that says how a value applies is a warning" {
-  expect compare("Keep it shy of 500 words.", ["Write 500 words."]) == ["unread_limit? shy"]
-  expect compare("Send it 2 days early.", ["Send it 2 days late."])
+  expect findings_for("Keep it shy of 500 words.", "Write 500 words.") == ["unread_limit? shy"]
+  expect findings_for("Send it 2 days early.", "Send it 2 days late.")
     == ["unread_limit? early", "unread_limit? late"]
-  expect compare("Write 500 words per question.", ["Write 500 words per essay."])
+  expect findings_for("Write 500 words per question.", "Write 500 words per essay.")
     == ["unread_limit? per question", "unread_limit? per essay"]
 }

@@ -1,7 +1,6 @@
 // A deadline keeps its month and its direction, however it's written.
 import ./assignment { Term }
-import ./review { Review }
-import ./verdicts { Verdict, can_quote, drafted, meaning, verdict }
+import ./verdicts { Verdict, can_quote, findings_in, meaning, reworded, verdict }
 
 test "a deadline in words can't be turned around" {
   (original, wrong) = each(
@@ -35,7 +34,7 @@ test "but it may be put in other words" {
 }
 
 // Each has a time, and a later one that's much like it.
-const times_in_words: List<(Str, Str)> = [
+const time_pairs: List<(Str, Str)> = [
   ("the end of March", "the end of May"),
   ("the start of term", "the end of term"),
   ("the end of this term", "the end of next term"),
@@ -81,7 +80,7 @@ test "a limit does to a time in words just what it does to a date" {
     "Go starting #.",
   ]
   expected = verdicts_for(frames, "3 May")
-  expect times_in_words.map(it => it.0).filter(it => verdicts_for(frames, it) != expected) == []
+  expect time_pairs.map(it => it.0).filter(it => verdicts_for(frames, it) != expected) == []
 }
 
 test "and so do two limits in one sentence" {
@@ -92,7 +91,7 @@ test "and so do two limits in one sentence" {
     "Go by # and rest from @.",
   ]
   expected = verdicts_for(frames, "3 May", "9 May")
-  expect times_in_words.filter(it => verdicts_for(frames, it.0, it.1) != expected) == []
+  expect time_pairs.filter(it => verdicts_for(frames, it.0, it.1) != expected) == []
 }
 
 expect verdict(
@@ -112,7 +111,7 @@ test "and a range" {
 }
 
 test "a quote can't leave the limit off a time in words" {
-  (time, limit) = (each(times_in_words).0, each("before", "after", "from"))
+  (time, limit) = (each(time_pairs).0, each("before", "after", "from"))
   expect not can_quote("Go {limit} {time}.", time)
   expect can_quote("Go during {time}.", each(time, time.trim_prefix("the ")))
 }
@@ -192,10 +191,9 @@ test "but it may be written in full" {
 }
 
 test "an explanation can't bring in a short month" {
-  var assignment = drafted("Submit a synopsis by 3 May.", "Submit a synopsis by 3 May.")
+  var assignment = reworded("Submit a synopsis by 3 May.", "Submit a synopsis by 3 May.")
   assignment.list_term(Term { name: "synopsis", explanation: "It is due by the end of Nov." })
-  expect Review(assignment).problems.map(it => (it.kind, it.words))
-    == [(:made_up, "end of Nov"), (:made_up, "Nov")]
+  expect findings_in(assignment) == ["made_up: end of Nov", "made_up: Nov"]
 }
 
 // Each has a full name, and then its usual short ones.

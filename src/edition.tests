@@ -1,52 +1,21 @@
 // What may be published, when the original is one requirement that's marked whole.
 import error
 import ./assignment { Draft, Passage, Term }
-
-fn set_as(original: Text) -> Assignment {
-  Assignment { original: Original { title: "Essay", text: original } }
+import ./verdicts {
+  can_publish, drafted, fill, findings_for, findings_in, first_mistake, linked, reworded, set_as,
 }
-
-fn drafted(original: Text, texts: [Text]) -> Assignment {
-  var assignment = set_as(original)
-  assignment.mark(original)
-  assignment.rewrite(Draft { passages: texts.map(text => Passage { text, covers: [1] }) })
-  assignment
-}
-
-fn is_published(original: Text, passage: Text) -> Bool {
-  approve(drafted(original, [passage]), Moment.epoch()) is not none
-}
-
-// Each of `meanings` lists ways to say one thing. Any wording may replace another from its own
-// list, and none from a different list. Returns the first pair for which that isn't so.
-fn first_mistake(meanings: [List<Text>]) -> Text? {
-  for asked, originals in meanings {
-    for said, passages in meanings {
-      for original in originals {
-        passage =
-          passages.first_where(it => is_published(original, it) != (asked == said)) else continue
-        return "{original} is {if asked == said { "held back" } else { "published" }} as {passage}"
-      }
-    }
-  }
-
-  none
-}
-
-// Puts each of `parts` in place of the _ in `frame`.
-fn fill(frame: Str, parts: [Str]) -> List<Text> { parts.map(part => frame.replace("_", part)) }
 
 test "a limit after a quantity stays with it" {
   (slides, articles) = ("Use 10 slides or fewer.", "Cite 8 journal articles or more.")
-  expect not is_published(slides, each("Use 10 slides or more.", "Use 10 slides."))
-  expect is_published(slides, each("Use at most 10 slides.", "Use 10 slides maximum."))
+  expect not can_publish(slides, each("Use 10 slides or more.", "Use 10 slides."))
+  expect can_publish(slides, each("Use at most 10 slides.", "Use 10 slides maximum."))
   expect set_as(slides).mark("Use 10 slides") fails error.Error { status: 409, .. }
 
-  expect is_published(articles, "Cite at least eight journal articles.")
-  expect not is_published(articles, "Cite 8 journal articles or fewer.")
-  expect not is_published("Cite 8 academic sources or more.", "Cite 8 academic sources or fewer.")
-  expect is_published("Score 40% or over.", "Score at least 40%.")
-  expect not is_published("Score 40% or over.", "Score 40% or under.")
+  expect can_publish(articles, "Cite at least eight journal articles.")
+  expect not can_publish(articles, "Cite 8 journal articles or fewer.")
+  expect not can_publish("Cite 8 academic sources or more.", "Cite 8 academic sources or fewer.")
+  expect can_publish("Score 40% or over.", "Score at least 40%.")
+  expect not can_publish("Score 40% or over.", "Score 40% or under.")
 }
 
 const counted: List<Text> = [
@@ -87,8 +56,8 @@ test "a limit means the same on either side of a quantity, whatever is counted" 
 
 test "an abbreviated limit stays with its value" {
   shortest = "Write min. 2,000 words."
-  expect not is_published(shortest, each("Write 2,000 words.", "Write max. 2,000 words."))
-  expect is_published(shortest, each("Write at least 2,000 words.", "Write 2,000 words min."))
+  expect not can_publish(shortest, each("Write 2,000 words.", "Write max. 2,000 words."))
+  expect can_publish(shortest, each("Write at least 2,000 words.", "Write 2,000 words min."))
   expect set_as(shortest).mark("2,000 words") fails error.Error { status: 409, .. }
   expect first_mistake([
     ["Plan: max. 500 words. Essay: 900 words.", "Plan: 500 words max. Essay: 900 words."],
@@ -127,7 +96,7 @@ test "each wording of a limit matches the plain one, and no other" {
     + fill("Use {quantity} _.", behind.split('|').filter(it => it != ""))
   for at, plain in ["at least", "at most", "more than", "less than", "about", ""] {
     passage = "Use {plain} {quantity}."
-    expect originals.filter(it => is_published(it, passage) != (at == row)) == []
+    expect originals.filter(it => can_publish(it, passage) != (at == row)) == []
   }
 }
 
@@ -144,29 +113,24 @@ test "a limit can't be turned around, even where it's unclear what it limits" {
   expect first_mistake([fill(frame, [low]), fill(frame, [high])]) is none
 }
 
-fn warnings_for(original: Text, texts: [Text]) -> List<Text> {
-  assignment = drafted(original, texts)
-  review.warnings(assignment, Review(assignment).blocks).map(it => "{it.kind.name}: {it.words}")
-}
-
 test "a limit on a date stays with it" {
-  expect not is_published("Submit on 3 May or earlier.", "Submit on 3 May or later.")
-  expect not is_published("Submit on or after 3 May.", "Submit after 3 May.")
+  expect not can_publish("Submit on 3 May or earlier.", "Submit on 3 May or later.")
+  expect not can_publish("Submit on or after 3 May.", "Submit after 3 May.")
 
   since = "Use sources published since 2015."
-  expect is_published(since, "Use sources {each("from 2015 or later", "from 2015 onwards")}.")
+  expect can_publish(since, "Use sources {each("from 2015 or later", "from 2015 onwards")}.")
   for wrong in ["published in 2015", "published after 2015", "from 2015 or earlier"] {
-    expect not is_published(since, "Use sources {wrong}.")
+    expect not can_publish(since, "Use sources {wrong}.")
   }
 
   deadline = "Submit by 3 May."
-  expect is_published(deadline, each("Hand it in on 3 May or earlier.", "Hand it in on 3 May."))
-  expect warnings_for(deadline, ["Hand it in on 3 May or earlier."]) == []
-  expect warnings_for(deadline, ["Hand it in on 3 May."]) == ["word_dropped: by"]
-  expect not is_published(deadline, each("Hand it in from 3 May.", "Hand it in on 3 May or later."))
+  expect can_publish(deadline, each("Hand it in on 3 May or earlier.", "Hand it in on 3 May."))
+  expect findings_for(deadline, "Hand it in on 3 May or earlier.") == []
+  expect findings_for(deadline, "Hand it in on 3 May.") == ["word_dropped? by"]
+  expect not can_publish(deadline, each("Hand it in from 3 May.", "Hand it in on 3 May or later."))
   early = "Submit {each("ahead of", "in advance of", "sooner than")} 3 May."
-  expect is_published(early, "Submit before 3 May.") and not is_published(early, "Submit on 3 May.")
-  expect is_published("Attend from 3 to 5 May.", "Come between 3 and 5 May.")
+  expect can_publish(early, "Submit before 3 May.") and not can_publish(early, "Submit on 3 May.")
+  expect can_publish("Attend from 3 to 5 May.", "Come between 3 and 5 May.")
 }
 
 const times: List<Text> = [
@@ -211,9 +175,9 @@ test "a limit means the same on either side of a date, a time or a year" {
     fill(ahead, ["before"]),
   ]) is none
 
-  expect warnings_for("Work by {time}.", ["Work on {time} or earlier."]) == []
-  expect warnings_for("Work on {time} or earlier.", ["Work on {time}."])
-    == ["word_dropped: or earlier"]
+  expect findings_for("Work by {time}.", "Work on {time} or earlier.") == []
+  expect findings_for("Work on {time} or earlier.", "Work on {time}.")
+    == ["word_dropped? or earlier"]
 }
 
 test "a limit on a time can't be turned around, however it's put" {
@@ -228,12 +192,12 @@ test "a limit on a time can't be turned around, however it's put" {
 }
 
 test "a part that's named by a letter or a numeral is kept" {
-  expect not is_published("Answer Section A.", each("Answer Section B.", "Answer the questions."))
-  expect is_published("Read Part II.", "Read part 2.")
-  expect not is_published("Read Part II.", "Read Part III.")
-  expect is_published("Answer question 2(a).", "Do question 2a.")
-  expect not is_published("Answer question 2(a).", "Do question 2(b).")
-  expect is_published("Give each section a heading.", "Add headings.")
+  expect not can_publish("Answer Section A.", each("Answer Section B.", "Answer the questions."))
+  expect can_publish("Read Part II.", "Read part 2.")
+  expect not can_publish("Read Part II.", "Read Part III.")
+  expect can_publish("Answer question 2(a).", "Do question 2a.")
+  expect not can_publish("Answer question 2(a).", "Do question 2(b).")
+  expect can_publish("Give each section a heading.", "Add headings.")
 }
 
 // Each list has the ways to write one part's name.
@@ -292,10 +256,10 @@ test "a bracketed letter is kept with its number, even where that isn't repeated
 }
 
 test "a quantity keeps its whole unit" {
-  expect not is_published("Use 5 mg/ml.", each("Use 5 mg/l.", "Use 5 mg."))
-  expect is_published("Use 5 mg/ml.", "Use 5 mg per ml.")
-  expect not is_published("Survey 5 square metres.", "Survey 5 metres.")
-  expect is_published("You lose 5% per day.", "You lose 5% each day.")
+  expect not can_publish("Use 5 mg/ml.", each("Use 5 mg/l.", "Use 5 mg."))
+  expect can_publish("Use 5 mg/ml.", "Use 5 mg per ml.")
+  expect not can_publish("Survey 5 square metres.", "Survey 5 metres.")
+  expect can_publish("You lose 5% per day.", "You lose 5% each day.")
 }
 
 // Each list has the ways to write one unit.
@@ -345,17 +309,16 @@ test "a unit matches only the other ways to write all of it" {
 
 test "an area or a volume isn't converted as if it were a length" {
   frame = each("Use _ square #.", "Use _ cubic #.", "Use _ #².", "Use 1 g per _ square #.")
-  expect not is_published(
+  expect not can_publish(
     frame.replace("_", "5").replace("#", "cm"),
     frame.replace("_", "50").replace("#", "mm"),
   )
 }
 
 test "an ending or a hyphen doesn't hide a term" {
-  var assignment = drafted("Present it neatly.", ["Check the formatting with your coauthor."])
+  var assignment = reworded("Present it neatly.", "Check the formatting with your coauthor.")
   for name in ["format", "co-author"] { assignment.list_term(Term { name }) }
-  expect Review(assignment).problems.map(it => "{it.kind.name}: {it.words}")
-    == ["no_explanation: format", "no_explanation: co author"]
+  expect findings_in(assignment) == ["no_explanation: format", "no_explanation: co author"]
   expect approve(assignment, Moment.epoch()) is none
 
   assignment.list_term(Term { name: "format", explanation: "How it looks." })
@@ -371,24 +334,26 @@ test "an ending or a hyphen doesn't hide a term" {
 
 test "saying a thing less often is a warning" {
   bans = "Do not use Wikipedia and do not use AI tools."
-  expect is_published(bans, "Do not use Wikipedia. Use AI tools.")
-  expect warnings_for(bans, ["Do not use Wikipedia. Use AI tools."]) == ["said_less: not"]
-  expect warnings_for(bans, ["Do not use Wikipedia.", "Never use AI tools."]) == []
+  expect can_publish(bans, "Do not use Wikipedia. Use AI tools.")
+  expect findings_for(bans, "Do not use Wikipedia. Use AI tools.") == ["said_less? not"]
+  expect findings_in(
+    drafted([bans], linked("Do not use Wikipedia.") + linked("Never use AI tools."))
+  ) == []
 
   lengths = "Write 500 words on Hamlet and 500 words on Lear."
-  expect is_published(lengths, "Write 500 words on Hamlet and Lear.")
-  expect warnings_for(lengths, ["Write 500 words on Hamlet and Lear."]) == ["said_less: 500 words"]
+  expect can_publish(lengths, "Write 500 words on Hamlet and Lear.")
+  expect findings_for(lengths, "Write 500 words on Hamlet and Lear.") == ["said_less? 500 words"]
 }
 
 test "a number keeps a unit that doesn't come straight after it" {
-  expect not is_published("You get 2 more days.", "You get 2 more weeks.")
-  expect not is_published("You have five (5) days.", "You have five (5) weeks.")
-  expect is_published("You have five (5) days.", "You have 5 days.")
-  expect not is_published("Answer 3 of the questions.", "Answer 3 of the sections.")
+  expect not can_publish("You get 2 more days.", "You get 2 more weeks.")
+  expect not can_publish("You have five (5) days.", "You have five (5) weeks.")
+  expect can_publish("You have five (5) days.", "You have 5 days.")
+  expect not can_publish("Answer 3 of the questions.", "Answer 3 of the sections.")
 }
 
 // What people write between a number and what it counts.
-const gaps: List<Str> = [
+const fillers: List<Str> = [
   "3 _",
   "3 more _",
   "3 plus _",
@@ -409,7 +374,7 @@ const gaps: List<Str> = [
 ]
 
 test "what's counted can't be changed, whatever stands between it and its number" {
-  frame = each("Use #.", "You get at least # in total.").replace("#", each(gaps))
+  frame = each("Use #.", "You get at least # in total.").replace("#", each(fillers))
   names: List<Str> = ["days", "weeks", "pages", "words", "slides", "essays"]
   expect first_mistake(names.map(name => fill(frame, [name]))) is none
 }
@@ -423,9 +388,9 @@ test "a limit between a number and its unit stays" {
 }
 
 test "one of a thing can't become one of another" {
-  expect not is_published("Write one short paragraph.", "Write one short sentence.")
-  expect not is_published("Write 1 paragraph giving results.", "Write 1 sentence giving results.")
-  expect not is_published("Ask 5 young children.", "Ask 5 young men.")
+  expect not can_publish("Write one short paragraph.", "Write one short sentence.")
+  expect not can_publish("Write 1 paragraph giving results.", "Write 1 sentence giving results.")
+  expect not can_publish("Ask 5 young children.", "Ask 5 young men.")
 }
 
 test "what's counted is found without a plural to mark it" {
@@ -453,10 +418,10 @@ test "one of a thing may still be described in other words" {
 }
 
 test "a unit can't become another that's written much like it" {
-  expect not is_published("You have 5 teaching weeks.", "You have 35 days.")
-  expect not is_published("Use 5 kilowatt hours.", "Use 5 megawatt hours.")
-  expect not is_published("Use a 5 mM solution.", "Use a 5 mm solution.")
-  expect not is_published("Spend ¥500.", "Spend ₹500.")
+  expect not can_publish("You have 5 teaching weeks.", "You have 35 days.")
+  expect not can_publish("Use 5 kilowatt hours.", "Use 5 megawatt hours.")
+  expect not can_publish("Use a 5 mM solution.", "Use a 5 mm solution.")
+  expect not can_publish("Spend ¥500.", "Spend ₹500.")
 }
 
 // Each row has amounts that differ only in one word, sign or capital of their unit. Those between
@@ -483,8 +448,8 @@ test "each word, sign and capital that tells two units apart is kept" {
 
 test "both ends of a range share its thousand" {
   length = "Write between two and three thousand words."
-  expect not is_published(length, "Write 2 to 3,000 words.")
-  expect is_published(length, "Write 2,000 to 3,000 words.")
+  expect not can_publish(length, "Write 2 to 3,000 words.")
+  expect can_publish(length, "Write 2,000 to 3,000 words.")
 }
 
 test "a range or a choice in words has the values that it has in figures" {
@@ -512,15 +477,15 @@ test "a range or a choice in words has the values that it has in figures" {
 }
 
 test "a deadline with no number in it can't be moved" {
-  expect not is_published("Submit in Spring 2027.", "Submit in Autumn 2027.")
-  expect not is_published("Submit by the end of term.", "Submit by the start of term.")
-  expect not is_published("Submit the following week.", "Submit the following day.")
-  expect is_published("Submit the following day.", "Hand it in the next day.")
-  expect not is_published("Submit at 5pm ET.", "Submit at 5pm PT.")
+  expect not can_publish("Submit in Spring 2027.", "Submit in Autumn 2027.")
+  expect not can_publish("Submit by the end of term.", "Submit by the start of term.")
+  expect not can_publish("Submit the following week.", "Submit the following day.")
+  expect can_publish("Submit the following day.", "Hand it in the next day.")
+  expect not can_publish("Submit at 5pm ET.", "Submit at 5pm PT.")
 }
 
 // Each row has times that a student would tell apart. Those between the same bars are equal.
-const times_in_words: List<Str> = [
+const distinct_times: List<Str> = [
   "in spring|in summer|in autumn, in the fall|in winter|at Easter|at Christmas|soon",
   "in Spring 2027|in Autumn 2027, in Fall 2027|in 2027",
   "in Michaelmas term|in Hilary term|in Lent term|in Trinity term|in the spring term|in term",
@@ -541,7 +506,7 @@ const times_in_words: List<Str> = [
 ]
 
 test "a time in words matches only the other ways to say it" {
-  (row, frame) = (each(times_in_words), each("Send it _.", "Send it _, on paper."))
+  (row, frame) = (each(distinct_times), each("Send it _.", "Send it _, on paper."))
   expect first_mistake(row.split('|').map(same => fill(frame, same.split_text(", ").list())))
     is none
 }
@@ -559,10 +524,10 @@ test "the same words are free to go where they aren't times" {
 }
 
 test "a part in lower case, a grade and a plan are kept" {
-  expect not is_published("Answer section b.", "Answer section c.")
-  expect not is_published("Get at least a grade B.", "Get at least a grade C.")
-  expect not is_published("Get a grade B and above.", "Get a grade B.")
-  expect not is_published("Read sections 3.1 and 3.10.", "Read sections 3.1 and 3.1.")
+  expect not can_publish("Answer section b.", "Answer section c.")
+  expect not can_publish("Get at least a grade B.", "Get at least a grade C.")
+  expect not can_publish("Get a grade B and above.", "Get a grade B.")
+  expect not can_publish("Read sections 3.1 and 3.10.", "Read sections 3.1 and 3.1.")
 }
 
 test "a part is kept whatever its case, its label or its place in a list" {
@@ -582,9 +547,9 @@ test "a part is kept whatever its case, its label or its place in a list" {
 }
 
 test "a ban can't be dropped, however it's typed or worded" {
-  expect not is_published("Don\u{2bc}t use AI.", "Use AI.")
-  expect not is_published("Refrain from using AI.", "Use AI.")
-  expect not is_published("Write 500 words, exclusive of notes.", "Write 500 words with notes.")
+  expect not can_publish("Don\u{2bc}t use AI.", "Use AI.")
+  expect not can_publish("Refrain from using AI.", "Use AI.")
+  expect not can_publish("Write 500 words, exclusive of notes.", "Write 500 words with notes.")
 }
 
 const apostrophes: List<Str> = ["'", "’", "‘", "\u{2bc}", "\u{b4}", "`", "\u{2032}", "\u{ff07}"]
@@ -592,9 +557,9 @@ const apostrophes: List<Str> = ["'", "’", "‘", "\u{2bc}", "\u{b4}", "`", "\u
 test "an apostrophe's style hides neither a ban nor a term" {
   mark = each(apostrophes)
   ban = "{each("Don", "You mustn", "You can")}{mark}t use AI."
-  expect is_published(ban, "Do not use AI.") and not is_published(ban, "Use AI.")
+  expect can_publish(ban, "Do not use AI.") and not can_publish(ban, "Use AI.")
 
-  var assignment = drafted("Read it.", ["Read the rubric{mark}s notes."])
+  var assignment = reworded("Read it.", "Read the rubric{mark}s notes.")
   assignment.list_term(Term { name: "rubric" })
   expect approve(assignment, Moment.epoch()) is none
 }
@@ -613,7 +578,7 @@ test "each wording of a ban or an exception matches the plain one, and no other"
 
 test "a hidden mark can't show a value backwards" {
   // A student sees "Read 12 pages."
-  expect not is_published("Read 21 pages.", "Read \u{202e}21\u{202c} pages.")
+  expect not can_publish("Read 21 pages.", "Read \u{202e}21\u{202c} pages.")
 }
 
 type Spot = title | passage | term_name | explanation
@@ -629,7 +594,7 @@ test "a mark that runs right to left holds an edition back, wherever a student w
     ("\u{200e}", true),
     ("\u{ad}", true),
   )
-  var assignment = drafted("Add a rubric.", ["Add a rubric."])
+  var assignment = reworded("Add a rubric.", "Add a rubric.")
   assignment.list_term(Term { name: "rubric", explanation: "A guide." })
   match each(Spot.all) {
     :title => assignment.draft.title = "{mark}Essay"
@@ -649,40 +614,29 @@ test "ordinary words after a value don't become part of it" {
     ("Write one essay analysing poetry.", "Write 1 essay about poems."),
     ("Submit by 5pm allowing time to print.", "Hand it in by 5pm."),
   )
-  expect is_published(original, plain)
+  expect can_publish(original, plain)
 }
 
-expect not is_published("Wait 1 university working day.", "Wait 1 university working week.")
-
-// The problems, and then the warnings.
-fn findings_in(assignment: Assignment) -> List<Text> {
-  Review { blocks, problems, .. } = Review(assignment)
-  problems.map(it => "{it.kind.name}: {it.words}")
-    + review.warnings(assignment, blocks).map(it => "{it.kind.name}? {it.words}")
-}
-
-fn findings_for(original: Text, passage: Text) -> List<Text> {
-  findings_in(drafted(original, [passage]))
-}
+expect not can_publish("Wait 1 university working day.", "Wait 1 university working week.")
 
 test "a page can't become a paragraph" {
   page = "Write a page on your method."
-  expect not is_published(page, "Write a paragraph on your method.")
+  expect not can_publish(page, "Write a paragraph on your method.")
   expect findings_for(page, "Write a paragraph on your method.")
     == ["lost: a page", "made_up: a paragraph"]
   expect findings_for(page, "Write about your method.") == ["lost: a page"]
   expect findings_for(page, "Write 1 page on your method.") == []
-  expect is_published("Write one page.", "Write a page.")
+  expect can_publish("Write one page.", "Write a page.")
 
   short = "Write at most a short paragraph."
-  expect is_published(short, "Write up to 1 paragraph.")
-  expect not is_published(short, "Write at most a short sentence.")
-  expect is_published("Write a page and a half.", "Write 1.5 pages.")
-  expect not is_published("Walk a mile.", "Walk a kilometre.")
+  expect can_publish(short, "Write up to 1 paragraph.")
+  expect not can_publish(short, "Write at most a short sentence.")
+  expect can_publish("Write a page and a half.", "Write 1.5 pages.")
+  expect not can_publish("Walk a mile.", "Walk a kilometre.")
 
-  expect is_published("Add a page number.", "Number the pages.")
-  expect is_published("Write 300 words per page.", "Write 300 words a page.")
-  expect is_published("Write an essay.", "Write a piece.")
+  expect can_publish("Add a page number.", "Number the pages.")
+  expect can_publish("Write 300 words per page.", "Write 300 words a page.")
+  expect can_publish("Write an essay.", "Write a piece.")
 }
 
 // Each is one amount, with its article, and its plural.
@@ -828,7 +782,7 @@ test "a rate isn't an amount of its own" {
 
 test "\"both\" and \"all\" can't vanish" {
   both = "Answer both questions."
-  expect not is_published(both, each("Answer a question.", "Answer all questions."))
+  expect not can_publish(both, each("Answer a question.", "Answer all questions."))
   expect findings_for(both, "Answer a question.") == ["lost: both"]
   expect findings_for(both, "Answer all questions.") == ["lost: both", "word_added? all"]
   expect findings_for(both, "Do both questions.") == []
@@ -872,7 +826,7 @@ test "a \"both\" that's said less often, or isn't marked, is a warning" {
 }
 
 fn with_terms(original: Text, passage: Text, names: [Text]) -> Assignment {
-  var assignment = drafted(original, [passage])
+  var assignment = reworded(original, passage)
   for name in names { assignment.list_term(Term { name, explanation: "Hard." }) }
   assignment
 }
@@ -907,10 +861,10 @@ test "a term with a short form in brackets is found by either part" {
 
 test "half of a unit can't be lost" {
   torque = "Apply a torque of 5 N m."
-  expect not is_published(torque, each("Apply 5 N.", "Apply 5 N cm."))
-  expect is_published(torque, "Turn it with 5 N·m.")
-  expect not is_published("Use 5 kW h.", "Use 5 kW.")
-  expect is_published("Cut a rod 5 m in length.", "Cut a rod that is 5 m long.")
+  expect not can_publish(torque, each("Apply 5 N.", "Apply 5 N cm."))
+  expect can_publish(torque, "Turn it with 5 N·m.")
+  expect not can_publish("Use 5 kW h.", "Use 5 kW.")
+  expect can_publish("Cut a rod 5 m in length.", "Cut a rod that is 5 m long.")
 }
 
 // Each row has units that differ in one symbol. A # is where two symbols are joined.
@@ -951,19 +905,19 @@ test "an ordinary word after a symbol isn't part of its unit" {
     ("Cut 2 cm-3 cm.", "Cut 2 to 3 cm."),
     ("Write 1 paragraph explaining N m.", "Write 1 paragraph."),
   )
-  expect is_published(original, plain)
+  expect can_publish(original, plain)
 }
 
 test "a unit of several symbols is like any other" {
-  expect is_published("Use 5 kg m.", "Use 5000 g m.")
-  expect is_published("Use 5 N m.", each("Use 5 N-m.", "Use 5 N.m."))
-  expect is_published("Use 5 W/(m K).", "Use 5 W per m·K.")
+  expect can_publish("Use 5 kg m.", "Use 5000 g m.")
+  expect can_publish("Use 5 N m.", each("Use 5 N-m.", "Use 5 N.m."))
+  expect can_publish("Use 5 W/(m K).", "Use 5 W per m·K.")
   expect first_mistake([["Use a kW h.", "Use 1 kW·h."], ["Use a kW.", "Use 1 kW."], ["Use it."]])
     is none
-  expect not is_published("Pay £5 per kW h.", "Pay £5 per kW.")
+  expect not can_publish("Pay £5 per kW h.", "Pay £5 per kW.")
   expect set_as("Apply 5 N m.").mark("Apply 5 N") fails error.Error { status: 409, .. }
 
-  var assignment = drafted("Set the torque.", ["Set the torque."])
+  var assignment = reworded("Set the torque.", "Set the torque.")
   assignment.list_term(Term { name: "torque", explanation: "A twist of 5 N m." })
   expect findings_in(assignment) == ["made_up: 5 N m"]
 }

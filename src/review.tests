@@ -1,4 +1,5 @@
 import ./assignment { Draft, Passage }
+import ./verdicts { findings_in, set_as }
 
 // An assignment that's ready to be published.
 fn report() -> Assignment {
@@ -15,53 +16,52 @@ fn report() -> Assignment {
   assignment
 }
 
-fn found_after(change: fn(edit Assignment)) -> List<Text> {
+fn findings_after(change: fn(edit Assignment)) -> List<Text> {
   var assignment = report()
   change(edit assignment)
-  review = Review(assignment)
-  review.problems.map(it => "{it.kind.name}: {it.words}")
-    + warnings(assignment, review.blocks).map(it => "{it.kind.name}? {it.words}")
+  findings_in(assignment)
 }
 
-expect found_after(_ => {}) == []
+expect findings_after(_ => {}) == []
 
 test "the marks have to fit the original" {
-  expect found_after(it => it.unmark(1))
+  expect findings_after(it => it.unmark(1))
     == ["nothing_marked: ", "made_up: 150 words", "unmarked? 150-word"]
-  expect found_after(it => it.original.text = "Include a 250-word abstract.")
+  expect findings_after(it => it.original.text = "Include a 250-word abstract.")
     == ["outdated_quote: Include a 150-word abstract.", "unmarked? 250-word"]
-  expect found_after(it => it.original.text = "{it.original.text} It must be in on 3 May.")
+  expect findings_after(it => it.original.text = "{it.original.text} It must be in on 3 May.")
     == ["unmarked? must", "unmarked? 3 May"]
 }
 
 test "a title can't change a value, or use a difficult term" {
-  expect found_after(it => it.draft.title = "Your report 1") == []
-  expect found_after(it => it.draft.title = "Your report") == ["unmarked? 1"]
-  expect found_after(it => it.draft.title = "Report 2") == ["made_up: 2", "unmarked? 1"]
-  expect found_after(it => it.original.title = "Abstracts") == ["term_in_title: abstract"]
+  expect findings_after(it => it.draft.title = "Your report 1") == []
+  expect findings_after(it => it.draft.title = "Your report") == ["unmarked? 1"]
+  expect findings_after(it => it.draft.title = "Report 2") == ["made_up: 2", "unmarked? 1"]
+  expect findings_after(it => it.original.title = "Abstracts") == ["term_in_title: abstract"]
 }
 
 test "an explanation can't bring in a date or a length" {
-  expect found_after(it => it.terms[0].explanation = "The main points, in 150 words.") == []
-  expect found_after(it => it.terms[0].explanation = "The main points, in 200 words.")
+  expect findings_after(it => it.terms[0].explanation = "The main points, in 150 words.") == []
+  expect findings_after(it => it.terms[0].explanation = "The main points, in 200 words.")
     == ["made_up: 200 words"]
-  expect found_after(it => it.terms[0].explanation = "What you send on Monday.")
+  expect findings_after(it => it.terms[0].explanation = "What you send on Monday.")
     == ["made_up: Monday"]
   measure = each("5 mg/ml", "5 square metres")
-  expect found_after(it => it.terms[0].explanation = "Use {measure}.") == ["made_up: {measure}"]
-  expect found_after(it => it.terms[0].explanation = "It has two jobs.") == ["word_added? two"]
+  expect findings_after(it => it.terms[0].explanation = "Use {measure}.") == ["made_up: {measure}"]
+  expect findings_after(it => it.terms[0].explanation = "It has two jobs.") == ["word_added? two"]
 }
 
 test "an explanation can't bring in a time, however it's written" {
   time = each("tomorrow", "next week", "week 9", "5:30", "9/6/27", "9.6.27", "31/02/2027", "1,5 h")
-  expect found_after(it => it.terms[0].explanation = "Send it: {time}.") == ["made_up: {time}"]
-  expect found_after(it => it.terms[0].explanation = "Send it at 5 o'clock.") == ["made_up: 5"]
+  expect findings_after(it => it.terms[0].explanation = "Send it: {time}.") == ["made_up: {time}"]
+  expect findings_after(it => it.terms[0].explanation = "Send it at 5 o'clock.") == ["made_up: 5"]
   number = each("2015", "2:1", "A4", "3rd")
-  expect found_after(it => it.terms[0].explanation = "As in {number}.") == ["word_added? {number}"]
+  expect findings_after(it => it.terms[0].explanation = "As in {number}.")
+    == ["word_added? {number}"]
 }
 
 test "nor can the name of the term, which is shown with it" {
-  expect found_after(it => it.terms[0] = Term {
+  expect findings_after(it => it.terms[0] = Term {
     ..it.terms[0],
     name: "9 June",
     forms: ["abstract"],
@@ -69,20 +69,20 @@ test "nor can the name of the term, which is shown with it" {
 }
 
 test "a new limit on one of the original's values is a warning in an explanation" {
-  expect found_after(it => it.terms[0].explanation = "It has at least 150 words.")
+  expect findings_after(it => it.terms[0].explanation = "It has at least 150 words.")
     == ["word_added? at least 150 words"]
 }
 
 test "only a term that's used needs an explanation, even if it's used in another" {
-  expect found_after(it => it.list_term(Term { name: "viva" })) == ["term_not_found? viva"]
-  expect found_after(it => it.list_term(Term { name: "summary" })) == ["no_explanation: summary"]
-  expect found_after(it => it.list_term(Term { name: "summary", explanation: "An abstract." }))
+  expect findings_after(it => it.list_term(Term { name: "viva" })) == ["term_not_found? viva"]
+  expect findings_after(it => it.list_term(Term { name: "summary" })) == ["no_explanation: summary"]
+  expect findings_after(it => it.list_term(Term { name: "summary", explanation: "An abstract." }))
     == ["circular: abstract"]
 }
 
 test "a listed term is a warning just if it's in neither the original nor the preview" {
   place = each(0..7)
-  found = found_after(it => {
+  found = findings_after(it => {
     it.list_term(Term { name: "Viva", explanation: "A spoken exam.", forms: ["oral"] })
     it.draft.title = "Report"
     match place {
@@ -104,18 +104,18 @@ test "a listed term is a warning just if it's in neither the original nor the pr
 
 test "a hard sentence is a warning" {
   hard = "Incorporate a comprehensive introductory abstract comprising 150 words."
-  expect found_after(it => it.draft.passages[0].text = hard) == ["hard_sentence? {hard}"]
-  expect found_after(it => it.terms[0].explanation = hard) == ["hard_sentence? {hard}"]
+  expect findings_after(it => it.draft.passages[0].text = hard) == ["hard_sentence? {hard}"]
+  expect findings_after(it => it.terms[0].explanation = hard) == ["hard_sentence? {hard}"]
 }
 
 test "an explanation can't bring in a measurement, whatever its unit" {
   measure = each("5 teaching weeks", "5 miles", "5 nautical miles", "5 mM", "5 MPa", "5 Mb", "¥5")
-  expect found_after(it => it.terms[0].explanation = "Use {measure}.")
+  expect findings_after(it => it.terms[0].explanation = "Use {measure}.")
     .any(it => it.starts_with("made_up"))
 }
 
 fn unmarked_in(text: Text, all_quotes: [Text]) -> List<Text> {
-  var assignment = Assignment { original: Original { title: "Essay", text } }
+  var assignment = set_as(text)
   for quote in all_quotes { assignment.mark(quote) }
   unmarked(assignment.original, assignment.title()).map(it => it.words)
 }

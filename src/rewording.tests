@@ -1,14 +1,8 @@
 // What sign-offs accept, as a review and an approval show it.
-import ./assignment { Assignment, Draft, Original, Term }
+import ./assignment { Assignment, Term }
 import ./edition { approve }
 import ./review { Review }
-
-fn drafted(quotes: [Text], passages: List<Passage>) -> Assignment {
-  var assignment = Assignment { original: Original { title: "Essay", text: quotes.join(" ") } }
-  for quote in quotes { assignment.mark(quote) }
-  assignment.rewrite(Draft { passages })
-  assignment
-}
+import ./verdicts { can_approve, drafted, linked }
 
 fn signed(assignment: Assignment, numbers: [Int]) -> Assignment {
   var changed = copy assignment
@@ -18,8 +12,6 @@ fn signed(assignment: Assignment, numbers: [Int]) -> Assignment {
 
   changed
 }
-
-fn is_ready(assignment: Assignment) -> Bool { approve(assignment, Moment.epoch()) is not none }
 
 // The words of each problem, and whether it can be signed off.
 fn problems_of(assignment: Assignment) -> List<(Text, Bool)> {
@@ -33,33 +25,31 @@ fn once_signed(quotes: [Text], passages: List<Passage>) -> Outcome {
   unsigned = drafted(quotes, passages)
   assignment = signed(unsigned, unsigned.original.requirements.map(it => it.number))
   (before, after) = (Review(unsigned), Review(assignment))
-  expect not is_ready(unsigned) and before.accepted.is_empty()
+  expect not can_approve(unsigned) and before.accepted.is_empty()
   expect after.accepted == before.problems.filter(it => it.can_sign_off())
   expect after.problems == before.problems.filter(it => not it.can_sign_off())
   expect review.warnings(assignment, after.blocks) == review.warnings(unsigned, before.blocks)
-  Outcome { accepted: after.accepted.map(it => it.words), is_ready: is_ready(assignment) }
+  Outcome { accepted: after.accepted.map(it => it.words), is_ready: can_approve(assignment) }
 }
 
-fn reworded(quote: Text, text: Text) -> Outcome {
-  once_signed([quote], [Passage { text, covers: [1] }])
-}
+fn signed_as(quote: Text, text: Text) -> Outcome { once_signed([quote], linked(text)) }
 
 fn ready(accepted: List<Text>) -> Outcome { Outcome { accepted, is_ready: true } }
 
 fn held_back(accepted: List<Text>) -> Outcome { Outcome { accepted, is_ready: false } }
 
-expect reworded("Work must be anonymous.", "Do not put your name on it.") == ready(["not"])
+expect signed_as("Work must be anonymous.", "Do not put your name on it.") == ready(["not"])
 
-expect reworded(
+expect signed_as(
   "Discuss both the strengths and the weaknesses.",
   "Say what is good. Say what is bad.",
 ) == ready(["both"])
 
 test "a sign-off accepts a small word that's lost or made up" {
   word = each("not", "never", "unless", "except", "only", "solely", "may", "can")
-  expect reworded("Note: {word} art.", "Note: art.") == ready([word])
-  expect reworded("Note: art.", "Note: {word} art.") == ready([word])
-  expect reworded("Come if ill.", "Ill students come.") == ready(["if"])
+  expect signed_as("Note: {word} art.", "Note: art.") == ready([word])
+  expect signed_as("Note: art.", "Note: {word} art.") == ready([word])
+  expect signed_as("Come if ill.", "Ill students come.") == ready(["if"])
 }
 
 test "no sign-off accepts another word, or a value" {
@@ -74,21 +64,21 @@ test "no sign-off accepts another word, or a value" {
     ("Write 5 pages.", "Write 5 words."),
     ("Write 5 pages.", "Write."),
   )
-  expect reworded(asked, said) == held_back([]) and reworded(said, asked) == held_back([])
+  expect signed_as(asked, said) == held_back([]) and signed_as(said, asked) == held_back([])
 }
 
-expect reworded(
+expect signed_as(
   "Obtain ethics approval prior to data collection.",
   "Get ethics approval first. Then collect data.",
 ) == ready(["prior to"])
 
-expect reworded("Use the readings from week 3.", "Use the week 3 readings.").is_ready
+expect signed_as("Use the readings from week 3.", "Use the week 3 readings.").is_ready
 
 test "a word limit may be turned around, but only with a \"not\" and the same value" {
   asked = "Essays must not exceed 2,000 words."
-  expect reworded(asked, "Do not write more than 2,000 words.")
+  expect signed_as(asked, "Do not write more than 2,000 words.")
     == ready(["not exceed 2,000 words", "not", "more than 2,000 words"])
-  expect reworded(
+  expect signed_as(
     asked,
     each(
       "Do not write more than 2,500 words.",
@@ -96,11 +86,11 @@ test "a word limit may be turned around, but only with a \"not\" and the same va
       "Do not write too much.",
     ),
   ) == held_back(["not"])
-  expect reworded(asked, "Write more than 2,000 words.") == held_back([])
+  expect signed_as(asked, "Write more than 2,000 words.") == held_back([])
 }
 
 test "any other change of limit is held back" {
-  expect reworded(
+  expect signed_as(
     "Cite at least 5 sources.",
     each(
       "Use up to 5 sources.",
@@ -109,10 +99,10 @@ test "any other change of limit is held back" {
       "Use 5 books.",
     ),
   ) == held_back([])
-  expect reworded("Submit by 3 May.", each("Hand it in after 3 May.", "Hand it in before 3 May."))
+  expect signed_as("Submit by 3 May.", each("Hand it in after 3 May.", "Hand it in before 3 May."))
     == held_back([])
-  expect reworded("Submit by 3 May.", "Do not hand it in after 3 May.").is_ready
-  expect reworded("It is due before 3 May.", "Do not hand it in from 3 May.").is_ready
+  expect signed_as("Submit by 3 May.", "Do not hand it in after 3 May.").is_ready
+  expect signed_as("It is due before 3 May.", "Do not hand it in from 3 May.").is_ready
 }
 
 // The first of `limits` is none, and the next four are two pairs of opposites.
@@ -131,7 +121,7 @@ fn check_limits(limits: [Str], value: Str) {
       },
     ],
   )
-  expect is_ready(signed(assignment, [1])) == is_fair
+  expect can_approve(signed(assignment, [1])) == is_fair
 }
 
 test "each limit on a quantity against each other, with and without a \"not\"" {
@@ -172,29 +162,29 @@ test "a deadline is a limit, however it's worded" {
     "The deadline for the essay is 3 May.",
     "3 May is the deadline.",
   )
-  expect reworded(asked, "Do not hand it in after 3 May.").is_ready
-  expect reworded(asked, "Hand it in {each("after", "before", "from")} 3 May.") == held_back([])
+  expect signed_as(asked, "Do not hand it in after 3 May.").is_ready
+  expect signed_as(asked, "Hand it in {each("after", "before", "from")} 3 May.") == held_back([])
 }
 
 test "\"by\" limits just its own date or time" {
-  expect reworded(
+  expect signed_as(
     "Submit by 3 May and meet on 9 May.",
     "Send it by 3 May. Meet after 9 May.",
   ).is_ready
-  expect reworded("It is due soon. Meet on 9 May.", "It is due soon. Meet after 9 May.").is_ready
-  expect reworded("Cut it by 10% on 9 May.", "Cut at least 10% after 9 May.").is_ready
+  expect signed_as("It is due soon. Meet on 9 May.", "It is due soon. Meet after 9 May.").is_ready
+  expect signed_as("Cut it by 10% on 9 May.", "Cut at least 10% after 9 May.").is_ready
   time = each("the end of chapter 3", "the second Monday", "lecture 3")
-  expect reworded("Submit by {time}.", "Hand it in after {time}.") == held_back([])
+  expect signed_as("Submit by {time}.", "Hand it in after {time}.") == held_back([])
 }
 
 test "a limit can't be changed by also giving its value without one" {
-  expect not reworded("Cite at least 5 sources.", "Use 5 sources. Use up to 5 sources.").is_ready
-  expect reworded(
+  expect not signed_as("Cite at least 5 sources.", "Use 5 sources. Use up to 5 sources.").is_ready
+  expect signed_as(
     "Read 5 sources. Cite at least 5 sources.",
     "Read 5 sources. Use up to 5 sources.",
   ) == held_back([])
-  expect reworded("Plan on 3 May. Submit after 3 May.", "Hand it in after 3 May.") == held_back([])
-  expect reworded("Submit by 3 May.", "Hand it in by 3 May, never after 3 May.")
+  expect signed_as("Plan on 3 May. Submit after 3 May.", "Hand it in after 3 May.") == held_back([])
+  expect signed_as("Submit by 3 May.", "Hand it in by 3 May, never after 3 May.")
     == held_back(["never"])
 }
 
@@ -206,11 +196,11 @@ test "a \"not\" only turns a limit around in its own requirement or passage" {
   ) == held_back(["not"])
   expect once_signed([limit, "Do not copy."], [Passage { text: flipped, covers: [1, 2] }])
     == held_back(["not"])
-  expect reworded("Do not copy. {limit}", "Do not copy. {flipped}") == held_back([])
+  expect signed_as("Do not copy. {limit}", "Do not copy. {flipped}") == held_back([])
 }
 
 test "a bare number may gain what it counts or measures" {
-  expect reworded("Work in groups of four.", "Work in a group of 4 people.")
+  expect signed_as("Work in groups of four.", "Work in a group of 4 people.")
     == ready(["four", "4 people"])
   (asked, said) = each(
     ("Work in groups of at least four.", "Work with 4 people or more."),
@@ -224,7 +214,7 @@ test "a bare number may gain what it counts or measures" {
     ("Work in groups of four.", "Find 4 people. Work with those 4 people."),
     ("Work in groups of four. Answer any four.", "Work with 4 people. Do 4 questions."),
   )
-  expect reworded(asked, said).is_ready
+  expect signed_as(asked, said).is_ready
 }
 
 test "but its number, its sign and its limit stay, and no unit is lost or changed" {
@@ -244,7 +234,7 @@ test "but its number, its sign and its limit stay, and no unit is lost or change
     ("The time allowed is 4.", "It is allowed 240 minutes. Read for 4 hours."),
     ("Pay a fee of five.", "Pay £5k."),
   )
-  expect reworded(asked, said) == held_back([])
+  expect signed_as(asked, said) == held_back([])
 }
 
 test "a part, a date or a measure isn't a bare number, even if it's read as one" {
@@ -260,7 +250,7 @@ test "a part, a date or a measure isn't a bare number, even if it's read as one"
     ("Leave a 2\" margin.", "Leave 2 cm."),
     ("Set the current to 5 A.", "Set it to 5 mA."),
   )
-  expect reworded(asked, said) == held_back([])
+  expect signed_as(asked, said) == held_back([])
 }
 
 test "counting a bare number can't lose another, or make one up" {
@@ -270,8 +260,8 @@ test "counting a bare number can't lose another, or make one up" {
     ("Work in groups of four.", "Work in groups of four. Write 4 pages."),
     ("Work in groups of four. Answer any four.", "Work in a group of 4 people."),
   )
-  expect reworded(asked, said) == held_back([])
-  expect not reworded(
+  expect signed_as(asked, said) == held_back([])
+  expect not signed_as(
     "Work in groups of four and cite at least 4 sources.",
     "Use 4 sources.",
   ).is_ready
@@ -304,14 +294,14 @@ test "what a passage makes up needs all of its requirements signed off" {
   )
 
   half = signed(assignment, [each(1, 2)])
-  expect not is_ready(half) and problems_of(half) == [("not", true)]
+  expect not can_approve(half) and problems_of(half) == [("not", true)]
   assignment = signed(assignment, [1, 2])
-  expect is_ready(assignment)
+  expect can_approve(assignment)
 
   before = copy assignment
   assignment.draft.passages.push(Passage { text: "Do not worry." })
   expect before.sign_offs_for(assignment.original, assignment.draft).size == 2
-  expect not is_ready(assignment) and problems_of(assignment) == [("not", false)]
+  expect not can_approve(assignment) and problems_of(assignment) == [("not", false)]
 }
 
 test "no sign-off reaches the title, an explanation or a requirement that has no passage" {
@@ -350,7 +340,7 @@ test "an edition is thanks to just the sign-offs that it couldn't do without" (
   published = approve(signed(unsigned, [1, 2, 3]), Moment.epoch()) else panic("it was held back")
   for number in 1..=3 {
     expect published.thanks_to.has(number)
-      == not is_ready(signed(unsigned, [1, 2, 3].filter(it => it != number)))
+      == not can_approve(signed(unsigned, [1, 2, 3].filter(it => it != number)))
   }
 }
 
@@ -388,7 +378,7 @@ test "however limits and small words change, what's published has the same value
   said = List.filled_by(asked.size, at => (leads[at], asked[at].1))
   for passage in [said, kept, said.last_items(2) + kept.first_items(1)] {
     assignment = drafted([phrased(asked)], [Passage { text: phrased(passage), covers: [1] }])
-    if not is_ready(signed(assignment, [1])) { continue }
+    if not can_approve(signed(assignment, [1])) { continue }
     expect asked.all(((_, value)) => passage.any(it => stands_for(it.1, value)))
     expect passage.all(((_, value)) => asked.any(it => stands_for(value, it.1)))
   }

@@ -2,9 +2,11 @@
 import error
 import server/scenarios { TestClient }
 import ./assignment { Assignment, Draft, Original, Passage, Term }
-import ./college { approve, brief, member, quote, revision, set_assignment, write_passages }
+import ./college {
+  approve, brief, findings_at, member, quote, revision, set_assignment, write_passages,
+}
 import ./main { with_server }
-import ./review { Review }
+import ./verdicts { findings_in, linked, set_as }
 
 const essay = "Write an essay."
 const long_title = "Essay (2,000 words, due 3 May)"
@@ -15,14 +17,10 @@ fn set_titled(lecturer: TestClient, title: Str) -> Text {
 
 // Drafts the essay, with any passage for requirement 2, and returns the review's findings.
 fn review_of(support: TestClient, id: Str, title: Text?, second: Text? = none) -> List<Text> {
-  var passages: List<Passage> = [Passage { text: essay, covers: [1] }]
+  var passages = linked(essay)
   if second is some(text) { passages.push(Passage { text, covers: [2] }) }
   write_passages(support, id, passages, title)
-
-  reply = support.get("/assignments/{id}/review")
-  ["problems", "warnings"].flat_map(list => List.filled_by(reply.int_at("{list}.size"), at => {
-    "{reply.text_at("{list}.{at}.kind")}: {reply.text_at("{list}.{at}.words")}"
-  }))
+  findings_at(support, id)
 }
 
 test "what a draft's title leaves out is a warning" with scenarios {
@@ -31,11 +29,11 @@ test "what a draft's title leaves out is a warning" with scenarios {
     id = set_titled(lee, long_title)
     expect review_of(sue, id, none) == []
     expect review_of(sue, id, "Essay: 2000 words, due May 3") == []
-    expect review_of(sue, id, "Essay") == ["unmarked: 2,000 words", "unmarked: 3 May"]
+    expect review_of(sue, id, "Essay") == ["unmarked? 2,000 words", "unmarked? 3 May"]
     expect approve(lee, id, revision(lee, id)).status() == 204
 
     ban = set_titled(lee, "Essay: do not use AI")
-    expect review_of(sue, ban, "Essay: use AI") == ["unmarked: not"]
+    expect review_of(sue, ban, "Essay: use AI") == ["unmarked? not"]
   })
 }
 
@@ -49,16 +47,10 @@ test "a quote from the title is a requirement" with scenarios {
     expect approve(lee, id, revision(lee, id)).status() == 409
     expect review_of(sue, id, "Essay", "It is due 9 May.").has("lost: 3 May")
     expect approve(lee, id, revision(lee, id)).status() == 409
-    expect review_of(sue, id, "Essay", "It is due 3 May.") == ["unmarked: 2,000 words"]
+    expect review_of(sue, id, "Essay", "It is due 3 May.") == ["unmarked? 2,000 words"]
     expect approve(lee, id, revision(lee, id)).status() == 204
     expect member("ann").get("/editions/{id}?requirement=2").contains("It is due 3 May.")
   })
-}
-
-fn findings_in(assignment: Assignment) -> List<Text> {
-  Review { blocks, problems, .. } = Review(assignment)
-  problems.map(it => "{it.kind.name} at {it.place}: {it.words}")
-    + review.warnings(assignment, blocks).map(it => "{it.kind.name} at {it.place}? {it.words}")
 }
 
 const phrases: List<Str> = [
@@ -93,20 +85,20 @@ test "a title is marked and warned of as a text is, apart from what the edition'
     in_text.mark(phrases[pick])
   }
 
-  expect findings_in(in_title) == findings_in(in_text)
+  expect findings_in(in_title, shows_places: true) == findings_in(in_text, shows_places: true)
 }
 
 fn titled(title: Text) -> Assignment {
-  var assignment = Assignment { original: Original { title, text: essay } }
+  var assignment = set_as(essay, title)
   assignment.mark(essay)
-  assignment.rewrite(Draft { title: "Essay", passages: [Passage { text: essay, covers: [1] }] })
+  assignment.rewrite(Draft { title: "Essay", passages: linked(essay) })
   assignment
 }
 
 test "a title doesn't keep a thing by saying it less often" {
   var assignment = titled("Do not copy, and do not use AI, in up to 9 pages")
   assignment.draft.title = "Do not copy, and use AI"
-  expect findings_in(assignment)
+  expect findings_in(assignment, shows_places: true)
     == ["unmarked at original? not", "unmarked at original? up to 9 pages"]
 }
 
@@ -119,13 +111,14 @@ test "a title's requirement is like any other" {
   var assignment = titled("Essay, due 3 May")
   assignment.list_term(Term { name: "essay", explanation: "The work for 3 May." })
   assignment.draft.title = "Task"
-  expect findings_in(assignment).has("made_up at term(\"essay\"): 3 May")
+  expect findings_in(assignment, shows_places: true).has("made_up at term(\"essay\"): 3 May")
 
   assignment.mark("Essay")
   assignment.requote(2, "due 3 May")
   assignment.draft.passages.push(Passage { text: "It is due 3 May.", covers: [2] })
-  expect findings_in(assignment) == []
+  expect findings_in(assignment, shows_places: true) == []
 
   assignment.original.title = "Essay"
-  expect findings_in(assignment).has("outdated_quote at requirement(2): due 3 May")
+  expect findings_in(assignment, shows_places: true)
+    .has("outdated_quote at requirement(2): due 3 May")
 }

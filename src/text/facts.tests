@@ -1,4 +1,4 @@
-fn meaning(text: Str) -> Set<Fact> { Set.of(facts_in(text).keys()) }
+fn fact_set(text: Str) -> Set<Fact> { Set.of(facts_in(text).keys()) }
 
 expect facts_in("Write at least 1,500 words by 12 March, unless you're ill.")
     .map((_, usage) => usage.words)
@@ -33,7 +33,7 @@ test "these say the same" {
     ("Wikipedia is prohibited.", "Don’t use Wikipedia."),
     ("Attend unless excused.", "Come to class, except when you are excused."),
   )
-  expect meaning(original) == meaning(plain)
+  expect fact_set(original) == fact_set(plain)
 }
 
 test "these don't" {
@@ -61,7 +61,7 @@ test "these don't" {
     ("Give each section 5 square metres.", "Give each section 5 cubic metres."),
     ("Keep quotes to a minimum.", "Keep quotes."),
   )
-  expect meaning(original) != meaning(plain)
+  expect fact_set(original) != fact_set(plain)
 }
 
 // Each of these has the words of a limit, which don't belong to the value before them.
@@ -82,7 +82,7 @@ test "a limit isn't given to the wrong value" {
     ("Write 2 essays (maximum: 500 words).", "Write 2 essays of up to 500 words."),
     ("Don't go over the 500-word limit.", "Don't go over 500 words."),
   )
-  expect meaning(original) == meaning(plain)
+  expect fact_set(original) == fact_set(plain)
 }
 
 test "a range, a source or an idiom sets no limit on a time" {
@@ -100,11 +100,11 @@ test "a range, a source or an idiom sets no limit on a time" {
     ("Start sooner or later.", "Start now or then."),
     ("Come on 3 May or after the exam.", "Come after the exam or on 3 May."),
   )
-  expect meaning(original) == meaning(plain)
+  expect fact_set(original) == fact_set(plain)
 }
 
-expect meaning("Use work since 2015 written in English.")
-  == meaning("Use work written in English from 2015 onwards.")
+expect fact_set("Use work since 2015 written in English.")
+  == fact_set("Use work written in English from 2015 onwards.")
 
 test "a letter that names no part is passed over" {
   (original, plain) = each(
@@ -122,7 +122,7 @@ test "a letter that names no part is passed over" {
     ("Lecture 5p.m. today.", "Come at 17:00 today."),
     ("Give each group 5g.", "Give each of them 5 grams."),
   )
-  expect meaning(original) == meaning(plain)
+  expect fact_set(original) == fact_set(plain)
 }
 
 const pieces: List<Text> = [
@@ -135,7 +135,7 @@ const pieces: List<Text> = [
 
 test "a figure is never passed over, whatever is around it" (before: [u8], after: [u8]) {
   (left, right) = (jumble(before), jumble(after))
-  expect meaning("{left} 19 {right}") != meaning("{left} 23 {right}")
+  expect fact_set("{left} 19 {right}") != fact_set("{left} 23 {right}")
 }
 
 fn jumble(picks: [u8]) -> Text { picks.map(pick => pieces[pick % pieces.size]).join(" ") }
