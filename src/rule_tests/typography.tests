@@ -1,5 +1,8 @@
-// How a text is wrapped, or put in bold, makes no difference to what may be published.
-import ./verdicts { can_quote, meaning, verdict }
+// How a text is wrapped, or put in bold, makes no difference to what may be published. A mark that
+// would show it backwards does.
+import ../assignment { Term }
+import ../edition { approve }
+import ../verdicts { can_publish, can_quote, meaning, reworded, verdict }
 
 test "a wrapped line hides no limit" {
   length = "Write up to{each("\n", "\r\n")}500 words."
@@ -311,4 +314,34 @@ test "a title or a saying that starts with \"A\" names no part" {
   (opening, closing) = each(marks)
   name = each("A good law is just", "A Doll’s House", "A Streetcar")
   expect verdict("Discuss the topic {opening}{name}{closing}.", "Discuss this: {name}.") == :clean
+}
+
+test "a hidden mark can't show a value backwards" {
+  // A student sees "Read 12 pages."
+  expect not can_publish("Read 21 pages.", "Read \u{202e}21\u{202c} pages.")
+}
+
+type Spot = title | passage | term_name | explanation
+
+test "a mark that runs right to left holds an edition back, wherever a student would meet it" {
+  (mark, is_harmless) = each(
+    ("\u{61c}", false),
+    ("\u{200f}", false),
+    ("\u{202b}", false),
+    ("\u{202e}", false),
+    ("\u{2067}", false),
+    ("\u{2068}", false),
+    ("\u{200e}", true),
+    ("\u{ad}", true),
+  )
+  var assignment = reworded("Add a rubric.", "Add a rubric.")
+  assignment.list_term(Term { name: "rubric", explanation: "A guide." })
+  match each(Spot.all) {
+    :title => assignment.draft.title = "{mark}Essay"
+    :passage => assignment.draft.passages[0].text = "Add {mark}a rubric."
+    :term_name => assignment.terms[0].name = "rub{mark}ric"
+    :explanation => assignment.terms[0].explanation = "A guide.{mark}"
+  }
+
+  expect (approve(assignment, Moment.epoch()) is not none) == is_harmless
 }

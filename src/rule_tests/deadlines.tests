@@ -1,6 +1,56 @@
 // A deadline keeps its month and its direction, however it's written.
-import ./assignment { Term }
-import ./verdicts { Verdict, can_quote, findings_in, meaning, reworded, verdict }
+import ../assignment { Term }
+import ../text/facts { facts_in }
+import ../verdicts {
+  Verdict, can_publish, can_quote, fill, findings_in, first_mistake, meaning, reworded, verdict,
+}
+
+test "a deadline with no number in it can't be moved" {
+  expect not can_publish("Submit in Spring 2027.", "Submit in Autumn 2027.")
+  expect not can_publish("Submit by the end of term.", "Submit by the start of term.")
+  expect not can_publish("Submit the following week.", "Submit the following day.")
+  expect can_publish("Submit the following day.", "Hand it in the next day.")
+  expect not can_publish("Submit at 5pm ET.", "Submit at 5pm PT.")
+}
+
+// Each row has times that a student would tell apart. Those between the same bars are equal.
+const distinct_times: List<Str> = [
+  "in spring|in summer|in autumn, in the fall|in winter|at Easter|at Christmas|soon",
+  "in Spring 2027|in Autumn 2027, in Fall 2027|in 2027",
+  "in Michaelmas term|in Hilary term|in Lent term|in Trinity term|in the spring term|in term",
+  "at Easter, by Easter|from Easter|before Easter|after Easter",
+  "by the end of term|by the start of term, by the beginning of the term|by the end of the week",
+  "by the end of the day|by the end of the month|by the end of the year|by the end of the module",
+  "the following day, the next day|the following week|the previous day|the same day",
+  "next term|last term|next semester|this semester|yesterday|at the weekend|soon",
+  "the day before it|the week before it|the day after it|before it",
+  "last Friday|this Friday|next Friday, the following Friday|the previous Friday",
+  "every other day|every other week|every week|fortnightly|annually, yearly, every year|termly",
+  "in a few days|in a few weeks|in a couple of days, in 2 days|in a couple of weeks",
+  "in a full day, in a day|in a whole week|in a teaching week, in 1 teaching week|soon",
+  "once, 1 time|twice|thrice, 3 times|once you finish",
+  "at 5pm|at 5pm ET|at 5pm PT, at 17:00 (PT)|at 5pm AEST|at 5pm Eastern|at 5pm Pacific",
+  "at 5pm|at 5pm UK time|at 5pm local time|at 5pm New York time|at 5pm New Delhi time",
+  "at 5pm New York time or later, from 5pm New York time|at 5pm New York time",
+]
+
+test "a time in words matches only the other ways to say it" {
+  (row, frame) = (each(distinct_times), each("Send it _.", "Send it _, on paper."))
+  expect first_mistake(row.split('|').map(same => fill(frame, same.split_text(", ").list())))
+    is none
+}
+
+test "the same words are free to go where they aren't times" {
+  text = each(
+    "Stretch the spring and let it fall.",
+    "Define the following terms.",
+    "Say what this term means.",
+    "Once you finish, send it all at once.",
+    "Discuss the Trinity.",
+    "Describe the day that you recall best.",
+  )
+  expect facts_in(text).all((fact, _) => fact is not :value(_, _))
+}
 
 test "a deadline in words can't be turned around" {
   (original, wrong) = each(

@@ -1,12 +1,12 @@
 // What the original's title asks for doesn't vanish under a draft's title.
 import error
 import server/scenarios { TestClient }
-import ./assignment { Assignment, Draft, Original, Passage, Term }
-import ./college {
+import ../assignment { Assignment, Draft, Original, Passage, Term }
+import ../college {
   approve, brief, findings_at, member, quote, revision, set_assignment, write_passages,
 }
-import ./main { with_server }
-import ./verdicts { findings_in, linked, set_as }
+import ../main { with_server }
+import ../verdicts { findings_in, linked, set_as }
 
 const essay = "Write an essay."
 const long_title = "Essay (2,000 words, due 3 May)"
