@@ -44,7 +44,7 @@ type Numbers = List<Number> where it.size <= 5
 
 fn sentence(words: [Word]) -> Text { "See {Set.of(words).map(word => word.name).join(", ")}." }
 
-test "it reads as an edition of just those passages would" (
+test "one requirement reads as an edition of just its passages would" (
   entries: [(Word, List<Word>)],
   drafted: [(List<Word>, Numbers)],
   number: Number,

@@ -60,7 +60,7 @@ test "an explanation can't bring in a time, however it's written" {
     == ["word_added? {number}"]
 }
 
-test "nor can the name of the term, which is shown with it" {
+test "a term's name can't bring in a date, since it's shown with its explanation" {
   expect findings_after(it => it.terms[0] = Term {
     ..it.terms[0],
     name: "9 June",

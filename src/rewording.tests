@@ -89,7 +89,7 @@ test "a word limit may be turned around, but only with a \"not\" and the same va
   expect signed_as(asked, "Write more than 2,000 words.") == held_back([])
 }
 
-test "any other change of limit is held back" {
+test "a sign-off only replaces a limit with its opposite and a \"not\"" {
   expect signed_as(
     "Cite at least 5 sources.",
     each(
@@ -124,7 +124,7 @@ fn check_limits(limits: [Str], value: Str) {
   expect can_approve(signed(assignment, [1])) == is_fair
 }
 
-test "each limit on a quantity against each other, with and without a \"not\"" {
+test "a sign-off lets a limit on a quantity come, go, or turn around with a \"not\"" {
   check_limits(
     ["", "at most", "more than", "at least", "fewer than", "about"],
     each("5 pages", "5"),
@@ -133,7 +133,7 @@ test "each limit on a quantity against each other, with and without a \"not\"" {
 
 const time_limits: List<Str> = ["during", "by", "after", "from", "before"]
 
-test "each limit on a time against each other, with and without a \"not\"" {
+test "a sign-off lets a limit on a time come, go, or turn around with a \"not\"" {
   time = each(
     "3 May",
     "5pm on Friday",
@@ -147,7 +147,7 @@ test "each limit on a time against each other, with and without a \"not\"" {
   check_limits(time_limits, time)
 }
 
-test "and on a time that has no date" {
+test "a sign-off treats a limit on a time that has no date as it does one on a date" {
   check_limits(time_limits, each("the end of term", "the start of the week", "the weekend"))
 }
 
@@ -217,7 +217,7 @@ test "a bare number may gain what it counts or measures" {
   expect signed_as(asked, said).is_ready
 }
 
-test "but its number, its sign and its limit stay, and no unit is lost or changed" {
+test "a bare number keeps its number, its sign and its limit, and no unit is lost or changed" {
   (asked, said) = each(
     ("Work in groups of four.", "Work in a group of 5 people."),
     ("Work in groups of four.", "Work in a group of up to 4 people."),
@@ -267,7 +267,7 @@ test "counting a bare number can't lose another, or make one up" {
   ).is_ready
 }
 
-test "nor can it among several requirements or passages" {
+test "counting a bare number can't lose or make one up across requirements or passages" {
   (groups, people) = ("Work in groups of four.", "Work with 4 people.")
   expect once_signed(
     [groups, each("Interview 4 people.", "Answer any four.")],

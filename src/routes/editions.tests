@@ -106,7 +106,7 @@ test "a number that isn't a requirement gets 404, and anything else 400" with sc
   })
 }
 
-test "any other query still gets the whole edition" with scenarios {
+test "a query that names no requirement gets the whole edition" with scenarios {
   with_essay((ann, _, _, id) => {
     for query in ["?", "?requirements=1", "?a=1&a=2", "?a", "?a=%FF", "?%FF=1", "?a=%", "?%=1"] {
       expect (query, texts(ann, id, query)) == (query, texts(ann, id, ""))

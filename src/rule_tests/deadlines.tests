@@ -40,7 +40,7 @@ test "a time in words matches only the other ways to say it" {
     is none
 }
 
-test "the same words are free to go where they aren't times" {
+test "a word such as \"spring\" or \"term\" is free to go where it isn't a time" {
   text = each(
     "Stretch the spring and let it fall.",
     "Define the following terms.",
@@ -72,7 +72,7 @@ test "a deadline in words can't be turned around" {
   expect verdict(original, wrong) == :refused
 }
 
-test "but it may be put in other words" {
+test "a deadline in words may be put in other words" {
   expect verdict(
     "Start after the end of March and submit before the end of May.",
     "Start after the end of March. Hand it in before the end of May.",
@@ -133,7 +133,7 @@ test "a limit does to a time in words just what it does to a date" {
   expect time_pairs.map(it => it.0).filter(it => verdicts_for(frames, it) != expected) == []
 }
 
-test "and so do two limits in one sentence" {
+test "two limits in one sentence treat times in words just as they treat dates" {
   frames: List<Str> = [
     "Go after # and rest before @.",
     "Go before # and rest after @.",
@@ -149,7 +149,7 @@ expect verdict(
   "Go before the end of lecture 3 and rest after the end of lecture 5.",
 ) == :refused
 
-test "and a range" {
+test "times in words make a range just as dates do" {
   frames: List<Str> = ["Go from # to @.", "Go between # and @.", "Go from @ to #.", "Go # and @."]
   (first, second) = each(
     ("early March", "late May"),
@@ -180,7 +180,7 @@ test "a word that places a time stays with its own" {
   expect verdict(original, original.replace(" and stop", ". Stop")) == :clean
 }
 
-test "and may still be put in other words, or be left off when the time is said again" {
+test "a word that places a time may be reworded, or be left off when the time is said again" {
   (original, passage) = each(
     ("Start early in March.", "Start at the beginning of March."),
     ("Stop in late May.", "Stop at the end of May."),
@@ -207,7 +207,7 @@ test "no length of time changes sides, even if the same words are still there" {
   expect verdict(one, other) == :refused and verdict(other, one) == :refused
 }
 
-test "but a \"before\" or an \"after\" may still move, or be signed off" {
+test "a \"before\" or an \"after\" that turns nothing around may move, or be signed off" {
   expect verdict("Wait 10 minutes before you measure.", "Before you measure, wait 10 minutes.")
     == :clean
   (original, passage) = each(
@@ -230,7 +230,7 @@ test "a short month or weekday can't change, or go" {
   expect verdict(original, wrong) == :refused
 }
 
-test "but it may be written in full" {
+test "a short month or weekday may be written in full" {
   (original, passage) = each(
     ("Submit by the end of Oct.", "Submit by the end of October."),
     ("Submit on 3/Nov/2027.", "Submit on 3 November 2027."),
@@ -304,7 +304,7 @@ test "a short month means what the full one does, wherever it stands" {
   ) == []
 }
 
-test "and so does a short weekday" {
+test "a short weekday means what the full one does, wherever it stands" {
   expect misread(
     [
       "Submit by #.",

@@ -106,7 +106,7 @@ test "a sentence means the same wherever it's wrapped" {
   }) == []
 }
 
-test "and however often" (breaks: [Bool; 16]) {
+test "a sentence means the same however often it's wrapped" (breaks: [Bool; 16]) {
   for sentence in sentences {
     var wrapped = ""
     for at, word in sentence.words().list() {
@@ -264,7 +264,7 @@ test "a sentence means the same whichever of its words have marks around them" {
   }) == []
 }
 
-test "and if they're around part of a word" {
+test "a sentence means the same with marks around part of a word" {
   (opening, closing) = each(marks[..4])
   text = each(
     "by <5>pm on the <3>rd of May",
@@ -277,7 +277,7 @@ test "and if they're around part of a word" {
     == meaning(text.replace("<", "").replace(">", ""))
 }
 
-test "and if it's wrapped as well" (picks: [(u8, Bool); 16]) {
+test "a sentence means the same when it has both marks and line breaks" (picks: [(u8, Bool); 16]) {
   for sentence in sentences {
     var text = ""
     for at, word in sentence.words().list() {

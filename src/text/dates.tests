@@ -10,7 +10,7 @@ expect when("March 5 pages") == :date(Date { year: none, month: 3, day: none })
 
 expect read(Tokens(each("3 may be", "sat", "31/02/2027", "3.2.1", "5:00", "13pm")), 0) is none
 
-test "the same date or time, written differently" {
+test "a date or a time is the same however it's written" {
   (original, plain) = each(
     ("twenty-first of March", "March the 21st"),
     ("Sept. 3rd, 2027", "3 September 2027"),
@@ -27,7 +27,7 @@ test "the same date or time, written differently" {
   expect when(original) == when(plain)
 }
 
-test "different dates and times" {
+test "dates and times that may differ don't match" {
   (original, plain) = each(
     ("12 March 2027", "12 March"),
     ("12 March 2027", "12 May 2027"),

@@ -6,7 +6,7 @@ expect facts_in("Write at least 1,500 words by 12 March, unless you're ill.")
 
 expect facts_in("Write about whales.").is_empty()
 
-test "these say the same" {
+test "wordings that ask for the same have the same facts" {
   (original, plain) = each(
     ("Cite a minimum of five sources.", "Use 5 sources or more."),
     ("Cite 5 or more academic sources.", "Use at least five sources."),
@@ -36,7 +36,7 @@ test "these say the same" {
   expect fact_set(original) == fact_set(plain)
 }
 
-test "these don't" {
+test "wordings that ask for different things have different facts" {
   (original, plain) = each(
     ("Attend unless excused.", "Attend if excused."),
     ("Use at least 5 sources.", "Use more than 5 sources."),

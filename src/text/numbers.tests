@@ -5,7 +5,7 @@ fn number(text: Str) -> Amount? {
   if found.end == tokens.size() { found.value } else { none }
 }
 
-test "one number in several spellings" {
+test "a number is the same however it's spelled" {
   expect number(each("2500", "2,500", "2500.00", "2.5 thousand", "twenty-five hundred"))
     == Amount(2500)
   expect number(each("two thousand five hundred", "two and a half thousand")) == Amount(2500)
@@ -31,7 +31,7 @@ test "two numbers in a row stay apart" {
   expect read(Tokens("twenty five-minute talks"), 0)?.value == Amount(20)
 }
 
-test "ordinals" {
+test "an ordinal is read in figures or in words, and a plain number isn't one" {
   expect ordinal(Tokens(each("21st", "twenty-first", "Twenty First")), 0)?.value == 21
   expect ordinal(Tokens(each("21", "twenty", "thirty-second")), 0) is none
 }

@@ -5,7 +5,7 @@ expect quantity("3 of the questions") == Quantity { amount: Amount(3), unit: "qu
 expect quantity("3 of them") == Quantity { amount: Amount(3), unit: "" }
 expect read(Tokens(each("a second draft", "a word", "words", "-", "£")), 0) is none
 
-test "the same quantity, written differently" {
+test "a quantity is the same however it's written" {
   (original, plain) = each(
     ("two thousand words", "2,000-word essay"),
     ("an hour and a half", "90 minutes"),
@@ -31,7 +31,7 @@ test "the same quantity, written differently" {
   expect quantity(original) == quantity(plain)
 }
 
-test "different quantities" {
+test "quantities that differ in number, sign or unit don't match" {
   (original, plain) = each(
     ("2000 words", "200 words"),
     ("5 pages", "5 paragraphs"),
