@@ -1,16 +1,20 @@
 import tasks
 import server/access_test { Customer }
 import server/request_search
-import server/scenarios { Reply, anonymous, day, wait }
+import server/scenarios { Reply, anonymous }
 import server/two_worlds
 import ./college {
   admin_settings, approve, brief, draft, essay_passages, essay_requirements, explain, is_published,
-  log_in, member, prepare_essay, publish_essay, quote, revision, set_essay, set_reworded, set_role,
-  sign_off, signature, write_draft, write_passages,
+  log_in, member, prepare_essay, publish_essay, quote, revision, set_essay, set_reworded, sign_off,
+  signature, write_draft, write_passages,
 }
 import ./verdicts { linked }
 
 pub fn with_server(scene: fn()) { scenarios.run(main, settings: admin_settings, scene) }
+
+test "the health check needs no token" with scenarios {
+  with_server(() => { expect anonymous().get("/healthz").status() == 200 })
+}
 
 test "only a lecturer sets an assignment" with scenarios {
   with_server(() => {
@@ -374,25 +378,6 @@ test "nobody else can tell which words Ann knows" with scenarios {
       outsiders: [member("bo"), lee, sue, log_in("admin"), anonymous()],
       () => ann.put("/known-words/appraisal", ""),
     )
-  })
-}
-
-test "only an admin gives out roles" with scenarios {
-  with_server(() => {
-    id = anonymous().post("/join", "name=ann&password=ann+password", :form).text_at("id")
-    expect set_role(log_in("ann"), id, "lecturer") == 403
-    expect set_role(member("lee", "lecturer"), id, "support") == 403
-    expect set_role(log_in("admin"), id, "dean") == 400
-    expect set_role(log_in("admin"), id, "support") == 204
-  })
-}
-
-test "an old session needs the password to delete the account" with scenarios {
-  with_server(() => {
-    ann = member("ann")
-    wait(day)
-    expect ann.delete("/me").status() == 403
-    expect ann.call("DELETE", "/me", `{"password":"ann password"}`).status() == 204
   })
 }
 

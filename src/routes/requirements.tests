@@ -213,6 +213,26 @@ test "a sign-off lets a fair rewording through, and students see nothing of it" 
   })
 }
 
+test "a sign-off accepts the words of a length of time that changes sides, but not the change"
+    with scenarios {
+  with_server(() => {
+    (lee, sue) = (member("lee", "lecturer"), member("sue", "support"))
+    turned = linked("Hand it in 48 hours after the exam.")
+    id = set_reworded(lee, sue, ["Submit 2 days before the exam."], turned)
+    college.sign_off(lee, id)
+
+    review = lee.get("/assignments/{id}/review")
+    expect List.filled_by(
+      review.int_at("accepted.size"),
+      at => review.text_at("accepted.{at}.words"),
+    ) == ["before", "after"]
+    expect review.int_at("problems.size") == 1
+    expect ["kind", "words", "can_sign_off"].map(field => review.json_at("problems.0.{field}"))
+      == [`"lost"`, `"2 days before"`, "false"]
+    expect is_held_back(lee, id)
+  })
+}
+
 test "an edition outlasts the sign-off that it rests on, until that's taken back" with scenarios {
   with_server(() => {
     (ann, lee, sue) = (member("ann"), member("lee", "lecturer"), member("sue", "support"))

@@ -3,7 +3,8 @@ import error
 import server/scenarios { TestClient }
 import ../assignment { Assignment, Draft, Original, Passage, Term }
 import ../college {
-  approve, brief, findings_at, member, quote, revision, set_assignment, write_passages,
+  approve, brief, findings_at, is_held_back, member, publish, quote, revision, set_assignment,
+  sign_off, write_passages,
 }
 import ../main { with_server }
 import ../verdicts { findings_in, linked, set_as }
@@ -50,6 +51,35 @@ test "a quote from the title is a requirement" with scenarios {
     expect review_of(sue, id, "Essay", "It is due 3 May.") == ["unmarked? 2,000 words"]
     expect approve(lee, id, revision(lee, id)).status() == 204
     expect member("ann").get("/editions/{id}?requirement=2").contains("It is due 3 May.")
+  })
+}
+
+test "a date that's in both the title and the text gets one warning, until it's quoted"
+    with scenarios {
+  with_server(() => {
+    (lee, sue) = (member("lee", "lecturer"), member("sue", "support"))
+    id = set_assignment(lee, brief("{essay} Send it on 3 May.", "Essay for 3 May"), [essay])
+    expect review_of(sue, id, "Essay") == ["unmarked? 3 May"]
+
+    expect lee.post("/assignments/{id}/requirements", quote("3 May")).status() == 200
+    expect findings_at(sue, id) == ["not_covered: 3 May", "lost: 3 May"]
+  })
+}
+
+test "a title's requirement can be signed off, and is outdated once the title changes"
+    with scenarios {
+  with_server(() => {
+    (ann, lee, sue) = (member("ann"), member("lee", "lecturer"), member("sue", "support"))
+    id = set_assignment(lee, brief(essay, "Essay (anonymous)"), [essay, "anonymous"])
+    expect review_of(sue, id, "Essay", "Do not put your name on it.") == ["made_up: not"]
+    expect is_held_back(lee, id)
+    sign_off(lee, id, 2)
+    publish(lee, id)
+
+    expect lee.put("/assignments/{id}", brief(essay, "Essay")).status() == 200
+    expect ann.get("/editions/{id}").status() == 404
+    expect findings_at(lee, id) == ["outdated_quote: anonymous"]
+    expect is_held_back(lee, id)
   })
 }
 

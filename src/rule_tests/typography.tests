@@ -1,8 +1,11 @@
 // How a text is wrapped, or put in bold, makes no difference to what may be published. A mark that
 // would show it backwards does.
+import server/scenarios
 import ../assignment { Term }
+import ../college { findings_at, member, publish, set_reworded }
 import ../edition { approve }
-import ../verdicts { can_publish, can_quote, meaning, reworded, verdict }
+import ../main { with_server }
+import ../verdicts { can_publish, can_quote, linked, meaning, reworded, verdict }
 
 test "a wrapped line hides no limit" {
   length = "Write up to{each("\n", "\r\n")}500 words."
@@ -314,6 +317,19 @@ test "a title or a saying that starts with \"A\" names no part" {
   (opening, closing) = each(marks)
   name = each("A good law is just", "A Doll’s House", "A Streetcar")
   expect verdict("Discuss the topic {opening}{name}{closing}.", "Discuss this: {name}.") == :clean
+}
+
+test "a student gets a passage as it was typed, with its breaks, marks and stops" with scenarios {
+  with_server(() => {
+    (ann, lee, sue) = (member("ann"), member("lee", "lecturer"), member("sue", "support"))
+    typed = "Write up to\n**500 words** by Fri. 7 May."
+    id = set_reworded(lee, sue, ["Write up to 500 words by Friday 7 May."], linked(typed))
+    expect findings_at(lee, id) == []
+
+    publish(lee, id)
+    expect ann.get("/editions/{id}").text_at("parts.1.block.text") == typed
+    expect ann.get("/editions/{id}/page").body.contains("<p>{typed}</p>")
+  })
 }
 
 test "a hidden mark can't show a value backwards" {
