@@ -14,10 +14,12 @@ pub fn read(tokens: Tokens, at: Int) -> Found<Quantity>? {
   name = try name_after(tokens, at)
   Guess { base: unit, factor, end, .. } = name.unit(tokens)
 
-  // The words between are still to be read in "a daily paragraph" or "a recommended page".
+  // The words between are still to be read in "a daily paragraph" or "a recommended page". Each is
+  // tried by itself, so the words that place a time make no difference.
   for between in at + 1..name.start {
     // allow(may-not-terminate): no article stands among them, so it doesn't come back here again.
-    if qualifiers.read(tokens, between) is not none or values.read(tokens, between) is not none {
+    if qualifiers.read(tokens, between) is not none
+        or values.read_unplaced(tokens, between) is not none {
       return Found { value: Quantity { amount: Amount(factor), unit }, end: at + 1 }
     }
   }

@@ -2,6 +2,7 @@
 // these as words by themselves, but a sign-off has to treat them as limits.
 import ./facts { Fact, Mention, Reading }
 import ./moments
+import ./placing
 import ./qualifiers { Qualifier }
 import ./tokens { Found, Tokens }
 import ./values { Value }
@@ -53,9 +54,9 @@ fn unread_limit(tokens: Tokens, at: Int) -> Mention? {
 
 // The value that's named here, after any words such as "the end of".
 fn value_from(tokens: Tokens, from: Int) -> Found<Value>? {
-  for at in (moments.find(tokens, from) else from)..=from + moments.longest_lead_in {
-    if moments.read(tokens, at) is some(found) { return found }
-    if not moments.lead_in.has(tokens.text(at)) { break }
+  for at in (moments.find(tokens, from) else from)..=from + placing.longest_lead_in {
+    if values.read(tokens, at) is some(found) { return found }
+    if not placing.may_lead_in(tokens.text(at)) { break }
   }
 
   none
@@ -68,7 +69,7 @@ fn just_after(tokens: Tokens, word: Mention) -> Span? {
   if is_amount and word.fact is :word(:deadline) { return none }
 
   // "By 5pm on Friday" limits the day as well as the time.
-  while moments.rest_of(tokens, last) is some(next) { last = moments.read(tokens, next) else break }
+  while moments.rest_of(tokens, last) is some(next) { last = values.read(tokens, next) else break }
   Span { start: word.end, end: last.end }
 }
 

@@ -1,6 +1,7 @@
 // Reads dates, days of the week and times of day.
 import time
 import ./numbers
+import ./placing
 import ./quantities { counts_things, rest_of_range }
 import ./tokens { Found, Tokens }
 import ./units
@@ -222,7 +223,8 @@ fn goes_on(tokens: Tokens, stop: Int) -> Bool {
     return short_year_after(tokens, next, is_tight: false) is not none
   }
 
-  may_be_whole = tokens.text(stop - 2) is "of" | "in" | "early" | "mid" | "late"
+  lead = tokens.text(stop - 2)
+  may_be_whole = lead is "of" | "in" or placing.is_portion_adjective(lead)
   day_of_month(tokens, next) is not none and not (may_be_whole and counts_things(tokens, next))
 }
 

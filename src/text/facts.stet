@@ -8,6 +8,7 @@ import ./marks
 import ./moments
 import ./parts
 import ./periods
+import ./placing
 import ./qualifiers { Qualifier }
 import ./quantities
 import ./symbols
@@ -117,7 +118,7 @@ fn Reader.step(edit self, at: Int) -> Int {
       qualifier is :before | :after | :since and not qualifiers.leads_to_value(@tokens, end)
     may_lead_in = qualifier is :since or is_loose
     if may_lead_in
-        and (moments.find(@tokens, end) else moments.find_part(@tokens, end)) is some(time_at) {
+        and (moments.find(@tokens, end) else placing.find_part(@tokens, end)) is some(time_at) {
       @wait(Limit { qualifier, start: at, end: time_at })
     } else if qualifier.is_limit and not is_loose {
       @wait(Limit { qualifier, start: at, end })
@@ -143,7 +144,7 @@ fn Reader.value_after(self, last: Found<Value>?, at: Int) -> Found<Value>? {
     return Found { value: :verbatim(zone.value), end: zone.end }
   }
 
-  moments.read(@tokens, at)
+  values.read(@tokens, at)
 }
 
 fn Reader.add(edit self, fact: Fact, start: Int, end: Int) {
@@ -157,7 +158,7 @@ fn Reader.add(edit self, fact: Fact, start: Int, end: Int) {
 // "The end of March" names March too, so a passage may speak of March again.
 fn Reader.add_time_within(edit self, at: Int, found: Found<Value>) {
   if found.value is not :placed(_, _) { return }
-  (time, start) = moments.time_within(@tokens, at, found.end)
+  (time, start) = placing.time_within(@tokens, at, found.end)
   @mentions.push(Mention { fact: :value(time, none), start, end: found.end })
 }
 
@@ -175,7 +176,7 @@ fn Reader.release_limit(edit self) {
 fn Reader.add_range(edit self, at: Int, low: Found<Value>) -> Int? {
   high_at = try quantities.rest_of_range(@tokens, at, low.end)
   high = try @value_after(copy low, high_at)
-  if not moments.can_span(low.value, high.value) { return none }
+  if not values.can_span(low.value, high.value) { return none }
 
   @release_limit()
   start = @tokens.skip(at, "the")

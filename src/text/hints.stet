@@ -2,10 +2,10 @@
 // other uses, as "starting" has in "the week starting 3 May", so it's for people to judge them.
 import unicode
 import ./facts { Reading }
-import ./moments
 import ./tokens { Tokens, word_set }
 import ./trailing
 import ./units
+import ./values
 
 // Each is in lower case.
 pub fn hints_in(reading: Reading) -> Set<Text> {
@@ -66,7 +66,7 @@ pub fn may_lead(tokens: Tokens, at: Int) -> Bool {
 
   start = if word is "c" | "appx" { tokens.skip(at + 1, ".") } else { at + 1 }
   for next in start..=start + longest_gap {
-    if tokens.text(next) == "grade" or moments.read(tokens, next) is not none { return true }
+    if tokens.text(next) == "grade" or values.read(tokens, next) is not none { return true }
     if not fillers.has(tokens.text(next)) { break }
   }
 

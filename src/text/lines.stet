@@ -2,10 +2,10 @@
 // that are left end a paragraph, an item of a list or a line that's complete.
 import ./hints
 import ./lists
-import ./moments
 import ./numbers
 import ./parts
 import ./periods
+import ./placing
 import ./qualifiers
 import ./quantities { Quantity, counts_things }
 import ./tokens { Found, Tokens, word_set }
@@ -39,6 +39,9 @@ pub fn joined(take apart: Tokens) -> Tokens {
 
 // One text, read with its doubtful breaks and without them. Positions are those in `flat`, and
 // `places` has where each is in `apart`.
+//
+// Values are read here by `read_unplaced`. A break is judged by the time that touches it, whatever
+// places that time, and `is_linked` joins a line that ends in a word such as "next" or "late".
 data Lines { apart: Tokens, flat: Tokens, places: List<Int> }
 
 // The last value that starts before a break, as it's read without the break.
@@ -69,7 +72,7 @@ const longest_value = 12
 fn Lines.last_value(self, start: Int, end: Int) -> Last? {
   var last: Last? = none, at = max(start, end - longest_value)
   while at < end {
-    if values.read(@flat, at) is some(found) {
+    if values.read_unplaced(@flat, at) is some(found) {
       last = Last { start: at, value: found.value, end: found.end }
       at = if found.end < end { @flat.skip(found.end, "-") } else { found.end }  // in a range
     } else {
@@ -81,11 +84,11 @@ fn Lines.last_value(self, start: Int, end: Int) -> Last? {
 }
 
 // The value here, if every line ended where it seems to.
-fn Lines.alone(self, at: Int) -> Found<Value>? { values.read(@apart, @places[at]) }
+fn Lines.alone(self, at: Int) -> Found<Value>? { values.read_unplaced(@apart, @places[at]) }
 
 // The value that starts this line, after any dash.
 fn Lines.first_value(self, at: Int) -> Value? {
-  values.read(@apart, @apart.skip(@places[at], "-"))?.value
+  values.read_unplaced(@apart, @apart.skip(@places[at], "-"))?.value
 }
 
 const links: Set<Text> = word_set("""
@@ -101,7 +104,7 @@ fn Lines.is_linked(self, at: Int) -> Bool {
   // As in "over⏎3 May", "next⏎Friday" or "Deadline:⏎Friday".
   @alone(at) is not none
     and (word == ":"
-      or moments.lead_in.has(word)
+      or placing.may_lead_in(word)
       or word is "previous" | "following"
       or hints.may_lead(@flat, at - 1)
       or @follows_limit(at))
@@ -132,7 +135,7 @@ fn Lines.cannot_start(self, at: Int) -> Bool {
 fn Lines.starts_with_quantity(self, at: Int) -> Bool {
   :quantity(_) = @first_value(at) else return false
   if @flat.text(at) != "-" { return @flat.text(at) is not "a" | "an" | "each" | "every" }
-  is_measure = values.read(@flat, at + 1)?.value.is_measure() == true
+  is_measure = values.read_unplaced(@flat, at + 1)?.value.is_measure() == true
   (is_measure or not counts_things(@flat, at + 1))
     and not lists.is_among_dashes(@apart, @places[at])
 }
@@ -141,7 +144,7 @@ fn Lines.starts_with_quantity(self, at: Int) -> Bool {
 fn Lines.completes(self, last: Last, at: Int) -> Bool {
   // The next line has a better use for its words in "Groups of 4⏎May 3", but not in "3⏎May 5pm".
   if @alone(at) is some(own) and own.end > @places[last.end - 1] + 1 {
-    rest = values.read(@flat, last.end) else return false
+    rest = values.read_unplaced(@flat, last.end) else return false
     if own.end > @places[rest.end - 1] or rest.value is not :when(_) { return false }
   }
 

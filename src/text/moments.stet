@@ -3,89 +3,11 @@ import ./amount { Amount }
 import ./dates
 import ./numbers
 import ./periods
+import ./placing
 import ./quantities { Quantity }
 import ./tokens { Found, Tokens }
 import ./units
 import ./values { Value }
-
-// Reads any value, along with the words that place a time, as in "the end of March".
-pub fn read(tokens: Tokens, at: Int) -> Found<Value>? {
-  placed(tokens, at, most_places) else values.read(tokens, at)
-}
-
-const most_places = 3  // as in "the end of the last Friday"
-
-// Reads "start of", "mid-" or "late in".
-fn place_at(tokens: Tokens, at: Int) -> Found<Text>? {
-  (word, next) = (tokens.text(at), tokens.text(at + 1))
-  name: Str = match word {
-    "start" | "beginning" | "early" => "start"
-    "middle" | "mid" => "middle"
-    "end" | "late" => "end"
-    else => return none
-  }
-
-  if word is "early" | "mid" | "late" {
-    return Found { value: name, end: if next is "-" | "in" { at + 2 } else { at + 1 } }
-  }
-
-  if next == "of" { Found { value: name, end: at + 2 } } else { none }
-}
-
-fn placed(tokens: Tokens, at: Int, depth: Int) -> Found<Value>? {
-  decreases depth
-
-  if depth <= 0 { return none }
-  start = tokens.skip(at, "the")
-  place = place_at(tokens, start) else return picked(tokens, start)
-  for time_at in place.end..=place.end + 1 {
-    if (placed(tokens, time_at, depth - 1) else values.read(tokens, time_at)) is some(found) {
-      // Work may be "late in the morning" in another sense.
-      is_doubtful = tokens.text(place.end - 1) == "in" and not is_month(found.value)
-      if is_doubtful or not is_time(tokens, found) { return none }
-      return Found {
-        value: :placed(place.value, year(tokens, found) else found.value),
-        end: found.end,
-      }
-    }
-
-    if tokens.text(time_at) is not "the" | "this" { break }
-  }
-
-  none
-}
-
-// Reads "next Monday", "last summer" or "the second Friday".
-fn picked(tokens: Tokens, at: Int) -> Found<Value>? {
-  follows_the = tokens.text(at - 1) == "the"
-  place: Found<Text> = match tokens.text(at) {
-    "next" | "last" | "previous" => Found { value: tokens.text(at), end: at + 1 }
-    "following" if follows_the => Found { value: "next", end: at + 1 }
-    "final" if follows_the => Found { value: "last", end: at + 1 }
-    else => {
-      rank = try numbers.ordinal(tokens, at)
-      if dates.read(tokens, rank.end)?.value is not some(:weekday(_)) { return none }
-      Found { value: "{rank.value}", end: rank.end }
-    }
-  }
-
-  Found { value, end } = try values.read(tokens, place.end)
-  is_named = value is :when(_) or (value is :verbatim(text) and periods.is_season(text))
-  if is_named { Found { value: :placed(place.value, value), end } } else { none }
-}
-
-fn is_month(value: Value) -> Bool { value is :when(:date(date)) and date.day is none }
-
-// The time that's placed by the words from `start` to `end`, and where its own words start.
-pub fn time_within(tokens: Tokens, start: Int, end: Int) -> (Value, Int) {
-  for at in start + 1..end {
-    if values.read(tokens, at) is some(found) and found.end == end {
-      return (year(tokens, found) else found.value, at)
-    }
-  }
-
-  panic("a placed time ends in a time")
-}
 
 // Whether this is a date, a time or a year, in any form.
 pub fn is_time(tokens: Tokens, found: Found<Value>) -> Bool {
@@ -108,12 +30,9 @@ fn is_in_words(value: Value) -> Bool {
   }
 }
 
-fn is_date_or_in_words(value: Value) -> Bool { value is :when(_) or is_in_words(value) }
+pub fn is_date_or_in_words(value: Value) -> Bool { value is :when(_) or is_in_words(value) }
 
-// Whether these can be the ends of a range.
-pub fn can_span(low: Value, high: Value) -> Bool {
-  values.can_span(low, high) or (is_date_or_in_words(low) and is_date_or_in_words(high))
-}
+pub fn is_month(value: Value) -> Bool { value is :when(:date(date)) and date.day is none }
 
 // A year is read as a number, which may be taken to count the next word, as in "2015 written by".
 // This returns it without that word, or none if it does count something, as in "2000 people".
@@ -131,27 +50,14 @@ pub fn year(tokens: Tokens, found: Found<Value>) -> Value? {
   }
 }
 
-pub const lead_in: List<Text> = [
-  "the", "this", "next", "last", "final", "first", "second", "third", "fourth", "start",
-  "beginning", "middle", "end", "of", "early", "mid", "late", "-",
-]
-
-pub const longest_lead_in = 5
-
 // Where the time is that's named here, after any words such as "this".
 pub fn find(tokens: Tokens, from: Int) -> Int? {
-  for at in from..=from + longest_lead_in {
-    if read(tokens, at) is some(found) and is_time(tokens, found) { return at }
-    if not lead_in.has(tokens.text(at)) { break }
+  for at in from..=from + placing.longest_lead_in {
+    if values.read(tokens, at) is some(found) and is_time(tokens, found) { return at }
+    if not placing.may_lead_in(tokens.text(at)) { break }
   }
 
   none
-}
-
-// Where the part is in "the end of lecture 3".
-pub fn find_part(tokens: Tokens, at: Int) -> Int? {
-  place = try place_at(tokens, tokens.skip(at, "the"))
-  if values.read(tokens, place.end)?.value is some(:numbered(_, _)) { place.end } else { none }
 }
 
 // Where the date is that goes with this time, or the time that goes with this date.
@@ -166,13 +72,13 @@ pub fn rest_of(tokens: Tokens, found: Found<Value>) -> Int? {
   if tokens.text(found.end) is "in" | "of" {
     is_in_month = found.value is :placed(_, :when(:weekday(_)))
       or (tokens.text(found.end - 1) is "day" | "week" and is_time(tokens, found))
-    is_month_next = read(tokens, found.end + 1)?.value is some(month) and is_month(month)
+    is_month_next = values.read(tokens, found.end + 1)?.value is some(month) and is_month(month)
     return if is_in_month and is_month_next { found.end + 1 } else { none }
   }
 
   // As in "5pm next Friday" or "tomorrow at noon".
   if tokens.text(found.end) == "," or not is_date_or_in_words(found.value) { return none }
-  if is_date_or_in_words((try read(tokens, next)).value) { next } else { none }
+  if is_date_or_in_words((try values.read(tokens, next)).value) { next } else { none }
 }
 
 // If the word here is a "since" or a "from" that sets a limit, returns where its time is.
@@ -190,7 +96,7 @@ pub fn since(tokens: Tokens, at: Int) -> Int? {
 
   if tokens.text(at) != "from" { return none }
   start = try find(tokens, at + 1)
-  found = try read(tokens, start)
+  found = try values.read(tokens, start)
   is_name = tokens.text(start - 1) == "the" and year(tokens, found) is not none  // the 2015 report
   describes_next = found.value is :verbatim(text)  // the morning session
     and periods.is_period(text)
@@ -201,7 +107,7 @@ pub fn since(tokens: Tokens, at: Int) -> Int? {
 // As in "9am on Monday to 5pm on Friday", "Monday morning till Friday" or "March 10 to 20".
 fn starts_range(tokens: Tokens, first: Found<Value>) -> Bool {
   var last = first
-  while rest_of(tokens, last) is some(next) { last = read(tokens, next) else break }
+  while rest_of(tokens, last) is some(next) { last = values.read(tokens, next) else break }
 
   for at in last.end..=last.end + 1 {
     if tokens.text(at) is "-" | "to" | "until" | "till" | "through" {

@@ -2,6 +2,7 @@
 // to another, so each is returned as a text to match.
 import ./dates
 import ./numbers
+import ./placing
 import ./tokens { Found, Tokens }
 import ./units
 
@@ -59,8 +60,7 @@ fn relative(tokens: Tokens, at: Int) -> Found<Text>? {
 // Reads the week in "the end of the week" or "the week before".
 fn bare(tokens: Tokens, at: Int) -> Found<Text>? {
   of_at = if tokens.text(at - 1) == "this" { at - 2 } else { before_the(tokens, at) }
-  is_divided = tokens.text(of_at) == "of"
-    and tokens.text(of_at - 1) is "start" | "beginning" | "middle" | "end"
+  is_divided = tokens.text(of_at) == "of" and placing.is_portion_noun(tokens.text(of_at - 1))
   if is_divided and tokens.text(at) is "module" | "course" {
     return Found { value: tokens.text(at), end: at + 1 }
   }

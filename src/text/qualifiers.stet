@@ -1,7 +1,9 @@
 // Reads the small words that change what a sentence asks for, such as "unless" and "at least".
 import ./moments
+import ./placing { Portion }
 import ./symbols
 import ./tokens { Found, Tokens, phrase_map }
+import ./values
 
 // A limit belongs to a value if there's one for it, so that "at least 3 and at most 5" can't be
 // turned around.
@@ -76,14 +78,15 @@ table anywhere(qualifier: Qualifier) -> Str {
   _           => ""
 }
 
-// Phrases that only count just before a value, since "write about whales" isn't an estimate.
-table leading(qualifier: Qualifier) -> Str {
+// Phrases that only count just before a value, since "write about whales" isn't an estimate. A
+// word such as "next" or "early" only gets here if placing.stet didn't read it as part of a time.
+table leading(qualifier: Qualifier) -> Text {
   :deadline  => "by, until"
   :next      => "next"
   :last      => "the last, the final"
-  :start_of  => "start of, beginning of, early"
-  :middle_of => "middle of, mid, mid -"
-  :end_of    => "end of, late"
+  :start_of  => Portion.start.phrases()
+  :middle_of => Portion.middle.phrases() + ", mid -"
+  :end_of    => Portion.end.phrases()
   :at_least  => "at the least, upwards of, lower limit of, no lower than, no smaller than"
   :at_most   => """
     up to, upto, up to and including, within, at the most, limit of, upper limit of, cap of,
@@ -130,5 +133,5 @@ pub fn is_minutes(tokens: Tokens, at: Int) -> Bool {
 }
 
 pub fn leads_to_value(tokens: Tokens, at: Int) -> Bool {
-  moments.read(tokens, tokens.skip(at, "the")) is not none
+  values.read(tokens, tokens.skip(at, "the")) is not none
 }

@@ -2,9 +2,11 @@
 // they were written.
 import ./compounds
 import ./dates { When }
+import ./moments
 import ./numbers
 import ./parts
 import ./periods
+import ./placing
 import ./quantities { Quantity }
 import ./symbols
 import ./tokens { Found, Tokens }
@@ -18,6 +20,12 @@ pub type Value =
   | verbatim(Text)                       // what isn't understood, and so only matches itself
 
 pub fn read(tokens: Tokens, at: Int) -> Found<Value>? {
+  placing.read(tokens, at) else read_unplaced(tokens, at)
+}
+
+// Leaves out the words that place a time, so it finds nothing at "the end of March" until it gets
+// to "March". Use `read` unless you need that, and say why you do.
+pub fn read_unplaced(tokens: Tokens, at: Int) -> Found<Value>? {
   if dates.read(tokens, at) is some(when) {
     return Found { value: :when(when.value), end: when.end }
   }
@@ -80,12 +88,12 @@ pub fn Value.sets_work(self) -> Bool {
 }
 
 // Whether these can be the ends of a range. In "March 10 to 20", the second is a bare number.
-pub table can_span(low: Value, high: Value) -> Bool {
-  :when(_)        | :when(_)                             => true
-  :quantity(_)    | :quantity(_)                         => true
-  :numbered(_, _) | :numbered(_, _)                      => true
-  _               | :quantity(Quantity { unit: "", .. }) => true
-  _               | _                                    => false
+pub fn can_span(low: Value, high: Value) -> Bool {
+  match (low, high) {
+    (:quantity(_), :quantity(_)) | (:numbered(_, _), :numbered(_, _)) => true
+    (_, :quantity(Quantity { unit: "", .. })) => true
+    else => moments.is_date_or_in_words(low) and moments.is_date_or_in_words(high)
+  }
 }
 
 const labels: List<Text> = [
