@@ -9,28 +9,57 @@ import ./tokens { Found, Tokens }
 import ./units
 import ./values { Value }
 
-// Whether this is a date, a time or a year, in any form.
+// The ways to write a time. One that `is_definite` could be taken for a deadline wherever it
+// stands. One that `can_pair` makes a range or a longer time with another, as in "5pm tomorrow".
+pub table Form | is_definite: Bool | can_pair: Bool {
+  dated        | true              | true   // 3 May, Friday or 5pm
+  named        | true              | true   // tomorrow, next week or summer
+  stretch      | false             | true   // the weekend or the end of term
+  numbered     | true              | false  // week 3, 5:30 or 5 o'clock
+}
+
+// Returns none unless the value is a time by itself, whatever is around it.
+pub fn form_of(value: Value) -> Form? {
+  match value {
+    :when(_) => :dated
+    :placed(_, time) => if form_of(time)?.is_definite == true { :named } else { :stretch }
+    :quantity(quantity) if quantity.unit == "o'clock" => :numbered
+    :numbered("day" | "week" | "term" | "semester" | "year", _) => :numbered
+    :verbatim(text) => form_of_text(text)
+    :quantity(_) | :numbered(_, _) => none
+  }
+}
+
+fn form_of_text(text: Str) -> Form? {
+  // 5:30 may be in either half of the day, so it isn't a `When`. 2:1 is a grade.
+  if text.cut(':').1?.size == 2 { return :numbered }
+
+  match text.cut(' ').0 {
+    "today" | "tonight" | "tomorrow" | "yesterday" | "this" | "next" | "last" => :named
+    "previous" | "same" => :stretch
+    _ if periods.is_season(text) => :named
+    _ if is_name_of_stretch(text) => :stretch
+    else => none  // as for "every other week" or "a few days"
+  }
+}
+
+fn is_name_of_stretch(text: Str) -> Bool {
+  text is "term" | "semester" | "module" | "course" | "weekend" | "morning" | "afternoon"
+      | "evening"
+    or units.Unit.from_name(text)?.is_time() == true
+}
+
+// Whether this is a time in any form. For a year, or "the 3rd", that goes by the words around it.
 pub fn is_time(tokens: Tokens, found: Found<Value>) -> Bool {
   match found.value {
-    :when(_) => true
     :quantity(_) if year(tokens, found) is not none => true
     :numbered("", _) => tokens.text(found.end - 1) is "st" | "nd" | "rd" | "th"
       and not units.may_name_a_thing(tokens, found.end)
-    else => is_in_words(found.value) or found.value.is_other_time()
+    else => form_of(found.value) is not none
   }
 }
 
-// Whether this is a time such as "tomorrow", "the weekend" or "the end of term".
-fn is_in_words(value: Value) -> Bool {
-  match value {
-    :placed(_, _) => true
-    :verbatim(text) =>
-      periods.is_period(text) or (value.is_other_time() and not values.is_clock_time(text))
-    else => false
-  }
-}
-
-pub fn is_date_or_in_words(value: Value) -> Bool { value is :when(_) or is_in_words(value) }
+pub fn can_pair(value: Value) -> Bool { form_of(value)?.can_pair == true }
 
 pub fn is_month(value: Value) -> Bool { value is :when(:date(date)) and date.day is none }
 
@@ -77,8 +106,8 @@ pub fn rest_of(tokens: Tokens, found: Found<Value>) -> Int? {
   }
 
   // As in "5pm next Friday" or "tomorrow at noon".
-  if tokens.text(found.end) == "," or not is_date_or_in_words(found.value) { return none }
-  if is_date_or_in_words((try values.read(tokens, next)).value) { next } else { none }
+  if tokens.text(found.end) == "," or not can_pair(found.value) { return none }
+  if can_pair((try values.read(tokens, next)).value) { next } else { none }
 }
 
 // If the word here is a "since" or a "from" that sets a limit, returns where its time is.
@@ -98,8 +127,8 @@ pub fn since(tokens: Tokens, at: Int) -> Int? {
   start = try find(tokens, at + 1)
   found = try values.read(tokens, start)
   is_name = tokens.text(start - 1) == "the" and year(tokens, found) is not none  // the 2015 report
-  describes_next = found.value is :verbatim(text)  // the morning session
-    and periods.is_period(text)
+  describes_next = found.value is :verbatim(_)  // the morning session
+    and form_of(found.value) is some(:stretch)
     and not units.ends_amount(tokens, found.end)
   if is_name or describes_next or starts_range(tokens, found) { none } else { start }
 }

@@ -20,14 +20,6 @@ const doubtful_seasons: List<Text> = ["spring", "fall", "hilary", "lent", "trini
 
 pub fn is_season(word: Str) -> Bool { plain_seasons.has(word) or doubtful_seasons.has(word) }
 
-// Whether this names a stretch of time, unlike "every other week" or "a few days".
-pub fn is_period(text: Str) -> Bool {
-  text is "term" | "semester" | "module" | "course" | "weekend" | "morning" | "afternoon"
-      | "evening"
-    or text.cut(' ').0 is "previous" | "same"
-    or units.Unit.from_name(text)?.is_time() == true
-}
-
 fn season(tokens: Tokens, at: Int) -> Text? {
   (word, next) = (tokens.text(at), tokens.text(at + 1))
   if plain_seasons.has(word) { return word }

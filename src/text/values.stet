@@ -60,30 +60,13 @@ pub fn Value.is_measure(self) -> Bool {
   }
 }
 
-// Whether this is a time that isn't a `When`, such as week 3, tomorrow or 5 o'clock.
-pub fn Value.is_other_time(self) -> Bool {
-  match self {
-    :when(_) => false
-    :placed(_, time) => time is :when(_) or time.is_other_time()
-    :quantity(quantity) => quantity.unit == "o'clock"
-    :numbered(label, _) => label is "day" | "week" | "term" | "semester" | "year"
-    :verbatim(text) => text.cut(' ').0 is "today" | "tonight" | "tomorrow" | "this" | "next"
-        | "last" | "yesterday"
-      or periods.is_season(text)
-      or is_clock_time(text)
-  }
-}
-
-// 5:30 may be in either half of the day, so it isn't a `When`. 2:1 is a grade.
-pub fn is_clock_time(text: Str) -> Bool { text.cut(':').1?.size == 2 }
-
 // Whether a student could take this for a deadline or a length, even if it wasn't understood, as
 // 9/6/27 and "1,5 hours" aren't.
 pub fn Value.sets_work(self) -> Bool {
   claim if self is :when(_) { result }
 
   @is_measure()
-    or @is_other_time()
+    or moments.form_of(self)?.is_definite == true
     or (self is :verbatim(text) and (text.has('/') or text.has(' ') or text.count(".") == 2))
 }
 
@@ -92,7 +75,7 @@ pub fn can_span(low: Value, high: Value) -> Bool {
   match (low, high) {
     (:quantity(_), :quantity(_)) | (:numbered(_, _), :numbered(_, _)) => true
     (_, :quantity(Quantity { unit: "", .. })) => true
-    else => moments.is_date_or_in_words(low) and moments.is_date_or_in_words(high)
+    else => moments.can_pair(low) and moments.can_pair(high)
   }
 }
 
