@@ -28,8 +28,10 @@ pub table Warning | message: Str {
 // Passages count from 1, in the draft's order.
 pub type Place = original | title | requirement(Int) | passage(Int) | term(Text)
 
-// `words` are the ones at issue, as they were written. `signers` has the numbers of the
-// requirements whose sign-offs would together accept this, and is empty if none would.
+// `words` are the ones at issue. Those of a value or a small word are as they were read, so they
+// lack pairs of marks, invisible characters and a line break before lower case. `signers` has the
+// numbers of the requirements whose sign-offs would together accept this, and is empty if none
+// would.
 pub data Finding<Kind> { kind: Kind, place: Place, words: Text = "", signers: List<Int> = [] }
 
 pub fn Finding.can_sign_off(self) -> Bool { not @signers.is_empty() }

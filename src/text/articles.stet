@@ -1,6 +1,7 @@
 // Reads "a" or "an" as 1, where it stands before an amount such as a page or a mile.
 import ./amount { Amount }
 import ./compounds
+import ./marks
 import ./numbers
 import ./qualifiers
 import ./quantities { Quantity }
@@ -107,7 +108,7 @@ fn describes_next(tokens: Tokens, end: Int) -> Bool {
       and units.singular(tokens.text(number.end)) is none
   }
 
-  not units.ends_amount(tokens, units.after_marks(tokens, end))
+  not units.ends_amount(tokens, marks.skip(tokens, end))
 }
 
 const dimensions: List<Text> = ["long", "wide", "high", "deep", "tall", "thick", "apart"]

@@ -1,5 +1,6 @@
 // Reads dates, days of the week and times of day.
 import time
+import ./lines
 import ./numbers
 import ./placing
 import ./quantities { counts_things, rest_of_range }
@@ -199,7 +200,7 @@ pub fn is_short_stop(tokens: Tokens, at: Int) -> Bool {
 
 fn goes_on(tokens: Tokens, stop: Int) -> Bool {
   if tokens.text(stop + 1) is "," | ";" | ":" | "-" | "/" | "(" | ")" { return true }
-  next = if tokens.is_single_break(stop + 1) { stop + 2 } else { stop + 1 }
+  next = if lines.is_single_break(tokens, stop + 1) { stop + 2 } else { stop + 1 }
   if tokens.kind(next) is some(:word) and not tokens.is_capitalized(next) { return true }
 
   if weekday(tokens, stop - 1) is not none {

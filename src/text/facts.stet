@@ -2,13 +2,11 @@
 // passages.
 import ./articles
 import ./compounds
-import ./dates
-import ./lines
-import ./marks
 import ./moments
 import ./parts
 import ./periods
 import ./placing
+import ./preparing
 import ./qualifiers { Qualifier }
 import ./quantities
 import ./symbols
@@ -43,8 +41,10 @@ pub data Mention { fact: Fact, start: Int, end: Int }
 // `passed_over` has the positions of the tokens in which the reader saw nothing.
 pub data Reading { tokens: Tokens, mentions: List<Mention>, passed_over: List<Int> }
 
-pub fn Reading.new(text: Str) -> Reading {
-  var reader = Reader { tokens: lines.joined(dates.without_stops(Tokens(marks.removed(text)))) }
+pub fn Reading.new(text: Str) -> Reading { Reading.of(preparing.prepare(text)) }
+
+pub fn Reading.of(take prepared: Tokens) -> Reading {
+  var reader = Reader { tokens: prepared }
   var at = 0
   while at < reader.tokens.size() { at = reader.step(at) }
   reader.release_limit()

@@ -1,3 +1,5 @@
+import ./marks
+
 fn fact_set(text: Str) -> Set<Fact> { Set.of(facts_in(text).keys()) }
 
 expect facts_in("Write at least 1,500 words by 12 March, unless you're ill.")

@@ -1,5 +1,6 @@
-// Takes out the line breaks that only wrap a sentence, as in text that's pasted from a PDF. Those
-// that are left end a paragraph, an item of a list or a line that's complete.
+// Judges line breaks, and takes out those that only wrap a sentence, as in text that's pasted from
+// a PDF. Those that are left end a paragraph, an item of a list or a line that's complete.
+import unicode
 import ./hints
 import ./lists
 import ./numbers
@@ -13,8 +14,21 @@ import ./trailing
 import ./units
 import ./values { Value }
 
-pub fn joined(take apart: Tokens) -> Tokens {
-  breaks = apart.positions_where(at => apart.is_single_break(at))
+// Whether this is a line break that has no blank line beside it. Before lower case,
+// `tokens.unwrapped` only leaves one for a blank line.
+pub fn is_single_break(tokens: Tokens, at: Int) -> Bool {
+  tokens.text(at) == "\n"
+    and [at - 1, at + 1].all(beside => tokens.text(beside) is not "" | "\n")
+    and not starts_in_lower_case(tokens.written(at + 1, at + 2))
+}
+
+fn starts_in_lower_case(text: Str) -> Bool {
+  text.decode_char(0) is some((first, _)) and unicode.is_lower(first)
+}
+
+// Judges each single break by the values on either side of it.
+pub fn without_wraps(take apart: Tokens) -> Tokens {
+  breaks = apart.positions_where(at => is_single_break(apart, at))
   if breaks.is_empty() { return apart }
 
   items = lists.item_starts(apart)
@@ -49,17 +63,12 @@ data Last { start: Int, value: Value, end: Int }
 
 // Whether the sentence goes on into the line that starts at `at`.
 fn Lines.goes_on(self, last_value: Last?, at: Int) -> Bool {
-  // "Keep quotes to a minimum" limits nothing that follows.
-  if (@flat.text(at - 3), @flat.text(at - 2), @flat.text(at - 1)) is ("to", "a", "minimum") {
-    return @cannot_start(at)
-  }
-
+  if last_value is some(last) and last.end > at { return @completes(last, at) }
+  if @ends_in_spent_limit(last_value, at) { return @cannot_start(at) }
   last = last_value else return @is_linked(at) or @starts_with_quantity(at)
-  if last.end > at { return @completes(last, at) }
 
-  is_unfinished = last.value is :quantity(_) and @alone(last.start)?.value != last.value
+  is_unfinished = @is_unfinished(last)
   if is_unfinished and @names_count(last, at) { return true }
-  if @has_own_limit(last, at) { return @cannot_start(at) }
   if @is_linked(at) or @has_zone_across(last, at) { return true }
   if last.end < at { return not is_unfinished and @starts_with_quantity(at) }
 
@@ -85,6 +94,11 @@ fn Lines.last_value(self, start: Int, end: Int) -> Last? {
 
 // The value here, if every line ended where it seems to.
 fn Lines.alone(self, at: Int) -> Found<Value>? { values.read_unplaced(@apart, @places[at]) }
+
+// Whether this is a quantity that would be another if its line went on, as in "Cite 5⏎UK cases".
+fn Lines.is_unfinished(self, last: Last) -> Bool {
+  last.value is :quantity(_) and @alone(last.start)?.value != last.value
+}
 
 // The value that starts this line, after any dash.
 fn Lines.first_value(self, at: Int) -> Value? {
@@ -219,8 +233,17 @@ fn Lines.names_size(self, at: Int) -> Bool {
     and units.is_plural(@flat, unit.end)
 }
 
-// Whether the line ends in a limit for its own value, as "500 words max" does. The limit is for the
-// next value in "2 drafts at least⏎3 days before the exam".
+// Whether the line ends in a limit that's for something before it, and so limits nothing that
+// follows. That's a quantity in "500 words max", and any noun in "Keep quotes to a minimum".
+fn Lines.ends_in_spent_limit(self, last_value: Last?, at: Int) -> Bool {
+  (@flat.text(at - 3), @flat.text(at - 2), @flat.text(at - 1)) is ("to", "a", "minimum")
+    or (last_value is some(last)
+      and @has_own_limit(last, at)
+      and not (@is_unfinished(last) and @names_count(last, at)))
+}
+
+// Whether a limit follows this quantity, and is for it. The limit is for the next value in "2
+// drafts at least⏎3 days before the exam".
 fn Lines.has_own_limit(self, last: Last, at: Int) -> Bool {
   :quantity(quantity) = last.value else return false
   if quantities.read(@flat, at) is some(next)

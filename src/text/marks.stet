@@ -1,5 +1,5 @@
 // Takes out the pairs of asterisks, underscores and quotation marks in a text, so that a value is
-// read as it would be without them.
+// read as it would be without them. It also tells readers which marks were left in.
 import unicode
 import ./parts
 import ./tokens { Tokens }
@@ -106,8 +106,22 @@ fn starts_title(chars: [Char]) -> Bool {
   parts.starts_sentence(tokens, 0) or (tokens.is_capitalized(1) and parts.starts_phrase(tokens, 0))
 }
 
-// Whether this is a mark that's been left, other than one for feet or inches.
+// Whether this token is a mark that `removed` left in. A token's quotation marks are all straight.
+fn is_left(tokens: Tokens, at: Int) -> Bool { tokens.text(at) is "*" | "_" | "'" | "\"" }
+
+// Whether it's one of those, other than one for feet or inches.
 pub fn is_stray(tokens: Tokens, at: Int) -> Bool {
+  if not is_left(tokens, at) { return false }
   follows_figures = tokens.is_joined(at) and tokens.kind(at - 1) is some(:figures)
-  tokens.text(at) is "*" | "_" or (tokens.text(at) is "\"" | "'" and not follows_figures)
+  tokens.text(at) is "*" | "_" or not follows_figures
+}
+
+const most_in_a_row = 3  // as in ***
+
+// The position after any marks that were left here. A unit is looked for beyond them, even after
+// figures.
+pub fn skip(tokens: Tokens, at: Int) -> Int {
+  var next = at
+  while next < at + most_in_a_row and is_left(tokens, next) { next += 1 }
+  next
 }

@@ -1,9 +1,8 @@
 // Decides whether one text is fairly quoted from another.
 import ./facts { Fact, Mention, Reading }
-import ./marks
+import ./preparing
 import ./tokens { Tokens }
 import ./trailing
-import ./dates
 
 // A token, and the facts that can't be quoted without it, nor it without them.
 data Word { text: Text, ties: List<Fact> = [] }
@@ -122,10 +121,7 @@ spec fn has_ties(words: [Word], mentions: [Mention]) -> Bool {
 pub fn read(text: Str) -> Reading {
   reading = Reading(text.trim())
   tokens = reading.tokens
-  ignored = tokens.positions_where(at => {
-    tokens.is_single_break(at) or marks.is_stray(tokens, at) or dates.is_short_stop(tokens, at)
-  })
-
+  ignored = tokens.positions_where(at => preparing.is_leftover(tokens, at))
   if ignored.is_empty() { reading } else { reading.without(Set.of(ignored)) }
 }
 

@@ -57,18 +57,6 @@ pub fn Tokens.skip(self, at: Int, text: Str) -> Int {
   if @text(at) == text { at + 1 } else { at }
 }
 
-// Whether this is a line break that has no blank line beside it. Before lower case, `unwrapped`
-// only leaves one for a blank line.
-pub fn Tokens.is_single_break(self, at: Int) -> Bool {
-  @text(at) == "\n"
-    and [at - 1, at + 1].all(beside => @text(beside) is not "" | "\n")
-    and not starts_in_lower_case(@written(at + 1, at + 2))
-}
-
-fn starts_in_lower_case(text: Str) -> Bool {
-  char_at(text, 0) is some(first) and unicode.is_lower(first)
-}
-
 pub fn Tokens.positions_where(self, is_wanted: fn(Int) -> Bool) -> List<Int> {
   List.filled_by(@list.size, at => at).filter(is_wanted)
 }
@@ -110,7 +98,9 @@ pub fn phrase_map<T: Copy + Owned>(rows: [T], phrases: fn(T) -> Text) -> Map<Tex
 
 pub fn word_set(words: Str) -> Set<Text> { Set.of(words.words().map(word => "{word}")) }
 
-// Drops invisible characters, and joins a line to the last if it starts in lower case.
+// Drops invisible characters, and joins a line to the last if it starts in lower case. lines.stet
+// judges every other break. This one is here because a saved term's limit of six words is counted
+// in tokens, so moving or editing it changes the saved types (`stet doc SCHEMAS`).
 pub fn unwrapped(text: Str) -> Text {
   var joined = ""
   for index, line in text.lines() {

@@ -1,5 +1,6 @@
 // Reads what a number counts or measures.
 import unicode
+import ./marks
 import ./numbers
 import ./symbols
 import ./tokens { Found, Tokens, phrase_map, word_set }
@@ -214,7 +215,7 @@ pub fn after_description(tokens: Tokens, at: Int) -> Int {
 
 // Where the words start that say what's counted, as in "2 more days" or "3 of the questions".
 fn phrase_start(tokens: Tokens, at: Int) -> Int {
-  next = after_marks(tokens, after_hyphen(tokens, at))
+  next = marks.skip(tokens, after_hyphen(tokens, at))
   match tokens.text(next) {
     "more" | "plus" | "-" | "—" if may_name_a_thing(tokens, next + 1) => next + 1
     "of" if tokens.text(next + 1) is "the" | "these" | "those" | "your" =>
@@ -226,15 +227,8 @@ fn phrase_start(tokens: Tokens, at: Int) -> Int {
 
 // A comma or an "and" only goes on with the phrase in the likes of "clear, concise pages".
 fn next_word(tokens: Tokens, at: Int) -> Int {
-  next = after_marks(tokens, after_hyphen(tokens, at + 1))
+  next = marks.skip(tokens, after_hyphen(tokens, at + 1))
   if is_describing(tokens.text(at)) { tokens.skip(tokens.skip(next, ","), "and") } else { next }
-}
-
-// Skips any quotation marks, asterisks and underscores that weren't taken out as pairs.
-pub fn after_marks(tokens: Tokens, at: Int) -> Int {
-  var next = at
-  while next < at + 3 and tokens.text(next) is "*" | "_" | "'" | "\"" { next += 1 }
-  next
 }
 
 const describing = """
