@@ -1,6 +1,7 @@
 // Reads "a" or "an" as 1, where it stands before an amount such as a page or a mile.
 import ./amount { Amount }
 import ./compounds
+import ./grammar { may_name_a_thing }
 import ./marks
 import ./numbers
 import ./qualifiers
@@ -8,7 +9,7 @@ import ./quantities { Quantity }
 import ./symbols
 import ./tokens { Found, Tokens }
 import ./trailing
-import ./units { Guess, may_name_a_thing }
+import ./units { Guess }
 import ./values { Value }
 
 pub fn read(tokens: Tokens, at: Int) -> Found<Quantity>? {
@@ -67,7 +68,7 @@ fn long_measure_end(tokens: Tokens, at: Int) -> Int? {
   has_first_word = units.is_named_measure(tokens.text(at))
     or tokens.text(at) is "square" | "cubic" | "nautical" | "fluid" | "metric"
     or (tokens.text(at), tokens.text(at + 1)) is ("light", "year")
-  if has_first_word and measure_end(tokens, units.after_hyphen(tokens, at + 1)) is some(end) {
+  if has_first_word and measure_end(tokens, grammar.after_hyphen(tokens, at + 1)) is some(end) {
     return end
   }
 
@@ -97,7 +98,7 @@ fn describes_next(tokens: Tokens, end: Int) -> Bool {
   }
 
   // "A page-long essay" has a length, and "a sentence-level analysis" doesn't.
-  if units.after_hyphen(tokens, end) > end and may_name_a_thing(tokens, end + 1) {
+  if grammar.after_hyphen(tokens, end) > end and may_name_a_thing(tokens, end + 1) {
     return not dimensions.has(tokens.text(end + 1))
   }
 
@@ -105,7 +106,7 @@ fn describes_next(tokens: Tokens, end: Int) -> Bool {
   if not tokens.is_joined(end) and numbers.whole(tokens, end) is some(number) {
     return may_name_a_thing(tokens, number.end)
       and units.read(tokens, number.end) is none
-      and units.singular(tokens.text(number.end)) is none
+      and grammar.singular(tokens.text(number.end)) is none
   }
 
   not units.ends_amount(tokens, marks.skip(tokens, end))

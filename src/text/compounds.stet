@@ -1,9 +1,10 @@
 // Reads a unit that has more than one part, such as "square metres", "N m" or "mg per ml". Only its
 // first part converts, and only if that isn't an area or a volume.
+import ./grammar { after_hyphen, may_name_a_thing }
 import ./symbols
 import ./tokens { Found, Tokens }
 import ./trailing
-import ./units { Guess, after_hyphen, may_name_a_thing }
+import ./units { Guess }
 
 // One of this is `factor` of `base`. It `has_gap` if other words stand among its own.
 pub data Compound { base: Text, factor: Int, end: Int, has_gap: Bool }
@@ -138,7 +139,7 @@ fn any_name(tokens: Tokens, at: Int) -> Found<Text>? {
   } else if word == "feet" {
     "foot"
   } else {
-    units.singular(word) else word
+    grammar.singular(word) else word
   }
 
   Found { value, end: at + 1 }

@@ -2,6 +2,7 @@
 import ./amount { Amount }
 import ./dates
 import ./facts { Fact, Mention, Reading }
+import ./grammar
 import ./moments
 import ./numbers
 import ./parts
@@ -46,7 +47,7 @@ fn is_name(tokens: Tokens, at: Int, end: Int) -> Bool {
   has_unit = (next is "in" | "a" | "\"" | "'" and tokens.is_joined(end))
     or (next == "in" and tokens.kind(end + 1) is none | some(:symbol))
     or (next == "a" and tokens.is_capitalized(end))
-  parts.other_labels.has(units.singular(last) else last) or is_day or is_year or has_unit
+  parts.other_labels.has(grammar.singular(last) else last) or is_day or is_year or has_unit
 }
 
 // For each quantity that has a unit, the fact that it would be without. That goes by its number as

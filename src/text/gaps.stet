@@ -1,5 +1,6 @@
 // Finds each length of time that's set before or after something, as in "2 days before the exam".
 import ./facts { Mention, Reading }
+import ./grammar
 import ./preparing
 import ./tokens { Found, Tokens }
 import ./trailing
@@ -30,7 +31,7 @@ fn gap_from(tokens: Tokens, mention: Mention) -> Gap? {
       return Gap { length, is_before, is_certain, words: tokens.written(mention.start, end) }
     }
 
-    if not units.may_name_a_thing(tokens, at) { break }
+    if not grammar.may_name_a_thing(tokens, at) { break }
     at += 1
   }
 

@@ -2,9 +2,8 @@
 // other uses, as "starting" has in "the week starting 3 May", so it's for people to judge them.
 import unicode
 import ./facts { Reading }
+import ./grammar
 import ./tokens { Tokens, word_set }
-import ./trailing
-import ./units
 import ./values
 
 // Each is in lower case.
@@ -53,7 +52,7 @@ const longest_gap = 5
 fn rate_at(tokens: Tokens, at: Int) -> Text? {
   is_rate = tokens.text(at - 1) == "per"
     or (tokens.text(at - 1) is "each" | "every" and tokens.text(at - 2) is "for" | "in" | "on")
-  if is_rate and units.may_name_a_thing(tokens, at) { "per {tokens.text(at)}" } else { none }
+  if is_rate and grammar.may_name_a_thing(tokens, at) { "per {tokens.text(at)}" } else { none }
 }
 
 pub fn may_lead(tokens: Tokens, at: Int) -> Bool {
@@ -80,7 +79,7 @@ fn may_trail(tokens: Tokens, at: Int, ends: Set<Int>) -> Bool {
   if not trailing_words.has(word) and not is_alternative { return false }
 
   // As in "plus references" or "or under the chart".
-  if units.may_name_a_thing(tokens, at + 1) or trailing.determiners.has(tokens.text(at + 1)) {
+  if grammar.may_name_a_thing(tokens, at + 1) or grammar.determiners.has(tokens.text(at + 1)) {
     return false
   }
 

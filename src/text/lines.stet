@@ -1,6 +1,7 @@
 // Judges line breaks, and takes out those that only wrap a sentence, as in text that's pasted from
 // a PDF. Those that are left end a paragraph, an item of a list or a line that's complete.
 import unicode
+import ./grammar
 import ./hints
 import ./lists
 import ./numbers
@@ -177,7 +178,7 @@ fn Lines.completes(self, last: Last, at: Int) -> Bool {
 
     // Nor is there one length of time in "Exam: 2 hours⏎10 minutes reading time".
     :quantity(_) if is_count and units.read(@flat, at - 1)?.value.is_time() == true =>
-      @flat.text(last.start - 1) == "for" or not units.may_name_a_thing(@flat, last.end)
+      @flat.text(last.start - 1) == "for" or not grammar.may_name_a_thing(@flat, last.end)
 
     // Nor are sources counted in "Length: 500⏎Sources: 5".
     :quantity(_) | :verbatim(_) => {
@@ -220,7 +221,7 @@ fn Lines.names_count(self, last: Last, at: Int) -> Bool {
   if @flat.written(at, at + 1) == @flat.text(at).upper_ascii() { return true }
 
   next = @places[name.end - 1] + 1
-  units.is_plural(@flat, name.start)
+  grammar.is_plural(@flat, name.start)
     and @apart.text(next) != ":"
     and (name.start > at or @apart.kind(next) is not some(:word))
 }
@@ -230,7 +231,7 @@ fn Lines.names_size(self, at: Int) -> Bool {
   size = numbers.read(@flat, at) else return false
   @flat.text(size.end) == "-"
     and units.read(@flat, size.end) is some(unit)
-    and units.is_plural(@flat, unit.end)
+    and grammar.is_plural(@flat, unit.end)
 }
 
 // Whether the line ends in a limit that's for something before it, and so limits nothing that

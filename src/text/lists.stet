@@ -1,7 +1,7 @@
 // Finds the lines that are items of a list.
+import ./grammar
 import ./numbers
 import ./tokens { Tokens }
-import ./units
 
 // What may start an item, such as "2." or "(b)". `style` is the same all through one list.
 data Marker { at: Int, style: Text, name: Text }
@@ -19,7 +19,7 @@ pub fn item_starts(tokens: Tokens) -> Set<Int> {
     }
 
     // A quote may take in just the first item, after a heading such as "Questions".
-    if marker.name == "1" and units.is_plural(tokens, at - 2) { starts.add(at) }
+    if marker.name == "1" and grammar.is_plural(tokens, at - 2) { starts.add(at) }
 
     last_by_style[marker.style] = marker
   }

@@ -1,6 +1,7 @@
 // Tells which values are points in time, since "from 3 May" is a limit and "from 3 books" isn't.
 import ./amount { Amount }
 import ./dates
+import ./grammar
 import ./numbers
 import ./periods
 import ./placing
@@ -54,7 +55,7 @@ pub fn is_time(tokens: Tokens, found: Found<Value>) -> Bool {
   match found.value {
     :quantity(_) if year(tokens, found) is not none => true
     :numbered("", _) => tokens.text(found.end - 1) is "st" | "nd" | "rd" | "th"
-      and not units.may_name_a_thing(tokens, found.end)
+      and not grammar.may_name_a_thing(tokens, found.end)
     else => form_of(found.value) is not none
   }
 }
@@ -144,7 +145,7 @@ fn starts_range(tokens: Tokens, first: Found<Value>) -> Bool {
       return find(tokens, next) is not none or quantities.read(tokens, next)?.value.unit == ""
     }
 
-    if not units.may_name_a_thing(tokens, at) { break }
+    if not grammar.may_name_a_thing(tokens, at) { break }
   }
 
   false

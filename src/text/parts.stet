@@ -2,6 +2,7 @@
 // Section A, Part II or question 2(a).
 import ./amount { Amount }
 import ./dates
+import ./grammar
 import ./numbers
 import ./quantities { Quantity }
 import ./tokens { Found, Tokens }
@@ -26,7 +27,7 @@ fn labeled(tokens: Tokens, at: Int) -> Found<Value>? {
   if tokens.kind(at) is not some(:word) { return none }
   name = try name_at(tokens, at + 1)
   word = tokens.text(at)
-  label = if word == "appendices" { "appendix" } else { units.singular(word) else word }
+  label = if word == "appendices" { "appendix" } else { grammar.singular(word) else word }
 
   // No part is named in P(A), "question(s)" or "lecture 5p.m."
   is_plural_sign = tokens.is_joined(at + 1) and tokens.text(at + 2) == "s"
@@ -46,6 +47,8 @@ fn labeled(tokens: Tokens, at: Int) -> Found<Value>? {
   part(label, name)
 }
 
+// The words that pick out one of several things. That takes in "which" and "next", and leaves out
+// "these" and "your", so these aren't `grammar.determiners`.
 const pointers: List<Text> = [
   "a", "the", "this", "that", "each", "every", "any", "which", "whichever", "next", "last",
 ]
@@ -115,7 +118,7 @@ fn as_figures(tokens: Tokens, number: Int, end: Int) -> Found<Value>? {
 // Whether the A or the I here is an ordinary word, as in "A map" or "I will".
 pub fn starts_phrase(tokens: Tokens, at: Int) -> Bool {
   tokens.text(at) is "a" | "i"
-    and (units.may_name_a_thing(tokens, at + 1)
+    and (grammar.may_name_a_thing(tokens, at + 1)
       or tokens.text(at + 1) is "will" | "would" | "can" | "could" | "have" | "had" | "do" | "was")
 }
 
@@ -126,7 +129,7 @@ pub fn starts_sentence(tokens: Tokens, at: Int) -> Bool {
     and tokens.kind(at + 2) is some(:word)
     and next is not "first" | "next" | "overall"
     and not next.ends_with("ly")
-    and not units.is_plural(tokens, at + 1)
+    and not grammar.is_plural(tokens, at + 1)
 }
 
 // Whether this label is an ordinary noun, as in "the chapter", "all questions" or "10 slides".

@@ -1,6 +1,7 @@
 // Reads a time that has no number, such as "summer" or "the previous day". None of these converts
 // to another, so each is returned as a text to match.
 import ./dates
+import ./grammar
 import ./numbers
 import ./placing
 import ./tokens { Found, Tokens }
@@ -77,7 +78,7 @@ fn before_the(tokens: Tokens, at: Int) -> Int {
 
 // Reads the zone after a time of day, as in "5pm ET" or "5pm New York time".
 pub fn zone(tokens: Tokens, at: Int) -> Found<Text>? {
-  if not units.may_name_a_thing(tokens, at) or dates.read(tokens, at) is not none { return none }
+  if not grammar.may_name_a_thing(tokens, at) or dates.read(tokens, at) is not none { return none }
 
   (word, written) = (tokens.text(at), tokens.written(at, at + 1))
   is_initials = word.size <= 4 and written.ends_with("T") and written == written.upper_ascii()
@@ -87,6 +88,6 @@ pub fn zone(tokens: Tokens, at: Int) -> Found<Text>? {
 
   if not tokens.is_capitalized(at) and word != "local" { return none }
   if tokens.text(at + 1) == "time" { return Found { value: word, end: at + 2 } }
-  has_two_words = units.may_name_a_thing(tokens, at + 1) and tokens.text(at + 2) == "time"
+  has_two_words = grammar.may_name_a_thing(tokens, at + 1) and tokens.text(at + 2) == "time"
   if has_two_words { Found { value: "{word}-{tokens.text(at + 1)}", end: at + 3 } } else { none }
 }

@@ -2,6 +2,7 @@
 import ./amount { Amount }
 import ./articles
 import ./compounds
+import ./grammar
 import ./numbers
 import ./symbols
 import ./tokens { Found, Tokens }
@@ -45,12 +46,12 @@ pub fn counts_things(tokens: Tokens, at: Int) -> Bool {
   if units.read(tokens, next) is not none { return true }
   if word is "via" | "through" | "online" or word.ends_with("ing") { return false }
 
-  is_adjective = units.after_hyphen(tokens, next) > next
-  if is_adjective { return units.may_name_a_thing(tokens, next + 1) }
+  is_adjective = grammar.after_hyphen(tokens, next) > next
+  if is_adjective { return grammar.may_name_a_thing(tokens, next + 1) }
   name = units.guess(tokens, next)
-  units.may_name_a_thing(tokens, next)
+  grammar.may_name_a_thing(tokens, next)
     and (number.value == Amount(1)
-      or units.is_plural(tokens, name.start)
+      or grammar.is_plural(tokens, name.start)
       or units.read(tokens, name.start) is not none)
 }
 

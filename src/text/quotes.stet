@@ -1,8 +1,8 @@
 // Decides whether one text is fairly quoted from another.
 import ./facts { Fact, Mention, Reading }
+import ./grammar
 import ./preparing
 import ./tokens { Tokens }
-import ./trailing
 
 // A token, and the facts that can't be quoted without it, nor it without them.
 data Word { text: Text, ties: List<Fact> = [] }
@@ -153,7 +153,7 @@ fn words_in(reading: Reading) -> List<Word> {
 fn limited_word(tokens: Tokens, start: Int, end: Int) -> Int {
   if tokens.text(start) is "or" | "and" {
     if tokens.text(start - 1) is "," | "(" { start - 2 } else { start - 1 }
-  } else if trailing.determiners.has(tokens.text(end)) {
+  } else if grammar.determiners.has(tokens.text(end)) {
     end + 1
   } else {
     end

@@ -1,8 +1,9 @@
 // Reads a unit that's written as several symbols, such as N m or kg·m². It's returned with a "·"
 // between them, however they were joined.
 import unicode
+import ./grammar { may_name_a_thing }
 import ./tokens { Found, Tokens, word_set }
-import ./units { may_name_a_thing }
+import ./units
 
 pub fn read(tokens: Tokens, at: Int) -> Found<Text>? {
   first = try (symbol(tokens, at) else abbreviation(tokens, at))
@@ -46,7 +47,7 @@ fn next_symbol(tokens: Tokens, from: Int) -> Found<Text>? {
   if has_sign and is_tight { return found }
 
   // These are words in "5 kg min", "5 m A ruler helps" and "a 5 cm T-piece".
-  is_word = if units.after_hyphen(tokens, found.end) > found.end {
+  is_word = if grammar.after_hyphen(tokens, found.end) > found.end {
     may_name_a_thing(tokens, found.end + 1) and symbol(tokens, found.end + 1) is none
   } else if tokens.text(at) == "min" {
     not has_sign and power_at(tokens, found.end).value == ""

@@ -1,7 +1,7 @@
 // Finds difficult terms in a text.
 import unicode
+import ./grammar
 import ./tokens { Tokens }
-import ./units
 
 // One spelling for a phrase, whatever its case and spacing, with a space for each hyphen. Known
 // words are saved this way.
@@ -283,7 +283,7 @@ const endings: List<(Text, Text)> = [
   ("a", "ae"),
 ]
 
-// Each is a plural's ending, and the singular's. These are the ones that `units.singular` lacks.
+// Each is a plural's ending, and the singular's. These are the ones that `grammar.singular` lacks.
 const other_plurals: List<(Text, Text)> = [
   ("ies", "ie"),
   ("ches", "che"),
@@ -310,7 +310,7 @@ fn variants(phrase: Str, is_last: Bool) -> List<(Text, Source)> {
   }
 
   added = with_endings(phrase)
-  singulars = (units.singular(phrase).map(one => with_endings(one)) else [])
+  singulars = (grammar.singular(phrase).map(one => with_endings(one)) else [])
     + replaced(phrase, other_plurals).filter(one => one.size >= 3)
   added.map(it => (it, if it == phrase { Source.listed } else { Source.added_to }))
     + singulars.filter(it => not added.has(it)).map(it => (it, Source.singular))

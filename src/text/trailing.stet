@@ -1,11 +1,11 @@
 // Reads a limit that's written after its value, as in "10 slides or fewer". The same words have
 // other uses, as in "2 essays on old or more recent art", so their neighbours have to decide.
 import ./articles
+import ./grammar { may_name_a_thing }
 import ./numbers
 import ./qualifiers { Qualifier }
 import ./quantities
 import ./tokens { Tokens, phrase_map }
-import ./units { may_name_a_thing }
 
 pub data Trailing { qualifier: Qualifier, start: Int, end: Int }
 
@@ -91,14 +91,9 @@ fn Trailing.ends_in_preposition(self, tokens: Tokens) -> Bool {
 
 // Whether it isn't the start of a phrase such as "or more recent art" or "or under the table".
 fn Trailing.is_complete(self, tokens: Tokens) -> Bool {
-  has_object = @ends_in_preposition(tokens) and determiners.has(tokens.text(@end))
+  has_object = @ends_in_preposition(tokens) and grammar.determiners.has(tokens.text(@end))
   not has_object and not may_name_a_thing(tokens, @end)
 }
-
-pub const determiners: List<Text> = [
-  "a", "an", "the", "this", "that", "these", "those", "each", "every", "any", "all", "both", "your",
-  "their", "our", "its", "my", "it",
-]
 
 // Whether this can only be a limit, whichever value it's for.
 pub fn Trailing.is_certain(self, tokens: Tokens) -> Bool {
@@ -127,7 +122,7 @@ pub fn Trailing.reaches(self, tokens: Tokens, from: Int) -> Bool {
   if first_word == "+" or to - from > longest_description { return false }
 
   is_name = is_one_name(tokens, from, to)
-  is_plural = to > from and units.singular(tokens.text(to - 1)) is not none
+  is_plural = to > from and grammar.singular(tokens.text(to - 1)) is not none
   is_described = is_description(tokens, from, to, is_plural)
 
   // The sentence may go on, as in "10 slides of text or fewer covering it".

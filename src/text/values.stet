@@ -2,6 +2,7 @@
 // they were written.
 import ./compounds
 import ./dates { When }
+import ./grammar
 import ./moments
 import ./numbers
 import ./parts
@@ -168,7 +169,7 @@ fn verbatim(tokens: Tokens, at: Int) -> Found<Value>? {
   }
 
   if is_figures
-      and units.may_name_a_thing(tokens, at + 1)
+      and grammar.may_name_a_thing(tokens, at + 1)
       and symbols.symbol(tokens, at + 1) is some(symbol) {
     return Found { value: :verbatim("{text} {symbol.value}"), end: symbol.end }
   }
