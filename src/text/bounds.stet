@@ -1,6 +1,7 @@
 // Ties "by" to its date, and "before" to the pages in "before the last 5 pages". The reader leaves
 // these as words by themselves, but a sign-off has to treat them as limits.
 import ./facts { Fact, Mention, Reading }
+import ./grammar
 import ./moments
 import ./placing
 import ./qualifiers { Qualifier }
@@ -111,7 +112,7 @@ fn times_in(reading: Reading) -> List<Span> {
 
 // The full stops in "5 p.m." are part of the time, and so aren't among those passed over.
 fn sentence_around(reading: Reading, word: Mention) -> Span {
-  stops = reading.passed_over.filter(at => reading.tokens.text(at) is "." | ";" | "!" | "?" | "\n")
+  stops = reading.passed_over.filter(at => grammar.ends_sentence(reading.tokens.text(at)))
   Span {
     start: stops.last_where(at => at < word.start) else 0,
     end: stops.first_where(at => at >= word.end) else reading.tokens.size(),

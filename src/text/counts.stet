@@ -23,7 +23,7 @@ pub fn bare_numbers(reading: Reading) -> Set<Fact> {
     // The 2 in "Section 1 or 2" is a part too.
     if place_of(tokens, mention) is some((at, end))
         and not is_name(tokens, at, end)
-        and not (name_end == at - 1 and is_joiner(tokens.text(at - 1))) {
+        and not (name_end == at - 1 and links_names(tokens.text(at - 1))) {
       bare.add(mention.fact)
     } else {
       named.add(mention.fact)
@@ -34,7 +34,7 @@ pub fn bare_numbers(reading: Reading) -> Set<Fact> {
   bare.difference(named)
 }
 
-fn is_joiner(word: Str) -> Bool { word is "and" | "or" | "to" | "-" | "," | "/" | "&" }
+fn links_names(word: Str) -> Bool { word == "," or grammar.is_joiner(word) }
 
 // Whether the number from `at` to `end` is a part, a date or a measure that the reader missed, as
 // in "Act 2", "in 2015", "3 or 4 May" or "1 in".
@@ -43,7 +43,7 @@ fn is_name(tokens: Tokens, at: Int, end: Int) -> Bool {
   is_year = last is "in" | "during" | "by" | "until" | "before" | "after" | "from" | "since"
     and values.read(tokens, at) is some(found)
     and moments.year(tokens, found) is not none
-  is_day = is_joiner(next) and dates.read(tokens, end + 1) is not none
+  is_day = links_names(next) and dates.read(tokens, end + 1) is not none
   has_unit = (next is "in" | "a" | "\"" | "'" and tokens.is_joined(end))
     or (next == "in" and tokens.kind(end + 1) is none | some(:symbol))
     or (next == "a" and tokens.is_capitalized(end))

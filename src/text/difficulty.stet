@@ -24,6 +24,7 @@ pub fn sentences_in(text: Str) -> List<Sentence> {
   sentences
 }
 
+// Unlike `grammar.ends_sentence`, this goes on over a semicolon, which gives a reader no rest.
 fn is_between_sentences(tokens: Tokens, at: Int) -> Bool {
   if at == tokens.size() or tokens.text(at) == "\n" or tokens.text(at - 1) == "\n" { return true }
 

@@ -2,6 +2,7 @@
 // passages.
 import ./articles
 import ./compounds
+import ./grammar
 import ./moments
 import ./parts
 import ./periods
@@ -129,7 +130,8 @@ fn Reader.step(edit self, at: Int) -> Int {
     return end
   }
 
-  if @tokens.text(at) is "." | "," | ";" | "!" | "?" | "\n" { @release_limit() }
+  // A limit that's waiting doesn't reach over a comma either.
+  if @tokens.text(at) == "," or grammar.ends_sentence(@tokens.text(at)) { @release_limit() }
   @passed_over.push(at)
   at + 1
 }

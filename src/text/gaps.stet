@@ -1,6 +1,6 @@
 // Finds each length of time that's set before or after something, as in "2 days before the exam".
 import ./facts { Mention, Reading }
-import ./grammar
+import ./grammar { GapWord, Side }
 import ./preparing
 import ./tokens { Found, Tokens }
 import ./trailing
@@ -14,7 +14,7 @@ const longest_name = 3  // as in "2 full teaching weeks"
 
 pub fn gaps_in(text: Str) -> List<Gap> {
   // Most texts have no such word, and needn't be read.
-  prepared = preparing.prepare_if_any(text, word => means_before(word) is not none) else return []
+  prepared = preparing.prepare_if_any(text, word => side_of(word) is not none) else return []
   Reading { tokens, mentions, .. } = Reading.of(prepared)
   mentions.filter_map(mention => gap_from(tokens, mention))
 }
@@ -51,16 +51,9 @@ fn is_length_of_time(value: Value) -> Bool {
 // Whether the words here mean "before", and whether they can only mean that or "after".
 fn side_at(tokens: Tokens, at: Int) -> Found<(Bool, Bool)>? {
   word = tokens.text(at)
-  is_before = try means_before(word)
+  is_before = (try side_of(word)) is :before
   end = tokens.skip(at + 1, if word == "prior" { "to" } else { "than" })
   Found { value: (is_before, word is "before" | "after" or end > at + 1), end }
 }
 
-fn means_before(word: Str) -> Bool? {
-  match word {
-    "before" | "prior" | "early" | "earlier" | "sooner" | "ahead" | "advance" => true
-    "beforehand" | "preceding" => true
-    "after" | "late" | "later" | "afterwards" | "following" | "past" => false
-    else => none
-  }
-}
+fn side_of(word: Str) -> Side? { (try GapWord.from_name(word)).side }

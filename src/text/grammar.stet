@@ -54,3 +54,39 @@ pub fn singular(word: Str) -> Text? {
   takes_es = ["sses", "xes", "ches", "shes"].any(ending => word.ends_with(ending))
   word.strip_suffix(if takes_es { "es" } else { "s" })
 }
+
+// Whether this links two names or numbers, as in "A or B". A comma isn't listed, since one may come
+// before these too, as in "A, B, or C".
+pub fn is_joiner(word: Str) -> Bool { word is "and" | "or" | "to" | "-" | "/" | "&" }
+
+// Whether this ends a sentence, as far as its limits and values go.
+pub fn ends_sentence(word: Str) -> Bool { word is "." | ";" | "!" | "?" | "\n" }
+
+pub type Side = before | after
+
+// The words that set one time against another after a length of time, as in "2 days early".
+//
+// One with no `side` doesn't say which time comes first, so it can't be turned around. After one
+// that `takes_limit`, the limit in "2 drafts a week or more before it" is for the week. The rest
+// leave it to the drafts. Most of them may start a phrase of their own, as "following the guide"
+// does.
+pub table GapWord | side: Side? | takes_limit: Bool {
+  before          | :before     | true
+  early           | :before     | true
+  earlier         | :before     | true
+  ahead           | :before     | true
+  advance         | :before     | true
+  prior           | :before     | false
+  preceding       | :before     | false
+  sooner          | :before     | false
+  beforehand      | :before     | false
+  after           | :after      | true
+  late            | :after      | true
+  later           | :after      | true
+  following       | :after      | false
+  past            | :after      | false
+  afterwards      | :after      | false
+  apart           | none        | true
+  ago             | none        | true
+  from            | none        | true
+}

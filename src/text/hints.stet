@@ -85,7 +85,7 @@ fn may_trail(tokens: Tokens, at: Int, ends: Set<Int>) -> Bool {
 
   for earlier in reverse at - longest_gap..=at {
     if ends.has(earlier) or tokens.text(earlier) == "grade" { return true }
-    if tokens.text(earlier - 1) is "." | ";" | "!" | "?" | "\n" { break }
+    if grammar.ends_sentence(tokens.text(earlier - 1)) { break }
   }
 
   false

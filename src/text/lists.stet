@@ -49,10 +49,13 @@ fn marker_at(tokens: Tokens, at: Int) -> Marker? {
   Marker { at, style: "{if name_at > at { "(" } else { "" }}{kind}{closing}", name }
 }
 
-const numerals: List<Text> = ["i", "ii", "iii", "iv", "v", "vi", "vii", "viii", "ix", "x"]
+// A list is only followed as far as x, though a part's numeral may be higher.
+const highest_numeral = 10
 
 fn comes_next(last: Str, name: Str) -> Bool {
   if numbers.digits(name) is some(number) { return numbers.digits(last) == number - 1 }
-  (numerals.find(name) is some(place) and numerals.find(last) == place - 1)
+  (numbers.roman(name.upper_ascii()) is some(number)
+      and number <= highest_numeral
+      and numbers.roman(last.upper_ascii()) == number - 1)
     or (last.size == 1 and name.size == 1 and Int(name[0]) - Int(last[0]) == 1)
 }

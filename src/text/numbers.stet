@@ -72,6 +72,14 @@ pub fn added_fraction(tokens: Tokens, at: Int) -> Found<Amount>? {
 // Reads a text that has nothing but digits.
 pub fn digits(text: Str) -> Int? { Int.of(try text.to_u64()) }
 
+// Reads a Roman numeral in capitals, from I to XXXIX.
+pub fn roman(text: Str) -> Int? { 1 + try numerals.find(text) }
+
+const numerals: List<Text> = List.filled_by(39, at => {
+  "X".repeat((at + 1) / 10)
+    + ["", "I", "II", "III", "IV", "V", "VI", "VII", "VIII", "IX"][(at + 1) % 10]
+})
+
 fn numbered(words: Str, first: Int, step: Int = 1) -> List<(Text, Int)> {
   var pairs = List<(Text, Int)>()
   for word in words.words() { pairs.push((word, first + step * pairs.size)) }

@@ -36,6 +36,14 @@ test "an ordinal is read in figures or in words, and a plain number isn't one" {
   expect ordinal(Tokens(each("21", "twenty", "thirty-second")), 0) is none
 }
 
+test roman {
+  "I"     => 1
+  "XIV"   => 14
+  "XXXIX" => 39
+  "IIX"   => none
+  ""      => none
+}
+
 fn spelled(n: Int) -> Text {
   for (scale, name) in [(1_000_000, "million"), (1000, "thousand"), (100, "hundred")] {
     if n < scale { continue }

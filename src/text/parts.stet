@@ -65,11 +65,7 @@ fn unlabeled(tokens: Tokens, at: Int) -> Found<Value>? {
 // "2(a) and (b)".
 pub fn read_next(tokens: Tokens, at: Int, last: Found<Value>) -> Found<Value>? {
   joiner = tokens.skip(last.end, ",")
-  next = if tokens.text(joiner) is "and" | "or" | "to" | "-" | "/" | "&" {
-    joiner + 1
-  } else {
-    joiner
-  }
+  next = if grammar.is_joiner(tokens.text(joiner)) { joiner + 1 } else { joiner }
 
   if at != next or at == last.end { return none }
 
@@ -209,14 +205,8 @@ fn letters_at(tokens: Tokens, at: Int) -> Name? {
   if letter is not "" | "a" | "b" | "c" { return none }
 
   // IIX isn't a number, so it only matches itself.
-  number = numerals.find(word[..size]) else return Name { text: word.lower_ascii() }
+  number = numbers.roman(word[..size]) else return Name { text: word.lower_ascii() }
   Name { text: "{number}{letter}", number: if letter == "" { number } else { none } }
 }
 
 pub fn is_numeral(tokens: Tokens, at: Int) -> Bool { letters_at(tokens, at)?.number is not none }
-
-// Each numeral is at the position that's its value.
-const numerals: List<Text> = List.filled_by(40, number => {
-  "X".repeat(number / 10)
-    + ["", "I", "II", "III", "IV", "V", "VI", "VII", "VIII", "IX"][number % 10]
-})

@@ -150,8 +150,7 @@ fn is_aside(word: Str) -> Bool {
 
 // Whether the words here may make a gap between two times, as in "a week or more before the exam".
 pub fn sets_gap(tokens: Tokens, at: Int) -> Bool {
-  tokens.text(tokens.skip(at, "in")) is "before" | "after" | "early" | "earlier" | "late" | "later"
-    | "ahead" | "advance" | "apart" | "ago" | "from"
+  grammar.GapWord.from_name(tokens.text(tokens.skip(at, "in")))?.takes_limit == true
 }
 
 // Whether these are just the words of a name, such as "peer-reviewed articles".

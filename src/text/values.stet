@@ -120,7 +120,8 @@ fn labeled(tokens: Tokens, at: Int) -> Found<Value>? {
   Found { value: :numbered(label, number.value), end: number.end }
 }
 
-// The label of the second number in "chapters 3 and 4" or "pp. 10-20".
+// The label of the second number in "chapters 3 and 4" or "pp. 10-20". It isn't shared across
+// a "/" or an "&", though `grammar.is_joiner` has those.
 pub fn shared_label(tokens: Tokens, at: Int) -> Text? {
   if tokens.text(at - 1) is not "and" | "or" | "to" | "-" { return none }
   follows_number = tokens.kind(at - 2) is some(:figures)
