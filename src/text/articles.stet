@@ -39,7 +39,7 @@ data Name { start: Int, end: Int, is_measure: Bool }
 // Its whole unit, which may go on, as in "a gram per litre".
 fn Name.unit(self, tokens: Tokens) -> Guess {
   if @is_measure and compounds.read(tokens, @start) is some(it) {
-    end = if it.has_gap { @end } else { it.end }
+    end = if it.is_interrupted { @end } else { it.end }
     return Guess { base: it.base, factor: it.factor, start: @start, end }
   }
 

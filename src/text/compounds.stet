@@ -6,8 +6,8 @@ import ./tokens { Found, Tokens }
 import ./trailing
 import ./units { Guess }
 
-// One of this is `factor` of `base`. It `has_gap` if other words stand among its own.
-pub data Compound { base: Text, factor: Int, end: Int, has_gap: Bool }
+// One of this is `factor` of `base`. It `is_interrupted` if other words stand among its own.
+pub data Compound { base: Text, factor: Int, end: Int, is_interrupted: Bool }
 
 const longest_substance = 3
 
@@ -32,8 +32,8 @@ pub fn read(tokens: Tokens, at: Int) -> Compound? {
   if per.value == "" and joined is none { return none }
 
   end = if per.value == "" { first.end } else { per.end }
-  has_gap = first.start > start or (per.value != "" and per_at > first.end)
-  Compound { base: first.base + per.value, factor: first.factor, end, has_gap }
+  is_interrupted = first.start > start or (per.value != "" and per_at > first.end)
+  Compound { base: first.base + per.value, factor: first.factor, end, is_interrupted }
 }
 
 // Reads "N m" or "kg·m".

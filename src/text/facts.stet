@@ -56,19 +56,20 @@ pub fn Reading.of(take prepared: Tokens) -> Reading {
 
 // The same mentions, among fewer tokens. None of those that are dropped may start or end one.
 pub fn Reading.without(self, dropped: Set<Int>) -> Reading {
-  gaps = dropped.keys().sorted()
+  positions = dropped.keys().sorted()
   Reading {
     tokens: @tokens.without(dropped),
     mentions: @mentions.map(it => Mention {
       ..it,
-      start: moved(it.start, gaps),
-      end: moved(it.end, gaps),
+      start: moved(it.start, positions),
+      end: moved(it.end, positions),
     }),
-    passed_over: @passed_over.filter(at => not dropped.has(at)).map(at => moved(at, gaps)),
+    passed_over: @passed_over.filter(at => not dropped.has(at)).map(at => moved(at, positions)),
   }
 }
 
-fn moved(at: Int, gaps: [Int]) -> Int { at - gaps.partition_point(gap => gap < at) }
+// Where this token is once those at the `dropped` positions have gone. They're in order.
+fn moved(at: Int, dropped: [Int]) -> Int { at - dropped.partition_point(it => it < at) }
 
 pub fn Reading.facts(self) -> Facts {
   var facts = Facts()

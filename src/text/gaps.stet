@@ -1,4 +1,5 @@
 // Finds each length of time that's set before or after something, as in "2 days before the exam".
+// That's all that a "gap" means in this program.
 import ./facts { Mention, Reading }
 import ./grammar { GapWord, Side }
 import ./preparing

@@ -46,7 +46,7 @@ const alternatives: Set<Text> = word_set("""
 const fillers: Set<Text> =
   word_set("a an the this of on as at to is be like total including over under - : (")
 
-const longest_gap = 5
+const longest_reach = 5
 
 // What a quantity may be for, as in "per question" or "for each question".
 fn rate_at(tokens: Tokens, at: Int) -> Text? {
@@ -64,7 +64,7 @@ pub fn may_lead(tokens: Tokens, at: Int) -> Bool {
   if not leading_words.has(word) and not is_as_of and not is_relation(word) { return false }
 
   start = if word is "c" | "appx" { tokens.skip(at + 1, ".") } else { at + 1 }
-  for next in start..=start + longest_gap {
+  for next in start..=start + longest_reach {
     if tokens.text(next) == "grade" or values.read(tokens, next) is not none { return true }
     if not fillers.has(tokens.text(next)) { break }
   }
@@ -83,7 +83,7 @@ fn may_trail(tokens: Tokens, at: Int, ends: Set<Int>) -> Bool {
     return false
   }
 
-  for earlier in reverse at - longest_gap..=at {
+  for earlier in reverse at - longest_reach..=at {
     if ends.has(earlier) or tokens.text(earlier) == "grade" { return true }
     if grammar.ends_sentence(tokens.text(earlier - 1)) { break }
   }

@@ -128,7 +128,7 @@ fn counted(tokens: Tokens, at: Int) -> Found<Quantity>? {
   unit_at = if has_of_a { near_at } else { distant_unit_at(tokens, at, number.end) }
   if compounds.read(tokens, unit_at) is some(unit) {
     // Any words in between are still to be read.
-    end = if unit_at == near_at and not unit.has_gap { unit.end } else { number.end }
+    end = if unit_at == near_at and not unit.is_interrupted { unit.end } else { number.end }
     return Found {
       value: Quantity { amount: try number.value.times(unit.factor), unit: unit.base },
       end,

@@ -114,7 +114,7 @@ fn labeled(tokens: Tokens, at: Int) -> Found<Value>? {
 
   // No section is numbered in "give each section 500 words".
   has_unit = units.read(tokens, number.end) is not none
-    or compounds.read(tokens, number.end)?.has_gap == false
+    or compounds.read(tokens, number.end)?.is_interrupted == false
   if has_unit or dates.read(tokens, start) is not none { return none }
 
   Found { value: :numbered(label, number.value), end: number.end }
@@ -161,7 +161,7 @@ fn verbatim(tokens: Tokens, at: Int) -> Found<Value>? {
   text = tokens.text(at)
   is_figures = tokens.kind(at) is some(:figures)
   if is_figures and compounds.read(tokens, at + 1) is some(unit) {
-    end = if unit.has_gap { at + 1 } else { unit.end }
+    end = if unit.is_interrupted { at + 1 } else { unit.end }
     return Found { value: :verbatim("{text} {unit.factor} {unit.base}"), end }
   }
 
