@@ -1,6 +1,6 @@
 // Checks that an edition's title and explanations bring in no values of their own.
 import ./assignment { Original }
-import ./comparison { needs_source }
+import ./comparison_rules { needs_source }
 import ./findings { Finding, Place, Problem, Warning }
 import ./layout { Block }
 import ./text/facts { Fact, facts_in, has_value, values_in }

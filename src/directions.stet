@@ -4,16 +4,16 @@ import ./findings { Finding, Problem }
 import ./text/gaps { Gap, gaps_in }
 
 pub spec fn keeps_directions(requirements: [Requirement], passages: [Passage]) -> Bool {
-  every it in requirements { are_kept(gaps_in(it.quote), it.number, passages) }
+  every it in requirements { keep_sides(gaps_in(it.quote), it.number, passages) }
 }
 
-spec fn are_kept(gaps: [Gap], number: Int, passages: [Passage]) -> Bool {
-  every gap in gaps { is_kept(gap, number, passages) }
+spec fn keep_sides(gaps: [Gap], number: Int, passages: [Passage]) -> Bool {
+  every gap in gaps { keeps_side(gap, number, passages) }
 }
 
 // If a linked passage has that length of time on the other side, one has it on the same side too.
 // Where both wordings are doubtful, as "early" and "late" are, that's left to a warning.
-spec fn is_kept(gap: Gap, number: Int, passages: [Passage]) -> Bool {
+spec fn keeps_side(gap: Gap, number: Int, passages: [Passage]) -> Bool {
   (any passage in passages {
     passage.covers.has(number) and any said in gaps_in(passage.text) {
       said.length == gap.length and said.is_before == gap.is_before
@@ -26,8 +26,8 @@ spec fn is_kept(gap: Gap, number: Int, passages: [Passage]) -> Bool {
     }
 }
 
-// A passage, once its text has been read.
-data Said { covers: List<Int>, gaps: List<Gap> }
+// A passage, with the gaps that were found in it.
+data PassageGaps { covers: List<Int>, gaps: List<Gap> }
 
 pub fn problems(requirements: [Requirement], passages: [Passage]) -> List<Finding<Problem>> {
   claim result.is_empty() == keeps_directions(requirements, passages)
@@ -35,11 +35,11 @@ pub fn problems(requirements: [Requirement], passages: [Passage]) -> List<Findin
   all_asked = requirements.map(it => gaps_in(it.quote))
   if all_asked.all(it => it.is_empty()) { return [] }
 
-  all_said = passages.map(it => Said { covers: it.covers, gaps: gaps_in(it.text) })
+  all_said = passages.map(it => PassageGaps { covers: it.covers, gaps: gaps_in(it.text) })
   var found = List<Finding<Problem>>()
   for at, Requirement { number, .. } in requirements {
     invariant found.is_empty() == every done in 0..at {
-      are_kept(all_asked[done], requirements[done].number, passages)
+      keep_sides(all_asked[done], requirements[done].number, passages)
     }
 
     found += turned(all_asked[at], number, all_said)
@@ -48,16 +48,16 @@ pub fn problems(requirements: [Requirement], passages: [Passage]) -> List<Findin
   found
 }
 
-spec fn describes(all_said: [Said], passages: [Passage]) -> Bool {
+spec fn describes(all_said: [PassageGaps], passages: [Passage]) -> Bool {
   all_said.size == passages.size and every at in 0..passages.size {
     all_said[at].covers == passages[at].covers
       and identical(all_said[at].gaps, gaps_in(passages[at].text))
   }
 }
 
-fn turned(asked: [Gap], number: Int, all_said: [Said]) -> List<Finding<Problem>> {
+fn turned(asked: [Gap], number: Int, all_said: [PassageGaps]) -> List<Finding<Problem>> {
   claim every passages: List<Passage> {
-    if describes(all_said, passages) { result.is_empty() == are_kept(asked, number, passages) }
+    if describes(all_said, passages) { result.is_empty() == keep_sides(asked, number, passages) }
   }
 
   asked
@@ -65,9 +65,9 @@ fn turned(asked: [Gap], number: Int, all_said: [Said]) -> List<Finding<Problem>>
     .map(gap => Finding { kind: Problem.lost, place: :requirement(number), words: gap.words })
 }
 
-fn is_turned(gap: Gap, number: Int, all_said: [Said]) -> Bool {
+fn is_turned(gap: Gap, number: Int, all_said: [PassageGaps]) -> Bool {
   claim every passages: List<Passage> {
-    if describes(all_said, passages) { result == not is_kept(gap, number, passages) }
+    if describes(all_said, passages) { result == not keeps_side(gap, number, passages) }
   }
 
   not all_said.any(said => said.covers.has(number) and said.gaps.any(it => is_same(it, gap)))

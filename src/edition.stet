@@ -2,7 +2,9 @@
 import server/store
 import ./additions { adds_nothing }
 import ./assignment { Assignment, Original, Term }
-import ./comparison { covers_all, differs_only_where_signed, differs_within_bounds, is_signed }
+import ./comparison_rules {
+  covers_all, differs_only_where_signed, differs_within_bounds, is_signed,
+}
 import ./directions { keeps_directions }
 import ./excerpt
 import ./layout {

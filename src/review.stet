@@ -1,10 +1,12 @@
 // Decides whether an assignment's draft may be published, and says what stands in its way.
 import ./additions { adds_nothing, is_fair_title, sets_no_work }
 import ./assignment { Assignment, Original, Term }
-import ./comparison {
+import ./comparison
+import ./comparison_rules {
   are_accepted, covers_all, differs_only_where_signed, differs_within_bounds, loses_nothing,
-  makes_nothing_up,
+  makes_nothing_up, must_stay,
 }
+import ./comparison_warnings
 import ./directions { keeps_directions }
 import ./findings { Finding, Place, Problem, Warning }
 import ./layout { Block, explains_first, finder_for }
@@ -172,7 +174,7 @@ fn term_problems(listed: [Term], title: Str, blocks: [Block]) -> List<Finding<Pr
 pub fn warnings(assignment: Assignment, blocks: [Block]) -> List<Finding<Warning>> {
   Assignment { original, draft, .. } = assignment
   var found = unmarked(original, assignment.title())
-    + comparison.warnings(original.requirements, draft.passages)
+    + comparison_warnings.warnings(original.requirements, draft.passages)
     + additions.warnings(original, blocks)
     + terms_not_found(assignment, blocks)
   for at, passage in draft.passages { found.append(hard_sentences(passage.text, :passage(at + 1))) }
@@ -196,7 +198,7 @@ fn unmarked(original: Original, title: Str) -> List<Finding<Warning>> {
   }
 
   outside
-    .filter((fact, _) => comparison.must_stay(fact) or fact is :word(:obligation))
+    .filter((fact, _) => must_stay(fact) or fact is :word(:obligation))
     .map((_, words) => Finding { kind: Warning.unmarked, place: :original, words })
 }
 

@@ -1,7 +1,7 @@
 // The helpers for tests that draft an assignment and review it, with no server. college.tests has
 // those for scenes.
 import error
-import ./assignment { Assignment, Draft, Original, Passage }
+import ./assignment { Assignment, Draft, Original, Passage, Requirement }
 import ./edition { approve }
 import ./review { Review }
 import ./text/bounds
@@ -104,3 +104,8 @@ pub fn first_mistake(meanings: [List<Text>]) -> Text? {
 
 // Puts each of `parts` in place of the _ in `frame`.
 pub fn fill(frame: Str, parts: [Str]) -> List<Text> { parts.map(part => frame.replace("_", part)) }
+
+// Requirements with these quotes, numbered from 1.
+pub fn marked(quotes: [Text]) -> List<Requirement> {
+  List.filled_by(quotes.size, at => Requirement { number: at + 1, quote: quotes[at] })
+}
