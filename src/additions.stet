@@ -3,6 +3,7 @@ import ./assignment { Original }
 import ./comparison_rules { needs_source }
 import ./findings { Finding, Place, Problem, Warning }
 import ./layout { Block }
+import ./sources
 import ./text/facts { Fact, facts_in, has_value, values_in }
 import ./text/values { Value }
 
@@ -13,8 +14,8 @@ pub spec fn adds_nothing(original: Original, blocks: [Block]) -> Bool {
 spec fn is_fair(block: Block, original: Original) -> Bool {
   match block {
     :title(heading) => is_fair_title(heading.text, original.title)
-    :explanation(it) =>
-      sets_no_work(it.term, original.stated()) and sets_no_work(it.text, original.stated())
+    :explanation(it) => sets_no_work(it.term, sources.stated(original))
+      and sets_no_work(it.text, sources.stated(original))
     :passage(_) => true
   }
 }
@@ -34,7 +35,7 @@ pub spec fn sets_no_work(text: Str, original_text: Str) -> Bool {
 pub fn problems(original: Original, blocks: [Block]) -> List<Finding<Problem>> {
   claim result.is_empty() == adds_nothing(original, blocks)
 
-  known = values_in(facts_in(original.stated()))
+  known = values_in(facts_in(sources.stated(original)))
   var found = List<Finding<Problem>>()
   for at, block in blocks {
     invariant found.is_empty() == every done in 0..at { is_fair(blocks[done], original) }
@@ -81,7 +82,7 @@ fn is_new_measure(fact: Fact, known: Set<Value>) -> Bool {
 // Any other new number in an explanation, or a value that has a new limit there. That may be fair,
 // as when "late" is explained as "after 3 May".
 pub fn warnings(original: Original, blocks: [Block]) -> List<Finding<Warning>> {
-  stated = facts_in(original.stated())
+  stated = facts_in(sources.stated(original))
   known = values_in(stated)
   var found = List<Finding<Warning>>()
   for block in blocks {

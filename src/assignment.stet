@@ -2,7 +2,7 @@
 import error
 import json { Json }
 import unicode
-import ./text/quotes { Quotable }
+import ./sources { Sources }
 import ./text/terms
 
 // Whether `text` has something to read, in at most `max_chars` characters. Without that test, a
@@ -196,24 +196,15 @@ fn Assignment.position_of_term(self, name: Str) -> Int? {
   @terms.find_where(term => terms.key(term.name) == key)
 }
 
-// All that an explanation may draw on: the text, and the requirements that quote the title.
-pub fn Original.stated(self) -> Text {
-  title = Quotable(@title)
-  quoted = title.may_hold(@requirements.map(it => it.quote)).filter(it => title.has(it))
-  @text + quoted.map(it => "\n\n{it}").join("")
-}
-
 fn Original.position_of(self, number: Int) -> Int? {
   @requirements.find_where(it => it.number == number)
 }
 
 fn Original.check_quote(self, quote: Str) {
-  for source in [@text[..], @title[..]] {
-    if Quotable(source).has(quote) { return }
+  if not Sources(self).has(quote) {
+    fail error.conflict(
+      "quote the original, without cutting a word or a value short",
+      code: "not_a_quote",
+    )
   }
-
-  fail error.conflict(
-    "quote the original, without cutting a word or a value short",
-    code: "not_a_quote",
-  )
 }

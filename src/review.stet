@@ -10,8 +10,8 @@ import ./comparison_warnings
 import ./directions { keeps_directions }
 import ./findings { Finding, Place, Problem, Warning }
 import ./layout { Block, explains_first, finder_for }
+import ./sources { Sources }
 import ./text/difficulty
-import ./text/facts { facts_in }
 import ./text/quotes { Quotable, keeps_values_whole }
 import ./text/terms { key }
 import ./text/tokens { may_be_reversed }
@@ -49,7 +49,8 @@ pub spec fn is_faithful(assignment: Assignment) -> Bool {
     and has_no_reversing_marks(assignment)
     and every term in listed {
       if term.explanation is some(text) {
-        sets_no_work(term.name, original.stated()) and sets_no_work(text, original.stated())
+        sets_no_work(term.name, sources.stated(original))
+          and sets_no_work(text, sources.stated(original))
       }
     }
 }
@@ -121,14 +122,12 @@ fn marking_problems(original: Original) -> List<Finding<Problem>> {
     return [Finding { kind: :nothing_marked, place: :original }]
   }
 
-  (text, title) = (Quotable(original.text), Quotable(original.title))
-  original.requirements
-    .filter(it => not text.has(it.quote) and not title.has(it.quote))
-    .map(it => Finding {
-      kind: Problem.outdated_quote,
-      place: :requirement(it.number),
-      words: it.quote,
-    })
+  quotable = Sources(original)
+  original.requirements.filter(it => not quotable.has(it.quote)).map(it => Finding {
+    kind: Problem.outdated_quote,
+    place: :requirement(it.number),
+    words: it.quote,
+  })
 }
 
 fn reversed_texts(blocks: [Block]) -> List<Finding<Problem>> {
@@ -187,17 +186,7 @@ pub fn warnings(assignment: Assignment, blocks: [Block]) -> List<Finding<Warning
 
 // Signs of a requirement that the lecturer forgot to mark. `title` is the edition's.
 fn unmarked(original: Original, title: Str) -> List<Finding<Warning>> {
-  marked = original.requirements.map(it => it.quote)
-  kept = facts_in(title)
-  dropped = facts_in(original.title).filter((fact, it) => (kept.get(fact)?.times else 0) < it.times)
-  heading = Quotable(original.title)
-  var outside =
-    heading.facts_outside(heading.may_hold(marked)).filter((fact, _) => dropped.has(fact))
-  for fact, words in Quotable(original.text).facts_outside(marked) {
-    _ = outside.get_or_insert(fact, words)
-  }
-
-  outside
+  sources.unquoted(original, title)
     .filter((fact, _) => must_stay(fact) or fact is :word(:obligation))
     .map((_, words) => Finding { kind: Warning.unmarked, place: :original, words })
 }

@@ -47,8 +47,14 @@ pub fn Quotable.has(self, quote: Str) -> Bool {
   false
 }
 
-// Those of these quotes that are short enough to be here, which saves reading the rest for a title.
-pub fn Quotable.may_hold(self, quotes: [Text]) -> List<Text> {
+// Those of these quotes that it has.
+pub fn Quotable.among(self, quotes: [Text]) -> List<Text> {
+  @short_enough(quotes).filter(quote => @has(quote))
+}
+
+// Leaves out the quotes that are too long to be here, which saves reading most of them for a title.
+// `has` doesn't take this shortcut, since it's proved to go by the words alone.
+fn Quotable.short_enough(self, quotes: [Text]) -> List<Text> {
   room = @words.sum(word => word.text.size)
   quotes.filter(quote => quote.bytes.count(it => it.is_letter() or it.is_digit()) <= room)
 }
@@ -57,7 +63,7 @@ pub fn Quotable.may_hold(self, quotes: [Text]) -> List<Text> {
 // counts at every place where it stands.
 pub fn Quotable.facts_outside(self, quotes: [Text]) -> Map<Fact, Text> {
   var is_quoted = List.filled(@codes.size, false)
-  for quote in quotes {
+  for quote in @short_enough(quotes) {
     codes = words_in(read(quote)).map(word => code(@distinct, word))
     var done = 0
     for start in 0..=@codes.size - codes.size {

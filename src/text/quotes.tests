@@ -55,3 +55,9 @@ test "a value can be quoted just when it's whole, whatever the other sentences s
     expect original.has("{topics[at]}, take {ahead}{value}") == (behind == "")
   }
 }
+
+test "no quote that a text has is too long to be looked for" (text: Text) {
+  quotes: List<Text> = [text, "**{text}**", "{text} more"]
+  original = Quotable(text)
+  expect original.among(quotes) == quotes.filter(it => original.has(it))
+}
