@@ -1,4 +1,6 @@
 // Finds what passages lose from the marked requirements, or make up.
+part comparison_proof
+
 import ./assignment { Passage, Requirement, SignOffs }
 import ./comparison_rules {
   adds_within_bounds, are_accepted, covers_all, differs_only_where_signed, differs_within_bounds,
@@ -7,7 +9,7 @@ import ./comparison_rules {
 }
 import ./findings { Finding, Place, Problem }
 import ./readings { Asked, Said }
-import ./rewording { Signable }
+import ./rewording { Signable, may_be_lost, may_be_made_up }
 import ./text/facts { Fact, Facts, facts_in }
 
 // These include the ones that sign-offs accept.
@@ -28,64 +30,18 @@ pub fn problems(requirements: [Requirement], passages: [Passage]) -> List<Findin
   prove every at, it in requirements { lost[at].is_empty() == survives(it, passages) }
   prove every at, it in passages { made_up[at].is_empty() == has_sources(it, requirements) }
   found = uncovered(requirements, passages)
-  prove every signed: SignOffs {
-    if are_accepted(found, signed) { found.is_empty() }
-  } by {
-    prove if not found.is_empty() { not found[0].is_accepted(signed) }
-  }
-
+  proof none_is_accepted(found)
   if lost.all(it => it.is_empty()) and made_up.all(it => it.is_empty()) {
-    prove every signed: SignOffs {
-      every it in requirements { loses_within_bounds(it, passages, signed) }
-    }
-
-    prove every signed: SignOffs {
-      every it in passages { adds_within_bounds(it, requirements, signed) }
-    }
-
+    proof no_difference_is_bounded(requirements, passages, lost, made_up)
     return found
   }
 
   signable = Signable(requirements, passages)
   losses = lost_findings(requirements, lost, signable.lost)
   gains = made_up_findings(passages, made_up, signable.made_up)
-  prove every signed: SignOffs {
-    every at, it in requirements {
-      if are_accepted(losses, signed) {
-        loses_within_bounds(it, passages, signed)
-          and (signed.has(it.number) or survives(it, passages))
-      }
-    }
-  } by {
-    prove if are_accepted(losses, signed) {
-      every fact, _ in lost[at] { signable.lost[at].has(fact) and signed.has(it.number) }
-    }
-
-    unfold loses_within_bounds(it, passages, signed)
-  }
-
-  prove every signed: SignOffs {
-    every at, it in passages {
-      if are_accepted(gains, signed) {
-        adds_within_bounds(it, requirements, signed)
-          and (is_signed(it, signed) or has_sources(it, requirements))
-      }
-    }
-  } by {
-    prove if are_accepted(gains, signed) {
-      every fact, _ in made_up[at] { signable.made_up[at].has(fact) and is_signed(it, signed) }
-    }
-
-    unfold adds_within_bounds(it, requirements, signed)
-  }
-
-  prove every signed: SignOffs {
-    are_accepted(found + losses + gains, signed)
-      == (are_accepted(found, signed)
-        and are_accepted(losses, signed)
-        and are_accepted(gains, signed))
-  }
-
+  proof accepted_losses_are_bounded(requirements, passages, lost, signable.lost, losses)
+  proof accepted_gains_are_bounded(requirements, passages, made_up, signable.made_up, gains)
+  proof each_part_is_accepted(found, losses, gains)
   found + losses + gains
 }
 
