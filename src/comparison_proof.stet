@@ -19,8 +19,6 @@ proof fn none_is_accepted(found: [Finding<Problem>]) {
   require every it in found { not it.can_sign_off() }
   claim every signed: SignOffs {
     if are_accepted(found, signed) { found.is_empty() }
-  } by {
-    prove if not found.is_empty() { not found[0].is_accepted(signed) }
   }
 }
 

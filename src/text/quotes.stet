@@ -39,6 +39,7 @@ pub fn Quotable.has(self, quote: Str) -> Bool {
 
     end = start + words.size
     if @codes[start..end] == codes and @words[start..end] == words {
+      // This is the place that `keeps_values_whole` asks for.
       prove stands_at(@reading, read(quote), start)
       return true
     }
