@@ -242,9 +242,12 @@ fn month_number(tokens: Tokens, at: Int) -> Int? { place_among(months, tokens, a
 
 fn weekday(tokens: Tokens, at: Int) -> Int? { place_among(weekdays, tokens, at) }
 
-// Finds a name, its plural or its first few letters, and counts from 1.
+// Finds a name, its plural or its first few letters, and counts from 1. Nearly every word is tried,
+// so its size and its first letter are looked at first.
 fn place_among(names: [Text], tokens: Tokens, at: Int) -> Int? {
   word = tokens.text(at)
+  if word.size < 3 { return none }
+
   is_ordinary_word = word is "may" | "mar" | "sat" | "sun" | "wed" and not tokens.is_capitalized(at)
   follows_day = is_separator(tokens, at - 1) and tokens.kind(at - 2) is some(:figures)
   follows_time_word = word is "mar" | "sat" | "wed"
@@ -252,10 +255,10 @@ fn place_among(names: [Text], tokens: Tokens, at: Int) -> Int? {
   if is_ordinary_word and not follows_day and not follows_time_word { return none }
 
   stem = if word == "weds" { "wed" } else { word }
-  is_cut = is_short(word)
-  1 + try names.find_where(
-    name => name == word.trim_suffix("s") or (is_cut and name.starts_with(stem))
-  )
+  (singular, is_cut) = (word.trim_suffix("s"), is_short(word))
+  1 + try names.find_where(name => {
+    name[0] == word[0] and (name == singular or (is_cut and name.starts_with(stem)))
+  })
 }
 
 fn is_short(word: Str) -> Bool {
